@@ -1,0 +1,33 @@
+# Notes
+
+## Open questions
+The brief doesn't settle these. Each has the answer that the app gives today.
+
+- **What is the required attendance?** The charity's governing document decides, so the secretary enters it for each meeting. The trustee who approves the minutes sees it.
+- **Does someone who stands aside count towards it?** No.
+- **Does the chair have a casting vote?** No, since the votes would then add up to more than the trustees. A tie is lost.
+- **May visitors know that closed business was decided?** Yes. They see its number, its date and which decision it ended. Otherwise a public decision would vanish with no explanation.
+- **May a trustee read closed business that they stood aside from?** Yes, since they may have to approve those minutes.
+- **Can approved minutes be corrected, or a published decision be closed afterwards?** No. The board can pass a motion that replaces or cancels the decision.
+
+## Rules that must always hold
+
+### Who may see and do what
+- **A visitor** reads the register, and nothing else. Nobody can create their own account.
+- **A trustee** also reads the meetings, the roll and closed business, while their account is linked to a term on the roll that is running. They approve minutes, or send them back.
+- **A secretary** reads everything, keeps the roll, records meetings and invites trustees. They can't approve minutes.
+- **An admin** can do what a secretary can, and gives out roles.
+
+### The minute book
+1. Votes and abstentions add up to the trustees who were in the room and didn't stand aside.
+2. A motion without the required attendance never becomes a decision.
+3. The wording of closed business never reaches a visitor, even when it replaces a public decision.
+4. Only a motion that was carried, in minutes that were approved, becomes a decision.
+5. Only a secretary or an admin writes minutes or changes the roll.
+6. Only a trustee approves minutes, and never someone who helped to write them.
+7. Minutes don't change while they wait for approval, and approved minutes never change.
+8. Nothing in the register is ever edited or removed.
+9. A decision is replaced or cancelled at most once, and only by a later one.
+10. Nobody is recorded at a meeting outside their term as a trustee.
+
+## Other rules
