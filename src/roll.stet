@@ -1,0 +1,104 @@
+// The roll of trustees, which says who was on the board on any day.
+import calls { Edit, Seen }
+import fields
+import unicode
+import server/backend { Now, Staff, Tx, User }
+import ../share/terms { Term }
+import ./access
+import ./account
+import ./board_time
+import ./state { State, Trustee }
+
+pub data Details { term: Term, account_id: Text? }
+pub type Service = serving | incoming | former
+pub data Listed { key id: Text, details: Details, service: Service, account_name: Text? }
+pub data Roll { trustees: List<Listed>, may_edit: Bool }
+
+pub Listed is fields.Fields
+
+export query list(user: User, db: State, now: Now) -> Roll {
+  reader = access.insider(db, user, now)
+  today = board_time.today(now)
+  trustees = access.roll(db, reader).map(((id, trustee)) => Listed {
+    id,
+    details: Details(trustee),
+    service: if trustee.term.covers(today) {
+      :serving
+    } else if today < trustee.term.first_day {
+      :incoming
+    } else {
+      :former
+    },
+    account_name: trustee.account_id.map(account_id => account.name_of(db, account_id)),
+  })
+
+  Roll { trustees, may_edit: reader.may_record() }
+}
+
+export mutation add(_: Staff, edit db: State, edit tx: Tx, details: Details) -> Text {
+  id = tx.new_id()
+  save(edit db, tx, id, details)
+  id
+}
+
+export mutation update(
+  _: Staff,
+  edit db: State,
+  edit tx: Tx,
+  id: Text,
+  change: Edit<Details>,
+) -> Details {
+  details = change.over(Details(saved_trustee(db, id)))
+  save(edit db, tx, id, details)
+  details
+}
+
+// This is for a name that was added by mistake. Someone who leaves gets a last day instead.
+export mutation remove(_: Staff, edit db: State, id: Text, seen: Seen<Details>) {
+  seen.check_unchanged(Details(saved_trustee(db, id)))
+  db.trustees.remove(id)
+}
+
+// For an account that's being deleted.
+pub fn unlink(edit db: State, account_id: Str) {
+  (id, trustee) = db.trustees.find(it => it.account, account_id) else return
+  db.trustees.put(id, Trustee { ..trustee, account_id: none })
+}
+
+fn Details.new(trustee: Trustee) -> Details {
+  Details { term: trustee.term, account_id: trustee.account_id }
+}
+
+fn saved_trustee(db: State, id: Str) -> Trustee {
+  db.trustees.get(id) else fail calls.not_found("That trustee is no longer on the roll.")
+}
+
+fn save(edit db: State, tx: Tx, id: Str, details: Details) {
+  check_term(db, id, details.term)
+  if details.account_id is some(account_id) { check_account(db, tx, id, account_id) }
+  db.trustees.put(id, Trustee { term: details.term, account_id: details.account_id })
+}
+
+fn check_term(db: State, id: Str, term: Term) {
+  if not term.covers(term.first_day) {
+    fail calls.invalid("Their last day can't be before their first.", field: "term.last_day")
+  }
+
+  // Someone who was on the roll twice could be counted twice towards a quorum.
+  for row in db.trustees.all() {
+    other = row.value().term
+    overlaps = other.covers(term.first_day) or term.covers(other.first_day)
+    if row.key() != id
+        and overlaps
+        and unicode.name_key(other.name) == unicode.name_key(term.name) {
+      fail calls.invalid("{other.name} is already on the roll for those dates.", field: "term.name")
+    }
+  }
+}
+
+fn check_account(db: State, tx: Tx, id: Str, account_id: Str) {
+  if tx.members.get(account_id) is none { fail calls.invalid("That account no longer exists.") }
+  if db.trustees.find(it => it.account, account_id) is some((other_id, other)) and other_id != id {
+    fail calls.invalid("That account is already linked to {other.term.name}.")
+  }
+}

@@ -1,0 +1,80 @@
+import test_tabs { css }
+import time { Date }
+import server/scenarios { TestClient, wait }
+import ./account { signed_in }
+import ./main { play }
+import ./people { invited }
+
+with scenarios
+
+pub fn day(text: Str) -> Date { Date.parse(text) else panic("that isn't a date") }
+
+pub fn since_2020(name: Str, last_day: Date? = none, account_id: Text? = none) -> Details {
+  Details { term: Term { name, first_day: day("2020-01-01"), last_day }, account_id }
+}
+
+// Puts someone on the roll with an account. Returns their client and their id on the roll.
+pub fn seated(secretary: TestClient, name: Str, last_day: Date? = none) -> (TestClient, Text) {
+  (trustee, account_id) = invited(name)
+  (trustee, secretary.send(Server.roll.add(since_2020(name, last_day, account_id))))
+}
+
+test "the secretary adds a trustee, ends their term and removes them" with test_tabs {
+  play(() => {
+    tab = signed_in("admin").open_tab("/trustees")
+    expect tab.is_visible("Nobody is on the roll yet.")
+    tab.click("Add a trustee")
+    tab.type("Full name", "Ann Lee")
+    tab.type("First day in office", "2024-05-01")
+    tab.click("Save")
+    expect tab.texts(css("tbody td"))[..4] == ["Ann Lee", "Serving", "1 May 2024", ""]
+
+    tab.click("Edit Ann Lee")
+    tab.type("Last day in office", "2024-04-30")
+    tab.click("Save")
+    expect tab.is_visible("Their last day can't be before their first.")
+    tab.type("Last day in office", "2027-02-28")
+    tab.click("Save")
+    expect tab.texts(css("tbody td"))[..4]
+      == ["Ann Lee", "Former", "1 May 2024", "28 February 2027"]
+
+    tab.click("Edit Ann Lee")
+    tab.click("Remove from the roll")
+    tab.click("Remove")
+    expect tab.is_visible("Nobody is on the roll yet.")
+  })
+}
+
+test "a trustee reads the book to the end of their last day, and no longer" {
+  play(() => {
+    (ann, _) = seated(signed_in("admin"), "Ann", last_day: day("2027-03-01"))
+    expect not ann.send(Server.roll.list()).may_edit
+    wait(15h)
+    expect ann.send(Server.roll.list()) fails e and e.kind is :forbidden
+  })
+}
+
+test "nobody is on the roll twice at once, by name or by account" {
+  play(() => {
+    (admin, (_, account_id)) = (signed_in("admin"), invited("Ann"))
+    _ = admin.send(Server.roll.add(since_2020("Ann", day("2022-12-31"), account_id)))
+    expect admin.send(Server.roll.add(since_2020("ANN"))) fails e
+      and e.message == "Ann is already on the roll for those dates."
+    expect admin.send(Server.roll.add(since_2020("Bo", none, account_id))) fails e
+      and e.message == "That account is already linked to Ann."
+
+    second_term = Term { name: "Ann", first_day: day("2023-01-01"), last_day: none }
+    _ = admin.send(Server.roll.add(Details { term: second_term, account_id: none }))
+  })
+}
+
+test "withdrawing an invitation unlinks it from the roll" {
+  play(() => {
+    admin = signed_in("admin")
+    admin.send(Server.people.invite("Ann", "ann@example.com", :trustee))
+    account_id = admin.send(Server.people.list())[1].id
+    _ = admin.send(Server.roll.add(since_2020("Ann", none, account_id)))
+    admin.send(Server.people.withdraw(account_id))
+    expect admin.send(Server.roll.list()).trustees[0].details.account_id is none
+  })
+}
