@@ -31,3 +31,7 @@ The brief doesn't settle these. Each has the answer that the app gives today.
 10. Nobody is recorded at a meeting outside their term as a trustee.
 
 ## Other rules
+- A term includes its first and last days. Days begin by the clock in London (share/calendar.stet).
+- Two terms with the same name can't overlap, and an account is linked to one term at most.
+- A motion needs more votes for than against, or two thirds of the votes cast if the secretary says so. Those who abstain count towards the quorum, but not towards the majority.
+- A meeting lies within one day. Its entries go in order of time, and those in the same minute in the order that they were recorded.
