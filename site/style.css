@@ -10,6 +10,11 @@
   --radius: 6px;
 }
 
+/* A line of small details, each of which may have an icon. */
+.facts { display: flex; flex-wrap: wrap; align-items: center; gap: .25rem 1.1rem; color: var(--muted-foreground) }
+.facts > span { display: inline-flex; align-items: center; gap: .35rem }
+.two-lines { display: grid; padding-block: .35rem }
+
 .form-dialog { width: 42rem }
 .field-row { display: grid; grid-template-columns: repeat(auto-fit, minmax(10rem, 1fr)); gap: 1rem; align-items: start }
 

@@ -4,7 +4,8 @@ import calls
 import server/backend { User }
 import ./board_time
 import ./roles { Role }
-import ./state { State, Trustee }
+import ./state { State }
+import ./book { Meeting, Trustee }
 
 // Someone who may read the minute book. Only this module can make one, so a query can't skip the
 // check.
@@ -35,3 +36,11 @@ pub fn insider(db: State, user: User, now: Moment) -> Insider {
 
 // Everyone who is or has been a trustee, by id.
 pub fn roll(db: State, _reader: Insider) -> List<(Text, Trustee)> { db.trustees.all().to_list() }
+
+pub fn meetings(db: State, _reader: Insider) -> List<(Text, Meeting)> {
+  db.meetings.all().to_list()
+}
+
+pub fn meeting(db: State, _reader: Insider, id: Str) -> Meeting {
+  db.meetings.get(id) else fail calls.not_found("That meeting isn't in the book.")
+}

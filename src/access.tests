@@ -34,7 +34,7 @@ const only_for_admins = """
 
 const only_for_staff = """
   /_calls/* except /_calls/account/* /_calls/reset/* /_calls/session /_calls/sign_out
-  /_calls/roll/list
+  /_calls/roll/list /_calls/meetings/list /_calls/minutes/get
   """
 
 const only_for_insiders = """

@@ -1,13 +1,16 @@
 // The roll of trustees, which says who was on the board on any day.
 import calls { Edit, Seen }
 import fields
+import text_search
+import time { Date }
 import unicode
 import server/backend { Now, Staff, Tx, User }
 import ../share/terms { Term }
 import ./access
 import ./account
 import ./board_time
-import ./state { State, Trustee }
+import ./state { State }
+import ./book { Seat, Trustee }
 
 pub data Details { term: Term, account_id: Text? }
 pub type Service = serving | incoming | former
@@ -57,6 +60,13 @@ export mutation update(
 export mutation remove(_: Staff, edit db: State, id: Text, seen: Seen<Details>) {
   seen.check_unchanged(Details(saved_trustee(db, id)))
   db.trustees.remove(id)
+}
+
+// Everyone whose term includes this day, in order of name.
+pub fn board_on(db: State, date: Date) -> List<Seat> {
+  serving = db.trustees.all().to_list().filter(((_, trustee)) => trustee.term.covers(date))
+  seats = serving.map(((id, trustee)) => Seat { id, name: trustee.term.name })
+  seats.sorted_by(seat => text_search.fold(seat.name))
 }
 
 // For an account that's being deleted.

@@ -1,5 +1,4 @@
 import test_tabs { css }
-import time { Date }
 import server/scenarios { TestClient, wait }
 import ./account { signed_in }
 import ./main { play }

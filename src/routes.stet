@@ -7,6 +7,8 @@ import ./people
 import ./reset
 import ./state { database }
 import ./roll
+import ./meetings
+import ./minutes
 
 // To keep one user from filling the server, add `calls_per_tenant` (`stet doc OVERLOAD`).
 pub fn config() -> http.Config {
@@ -18,6 +20,8 @@ pub fn config() -> http.Config {
 // A file's add_routes serves its queries and mutations.
 pub fn add(edit router: backend.Router) {
   account.add_routes(edit router)
+  meetings.add_routes(edit router)
+  minutes.add_routes(edit router)
   people.add_routes(edit router)
   reset.add_routes(edit router)
   roll.add_routes(edit router)

@@ -4,10 +4,8 @@ import server/members
 import server/saved_state
 import server/store
 import ./roles { Role }
-import ../share/terms { PersonName, Term }
-
-// A place on the roll. Not every trustee signs in, so it's separate from an account.
-pub data Trustee { term: Term, account_id: Text? = none }
+import ../share/terms { PersonName }
+import ./book { Meeting, Trustee }
 
 pub data TrusteeIndexes { account: store.Index<Text> }
 
@@ -21,6 +19,7 @@ pub type State {
   // By account id. Show these to others, and not email addresses.
   pub names: store.Table<Text, PersonName> = store.Table(),
   pub trustees: store.Table<Text, Trustee, store.InMemory, TrusteeIndexes> = store.Table(),
+  pub meetings: store.Table<Text, Meeting> = store.Table(),
 }
 
 pub State is store.Tables
@@ -46,7 +45,7 @@ pub State is saved_state.Stored {
   // This runs after every change, whichever mutation or job made it. If a rule is broken, nothing
   // is saved. Each `proved require` also has the prover show that no mutation breaks that rule.
   fn rules(before: State, after: State, edit tx: saved_state.Tx) {
-    State { names, trustees } = after
+    State { names, trustees, meetings } = after
     is_secretary = tx.role >= Role.secretary.rank()
 
     only_own_name = names.all_changes(before.names, (account_id, _, _) => account_id == tx.user_id)
@@ -55,5 +54,10 @@ pub State is saved_state.Stored {
     is_same_roll = trustees.all_changes(before.trustees, (_, _, _) => false)
     kept_roll = tx.keeps_rule("only a secretary changes the roll", is_secretary or is_same_roll)
     proved require kept_roll
+
+    are_same_minutes = meetings.all_changes(before.meetings, (_, _, _) => false)
+    kept_writers =
+      tx.keeps_rule("only a secretary writes minutes", is_secretary or are_same_minutes)
+    proved require kept_writers
   }
 }

@@ -1,6 +1,8 @@
 // These tests break each rule on purpose. The mutations never do, so nothing else would notice if
 // one were weakened or removed.
-import ./roll { since_2020 }
+import ./roll { day, since_2020 }
+import ./book { Heading }
+import ../share/voting { Quorum }
 
 // Returns the name of the rule that this edit breaks, if any.
 fn broken_rule(before: State, user_id: Str, role: Role, make_edit: fn(edit State)) -> Text? {
@@ -22,4 +24,14 @@ test "only a secretary changes the roll" {
   expect broken_rule(State {}, "sam", :secretary, db => db.trustees.put("ann", ann)) is none
   expect broken_rule(State {}, "ann", :trustee, db => db.trustees.put("ann", ann))
     == "only a secretary changes the roll"
+}
+
+fn february(quorum: Quorum = 1) -> Meeting {
+  Meeting { heading: Heading { title: "Meeting", date: day("2027-02-01"), place: "", quorum } }
+}
+
+test "only a secretary writes minutes" {
+  expect broken_rule(State {}, "sam", :secretary, db => db.meetings.put("feb", february())) is none
+  expect broken_rule(State {}, "ann", :trustee, db => db.meetings.put("feb", february()))
+    == "only a secretary writes minutes"
 }

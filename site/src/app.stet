@@ -7,6 +7,8 @@ import ./people_screen
 import ./reset_screens
 import ./roll_screen
 import ./sign_in { SignInForm }
+import ./meetings_screen
+import ./minutes_screen
 
 // What a secretary has typed may be closed business, so it doesn't outlast their session.
 const config = site.Config { erase_unsent_at_sign_out: true }

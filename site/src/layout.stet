@@ -29,7 +29,7 @@ view Layout(children: view()) {
         <Navigation me={me}/>
         <AccountMenu me={me}/>
       } else {
-        <a class="button ghost end" href="/trustees">"Board sign-in"</a>
+        <a class="button ghost end" href="/meetings">"Board sign-in"</a>
       }
     </header>
     children()
@@ -50,6 +50,9 @@ view Navigation(me: Me) {
 
   <nav>
     if me.may_read_book {
+      <a href="/meetings" aria-current={if @section == "meetings" { "page" }}>
+        <Icon name={icons.book_open}/>"Meetings"
+      </a>
       <a href="/trustees" aria-current={if @section == "trustees" { "page" }}>
         <Icon name={icons.users}/>"Trustees"
       </a>

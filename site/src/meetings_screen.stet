@@ -1,0 +1,57 @@
+// The minute book's contents: every meeting, with the latest first.
+import icons { Icon }
+import extra/data_table
+import ../../share/calendar { day_text }
+import ../../src/meetings { Summary }
+import ./heading_forms { NewMeeting }
+import ./layout { Wide }
+
+view MeetingsScreen() at "/meetings" in Wide {
+  live contents = await Server.meetings.list()
+  live columns = [
+    data_table.column("heading.title", "Meeting", cell_class: "wrap", also_shows: [
+      "heading.place",
+    ]),
+    data_table.column("heading.date", "Date"),
+  ]
+  live table = data_table.table(@contents.meetings, meeting => meeting.id, @columns)
+  var is_adding = false
+
+  <title>"Meetings"</title>
+  <header>
+    <hgroup>
+      <h1>"Meetings"</h1>
+      <p>"A meeting's decisions enter the register once a trustee has approved its minutes."</p>
+    </hgroup>
+    if @contents.may_record {
+      <button class="primary" on.click={@is_adding = true}>
+        <Icon name={icons.plus}/>"New meeting"
+      </button>
+    }
+  </header>
+  if not @contents.has_trustees {
+    <div class="alert">
+      <p>"Begin by putting the board on the " <a href="/trustees">"roll of trustees"</a> "."</p>
+    </div>
+  }
+  <data_table.DataTable
+    table={@table}
+    label="All meetings"
+    empty="No meetings have been recorded yet."
+  >
+    view cell(meeting, field) { <MeetingCell meeting={meeting} field={field}/> }
+  </data_table.DataTable>
+  if @is_adding {
+    <NewMeeting latest={@contents.meetings.first()?.heading} on.close={@is_adding = false}/>
+  }
+}
+
+view MeetingCell(meeting: Summary, field: Str) {
+  match field {
+    "heading.date" => <time>{day_text(meeting.heading.date)}</time>
+    else => <div class="two-lines">
+      <a class="row-link" href="/meetings/{meeting.id}">{meeting.heading.title}</a>
+      <small class="muted">{meeting.heading.place}</small>
+    </div>
+  }
+}

@@ -1,0 +1,63 @@
+// One meeting's minutes. The secretary writes them here, and the trustees read them.
+import calls
+import icons { Icon }
+import router
+import widgets/dialog
+import widgets/menus
+import ../../share/calendar { day_text }
+import ../../src/meetings
+import ../../src/minutes { Minutes }
+import ./heading_forms { HeadingEditor }
+import ./layout { Wide }
+
+view MinutesScreen(id: Text) at "/meetings/{id}" in Wide {
+  live meeting = await Server.minutes.get(id)
+
+  <title>"{@meeting.heading.title}, {day_text(@meeting.heading.date)}"</title>
+  <Masthead meeting={@meeting}/>
+}
+
+view Masthead(meeting: Minutes) {
+  live heading = meeting.heading
+  live decision = calls.deciding_on(meeting.revision)
+  var is_editing = false
+
+  fn remove() {
+    detail = "Everything that has been recorded in its minutes will be lost."
+    if await dialog.confirm(
+      "Delete this meeting?",
+      detail,
+      accept: "Delete",
+      is_destructive: true,
+    ) {
+      await Server.meetings.remove(meeting.id, @decision.seen)
+      router.replace("/meetings")
+    }
+  }
+
+  <header>
+    <hgroup>
+      <h1>{@heading.title}</h1>
+      <p class="facts">
+        <span><Icon name={icons.calendar}/>{day_text(@heading.date)}</span>
+        if not @heading.place.is_blank() {
+          <span><Icon name={icons.map_pin}/>{@heading.place}</span>
+        }
+        <span><Icon name={icons.users}/>"Quorum of {@heading.quorum}"</span>
+      </p>
+    </hgroup>
+    <div class="row screen-only">
+      <button class="ghost" on.click={Window.print()}><Icon name={icons.printer}/>"Print"</button>
+      if meeting.may_edit {
+        <menus.Menu class="ghost icon" aria-label="More">
+          view label() { <Icon name={icons.ellipsis}/> }
+          <menus.MenuItem on.click={@is_editing = true}>"Edit the details"</menus.MenuItem>
+          <menus.MenuItem on.click={await remove()}>"Delete the meeting"</menus.MenuItem>
+        </menus.Menu>
+      }
+    </div>
+  </header>
+  if @is_editing {
+    <HeadingEditor id={meeting.id} heading={@heading} on.close={@is_editing = false}/>
+  }
+}

@@ -1,0 +1,42 @@
+// A board of five and its secretary, for the other tests' scenes.
+import test_tabs { BrowserTab }
+import server/scenarios { TestClient }
+import ../share/voting { Quorum }
+import ./book { Heading }
+import ./meetings
+import ./minutes { Minutes }
+import ./people { invited }
+import ./roll { day, seated, since_2020 }
+
+// Ann, Bo, Cy, Di and Ed are the trustees. The first two have accounts, and so does Sam, the
+// secretary.
+pub data Board { sam: TestClient, ann: TestClient, bo: TestClient, ids: Map<Text, Text> }
+
+pub fn Board.new() -> Board {
+  (sam, _) = invited("Sam", :secretary)
+  ((ann, ann_id), (bo, bo_id)) = (seated(sam, "Ann"), seated(sam, "Bo"))
+  var ids = Map<Text, Text>()
+  ids["Ann"] = ann_id
+  ids["Bo"] = bo_id
+  for name in ["Cy", "Di", "Ed"] { ids[name] = sam.send(Server.roll.add(since_2020(name))) }
+  Board { sam, ann, bo, ids }
+}
+
+// Takes names with spaces between them.
+pub fn Board.ids_of(self, names: Str) -> List<Text> {
+  names.words().list().map(name => copy (@ids.get(name) else panic("they aren't a trustee")))
+}
+
+// A meeting that Sam is recording.
+pub data Sitting { board: Board, id: Text }
+
+pub fn Board.meet(self, date: Str, quorum: Quorum = 3) -> Sitting {
+  heading = Heading { title: "Board meeting", date: day(date), place: "The map room", quorum }
+  Sitting { board: self, id: @sam.send(Server.meetings.add(heading)) }
+}
+
+pub fn Sitting.minutes(self) -> Minutes { @board.sam.send(Server.minutes.get(@id)) }
+
+pub fn Sitting.open_as(self, reader: TestClient) -> BrowserTab {
+  reader.open_tab("/meetings/{@id}")
+}
