@@ -8,6 +8,14 @@ pub data Motion { majority: Majority, stood_aside: List<Text>, votes: Votes? }
 
 pub type Event = arrival(Text) | departure(Text) | motion(Motion)
 
+// Who arrived or left.
+pub fn Event.trustee_id(self) -> Text? {
+  match self {
+    :arrival(id) | :departure(id) => copy id
+    else => none
+  }
+}
+
 pub data Entry { key id: Text, at: TimeOfDay, event: Event }
 
 // Who is in the room once these entries have happened.

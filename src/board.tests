@@ -1,4 +1,5 @@
 // A board of five and its secretary, for the other tests' scenes.
+import calls { ExportCall }
 import test_tabs { BrowserTab }
 import server/scenarios { TestClient }
 import ../share/voting { Quorum }
@@ -7,6 +8,8 @@ import ./meetings
 import ./minutes { Minutes }
 import ./people { invited }
 import ./roll { day, seated, since_2020 }
+import ./attendance { Direction }
+import ../share/proceedings { clock }
 
 // Ann, Bo, Cy, Di and Ed are the trustees. The first two have accounts, and so does Sam, the
 // secretary.
@@ -40,3 +43,11 @@ pub fn Sitting.minutes(self) -> Minutes { @board.sam.send(Server.minutes.get(@id
 pub fn Sitting.open_as(self, reader: TestClient) -> BrowserTab {
   reader.open_tab("/meetings/{@id}")
 }
+
+pub fn Sitting.movement(self, at: Str, names: Str, direction: Direction) -> ExportCall<()> {
+  Server.attendance.record(@id, @board.ids_of(names), direction, clock(at))
+}
+
+pub fn Sitting.arrive(self, at: Str, names: Str) { @board.sam.send(@movement(at, names, :arrived)) }
+
+pub fn Sitting.leave(self, at: Str, names: Str) { @board.sam.send(@movement(at, names, :left)) }

@@ -21,5 +21,13 @@ pub data Meeting {
   revision: Int = 0,  // This goes up with every change to the minutes.
 }
 
+// The ids of the trustees who came or stood aside.
+pub fn Meeting.trustees_named(self) -> List<Text> {
+  @entries.flat_map(entry => match entry.event {
+    :arrival(id) | :departure(id) => [copy id]
+    :motion(motion) => copy motion.stood_aside
+  })
+}
+
 // A member of the board on the day of a meeting, by their id on the roll.
 pub data Seat { key id: Text, name: Text }

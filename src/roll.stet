@@ -11,6 +11,7 @@ import ./account
 import ./board_time
 import ./state { State }
 import ./book { Seat, Trustee }
+import ../share/calendar { day_text }
 
 pub data Details { term: Term, account_id: Text? }
 pub type Service = serving | incoming | former
@@ -58,7 +59,9 @@ export mutation update(
 
 // This is for a name that was added by mistake. Someone who leaves gets a last day instead.
 export mutation remove(_: Staff, edit db: State, id: Text, seen: Seen<Details>) {
-  seen.check_unchanged(Details(saved_trustee(db, id)))
+  trustee = saved_trustee(db, id)
+  seen.check_unchanged(Details(trustee))
+  if dates_in_minutes(db, id).first() is some(date) { fail needed_on(trustee.term, date) }
   db.trustees.remove(id)
 }
 
@@ -94,6 +97,10 @@ fn check_term(db: State, id: Str, term: Term) {
     fail calls.invalid("Their last day can't be before their first.", field: "term.last_day")
   }
 
+  if dates_in_minutes(db, id).first_where(date => not term.covers(date)) is some(date) {
+    fail needed_on(term, date)
+  }
+
   // Someone who was on the roll twice could be counted twice towards a quorum.
   for row in db.trustees.all() {
     other = row.value().term
@@ -104,6 +111,17 @@ fn check_term(db: State, id: Str, term: Term) {
       fail calls.invalid("{other.name} is already on the roll for those dates.", field: "term.name")
     }
   }
+}
+
+fn dates_in_minutes(db: State, id: Str) -> List<Date> {
+  naming_them = db.meetings.all().values().filter(meeting => meeting.trustees_named().has(id))
+  naming_them.map(meeting => meeting.heading.date)
+}
+
+fn needed_on(term: Term, date: Date) -> calls.CallError {
+  calls.invalid(
+    "{term.name} is in the minutes of {day_text(date)}, so their term has to include that day."
+  )
 }
 
 fn check_account(db: State, tx: Tx, id: Str, account_id: Str) {

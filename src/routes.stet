@@ -9,6 +9,7 @@ import ./state { database }
 import ./roll
 import ./meetings
 import ./minutes
+import ./attendance
 
 // To keep one user from filling the server, add `calls_per_tenant` (`stet doc OVERLOAD`).
 pub fn config() -> http.Config {
@@ -20,6 +21,7 @@ pub fn config() -> http.Config {
 // A file's add_routes serves its queries and mutations.
 pub fn add(edit router: backend.Router) {
   account.add_routes(edit router)
+  attendance.add_routes(edit router)
   meetings.add_routes(edit router)
   minutes.add_routes(edit router)
   people.add_routes(edit router)

@@ -1,5 +1,6 @@
 // What the server saves, and the rules that it follows. Rows are held in memory, and each change is
 // synced to a log on disk before the reply is sent.
+import time { Date }
 import server/members
 import server/saved_state
 import server/store
@@ -60,4 +61,28 @@ pub State is saved_state.Stored {
       tx.keeps_rule("only a secretary writes minutes", is_secretary or are_same_minutes)
     proved require kept_writers
   }
+
+  // These hold for all the rows, so a release also tests them on the data that it starts with.
+  fn invariants(before: State, after: State, edit checks: saved_state.Checks) {
+    State { trustees, meetings, .. } = after
+
+    minutes_fit_terms = meetings.all_changes(before.meetings, (_, _, saved) => {
+      after.is_within_terms(saved else return true)
+    })
+
+    terms_fit_minutes = trustees.all_changes(before.trustees, (_, _, _) => false)
+      or meetings.all().values().all(meeting => after.is_within_terms(meeting))
+    checks.guard_rule(
+      "nobody is in the minutes outside their term",
+      minutes_fit_terms and terms_fit_minutes,
+    )
+  }
+}
+
+pub fn State.was_trustee(self, trustee_id: Str, date: Date) -> Bool {
+  @trustees.get(trustee_id) is some(trustee) and trustee.term.covers(date)
+}
+
+fn State.is_within_terms(self, meeting: Meeting) -> Bool {
+  meeting.trustees_named().all(id => @was_trustee(id, meeting.heading.date))
 }

@@ -3,6 +3,7 @@
 import ./roll { day, since_2020 }
 import ./book { Heading }
 import ../share/voting { Quorum }
+import ../share/proceedings { Entry, clock }
 
 // Returns the name of the rule that this edit breaks, if any.
 fn broken_rule(before: State, user_id: Str, role: Role, make_edit: fn(edit State)) -> Text? {
@@ -34,4 +35,21 @@ test "only a secretary writes minutes" {
   expect broken_rule(State {}, "sam", :secretary, db => db.meetings.put("feb", february())) is none
   expect broken_rule(State {}, "ann", :trustee, db => db.meetings.put("feb", february()))
     == "only a secretary writes minutes"
+}
+
+// Ann is on the roll, and has come to February's meeting.
+fn with_ann_present() -> State {
+  var db = State {}, meeting = february()
+  meeting.entries.push(Entry { id: "in", at: clock("18:00"), event: :arrival("ann") })
+  db.trustees.put("ann", Trustee { term: since_2020("Ann").term, account_id: "ann" })
+  db.meetings.put("feb", meeting)
+  db
+}
+
+test "nobody is in the minutes outside their term" {
+  (before, rule) = (with_ann_present(), "nobody is in the minutes outside their term")
+  expect broken_rule(before, "sam", :secretary, db => db.trustees.remove("ann")) == rule
+  expect broken_rule(before, "sam", :secretary, db => {
+    _ = db.meetings.update("feb", meeting => { meeting.heading.date = day("2019-01-01") })
+  }) == rule
 }

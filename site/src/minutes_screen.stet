@@ -9,12 +9,21 @@ import ../../src/meetings
 import ../../src/minutes { Minutes }
 import ./heading_forms { HeadingEditor }
 import ./layout { Wide }
+import ./room { Room }
+import ./timeline { Timeline }
 
 view MinutesScreen(id: Text) at "/meetings/{id}" in Wide {
   live meeting = await Server.minutes.get(id)
 
   <title>"{@meeting.heading.title}, {day_text(@meeting.heading.date)}"</title>
   <Masthead meeting={@meeting}/>
+  <div class="minutes">
+    <div class="margin stack"><Room meeting={@meeting}/></div>
+    <div class="stack">
+      <h2>"Proceedings"</h2>
+      <Timeline meeting={@meeting}/>
+    </div>
+  </div>
 }
 
 view Masthead(meeting: Minutes) {

@@ -1,0 +1,83 @@
+// Arrivals and departures.
+import calls { Edit }
+import time { TimeOfDay }
+import server/backend { Staff, Tx }
+import ../share/proceedings { Entry, Event }
+import ../share/stays { Stay }
+import ./drafting
+import ./state { State }
+
+pub type Direction = arrived | left
+
+pub data Attendance { stays: List<Stay> }
+
+export mutation record(
+  _: Staff,
+  edit db: State,
+  edit tx: Tx,
+  id: Text,
+  trustee_ids: List<Text>,
+  direction: Direction,
+  at: TimeOfDay,
+) {
+  var meeting = drafting.draft(db, id)
+  drafting.check_room_for(meeting, trustee_ids.size)
+  for trustee_id in trustee_ids {
+    event: Event = if direction is :arrived { :arrival(trustee_id) } else { :departure(trustee_id) }
+    proceedings.place(edit meeting.entries, Entry { id: tx.new_id(), at, event })
+  }
+
+  drafting.save(edit db, tx, id, meeting)
+}
+
+// Replaces all of one trustee's times at once, so that adding a forgotten break leaves the rest of
+// the meeting as it was.
+export mutation correct(
+  _: Staff,
+  edit db: State,
+  edit tx: Tx,
+  id: Text,
+  trustee_id: Text,
+  change: Edit<Attendance>,
+) -> Attendance {
+  var meeting = drafting.draft(db, id)
+  corrected = change.over(Attendance { stays: stays.of(meeting.entries, trustee_id) }).stays
+  drafting.check_room_for(meeting, 2 * corrected.size)
+  if corrected.any(stay => (stay.left else stay.arrived) < stay.arrived) {
+    fail calls.invalid("They can't leave before they arrive.")
+  }
+
+  replace_movements(edit meeting.entries, edit tx, trustee_id, corrected)
+  drafting.save(edit db, tx, id, meeting)
+  Attendance { stays: stays.of(meeting.entries, trustee_id) }
+}
+
+// A minute in which nothing has changed keeps its entries, since putting them in again could move
+// them past a vote in that same minute.
+fn replace_movements(edit entries: List<Entry>, edit tx: Tx, trustee_id: Text, corrected: [Stay]) {
+  before = movements(trustee_id, stays.of(entries, trustee_id))
+  after = movements(trustee_id, corrected)
+  entries.retain(
+    entry => entry.event.trustee_id() != trustee_id or is_same_at(entry.at, before, after)
+  )
+  for (at, event) in after {
+    if is_same_at(at, before, after) { continue }
+    proceedings.place(edit entries, Entry { id: tx.new_id(), at, event })
+  }
+}
+
+type Movement = (TimeOfDay, Event)
+
+fn movements(trustee_id: Text, all_stays: [Stay]) -> List<Movement> {
+  var moves = List<Movement>()
+  for stay in all_stays.sorted_by(it => it.arrived) {
+    moves.push((stay.arrived, :arrival(trustee_id)))
+    if stay.left is some(at) { moves.push((at, :departure(trustee_id))) }
+  }
+
+  moves
+}
+
+fn is_same_at(at: TimeOfDay, before: [Movement], after: [Movement]) -> Bool {
+  before.filter(it => it.0 == at) == after.filter(it => it.0 == at)
+}

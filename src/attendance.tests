@@ -1,0 +1,105 @@
+import calls { Seen }
+import tasks
+import test_tabs { css }
+import server/scenarios { kill, start, wait }
+import ../share/proceedings { clock }
+import ./board { Board }
+import ./book { Heading }
+import ./main { play }
+import ./meetings
+import ./roll { day, since_2020 }
+
+with scenarios
+
+test "the secretary marks people in and out, and a trustee follows along" with test_tabs {
+  play(() => {
+    meeting = Board().meet("2027-02-01", quorum: 4)
+    (tab, watching) = (meeting.open_as(meeting.board.sam), meeting.open_as(meeting.board.ann))
+    tab.click("Bo arrived")
+    expect tab.has_text(css("body"), "Enter the time first.")
+    tab.type("Arriving or leaving at", "18:00")
+    tab.click("Bo arrived")
+    expect tab.is_visible("1 of 5, no quorum")
+    tab.type("Arriving or leaving at", "18:05")
+    tab.click("Everyone else arrived")
+    tab.type("Arriving or leaving at", "19:00")
+    tab.click("Cy left")
+    expect tab.is_visible("4 of 5, a quorum")
+
+    wait(5s)
+    expect watching.texts(css(".proceedings > li > time")) == ["18:00", "18:05", "19:00"]
+    expect watching.texts(css(".movement"))
+      == ["Bo arrived.", "Ann, Cy, Di and Ed arrived.", "Cy left."]
+    expect watching.texts(css(".room li small"))
+      == ["18:05 onwards", "18:00 onwards", "18:05–19:00", "18:05 onwards", "18:05 onwards"]
+    expect watching.count(css(".room button")) == 0
+  })
+}
+
+test "on the day of the meeting, a blank time means now" with test_tabs {
+  play(() => {
+    meeting = Board().meet("2027-03-01")
+    tab = meeting.open_as(meeting.board.sam)
+    wait(7m)
+    tab.click("Di arrived")
+    expect meeting.minutes().entries[0].at == clock("09:07")
+  })
+}
+
+test "the secretary adds a break that they forgot" with test_tabs {
+  play(() => {
+    meeting = Board().meet("2027-02-01")
+    meeting.arrive("18:00", "Ann")
+    tab = meeting.open_as(meeting.board.sam)
+    tab.click("Correct the times of Ann")
+    tab.type("Departure 1", "17:00")
+    tab.click("Save")
+    expect tab.is_visible("They can't leave before they arrive.")
+    tab.type("Departure 1", "18:20")
+    tab.click("Add an arrival")
+    tab.type("Arrival 2", "18:40")
+    tab.click("Save")
+    expect tab.texts(css(".room li small"))[..2] == ["18:00–18:20, 18:40 onwards", "Absent"]
+  })
+}
+
+test "when two screens mark the same arrival, one is told that it's been done" {
+  play(() => {
+    meeting = Board().meet("2027-02-01")
+    arrival = meeting.movement("18:00", "Ann", :arrived)
+    replies = tasks.map_index(2, _ => meeting.board.sam.post_call(arrival))
+    expect replies.count(reply => reply.contains("Ann would already be in the room at 18:00")) == 1
+    expect meeting.minutes().entries.size == 1
+  })
+}
+
+test "an arrival is saved once, even if it's sent again after a restart" {
+  play(() => {
+    meeting = Board().meet("2027-02-01")
+    same_call = meeting.board.sam.with_header("idempotency-key", "first")
+    same_call.send(meeting.movement("18:00", "Ann", :arrived))
+    kill()
+    start([])
+    same_call.send(meeting.movement("18:00", "Ann", :arrived))
+    expect meeting.minutes().entries.size == 1
+  })
+}
+
+test "no change to a term or a date leaves someone at a meeting outside their term" {
+  play(() => {
+    board = Board()
+    (meeting, cy) = (board.meet("2027-02-01"), copy board.ids_of("Cy")[0])
+    meeting.arrive("18:00", "Cy")
+    refusal = "Cy is in the minutes of 1 February 2027, so their term has to include that day."
+
+    shorter = Edit.of(since_2020("Cy"), since_2020("Cy", day("2027-01-31")))
+    expect board.sam.send(Server.roll.update(cy, shorter)) fails e and e.message == refusal
+    expect board.sam.send(Server.roll.remove(cy, Seen.of(since_2020("Cy")))) fails e
+      and e.message == refusal
+
+    heading = meeting.minutes().heading
+    earlier = Edit.of(heading, Heading { ..heading, date: day("2019-12-31") })
+    expect board.sam.send(Server.meetings.update(meeting.id, earlier)) fails e
+      and e.message == "Cy wasn't a trustee on 31 December 2019."
+  })
+}
