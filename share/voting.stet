@@ -6,6 +6,18 @@ pub data Votes { in_favour: Count, against: Count, abstaining: Count }
 
 pub fn Votes.total(self) -> Int { @in_favour + @against + @abstaining }
 
+// The votes as a form has them. A blank is 0, unless all are blank, when there's no count yet.
+pub data Tally { in_favour: Count?, against: Count?, abstaining: Count? }
+
+pub fn Tally.new(votes: Votes?) -> Tally {
+  Tally { in_favour: votes?.in_favour, against: votes?.against, abstaining: votes?.abstaining }
+}
+
+pub fn Tally.votes(self) -> Votes? {
+  if self == Tally(none) { return none }
+  Votes { in_favour: @in_favour else 0, against: @against else 0, abstaining: @abstaining else 0 }
+}
+
 // How many trustees have to be able to vote on a motion for the board to decide it.
 pub type Quorum = Int where it >= 1, "A quorum is at least 1."
 

@@ -1,11 +1,12 @@
 // Who may see and do what. Queries get their rows from these functions, and don't test the user
 // themselves. A mutation that's for the secretary takes `Staff`, which refuses everyone else.
 import calls
-import server/backend { User }
+import server/backend { Staff, User }
+import server/private_rows { Private }
 import ./board_time
 import ./roles { Role }
 import ./state { State }
-import ./book { Meeting, Trustee }
+import ./book { Audience, Meeting, Trustee, Wording }
 
 // Someone who may read the minute book. Only this module can make one, so a query can't skip the
 // check.
@@ -34,6 +35,8 @@ pub fn insider(db: State, user: User, now: Moment) -> Insider {
   )
 }
 
+pub fn secretary(staff: Staff) -> Insider { Insider { id: staff.id, rank: staff.role } }
+
 // Everyone who is or has been a trustee, by id.
 pub fn roll(db: State, _reader: Insider) -> List<(Text, Trustee)> { db.trustees.all().to_list() }
 
@@ -43,4 +46,21 @@ pub fn meetings(db: State, _reader: Insider) -> List<(Text, Meeting)> {
 
 pub fn meeting(db: State, _reader: Insider, id: Str) -> Meeting {
   db.meetings.get(id) else fail calls.not_found("That meeting isn't in the book.")
+}
+
+// A visitor passes none as the reader, and gets none for closed business.
+pub fn wording(db: State, reader: Insider?, meeting_id: Str, entry_id: Str) -> Wording? {
+  unseal(reader, try db.wordings.get((meeting_id, entry_id)))
+}
+
+pub fn is_closed(db: State, meeting_id: Str, entry_id: Str) -> Bool {
+  db.wordings.get((meeting_id, entry_id))?.owner != Audience.public.name
+}
+
+// This is the only way to look inside a saved wording, as main.stet claims.
+pub fn unseal(reader: Insider?, stored: Private<Wording>) -> Wording? {
+  claim (result is not none) == (reader is not none or stored.owner == "public")
+
+  audience: Str = if reader is none { Audience.public.name } else { stored.owner }
+  stored.read(private_rows.read_as(audience))
 }

@@ -2,14 +2,15 @@
 import calls { ExportCall }
 import test_tabs { BrowserTab }
 import server/scenarios { TestClient }
-import ../share/voting { Quorum }
-import ./book { Heading }
+import ../share/voting { Count, Outcome, Quorum, Tally }
+import ./book { Heading, Title }
 import ./meetings
 import ./minutes { Minutes }
 import ./people { invited }
 import ./roll { day, seated, since_2020 }
 import ./attendance { Direction }
 import ../share/proceedings { clock }
+import ./motions { Proposal }
 
 // Ann, Bo, Cy, Di and Ed are the trustees. The first two have accounts, and so does Sam, the
 // secretary.
@@ -51,3 +52,29 @@ pub fn Sitting.movement(self, at: Str, names: Str, direction: Direction) -> Expo
 pub fn Sitting.arrive(self, at: Str, names: Str) { @board.sam.send(@movement(at, names, :arrived)) }
 
 pub fn Sitting.leave(self, at: Str, names: Str) { @board.sam.send(@movement(at, names, :left)) }
+
+// An open motion that needs a simple majority.
+pub fn proposed(
+  at: Str,
+  title: Title,
+  in_favour: Count,
+  against: Count = 0,
+  abstaining: Count = 0,
+) -> Proposal {
+  Proposal {
+    at: clock(at),
+    title,
+    text: "That the board agrees: {title}.",
+    is_closed: false,
+    majority: :simple,
+    stood_aside: [],
+    tally: Tally { in_favour, against, abstaining },
+  }
+}
+
+// Records a motion, and returns its id.
+pub fn Sitting.move(self, proposal: Proposal) -> Text {
+  @board.sam.send(Server.motions.add(@id, proposal))
+}
+
+pub fn Sitting.outcomes(self) -> List<Outcome> { @minutes().motions.map(motion => motion.outcome) }

@@ -10,6 +10,15 @@ pub type Title = Text
 
 pub type Place = Text where it.char_count() <= 150, "Keep the place to 150 characters."
 
+pub type Prose = Text
+  where not it.is_blank() and it.char_count() <= 10_000,
+    "Enter some words, in up to 10,000 characters."
+
+pub data Wording { title: Title, text: Prose }
+
+// Whom a wording is for. Closed business is for the board.
+pub type Audience = public | board
+
 // A place on the roll. Not every trustee signs in, so it's separate from an account.
 pub data Trustee { term: Term, account_id: Text? = none }
 

@@ -1,10 +1,11 @@
 // Every change to a meeting's minutes begins with `draft` and ends with `save`.
 import calls
 import server/backend { Tx }
-import ./book { Meeting }
+import server/private_rows { Private }
+import ./book { Audience, Meeting, Wording }
 import ./state { State }
 import ../share/calendar { clock_text, day_text }
-import ../share/proceedings
+import ../share/proceedings { Entry }
 
 // Checking the minutes takes time that grows with the square of their length. No real meeting comes
 // near this.
@@ -17,8 +18,22 @@ pub fn draft(db: State, id: Str) -> Meeting {
 pub fn save(edit db: State, _tx: Tx, id: Str, take meeting: Meeting) {
   check_terms(db, meeting)
   check_movements(db, meeting)
+  if proceedings.miscounted(meeting.entries).first() is some(position) {
+    fail calls.invalid(miscount_text(meeting.entries, position))
+  }
+
   meeting.revision += 1
   db.meetings.put(id, meeting)
+}
+
+pub fn put_wording(edit db: State, id: Str, entry_id: Str, audience: Audience, wording: Wording) {
+  db.wordings.put((id, entry_id), Private(audience.name, wording))
+}
+
+pub fn remove_entry(edit db: State, tx: Tx, id: Str, take meeting: Meeting, entry_id: Str) {
+  meeting.entries.retain(entry => entry.id != entry_id)
+  save(edit db, tx, id, meeting)
+  db.wordings.remove((id, entry_id))
 }
 
 pub fn check_room_for(meeting: Meeting, new_entries: Int) {
@@ -41,6 +56,14 @@ fn check_movements(db: State, meeting: Meeting) {
   }
 
   fail calls.invalid("{name} wouldn't be in the room at {at}, so can't leave then.")
+}
+
+fn miscount_text(entries: [Entry], position: Int) -> Text {
+  Entry { at, event: :motion(motion), .. } = entries[position] else panic("only a motion has votes")
+  voters = proceedings.voters(entries[..position], motion.stood_aside).size
+    .with_noun("trustee", "trustees")
+  counted = motion.votes?.total() else 0
+  "The votes and abstentions come to {counted}, but {voters} could vote at {clock_text(at)}."
 }
 
 fn name_of(db: State, trustee_id: Str) -> Text {

@@ -48,5 +48,6 @@ export mutation update(
 export mutation remove(_: Staff, edit db: State, id: Text, revision: Seen<Int>) {
   meeting = drafting.draft(db, id)
   revision.check_unchanged(meeting.revision)
+  for entry in meeting.entries { db.wordings.remove((id, entry.id)) }
   db.meetings.remove(id)
 }

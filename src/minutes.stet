@@ -1,10 +1,15 @@
 // One meeting's minutes, as the board and its secretary read them.
 import server/backend { Now, User }
 import ../share/proceedings { Entry }
-import ./access
-import ./book { Heading, Seat }
+import ./access { Insider }
+import ./book { Heading, Meeting, Seat }
 import ./roll
 import ./state { State }
+import ./motions { Proposal }
+import ../share/voting { Outcome }
+
+// `voters` has the ids of those who could vote.
+pub data MinutedMotion { key id: Text, proposal: Proposal, voters: Set<Text>, outcome: Outcome }
 
 pub data Minutes {
   id: Text,
@@ -12,6 +17,7 @@ pub data Minutes {
   heading: Heading,
   board: List<Seat>,
   entries: List<Entry>,
+  motions: List<MinutedMotion>,
   may_edit: Bool,
 }
 
@@ -24,6 +30,23 @@ export query get(user: User, db: State, now: Now, id: Text) -> Minutes {
     heading: meeting.heading,
     board: roll.board_on(db, meeting.heading.date),
     entries: meeting.entries,
+    motions: motions_of(db, reader, id, meeting),
     may_edit: reader.may_record(),
   }
+}
+
+fn motions_of(db: State, reader: Insider, id: Str, meeting: Meeting) -> List<MinutedMotion> {
+  var minuted = List<MinutedMotion>()
+  for position, entry in meeting.entries {
+    :motion(motion) = entry.event else continue
+    earlier = meeting.entries[..position]
+    minuted.push(MinutedMotion {
+      id: entry.id,
+      proposal: motions.proposal_of(db, reader, id, entry, motion),
+      voters: proceedings.voters(earlier, motion.stood_aside),
+      outcome: motion.outcome(earlier, meeting.heading.quorum),
+    })
+  }
+
+  minuted
 }

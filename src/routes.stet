@@ -10,6 +10,7 @@ import ./roll
 import ./meetings
 import ./minutes
 import ./attendance
+import ./motions
 
 // To keep one user from filling the server, add `calls_per_tenant` (`stet doc OVERLOAD`).
 pub fn config() -> http.Config {
@@ -24,6 +25,7 @@ pub fn add(edit router: backend.Router) {
   attendance.add_routes(edit router)
   meetings.add_routes(edit router)
   minutes.add_routes(edit router)
+  motions.add_routes(edit router)
   people.add_routes(edit router)
   reset.add_routes(edit router)
   roll.add_routes(edit router)

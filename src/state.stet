@@ -2,11 +2,13 @@
 // synced to a log on disk before the reply is sent.
 import time { Date }
 import server/members
+import server/private_rows { Private }
 import server/saved_state
 import server/store
 import ./roles { Role }
 import ../share/terms { PersonName }
-import ./book { Meeting, Trustee }
+import ./book { Meeting, Trustee, Wording }
+import ../share/proceedings
 
 pub data TrusteeIndexes { account: store.Index<Text> }
 
@@ -21,6 +23,9 @@ pub type State {
   pub names: store.Table<Text, PersonName> = store.Table(),
   pub trustees: store.Table<Text, Trustee, store.InMemory, TrusteeIndexes> = store.Table(),
   pub meetings: store.Table<Text, Meeting> = store.Table(),
+
+  // By meeting and entry. Each is owned by its Audience, and only access.stet can look inside.
+  pub wordings: store.Table<(Text, Text), Private<Wording>> = store.Table(),
 }
 
 pub State is store.Tables
@@ -46,7 +51,7 @@ pub State is saved_state.Stored {
   // This runs after every change, whichever mutation or job made it. If a rule is broken, nothing
   // is saved. Each `proved require` also has the prover show that no mutation breaks that rule.
   fn rules(before: State, after: State, edit tx: saved_state.Tx) {
-    State { names, trustees, meetings } = after
+    State { names, trustees, meetings, wordings } = after
     is_secretary = tx.role >= Role.secretary.rank()
 
     only_own_name = names.all_changes(before.names, (account_id, _, _) => account_id == tx.user_id)
@@ -57,6 +62,7 @@ pub State is saved_state.Stored {
     proved require kept_roll
 
     are_same_minutes = meetings.all_changes(before.meetings, (_, _, _) => false)
+      and wordings.all_changes(before.wordings, (_, _, _) => false)
     kept_writers =
       tx.keeps_rule("only a secretary writes minutes", is_secretary or are_same_minutes)
     proved require kept_writers
@@ -65,6 +71,14 @@ pub State is saved_state.Stored {
   // These hold for all the rows, so a release also tests them on the data that it starts with.
   fn invariants(before: State, after: State, edit checks: saved_state.Checks) {
     State { trustees, meetings, .. } = after
+
+    votes_add_up = meetings.all_new_values(
+      before.meetings,
+      meeting => meeting.entries,
+      entries => proceedings.miscounted(entries).is_empty(),
+    )
+    kept_votes = checks.keeps_rule("votes add up to the trustees who could vote", votes_add_up)
+    proved require kept_votes
 
     minutes_fit_terms = meetings.all_changes(before.meetings, (_, _, saved) => {
       after.is_within_terms(saved else return true)

@@ -2,8 +2,8 @@
 // one were weakened or removed.
 import ./roll { day, since_2020 }
 import ./book { Heading }
-import ../share/voting { Quorum }
-import ../share/proceedings { Entry, clock }
+import ../share/voting { Count, Quorum, Votes }
+import ../share/proceedings { Entry, Motion, clock }
 
 // Returns the name of the rule that this edit breaks, if any.
 fn broken_rule(before: State, user_id: Str, role: Role, make_edit: fn(edit State)) -> Text? {
@@ -52,4 +52,27 @@ test "nobody is in the minutes outside their term" {
   expect broken_rule(before, "sam", :secretary, db => {
     _ = db.meetings.update("feb", meeting => { meeting.heading.date = day("2019-01-01") })
   }) == rule
+}
+
+fn add_motion(edit db: State, id: Str, in_favour: Count) {
+  motion = Motion {
+    majority: :simple,
+    stood_aside: [],
+    votes: Votes { in_favour, against: 0, abstaining: 0 },
+  }
+
+  entry = Entry { id, at: clock("18:30"), event: :motion(motion) }
+  _ = db.meetings.update("feb", meeting => meeting.entries.push(entry))
+}
+
+test "votes add up to the trustees who could vote" {
+  expect broken_rule(with_ann_present(), "sam", :secretary, db => add_motion(edit db, "maps", 1))
+    is none
+  in_favour: Count = each(0, 2)
+  expect broken_rule(
+    with_ann_present(),
+    "sam",
+    :secretary,
+    db => add_motion(edit db, "maps", in_favour),
+  ) == "votes add up to the trustees who could vote"
 }

@@ -1,0 +1,100 @@
+// Recording motions and their votes.
+import calls { Edit, Seen }
+import time { TimeOfDay }
+import server/backend { Staff, Tx }
+import ../share/proceedings { Entry, Motion }
+import ../share/voting { Majority, Tally }
+import ./access { Insider }
+import ./book { Audience, Meeting, Prose, Title, Wording }
+import ./drafting
+import ./state { State }
+
+// A motion as the secretary enters it.
+pub data Proposal {
+  at: TimeOfDay,
+  title: Title,
+  text: Prose,
+  is_closed: Bool,
+  majority: Majority,
+  stood_aside: List<Text>,
+  tally: Tally,
+}
+
+export mutation add(_: Staff, edit db: State, edit tx: Tx, id: Text, proposal: Proposal) -> Text {
+  meeting = drafting.draft(db, id)
+  drafting.check_room_for(meeting, 1)
+  motion_id = tx.new_id()
+  save(edit db, tx, id, meeting, motion_id, proposal)
+  motion_id
+}
+
+export mutation update(
+  staff: Staff,
+  edit db: State,
+  edit tx: Tx,
+  id: Text,
+  motion_id: Text,
+  change: Edit<Proposal>,
+) -> Proposal {
+  meeting = drafting.draft(db, id)
+  proposal = change.over(saved_proposal(db, access.secretary(staff), id, meeting, motion_id))
+  save(edit db, tx, id, meeting, motion_id, proposal)
+  Proposal { ..proposal, tally: Tally(proposal.tally.votes()) }
+}
+
+export mutation remove(
+  staff: Staff,
+  edit db: State,
+  edit tx: Tx,
+  id: Text,
+  motion_id: Text,
+  seen: Seen<Proposal>,
+) {
+  meeting = drafting.draft(db, id)
+  seen.check_unchanged(saved_proposal(db, access.secretary(staff), id, meeting, motion_id))
+  drafting.remove_entry(edit db, tx, id, meeting, motion_id)
+}
+
+pub fn proposal_of(db: State, reader: Insider, id: Str, entry: Entry, motion: Motion) -> Proposal {
+  wording = access.wording(db, reader, id, entry.id) else panic("every motion has a wording")
+  Proposal {
+    at: entry.at,
+    title: wording.title,
+    text: wording.text,
+    is_closed: access.is_closed(db, id, entry.id),
+    majority: motion.majority,
+    stood_aside: motion.stood_aside,
+    tally: Tally(motion.votes),
+  }
+}
+
+fn saved_proposal(
+  db: State,
+  reader: Insider,
+  id: Str,
+  meeting: Meeting,
+  motion_id: Str,
+) -> Proposal {
+  if meeting.entries.first_where(it => it.id == motion_id) is some(entry)
+      and entry.event is :motion(motion) {
+    return proposal_of(db, reader, id, entry, motion)
+  }
+
+  fail calls.not_found("That motion has been removed from the minutes.")
+}
+
+fn save(
+  edit db: State,
+  tx: Tx,
+  id: Str,
+  take meeting: Meeting,
+  motion_id: Str,
+  proposal: Proposal,
+) {
+  Proposal { at, title, text, is_closed, majority, stood_aside, tally } = proposal
+  motion = Motion { majority, stood_aside, votes: tally.votes() }
+  proceedings.place(edit meeting.entries, Entry { id: motion_id, at, event: :motion(motion) })
+  drafting.save(edit db, tx, id, meeting)
+  audience: Audience = if is_closed { :board } else { :public }
+  drafting.put_wording(edit db, id, motion_id, audience, Wording { title, text })
+}

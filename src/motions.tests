@@ -1,0 +1,77 @@
+import tasks
+import server/scenarios
+import ./board { Board, proposed }
+import ./main { play }
+
+with scenarios
+
+test "votes have to add up to those who were in the room and didn't stand aside" {
+  play(() => {
+    meeting = Board().meet("2027-02-01")
+    meeting.arrive("18:00", "Ann Bo Cy Di")
+    meeting.arrive("19:00", "Ed")
+    stood_aside = meeting.board.ids_of("Bo")
+
+    expect meeting.move(Proposal { ..proposed("18:30", "Maps", 3, 1), stood_aside }) fails e
+      and e.message == "The votes and abstentions come to 4, but 3 trustees could vote at 18:30."
+    expect meeting.move(Proposal { ..proposed("18:30", "Maps", 2), stood_aside }) fails _
+    expect meeting.minutes().motions.is_empty()
+
+    _ = meeting.move(Proposal { ..proposed("18:30", "Maps", 2, 0, 1), stood_aside })
+    expect meeting.outcomes() == [:carried]
+  })
+}
+
+test "each motion needs a quorum of its own" {
+  play(() => {
+    meeting = Board().meet("2027-02-01")
+    meeting.arrive("18:00", "Ann Bo Cy")
+    _ = meeting.move(proposed("18:10", "Maps", 3))
+    _ = meeting.move(Proposal {
+      ..proposed("18:20", "Van", 2),
+      stood_aside: meeting.board.ids_of("Bo"),
+    })
+
+    meeting.leave("18:30", "Cy")
+    _ = meeting.move(proposed("18:30", "Tea", 2))
+    expect meeting.outcomes() == [:carried, :no_quorum, :no_quorum]
+  })
+}
+
+test "of a vote and an earlier departure that are sent together, only one is saved" {
+  play(() => {
+    meeting = Board().meet("2027-02-01")
+    meeting.arrive("18:00", "Ann Bo Cy Di")
+    sam = meeting.board.sam
+    simulate(only: [], () => {
+      replies = tasks.map_index(2, i => if i == 0 {
+        sam.post_call(Server.motions.add(meeting.id, proposed("18:30", "Maps", 4)))
+      } else {
+        sam.post_call(meeting.movement("18:15", "Di", :left))
+      })
+
+      expect replies.count(reply => reply.status() == 200) == 1
+      expect meeting.minutes().entries.size == 5
+    })
+  })
+}
+
+test "a motion can't be edited or removed from a screen that's out of date" {
+  play(() => {
+    meeting = Board().meet("2027-02-01")
+    meeting.arrive("18:00", "Ann Bo Cy")
+    (sam, open) = (meeting.board.sam, proposed("18:10", "Pay", 3))
+    id = meeting.move(open)
+    _ = sam.send(Server.motions.update(meeting.id, id, Edit.of(open, Proposal {
+      ..open,
+      is_closed: true,
+    })))
+
+    late = Edit.of(open, proposed("18:10", "Salary", 3))
+    expect sam.send(Server.motions.update(meeting.id, id, late)) fails e
+      and e.code == "changed_elsewhere"
+    expect sam.send(Server.motions.remove(meeting.id, id, Seen.of(open))) fails e
+      and e.code == "changed_elsewhere"
+    expect meeting.minutes().motions[0].proposal.is_closed
+  })
+}
