@@ -15,6 +15,16 @@
 .facts > span { display: inline-flex; align-items: center; gap: .35rem }
 .two-lines { display: grid; padding-block: .35rem }
 
+.wording { margin: 0; max-width: 46rem; font: 1.075rem/1.55 var(--font-serif); white-space: pre-line; overflow-wrap: anywhere }
+.particulars { display: grid; grid-template-columns: 6rem minmax(0, 1fr); gap: .2rem .75rem; margin: 0; font-size: .875rem }
+.particulars dt { color: var(--muted-foreground); font-weight: normal }
+.particulars dd { margin: 0 }
+.motion { --gap: .65rem }
+
+/* Closed business is hatched, as restricted ground is on a map. */
+.closed { background: repeating-linear-gradient(135deg, var(--muted) 0 7px, var(--card) 7px 14px) }
+
+.labelled { display: grid; gap: .4rem }
 .form-dialog { width: 42rem }
 .field-row { display: grid; grid-template-columns: repeat(auto-fit, minmax(10rem, 1fr)); gap: 1rem; align-items: start }
 

@@ -1,4 +1,5 @@
 import tasks
+import test_tabs { css }
 import server/scenarios
 import ./board { Board, proposed }
 import ./main { play }
@@ -73,5 +74,75 @@ test "a motion can't be edited or removed from a screen that's out of date" {
     expect sam.send(Server.motions.remove(meeting.id, id, Seen.of(open))) fails e
       and e.code == "changed_elsewhere"
     expect meeting.minutes().motions[0].proposal.is_closed
+  })
+}
+
+// ## Through the page
+
+test "the form checks a vote as it's typed, and the minutes show it" with test_tabs {
+  play(() => {
+    meeting = Board().meet("2027-02-01")
+    meeting.arrive("18:00", "Ann Bo Cy Di Ed")
+    tab = meeting.open_as(meeting.board.sam)
+    tab.click("Record a motion")
+    tab.type("Title", "Plotter")
+    tab.type("Wording", "That we buy a plotter.")
+    tab.type("Stood aside over a conflict of interest", "b")
+    tab.click(css("[role=option]", text: "Bo"))
+    expect tab.is_visible("4 may vote: Ann, Cy, Di and Ed.")
+
+    tab.type("For", "3")
+    expect tab.is_visible("The count comes to 3, and has to be 4.")
+    tab.click("Save")
+    expect tab.is_visible(
+      "The votes and abstentions come to 3, but 4 trustees could vote at 18:00."
+    )
+    tab.type("Against", "1")
+    expect tab.is_visible("The motion is carried.")
+    tab.click("Save")
+
+    expect tab.texts(css(".motion .badge")) == ["Carried"]
+    expect tab.texts(css(".motion .votes")) == ["3 for, 1 against, 0 abstained"]
+    expect tab.attribute(css(".in-favour"), "style")?.contains("3") == true
+    expect tab.attribute(css(".against"), "style")?.contains("1") == true
+    expect tab.texts(css(".motion dd"))
+      == ["4: Ann, Cy, Di and Ed", "Bo", "Simple majority, with a quorum of 3"]
+  })
+}
+
+test "a motion is tabled, then counted, and then removed" with test_tabs {
+  play(() => {
+    meeting = Board().meet("2027-02-01")
+    meeting.arrive("18:00", "Ann Bo Cy Di Ed")
+    _ = meeting.move(Proposal { ..proposed("18:10", "Merger", 0), tally: Tally(none) })
+    tab = meeting.open_as(meeting.board.sam)
+    expect tab.texts(css(".outcome")) == ["Not counted yet"]
+
+    tab.click("Edit Merger")
+    tab.type("Needs", "Two-thirds majority")
+    tab.type("For", "3")
+    tab.type("Against", "2")
+    tab.click("Save")
+    expect tab.texts(css(".outcome")) == ["Lost"]
+
+    tab.click("Remove Merger")
+    tab.click("Remove")
+    expect tab.count(css(".motion")) == 0
+  })
+}
+
+test "a motion is recorded once, whatever the network does" with test_tabs {
+  play(() => {
+    meeting = Board().meet("2027-02-01")
+    meeting.arrive("18:00", "Ann Bo Cy")
+    tab = meeting.open_as(meeting.board.sam)
+    tab.click("Record a motion")
+    tab.type("Title", "Plotter")
+    tab.type("Wording", "That we buy a plotter.")
+    tab.click("All in favour")
+    tab.set_network(each(:lost_request(1), :lost_reply(1), :repeat(5s)))
+    tab.click("Save")
+    scenarios.wait(45s)
+    expect meeting.outcomes() == [:carried] and not tab.is_visible("A new motion")
   })
 }

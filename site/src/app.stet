@@ -11,7 +11,7 @@ import ./meetings_screen
 import ./minutes_screen
 
 // What a secretary has typed may be closed business, so it doesn't outlast their session.
-const config = site.Config { erase_unsent_at_sign_out: true }
+const config = site.Config { language: "en-GB", erase_unsent_at_sign_out: true }
 
 // This takes a screen's place if there's no such address, or if a query that the screen awaits is
 // refused.

@@ -9,3 +9,7 @@
 @media screen and (width >= 60rem) and (height >= 40rem) {
   .margin { position: sticky; top: 4.5rem; max-height: calc(100dvh - 5.5rem); overflow-y: auto }
 }
+
+@media (width >= 36rem) {
+  .new-business { margin-inline-start: 3.45rem }
+}

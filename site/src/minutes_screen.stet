@@ -11,6 +11,7 @@ import ./heading_forms { HeadingEditor }
 import ./layout { Wide }
 import ./room { Room }
 import ./timeline { Timeline }
+import ./motion_forms { NewMotion }
 
 view MinutesScreen(id: Text) at "/meetings/{id}" in Wide {
   live meeting = await Server.minutes.get(id)
@@ -22,6 +23,7 @@ view MinutesScreen(id: Text) at "/meetings/{id}" in Wide {
     <div class="stack">
       <h2>"Proceedings"</h2>
       <Timeline meeting={@meeting}/>
+      if @meeting.may_edit { <NewBusiness meeting={@meeting}/> }
     </div>
   </div>
 }
@@ -68,5 +70,18 @@ view Masthead(meeting: Minutes) {
   </header>
   if @is_editing {
     <HeadingEditor id={meeting.id} heading={@heading} on.close={@is_editing = false}/>
+  }
+}
+
+view NewBusiness(meeting: Minutes) {
+  var is_adding_motion = false
+
+  <div class="new-business row screen-only">
+    <button class="primary" on.click={@is_adding_motion = true}>
+      <Icon name={icons.gavel}/>"Record a motion"
+    </button>
+  </div>
+  if @is_adding_motion {
+    <NewMotion meeting={meeting} on.close={@is_adding_motion = false}/>
   }
 }

@@ -1,4 +1,5 @@
 // Small views that several screens use.
+import icons { Icon }
 import widgets/dialog
 
 // An input and its label. If what's typed is refused, Stet puts the reason after the label, inside
@@ -16,4 +17,29 @@ pub view FormDialog(title: Str, on.close, children: view()) {
 pub view FormButtons(submit: Str = "Save", on.cancel) {
   <button type="button" on.click={on.cancel()}>"Cancel"</button>
   <button class="primary">{submit}</button>
+}
+
+pub view ClosedBadge() {
+  <span class="badge"><Icon name={icons.lock}/>"Closed business"</span>
+}
+
+pub view EntryButtons(title: Str, on.change, on.remove) {
+  <div class="end screen-only">
+    <button
+      class="ghost icon small"
+      aria-label="Edit {title}"
+      data-tip="Edit"
+      on.click={on.change()}
+    >
+      <Icon name={icons.pencil}/>
+    </button>
+    <button
+      class="ghost icon small"
+      aria-label="Remove {title}"
+      data-tip="Remove"
+      on.click={await on.remove()}
+    >
+      <Icon name={icons.trash_2}/>
+    </button>
+  </div>
 }

@@ -4,6 +4,7 @@ import ../../share/calendar { clock_text }
 import ../../share/proceedings { Entry }
 import ../../src/minutes { Minutes }
 import ./phrases
+import ./motion_card { MotionCard }
 
 // One line of the minutes. People who come or go together share a line, which has the first of
 // their entries.
@@ -37,7 +38,9 @@ pub view Timeline(meeting: Minutes) {
         match line.entry.event {
           :arrival(_) => <p class="movement"><Icon name={icons.log_in}/>"{who} arrived."</p>
           :departure(_) => <p class="movement"><Icon name={icons.log_out}/>"{who} left."</p>
-          :motion(_) => {}
+          :motion(_) => if meeting.motions.first_where(it => it.id == line.id) is some(motion) {
+            <MotionCard meeting={meeting} motion={motion}/>
+          }
         }
       </li>
     }

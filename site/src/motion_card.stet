@@ -1,0 +1,71 @@
+// A motion in the minutes, with its vote and what came of it.
+import calls
+import widgets/dialog
+import ../../share/voting { Outcome }
+import ../../src/minutes { MinutedMotion, Minutes }
+import ../../src/motions
+import ./motion_forms { MotionEditor }
+import ./parts { ClosedBadge, EntryButtons }
+import ./phrases
+import ./vote_bar { VoteBar }
+
+table tone(outcome: Outcome) -> Literal {
+  :carried   => "success"
+  :lost      => "danger"
+  :no_quorum => "warning"
+  :uncounted => ""
+}
+
+pub view MotionCard(meeting: Minutes, motion: MinutedMotion) {
+  live proposal = motion.proposal
+  live decision = calls.deciding_on(@proposal)
+  var is_editing = false
+
+  fn remove() {
+    if await dialog.confirm("Remove “{@proposal.title}”?", accept: "Remove", is_destructive: true) {
+      await Server.motions.remove(meeting.id, motion.id, @decision.seen)
+    }
+  }
+
+  <article class="motion card stack" class.closed={@proposal.is_closed}>
+    <div class="row">
+      <h3>{@proposal.title}</h3>
+      <span class="badge outcome {tone(motion.outcome)}">{motion.outcome.label}</span>
+      if @proposal.is_closed { <ClosedBadge/> }
+      if meeting.may_edit {
+        <EntryButtons
+          title={@proposal.title}
+          on.change={@is_editing = true}
+          on.remove={await remove()}
+        />
+      }
+    </div>
+    <p class="wording">{@proposal.text}</p>
+    if @proposal.tally.votes() is some(votes) { <VoteBar votes={votes}/> }
+    <Particulars meeting={meeting} motion={motion}/>
+    if @is_editing {
+      <MotionEditor meeting={meeting} motion={motion} on.close={@is_editing = false}/>
+    }
+  </article>
+}
+
+view Particulars(meeting: Minutes, motion: MinutedMotion) {
+  stood_aside = Set.of(motion.proposal.stood_aside)
+
+  <dl class="particulars">
+    <dt>"Could vote"</dt>
+    <dd>
+      if motion.voters.size == 0 {
+        "Nobody"
+      } else {
+        "{motion.voters.size}: {phrases.names(meeting.board, motion.voters)}"
+      }
+    </dd>
+    if stood_aside.size > 0 {
+      <dt>"Stood aside"</dt>
+      <dd>{phrases.names(meeting.board, stood_aside)}</dd>
+    }
+    <dt>"Needed"</dt>
+    <dd>"{motion.proposal.majority.label}, with a quorum of {meeting.heading.quorum}"</dd>
+  </dl>
+}

@@ -1,0 +1,75 @@
+// The forms that record a motion and change one.
+import drafts
+import editing { Draft }
+import ../../src/minutes { MinutedMotion, Minutes }
+import ../../src/motions { Proposal }
+import ./meeting_clock { suggested_time }
+import ./parts { Field, FormButtons, FormDialog }
+import ./vote_fields { VoteFields }
+
+pub view NewMotion(meeting: Minutes, on.close) {
+  var suggested = suggested_time(meeting)
+  var draft = Draft<Proposal>.blank().preset((edit new) => {
+    new.majority.set(:simple)
+    if @suggested is some(at) { new.at.set(at) }
+  })
+
+  <FormDialog title="A new motion" on.close={on.close()}>
+    <form
+      edits={edit @draft}
+      key={meeting.id}
+      on.submit={
+        _ = await Server.motions.add(meeting.id, form)
+        await on.close()
+      }
+    >
+      <drafts.Autosave name="new motion"/>
+      <WordingFields proposal={edit @draft}/>
+      <VoteFields meeting={meeting} motion_id="" proposal={edit @draft}/>
+      <footer>
+        <button
+          type="button"
+          on.click={
+            form.reset()
+            on.close()
+          }
+        >
+          "Discard"
+        </button>
+        <button class="primary">"Save"</button>
+      </footer>
+    </form>
+  </FormDialog>
+}
+
+pub view MotionEditor(meeting: Minutes, motion: MinutedMotion, on.close) {
+  var draft = Draft.of(motion.proposal)
+
+  <FormDialog title="Edit the motion" on.close={on.close()}>
+    <form
+      edits={edit @draft}
+      key={motion.id}
+      on.submit={
+        await Server.motions.update(meeting.id, motion.id, form)
+        await on.close()
+      }
+    >
+      <WordingFields proposal={edit @draft}/>
+      <VoteFields meeting={meeting} motion_id={motion.id} proposal={edit @draft}/>
+      <footer><FormButtons on.cancel={on.close()}/></footer>
+    </form>
+  </FormDialog>
+}
+
+view WordingFields(edit proposal: Draft<Proposal>) {
+  <Field label="Title" value={edit @proposal.title} required autocomplete="off"/>
+  <div>
+    <label>
+      "Wording" <textarea value={edit @proposal.text} placeholder="That…" required></textarea>
+    </label>
+  </div>
+  <label>
+    <input type="checkbox" checked={edit @proposal.is_closed}/>
+    "Closed business: keep the title and wording from visitors"
+  </label>
+}

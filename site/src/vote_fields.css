@@ -1,0 +1,8 @@
+.tally { display: grid; grid-template-columns: repeat(3, minmax(0, 1fr)) auto; gap: .75rem; align-items: end }
+.vote-check { padding: .7rem .9rem; border-radius: var(--radius); background: var(--secondary) }
+.vote-check p { margin: 0 }
+
+@media (width < 36rem) {
+  .tally { grid-template-columns: repeat(3, minmax(0, 1fr)) }
+  .tally > button { grid-column: 1 / -1 }
+}
