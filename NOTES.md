@@ -36,3 +36,4 @@ The brief doesn't settle these. Each has the answer that the app gives today.
 - A motion needs more votes for than against, or two thirds of the votes cast if the secretary says so. Those who abstain count towards the quorum, but not towards the majority.
 - A meeting lies within one day. Its entries go in order of time, and those in the same minute in the order that they were recorded.
 - A meeting has at most 500 entries.
+- A motion can be saved before it's counted. A change of attendance that upsets a count is refused, unless the secretary agrees to clear that count.

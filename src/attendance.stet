@@ -6,8 +6,14 @@ import ../share/proceedings { Entry, Event }
 import ../share/stays { Stay }
 import ./drafting
 import ./state { State }
+import ./book { Meeting }
+import ../share/calendar { clock_text }
 
 pub type Direction = arrived | left
+
+// Whether the secretary has agreed to enter again any vote that a change makes wrong. They agree
+// for the revision that they saw, so a vote that has been recorded since isn't cleared unasked.
+pub type Recount = not_agreed | agreed(Int)
 
 pub data Attendance { stays: List<Stay> }
 
@@ -19,6 +25,7 @@ export mutation record(
   trustee_ids: List<Text>,
   direction: Direction,
   at: TimeOfDay,
+  recount: Recount,
 ) {
   var meeting = drafting.draft(db, id)
   drafting.check_room_for(meeting, trustee_ids.size)
@@ -27,7 +34,7 @@ export mutation record(
     proceedings.place(edit meeting.entries, Entry { id: tx.new_id(), at, event })
   }
 
-  drafting.save(edit db, tx, id, meeting)
+  save(edit db, tx, id, meeting, recount)
 }
 
 // Replaces all of one trustee's times at once, so that adding a forgotten break leaves the rest of
@@ -38,6 +45,7 @@ export mutation correct(
   edit tx: Tx,
   id: Text,
   trustee_id: Text,
+  recount: Recount,
   change: Edit<Attendance>,
 ) -> Attendance {
   var meeting = drafting.draft(db, id)
@@ -48,8 +56,23 @@ export mutation correct(
   }
 
   replace_movements(edit meeting.entries, edit tx, trustee_id, corrected)
-  drafting.save(edit db, tx, id, meeting)
+  save(edit db, tx, id, meeting, recount)
   Attendance { stays: stays.of(meeting.entries, trustee_id) }
+}
+
+fn save(edit db: State, tx: Tx, id: Str, take meeting: Meeting, recount: Recount) {
+  drafting.check_attendance(db, meeting)
+  positions = proceedings.miscounted(meeting.entries)
+  if not positions.is_empty() and recount != :agreed(meeting.revision) {
+    times = positions.map(position => clock_text(meeting.entries[position].at)).join(", ")
+    fail calls.invalid("That changes who could vote at {times}.").with_code("needs_recount")
+  }
+
+  for position in positions {
+    if edit meeting.entries[position].event is :motion(motion) { motion.votes = none }
+  }
+
+  drafting.save(edit db, tx, id, meeting)
 }
 
 // A minute in which nothing has changed keeps its entries, since putting them in again could move

@@ -3,7 +3,7 @@ import tasks
 import test_tabs { css }
 import server/scenarios { kill, start, wait }
 import ../share/proceedings { clock }
-import ./board { Board }
+import ./board { Board, proposed }
 import ./book { Heading }
 import ./main { play }
 import ./meetings
@@ -101,5 +101,56 @@ test "no change to a term or a date leaves someone at a meeting outside their te
     earlier = Edit.of(heading, Heading { ..heading, date: day("2019-12-31") })
     expect board.sam.send(Server.meetings.update(meeting.id, earlier)) fails e
       and e.message == "Cy wasn't a trustee on 31 December 2019."
+  })
+}
+
+test "a departure that upsets a vote clears it, but only if the secretary agrees" with test_tabs {
+  play(() => {
+    meeting = Board().meet("2027-02-01")
+    meeting.arrive("18:00", "Ann Bo Cy Di")
+    _ = (meeting.move(proposed("18:10", "Maps", 4)), meeting.move(proposed("18:30", "Van", 4)))
+    tab = meeting.open_as(meeting.board.sam)
+    tab.type("Arriving or leaving at", "18:20")
+    tab.click("Di left")
+    expect tab.is_visible("That changes who could vote at 18:30.")
+    tab.click("Cancel")
+    expect meeting.outcomes() == [:carried, :carried]
+
+    if each(true, false) {
+      tab.click("Di left")
+    } else {
+      tab.click("Correct the times of Di")
+      tab.type("Departure 1", "18:20")
+      tab.click("Save")
+    }
+
+    tab.click("Clear those votes")
+    expect meeting.outcomes() == [:carried, :uncounted] and tab.is_visible("18:00–18:20")
+    expect tab.count(css("dialog")) == 0
+  })
+}
+
+test "agreeing to a recount doesn't clear a vote that's been recorded since" {
+  play(() => {
+    meeting = Board().meet("2027-02-01")
+    meeting.arrive("18:00", "Ann Bo Cy Di")
+    leaving = meeting.movement("18:20", "Di", :left, :agreed(meeting.minutes().revision))
+    _ = meeting.move(proposed("18:30", "Van", 4))
+    expect meeting.board.sam.send(leaving) fails e and e.code == "needs_recount"
+  })
+}
+
+test "a correction doesn't move an arrival past a vote in the same minute" {
+  play(() => {
+    meeting = Board().meet("2027-02-01")
+    meeting.arrive("18:00", "Ann Bo Cy")
+    _ = meeting.move(proposed("18:00", "Maps", 3))
+    cy = copy meeting.board.ids_of("Cy")[0]
+    before = Attendance { stays: stays.of(meeting.minutes().entries, cy) }
+    after = Attendance { stays: [Stay { ..before.stays[0], left: clock("19:00") }] }
+    _ = meeting.board.sam.send(
+      Server.attendance.correct(meeting.id, cy, :not_agreed, Edit.of(before, after))
+    )
+    expect meeting.outcomes() == [:carried]
   })
 }

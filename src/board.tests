@@ -8,7 +8,7 @@ import ./meetings
 import ./minutes { Minutes }
 import ./people { invited }
 import ./roll { day, seated, since_2020 }
-import ./attendance { Direction }
+import ./attendance { Direction, Recount }
 import ../share/proceedings { clock }
 import ./motions { Proposal }
 
@@ -45,8 +45,14 @@ pub fn Sitting.open_as(self, reader: TestClient) -> BrowserTab {
   reader.open_tab("/meetings/{@id}")
 }
 
-pub fn Sitting.movement(self, at: Str, names: Str, direction: Direction) -> ExportCall<()> {
-  Server.attendance.record(@id, @board.ids_of(names), direction, clock(at))
+pub fn Sitting.movement(
+  self,
+  at: Str,
+  names: Str,
+  direction: Direction,
+  recount: Recount = :not_agreed,
+) -> ExportCall<()> {
+  Server.attendance.record(@id, @board.ids_of(names), direction, clock(at), recount)
 }
 
 pub fn Sitting.arrive(self, at: Str, names: Str) { @board.sam.send(@movement(at, names, :arrived)) }

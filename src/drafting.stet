@@ -16,8 +16,7 @@ pub fn draft(db: State, id: Str) -> Meeting {
 }
 
 pub fn save(edit db: State, _tx: Tx, id: Str, take meeting: Meeting) {
-  check_terms(db, meeting)
-  check_movements(db, meeting)
+  check_attendance(db, meeting)
   if proceedings.miscounted(meeting.entries).first() is some(position) {
     fail calls.invalid(miscount_text(meeting.entries, position))
   }
@@ -40,6 +39,11 @@ pub fn check_room_for(meeting: Meeting, new_entries: Int) {
   if new_entries > max_entries - meeting.entries.size {
     fail calls.invalid("One meeting's minutes can't have more than {max_entries} entries.")
   }
+}
+
+pub fn check_attendance(db: State, meeting: Meeting) {
+  check_terms(db, meeting)
+  check_movements(db, meeting)
 }
 
 fn check_terms(db: State, meeting: Meeting) {

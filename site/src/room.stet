@@ -11,6 +11,7 @@ import ../../src/book { Seat }
 import ../../src/minutes { Minutes }
 import ./meeting_clock { time_now_on }
 import ./stays_form { StaysEditor }
+import ./recount { agrees_to_recount }
 
 pub view Room(meeting: Minutes) {
   live present = proceedings.in_room(meeting.entries)
@@ -22,7 +23,13 @@ pub view Room(meeting: Minutes) {
     at = @typed_time
       else time_now_on(meeting.heading.date)
       else fail calls.invalid("Enter the time first.")
-    await Server.attendance.record(meeting.id, trustee_ids, direction, at)
+    revision = meeting.revision
+    await Server.attendance.record(
+      meeting.id, trustee_ids, direction, at, :not_agreed,
+    ) catch refusal {
+      if not await agrees_to_recount(refusal) { return }
+      await Server.attendance.record(meeting.id, trustee_ids, direction, at, :agreed(revision))
+    }
   }
 
   <aside class="room card stack" aria-label="Attendance">

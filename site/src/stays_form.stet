@@ -6,6 +6,7 @@ import ../../src/attendance { Attendance }
 import ../../src/book { Seat }
 import ../../src/minutes { Minutes }
 import ./parts { Field, FormButtons, FormDialog }
+import ./recount { agrees_to_recount }
 
 pub view StaysEditor(meeting: Minutes, seat: Seat, times: List<Stay>, on.close) {
   var draft = Draft.of(Attendance { stays: times })
@@ -15,7 +16,11 @@ pub view StaysEditor(meeting: Minutes, seat: Seat, times: List<Stay>, on.close) 
       edits={edit @draft}
       key={seat.id}
       on.submit={
-        await Server.attendance.correct(meeting.id, seat.id, form)
+        revision = meeting.revision
+        await Server.attendance.correct(meeting.id, seat.id, :not_agreed, form) catch refusal {
+          if not await agrees_to_recount(refusal) { return }
+          await Server.attendance.correct(meeting.id, seat.id, :agreed(revision), form)
+        }
         await on.close()
       }
     >
