@@ -37,3 +37,4 @@ The brief doesn't settle these. Each has the answer that the app gives today.
 - A meeting lies within one day. Its entries go in order of time, and those in the same minute in the order that they were recorded.
 - A meeting has at most 500 entries.
 - A motion can be saved before it's counted. A change of attendance that upsets a count is refused, unless the secretary agrees to clear that count.
+- Notes, the names of those present and the titles of meetings are never shown to visitors.

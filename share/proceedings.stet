@@ -6,7 +6,7 @@ import ./voting { Majority, Outcome, Quorum, Votes }
 // A motion's wording isn't here, since it may be closed business. Trustees go by their ids.
 pub data Motion { majority: Majority, stood_aside: List<Text>, votes: Votes? }
 
-pub type Event = arrival(Text) | departure(Text) | motion(Motion)
+pub type Event = arrival(Text) | departure(Text) | motion(Motion) | note
 
 // Who arrived or left.
 pub fn Event.trustee_id(self) -> Text? {

@@ -20,6 +20,7 @@
 .particulars dt { color: var(--muted-foreground); font-weight: normal }
 .particulars dd { margin: 0 }
 .motion { --gap: .65rem }
+.note { --gap: .2rem }
 
 /* Closed business is hatched, as restricted ground is on a map. */
 .closed { background: repeating-linear-gradient(135deg, var(--muted) 0 7px, var(--card) 7px 14px) }

@@ -35,6 +35,7 @@ pub fn Meeting.trustees_named(self) -> List<Text> {
   @entries.flat_map(entry => match entry.event {
     :arrival(id) | :departure(id) => [copy id]
     :motion(motion) => copy motion.stood_aside
+    :note => []
   })
 }
 

@@ -7,9 +7,12 @@ import ./roll
 import ./state { State }
 import ./motions { Proposal }
 import ../share/voting { Outcome }
+import ./notes { Note }
 
 // `voters` has the ids of those who could vote.
 pub data MinutedMotion { key id: Text, proposal: Proposal, voters: Set<Text>, outcome: Outcome }
+
+pub data MinutedNote { key id: Text, note: Note }
 
 pub data Minutes {
   id: Text,
@@ -18,6 +21,7 @@ pub data Minutes {
   board: List<Seat>,
   entries: List<Entry>,
   motions: List<MinutedMotion>,
+  notes: List<MinutedNote>,
   may_edit: Bool,
 }
 
@@ -31,6 +35,7 @@ export query get(user: User, db: State, now: Now, id: Text) -> Minutes {
     board: roll.board_on(db, meeting.heading.date),
     entries: meeting.entries,
     motions: motions_of(db, reader, id, meeting),
+    notes: notes_of(db, reader, id, meeting),
     may_edit: reader.may_record(),
   }
 }
@@ -49,4 +54,9 @@ fn motions_of(db: State, reader: Insider, id: Str, meeting: Meeting) -> List<Min
   }
 
   minuted
+}
+
+fn notes_of(db: State, reader: Insider, id: Str, meeting: Meeting) -> List<MinutedNote> {
+  entries = meeting.entries.filter(entry => entry.event is :note)
+  entries.map(entry => MinutedNote { id: entry.id, note: notes.note_of(db, reader, id, entry) })
 }

@@ -11,6 +11,7 @@ import ./meetings
 import ./minutes
 import ./attendance
 import ./motions
+import ./notes
 
 // To keep one user from filling the server, add `calls_per_tenant` (`stet doc OVERLOAD`).
 pub fn config() -> http.Config {
@@ -26,6 +27,7 @@ pub fn add(edit router: backend.Router) {
   meetings.add_routes(edit router)
   minutes.add_routes(edit router)
   motions.add_routes(edit router)
+  notes.add_routes(edit router)
   people.add_routes(edit router)
   reset.add_routes(edit router)
   roll.add_routes(edit router)

@@ -1,5 +1,6 @@
 // The frame around the screens.
 import avatar { Avatar }
+import drafts
 import icons { Icon }
 import router
 import widgets/dialog
@@ -43,7 +44,9 @@ view Layout(children: view()) {
   if Server.session_ended { <title>"Sign in again"</title> }
 }
 
-pub view Wide(children: view()) in Layout { <main class="flow">children()</main> }
+pub view Wide(children: view()) in Layout {
+  <main class="flow">children() <drafts.UnsavedDrafts/></main>
+}
 
 pub view Narrow(children: view()) in Layout { <main class="flow narrow">children()</main> }
 

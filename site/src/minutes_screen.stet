@@ -12,6 +12,7 @@ import ./layout { Wide }
 import ./room { Room }
 import ./timeline { Timeline }
 import ./motion_forms { NewMotion }
+import ./note_views { NewNote }
 
 view MinutesScreen(id: Text) at "/meetings/{id}" in Wide {
   live meeting = await Server.minutes.get(id)
@@ -75,12 +76,17 @@ view Masthead(meeting: Minutes) {
 
 view NewBusiness(meeting: Minutes) {
   var is_adding_motion = false
+  var is_adding_note = false
 
   <div class="new-business row screen-only">
     <button class="primary" on.click={@is_adding_motion = true}>
       <Icon name={icons.gavel}/>"Record a motion"
     </button>
+    <button on.click={@is_adding_note = true}><Icon name={icons.notebook_pen}/>"Add a note"</button>
   </div>
+  if @is_adding_note {
+    <NewNote meeting={meeting} on.close={@is_adding_note = false}/>
+  }
   if @is_adding_motion {
     <NewMotion meeting={meeting} on.close={@is_adding_motion = false}/>
   }

@@ -5,6 +5,7 @@ import ../../share/proceedings { Entry }
 import ../../src/minutes { Minutes }
 import ./phrases
 import ./motion_card { MotionCard }
+import ./note_views { NoteEntry }
 
 // One line of the minutes. People who come or go together share a line, which has the first of
 // their entries.
@@ -38,6 +39,9 @@ pub view Timeline(meeting: Minutes) {
         match line.entry.event {
           :arrival(_) => <p class="movement"><Icon name={icons.log_in}/>"{who} arrived."</p>
           :departure(_) => <p class="movement"><Icon name={icons.log_out}/>"{who} left."</p>
+          :note => if meeting.notes.first_where(it => it.id == line.id) is some(minuted) {
+            <NoteEntry meeting={meeting} minuted={minuted}/>
+          }
           :motion(_) => if meeting.motions.first_where(it => it.id == line.id) is some(motion) {
             <MotionCard meeting={meeting} motion={motion}/>
           }
