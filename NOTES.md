@@ -38,3 +38,5 @@ The brief doesn't settle these. Each has the answer that the app gives today.
 - A meeting has at most 500 entries.
 - A motion can be saved before it's counted. A change of attendance that upsets a count is refused, unless the secretary agrees to clear that count.
 - Notes, the names of those present and the titles of meetings are never shown to visitors.
+- Minutes can be submitted once the meeting's day has come, someone has arrived, and every motion that had a quorum has been counted. Until they're approved, the secretary can withdraw them, and a trustee can send them back with a reason.
+- The trustee who approves has to have been at the meeting, unless nobody who was there is still serving with an account.

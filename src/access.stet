@@ -1,7 +1,7 @@
 // Who may see and do what. Queries get their rows from these functions, and don't test the user
 // themselves. A mutation that's for the secretary takes `Staff`, which refuses everyone else.
 import calls
-import server/backend { Staff, User }
+import server/backend { Staff, Tx, User }
 import server/private_rows { Private }
 import ./board_time
 import ./roles { Role }
@@ -46,6 +46,32 @@ pub fn meetings(db: State, _reader: Insider) -> List<(Text, Meeting)> {
 
 pub fn meeting(db: State, _reader: Insider, id: Str) -> Meeting {
   db.meetings.get(id) else fail calls.not_found("That meeting isn't in the book.")
+}
+
+// Why this person may not approve these minutes or send them back, or none if they may.
+pub fn review_refusal(db: State, reader: Insider, minutes: Meeting, now: Moment) -> Str? {
+  if reader.may_record() or not db.is_on_roll(reader.id) {
+    return "Only a trustee can approve minutes."
+  }
+
+  if minutes.authors.has(reader.id) {
+    return "You helped to write these minutes, so another trustee has to approve them."
+  }
+
+  // If nobody who was there can still sign in, any trustee will do.
+  accounts = minutes.attendees().filter_map(id => db.trustees.get(id)?.account_id)
+  witnesses = accounts.filter(account_id => is_serving(db, account_id, now))
+  if witnesses.is_empty() or witnesses.has(reader.id) { return none }
+  "You weren't at this meeting, so a trustee who was there has to approve its minutes."
+}
+
+pub fn meeting_to_review(db: State, user: User, tx: Tx, id: Str) -> Meeting {
+  minutes = meeting(db, insider(db, user, tx.now), id)
+
+  // This is the same person as `user`, but the rules' proofs only know them by `tx`.
+  reviewer = Insider { id: tx.user_id, rank: tx.role }
+  if review_refusal(db, reviewer, minutes, tx.now) is some(reason) { fail calls.forbidden(reason) }
+  minutes
 }
 
 // A visitor passes none as the reader, and gets none for closed business.

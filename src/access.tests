@@ -35,6 +35,7 @@ const only_for_admins = """
 const only_for_staff = """
   /_calls/* except /_calls/account/* /_calls/reset/* /_calls/session /_calls/sign_out
   /_calls/roll/list /_calls/meetings/list /_calls/minutes/get
+  /_calls/approval/approve /_calls/approval/send_back
   """
 
 const only_for_insiders = """

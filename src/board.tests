@@ -1,5 +1,5 @@
 // A board of five and its secretary, for the other tests' scenes.
-import calls { ExportCall }
+import calls { ExportCall, Seen }
 import test_tabs { BrowserTab }
 import server/scenarios { TestClient }
 import ../share/voting { Count, Outcome, Quorum, Tally }
@@ -11,6 +11,7 @@ import ./roll { day, seated, since_2020 }
 import ./attendance { Direction, Recount }
 import ../share/proceedings { clock }
 import ./motions { Proposal }
+import ./approval
 
 // Ann, Bo, Cy, Di and Ed are the trustees. The first two have accounts, and so does Sam, the
 // secretary.
@@ -37,6 +38,13 @@ pub data Sitting { board: Board, id: Text }
 pub fn Board.meet(self, date: Str, quorum: Quorum = 3) -> Sitting {
   heading = Heading { title: "Board meeting", date: day(date), place: "The map room", quorum }
   Sitting { board: self, id: @sam.send(Server.meetings.add(heading)) }
+}
+
+// A meeting at which Ann, Bo and Cy have arrived at 18:00, which is just a quorum.
+pub fn Board.sit(self, date: Str) -> Sitting {
+  meeting = @meet(date)
+  meeting.arrive("18:00", "Ann Bo Cy")
+  meeting
 }
 
 pub fn Sitting.minutes(self) -> Minutes { @board.sam.send(Server.minutes.get(@id)) }
@@ -84,3 +92,15 @@ pub fn Sitting.move(self, proposal: Proposal) -> Text {
 }
 
 pub fn Sitting.outcomes(self) -> List<Outcome> { @minutes().motions.map(motion => motion.outcome) }
+
+pub fn Sitting.seen(self) -> Seen<Int> { Seen.of(@minutes().revision) }
+
+pub fn Sitting.submit(self) { @board.sam.send(Server.approval.submit(@id, @seen())) }
+
+pub fn Sitting.approval(self) -> ExportCall<()> { Server.approval.approve(@id, @seen()) }
+
+// Sam submits the minutes, and Ann approves them.
+pub fn Sitting.approve(self) {
+  @submit()
+  @board.ann.send(@approval())
+}

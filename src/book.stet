@@ -1,8 +1,8 @@
 // The rows of the minute book.
-import time { Date }
-import ../share/proceedings { Entry }
+import time { Date, TimeOfDay }
+import ../share/proceedings { Entry, Motion }
 import ../share/terms { Term }
-import ../share/voting { Quorum }
+import ../share/voting { Outcome, Quorum }
 
 // A form shows the message that follows each `where`.
 pub type Title = Text
@@ -24,10 +24,50 @@ pub data Trustee { term: Term, account_id: Text? = none }
 
 pub data Heading { title: Title, date: Date, place: Place, quorum: Quorum }
 
+pub type Stage = draft | submitted | approved
+
+pub type StepKind = submitted | withdrawn | sent_back(Prose) | approved
+
+// Something that a person did on the way to the minutes' approval.
+pub data Step { at: Moment, name: Text, kind: StepKind }
+
 pub data Meeting {
   heading: Heading,
   entries: List<Entry> = [],
-  revision: Int = 0,  // This goes up with every change to the minutes.
+  authors: List<Text> = [],  // These are the accounts that have written any of the minutes.
+  board: List<Seat> = [],    // Submitting copies this from the roll, which may change later.
+  stage: Stage = :draft,
+  history: List<Step> = [],
+  revision: Int = 0,  // This goes up with every change to the minutes or their stage.
+}
+
+pub fn Meeting.add_author(edit self, account_id: Text) {
+  if not @authors.has(account_id) { @authors.push(account_id) }
+}
+
+// A motion, and what came of it.
+pub data Moved { id: Text, at: TimeOfDay, motion: Motion, voters: Set<Text>, outcome: Outcome }
+
+pub fn Meeting.motions(self) -> List<Moved> {
+  var found = List<Moved>()
+  for position, entry in @entries {
+    :motion(motion) = entry.event else continue
+    earlier = @entries[..position]
+    found.push(Moved {
+      id: entry.id,
+      at: entry.at,
+      motion,
+      voters: proceedings.voters(earlier, motion.stood_aside),
+      outcome: motion.outcome(earlier, @heading.quorum),
+    })
+  }
+
+  found
+}
+
+// The ids of the trustees who were there for any of the meeting.
+pub fn Meeting.attendees(self) -> Set<Text> {
+  Set.of(@entries.filter_map(entry => entry.event.trustee_id()))
 }
 
 // The ids of the trustees who came or stood aside.

@@ -12,15 +12,22 @@ import ../share/proceedings { Entry }
 const max_entries = 500
 
 pub fn draft(db: State, id: Str) -> Meeting {
-  db.meetings.get(id) else fail calls.not_found("That meeting isn't in the book.")
+  meeting = db.meetings.get(id) else fail calls.not_found("That meeting isn't in the book.")
+  match meeting.stage {
+    :draft => meeting
+    :submitted =>
+      fail calls.invalid("These minutes are waiting for approval. Withdraw them to make a change.")
+    :approved => fail calls.invalid("These minutes have been approved, so they can't be changed.")
+  }
 }
 
-pub fn save(edit db: State, _tx: Tx, id: Str, take meeting: Meeting) {
+pub fn save(edit db: State, tx: Tx, id: Str, take meeting: Meeting) {
   check_attendance(db, meeting)
   if proceedings.miscounted(meeting.entries).first() is some(position) {
     fail calls.invalid(miscount_text(meeting.entries, position))
   }
 
+  meeting.add_author(tx.user_id)
   meeting.revision += 1
   db.meetings.put(id, meeting)
 }

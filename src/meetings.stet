@@ -28,7 +28,7 @@ export query list(user: User, db: State, now: Now) -> Contents {
 
 export mutation add(_: Staff, edit db: State, edit tx: Tx, heading: Heading) -> Text {
   id = tx.new_id()
-  drafting.save(edit db, tx, id, Meeting { heading })
+  db.meetings.insert(id, Meeting { heading, authors: [tx.user_id] })
   id
 }
 

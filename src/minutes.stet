@@ -2,12 +2,14 @@
 import server/backend { Now, User }
 import ../share/proceedings { Entry }
 import ./access { Insider }
-import ./book { Heading, Meeting, Seat }
+import ./book { Heading, Meeting, Seat, Stage, Step }
 import ./roll
 import ./state { State }
 import ./motions { Proposal }
 import ../share/voting { Outcome }
 import ./notes { Note }
+import ./board_time
+import ./obstacles
 
 // `voters` has the ids of those who could vote.
 pub data MinutedMotion { key id: Text, proposal: Proposal, voters: Set<Text>, outcome: Outcome }
@@ -22,38 +24,42 @@ pub data Minutes {
   entries: List<Entry>,
   motions: List<MinutedMotion>,
   notes: List<MinutedNote>,
+  stage: Stage,
+  history: List<Step>,
+  obstacles: List<Text>,
+  may_record: Bool,
   may_edit: Bool,
+  review_refusal: Text?,
 }
 
 export query get(user: User, db: State, now: Now, id: Text) -> Minutes {
   reader = access.insider(db, user, now)
   meeting = access.meeting(db, reader, id)
+  is_draft = meeting.stage is :draft
   Minutes {
     id,
     revision: meeting.revision,
     heading: meeting.heading,
-    board: roll.board_on(db, meeting.heading.date),
+    board: if is_draft { roll.board_on(db, meeting.heading.date) } else { meeting.board },
     entries: meeting.entries,
     motions: motions_of(db, reader, id, meeting),
     notes: notes_of(db, reader, id, meeting),
-    may_edit: reader.may_record(),
+    stage: meeting.stage,
+    history: meeting.history,
+    obstacles: obstacles.find(meeting, board_time.today(now)),
+    may_record: reader.may_record(),
+    may_edit: reader.may_record() and is_draft,
+    review_refusal: access.review_refusal(db, reader, meeting, now).map(reason => Text(reason)),
   }
 }
 
 fn motions_of(db: State, reader: Insider, id: Str, meeting: Meeting) -> List<MinutedMotion> {
-  var minuted = List<MinutedMotion>()
-  for position, entry in meeting.entries {
-    :motion(motion) = entry.event else continue
-    earlier = meeting.entries[..position]
-    minuted.push(MinutedMotion {
-      id: entry.id,
-      proposal: motions.proposal_of(db, reader, id, entry, motion),
-      voters: proceedings.voters(earlier, motion.stood_aside),
-      outcome: motion.outcome(earlier, meeting.heading.quorum),
-    })
-  }
-
-  minuted
+  meeting.motions().map(moved => MinutedMotion {
+    id: moved.id,
+    proposal: motions.proposal_of(db, reader, id, moved),
+    voters: moved.voters,
+    outcome: moved.outcome,
+  })
 }
 
 fn notes_of(db: State, reader: Insider, id: Str, meeting: Meeting) -> List<MinutedNote> {

@@ -5,7 +5,7 @@ import server/backend { Staff, Tx }
 import ../share/proceedings { Entry, Motion }
 import ../share/voting { Majority, Tally }
 import ./access { Insider }
-import ./book { Audience, Meeting, Prose, Title, Wording }
+import ./book { Audience, Meeting, Moved, Prose, Title, Wording }
 import ./drafting
 import ./state { State }
 
@@ -55,16 +55,16 @@ export mutation remove(
   drafting.remove_entry(edit db, tx, id, meeting, motion_id)
 }
 
-pub fn proposal_of(db: State, reader: Insider, id: Str, entry: Entry, motion: Motion) -> Proposal {
-  wording = access.wording(db, reader, id, entry.id) else panic("every motion has a wording")
+pub fn proposal_of(db: State, reader: Insider, id: Str, moved: Moved) -> Proposal {
+  wording = access.wording(db, reader, id, moved.id) else panic("every motion has a wording")
   Proposal {
-    at: entry.at,
+    at: moved.at,
     title: wording.title,
     text: wording.text,
-    is_closed: access.is_closed(db, id, entry.id),
-    majority: motion.majority,
-    stood_aside: motion.stood_aside,
-    tally: Tally(motion.votes),
+    is_closed: access.is_closed(db, id, moved.id),
+    majority: moved.motion.majority,
+    stood_aside: moved.motion.stood_aside,
+    tally: Tally(moved.motion.votes),
   }
 }
 
@@ -75,12 +75,9 @@ fn saved_proposal(
   meeting: Meeting,
   motion_id: Str,
 ) -> Proposal {
-  if meeting.entries.first_where(it => it.id == motion_id) is some(entry)
-      and entry.event is :motion(motion) {
-    return proposal_of(db, reader, id, entry, motion)
-  }
-
-  fail calls.not_found("That motion has been removed from the minutes.")
+  moved = meeting.motions().first_where(it => it.id == motion_id)
+    else fail calls.not_found("That motion has been removed from the minutes.")
+  proposal_of(db, reader, id, moved)
 }
 
 fn save(

@@ -47,7 +47,7 @@ export query list(staff: Staff) -> List<Person> {
     name: account.name_of(database.state(), member.id),
     email: member.name,
     role: roles.with_rank(member.role),
-    is_on_roll: database.state().trustees.count_by(it => it.account, member.id) > 0,
+    is_on_roll: database.state().is_on_roll(member.id),
     is_invited: member.invited,
     is_disabled: member.disabled,
     may_change: member.role < staff.role

@@ -12,6 +12,7 @@ import ./minutes
 import ./attendance
 import ./motions
 import ./notes
+import ./approval
 
 // To keep one user from filling the server, add `calls_per_tenant` (`stet doc OVERLOAD`).
 pub fn config() -> http.Config {
@@ -23,6 +24,7 @@ pub fn config() -> http.Config {
 // A file's add_routes serves its queries and mutations.
 pub fn add(edit router: backend.Router) {
   account.add_routes(edit router)
+  approval.add_routes(edit router)
   attendance.add_routes(edit router)
   meetings.add_routes(edit router)
   minutes.add_routes(edit router)

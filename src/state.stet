@@ -61,11 +61,38 @@ pub State is saved_state.Stored {
     kept_roll = tx.keeps_rule("only a secretary changes the roll", is_secretary or is_same_roll)
     proved require kept_roll
 
-    are_same_minutes = meetings.all_changes(before.meetings, (_, _, _) => false)
-      and wordings.all_changes(before.wordings, (_, _, _) => false)
+    are_same_minutes = meetings.all_changes(
+      before.meetings,
+      (_, was, now) => says_the_same(was, now),
+    ) and wordings.all_changes(before.wordings, (_, _, _) => false)
     kept_writers =
       tx.keeps_rule("only a secretary writes minutes", is_secretary or are_same_minutes)
     proved require kept_writers
+
+    meetings_hold_still = meetings.all_changes(before.meetings, (_, was, now) => match was?.stage {
+      some(:approved) => false
+      some(:submitted) => says_the_same(was, now)
+      else => true
+    })
+
+    wordings_hold_still = wordings.all_changes(before.wordings, (key, _, _) => {
+      (before.meetings.get(key.0)?.stage else :draft) is :draft
+    })
+
+    kept_still =
+      tx.keeps_rule("only draft minutes change", meetings_hold_still and wordings_hold_still)
+    proved require kept_still
+
+    is_trustee = not is_secretary and before.is_on_roll(tx.user_id)
+    is_independent = meetings.all_changes(before.meetings, (_, was, now) => {
+      if now?.stage != :approved { return true }
+      waiting = was else return false
+      waiting.stage is :submitted and is_trustee and not waiting.authors.has(tx.user_id)
+    })
+
+    kept_approvers =
+      tx.keeps_rule("minutes are approved by a trustee who didn't write them", is_independent)
+    proved require kept_approvers
   }
 
   // These hold for all the rows, so a release also tests them on the data that it starts with.
@@ -91,6 +118,16 @@ pub State is saved_state.Stored {
       minutes_fit_terms and terms_fit_minutes,
     )
   }
+}
+
+// Whether a change leaves what the minutes say alone, and at most moves them to another stage.
+fn says_the_same(before: Meeting?, after: Meeting?) -> Bool {
+  (some(was), some(now)) = (before, after) else return false
+  now == Meeting { ..was, stage: now.stage, history: now.history, revision: now.revision }
+}
+
+pub fn State.is_on_roll(self, account_id: Str) -> Bool {
+  @trustees.count_by(it => it.account, account_id) > 0
 }
 
 pub fn State.was_trustee(self, trustee_id: Str, date: Date) -> Bool {

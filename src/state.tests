@@ -1,7 +1,7 @@
 // These tests break each rule on purpose. The mutations never do, so nothing else would notice if
 // one were weakened or removed.
 import ./roll { day, since_2020 }
-import ./book { Heading }
+import ./book { Heading, Stage }
 import ../share/voting { Count, Quorum, Votes }
 import ../share/proceedings { Entry, Motion, clock }
 
@@ -75,4 +75,33 @@ test "votes add up to the trustees who could vote" {
     :secretary,
     db => add_motion(edit db, "maps", in_favour),
   ) == "votes add up to the trustees who could vote"
+}
+
+fn set_stage(edit db: State, stage: Stage) {
+  _ = db.meetings.update("feb", meeting => { meeting.stage = stage })
+}
+
+test "only draft minutes change" {
+  var before = with_ann_present()
+  set_stage(edit before, each(Stage.submitted, Stage.approved))
+  (rule, wording) =
+    ("only draft minutes change", Private("public", Wording { title: "A", text: "B" }))
+  expect broken_rule(before, "sam", :secretary, db => add_motion(edit db, "maps", 1)) == rule
+  expect broken_rule(before, "sam", :secretary, db => db.meetings.remove("feb")) == rule
+  expect broken_rule(before, "sam", :secretary, db => db.wordings.put(("feb", "maps"), wording))
+    == rule
+}
+
+test "minutes are approved by a trustee who didn't write them" {
+  rule = "minutes are approved by a trustee who didn't write them"
+  var before = with_ann_present()
+  expect broken_rule(before, "ann", :trustee, db => set_stage(edit db, :approved)) == rule
+
+  set_stage(edit before, :submitted)
+  expect broken_rule(before, "ann", :trustee, db => set_stage(edit db, :approved)) is none
+  expect broken_rule(before, "ann", :secretary, db => set_stage(edit db, :approved)) == rule
+  expect broken_rule(before, "", :trustee, db => set_stage(edit db, :approved)) == rule
+
+  _ = before.meetings.update("feb", meeting => meeting.add_author("ann"))
+  expect broken_rule(before, "ann", :trustee, db => set_stage(edit db, :approved)) == rule
 }

@@ -55,13 +55,13 @@ view Particulars(meeting: Minutes, motion: MinutedMotion) {
   <dl class="particulars">
     <dt>"Could vote"</dt>
     <dd>
-      if motion.voters.size == 0 {
+      if motion.voters.is_empty() {
         "Nobody"
       } else {
         "{motion.voters.size}: {phrases.names(meeting.board, motion.voters)}"
       }
     </dd>
-    if stood_aside.size > 0 {
+    if not stood_aside.is_empty() {
       <dt>"Stood aside"</dt>
       <dd>{phrases.names(meeting.board, stood_aside)}</dd>
     }

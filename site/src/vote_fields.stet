@@ -37,7 +37,7 @@ pub view VoteFields(meeting: Minutes, motion_id: Str, edit proposal: Draft<Propo
     <Field label="Abstained" inputmode="numeric" value={edit @proposal.tally.abstaining}/>
     <button
       type="button"
-      disabled={@voters.size == 0}
+      disabled={@voters.is_empty()}
       on.click={@proposal.tally.set(Tally {
         in_favour: Count.of(@voters.size),
         against: 0,
@@ -49,7 +49,7 @@ pub view VoteFields(meeting: Minutes, motion_id: Str, edit proposal: Draft<Propo
   </div>
   <div class="vote-check" role="status">
     <p>
-      if @voters.size == 0 {
+      if @voters.is_empty() {
         "Nobody who may vote was in the room at that time."
       } else {
         "{@voters.size} may vote: {phrases.names(meeting.board, @voters)}."

@@ -1,0 +1,69 @@
+// The secretary submits the minutes, and a trustee approves them or sends them back. Each step
+// takes the revision that the person read, so nobody signs off a change that they haven't seen.
+import calls { Seen }
+import server/backend { Staff, Tx, User }
+import ./access
+import ./board_time
+import ./book { Meeting, Prose, Step, StepKind }
+import ./drafting
+import ./account
+import ./roll
+import ./state { State }
+import ./obstacles
+
+export mutation submit(_: Staff, edit db: State, edit tx: Tx, id: Text, revision: Seen<Int>) {
+  var meeting = drafting.draft(db, id)
+  revision.check_unchanged(meeting.revision, message: changed_message)
+  obstacles.check_none(meeting, board_time.today(tx.now))
+  meeting.board = roll.board_on(db, meeting.heading.date)
+  meeting.add_author(tx.user_id)
+  save_step(edit db, tx, id, meeting, :submitted)
+}
+
+export mutation withdraw(staff: Staff, edit db: State, edit tx: Tx, id: Text, revision: Seen<Int>) {
+  meeting = access.meeting(db, access.secretary(staff), id)
+  check_waiting(meeting, revision)
+  save_step(edit db, tx, id, meeting, :withdrawn)
+}
+
+export mutation send_back(
+  user: User,
+  edit db: State,
+  edit tx: Tx,
+  id: Text,
+  revision: Seen<Int>,
+  reason: Prose,
+) {
+  meeting = access.meeting_to_review(db, user, tx, id)
+  check_waiting(meeting, revision)
+  save_step(edit db, tx, id, meeting, :sent_back(reason))
+}
+
+export mutation approve(user: User, edit db: State, edit tx: Tx, id: Text, revision: Seen<Int>) {
+  meeting = access.meeting_to_review(db, user, tx, id)
+  check_waiting(meeting, revision)
+  save_step(edit db, tx, id, meeting, :approved)
+}
+
+const changed_message = "These minutes have changed since you read them. Please look again."
+
+fn check_waiting(meeting: Meeting, revision: Seen<Int>) {
+  match meeting.stage {
+    :draft =>
+      fail calls.invalid("These minutes are with the secretary, and aren't waiting for approval.")
+    :approved => fail calls.invalid("These minutes have already been approved.")
+    :submitted => revision.check_unchanged(meeting.revision, message: changed_message)
+  }
+}
+
+fn save_step(edit db: State, tx: Tx, id: Str, take meeting: Meeting, kind: StepKind) {
+  meeting.stage = match kind {
+    :submitted => :submitted
+    :withdrawn | :sent_back(_) => :draft
+    :approved => :approved
+  }
+
+  meeting.history.push(Step { at: tx.now, name: account.name_of(db, tx.user_id), kind })
+  meeting.revision += 1
+  db.meetings.put(id, meeting)
+}

@@ -1,0 +1,105 @@
+import calls { Edit }
+import tasks
+import server/scenarios { kill, start, wait }
+import ../share/voting { Tally }
+import ./account { signed_in }
+import ./board { Board, proposed }
+import ./main { play }
+import ./meetings
+import ./motions { Proposal }
+import ./people { id_of }
+import ./roll { since_2020 }
+
+with scenarios
+
+test "minutes can't be submitted early, empty or with a vote uncounted" {
+  play(() => {
+    meeting = Board().meet("2027-03-02")
+    expect meeting.submit() fails e and e.message == "The meeting hasn't taken place yet."
+    wait(24h)
+    expect meeting.submit() fails e and e.message == "Nobody has been recorded as arriving."
+    meeting.arrive("08:00", "Ann Bo Cy")
+    _ = meeting.move(Proposal { ..proposed("08:10", "Maps", 0), tally: Tally(none) })
+    expect meeting.submit() fails e
+      and e.message == "The votes on the motion at 08:10 haven't been entered."
+  })
+}
+
+test "minutes that are waiting or approved can't be changed, even after a restart" {
+  play(() => {
+    meeting = Board().sit("2027-02-01")
+    if each(true, false) { meeting.approve() } else { meeting.submit() }
+    kill()
+    start([])
+
+    (sam, before) = (meeting.board.sam, meeting.minutes())
+    expect meeting.leave("19:00", "Cy") fails e and e.message.starts_with("These minutes")
+    expect meeting.move(proposed("18:10", "Maps", 3)) fails e and e.kind is :invalid
+    expect sam.send(Server.meetings.remove(meeting.id, meeting.seen())) fails e
+      and e.kind is :invalid
+
+    renaming = Edit.of(since_2020("Cy"), since_2020("Cyril"))
+    _ = sam.send(Server.roll.update(meeting.board.ids_of("Cy")[0], renaming))
+    expect meeting.minutes() == before
+  })
+}
+
+test "a trustee can't approve minutes that have changed since they read them" {
+  play(() => {
+    meeting = Board().sit("2027-02-01")
+    meeting.submit()
+    as_read = meeting.approval()
+    meeting.board.sam.send(Server.approval.withdraw(meeting.id, meeting.seen()))
+    expect meeting.board.ann.send(meeting.approval()) fails e
+      and e.message.contains("with the secretary")
+    _ = meeting.move(proposed("18:10", "A rise for Sam", 3))
+    meeting.submit()
+    expect meeting.board.ann.send(as_read) fails e and e.message == changed_message
+  })
+}
+
+test "a secretary can't approve their minutes, even once they've become a trustee" {
+  play(() => {
+    (meeting, admin) = (Board().sit("2027-02-01"), signed_in("admin"))
+    (sam, account_id) = (meeting.board.sam, id_of(admin, "Sam"))
+    meeting.submit()
+    expect sam.send(meeting.approval()) fails e and e.kind is :forbidden
+    expect admin.send(meeting.approval()) fails e and e.kind is :forbidden
+
+    linking = Edit.of(since_2020("Cy"), since_2020("Cy", none, account_id))
+    _ = sam.send(Server.roll.update(meeting.board.ids_of("Cy")[0], linking))
+    admin.send(Server.people.set_role(account_id, :trustee))
+    expect sam.send(meeting.approval()) fails e and e.message.starts_with("You helped to write")
+  })
+}
+
+test "an absent trustee may approve only if nobody who was there can" {
+  play(() => {
+    board = Board()
+    (with_ann, without_ann) = (board.meet("2027-01-04"), board.meet("2027-02-01"))
+    with_ann.arrive("18:00", "Ann Cy Di")
+    without_ann.arrive("18:00", "Cy Di Ed")
+    with_ann.submit()
+    without_ann.submit()
+    expect board.bo.send(with_ann.approval()) fails e and e.message.starts_with("You weren't at")
+    board.bo.send(without_ann.approval())
+  })
+}
+
+test "of an approval, a return and a withdrawal that race, exactly one takes effect" {
+  play(() => {
+    meeting = Board().sit("2027-02-01")
+    meeting.submit()
+    (board, seen) = (meeting.board, meeting.seen())
+    simulate(only: [], () => {
+      replies = tasks.map_index(3, i => match i {
+        0 => board.ann.post_call(Server.approval.approve(meeting.id, seen))
+        1 => board.bo.post_call(Server.approval.send_back(meeting.id, seen, "Cy was late."))
+        else => board.sam.post_call(Server.approval.withdraw(meeting.id, seen))
+      })
+
+      expect replies.count(reply => reply.status() == 200) == 1
+      expect (meeting.minutes().stage is :approved) == (replies[0].status() == 200)
+    })
+  })
+}

@@ -1,0 +1,22 @@
+// What has to be put right before a meeting's minutes can be approved.
+import calls
+import time { Date }
+import ../share/calendar { clock_text }
+import ./book { Meeting }
+
+pub fn find(meeting: Meeting, today: Date) -> List<Text> {
+  var found = List<Text>()
+  if meeting.heading.date > today { found.push("The meeting hasn't taken place yet.") }
+  if meeting.attendees().is_empty() { found.push("Nobody has been recorded as arriving.") }
+  for moved in meeting.motions() {
+    if moved.outcome is :uncounted {
+      found.push("The votes on the motion at {clock_text(moved.at)} haven't been entered.")
+    }
+  }
+
+  found
+}
+
+pub fn check_none(meeting: Meeting, today: Date) {
+  if find(meeting, today).first() is some(obstacle) { fail calls.invalid(obstacle) }
+}
