@@ -1,5 +1,6 @@
 import calls { Edit }
 import tasks
+import test_tabs { css }
 import server/scenarios { kill, start, wait }
 import ../share/voting { Tally }
 import ./account { signed_in }
@@ -101,5 +102,56 @@ test "of an approval, a return and a withdrawal that race, exactly one takes eff
       expect replies.count(reply => reply.status() == 200) == 1
       expect (meeting.minutes().stage is :approved) == (replies[0].status() == 200)
     })
+  })
+}
+
+// ## Through the page
+
+test "a trustee sends the minutes back, and approves them the second time" with test_tabs {
+  play(() => {
+    meeting = Board().sit("2027-02-01")
+    _ = (meeting.move(proposed("18:10", "Maps", 3)), meeting.move(proposed("18:15", "Van", 1, 2)))
+    _ = meeting.move(Proposal { ..proposed("18:20", "Pay", 3), is_closed: true })
+    office = meeting.open_as(meeting.board.sam)
+    office.click("Submit for approval")
+    expect not office.is_visible("Record a motion") and not office.is_visible("Approve the minutes")
+
+    tab = meeting.board.ann.open_tab("/meetings")
+    tab.click("Read and approve them")
+    tab.click("Send back")
+    tab.type("What needs to change?", "Di came at the end.")
+    tab.click("Send to the secretary")
+    wait(5s)
+    expect office.is_visible("Ann sent these minutes back")
+    office.type("Arriving or leaving at", "19:00")
+    office.click("Di arrived")
+    office.click("Submit for approval")
+
+    wait(5s)
+    tab.click("Approve the minutes")
+    expect tab.is_visible(
+      "They can't be changed afterwards, and anyone will be able to read “Maps”."
+    )
+    tab.click("Approve")
+    expect tab.texts(css(".history strong"))
+      == ["Submitted by Sam", "Sent back by Ann", "Submitted by Sam", "Approved by Ann"]
+    tab.click("Meetings")
+    expect tab.texts(css("tbody td"))[2..] == ["4", "3", "2", "Approved"]
+    expect not tab.is_visible("Read and approve them")
+  })
+}
+
+test "minutes that change while the question is open aren't approved" with test_tabs {
+  play(() => {
+    meeting = Board().sit("2027-02-01")
+    meeting.submit()
+    tab = meeting.open_as(meeting.board.ann)
+    tab.click("Approve the minutes")
+    meeting.board.sam.send(Server.approval.withdraw(meeting.id, meeting.seen()))
+    _ = meeting.move(proposed("18:10", "A rise for Sam", 3))
+    meeting.submit()
+    wait(5s)
+    tab.click("Approve")
+    expect meeting.minutes().stage is :submitted and tab.has_text(css("body"), "changed since")
   })
 }

@@ -3,11 +3,19 @@ import calls { Edit, Seen }
 import fields
 import server/backend { Now, Staff, Tx, User }
 import ./access
-import ./book { Heading, Meeting }
+import ./book { Heading, Meeting, Stage }
 import ./drafting
 import ./state { State }
 
-pub data Summary { key id: Text, heading: Heading }
+pub data Summary {
+  key id: Text,
+  heading: Heading,
+  attended: Int,
+  motions: Int,
+  carried: Int,
+  stage: Stage,
+  is_mine_to_approve: Bool,
+}
 
 pub Summary is fields.Fields
 
@@ -16,8 +24,19 @@ pub data Contents { meetings: List<Summary>, may_record: Bool, has_trustees: Boo
 
 export query list(user: User, db: State, now: Now) -> Contents {
   reader = access.insider(db, user, now)
-  summaries =
-    access.meetings(db, reader).map(((id, meeting)) => Summary { id, heading: meeting.heading })
+  summaries = access.meetings(db, reader).map(((id, meeting)) => {
+    moved = meeting.motions()
+    Summary {
+      id,
+      heading: meeting.heading,
+      attended: meeting.attendees().size,
+      motions: moved.size,
+      carried: moved.count(motion => motion.outcome is :carried),
+      stage: meeting.stage,
+      is_mine_to_approve: meeting.stage is :submitted
+        and access.review_refusal(db, reader, meeting, now) is none,
+    }
+  })
 
   Contents {
     meetings: summaries.sorted_by(summary => summary.heading.date).reversed(),

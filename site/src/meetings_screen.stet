@@ -5,6 +5,7 @@ import ../../share/calendar { day_text }
 import ../../src/meetings { Summary }
 import ./heading_forms { NewMeeting }
 import ./layout { Wide }
+import ./parts { StageBadge }
 
 view MeetingsScreen() at "/meetings" in Wide {
   live contents = await Server.meetings.list()
@@ -13,6 +14,10 @@ view MeetingsScreen() at "/meetings" in Wide {
       "heading.place",
     ]),
     data_table.column("heading.date", "Date"),
+    data_table.column("attended", "Attended"),
+    data_table.column("motions", "Motions"),
+    data_table.column("carried", "Carried"),
+    data_table.column("stage", "Minutes"),
   ]
   live table = data_table.table(@contents.meetings, meeting => meeting.id, @columns)
   var is_adding = false
@@ -34,6 +39,14 @@ view MeetingsScreen() at "/meetings" in Wide {
       <p>"Begin by putting the board on the " <a href="/trustees">"roll of trustees"</a> "."</p>
     </div>
   }
+  for meeting in @contents.meetings if meeting.is_mine_to_approve {
+    <div class="alert warning">
+      <p>
+        "The minutes of {day_text(meeting.heading.date)} are waiting for you. "
+        <a href="/meetings/{meeting.id}">"Read and approve them"</a>
+      </p>
+    </div>
+  }
   <data_table.DataTable
     table={@table}
     label="All meetings"
@@ -49,6 +62,10 @@ view MeetingsScreen() at "/meetings" in Wide {
 view MeetingCell(meeting: Summary, field: Str) {
   match field {
     "heading.date" => <time>{day_text(meeting.heading.date)}</time>
+    "attended" => "{meeting.attended}"
+    "motions" => "{meeting.motions}"
+    "carried" => "{meeting.carried}"
+    "stage" => <StageBadge stage={meeting.stage}/>
     else => <div class="two-lines">
       <a class="row-link" href="/meetings/{meeting.id}">{meeting.heading.title}</a>
       <small class="muted">{meeting.heading.place}</small>

@@ -13,14 +13,23 @@ import ./room { Room }
 import ./timeline { Timeline }
 import ./motion_forms { NewMotion }
 import ./note_views { NewNote }
+import ./approval_panel { ApprovalPanel }
+import ./history { History }
+import ./parts { StageBadge }
 
 view MinutesScreen(id: Text) at "/meetings/{id}" in Wide {
   live meeting = await Server.minutes.get(id)
 
   <title>"{@meeting.heading.title}, {day_text(@meeting.heading.date)}"</title>
   <Masthead meeting={@meeting}/>
+
+  // The panel starts afresh at each stage, so that reaching one isn't taken for an unseen change.
+  <ApprovalPanel meeting={@meeting} key={@meeting.stage}/>
   <div class="minutes">
-    <div class="margin stack"><Room meeting={@meeting}/></div>
+    <div class="margin stack">
+      <Room meeting={@meeting}/>
+      if not @meeting.history.is_empty() { <History steps={@meeting.history}/> }
+    </div>
     <div class="stack">
       <h2>"Proceedings"</h2>
       <Timeline meeting={@meeting}/>
@@ -56,6 +65,7 @@ view Masthead(meeting: Minutes) {
           <span><Icon name={icons.map_pin}/>{@heading.place}</span>
         }
         <span><Icon name={icons.users}/>"Quorum of {@heading.quorum}"</span>
+        <StageBadge stage={meeting.stage}/>
       </p>
     </hgroup>
     <div class="row screen-only">

@@ -1,6 +1,7 @@
 // Small views that several screens use.
 import icons { Icon }
 import widgets/dialog
+import ../../src/book { Stage }
 
 // An input and its label. If what's typed is refused, Stet puts the reason after the label, inside
 // the div.
@@ -42,4 +43,12 @@ pub view EntryButtons(title: Str, on.change, on.remove) {
       <Icon name={icons.trash_2}/>
     </button>
   </div>
+}
+
+pub view StageBadge(stage: Stage) {
+  match stage {
+    :draft => <span class="badge stage">"Draft"</span>
+    :submitted => <span class="badge stage warning">"Awaiting approval"</span>
+    :approved => <span class="badge stage success">"Approved"</span>
+  }
 }
