@@ -1,7 +1,7 @@
 // A meeting is a list of entries, in the order that they happened. Who could vote on a motion
 // follows from the entries above it. The page and the server both work that out here.
 import time { TimeOfDay }
-import ./voting { Majority, Outcome, Quorum, Votes }
+import ./voting { Majority, Votes }
 
 // A motion's wording isn't here, since it may be closed business. Trustees go by their ids.
 pub data Motion { majority: Majority, stood_aside: List<Text>, votes: Votes? }
@@ -55,12 +55,6 @@ pub fn voters(earlier: [Entry], stood_aside: [Text]) -> Set<Text> {
   var eligible = in_room(earlier)
   for trustee_id in stood_aside { _ = eligible.swap_remove(trustee_id) }
   eligible
-}
-
-pub fn Motion.outcome(self, earlier: [Entry], quorum: Quorum) -> Outcome {
-  claim if result is :carried { voters(earlier, @stood_aside).size >= quorum }
-
-  voting.outcome(voters(earlier, @stood_aside).size, quorum, @majority, @votes)
 }
 
 // Whether the entry at this position is a motion whose votes don't add up to its voters.

@@ -6,7 +6,7 @@ import server/private_rows { Private }
 import ./board_time
 import ./roles { Role }
 import ./state { State }
-import ./book { Audience, Meeting, Trustee, Wording }
+import ./book { Audience, Decision, Meeting, Trustee, Wording }
 
 // Someone who may read the minute book. Only this module can make one, so a query can't skip the
 // check.
@@ -73,6 +73,15 @@ pub fn meeting_to_review(db: State, user: User, tx: Tx, id: Str) -> Meeting {
   if review_refusal(db, reviewer, minutes, tx.now) is some(reason) { fail calls.forbidden(reason) }
   minutes
 }
+
+// Anyone may read the register. Someone whose term has ended reads it as a visitor does.
+pub fn register_reader(db: State, user: User?, now: Moment) -> Insider? {
+  find_insider(db, try user, now)
+}
+
+pub fn decisions(db: State) -> List<(Int, Decision)> { db.decisions.all().to_list() }
+
+pub fn decision(db: State, number: Int) -> Decision? { db.decisions.get(number) }
 
 // A visitor passes none as the reader, and gets none for closed business.
 pub fn wording(db: State, reader: Insider?, meeting_id: Str, entry_id: Str) -> Wording? {

@@ -34,12 +34,14 @@ const only_for_admins = """
 
 const only_for_staff = """
   /_calls/* except /_calls/account/* /_calls/reset/* /_calls/session /_calls/sign_out
+  /_calls/register/*
   /_calls/roll/list /_calls/meetings/list /_calls/minutes/get
   /_calls/approval/approve /_calls/approval/send_back
   """
 
 const only_for_insiders = """
   /_calls/* except /_calls/account/* /_calls/reset/* /_calls/session /_calls/sign_out
+  /_calls/register/*
   """
 
 // This is called for each of two trustees, on one server.

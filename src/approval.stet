@@ -4,7 +4,7 @@ import calls { Seen }
 import server/backend { Staff, Tx, User }
 import ./access
 import ./board_time
-import ./book { Meeting, Prose, Step, StepKind }
+import ./book { Decision, Meeting, Prose, Step, StepKind }
 import ./drafting
 import ./account
 import ./roll
@@ -43,6 +43,17 @@ export mutation approve(user: User, edit db: State, edit tx: Tx, id: Text, revis
   meeting = access.meeting_to_review(db, user, tx, id)
   check_waiting(meeting, revision)
   save_step(edit db, tx, id, meeting, :approved)
+  enter_decisions(edit db, id)
+}
+
+fn enter_decisions(edit db: State, meeting_id: Str) {
+  meeting = db.meetings.get(meeting_id) else panic("it has just been saved")
+  for moved in meeting.motions() {
+    if moved.outcome is not :carried { continue }
+    votes = moved.motion.votes else panic("a motion is carried by its votes")
+    decision = Decision { meeting_id, motion_id: moved.id, date: meeting.heading.date, votes }
+    db.decisions.insert(db.decisions.size() + 1, decision)
+  }
 }
 
 const changed_message = "These minutes have changed since you read them. Please look again."

@@ -2,7 +2,7 @@
 import time { Date, TimeOfDay }
 import ../share/proceedings { Entry, Motion }
 import ../share/terms { Term }
-import ../share/voting { Outcome, Quorum }
+import ../share/voting { Outcome, Quorum, Votes }
 
 // A form shows the message that follows each `where`.
 pub type Title = Text
@@ -49,17 +49,27 @@ pub fn Meeting.add_author(edit self, account_id: Text) {
 pub data Moved { id: Text, at: TimeOfDay, motion: Motion, voters: Set<Text>, outcome: Outcome }
 
 pub fn Meeting.motions(self) -> List<Moved> {
+  claim every moved in result {
+    any position, entry in @entries {
+      entry.id == moved.id
+        and entry.event == :motion(moved.motion)
+        and moved.voters.size
+          == proceedings.voters(@entries[..position], moved.motion.stood_aside).size
+    }
+  }
+
+  claim every moved in result {
+    moved.outcome == voting.outcome(
+      moved.voters.size, @heading.quorum, moved.motion.majority, moved.motion.votes,
+    )
+  }
+
   var found = List<Moved>()
   for position, entry in @entries {
     :motion(motion) = entry.event else continue
-    earlier = @entries[..position]
-    found.push(Moved {
-      id: entry.id,
-      at: entry.at,
-      motion,
-      voters: proceedings.voters(earlier, motion.stood_aside),
-      outcome: motion.outcome(earlier, @heading.quorum),
-    })
+    voters = proceedings.voters(@entries[..position], motion.stood_aside)
+    outcome = voting.outcome(voters.size, @heading.quorum, motion.majority, motion.votes)
+    found.push(Moved { id: entry.id, at: entry.at, motion, voters, outcome })
   }
 
   found
@@ -81,3 +91,16 @@ pub fn Meeting.trustees_named(self) -> List<Text> {
 
 // A member of the board on the day of a meeting, by their id on the roll.
 pub data Seat { key id: Text, name: Text }
+
+// A motion that was carried, in minutes that have been approved. Its wording stays with the motion.
+pub data Decision { meeting_id: Text, motion_id: Text, date: Date, votes: Votes }
+
+// Whether these minutes show that the board made this decision.
+pub fn Meeting.bears_out(self, decision: Decision) -> Bool {
+  @stage is :approved and @heading.date == decision.date and @motions().any(moved => {
+    moved.id == decision.motion_id
+      and moved.voters.size >= @heading.quorum
+      and moved.outcome is :carried
+      and moved.motion.votes == decision.votes
+  })
+}

@@ -12,7 +12,13 @@ import ./board_time
 import ./obstacles
 
 // `voters` has the ids of those who could vote.
-pub data MinutedMotion { key id: Text, proposal: Proposal, voters: Set<Text>, outcome: Outcome }
+pub data MinutedMotion {
+  key id: Text,
+  proposal: Proposal,
+  voters: Set<Text>,
+  outcome: Outcome,
+  decision_number: Int?,
+}
 
 pub data MinutedNote { key id: Text, note: Note }
 
@@ -59,6 +65,7 @@ fn motions_of(db: State, reader: Insider, id: Str, meeting: Meeting) -> List<Min
     proposal: motions.proposal_of(db, reader, id, moved),
     voters: moved.voters,
     outcome: moved.outcome,
+    decision_number: db.decision_number(moved.id),
   })
 }
 

@@ -13,6 +13,7 @@ import ./attendance
 import ./motions
 import ./notes
 import ./approval
+import ./register
 
 // To keep one user from filling the server, add `calls_per_tenant` (`stet doc OVERLOAD`).
 pub fn config() -> http.Config {
@@ -31,6 +32,7 @@ pub fn add(edit router: backend.Router) {
   motions.add_routes(edit router)
   notes.add_routes(edit router)
   people.add_routes(edit router)
+  register.add_routes(edit router)
   reset.add_routes(edit router)
   roll.add_routes(edit router)
   backend.add_sign_out(edit router, database)

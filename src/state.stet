@@ -7,7 +7,7 @@ import server/saved_state
 import server/store
 import ./roles { Role }
 import ../share/terms { PersonName }
-import ./book { Meeting, Trustee, Wording }
+import ./book { Decision, Meeting, Trustee, Wording }
 import ../share/proceedings
 
 pub data TrusteeIndexes { account: store.Index<Text> }
@@ -15,6 +15,14 @@ pub data TrusteeIndexes { account: store.Index<Text> }
 pub TrusteeIndexes is store.Indexes<Text, Trustee> {
   fn add_keys(edit self, _id: Text, trustee: Trustee) {
     if trustee.account_id is some(account_id) { @account.add_unique(account_id) }
+  }
+}
+
+pub data DecisionIndexes { motion: store.Index<Text> }
+
+pub DecisionIndexes is store.Indexes<Int, Decision> {
+  fn add_keys(edit self, _number: Int, decision: Decision) {
+    @motion.add_unique(decision.motion_id)
   }
 }
 
@@ -26,6 +34,9 @@ pub type State {
 
   // By meeting and entry. Each is owned by its Audience, and only access.stet can look inside.
   pub wordings: store.Table<(Text, Text), Private<Wording>> = store.Table(),
+
+  // The register, by number.
+  pub decisions: store.Table<Int, Decision, store.InMemory, DecisionIndexes> = store.Table(),
 }
 
 pub State is store.Tables
@@ -51,7 +62,7 @@ pub State is saved_state.Stored {
   // This runs after every change, whichever mutation or job made it. If a rule is broken, nothing
   // is saved. Each `proved require` also has the prover show that no mutation breaks that rule.
   fn rules(before: State, after: State, edit tx: saved_state.Tx) {
-    State { names, trustees, meetings, wordings } = after
+    State { names, trustees, meetings, wordings, decisions } = after
     is_secretary = tx.role >= Role.secretary.rank()
 
     only_own_name = names.all_changes(before.names, (account_id, _, _) => account_id == tx.user_id)
@@ -93,11 +104,15 @@ pub State is saved_state.Stored {
     kept_approvers =
       tx.keeps_rule("minutes are approved by a trustee who didn't write them", is_independent)
     proved require kept_approvers
+
+    only_grows = decisions.all_old_rows(before.decisions, _ => false)
+    kept_register = tx.keeps_rule("nothing in the register is edited or removed", only_grows)
+    proved require kept_register
   }
 
   // These hold for all the rows, so a release also tests them on the data that it starts with.
   fn invariants(before: State, after: State, edit checks: saved_state.Checks) {
-    State { trustees, meetings, .. } = after
+    State { trustees, meetings, decisions, .. } = after
 
     votes_add_up = meetings.all_new_values(
       before.meetings,
@@ -106,6 +121,21 @@ pub State is saved_state.Stored {
     )
     kept_votes = checks.keeps_rule("votes add up to the trustees who could vote", votes_add_up)
     proved require kept_votes
+
+    are_borne_out = decisions.all_changes(before.decisions, (_, _, saved) => {
+      decision = saved else return true
+      meetings.get(decision.meeting_id) is some(meeting) and meeting.bears_out(decision)
+    })
+
+    kept_decisions =
+      checks.keeps_rule("a decision was carried with a quorum, in approved minutes", are_borne_out)
+    proved require kept_decisions
+
+    are_all_entered = meetings.all_changes(before.meetings, (_, _, saved) => {
+      after.has_decisions_of(saved else return true)
+    })
+
+    checks.guard_rule("whatever approved minutes carried is in the register", are_all_entered)
 
     minutes_fit_terms = meetings.all_changes(before.meetings, (_, _, saved) => {
       after.is_within_terms(saved else return true)
@@ -136,4 +166,15 @@ pub fn State.was_trustee(self, trustee_id: Str, date: Date) -> Bool {
 
 fn State.is_within_terms(self, meeting: Meeting) -> Bool {
   meeting.trustees_named().all(id => @was_trustee(id, meeting.heading.date))
+}
+
+// The number of the decision that a motion became.
+pub fn State.decision_number(self, motion_id: Str) -> Int? {
+  @decisions.find(it => it.motion, motion_id)?.0
+}
+
+fn State.has_decisions_of(self, meeting: Meeting) -> Bool {
+  meeting.stage is not :approved
+    or meeting.motions()
+      .all(it => it.outcome is not :carried or @decision_number(it.id) is not none)
 }

@@ -105,3 +105,43 @@ test "minutes are approved by a trustee who didn't write them" {
   _ = before.meetings.update("feb", meeting => meeting.add_author("ann"))
   expect broken_rule(before, "ann", :trustee, db => set_stage(edit db, :approved)) == rule
 }
+
+// Ann, who is alone at the meeting, has voted for a motion. The minutes are waiting for approval.
+fn awaiting_approval(quorum: Quorum) -> State {
+  var db = with_ann_present()
+  _ = db.meetings.update("feb", meeting => { meeting.heading.quorum = quorum })
+  add_motion(edit db, "maps", 1)
+  set_stage(edit db, :submitted)
+  db
+}
+
+fn enter_decision(edit db: State) {
+  votes = Votes { in_favour: 1, against: 0, abstaining: 0 }
+  db.decisions.put(1, Decision {
+    meeting_id: "feb",
+    motion_id: "maps",
+    date: day("2027-02-01"),
+    votes,
+  })
+}
+
+fn approve(edit db: State) {
+  set_stage(edit db, :approved)
+  enter_decision(edit db)
+}
+
+test "a decision was carried with a quorum, in approved minutes" {
+  rule = "a decision was carried with a quorum, in approved minutes"
+  expect broken_rule(awaiting_approval(1), "ann", :trustee, approve) is none
+  expect broken_rule(awaiting_approval(2), "ann", :trustee, approve) == rule
+  expect broken_rule(awaiting_approval(1), "ann", :trustee, enter_decision) == rule
+}
+
+test "whatever approved minutes carried is in the register, and stays there" {
+  var before = awaiting_approval(1)
+  expect broken_rule(before, "ann", :trustee, db => set_stage(edit db, :approved))
+    == "whatever approved minutes carried is in the register"
+  approve(edit before)
+  expect broken_rule(before, "sam", :admin, db => db.decisions.remove(1))
+    == "nothing in the register is edited or removed"
+}

@@ -9,6 +9,8 @@ import ./roll_screen
 import ./sign_in { SignInForm }
 import ./meetings_screen
 import ./minutes_screen
+import ./decision_screen
+import ./register_screen
 
 // What a secretary has typed may be closed business, so it doesn't outlast their session.
 const config = site.Config { language: "en-GB", erase_unsent_at_sign_out: true }

@@ -54,6 +54,9 @@ view Navigation(me: Me) {
   live section = router.segments().first() else ""
 
   <nav>
+    <a href="/" aria-current={if @section is "" | "decisions" { "page" }}>
+      <Icon name={icons.scroll_text}/>"Register"
+    </a>
     if me.may_read_book {
       <a href="/meetings" aria-current={if @section == "meetings" { "page" }}>
         <Icon name={icons.book_open}/>"Meetings"

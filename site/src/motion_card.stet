@@ -67,5 +67,9 @@ view Particulars(meeting: Minutes, motion: MinutedMotion) {
     }
     <dt>"Needed"</dt>
     <dd>"{motion.proposal.majority.label}, with a quorum of {meeting.heading.quorum}"</dd>
+    if motion.decision_number is some(number) {
+      <dt>"Entered as"</dt>
+      <dd><a href="/decisions/{number}">"Decision {number}"</a></dd>
+    }
   </dl>
 }

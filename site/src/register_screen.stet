@@ -1,0 +1,70 @@
+// The public register of decisions.
+import icons { Icon }
+import text_search
+import ../../src/register { Listing }
+import ./layout { Wide }
+import ./listing { ListingRow }
+
+view RegisterScreen(edit search: Text = "") at "/" in Wide {
+  live listings = await Server.register.list()
+  live found = @listings.filter(listing => matches(listing, @search))
+
+  <title>"Register of standing decisions"</title>
+  <div class="banner">
+    <Contours/>
+    <h1>"Register of standing decisions"</h1>
+    <p>"What the trustees have decided and still stand by, taken from their approved minutes."</p>
+  </div>
+  <div class="toolbar screen-only">
+    <div class="input">
+      <Icon name={icons.search}/>
+      <input
+        type="search"
+        aria-label="Search the register"
+        placeholder="Search the register"
+        value={edit @search}
+      />
+    </div>
+  </div>
+  if @listings.is_empty() {
+    <p class="empty">"No decisions have been published yet."</p>
+  } else if @found.is_empty() {
+    <p class="empty">"Nothing here matches that search."</p>
+  }
+  <ByYear listings={@found}/>
+}
+
+fn matches(listing: Listing, search: Str) -> Bool {
+  words = if listing.resolution is some(it) { "{it.title} {it.text}" } else { "Closed business" }
+  search.words().all(word => text_search.contains("Decision {listing.number} {words}", word))
+}
+
+view ByYear(listings: List<Listing>) {
+  for year in Set.of(listings.map(listing => listing.date.year)).keys() {
+    <div class="year">
+      <h2>"{year}"</h2>
+      <div>
+        for listing in listings if listing.date.year == year { <ListingRow listing={listing}/> }
+      </div>
+    </div>
+  }
+}
+
+// A hill's contour lines, around a triangulation point.
+view Contours() {
+  <svg
+    class="screen-only"
+    viewBox="-300 -100 500 200"
+    preserveAspectRatio="xMaxYMid slice"
+    aria-hidden="true"
+  >
+    for ring in 1..=12 {
+      <path
+        d="M-22 2C-24-8-12-9-5-13S12-15 17-7 22 6 12 10 0 9-8 12-20 11-22 2Z"
+        transform="rotate({ring * 2}) scale({ring})"
+        stroke-width="{if ring % 5 == 0 { 2 } else { 1 }}"
+      />
+    }
+    <path d="M0-6 6 4H-6Z" stroke-width="2"/>
+  </svg>
+}
