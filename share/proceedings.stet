@@ -3,8 +3,16 @@
 import time { TimeOfDay }
 import ./voting { Majority, Votes }
 
+pub table Effect | present: Str | past: Str {
+  replaces       | "Replaces"   | "Replaced"
+  cancels        | "Cancels"    | "Cancelled"
+}
+
+// What a motion does to an earlier decision, which goes by the id of the motion that made it.
+pub data Ending { how: Effect, motion_id: Text }
+
 // A motion's wording isn't here, since it may be closed business. Trustees go by their ids.
-pub data Motion { majority: Majority, stood_aside: List<Text>, votes: Votes? }
+pub data Motion { majority: Majority, stood_aside: List<Text>, votes: Votes?, ends: Ending? = none }
 
 pub type Event = arrival(Text) | departure(Text) | motion(Motion) | note
 

@@ -14,7 +14,7 @@ import ./obstacles
 export mutation submit(_: Staff, edit db: State, edit tx: Tx, id: Text, revision: Seen<Int>) {
   var meeting = drafting.draft(db, id)
   revision.check_unchanged(meeting.revision, message: changed_message)
-  obstacles.check_none(meeting, board_time.today(tx.now))
+  obstacles.check_none(db, id, meeting, board_time.today(tx.now))
   meeting.board = roll.board_on(db, meeting.heading.date)
   meeting.add_author(tx.user_id)
   save_step(edit db, tx, id, meeting, :submitted)
@@ -42,6 +42,7 @@ export mutation send_back(
 export mutation approve(user: User, edit db: State, edit tx: Tx, id: Text, revision: Seen<Int>) {
   meeting = access.meeting_to_review(db, user, tx, id)
   check_waiting(meeting, revision)
+  obstacles.check_none(db, id, meeting, board_time.today(tx.now))
   save_step(edit db, tx, id, meeting, :approved)
   enter_decisions(edit db, id)
 }
@@ -51,7 +52,14 @@ fn enter_decisions(edit db: State, meeting_id: Str) {
   for moved in meeting.motions() {
     if moved.outcome is not :carried { continue }
     votes = moved.motion.votes else panic("a motion is carried by its votes")
-    decision = Decision { meeting_id, motion_id: moved.id, date: meeting.heading.date, votes }
+    decision = Decision {
+      meeting_id,
+      motion_id: moved.id,
+      date: meeting.heading.date,
+      votes,
+      ends: moved.motion.ends,
+    }
+
     db.decisions.insert(db.decisions.size() + 1, decision)
   }
 }

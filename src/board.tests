@@ -83,7 +83,17 @@ pub fn proposed(
     majority: :simple,
     stood_aside: [],
     tally: Tally { in_favour, against, abstaining },
+    effect: none,
+    target_id: none,
   }
+}
+
+pub fn replacing(target_id: Text, proposal: Proposal) -> Proposal {
+  Proposal { ..proposal, effect: :replaces, target_id }
+}
+
+pub fn cancelling(target_id: Text, proposal: Proposal) -> Proposal {
+  Proposal { ..proposal, effect: :cancels, target_id }
 }
 
 // Records a motion, and returns its id.

@@ -1,6 +1,6 @@
 // The rows of the minute book.
 import time { Date, TimeOfDay }
-import ../share/proceedings { Entry, Motion }
+import ../share/proceedings { Ending, Entry, Motion }
 import ../share/terms { Term }
 import ../share/voting { Outcome, Quorum, Votes }
 
@@ -46,16 +46,22 @@ pub fn Meeting.add_author(edit self, account_id: Text) {
 }
 
 // A motion, and what came of it.
-pub data Moved { id: Text, at: TimeOfDay, motion: Motion, voters: Set<Text>, outcome: Outcome }
+pub data Moved {
+  id: Text,
+  position: Int,
+  at: TimeOfDay,
+  motion: Motion,
+  voters: Set<Text>,
+  outcome: Outcome,
+}
 
 pub fn Meeting.motions(self) -> List<Moved> {
   claim every moved in result {
-    any position, entry in @entries {
-      entry.id == moved.id
-        and entry.event == :motion(moved.motion)
-        and moved.voters.size
-          == proceedings.voters(@entries[..position], moved.motion.stood_aside).size
-    }
+    @entries.get(moved.position) is some(entry)
+      and entry.id == moved.id
+      and entry.event == :motion(moved.motion)
+      and moved.voters.size
+        == proceedings.voters(@entries[..moved.position], moved.motion.stood_aside).size
   }
 
   claim every moved in result {
@@ -69,7 +75,7 @@ pub fn Meeting.motions(self) -> List<Moved> {
     :motion(motion) = entry.event else continue
     voters = proceedings.voters(@entries[..position], motion.stood_aside)
     outcome = voting.outcome(voters.size, @heading.quorum, motion.majority, motion.votes)
-    found.push(Moved { id: entry.id, at: entry.at, motion, voters, outcome })
+    found.push(Moved { id: entry.id, position, at: entry.at, motion, voters, outcome })
   }
 
   found
@@ -93,7 +99,13 @@ pub fn Meeting.trustees_named(self) -> List<Text> {
 pub data Seat { key id: Text, name: Text }
 
 // A motion that was carried, in minutes that have been approved. Its wording stays with the motion.
-pub data Decision { meeting_id: Text, motion_id: Text, date: Date, votes: Votes }
+pub data Decision {
+  meeting_id: Text,
+  motion_id: Text,
+  date: Date,
+  votes: Votes,
+  ends: Ending? = none,
+}
 
 // Whether these minutes show that the board made this decision.
 pub fn Meeting.bears_out(self, decision: Decision) -> Bool {
@@ -102,5 +114,6 @@ pub fn Meeting.bears_out(self, decision: Decision) -> Bool {
       and moved.voters.size >= @heading.quorum
       and moved.outcome is :carried
       and moved.motion.votes == decision.votes
+      and moved.motion.ends == decision.ends
   })
 }

@@ -10,6 +10,7 @@ import ../share/voting { Outcome }
 import ./notes { Note }
 import ./board_time
 import ./obstacles
+import ./succession { Target }
 
 // `voters` has the ids of those who could vote.
 pub data MinutedMotion {
@@ -30,6 +31,7 @@ pub data Minutes {
   entries: List<Entry>,
   motions: List<MinutedMotion>,
   notes: List<MinutedNote>,
+  targets: List<Target>,
   stage: Stage,
   history: List<Step>,
   obstacles: List<Text>,
@@ -50,9 +52,10 @@ export query get(user: User, db: State, now: Now, id: Text) -> Minutes {
     entries: meeting.entries,
     motions: motions_of(db, reader, id, meeting),
     notes: notes_of(db, reader, id, meeting),
+    targets: succession.targets_of(db, reader, meeting),
     stage: meeting.stage,
     history: meeting.history,
-    obstacles: obstacles.find(meeting, board_time.today(now)),
+    obstacles: obstacles.find(db, id, meeting, board_time.today(now)),
     may_record: reader.may_record(),
     may_edit: reader.may_record() and is_draft,
     review_refusal: access.review_refusal(db, reader, meeting, now).map(reason => Text(reason)),

@@ -2,12 +2,13 @@
 import calls { Edit, Seen }
 import time { TimeOfDay }
 import server/backend { Staff, Tx }
-import ../share/proceedings { Entry, Motion }
+import ../share/proceedings { Effect, Ending, Entry, Motion }
 import ../share/voting { Majority, Tally }
 import ./access { Insider }
 import ./book { Audience, Meeting, Moved, Prose, Title, Wording }
 import ./drafting
 import ./state { State }
+import ./succession
 
 // A motion as the secretary enters it.
 pub data Proposal {
@@ -18,6 +19,8 @@ pub data Proposal {
   majority: Majority,
   stood_aside: List<Text>,
   tally: Tally,
+  effect: Effect?,
+  target_id: Text?,
 }
 
 export mutation add(_: Staff, edit db: State, edit tx: Tx, id: Text, proposal: Proposal) -> Text {
@@ -39,7 +42,7 @@ export mutation update(
   meeting = drafting.draft(db, id)
   proposal = change.over(saved_proposal(db, access.secretary(staff), id, meeting, motion_id))
   save(edit db, tx, id, meeting, motion_id, proposal)
-  Proposal { ..proposal, tally: Tally(proposal.tally.votes()) }
+  saved_proposal(db, access.secretary(staff), id, drafting.draft(db, id), motion_id)
 }
 
 export mutation remove(
@@ -65,6 +68,8 @@ pub fn proposal_of(db: State, reader: Insider, id: Str, moved: Moved) -> Proposa
     majority: moved.motion.majority,
     stood_aside: moved.motion.stood_aside,
     tally: Tally(moved.motion.votes),
+    effect: moved.motion.ends?.how,
+    target_id: moved.motion.ends?.motion_id,
   }
 }
 
@@ -88,10 +93,18 @@ fn save(
   motion_id: Str,
   proposal: Proposal,
 ) {
-  Proposal { at, title, text, is_closed, majority, stood_aside, tally } = proposal
-  motion = Motion { majority, stood_aside, votes: tally.votes() }
+  Proposal { at, title, text, is_closed, majority, stood_aside, tally, .. } = proposal
+  motion = Motion { majority, stood_aside, votes: tally.votes(), ends: ending_of(proposal) }
   proceedings.place(edit meeting.entries, Entry { id: motion_id, at, event: :motion(motion) })
   drafting.save(edit db, tx, id, meeting)
+  succession.check_target(db, id, meeting, motion_id)
   audience: Audience = if is_closed { :board } else { :public }
   drafting.put_wording(edit db, id, motion_id, audience, Wording { title, text })
+}
+
+fn ending_of(proposal: Proposal) -> Ending? {
+  how = try proposal.effect
+  motion_id = proposal.target_id
+    else fail calls.invalid("Choose the decision that this {how.name}.", field: "target_id")
+  Ending { how, motion_id }
 }

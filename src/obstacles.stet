@@ -3,8 +3,10 @@ import calls
 import time { Date }
 import ../share/calendar { clock_text }
 import ./book { Meeting }
+import ./state { State }
+import ./succession
 
-pub fn find(meeting: Meeting, today: Date) -> List<Text> {
+pub fn find(db: State, id: Str, meeting: Meeting, today: Date) -> List<Text> {
   var found = List<Text>()
   if meeting.heading.date > today { found.push("The meeting hasn't taken place yet.") }
   if meeting.attendees().is_empty() { found.push("Nobody has been recorded as arriving.") }
@@ -14,9 +16,9 @@ pub fn find(meeting: Meeting, today: Date) -> List<Text> {
     }
   }
 
-  found
+  found + succession.obstacles(db, id, meeting)
 }
 
-pub fn check_none(meeting: Meeting, today: Date) {
-  if find(meeting, today).first() is some(obstacle) { fail calls.invalid(obstacle) }
+pub fn check_none(db: State, id: Str, meeting: Meeting, today: Date) {
+  if find(db, id, meeting, today).first() is some(obstacle) { fail calls.invalid(obstacle) }
 }

@@ -6,8 +6,12 @@ import ../share/voting { Votes }
 import ./access { Insider }
 import ./book { Decision }
 import ./state { State }
+import ../share/proceedings { Effect }
 
 pub data Resolution { title: Text, text: Text, votes: Votes }
+
+// Another decision, which this one ended or was ended by.
+pub data Link { how: Effect, number: Int, date: Date }
 
 // A visitor gets no `meeting_id`, and no `resolution` for closed business.
 pub data Listing {
@@ -16,6 +20,9 @@ pub data Listing {
   is_closed: Bool,
   resolution: Resolution?,
   meeting_id: Text?,
+  ends: Link?,
+  ended_by: Link?,
+  is_in_force: Bool,
 }
 
 // The newest decision comes first.
@@ -31,7 +38,8 @@ export query get(user: User?, db: State, now: Now, number: Int) -> Listing by an
 }
 
 fn listing(db: State, reader: Insider?, number: Int, decision: Decision) -> Listing {
-  Decision { meeting_id, motion_id, date, votes } = decision
+  Decision { meeting_id, motion_id, date, votes, ends } = decision
+  ended_by = successor(db, decision)
   wording = access.wording(db, reader, meeting_id, motion_id)
   Listing {
     number,
@@ -39,5 +47,20 @@ fn listing(db: State, reader: Insider?, number: Int, decision: Decision) -> List
     is_closed: access.is_closed(db, meeting_id, motion_id),
     resolution: wording.map(it => Resolution { title: it.title, text: it.text, votes }),
     meeting_id: if reader is none { none } else { meeting_id },
+    ends: predecessor(db, decision),
+    ended_by,
+    // A cancellation has done all that it does as soon as it's made.
+    is_in_force: ended_by is none and ends?.how != :cancels,
   }
+}
+
+fn predecessor(db: State, decision: Decision) -> Link? {
+  ending = try decision.ends
+  (number, earlier) = try db.decisions.find(it => it.motion, ending.motion_id)
+  Link { how: ending.how, number, date: earlier.date }
+}
+
+fn successor(db: State, decision: Decision) -> Link? {
+  (number, later) = try db.decisions.find(it => it.ended_motion, decision.motion_id)
+  Link { how: try later.ends?.how, number, date: later.date }
 }

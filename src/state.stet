@@ -18,11 +18,13 @@ pub TrusteeIndexes is store.Indexes<Text, Trustee> {
   }
 }
 
-pub data DecisionIndexes { motion: store.Index<Text> }
+// Both are unique, so a motion is entered only once, and is replaced or cancelled only once.
+pub data DecisionIndexes { motion: store.Index<Text>, ended_motion: store.Index<Text> }
 
 pub DecisionIndexes is store.Indexes<Int, Decision> {
   fn add_keys(edit self, _number: Int, decision: Decision) {
     @motion.add_unique(decision.motion_id)
+    if decision.ends is some(ending) { @ended_motion.add_unique(ending.motion_id) }
   }
 }
 
@@ -137,6 +139,12 @@ pub State is saved_state.Stored {
 
     checks.guard_rule("whatever approved minutes carried is in the register", are_all_entered)
 
+    are_in_order = decisions.all_changes(before.decisions, (number, _, saved) => {
+      after.follows_its_target(number, saved else return true)
+    })
+
+    checks.guard_rule("a decision only ends an earlier one", are_in_order)
+
     minutes_fit_terms = meetings.all_changes(before.meetings, (_, _, saved) => {
       after.is_within_terms(saved else return true)
     })
@@ -177,4 +185,10 @@ fn State.has_decisions_of(self, meeting: Meeting) -> Bool {
   meeting.stage is not :approved
     or meeting.motions()
       .all(it => it.outcome is not :carried or @decision_number(it.id) is not none)
+}
+
+fn State.follows_its_target(self, number: Int, decision: Decision) -> Bool {
+  ending = decision.ends else return true
+  (target_number, target) = @decisions.find(it => it.motion, ending.motion_id) else return false
+  target_number < number and target.date <= decision.date
 }

@@ -3,7 +3,7 @@
 import ./roll { day, since_2020 }
 import ./book { Heading, Stage }
 import ../share/voting { Count, Quorum, Votes }
-import ../share/proceedings { Entry, Motion, clock }
+import ../share/proceedings { Ending, Entry, Motion, clock }
 
 // Returns the name of the rule that this edit breaks, if any.
 fn broken_rule(before: State, user_id: Str, role: Role, make_edit: fn(edit State)) -> Text? {
@@ -144,4 +144,17 @@ test "whatever approved minutes carried is in the register, and stays there" {
   approve(edit before)
   expect broken_rule(before, "sam", :admin, db => db.decisions.remove(1))
     == "nothing in the register is edited or removed"
+}
+
+test "a decision only ends an earlier one" {
+  var before = awaiting_approval(1)
+  itself = Ending { how: :replaces, motion_id: "maps" }
+  _ = before.meetings.update("feb", meeting => {
+    if edit meeting.entries[1].event is :motion(motion) { motion.ends = itself }
+  })
+
+  expect broken_rule(before, "ann", :trustee, db => {
+    approve(edit db)
+    _ = db.decisions.update(1, decision => { decision.ends = itself })
+  }) == "a decision only ends an earlier one"
 }

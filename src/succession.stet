@@ -1,0 +1,117 @@
+// Which earlier decision a motion may replace or cancel. Minutes are often approved weeks later, so
+// a motion may refer to one that was carried but hasn't reached the register yet.
+import calls
+import time { Date }
+import server/backend { Staff }
+import ../share/calendar { clock_text, day_text }
+import ./access { Insider }
+import ./book { Meeting, Moved }
+import ./state { State }
+import ./motions { Proposal }
+
+// A motion, and where it is in the book.
+type Placed { meeting_id: Text, date: Date, is_approved: Bool, moved: Moved }
+
+fn Placed.new(meeting_id: Str, meeting: Meeting, moved: Moved) -> Placed {
+  Placed { meeting_id, date: meeting.heading.date, is_approved: meeting.stage is :approved, moved }
+}
+
+fn Placed.precedes(self, other: Placed) -> Bool {
+  if @meeting_id == other.meeting_id { return @moved.position < other.moved.position }
+  (@date, @moved.at) < (other.date, other.moved.at)
+}
+
+fn Placed.target_id(self) -> Text? { @moved.motion.ends?.motion_id }
+
+fn Placed.is_cancellation(self) -> Bool { @moved.motion.ends?.how == :cancels }
+
+// Every carried motion in the book, whether or not its minutes have been approved.
+fn all_carried(db: State) -> List<Placed> {
+  db.meetings.all().to_list().flat_map(((id, meeting)) => {
+    carried = meeting.motions().filter(moved => moved.outcome is :carried)
+    carried.map(moved => Placed(id, meeting, moved))
+  })
+}
+
+// ## Checking a motion
+
+type Fault = not_carried | only_cancels | not_earlier | already_ended(Date) | unapproved(Date)
+
+fn find_fault(carried: [Placed], motion: Placed) -> Fault? {
+  target_id = try motion.target_id()
+  target = carried.first_where(it => it.moved.id == target_id) else return :not_carried
+  if target.is_cancellation() { return :only_cancels }
+  if not target.precedes(motion) { return :not_earlier }
+
+  rivals = carried.filter(it => it.target_id() == target_id and it.moved.id != motion.moved.id)
+  if rivals.first_where(it => it.is_approved or it.precedes(motion)) is some(rival) {
+    return :already_ended(rival.date)
+  }
+
+  if target.is_approved or target.meeting_id == motion.meeting_id { return none }
+  :unapproved(target.date)
+}
+
+fn explain(fault: Fault, moved: Moved) -> Text {
+  target: Text = match fault {
+    :not_carried => "a motion that wasn't carried, or has been removed"
+    :only_cancels => "a cancellation, which can't itself be replaced or cancelled"
+    :not_earlier => "a decision that hadn't been made by then"
+    :already_ended(date) => "a decision that was replaced or cancelled on {day_text(date)}"
+    :unapproved(date) => "a decision of {day_text(date)}, whose minutes have to be approved first"
+  }
+
+  "The motion at {clock_text(moved.at)} refers to {target}."
+}
+
+// Refuses a motion that could take effect, but refers to something that it can't end.
+pub fn check_target(db: State, id: Str, meeting: Meeting, motion_id: Str) {
+  moved = meeting.motions().first_where(it => it.id == motion_id) else return
+  if moved.motion.ends is none or moved.outcome is :lost | :no_quorum { return }
+  fault = find_fault(all_carried(db), Placed(id, meeting, moved)) else return
+  if fault is not :unapproved(_) { fail calls.invalid(explain(fault, moved)) }
+}
+
+// Other minutes can change after a motion is recorded, so it's checked again before approval.
+pub fn obstacles(db: State, id: Str, meeting: Meeting) -> List<Text> {
+  ending = meeting.motions().filter(it => it.outcome is :carried and it.motion.ends is not none)
+  if ending.is_empty() { return [] }
+  carried = all_carried(db)
+  ending.filter_map(moved => explain(try find_fault(carried, Placed(id, meeting, moved)), moved))
+}
+
+// ## Choosing a decision
+
+// `number` is none until its minutes have been approved.
+pub data Target {
+  motion_id: Text,
+  number: Int?,
+  date: Date,
+  title: Text,
+  text: Text,
+  is_closed: Bool,
+}
+
+// What a motion at this meeting could replace or cancel, with the newest first.
+export query targets(staff: Staff, db: State, id: Text) -> List<Target> {
+  reader = access.secretary(staff)
+  (date, carried) = (access.meeting(db, reader, id).heading.date, all_carried(db))
+  ended = Set.of(carried.filter_map(it => it.target_id()))
+  standing = carried.filter(
+    it => it.date <= date and not it.is_cancellation() and not ended.has(it.moved.id)
+  )
+  standing.sorted_by(it => it.date).reversed().map(it => describe(db, reader, it))
+}
+
+// The carried motions that this meeting's motions refer to.
+pub fn targets_of(db: State, reader: Insider, meeting: Meeting) -> List<Target> {
+  ids = meeting.motions().filter_map(moved => moved.motion.ends?.motion_id)
+  if ids.is_empty() { return [] }
+  all_carried(db).filter(it => ids.has(it.moved.id)).map(it => describe(db, reader, it))
+}
+
+fn describe(db: State, reader: Insider, placed: Placed) -> Target {
+  Placed { meeting_id, date, moved, .. } = placed
+  Proposal { title, text, is_closed, .. } = motions.proposal_of(db, reader, meeting_id, moved)
+  Target { motion_id: moved.id, number: db.decision_number(moved.id), date, title, text, is_closed }
+}
