@@ -3,9 +3,9 @@
 import time { TimeOfDay }
 import ./voting { Majority, Votes }
 
-pub table Effect | present: Str | past: Str {
-  replaces       | "Replaces"   | "Replaced"
-  cancels        | "Cancels"    | "Cancelled"
+pub table Effect | verb: Str | present: Str | past: Str {
+  replaces       | "replace" | "Replaces"   | "Replaced"
+  cancels        | "cancel"  | "Cancels"    | "Cancelled"
 }
 
 // What a motion does to an earlier decision, which goes by the id of the motion that made it.

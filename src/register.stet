@@ -32,9 +32,29 @@ export query list(user: User?, db: State, now: Now) -> List<Listing> by anyone {
   decisions.map(((number, decision)) => listing(db, reader, number, decision))
 }
 
-export query get(user: User?, db: State, now: Now, number: Int) -> Listing by anyone {
-  decision = access.decision(db, number) else fail calls.not_found("There's no such decision.")
-  listing(db, access.register_reader(db, user, now), number, decision)
+// A decision, with all that led up to it and all that followed from it. The oldest comes first.
+export query lineage(user: User?, db: State, now: Now, number: Int) -> List<Listing> by anyone {
+  reader = access.register_reader(db, user, now)
+  chain = chain_through(db, number)
+  if chain.is_empty() { fail calls.not_found("There's no such decision.") }
+  chain.map(((each_number, decision)) => listing(db, reader, each_number, decision))
+}
+
+// These loops end because a decision only ever ends one that has a lower number.
+fn chain_through(db: State, number: Int) -> List<(Int, Decision)> {
+  var next: Int? = number, chain = List<(Int, Decision)>()
+  while next is some(at)
+      and access.decision(db, at) is some(decision)
+      and predecessor(db, decision) is some(link) {
+    next = link.number
+  }
+
+  while next is some(at) and access.decision(db, at) is some(decision) {
+    chain.push((at, decision))
+    next = successor(db, decision)?.number
+  }
+
+  chain
 }
 
 fn listing(db: State, reader: Insider?, number: Int, decision: Decision) -> Listing {

@@ -5,7 +5,7 @@ import time { Date }
 import server/backend { Staff }
 import ../share/calendar { clock_text, day_text }
 import ./access { Insider }
-import ./book { Meeting, Moved }
+import ./book { Meeting, Moved, Prose, Title }
 import ./state { State }
 import ./motions { Proposal }
 
@@ -87,8 +87,8 @@ pub data Target {
   motion_id: Text,
   number: Int?,
   date: Date,
-  title: Text,
-  text: Text,
+  title: Title,
+  text: Prose,
   is_closed: Bool,
 }
 

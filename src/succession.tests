@@ -1,4 +1,5 @@
 import calls { Edit, Seen }
+import test_tabs { BrowserTab, css, open_tab }
 import server/scenarios { anonymous }
 import ./board { Board, proposed, replacing, cancelling }
 import ./main { play }
@@ -89,4 +90,56 @@ test "when two sets of minutes replace one decision, the earlier meeting's stand
     expect board.bo.send(march.approval()) fails e and e.message.contains("on 1 February 2027")
     expect in_force() == ["Red"]
   })
+}
+
+// ## Through the page
+
+test "the secretary replaces a decision, and a visitor follows what became of it" with test_tabs {
+  play(() => {
+    board = Board()
+    (january, february) = (board.sit("2027-01-04"), board.sit("2027-02-01"))
+    _ = january.move(Proposal { ..proposed("18:10", "Mileage", 3), text: "We pay 40p a mile." })
+    _ = january.move(proposed("18:20", "Maps", 3))
+    january.approve()
+
+    office = february.open_as(board.sam)
+    start_replacing(office, "Decision 1: Mileage")
+    expect office.value("Wording") == "We pay 40p a mile."
+    office.type("Wording", "We pay 45p a mile.")
+    office.click("Save")
+    office.click("Edit Mileage")
+    expect office.value("Earlier decision") == "Decision 1: Mileage"
+    office.type("Title", "New mileage")
+    office.click("Save")
+    expect office.texts(css(".motion dd"))[0] == "Decision 1: Mileage"
+    february.approve()
+
+    tab = open_tab("/", browser: "visitor")
+    expect tab.texts(css("[role=tab]")) == ["In force (2)", "Past decisions (1)"]
+    expect tab.texts(css(".listing h3")) == ["New mileage", "Maps"]
+    tab.click("Past decisions (1)")
+    tab.click("Replaced by decision 3")
+    expect tab.texts(css(".lineage .badge")) == ["Replaced", "In force"]
+    expect tab.has_text(css("del"), "40p") and tab.has_text(css("ins"), "45p")
+  })
+}
+
+test "a motion that starts from closed wording is closed too" with test_tabs {
+  play(() => {
+    meeting = Board().sit("2027-02-01")
+    _ = meeting.move(Proposal { ..proposed("18:10", "Pay", 3), is_closed: true })
+    office = meeting.open_as(meeting.board.sam)
+    start_replacing(office, "Pay (1 February 2027, not yet approved)")
+    office.click("Save")
+    expect meeting.minutes().motions[1].proposal.is_closed
+  })
+}
+
+fn start_replacing(tab: BrowserTab, label: Str) {
+  tab.click("Record a motion")
+  tab.type("Effect", "Replaces an earlier decision")
+  tab.type("Earlier decision", label.first_bytes(3))
+  tab.click(css("[role=option]", text: label))
+  tab.click("Start from its wording")
+  tab.click("All in favour")
 }

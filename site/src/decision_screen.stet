@@ -1,18 +1,72 @@
-// One decision, at an address that can be cited.
-import ../../src/register
+// One decision, at an address that can be cited, and how it came to be as it is.
+import extra/diff_view
+import extra/prose_diff
+import ../../share/calendar { day_text }
+import ../../src/register { Listing }
 import ./layout { Wide }
-import ./listing { ListingFacts, ListingWording, title_of }
+import ./listing { ListingFacts, ListingWording, Standing, title_of }
 import ./vote_bar { VoteBar }
 
 view DecisionScreen(number: Int) at "/decisions/{number}" in Wide {
-  live decision = await Server.register.get(number)
+  live lineage = await Server.register.lineage(number)
 
-  <title>"Decision {number}: {title_of(@decision)}"</title>
+  decision = @lineage.first_where(it => it.number == number) else return
+
+  <title>"Decision {number}: {title_of(decision)}"</title>
   <a class="screen-only" href="/">"← The register"</a>
-  <hgroup><h1>{title_of(@decision)}</h1><ListingFacts listing={@decision}/></hgroup>
-  <div class="card stack">
-    <ListingWording listing={@decision}/>
-    if @decision.resolution is some(resolution) { <VoteBar votes={resolution.votes}/> }
-    if @decision.meeting_id is some(id) { <a href="/meetings/{id}">"Read the minutes"</a> }
+  <hgroup><h1>{title_of(decision)}</h1><ListingFacts listing={decision}/></hgroup>
+  if decision.ended_by is some(later) {
+    <div class="alert warning">
+      <p>
+        "This no longer stands. It was {later.how.past.lower_ascii()} on {day_text(later.date)} by "
+        <a href="/decisions/{later.number}">"decision {later.number}"</a>
+        "."
+      </p>
+    </div>
+  }
+  <div class="decision">
+    <div class="stack">
+      <div class="card stack">
+        <ListingWording listing={decision}/>
+        if decision.resolution is some(resolution) { <VoteBar votes={resolution.votes}/> }
+        if decision.meeting_id is some(id) { <a href="/meetings/{id}">"Read the minutes"</a> }
+      </div>
+      if decision.ends is some(link)
+          and link.how is :replaces
+          and @lineage.first_where(it => it.number == link.number) is some(earlier) {
+        <Changes earlier={earlier} later={decision}/>
+      }
+    </div>
+    <Lineage lineage={@lineage} current={number}/>
   </div>
+}
+
+view Changes(earlier: Listing, later: Listing) {
+  if earlier.resolution is some(before) and later.resolution is some(after) {
+    <h2>"What changed from decision {earlier.number}"</h2>
+    <diff_view.Prose
+      before={prose_diff.from_text(before.text)}
+      after={prose_diff.from_text(after.text)}
+      whole_text={true}
+    />
+  }
+}
+
+view Lineage(lineage: List<Listing>, current: Int) {
+  <aside class="stack">
+    <h2>"History"</h2>
+    <ol class="lineage">
+      for listing in lineage {
+        <li class.current={listing.number == current}>
+          if listing.number == current {
+            <strong>{title_of(listing)}</strong>
+          } else {
+            <a href="/decisions/{listing.number}">{title_of(listing)}</a>
+          }
+          <small class="muted">"Decision {listing.number}, {day_text(listing.date)}"</small>
+          <Standing listing={listing}/>
+        </li>
+      }
+    </ol>
+  </aside>
 }

@@ -17,6 +17,14 @@ pub view ListingFacts(listing: Listing) {
   <p class="facts">
     <span>"Decision {listing.number}"</span>
     <span>{day_text(listing.date)}</span>
+    if listing.ends is some(earlier) {
+      <a href="/decisions/{earlier.number}">"{earlier.how.present} decision {earlier.number}"</a>
+    }
+    if listing.ended_by is some(later) {
+      <a class="badge warning" href="/decisions/{later.number}">
+        "{later.how.past} by decision {later.number}"
+      </a>
+    }
     if listing.is_closed and listing.resolution is not none { <ClosedBadge/> }
   </p>
 }
@@ -28,5 +36,13 @@ pub view ListingWording(listing: Listing) {
     <p class="withheld closed muted">
       "The board decided this in private, so its wording isn't published."
     </p>
+  }
+}
+
+pub view Standing(listing: Listing) {
+  if listing.is_in_force {
+    <span class="badge success">"In force"</span>
+  } else {
+    <span class="badge">{listing.ended_by?.how.past else "A cancellation"}</span>
   }
 }

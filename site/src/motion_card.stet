@@ -8,6 +8,8 @@ import ./motion_forms { MotionEditor }
 import ./parts { ClosedBadge, EntryButtons }
 import ./phrases
 import ./vote_bar { VoteBar }
+import ./target_fields { target_label }
+import ../../src/succession { Target }
 
 table tone(outcome: Outcome) -> Literal {
   :carried   => "success"
@@ -53,6 +55,16 @@ view Particulars(meeting: Minutes, motion: MinutedMotion) {
   stood_aside = Set.of(motion.proposal.stood_aside)
 
   <dl class="particulars">
+    if motion.proposal.effect is some(effect) {
+      <dt>
+        if motion.outcome is :carried { {effect.present} } else { "Would {effect.verb}" }
+      </dt>
+      <dd>
+        <TargetLink
+          target={meeting.targets.first_where(it => it.motion_id == motion.proposal.target_id)}
+        />
+      </dd>
+    }
     <dt>"Could vote"</dt>
     <dd>
       if motion.voters.is_empty() {
@@ -72,4 +84,15 @@ view Particulars(meeting: Minutes, motion: MinutedMotion) {
       <dd><a href="/decisions/{number}">"Decision {number}"</a></dd>
     }
   </dl>
+}
+
+view TargetLink(target: Target?) {
+  match target {
+    none => "A motion that wasn't carried, or has been removed"
+    some(found) => if found.number is some(number) {
+      <a href="/decisions/{number}">{target_label(found)}</a>
+    } else {
+      "{target_label(found)}"
+    }
+  }
 }

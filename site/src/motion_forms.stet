@@ -6,6 +6,7 @@ import ../../src/motions { Proposal }
 import ./meeting_clock { suggested_time }
 import ./parts { Field, FormButtons, FormDialog }
 import ./vote_fields { VoteFields }
+import ./target_fields { TargetFields }
 
 pub view NewMotion(meeting: Minutes, on.close) {
   var suggested = suggested_time(meeting)
@@ -24,6 +25,7 @@ pub view NewMotion(meeting: Minutes, on.close) {
       }
     >
       <drafts.Autosave name="new motion"/>
+      <TargetFields meeting={meeting} proposal={edit @draft}/>
       <WordingFields proposal={edit @draft}/>
       <VoteFields meeting={meeting} motion_id="" proposal={edit @draft}/>
       <footer>
@@ -54,6 +56,7 @@ pub view MotionEditor(meeting: Minutes, motion: MinutedMotion, on.close) {
         await on.close()
       }
     >
+      <TargetFields meeting={meeting} proposal={edit @draft}/>
       <WordingFields proposal={edit @draft}/>
       <VoteFields meeting={meeting} motion_id={motion.id} proposal={edit @draft}/>
       <footer><FormButtons on.cancel={on.close()}/></footer>

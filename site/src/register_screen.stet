@@ -1,13 +1,22 @@
 // The public register of decisions.
 import icons { Icon }
 import text_search
+import widgets/tabs
 import ../../src/register { Listing }
 import ./layout { Wide }
 import ./listing { ListingRow }
 
-view RegisterScreen(edit search: Text = "") at "/" in Wide {
+table Shelf | label: Str       | empty_text: Str {
+  standing  | "In force"       | "No decisions are in force."
+  past      | "Past decisions" | "No decision has been replaced or cancelled."
+}
+
+fn Shelf.holds(self, listing: Listing) -> Bool { listing.is_in_force == (self is :standing) }
+
+view RegisterScreen(edit search: Text = "", edit show: Shelf = :standing) at "/" in Wide {
   live listings = await Server.register.list()
   live found = @listings.filter(listing => matches(listing, @search))
+  live shown = @found.filter(listing => @show.holds(listing))
 
   <title>"Register of standing decisions"</title>
   <div class="banner">
@@ -15,7 +24,18 @@ view RegisterScreen(edit search: Text = "") at "/" in Wide {
     <h1>"Register of standing decisions"</h1>
     <p>"What the trustees have decided and still stand by, taken from their approved minutes."</p>
   </div>
-  <div class="toolbar screen-only">
+  <div class="toolbar">
+    <tabs.Tabs
+      id="shelves"
+      aria-label="Decisions"
+      items={Shelf.all}
+      selected={@show}
+      on.select={@show = value}
+    >
+      view label(shelf) {
+        "{shelf.label} ({@found.count(listing => shelf.holds(listing))})"
+      }
+    </tabs.Tabs>
     <div class="input">
       <Icon name={icons.search}/>
       <input
@@ -26,12 +46,16 @@ view RegisterScreen(edit search: Text = "") at "/" in Wide {
       />
     </div>
   </div>
-  if @listings.is_empty() {
-    <p class="empty">"No decisions have been published yet."</p>
-  } else if @found.is_empty() {
-    <p class="empty">"Nothing here matches that search."</p>
-  }
-  <ByYear listings={@found}/>
+  <tabs.Panel id="shelves">
+    if @listings.is_empty() {
+      <p class="empty">"No decisions have been published yet."</p>
+    } else if @shown.is_empty() {
+      <p class="empty">
+        if @search.is_blank() { {@show.empty_text} } else { "Nothing here matches that search." }
+      </p>
+    }
+    <ByYear listings={@shown}/>
+  </tabs.Panel>
 }
 
 fn matches(listing: Listing, search: Str) -> Bool {

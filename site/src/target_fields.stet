@@ -1,0 +1,71 @@
+// The part of a motion's form that says which earlier decision it replaces or cancels.
+import editing { Draft }
+import text_search
+import widgets/combobox { Option }
+import ../../share/calendar { day_text }
+import ../../share/proceedings { Effect }
+import ../../src/minutes { Minutes }
+import ../../src/motions { Proposal }
+import ../../src/succession { Target }
+
+pub fn target_label(target: Target) -> Text {
+  number = target.number else return "{target.title} ({day_text(target.date)}, not yet approved)"
+  "Decision {number}: {target.title}"
+}
+
+fn option_for(target: Target) -> Option {
+  Option { value: target.motion_id, label: target_label(target) }
+}
+
+pub view TargetFields(meeting: Minutes, edit proposal: Draft<Proposal>) {
+  live standing = Server.succession.targets(meeting.id)
+  live chosen = (meeting.targets + (@standing else [])).first_where(
+    it => it.motion_id == @proposal.target_id.value()
+  )
+  var search = ""
+
+  <label>
+    "Effect"
+    <select value={edit @proposal.effect}>
+      <option value="">"Makes a new decision"</option>
+      for effect in Effect.all {
+        <option value={effect.name}>"{effect.present} an earlier decision"</option>
+      }
+    </select>
+  </label>
+  if not @proposal.effect.text().is_empty() {
+    <div class="labelled">
+      <label for="target">"Earlier decision"</label>
+      <combobox.SelectField
+        id="target"
+        placeholder="Search by title or number"
+        no_options="No standing decision matches."
+        value={edit @proposal.target_id}
+        saved={@chosen.map(option_for)}
+        options={@standing.map(
+          all => all.map(option_for).filter(it => text_search.contains(it.label, @search))
+        )}
+        on.search={@search = value}
+      />
+      if @chosen is some(target) and @proposal.effect.text() == Effect.replaces.name {
+        <CopyWording target={target} proposal={edit @proposal}/>
+      }
+    </div>
+  }
+}
+
+view CopyWording(target: Target, edit proposal: Draft<Proposal>) {
+  fn copy_wording() {
+    @proposal.title.set(target.title)
+    @proposal.text.set(target.text)
+
+    // A copy of closed business mustn't be published by an oversight.
+    if target.is_closed { @proposal.is_closed.set(true) }
+  }
+
+  if @proposal.text.text().is_blank() {
+    <div>
+      <button type="button" class="link" on.click={copy_wording()}>"Start from its wording"</button>
+    </div>
+  }
+}
