@@ -16,6 +16,7 @@ import ./note_views { NewNote }
 import ./approval_panel { ApprovalPanel }
 import ./history { History }
 import ./parts { StageBadge }
+import ./presence_chart { PresenceChart }
 
 view MinutesScreen(id: Text) at "/meetings/{id}" in Wide {
   live meeting = await Server.minutes.get(id)
@@ -31,6 +32,7 @@ view MinutesScreen(id: Text) at "/meetings/{id}" in Wide {
       if not @meeting.history.is_empty() { <History steps={@meeting.history}/> }
     </div>
     <div class="stack">
+      if not @meeting.motions.is_empty() { <PresenceChart meeting={@meeting}/> }
       <h2>"Proceedings"</h2>
       <Timeline meeting={@meeting}/>
       if @meeting.may_edit { <NewBusiness meeting={@meeting}/> }

@@ -9,9 +9,9 @@ import ./note_views { NoteEntry }
 
 // One line of the minutes. People who come or go together share a line, which has the first of
 // their entries.
-data Line { key id: Text, position: Int, entry: Entry, trustee_ids: List<Text> = [] }
+pub data Line { key id: Text, position: Int, entry: Entry, trustee_ids: List<Text> = [] }
 
-fn lines_of(entries: [Entry]) -> List<Line> {
+pub fn lines_of(entries: [Entry]) -> List<Line> {
   var lines = List<Line>()
   for position, entry in entries {
     if not (lines.last() is some(line) and move_together(line.entry, entry)) {
