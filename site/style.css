@@ -11,7 +11,7 @@
 }
 
 /* A line of small details, each of which may have an icon. */
-.facts { display: flex; flex-wrap: wrap; align-items: center; gap: .25rem 1.1rem; color: var(--muted-foreground) }
+.facts { margin-block: 0; display: flex; flex-wrap: wrap; align-items: center; gap: .25rem 1.1rem; color: var(--muted-foreground) }
 .facts > span { display: inline-flex; align-items: center; gap: .35rem }
 .two-lines { display: grid; padding-block: .35rem }
 
@@ -19,13 +19,19 @@
 .particulars { display: grid; grid-template-columns: 6rem minmax(0, 1fr); gap: .2rem .75rem; margin: 0; font-size: .875rem }
 .particulars dt { color: var(--muted-foreground); font-weight: normal }
 .particulars dd { margin: 0 }
+h2, h3 { font-family: var(--font-heading); overflow-wrap: anywhere }
+h2 { font-size: 1.3rem }
+h3 { font-size: 1.15rem }
+hgroup > .facts { margin-top: .5rem }
 .motion { --gap: .65rem }
+.history { --gap: .25rem }
 .note { --gap: .2rem }
 
-/* Closed business is hatched, as restricted ground is on a map. */
-.closed { background: repeating-linear-gradient(135deg, var(--muted) 0 7px, var(--card) 7px 14px) }
+/* Closed business has a hatched edge, as restricted ground does on a map. */
+.closed { background: repeating-linear-gradient(135deg, var(--input) 0 2px, transparent 2px 6px) 0 0 / 8px 100% no-repeat, var(--muted) }
 
 .labelled { display: grid; gap: .4rem }
+.labelled > input { width: 100% }
 .form-dialog { width: 42rem }
 .field-row { display: grid; grid-template-columns: repeat(auto-fit, minmax(10rem, 1fr)); gap: 1rem; align-items: start }
 

@@ -124,7 +124,7 @@ test "a trustee sends the minutes back, and approves them the second time" with 
     wait(5s)
     expect office.is_visible("Ann sent these minutes back")
     office.type("Arriving or leaving at", "19:00")
-    office.click("Di arrived")
+    office.click("Mark in Di")
     office.click("Submit for approval")
 
     wait(5s)

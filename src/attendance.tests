@@ -15,15 +15,15 @@ test "the secretary marks people in and out, and a trustee follows along" with t
   play(() => {
     meeting = Board().meet("2027-02-01", quorum: 4)
     (tab, watching) = (meeting.open_as(meeting.board.sam), meeting.open_as(meeting.board.ann))
-    tab.click("Bo arrived")
+    tab.click("Mark in Bo")
     expect tab.has_text(css("body"), "Enter the time first.")
     tab.type("Arriving or leaving at", "18:00")
-    tab.click("Bo arrived")
+    tab.click("Mark in Bo")
     expect tab.is_visible("1 of 5, no quorum")
     tab.type("Arriving or leaving at", "18:05")
-    tab.click("Everyone else arrived")
+    tab.click("Mark the rest in")
     tab.type("Arriving or leaving at", "19:00")
-    tab.click("Cy left")
+    tab.click("Mark out Cy")
     expect tab.is_visible("4 of 5, a quorum")
 
     wait(5s)
@@ -41,7 +41,7 @@ test "on the day of the meeting, a blank time means now" with test_tabs {
     meeting = Board().meet("2027-03-01")
     tab = meeting.open_as(meeting.board.sam)
     wait(7m)
-    tab.click("Di arrived")
+    tab.click("Mark in Di")
     expect meeting.minutes().entries[0].at == clock("09:07")
   })
 }
@@ -111,13 +111,13 @@ test "a departure that upsets a vote clears it, but only if the secretary agrees
     _ = (meeting.move(proposed("18:10", "Maps", 4)), meeting.move(proposed("18:30", "Van", 4)))
     tab = meeting.open_as(meeting.board.sam)
     tab.type("Arriving or leaving at", "18:20")
-    tab.click("Di left")
+    tab.click("Mark out Di")
     expect tab.is_visible("That changes who could vote at 18:30.")
     tab.click("Cancel")
     expect meeting.outcomes() == [:carried, :carried]
 
     if each(true, false) {
-      tab.click("Di left")
+      tab.click("Mark out Di")
     } else {
       tab.click("Correct the times of Di")
       tab.type("Departure 1", "18:20")

@@ -106,7 +106,7 @@ test "the form checks a vote as it's typed, and the minutes show it" with test_t
     expect tab.attribute(css(".in-favour"), "style")?.contains("3") == true
     expect tab.attribute(css(".against"), "style")?.contains("1") == true
     expect tab.texts(css(".motion dd"))
-      == ["4: Ann, Cy, Di and Ed", "Bo", "Simple majority, with a quorum of 3"]
+      == ["4: Ann, Cy, Di and Ed", "Bo", "Simple majority, quorum of 3"]
   })
 }
 

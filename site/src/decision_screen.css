@@ -1,4 +1,5 @@
 .decision { display: grid; grid-template-columns: minmax(0, 1fr); gap: 2.5rem; align-items: start }
+.changes { margin-top: 1rem }
 
 @media (width >= 52rem) {
   .decision { grid-template-columns: minmax(0, 1fr) 18rem }

@@ -13,8 +13,8 @@ view DecisionScreen(number: Int) at "/decisions/{number}" in Wide {
   decision = @lineage.first_where(it => it.number == number) else return
 
   <title>"Decision {number}: {title_of(decision)}"</title>
-  <a class="screen-only" href="/">"← The register"</a>
-  <hgroup><h1>{title_of(decision)}</h1><ListingFacts listing={decision}/></hgroup>
+  <p class="screen-only"><a href="/">"← The register"</a></p>
+  <header><hgroup><h1>{title_of(decision)}</h1><ListingFacts listing={decision}/></hgroup></header>
   if decision.ended_by is some(later) {
     <div class="alert warning">
       <p>
@@ -43,7 +43,7 @@ view DecisionScreen(number: Int) at "/decisions/{number}" in Wide {
 
 view Changes(earlier: Listing, later: Listing) {
   if earlier.resolution is some(before) and later.resolution is some(after) {
-    <h2>"What changed from decision {earlier.number}"</h2>
+    <h2 class="changes">"What changed from decision {earlier.number}"</h2>
     <diff_view.Prose
       before={prose_diff.from_text(before.text)}
       after={prose_diff.from_text(after.text)}

@@ -3,4 +3,4 @@
 .listing .facts { font-size: .875rem }
 h3 { font-size: 1.25rem; overflow-wrap: anywhere }
 h3 a:not(:hover) { text-decoration: none }
-.withheld { max-width: 46rem; padding: .6rem .9rem; border: 1px solid var(--border); border-radius: var(--radius) }
+.withheld { max-width: 46rem; margin: 0; padding: .6rem 1.25rem; border: 1px solid var(--border); border-radius: var(--radius) }

@@ -78,7 +78,7 @@ view Particulars(meeting: Minutes, motion: MinutedMotion) {
       <dd>{phrases.names(meeting.board, stood_aside)}</dd>
     }
     <dt>"Needed"</dt>
-    <dd>"{motion.proposal.majority.label}, with a quorum of {meeting.heading.quorum}"</dd>
+    <dd>"{motion.proposal.majority.label}, quorum of {meeting.heading.quorum}"</dd>
     if motion.decision_number is some(number) {
       <dt>"Entered as"</dt>
       <dd><a href="/decisions/{number}">"Decision {number}"</a></dd>

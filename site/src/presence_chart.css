@@ -15,6 +15,10 @@
 .stop-away { width: 5px; height: 5px; background: var(--input) }
 .legend { margin-bottom: 1rem; font-size: .8125rem }
 
+@media (width < 36rem) {
+  .name { width: 5.5rem }
+}
+
 @media print {
   .cell { width: auto; min-width: 0 }
 }

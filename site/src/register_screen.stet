@@ -1,5 +1,4 @@
 // The public register of decisions.
-import icons { Icon }
 import text_search
 import widgets/tabs
 import ../../src/register { Listing }
@@ -36,8 +35,7 @@ view RegisterScreen(edit search: Text = "", edit show: Shelf = :standing) at "/"
         "{shelf.label} ({@found.count(listing => shelf.holds(listing))})"
       }
     </tabs.Tabs>
-    <div class="input">
-      <Icon name={icons.search}/>
+    <div class="search screen-only">
       <input
         type="search"
         aria-label="Search the register"

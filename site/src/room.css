@@ -5,4 +5,4 @@ li > .two-lines { flex: 1; min-width: 0; line-height: 1.35 }
 .away > .two-lines { color: var(--muted-foreground) }
 .away > .face { filter: grayscale(1); opacity: .5 }
 .buttons { display: flex; gap: .15rem }
-.buttons > :first-child { min-width: 4.4rem }
+.buttons > :first-child { min-width: 5rem }

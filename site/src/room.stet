@@ -68,11 +68,7 @@ pub view Room(meeting: Minutes) {
         class="screen-only"
         on.click={await record(@awaited.map(seat => copy seat.id), :arrived)}
       >
-        if @awaited.size == meeting.board.size {
-          "Everyone arrived"
-        } else {
-          "Everyone else arrived"
-        }
+        if @awaited.size == meeting.board.size { "Mark everyone in" } else { "Mark the rest in" }
       </button>
     }
   </aside>
@@ -96,12 +92,12 @@ view SeatRow(meeting: Minutes, seat: Seat, is_present: Bool, on.move: Direction)
     if meeting.may_edit {
       <div class="buttons screen-only">
         if is_present {
-          <button class="small" aria-label="{seat.name} left" on.click={await on.move(:left)}>
-            "Left"
+          <button class="small" aria-label="Mark out {seat.name}" on.click={await on.move(:left)}>
+            "Mark out"
           </button>
         } else {
-          <button class="small" aria-label="{seat.name} arrived" on.click={await on.move(:arrived)}>
-            "Arrived"
+          <button class="small" aria-label="Mark in {seat.name}" on.click={await on.move(:arrived)}>
+            "Mark in"
           </button>
         }
         <button
