@@ -1,10 +1,20 @@
+import calls { Seen }
 import server/access_test { Customer }
-import server/scenarios { anonymous }
+import server/scenarios { TestClient, anonymous }
 import server/two_worlds
 import ./account { address_of, signed_in }
 import ./main { play }
 import ./people { id_of, invited }
-import ./roll { seated }
+import ./roll { day, seated }
+import ./board { Board, proposed, replacing }
+import ./motions { Proposal }
+import ./register
+import ./book { Heading }
+import ../share/proceedings { clock }
+import ./meetings
+import ./minutes
+import ./attendance
+import ./approval
 
 // There's one board, so its people share every row. This finds each export by itself, and fails if
 // one lets in a role that `set_up_users` says it should refuse.
@@ -23,6 +33,31 @@ test "only staff can tell what a trustee's email address is" with scenarios {
       () => admin.post_call(Server.people.invite("Ann", "ann@example.com", :trustee)),
       () => admin.post_call(Server.people.invite("Ann", "amy@example.com", :trustee)),
     )
+  })
+}
+
+// This plays a scene twice, changing only the wording, and fails if any route then sends an
+// outsider something different.
+test "no outsider learns closed wording, even when it replaces a public decision" with scenarios {
+  set_time_limit(5m)
+  two_worlds.run(play, worlds => {
+    meeting = Board().sit("2027-02-01")
+    sam = meeting.board.sam
+    (former, _) = seated(sam, "Flo", last_day: day("2027-02-15"))
+    open = meeting.move(proposed("18:10", "Pay scale", 3))
+    closed = Proposal { ..replacing(open, proposed("18:20", "Raise", 3)), is_closed: true }
+    other = Proposal { ..closed, title: "Dismissal", text: "That the surveyor is dismissed." }
+    _ = worlds.secretly_either(
+      owner: sam,
+      outsiders: [anonymous(), former],
+      () => sam.post_call(Server.motions.add(meeting.id, closed)),
+      () => sam.post_call(Server.motions.add(meeting.id, other)),
+    )
+
+    // A public decision replaces the closed one in its turn.
+    _ = meeting.move(replacing(meeting.minutes().motions[1].id, proposed("18:30", "New scale", 3)))
+    meeting.approve()
+    expect anonymous().send(Server.register.lineage(2)).size == 3
   })
 }
 
@@ -48,7 +83,8 @@ const only_for_insiders = """
 fn set_up_users(name: Str) -> Customer {
   admin = signed_in("admin")
   ((clerk, _), (off_the_roll, _)) = (invited("clerk-{name}", :secretary), invited("new-{name}"))
-  (trustee, _) = seated(admin, name)
+  (trustee, trustee_id) = seated(admin, name)
+  make_a_decision(clerk, trustee, trustee_id)
 
   admin.send(Server.people.invite("unsure-{name}", address_of("unsure-{name}"), :trustee))
   admin.send(Server.people.withdraw(id_of(admin, "unsure-{name}")))
@@ -67,4 +103,15 @@ fn set_up_users(name: Str) -> Customer {
     ],
     leavers: [(leaver, admin.new_call(Server.people.set_disabled(leaver_id, true)))],
   }
+}
+
+// The test can't find its own way through all of these steps, so this shows it each request.
+fn make_a_decision(clerk: TestClient, trustee: TestClient, trustee_id: Text) {
+  heading = Heading { title: "Board meeting", date: day("2027-02-01"), place: "", quorum: 1 }
+  id = clerk.send(Server.meetings.add(heading))
+  clerk.send(Server.attendance.record(id, [trustee_id], :arrived, clock("18:00"), :not_agreed))
+  _ = clerk.send(Server.motions.add(id, proposed("18:10", "Maps", 1)))
+  revision = clerk.send(Server.minutes.get(id)).revision
+  clerk.send(Server.approval.submit(id, Seen.of(revision)))
+  trustee.send(Server.approval.approve(id, Seen.of(revision + 1)))
 }

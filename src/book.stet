@@ -56,22 +56,13 @@ pub data Moved {
 }
 
 pub fn Meeting.motions(self) -> List<Moved> {
-  claim every moved in result {
-    @entries.get(moved.position) is some(entry)
-      and entry.id == moved.id
-      and entry.event == :motion(moved.motion)
-      and moved.voters.size
-        == proceedings.voters(@entries[..moved.position], moved.motion.stood_aside).size
-  }
-
-  claim every moved in result {
-    moved.outcome == voting.outcome(
-      moved.voters.size, @heading.quorum, moved.motion.majority, moved.motion.votes,
-    )
-  }
+  claim every moved in result { is_true_of(self, moved) }
+  claim result.size == @entries.count(entry => entry.event is :motion(_))
 
   var found = List<Moved>()
   for position, entry in @entries {
+    invariant every moved in found { is_true_of(self, moved) }
+
     :motion(motion) = entry.event else continue
     voters = proceedings.voters(@entries[..position], motion.stood_aside)
     outcome = voting.outcome(voters.size, @heading.quorum, motion.majority, motion.votes)
@@ -79,6 +70,16 @@ pub fn Meeting.motions(self) -> List<Moved> {
   }
 
   found
+}
+
+spec fn is_true_of(meeting: Meeting, moved: Moved) -> Bool {
+  Moved { id, position, motion, voters, outcome, .. } = moved
+  entry = meeting.entries.get(position) else return false
+  entry.id == id
+    and entry.event == :motion(motion)
+    and voters.size == proceedings.voters(meeting.entries[..position], motion.stood_aside).size
+    and outcome
+      == voting.outcome(voters.size, meeting.heading.quorum, motion.majority, motion.votes)
 }
 
 // The ids of the trustees who were there for any of the meeting.

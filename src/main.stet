@@ -16,6 +16,7 @@ import ./people
 import ./routes
 import ./state { database }
 import ./access
+import ./secrecy  // so that its claims are proved
 
 // Only access.unseal can look inside a saved wording.
 claim never uses private_rows.read_as except [access.unseal]
