@@ -58,9 +58,9 @@ pub fn review_refusal(db: State, reader: Insider, minutes: Meeting, now: Moment)
     return "You helped to write these minutes, so another trustee has to approve them."
   }
 
-  // If nobody who was there can still sign in, any trustee will do.
+  // If nobody who was there is able to approve them, any trustee will do.
   accounts = minutes.attendees().filter_map(id => db.trustees.get(id)?.account_id)
-  witnesses = accounts.filter(account_id => is_serving(db, account_id, now))
+  witnesses = accounts.filter(id => is_serving(db, id, now) and not minutes.authors.has(id))
   if witnesses.is_empty() or witnesses.has(reader.id) { return none }
   "You weren't at this meeting, so a trustee who was there has to approve its minutes."
 }
