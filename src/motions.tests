@@ -87,6 +87,7 @@ test "the form checks a vote as it's typed, and the minutes show it" with test_t
     tab.click("Record a motion")
     tab.type("Title", "Plotter")
     tab.type("Wording", "That we buy a plotter.")
+    tab.type("Time of the vote", "18:00")
     tab.type("Stood aside over a conflict of interest", "b")
     tab.click(css("[role=option]", text: "Bo"))
     expect tab.is_visible("4 may vote: Ann, Cy, Di and Ed.")
@@ -139,10 +140,37 @@ test "a motion is recorded once, whatever the network does" with test_tabs {
     tab.click("Record a motion")
     tab.type("Title", "Plotter")
     tab.type("Wording", "That we buy a plotter.")
+    tab.type("Time of the vote", "18:00")
     tab.click("All in favour")
     tab.set_network(each(:lost_request(1), :lost_reply(1), :repeat(5s)))
     tab.click("Save")
     scenarios.wait(45s)
     expect meeting.outcomes() == [:carried] and not tab.is_visible("A new motion")
+  })
+}
+
+test "a half-written motion is still there after the secretary has marked someone out"
+    with test_tabs {
+  play(() => {
+    meeting = Board().meet("2027-03-01")
+    meeting.arrive("08:30", "Ann Bo Cy Di")
+    tab = meeting.open_as(meeting.board.sam)
+    tab.click("Record a motion")
+    tab.type("Title", "Plotter")
+    tab.type("Wording", "That we buy Di's plotter.")
+    tab.click("Closed business: keep the title and wording from visitors")
+    tab.click("Finish later")
+    scenarios.wait(3m)
+    tab.click("Mark out Di")
+    scenarios.wait(3m)
+
+    tab.click("Record a motion")
+    tab.click("Now")
+    expect tab.value("Title") == "Plotter" and tab.is_visible("3 may vote: Ann, Bo and Cy.")
+    tab.click("All in favour")
+    tab.click("Save")
+    expect meeting.minutes().motions[0].proposal.is_closed
+    tab.click("Record a motion")
+    expect tab.value("Title") == ""
   })
 }

@@ -141,5 +141,6 @@ fn start_replacing(tab: BrowserTab, label: Str) {
   tab.type("Earlier decision", label.first_bytes(3))
   tab.click(css("[role=option]", text: label))
   tab.click("Start from its wording")
+  tab.type("Time of the vote", "18:30")
   tab.click("All in favour")
 }

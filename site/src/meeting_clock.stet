@@ -11,7 +11,7 @@ pub fn time_now_on(date: Date) -> TimeOfDay? {
   TimeOfDay { ..time.time_of_day(local), second: 0, ms: 0 }
 }
 
-// For a new entry. When minutes are written up afterwards, it carries on from the last one.
+// For a new note. When minutes are written up afterwards, it carries on from the last entry.
 pub fn suggested_time(meeting: Minutes) -> TimeOfDay? {
   if time_now_on(meeting.heading.date) is some(now) { now } else { meeting.entries.last()?.at }
 }

@@ -3,17 +3,13 @@ import drafts
 import editing { Draft }
 import ../../src/minutes { MinutedMotion, Minutes }
 import ../../src/motions { Proposal }
-import ./meeting_clock { suggested_time }
 import ./parts { Field, FormButtons, FormDialog }
 import ./vote_fields { VoteFields }
 import ./target_fields { TargetFields }
 
 pub view NewMotion(meeting: Minutes, on.close) {
-  var suggested = suggested_time(meeting)
-  var draft = Draft<Proposal>.blank().preset((edit new) => {
-    new.majority.set(:simple)
-    if @suggested is some(at) { new.at.set(at) }
-  })
+  // The time starts blank, since people may come and go between the wording and the vote.
+  var draft = Draft<Proposal>.blank().preset((edit new) => new.majority.set(:simple))
 
   <FormDialog title="A new motion" on.close={on.close()}>
     <form
@@ -29,6 +25,7 @@ pub view NewMotion(meeting: Minutes, on.close) {
       <WordingFields proposal={edit @draft}/>
       <VoteFields meeting={meeting} motion_id="" proposal={edit @draft}/>
       <footer>
+        <button type="button" class="ghost" on.click={on.close()}>"Finish later"</button>
         <button
           type="button"
           on.click={

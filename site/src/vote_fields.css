@@ -1,4 +1,5 @@
 .tally { display: grid; grid-template-columns: repeat(3, minmax(0, 1fr)) auto; gap: .75rem; align-items: end }
+.vote-time { display: grid; grid-template-columns: 1fr; grid-auto-flow: column; gap: .5rem; align-items: end }
 .vote-check { padding: .7rem .9rem; border-radius: var(--radius); background: var(--secondary) }
 .vote-check p { margin: 0 }
 

@@ -2,6 +2,7 @@
 // functions as the server.
 import editing { Draft }
 import text_search
+import time { Date, TimeOfDay }
 import widgets/combobox { Option }
 import ../../share/proceedings
 import ../../share/voting { Count, Majority, Quorum, Tally, Votes }
@@ -10,6 +11,7 @@ import ../../src/minutes { Minutes }
 import ../../src/motions { Proposal }
 import ./parts { Field }
 import ./phrases
+import ./meeting_clock { time_now_on }
 
 pub view VoteFields(meeting: Minutes, motion_id: Str, edit proposal: Draft<Proposal>) {
   live stood_aside = @proposal.stood_aside.value() else []
@@ -18,7 +20,7 @@ pub view VoteFields(meeting: Minutes, motion_id: Str, edit proposal: Draft<Propo
   live voters = proceedings.voters(@earlier else [], @stood_aside)
 
   <div class="field-row">
-    <Field label="Time of the vote" type="time" value={edit @proposal.at} required/>
+    <VoteTime date={meeting.heading.date} at={edit @proposal.at}/>
     <label>
       "Needs"
       <select value={edit @proposal.majority}>
@@ -49,18 +51,35 @@ pub view VoteFields(meeting: Minutes, motion_id: Str, edit proposal: Draft<Propo
   </div>
   <div class="vote-check" role="status">
     <p>
-      if @voters.is_empty() {
+      if @earlier is none {
+        "Enter the time of the vote to see who may take part."
+      } else if @voters.is_empty() {
         "Nobody who may vote was in the room at that time."
       } else {
         "{@voters.size} may vote: {phrases.names(meeting.board, @voters)}."
       }
     </p>
-    <Forecast
-      voter_count={@voters.size}
-      quorum={meeting.heading.quorum}
-      majority={@proposal.majority.value() else :simple}
-      votes={@proposal.tally.value()?.votes()}
-    />
+    if @earlier is not none {
+      <Forecast
+        voter_count={@voters.size}
+        quorum={meeting.heading.quorum}
+        majority={@proposal.majority.value() else :simple}
+        votes={@proposal.tally.value()?.votes()}
+      />
+    }
+  </div>
+}
+
+view VoteTime(date: Date, edit at: Draft<TimeOfDay>) {
+  var is_today = time_now_on(date) is not none
+
+  <div class="vote-time">
+    <Field label="Time of the vote" type="time" value={edit @at} required/>
+    if @is_today {
+      <button type="button" on.click={if time_now_on(date) is some(now) { @at.set(now) }}>
+        "Now"
+      </button>
+    }
   </div>
 }
 
