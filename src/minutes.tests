@@ -94,3 +94,29 @@ test "a visitor sees that closed business ended a decision, but not its wording"
     expect not tab.screen().contains("insurer") and tab.count(css(".votes")) == 0
   })
 }
+
+test "a trustee reads closed business, which is always marked as closed" with test_tabs {
+  play(() => {
+    meeting = busy_winter()
+    meeting.approve()
+    tab = meeting.open_as(meeting.board.bo)
+    expect tab.texts(css(".motion .badge"))
+      == ["Carried", "Carried", "Closed business", "No quorum"]
+    tab.click("Decision 5")
+    expect tab.texts(css("h1")) == ["Settlement with the insurer"]
+    expect tab.texts(css(".facts .badge")) == ["Closed business"]
+    tab.click("Read the minutes")
+    expect tab.address() == "/meetings/{meeting.id}"
+  })
+}
+
+test "the form warns when too few can vote" with test_tabs {
+  play(() => {
+    meeting = busy_winter()
+    tab = meeting.open_as(meeting.board.sam)
+    tab.click("Edit Printing the footpath atlas")
+    expect tab.is_visible("The quorum is 3, so this can't become a decision.")
+    tab.type("Time of the vote", "19:09")
+    expect tab.is_visible("The count comes to 2, and has to be 3.")
+  })
+}

@@ -92,6 +92,24 @@ test "when two sets of minutes replace one decision, the earlier meeting's stand
   })
 }
 
+test "minutes that are written late can't end what approved ones already have" {
+  play(() => {
+    board = Board()
+    (january, march) = (board.sit("2027-01-04"), board.sit("2027-03-01"))
+    blue = january.move(proposed("18:10", "Blue", 3))
+    _ = (january.move(proposed("18:20", "Maps", 3)), january.move(proposed("18:30", "Van", 0, 3)))
+    january.approve()
+    _ = march.move(replacing(blue, proposed("18:10", "Green", 3)))
+    march.approve()
+
+    february = board.sit("2027-02-01")
+    offered = board.sam.send(Server.succession.targets(february.id))
+    expect offered.map(target => copy target.title) == ["Maps"]
+    expect february.move(replacing(blue, proposed("18:10", "Red", 3))) fails e
+      and e.message.contains("replaced or cancelled on 1 March 2027")
+  })
+}
+
 // ## Through the page
 
 test "the secretary replaces a decision, and a visitor follows what became of it" with test_tabs {
