@@ -1,0 +1,118 @@
+#!/usr/bin/env python3
+"""Gives the built server twenty years of monthly meetings, and one of the greatest length."""
+import json
+import os
+import re
+import subprocess
+import time
+import urllib.error
+import urllib.request
+import uuid
+
+PASSWORD = "a-long-password"
+TRUSTEES = 12
+MOTIONS = 6
+DATES = [f"{year}-{month:02}-05" for year in range(2001, 2021) for month in range(1, 13)]
+
+
+class Client:
+    def __init__(self, email=None):
+        self.cookie = ""
+        if email:
+            self.call("account/sign_in", email=email, password=PASSWORD)
+
+    def call(self, export, **arguments):
+        headers = {
+            "content-type": "application/json",
+            "cookie": self.cookie,
+            "idempotency-key": str(uuid.uuid4()),
+            "origin": os.environ["URL"],
+        }
+        address = f"{os.environ['URL']}/_calls/{export}"
+        request = urllib.request.Request(address, json.dumps(arguments).encode(), headers)
+        try:
+            with urllib.request.urlopen(request, timeout=60) as reply:
+                self.cookie = reply.headers.get("set-cookie", self.cookie).split(";")[0]
+                return json.loads(reply.read() or "null")
+        except urllib.error.HTTPError as refusal:
+            raise RuntimeError(f"{export}: {refusal.read().decode()}") from None
+
+
+def eventually(attempt):
+    for _ in range(300):
+        try:
+            return attempt()
+        except (OSError, IndexError):
+            time.sleep(0.1)
+    return attempt()
+
+
+def invite_trustee(admin):
+    admin.call("people/invite", name="Ann", email="ann@example.com", role="trustee")
+    code = eventually(lambda: re.findall(r"/reset#([\w-]+)", open("server.log").read())[0])
+    Client().call("reset/set_password", code=code, password=PASSWORD)
+    return Client("ann@example.com"), admin.call("people/list")[1]["id"]
+
+
+def add_trustee(admin, number, account_id):
+    term = {"name": f"Trustee {number}", "first_day": "2000-01-01"}
+    return admin.call("roll/add", details={"term": term, "account_id": account_id})
+
+
+def hold_meeting(admin, trustee, board, date, motions, replaced):
+    """The first motion replaces `replaced`, if there is one. Returns that motion's id."""
+    meeting = admin.call("meetings/add", heading={"title": "Board", "date": date, "place": "", "quorum": 5})
+    admin.call("attendance/record", id=meeting, trustee_ids=board, direction="arrived", at="18:00", recount="not_agreed")
+    proposal = {
+        "at": "18:30",
+        "title": "Maps",
+        "text": "That we make more maps. " * 12,
+        "is_closed": False,
+        "majority": "simple",
+        "stood_aside": [],
+        "tally": {"in_favour": TRUSTEES},
+    }
+    ending = {"effect": "replaces", "target_id": replaced} if replaced else {}
+    first = admin.call("motions/add", id=meeting, proposal=proposal | ending)
+    for _ in range(motions - 1):
+        admin.call("motions/add", id=meeting, proposal=proposal)
+
+    revision = admin.call("minutes/get", id=meeting)["revision"]
+    admin.call("approval/submit", id=meeting, revision=revision)
+    trustee.call("approval/approve", id=meeting, revision=revision + 1)
+    return first
+
+
+def timed(client, export, **arguments):
+    start = time.monotonic()
+    reply = client.call(export, **arguments)
+    print(f"{export}: {(time.monotonic() - start) * 1000:.0f} ms")
+    return reply
+
+
+def check():
+    admin = eventually(lambda: Client("admin@example.com"))
+    trustee, account_id = invite_trustee(admin)
+    board = [add_trustee(admin, number, None if number else account_id) for number in range(TRUSTEES)]
+
+    latest = None
+    for date in DATES:
+        latest = hold_meeting(admin, trustee, board, date, MOTIONS, latest)
+    most_motions = 500 - TRUSTEES
+    hold_meeting(admin, trustee, board, "2021-01-05", most_motions, latest)
+
+    register = timed(Client(), "register/list")
+    assert len(register) == len(DATES) * MOTIONS + most_motions
+    assert sum(not listing["is_in_force"] for listing in register) == len(DATES)
+    assert len(timed(Client(), "register/lineage", number=1 + MOTIONS)) == len(DATES) + 1
+    assert len(timed(trustee, "meetings/list")["meetings"]) == len(DATES) + 1
+
+
+settings = {"ADMIN_EMAIL": "admin@example.com", "ADMIN_PASSWORD": PASSWORD, "SMTP": "log"}
+with open("server.log", "w") as log:
+    server = subprocess.Popen([os.environ["PROGRAM"]], env=os.environ | settings, stdout=log, stderr=log)
+    try:
+        check()
+    finally:
+        server.terminate()
+        server.wait()
