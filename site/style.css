@@ -31,8 +31,11 @@ hgroup > .facts { margin-top: .5rem }
 .closed { background: repeating-linear-gradient(135deg, var(--input) 0 2px, transparent 2px 6px) 0 0 / 8px 100% no-repeat, var(--muted) }
 
 .labelled { display: grid; gap: .4rem }
-.labelled > input { width: 100% }
+.labelled [role=combobox]:not(.multi-select *) { width: 100% }
 .form-dialog { width: 42rem }
+.form-dialog:has(.motion-fields) { width: 64rem }
+.motion-fields { display: grid; grid-template-columns: repeat(auto-fit, minmax(min(100%, 26rem), 1fr)); gap: 1.25rem 2.5rem; align-items: start }
+.motion-fields textarea { min-height: 7rem }
 .field-row { display: grid; grid-template-columns: repeat(auto-fit, minmax(10rem, 1fr)); gap: 1rem; align-items: start }
 
 .sign-in { width: 100%; max-width: 24rem; margin-inline: auto }

@@ -21,9 +21,13 @@ pub view NewMotion(meeting: Minutes, on.close) {
       }
     >
       <drafts.Autosave name="new motion"/>
-      <TargetFields meeting={meeting} proposal={edit @draft}/>
-      <WordingFields proposal={edit @draft}/>
-      <VoteFields meeting={meeting} motion_id="" proposal={edit @draft}/>
+      <div class="motion-fields">
+        <div class="stack">
+          <TargetFields meeting={meeting} proposal={edit @draft}/>
+          <WordingFields proposal={edit @draft}/>
+        </div>
+        <div class="stack"><VoteFields meeting={meeting} motion_id="" proposal={edit @draft}/></div>
+      </div>
       <footer>
         <button type="button" class="ghost" on.click={on.close()}>"Finish later"</button>
         <button
@@ -53,9 +57,13 @@ pub view MotionEditor(meeting: Minutes, motion: MinutedMotion, on.close) {
         await on.close()
       }
     >
-      <TargetFields meeting={meeting} proposal={edit @draft}/>
-      <WordingFields proposal={edit @draft}/>
-      <VoteFields meeting={meeting} motion_id={motion.id} proposal={edit @draft}/>
+      <div class="motion-fields">
+        <div class="stack">
+          <TargetFields meeting={meeting} proposal={edit @draft}/>
+          <WordingFields proposal={edit @draft}/>
+        </div>
+        <div class="stack"><VoteFields meeting={meeting} motion_id={motion.id} proposal={edit @draft}/></div>
+      </div>
       <footer><FormButtons on.cancel={on.close()}/></footer>
     </form>
   </FormDialog>
