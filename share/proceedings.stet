@@ -65,25 +65,31 @@ pub fn voters(earlier: [Entry], stood_aside: [Text]) -> Set<Text> {
   eligible
 }
 
-// Whether the entry at this position is a motion whose votes don't add up to its voters.
-pub fn is_miscounted(entries: [Entry], position: Int) -> Bool {
-  some(Entry { event: :motion(motion), .. }) = entries.get(position) else return false
-  votes = motion.votes else return false
-  votes.total() != voters(entries[..position], motion.stood_aside).size
-}
-
 // The positions of the motions whose votes don't add up.
 pub fn miscounted(entries: [Entry]) -> List<Int> {
   claim every position in 0..entries.size {
-    result.has(position) == is_miscounted(entries, position)
+    result.has(position) == (not adds_up(entries, position))
   }
 
   var positions = List<Int>()
-  for position in 0..entries.size {
-    if is_miscounted(entries, position) { positions.push(position) }
+  for position, entry in entries {
+    :motion(motion) = entry.event else continue
+    votes = motion.votes else continue
+    if votes.total() != voters(entries[..position], motion.stood_aside).size {
+      positions.push(position)
+    }
   }
 
   positions
+}
+
+spec fn adds_up(entries: [Entry], position: Int) -> Bool {
+  if entries.get(position)?.event is some(:motion(motion)) and motion.votes is some(votes) {
+    votes.in_favour + votes.against + votes.abstaining
+      == voters(entries[..position], motion.stood_aside).size
+  } else {
+    true
+  }
 }
 
 // The first entry in which someone arrives who is already there, or leaves who isn't.

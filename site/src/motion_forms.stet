@@ -62,7 +62,9 @@ pub view MotionEditor(meeting: Minutes, motion: MinutedMotion, on.close) {
           <TargetFields meeting={meeting} proposal={edit @draft}/>
           <WordingFields proposal={edit @draft}/>
         </div>
-        <div class="stack"><VoteFields meeting={meeting} motion_id={motion.id} proposal={edit @draft}/></div>
+        <div class="stack">
+          <VoteFields meeting={meeting} motion_id={motion.id} proposal={edit @draft}/>
+        </div>
       </div>
       <footer><FormButtons on.cancel={on.close()}/></footer>
     </form>
