@@ -1,15 +1,15 @@
-// Who may see and do what. Queries get their rows from these functions, and don't test the user
+// Who may see and do what. Queries ask these functions who is reading, and don't test the user
 // themselves. A mutation that's for the secretary takes `Staff`, which refuses everyone else.
 import calls
 import server/backend { Staff, Tx, User }
 import server/private_rows { Private }
 import ./board_time
+import ./book { Audience, Decision, Meeting, Trustee, Wording }
 import ./roles { Role }
 import ./state { State }
-import ./book { Audience, Decision, Meeting, Trustee, Wording }
 
-// Someone who may read the minute book. Only this module can make one, so a query can't skip the
-// check.
+// Someone who may read the minute book. Only this module can make one, and closed wording
+// can't be read without it.
 pub check Insider { pub readonly id: Text, rank: Int }
 
 pub fn may_record(rank: Int) -> Bool { rank >= Role.secretary.rank() }

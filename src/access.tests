@@ -2,19 +2,19 @@ import calls { Seen }
 import server/access_test { Customer }
 import server/scenarios { TestClient, anonymous }
 import server/two_worlds
-import ./account { address_of, signed_in }
-import ./main { play }
-import ./people { id_of, invited }
-import ./roll { day, seated }
-import ./board { Board, proposed, replacing }
-import ./motions { Proposal }
-import ./register
-import ./book { Heading }
 import ../share/proceedings { clock }
+import ./account { address_of, signed_in }
+import ./approval
+import ./attendance
+import ./board { Board, proposed, replacing }
+import ./book { Heading }
+import ./main { play }
 import ./meetings
 import ./minutes
-import ./attendance
-import ./approval
+import ./motions { Proposal }
+import ./people { id_of, invited }
+import ./register
+import ./roll { day, seated }
 
 // There's one board, so its people share every row. This finds each export by itself, and fails if
 // one lets in a role that `set_up_users` says it should refuse.

@@ -1,8 +1,8 @@
 // Signing in, and a user's own account. Everyone joins by invitation, in people.stet.
 import server/backend { Now, Password, Session, User }
 import ./access
-import ./state { database, State }
 import ./roles { Role }
+import ./state { database, State }
 
 pub fn name_of(db: State, user_id: Str) -> Text { db.names.get(user_id) else "" }
 

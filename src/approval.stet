@@ -3,13 +3,13 @@
 import calls { Seen }
 import server/backend { Staff, Tx, User }
 import ./access
+import ./account
 import ./board_time
 import ./book { Decision, Meeting, Prose, Step, StepKind }
 import ./drafting
-import ./account
+import ./obstacles
 import ./roll
 import ./state { State }
-import ./obstacles
 
 export mutation submit(_: Staff, edit db: State, edit tx: Tx, id: Text, revision: Seen<Int>) {
   var meeting = drafting.draft(db, id)

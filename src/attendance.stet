@@ -2,12 +2,12 @@
 import calls { Edit }
 import time { TimeOfDay }
 import server/backend { Staff, Tx }
+import ../share/calendar { clock_text }
 import ../share/proceedings { Entry, Event }
 import ../share/stays { Stay }
+import ./book { Meeting }
 import ./drafting
 import ./state { State }
-import ./book { Meeting }
-import ../share/calendar { clock_text }
 
 pub type Direction = arrived | left
 

@@ -2,16 +2,16 @@
 import calls { ExportCall, Seen }
 import test_tabs { BrowserTab }
 import server/scenarios { TestClient }
+import ../share/proceedings { clock }
 import ../share/voting { Count, Outcome, Quorum, Tally }
+import ./approval
+import ./attendance { Direction, Recount }
 import ./book { Heading, Title }
 import ./meetings
 import ./minutes { Minutes }
+import ./motions { Proposal }
 import ./people { invited }
 import ./roll { day, seated, since_2020 }
-import ./attendance { Direction, Recount }
-import ../share/proceedings { clock }
-import ./motions { Proposal }
-import ./approval
 
 // Ann, Bo, Cy, Di and Ed are the trustees. The first two have accounts, and so does Sam, the
 // secretary.

@@ -2,10 +2,10 @@
 import calls
 import server/backend { Tx }
 import server/private_rows { Private }
-import ./book { Audience, Meeting, Wording }
-import ./state { State }
 import ../share/calendar { clock_text, day_text }
 import ../share/proceedings { Entry }
+import ./book { Audience, Meeting, Wording }
+import ./state { State }
 
 // Checking the minutes takes time that grows with the square of their length. No real meeting comes
 // near this.

@@ -12,11 +12,11 @@ import server/earlier_pages
 import server/http
 import server/private_rows
 import server/saved_state
+import ./access
 import ./people
 import ./routes
-import ./state { database }
-import ./access
 import ./secrecy  // so that its claims are proved
+import ./state { database }
 
 // Only access.unseal can look inside a saved wording.
 claim never uses private_rows.read_as except [access.unseal]

@@ -1,15 +1,15 @@
 // One meeting's minutes, as the board and its secretary read them.
 import server/backend { Now, User }
 import ../share/proceedings { Entry }
+import ../share/voting { Outcome }
 import ./access { Insider }
+import ./board_time
 import ./book { Heading, Meeting, Seat, Stage, Step }
+import ./motions { Proposal }
+import ./notes { Note }
+import ./obstacles
 import ./roll
 import ./state { State }
-import ./motions { Proposal }
-import ../share/voting { Outcome }
-import ./notes { Note }
-import ./board_time
-import ./obstacles
 import ./succession { Target }
 
 // `voters` has the ids of those who could vote.

@@ -2,11 +2,11 @@
 import calls
 import time { Date }
 import server/backend { Now, User }
+import ../share/proceedings { Effect }
 import ../share/voting { Votes }
 import ./access { Insider }
 import ./book { Decision }
 import ./state { State }
-import ../share/proceedings { Effect }
 
 pub data Resolution { title: Text, text: Text, votes: Votes }
 

@@ -2,9 +2,9 @@ import test_tabs { css, open_tab }
 import server/scenarios { anonymous, wait }
 import ./board { Board, proposed }
 import ./main { play }
+import ./minutes
 import ./motions { Proposal }
 import ./roll { day, seated }
-import ./minutes
 
 with scenarios
 

@@ -5,13 +5,13 @@ import text_search
 import time { Date }
 import unicode
 import server/backend { Now, Staff, Tx, User }
+import ../share/calendar { day_text }
 import ../share/terms { Term }
 import ./access
 import ./account
 import ./board_time
-import ./state { State }
 import ./book { Seat, Trustee }
-import ../share/calendar { day_text }
+import ./state { State }
 
 pub data Details { term: Term, account_id: Text? }
 pub type Service = serving | incoming | former

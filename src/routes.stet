@@ -3,20 +3,19 @@ import server/backend
 import server/http
 import ./account
 import ./account_mail
-import ./people
-import ./reset
-import ./state { database }
-import ./roll
+import ./approval
+import ./attendance
 import ./meetings
 import ./minutes
-import ./attendance
 import ./motions
 import ./notes
-import ./approval
+import ./people
 import ./register
+import ./reset
+import ./roll
+import ./state { database }
 import ./succession
 
-// To keep one user from filling the server, add `calls_per_tenant` (`stet doc OVERLOAD`).
 pub fn config() -> http.Config {
   http.Config {
     logged_params: ["id"],  // The log shows each mutation's id, so it mustn't be a secret.

@@ -5,10 +5,10 @@ import server/members
 import server/private_rows { Private }
 import server/saved_state
 import server/store
-import ./roles { Role }
+import ../share/proceedings
 import ../share/terms { PersonName }
 import ./book { Decision, Meeting, Trustee, Wording }
-import ../share/proceedings
+import ./roles { Role }
 
 pub data TrusteeIndexes { account: store.Index<Text> }
 
@@ -45,13 +45,12 @@ pub State is store.Tables
 
 pub const database = saved_state.Database<State>.new()
 
-// Users sign in with an email address that they've shown is theirs. Their session is in a cookie.
+// People sign in with an email address that they've shown is theirs. Their session is in a cookie.
 pub const store_options: saved_state.Options = saved_state.Options {
   members: members.Options {
     token_transport: :cookie,
     names: :confirmed_emails,
-    // So that an admin who leaves can be removed by another. Any admin can then demote or disable
-    // the rest, so say that in your README.
+    // This lets one admin remove another who has left.
     top_role: Role.admin.rank(),
   },
 }

@@ -1,9 +1,9 @@
 // These tests break each rule on purpose. The mutations never do, so nothing else would notice if
 // one were weakened or removed.
-import ./roll { day, since_2020 }
-import ./book { Heading, Stage }
-import ../share/voting { Count, Quorum, Votes }
 import ../share/proceedings { Ending, Entry, Motion, clock }
+import ../share/voting { Count, Quorum, Votes }
+import ./book { Heading, Stage }
+import ./roll { day, since_2020 }
 
 // Returns the name of the rule that this edit breaks, if any.
 fn broken_rule(before: State, user_id: Str, role: Role, make_edit: fn(edit State)) -> Text? {

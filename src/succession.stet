@@ -6,8 +6,8 @@ import server/backend { Staff }
 import ../share/calendar { clock_text, day_text }
 import ./access { Insider }
 import ./book { Meeting, Moved, Prose, Title }
-import ./state { State }
 import ./motions { Proposal }
+import ./state { State }
 
 // A motion, and where it is in the book.
 type Placed { meeting_id: Text, date: Date, is_approved: Bool, moved: Moved }

@@ -1,16 +1,16 @@
 // The page. Each screen is a view with an address, in one of the files that's imported here.
 import calls { CallError }
 import site
-import ./layout { Narrow }
 import ./account_screen
+import ./decision_screen
+import ./layout { Narrow }
+import ./meetings_screen
+import ./minutes_screen
 import ./people_screen
+import ./register_screen
 import ./reset_screens
 import ./roll_screen
 import ./sign_in { SignInForm }
-import ./meetings_screen
-import ./minutes_screen
-import ./decision_screen
-import ./register_screen
 
 // What a secretary has typed may be closed business, so it doesn't outlast their session.
 const config = site.Config { language: "en-GB", erase_unsent_at_sign_out: true }

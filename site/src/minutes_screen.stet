@@ -7,16 +7,16 @@ import widgets/menus
 import ../../share/calendar { day_text }
 import ../../src/meetings
 import ../../src/minutes { Minutes }
+import ./approval_panel { ApprovalPanel }
 import ./heading_forms { HeadingEditor }
+import ./history { History }
 import ./layout { Wide }
-import ./room { Room }
-import ./timeline { Timeline }
 import ./motion_forms { NewMotion }
 import ./note_views { NewNote }
-import ./approval_panel { ApprovalPanel }
-import ./history { History }
 import ./parts { StageBadge }
 import ./presence_chart { PresenceChart }
+import ./room { Room }
+import ./timeline { Timeline }
 
 view MinutesScreen(id: Text) at "/meetings/{id}" in Wide {
   live meeting = await Server.minutes.get(id)

@@ -4,12 +4,12 @@ import widgets/dialog
 import ../../share/voting { Outcome }
 import ../../src/minutes { MinutedMotion, Minutes }
 import ../../src/motions
+import ../../src/succession { Target }
 import ./motion_forms { MotionEditor }
 import ./parts { ClosedBadge, EntryButtons }
 import ./phrases
-import ./vote_bar { VoteBar }
 import ./target_fields { target_label }
-import ../../src/succession { Target }
+import ./vote_bar { VoteBar }
 
 table tone(outcome: Outcome) -> Literal {
   :carried   => "success"

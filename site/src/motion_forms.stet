@@ -4,8 +4,8 @@ import editing { Draft }
 import ../../src/minutes { MinutedMotion, Minutes }
 import ../../src/motions { Proposal }
 import ./parts { Field, FormButtons, FormDialog }
-import ./vote_fields { VoteFields }
 import ./target_fields { TargetFields }
+import ./vote_fields { VoteFields }
 
 pub view NewMotion(meeting: Minutes, on.close) {
   // The time starts blank, since people may come and go between the wording and the vote.

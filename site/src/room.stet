@@ -10,8 +10,8 @@ import ../../src/attendance { Direction }
 import ../../src/book { Seat }
 import ../../src/minutes { Minutes }
 import ./meeting_clock { time_now_on }
-import ./stays_form { StaysEditor }
 import ./recount { agrees_to_recount }
+import ./stays_form { StaysEditor }
 
 pub view Room(meeting: Minutes) {
   live present = proceedings.in_room(meeting.entries)

@@ -3,9 +3,9 @@ import icons { Icon }
 import ../../share/calendar { clock_text }
 import ../../share/proceedings { Entry }
 import ../../src/minutes { Minutes }
-import ./phrases
 import ./motion_card { MotionCard }
 import ./note_views { NoteEntry }
+import ./phrases
 
 // One line of the minutes. People who come or go together share a line, which has the first of
 // their entries.

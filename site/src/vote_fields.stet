@@ -9,9 +9,9 @@ import ../../share/voting { Count, Majority, Quorum, Tally, Votes }
 import ../../src/book { Seat }
 import ../../src/minutes { Minutes }
 import ../../src/motions { Proposal }
+import ./meeting_clock { time_now_on }
 import ./parts { Field }
 import ./phrases
-import ./meeting_clock { time_now_on }
 
 pub view VoteFields(meeting: Minutes, motion_id: Str, edit proposal: Draft<Proposal>) {
   live stood_aside = @proposal.stood_aside.value() else []
