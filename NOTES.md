@@ -42,5 +42,5 @@ The brief doesn't settle these. Each has the answer that the app gives today.
 - The trustee who approves has to have been at the meeting, unless nobody who was there is still serving with a linked account, apart from those who wrote the minutes. A disabled account counts until the secretary unlinks it.
 - Decisions are numbered in the order that their minutes are approved, and the register lists them by the date of the meeting.
 - A replacement is a standing decision, and a cancellation isn't. Cancelling a replacement doesn't bring back what it replaced.
-- A motion may refer to one that was carried earlier in the same meeting, or in minutes that aren't approved yet. Those have to be approved first.
+- A motion may refer to one that was carried earlier in the same meeting, or in minutes that aren't approved yet. Those have to be approved first, even if the later motion was lost or had no quorum. Minutes can't be submitted while any motion refers to one that came later, wasn't carried or has been removed.
 - If two carried motions end the same decision, the earlier one stands, unless the later one has already been approved. The other's minutes have to be corrected.

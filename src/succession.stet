@@ -25,6 +25,8 @@ fn Placed.target_id(self) -> Text? { @moved.motion.ends?.motion_id }
 
 fn Placed.is_cancellation(self) -> Bool { @moved.motion.ends?.how == :cancels }
 
+fn has_failed(moved: Moved) -> Bool { moved.outcome is :lost | :no_quorum }
+
 // Every carried motion in the book, whether or not its minutes have been approved.
 fn all_carried(db: State) -> List<Placed> {
   db.meetings.all().to_list().flat_map(((id, meeting)) => {
@@ -40,16 +42,23 @@ type Fault = not_carried | only_cancels | not_earlier | already_ended(Date) | un
 fn find_fault(carried: [Placed], motion: Placed) -> Fault? {
   target_id = try motion.target_id()
   target = carried.first_where(it => it.moved.id == target_id) else return :not_carried
-  if target.is_cancellation() { return :only_cancels }
   if not target.precedes(motion) { return :not_earlier }
-
-  rivals = carried.filter(it => it.target_id() == target_id and it.moved.id != motion.moved.id)
-  if rivals.first_where(it => it.is_approved or it.precedes(motion)) is some(rival) {
-    return :already_ended(rival.date)
+  if not has_failed(motion.moved) and find_conflict(carried, target, motion) is some(fault) {
+    return fault
   }
 
+  // Even a motion that failed is shown with its target's title, so that has to be settled first.
   if target.is_approved or target.meeting_id == motion.meeting_id { return none }
   :unapproved(target.date)
+}
+
+// Why the target can't be ended, which only matters to a motion that might end it.
+fn find_conflict(carried: [Placed], target: Placed, motion: Placed) -> Fault? {
+  if target.is_cancellation() { return :only_cancels }
+  rivals =
+    carried.filter(it => it.target_id() == target.moved.id and it.moved.id != motion.moved.id)
+  rival = try rivals.first_where(it => it.is_approved or it.precedes(motion))
+  :already_ended(rival.date)
 }
 
 fn explain(fault: Fault, moved: Moved) -> Text {
@@ -67,14 +76,14 @@ fn explain(fault: Fault, moved: Moved) -> Text {
 // Refuses a motion that could take effect, but refers to something that it can't end.
 pub fn check_target(db: State, id: Str, meeting: Meeting, motion_id: Str) {
   moved = meeting.motions().first_where(it => it.id == motion_id) else return
-  if moved.motion.ends is none or moved.outcome is :lost | :no_quorum { return }
+  if moved.motion.ends is none or has_failed(moved) { return }
   fault = find_fault(all_carried(db), Placed(id, meeting, moved)) else return
   if fault is not :unapproved(_) { fail calls.invalid(explain(fault, moved)) }
 }
 
 // Other minutes can change after a motion is recorded, so it's checked again before approval.
 pub fn obstacles(db: State, id: Str, meeting: Meeting) -> List<Text> {
-  ending = meeting.motions().filter(it => it.outcome is :carried and it.motion.ends is not none)
+  ending = meeting.motions().filter(it => it.motion.ends is not none)
   if ending.is_empty() { return [] }
   carried = all_carried(db)
   ending.filter_map(moved => explain(try find_fault(carried, Placed(id, meeting, moved)), moved))

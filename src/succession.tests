@@ -75,6 +75,58 @@ test "minutes wait for the ones that they build on, which may still change" {
   })
 }
 
+test "a motion that failed also waits for the minutes that it refers to" with test_tabs {
+  play(() => {
+    board = Board()
+    (january, february, van) =
+      (board.sit("2027-01-04"), board.sit("2027-02-01"), proposed("18:10", "Buy a van", 3))
+    van_id = january.move(van)
+    failed = each(proposed("18:10", "Hire a van", 1, 2), Proposal {
+      ..proposed("18:10", "Hire a van", 2),
+      stood_aside: board.ids_of("Cy"),
+    })
+
+    _ = february.move(replacing(van_id, failed))
+    expect february.submit() fails e
+      and e.message.contains("4 January 2027, whose minutes have to be approved")
+
+    january.approve()
+    february.approve()
+    retitling = Edit.of(van, proposed("18:10", "Sell the office", 3))
+    expect board.sam.send(Server.motions.update(january.id, van_id, retitling)) fails e
+      and e.kind is :invalid
+    expect board.sam.send(Server.motions.remove(january.id, van_id, Seen.of(van))) fails e
+      and e.kind is :invalid
+    tab = february.open_as(board.bo)
+    expect tab.texts(css(".motion dt"))[0] == "Would replace"
+    expect tab.texts(css(".motion dd"))[0] == "Decision 1: Buy a van"
+  })
+}
+
+test "a motion that was lost can't refer to one that's gone, or that came later" {
+  play(() => {
+    board = Board()
+    (january, february, van) =
+      (board.sit("2027-01-04"), board.sit("2027-02-01"), proposed("18:10", "Buy a van", 3))
+    van_id = february.move(van)
+    _ = january.move(replacing(van_id, proposed("18:10", "Hire a van", 1, 2)))
+    expect january.submit() fails e and e.message.contains("hadn't been made by then")
+    board.sam.send(Server.motions.remove(february.id, van_id, Seen.of(van)))
+    expect january.submit() fails e and e.message.contains("has been removed")
+  })
+}
+
+test "a motion that was lost may refer to a decision that another has ended" {
+  play(() => {
+    meeting = Board().sit("2027-02-01")
+    blue = meeting.move(proposed("18:10", "Blue", 3))
+    _ = meeting.move(replacing(blue, proposed("18:20", "Red", 3)))
+    _ = meeting.move(replacing(blue, proposed("18:30", "Green", 1, 2)))
+    meeting.approve()
+    expect in_force() == ["Red"]
+  })
+}
+
 test "when two sets of minutes replace one decision, the earlier meeting's stands" {
   play(() => {
     board = Board()
