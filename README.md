@@ -21,6 +21,11 @@ These hold for every mutation, and are also checked on every save (src/state.ste
 - Minutes are approved only by a trustee's account that's on the roll and isn't listed as one of their authors. Keeping that list is only tested.
 - What submitted minutes say doesn't change until they're a draft again. Approved minutes and saved decisions are never edited or removed.
 
+The register's queries agree with the saved decisions (src/register.stet):
+- The list has each decision once, with the latest meeting's first.
+- A decision is shown as in force exactly when no saved decision has ended it and it isn't itself a cancellation. What it replaces or cancels, and what replaced or cancelled it, are shown with the right number and date.
+- A decision's history has that decision, and every link of its chain from the first to the last.
+
 Closed business can be reworded in any way without changing what either of the register's queries sends a visitor (src/secrecy.stet). One function alone can read a saved wording, and it gives closed ones only to a caller who has been admitted to the book. That a motion is saved as closed when its box is ticked is only tested.
 
 The proofs trust Stet's store and sign-in.
@@ -31,7 +36,7 @@ The proofs trust Stet's store and sign-in.
 - Nobody is in the minutes outside their term.
 
 ## What's only tested
-- Which decisions are shown as in force, and everything on the page.
+- Everything on the page.
 - That a trustee's access ends with their term, and that whoever approves was at the meeting.
 - That each route refuses the roles that it isn't for, and that the routes beyond the register don't give closed wording away.
 - Screens that are out of date, people acting at once, lost replies and restarts.

@@ -79,10 +79,6 @@ pub fn register_reader(db: State, user: User?, now: Moment) -> Insider? {
   find_insider(db, try user, now)
 }
 
-pub fn decisions(db: State) -> List<(Int, Decision)> { db.decisions.all().to_list() }
-
-pub fn decision(db: State, number: Int) -> Decision? { db.decisions.get(number) }
-
 // A visitor passes none as the reader, and gets none for closed business.
 pub fn wording(db: State, reader: Insider?, meeting_id: Str, entry_id: Str) -> Wording? {
   unseal(reader, try db.wordings.get((meeting_id, entry_id)))

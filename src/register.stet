@@ -2,11 +2,12 @@
 import calls
 import time { Date }
 import server/backend { Now, User }
+import server/store
 import ../share/proceedings { Effect }
 import ../share/voting { Votes }
 import ./access { Insider }
 import ./book { Decision }
-import ./state { State }
+import ./state { DecisionIndexes, State }
 
 pub data Resolution { title: Text, text: Text, votes: Votes }
 
@@ -27,39 +28,90 @@ pub data Listing {
 
 // The newest decision comes first.
 export query list(user: User?, db: State, now: Now) -> List<Listing> by anyone {
-  reader = access.register_reader(db, user, now)
-  decisions = access.decisions(db).sorted_by(((_, decision)) => decision.date).reversed()
-  decisions.map(((number, decision)) => listing(db, reader, number, decision))
+  claim succeeds and has_each_decision_once(db.decisions, result.map(it => it.number))
+  claim succeeds and every shown in result { agrees_with(db.decisions, shown) }
+  claim succeeds and every i in 1..result.size {
+    (result[i].date, result[i].number) < (result[i - 1].date, result[i - 1].number)
+  }
+
+  listings(db, access.register_reader(db, user, now), newest_first(db.decisions))
 }
 
 // A decision, with all that led up to it and all that followed from it. The oldest comes first.
 export query lineage(user: User?, db: State, now: Now, number: Int) -> List<Listing> by anyone {
-  reader = access.register_reader(db, user, now)
-  chain = chain_through(db, number)
-  if chain.is_empty() { fail calls.not_found("There's no such decision.") }
-  chain.map(((each_number, decision)) => listing(db, reader, each_number, decision))
+  claim succeeds == (db.decisions.row(number) is not none)
+  claim if succeeds {
+    is_whole_chain(db.decisions, number, result.map(it => it.number))
+  }
+
+  claim if succeeds {
+    every shown in result { agrees_with(db.decisions, shown) }
+  }
+
+  decision = db.decisions.get(number) else fail calls.not_found("There's no such decision.")
+  listings(
+    db,
+    access.register_reader(db, user, now),
+    chain_through(db.decisions, (number, decision)),
+  )
+}
+
+// Which decisions are listed, and how they're linked, depends on this table and no other.
+type Decisions = store.Table<Int, Decision, store.InMemory, DecisionIndexes>
+type Numbered = (Int, Decision)
+
+fn newest_first(saved: Decisions) -> List<Numbered> {
+  claim are_saved(saved, result) and has_each_decision_once(saved, result.map(it => it.0))
+  claim every i in 1..result.size {
+    (result[i].1.date, result[i].0) < (result[i - 1].1.date, result[i - 1].0)
+  }
+
+  rows = saved.all().to_list().sorted_by(((_, decision)) => decision.date).reversed()
+  prove every number, _ in saved.contents() {
+    any row in rows { row.0 == number }
+  }
+
+  rows
 }
 
 // These loops end because a decision only ever ends one that has a lower number.
-fn chain_through(db: State, number: Int) -> List<(Int, Decision)> {
-  var next: Int? = number, chain = List<(Int, Decision)>()
-  while next is some(at)
-      and access.decision(db, at) is some(decision)
-      and predecessor(db, decision) is some(link) {
-    next = link.number
+fn chain_through(saved: Decisions, start: Numbered) -> List<Numbered> {
+  proved require saved.row(start.0) == start.1
+  claim are_saved(saved, result) and is_whole_chain(saved, start.0, result.map(it => it.0))
+
+  var chain: List<Numbered> = [start]
+  while predecessor(saved, chain[0].1) is some(earlier) {
+    invariant are_saved(saved, chain) and are_linked(chain) and chain.has(start)
+
+    chain.insert(0, earlier)
   }
 
-  while next is some(at) and access.decision(db, at) is some(decision) {
-    chain.push((at, decision))
-    next = successor(db, decision)?.number
+  while successor(saved, chain[chain.size - 1].1) is some(later) {
+    invariant are_saved(saved, chain) and are_linked(chain) and chain.has(start)
+    invariant not ends_any(saved, chain[0].1)
+
+    chain.push(later)
   }
 
   chain
 }
 
+fn listings(db: State, reader: Insider?, rows: [Numbered]) -> List<Listing> {
+  proved require are_saved(db.decisions, rows)
+  claim result.map(it => it.number) == rows.map(it => it.0)
+  claim every i, shown in result {
+    shown.date == rows[i].1.date and agrees_with(db.decisions, shown)
+  }
+
+  rows.map(((number, decision)) => listing(db, reader, number, decision))
+}
+
 fn listing(db: State, reader: Insider?, number: Int, decision: Decision) -> Listing {
+  claim result.number == number and result.date == decision.date
+  claim if db.decisions.row(number) == decision { agrees_with(db.decisions, result) }
+
   Decision { meeting_id, motion_id, date, votes, ends } = decision
-  ended_by = successor(db, decision)
+  ended_by = link_to_successor(db.decisions, decision)
   wording = access.wording(db, reader, meeting_id, motion_id)
   Listing {
     number,
@@ -67,20 +119,93 @@ fn listing(db: State, reader: Insider?, number: Int, decision: Decision) -> List
     is_closed: access.is_closed(db, meeting_id, motion_id),
     resolution: wording.map(it => Resolution { title: it.title, text: it.text, votes }),
     meeting_id: if reader is none { none } else { meeting_id },
-    ends: predecessor(db, decision),
+    ends: link_to_predecessor(db.decisions, decision),
     ended_by,
     // A cancellation has done all that it does as soon as it's made.
     is_in_force: ended_by is none and ends?.how != :cancels,
   }
 }
 
-fn predecessor(db: State, decision: Decision) -> Link? {
-  ending = try decision.ends
-  (number, earlier) = try db.decisions.find(it => it.motion, ending.motion_id)
-  Link { how: ending.how, number, date: earlier.date }
+fn predecessor(saved: Decisions, decision: Decision) -> Numbered? {
+  saved.find(it => it.motion, try decision.ends?.motion_id)
 }
 
-fn successor(db: State, decision: Decision) -> Link? {
-  (number, later) = try db.decisions.find(it => it.ended_motion, decision.motion_id)
+fn successor(saved: Decisions, decision: Decision) -> Numbered? {
+  saved.find(it => it.ended_motion, decision.motion_id)
+}
+
+fn link_to_predecessor(saved: Decisions, decision: Decision) -> Link? {
+  (number, earlier) = try predecessor(saved, decision)
+  Link { how: try decision.ends?.how, number, date: earlier.date }
+}
+
+fn link_to_successor(saved: Decisions, decision: Decision) -> Link? {
+  (number, later) = try successor(saved, decision)
   Link { how: try later.ends?.how, number, date: later.date }
+}
+
+// ## What the register has to say
+// These read the saved decisions themselves, and not the indexes that the code goes by.
+
+spec fn has_each_decision_once(saved: Decisions, numbers: [Int]) -> Bool {
+  numbers.size == saved.entries().size
+    and every number, _ in saved.contents() { numbers.has(number) }
+}
+
+spec fn agrees_with(saved: Decisions, shown: Listing) -> Bool {
+  decision = saved.row(shown.number) else return false
+  shown.date == decision.date
+    and shown.is_in_force == (not is_ended(saved, decision) and decision.ends?.how != :cancels)
+    and names_what_it_ended(saved, decision, shown.ends)
+    and names_what_ended_it(saved, decision, shown.ended_by)
+}
+
+spec fn names_what_it_ended(saved: Decisions, decision: Decision, shown: Link?) -> Bool {
+  link = shown else return not ends_any(saved, decision)
+  earlier = saved.row(link.number) else return false
+  puts_an_end_to(decision, earlier) and link.date == earlier.date and link.how == decision.ends?.how
+}
+
+spec fn names_what_ended_it(saved: Decisions, decision: Decision, shown: Link?) -> Bool {
+  link = shown else return not is_ended(saved, decision)
+  later = saved.row(link.number) else return false
+  puts_an_end_to(later, decision) and link.date == later.date and link.how == later.ends?.how
+}
+
+// The first ended nothing, each of the others ended the one before it, and nothing ended the last.
+spec fn is_whole_chain(saved: Decisions, number: Int, numbers: [Int]) -> Bool {
+  numbers.has(number)
+    and saved.row(numbers[0]) is some(first)
+    and saved.row(numbers[numbers.size - 1]) is some(last)
+    and not ends_any(saved, first)
+    and not is_ended(saved, last)
+    and every i in 1..numbers.size {
+      saved.row(numbers[i]) is some(later)
+        and saved.row(numbers[i - 1]) is some(earlier)
+        and puts_an_end_to(later, earlier)
+    }
+}
+
+spec fn is_ended(saved: Decisions, decision: Decision) -> Bool {
+  any n: Int {
+    saved.row(n) is some(later) and puts_an_end_to(later, decision)
+  }
+}
+
+spec fn ends_any(saved: Decisions, decision: Decision) -> Bool {
+  any n: Int {
+    saved.row(n) is some(earlier) and puts_an_end_to(decision, earlier)
+  }
+}
+
+spec fn puts_an_end_to(later: Decision, earlier: Decision) -> Bool {
+  later.ends is some(ending) and ending.motion_id == earlier.motion_id
+}
+
+spec fn are_saved(saved: Decisions, rows: [Numbered]) -> Bool {
+  every row in rows { saved.row(row.0) == row.1 }
+}
+
+spec fn are_linked(rows: [Numbered]) -> Bool {
+  every i in 1..rows.size { puts_an_end_to(rows[i].1, rows[i - 1].1) }
 }
