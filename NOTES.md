@@ -25,7 +25,7 @@ The brief doesn't settle these. Each has the answer that the app gives today.
 4. Only a motion that was carried, in minutes that were approved, becomes a decision.
 5. Only a secretary or an admin writes minutes or changes the roll.
 6. Only a trustee approves minutes, and never someone who helped to write them.
-7. Minutes don't change while they wait for approval, and approved minutes never change.
+7. Minutes don't change while they wait for approval, and approved minutes never change. Nor does what a reader is shown of them.
 8. Nothing in the register is ever edited or removed.
 9. A decision is replaced or cancelled at most once, and only by a later one.
 10. Nobody is recorded at a meeting outside their term as a trustee.

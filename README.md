@@ -21,6 +21,8 @@ These hold for every mutation, and are also checked on every save (src/state.ste
 - Minutes are approved only by a trustee's account that's on the roll and isn't listed as one of their authors. Keeping that list is only tested.
 - What submitted minutes say doesn't change until they're a draft again. Approved minutes and saved decisions are never edited or removed.
 
+Approved minutes read the same to every reader of the book, whatever is changed later (src/permanence.stet). That includes the title of whatever a motion replaced, or would have. The proof begins from two rules that are listed further down: the minutes' decisions are in the register, and so are the decisions that they refer to.
+
 The register's queries agree with the saved decisions (src/register.stet):
 - The list has each decision once, with the latest meeting's first.
 - A decision is shown as in force exactly when no saved decision has ended it and it isn't itself a cancellation. What it replaces or cancels, and what replaced or cancelled it, are shown with the right number and date.
@@ -32,6 +34,7 @@ The proofs trust Stet's store and sign-in.
 
 ## What's checked on every save, and tested
 - Every motion that approved minutes carried is in the register, once.
+- Minutes are only approved if every decision that they refer to is in the register. Earlier releases didn't ask that of a motion that failed. Their minutes show its target as "A motion that isn't in the register", until it's entered there.
 - A decision is ended at most once, and by a later one.
 - Nobody is in the minutes outside their term.
 

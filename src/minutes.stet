@@ -4,7 +4,7 @@ import ../share/proceedings { Entry }
 import ../share/voting { Outcome }
 import ./access { Insider }
 import ./board_time
-import ./book { Heading, Meeting, Seat, Stage, Step }
+import ./book { Heading, Meeting, Moved, Seat, Stage, Step }
 import ./motions { Proposal }
 import ./notes { Note }
 import ./obstacles
@@ -12,12 +12,13 @@ import ./roll
 import ./state { State }
 import ./succession { Target }
 
-// `voters` has the ids of those who could vote.
+// `voters` has the ids of those who could vote, and `target` is what it replaces or cancels.
 pub data MinutedMotion {
   key id: Text,
   proposal: Proposal,
   voters: Set<Text>,
   outcome: Outcome,
+  target: Target?,
   decision_number: Int?,
 }
 
@@ -31,7 +32,6 @@ pub data Minutes {
   entries: List<Entry>,
   motions: List<MinutedMotion>,
   notes: List<MinutedNote>,
-  targets: List<Target>,
   stage: Stage,
   history: List<Step>,
   obstacles: List<Text>,
@@ -52,7 +52,6 @@ export query get(user: User, db: State, now: Now, id: Text) -> Minutes {
     entries: meeting.entries,
     motions: motions_of(db, reader, id, meeting),
     notes: notes_of(db, reader, id, meeting),
-    targets: succession.targets_of(db, reader, meeting),
     stage: meeting.stage,
     history: meeting.history,
     obstacles: obstacles.find(db, id, meeting, board_time.today(now)),
@@ -63,13 +62,21 @@ export query get(user: User, db: State, now: Now, id: Text) -> Minutes {
 }
 
 fn motions_of(db: State, reader: Insider, id: Str, meeting: Meeting) -> List<MinutedMotion> {
+  pending = succession.pending_targets(db, reader, meeting)
   meeting.motions().map(moved => MinutedMotion {
     id: moved.id,
     proposal: motions.proposal_of(db, reader, id, moved),
     voters: moved.voters,
     outcome: moved.outcome,
-    decision_number: db.decision_number(moved.id),
+    target: target_of(db, reader, pending, moved),
+    decision_number: if moved.outcome is :carried { db.decision_number(moved.id) } else { none },
   })
+}
+
+fn target_of(db: State, reader: Insider, pending: [Target], moved: Moved) -> Target? {
+  target_id = try moved.motion.ends?.motion_id
+  succession.entered_target(db, reader, target_id)
+    else pending.first_where(it => it.motion_id == target_id)
 }
 
 fn notes_of(db: State, reader: Insider, id: Str, meeting: Meeting) -> List<MinutedNote> {

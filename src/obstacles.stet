@@ -7,6 +7,7 @@ import ./state { State }
 import ./succession
 
 pub fn find(db: State, id: Str, meeting: Meeting, today: Date) -> List<Text> {
+  if meeting.stage is :approved { return [] }
   var found = List<Text>()
   if meeting.heading.date > today { found.push("The meeting hasn't taken place yet.") }
   if meeting.attendees().is_empty() { found.push("Nobody has been recorded as arriving.") }

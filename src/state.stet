@@ -109,6 +109,18 @@ pub State is saved_state.Stored {
     only_grows = decisions.all_old_rows(before.decisions, _ => false)
     kept_register = tx.keeps_rule("nothing in the register is edited or removed", only_grows)
     proved require kept_register
+
+    // This is a rule and not an invariant, since earlier releases approved minutes that break it.
+    are_settled = meetings.all_changes(
+      before.meetings,
+      (_, _, now) => after.has_targets_of(now else return true),
+    )
+    tx.guard_rule("approved minutes refer only to decisions in the register", are_settled)
+
+    // permanence.stet goes on from here to what a reader is shown.
+    if not tx.skips_proof {
+      proved require after.keeps_record_of(before)
+    }
   }
 
   // These hold for all the rows, so a release also tests them on the data that it starts with.
@@ -177,10 +189,21 @@ fn State.is_within_terms(self, meeting: Meeting) -> Bool {
 
 // The number of the decision that a motion became.
 pub fn State.decision_number(self, motion_id: Str) -> Int? {
+  claim every number: Int {
+    (result == number) == (@decisions.row(number)?.motion_id == motion_id)
+  }
+
   @decisions.find(it => it.motion, motion_id)?.0
 }
 
-fn State.has_decisions_of(self, meeting: Meeting) -> Bool {
+pub fn State.has_targets_of(self, meeting: Meeting) -> Bool {
+  meeting.stage is not :approved or meeting.motions().all(moved => {
+    ending = moved.motion.ends else return true
+    @decision_number(ending.motion_id) is not none
+  })
+}
+
+pub fn State.has_decisions_of(self, meeting: Meeting) -> Bool {
   meeting.stage is not :approved
     or meeting.motions()
       .all(it => it.outcome is not :carried or @decision_number(it.id) is not none)
@@ -190,4 +213,21 @@ fn State.follows_its_target(self, number: Int, decision: Decision) -> Bool {
   ending = decision.ends else return true
   (target_number, target) = @decisions.find(it => it.motion, ending.motion_id) else return false
   target_number < number and target.date <= decision.date
+}
+
+// Whether all that had been approved in the `earlier` book is in this one, just as it was.
+pub spec fn State.keeps_record_of(self, earlier: State) -> Bool {
+  (every id: Text {
+    if earlier.is_approved(id) { identical(@meetings.row(id), earlier.meetings.row(id)) }
+  })
+    and (every key: (Text, Text) {
+      if earlier.is_approved(key.0) { identical(@wordings.row(key), earlier.wordings.row(key)) }
+    })
+    and (every number: Int {
+      if earlier.decisions.row(number) is some(decision) { @decisions.row(number) == decision }
+    })
+}
+
+pub spec fn State.is_approved(self, meeting_id: Text) -> Bool {
+  @meetings.row(meeting_id)?.stage == :approved
 }

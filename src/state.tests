@@ -158,3 +158,19 @@ test "a decision only ends an earlier one" {
     _ = db.decisions.update(1, decision => { decision.ends = itself })
   }) == "a decision only ends an earlier one"
 }
+
+test "approved minutes refer only to decisions in the register" {
+  var before = with_ann_present()
+  lost = Motion {
+    majority: :simple,
+    stood_aside: [],
+    votes: Votes { in_favour: 0, against: 1, abstaining: 0 },
+    ends: Ending { how: :replaces, motion_id: "a draft" },
+  }
+
+  entry = Entry { id: "van", at: clock("18:30"), event: :motion(lost) }
+  _ = before.meetings.update("feb", meeting => meeting.entries.push(entry))
+  set_stage(edit before, :submitted)
+  expect broken_rule(before, "ann", :trustee, db => set_stage(edit db, :approved))
+    == "approved minutes refer only to decisions in the register"
+}

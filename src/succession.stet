@@ -5,7 +5,7 @@ import time { Date }
 import server/backend { Staff }
 import ../share/calendar { clock_text, day_text }
 import ./access { Insider }
-import ./book { Meeting, Moved, Prose, Title }
+import ./book { Decision, Meeting, Moved, Prose, Title, Wording }
 import ./motions { Proposal }
 import ./state { State }
 
@@ -112,9 +112,22 @@ export query targets(staff: Staff, db: State, id: Text) -> List<Target> {
   standing.sorted_by(it => it.date).reversed().map(it => describe(db, reader, it))
 }
 
-// The carried motions that this meeting's motions refer to.
-pub fn targets_of(db: State, reader: Insider, meeting: Meeting) -> List<Target> {
-  ids = meeting.motions().filter_map(moved => moved.motion.ends?.motion_id)
+// The decision that a motion became, if it's in the register.
+pub fn entered_target(db: State, reader: Insider, motion_id: Text) -> Target? {
+  (number, Decision { meeting_id, date, .. }) = try db.decisions.find(it => it.motion, motion_id)
+  Wording { title, text } =
+    access.wording(db, reader, meeting_id, motion_id) else panic("every motion has a wording")
+  is_closed = access.is_closed(db, meeting_id, motion_id)
+  Target { motion_id, number, date, title, text, is_closed }
+}
+
+// The carried motions that this meeting's motions refer to, and that aren't in the register yet.
+// They may still change, so approved minutes never show one.
+pub fn pending_targets(db: State, reader: Insider, meeting: Meeting) -> List<Target> {
+  if meeting.stage is :approved { return [] }
+  ids = meeting.motions()
+    .filter_map(moved => moved.motion.ends?.motion_id)
+    .filter(id => db.decision_number(id) is none)
   if ids.is_empty() { return [] }
   all_carried(db).filter(it => ids.has(it.moved.id)).map(it => describe(db, reader, it))
 }

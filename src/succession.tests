@@ -89,6 +89,8 @@ test "a motion that failed also waits for the minutes that it refers to" with te
     _ = february.move(replacing(van_id, failed))
     expect february.submit() fails e
       and e.message.contains("4 January 2027, whose minutes have to be approved")
+    tab = february.open_as(board.bo)
+    expect tab.texts(css(".motion dd"))[0] == "Buy a van (4 January 2027, not yet approved)"
 
     january.approve()
     february.approve()
@@ -97,7 +99,7 @@ test "a motion that failed also waits for the minutes that it refers to" with te
       and e.kind is :invalid
     expect board.sam.send(Server.motions.remove(january.id, van_id, Seen.of(van))) fails e
       and e.kind is :invalid
-    tab = february.open_as(board.bo)
+    tab.reload()
     expect tab.texts(css(".motion dt"))[0] == "Would replace"
     expect tab.texts(css(".motion dd"))[0] == "Decision 1: Buy a van"
   })

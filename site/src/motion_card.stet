@@ -59,11 +59,7 @@ view Particulars(meeting: Minutes, motion: MinutedMotion) {
       <dt>
         if motion.outcome is :carried { {effect.present} } else { "Would {effect.verb}" }
       </dt>
-      <dd>
-        <TargetLink
-          target={meeting.targets.first_where(it => it.motion_id == motion.proposal.target_id)}
-        />
-      </dd>
+      <dd><TargetLink target={motion.target} is_approved={meeting.stage is :approved}/></dd>
     }
     <dt>"Could vote"</dt>
     <dd>
@@ -86,8 +82,9 @@ view Particulars(meeting: Minutes, motion: MinutedMotion) {
   </dl>
 }
 
-view TargetLink(target: Target?) {
+view TargetLink(target: Target?, is_approved: Bool) {
   match target {
+    none if is_approved => "A motion that isn't in the register"
     none => "A motion that wasn't carried, or has been removed"
     some(found) => if found.number is some(number) {
       <a href="/decisions/{number}">{target_label(found)}</a>

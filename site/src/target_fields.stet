@@ -19,7 +19,7 @@ fn option_for(target: Target) -> Option {
 
 pub view TargetFields(meeting: Minutes, edit proposal: Draft<Proposal>) {
   live standing = Server.succession.targets(meeting.id)
-  live chosen = (meeting.targets + (@standing else [])).first_where(
+  live chosen = (meeting.motions.filter_map(it => it.target) + (@standing else [])).first_where(
     it => it.motion_id == @proposal.target_id.value()
   )
   var search = ""

@@ -1,0 +1,56 @@
+// Proofs that approved minutes read the same for ever. Nothing calls them.
+import server/backend { Now, User }
+import ./minutes { Minutes }
+import ./state { State }
+
+// state.stet proves that each change keeps the record, so any number of them do.
+pub proof fn changes_add_up(first: State, second: State, third: State) {
+  require second.keeps_record_of(first), third.keeps_record_of(second)
+  claim third.keeps_record_of(first)
+}
+
+// Two people read the same approved minutes, with any changes to the book in between. Their replies
+// differ only in what they say of the reader.
+pub fn minutes_read_the_same(
+  id: Text,
+  db: State,
+  user: User,
+  now: Now,
+  later_db: State,
+  later_user: User,
+  later: Now,
+) -> ProofOnly<Bool> {
+  proved require later_db.keeps_record_of(db) and db.is_approved(id)
+  proved require are_all_approved(db)
+  claim if succeeds { result }
+
+  // Both of these are rules in state.stet.
+  meeting = db.meetings.get(id) else return proof_only(true)
+  if not (db.has_decisions_of(meeting) and db.has_targets_of(meeting)) { return proof_only(true) }
+
+  first = minutes.get(user, db, now, id)
+  second = minutes.get(later_user, later_db, later, id)
+  prove identical(first.notes, second.notes)
+  prove first.motions.size == second.motions.size
+  prove every i, motion in first.motions {
+    motion.decision_number == second.motions[i].decision_number
+  }
+
+  prove every i, motion in first.motions { motion.proposal == second.motions[i].proposal }
+  prove every i, motion in first.motions { motion.target == second.motions[i].target }
+  prove identical(first.motions, second.motions)
+  proof_only(
+    identical(second, Minutes {
+      ..first,
+      may_record: second.may_record,
+      review_refusal: second.review_refusal,
+    })
+  )
+}
+
+// Each decision comes from approved minutes, which is an invariant in state.stet.
+spec fn are_all_approved(db: State) -> Bool {
+  every number: Int {
+    if db.decisions.row(number) is some(decision) { db.is_approved(decision.meeting_id) }
+  }
+}
