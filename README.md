@@ -28,7 +28,9 @@ The register's queries agree with the saved decisions (src/register.stet):
 - A decision is shown as in force exactly when no saved decision has ended it and it isn't itself a cancellation. What it replaces or cancels, and what replaced or cancelled it, are shown with the right number and date.
 - A decision's history has that decision, and every link of its chain from the first to the last.
 
-Closed business can be reworded in any way without changing what either of the register's queries sends a visitor (src/secrecy.stet). One function alone can read a saved wording, and it gives closed ones only to a caller who has been admitted to the book. That a motion is saved as closed when its box is ticked is only tested.
+Closed business can be reworded in any way without changing what either of the register's queries sends a visitor (src/secrecy.stet). One function alone can read a saved wording, and it gives closed ones only to a caller who has been admitted to the book.
+
+Adding or editing a motion saves its words as closed exactly when the request has the box ticked, and leaves all other wording alone (src/motions.stet). A form that was opened before the box was ticked is refused. A note is always saved as closed, and no other export can seal a wording. That the page sends the tick is only tested.
 
 The proofs trust Stet's store and sign-in.
 

@@ -80,3 +80,15 @@ fn miscount_text(entries: [Entry], position: Int) -> Text {
 fn name_of(db: State, trustee_id: Str) -> Text {
   db.trustees.get(trustee_id)?.term.name else "That person"
 }
+
+// Whether a change saved this wording for this audience, and left every other wording as it was.
+pub spec fn saves_only(
+  before: State,
+  after: State,
+  key: (Text, Text),
+  audience: Audience,
+  wording: Wording,
+) -> Bool {
+  after.wordings.row(key) == Private(if audience is :board { "board" } else { "public" }, wording)
+    and after.wordings.differs_only_at(before.wordings, key)
+}

@@ -13,6 +13,8 @@ import server/http
 import server/private_rows
 import server/saved_state
 import ./access
+import ./motions
+import ./notes
 import ./people
 import ./permanence  // so that its claims are proved
 import ./routes
@@ -21,6 +23,14 @@ import ./state { database }
 
 // Only access.unseal can look inside a saved wording.
 claim never uses private_rows.read_as except [access.unseal]
+
+// Only these can save one, and each has a claim about whom it's saved for.
+claim never uses private_rows.Private.new except [
+  motions.add,
+  motions.update,
+  notes.add,
+  notes.update,
+]
 
 fn main() {
   system.private_file_modes()  // so that this machine's other users can't read what it saves

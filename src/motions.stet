@@ -24,6 +24,8 @@ pub data Proposal {
 }
 
 export mutation add(_: Staff, edit db: State, edit tx: Tx, id: Text, proposal: Proposal) -> Text {
+  claim if succeeds { is_saved_as_ticked(old db, db, (id, result), proposal) }
+
   meeting = drafting.draft(db, id)
   drafting.check_room_for(meeting, 1)
   motion_id = tx.new_id()
@@ -39,6 +41,16 @@ export mutation update(
   motion_id: Text,
   change: Edit<Proposal>,
 ) -> Proposal {
+  claim every seen: Proposal {
+    every typed: Proposal {
+      if succeeds and identical(change, Edit.of(seen, typed)) {
+        is_saved_as_ticked(old db, db, (id, motion_id), typed)
+          // So a form that was opened before the box was ticked can't untick it.
+          and seen.is_closed == ((old db).wordings.row((id, motion_id))?.owner != "public")
+      }
+    }
+  }
+
   meeting = drafting.draft(db, id)
   proposal = change.over(saved_proposal(db, access.secretary(staff), id, meeting, motion_id))
   save(edit db, tx, id, meeting, motion_id, proposal)
@@ -107,4 +119,20 @@ fn ending_of(proposal: Proposal) -> Ending? {
   motion_id = proposal.target_id
     else fail calls.invalid("Choose the decision that this {how.name}.", field: "target_id")
   Ending { how, motion_id }
+}
+
+spec fn is_saved_as_ticked(
+  before: State,
+  after: State,
+  key: (Text, Text),
+  proposal: Proposal,
+) -> Bool {
+  wording = Wording { title: proposal.title, text: proposal.text }
+  drafting.saves_only(
+    before,
+    after,
+    key,
+    if proposal.is_closed { :board } else { :public },
+    wording,
+  )
 }

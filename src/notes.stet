@@ -11,6 +11,8 @@ import ./state { State }
 pub data Note { at: TimeOfDay, title: Title, text: Prose }
 
 export mutation add(_: Staff, edit db: State, edit tx: Tx, id: Text, note: Note) -> Text {
+  claim if succeeds { is_saved_for_the_board(old db, db, (id, result), note) }
+
   meeting = drafting.draft(db, id)
   drafting.check_room_for(meeting, 1)
   note_id = tx.new_id()
@@ -26,6 +28,8 @@ export mutation update(
   note_id: Text,
   change: Edit<Note>,
 ) -> Note {
+  claim if succeeds { is_saved_for_the_board(old db, db, (id, note_id), result) }
+
   meeting = drafting.draft(db, id)
   note = change.over(saved_note(db, access.secretary(staff), id, meeting, note_id))
   save(edit db, tx, id, meeting, note_id, note)
@@ -61,4 +65,8 @@ fn save(edit db: State, tx: Tx, id: Str, take meeting: Meeting, note_id: Str, no
   proceedings.place(edit meeting.entries, Entry { id: note_id, at, event: :note })
   drafting.save(edit db, tx, id, meeting)
   drafting.put_wording(edit db, id, note_id, :board, Wording { title, text })
+}
+
+spec fn is_saved_for_the_board(before: State, after: State, key: (Text, Text), note: Note) -> Bool {
+  drafting.saves_only(before, after, key, :board, Wording { title: note.title, text: note.text })
 }
