@@ -28,7 +28,12 @@ The register's queries agree with the saved decisions (src/register.stet):
 - A decision is shown as in force exactly when no saved decision has ended it and it isn't itself a cancellation. What it replaces or cancels, and what replaced or cancelled it, are shown with the right number and date.
 - A decision's history has that decision, and every link of its chain from the first to the last.
 
-Closed business can be reworded in any way without changing what either of the register's queries sends a visitor (src/secrecy.stet). One function alone can read a saved wording, and it gives closed ones only to a caller who has been admitted to the book.
+An outsider is a visitor, or a trustee's account that isn't linked to a term which is running, such as a former trustee's.
+- What the register's queries send an outsider depends only on the saved decisions and their published words. Closed wording, notes, drafts, attendance, the roll and people's names make no difference, even to a refusal (src/secrecy.stet).
+- An outsider gets no words or votes for a closed decision, and no link to any minutes. They do get the words and votes of open ones, and the board gets those of all (src/register.stet).
+- An outsider who asks for minutes, the list of meetings or the roll is refused, in the same words whatever the book holds.
+
+One function alone can read a saved wording, and it gives closed ones only to a caller who has been admitted to the book.
 
 Adding or editing a motion saves its words as closed exactly when the request has the box ticked, and leaves all other wording alone (src/motions.stet). A form that was opened before the box was ticked is refused. A note is always saved as closed, and no other export can seal a wording. That the page sends the tick is only tested.
 
@@ -42,8 +47,8 @@ The proofs trust Stet's store and sign-in.
 
 ## What's only tested
 - Everything on the page.
-- That a trustee's access ends with their term, and that whoever approves was at the meeting.
-- That each route refuses the roles that it isn't for, and that the routes beyond the register don't give closed wording away.
+- Which day it is in London, and that whoever approves was at the meeting.
+- That each route refuses the roles that it isn't for, and that the routes which aren't named above don't give closed wording away.
 - Screens that are out of date, people acting at once, lost replies and restarts.
 
 ## What it takes on trust

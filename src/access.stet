@@ -18,15 +18,21 @@ pub fn Insider.may_record(self) -> Bool { may_record(@rank) }
 
 // A trustee's access ends with their term, even if nobody remembers to disable their account.
 pub fn find_insider(db: State, user: User, now: Moment) -> Insider? {
-  claim (result is not none) == (user.role >= Role.secretary.rank() or is_serving(db, user.id, now))
+  claim (result is none) == is_outsider(db, user, now)
 
   if not (may_record(user.role) or is_serving(db, user.id, now)) { return none }
   Insider { id: user.id, rank: user.role }
 }
 
+// A visitor, or a trustee's account that isn't linked to a term which is running.
+pub spec fn is_outsider(db: State, user: User?, now: Moment) -> Bool {
+  signed_in = user else return true
+  signed_in.role < Role.secretary.rank()
+    and not db.is_in_office(signed_in.id, board_time.today(now))
+}
+
 fn is_serving(db: State, account_id: Str, now: Moment) -> Bool {
-  (_, trustee) = db.trustees.find(it => it.account, account_id) else return false
-  trustee.term.covers(board_time.today(now))
+  db.is_serving(account_id, board_time.today(now))
 }
 
 pub fn insider(db: State, user: User, now: Moment) -> Insider {

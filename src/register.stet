@@ -30,6 +30,8 @@ pub data Listing {
 export query list(user: User?, db: State, now: Now) -> List<Listing> by anyone {
   claim succeeds and has_each_decision_once(db.decisions, result.map(it => it.number))
   claim succeeds and every shown in result { agrees_with(db.decisions, shown) }
+  claim succeeds
+    and every shown in result { shows_its_due(db, access.is_outsider(db, user, now), shown) }
   claim succeeds and every i in 1..result.size {
     (result[i].date, result[i].number) < (result[i - 1].date, result[i - 1].number)
   }
@@ -45,7 +47,10 @@ export query lineage(user: User?, db: State, now: Now, number: Int) -> List<List
   }
 
   claim if succeeds {
-    every shown in result { agrees_with(db.decisions, shown) }
+    every shown in result {
+      agrees_with(db.decisions, shown)
+        and shows_its_due(db, access.is_outsider(db, user, now), shown)
+    }
   }
 
   decision = db.decisions.get(number) else fail calls.not_found("There's no such decision.")
@@ -100,7 +105,9 @@ fn listings(db: State, reader: Insider?, rows: [Numbered]) -> List<Listing> {
   proved require are_saved(db.decisions, rows)
   claim result.map(it => it.number) == rows.map(it => it.0)
   claim every i, shown in result {
-    shown.date == rows[i].1.date and agrees_with(db.decisions, shown)
+    shown.date == rows[i].1.date
+      and agrees_with(db.decisions, shown)
+      and shows_its_due(db, reader is none, shown)
   }
 
   rows.map(((number, decision)) => listing(db, reader, number, decision))
@@ -108,7 +115,9 @@ fn listings(db: State, reader: Insider?, rows: [Numbered]) -> List<Listing> {
 
 fn listing(db: State, reader: Insider?, number: Int, decision: Decision) -> Listing {
   claim result.number == number and result.date == decision.date
-  claim if db.decisions.row(number) == decision { agrees_with(db.decisions, result) }
+  claim if db.decisions.row(number) == decision {
+    agrees_with(db.decisions, result) and shows_its_due(db, reader is none, result)
+  }
 
   Decision { meeting_id, motion_id, date, votes, ends } = decision
   ended_by = link_to_successor(db.decisions, decision)
@@ -158,6 +167,28 @@ spec fn agrees_with(saved: Decisions, shown: Listing) -> Bool {
     and shown.is_in_force == (not is_ended(saved, decision) and decision.ends?.how != :cancels)
     and names_what_it_ended(saved, decision, shown.ends)
     and names_what_ended_it(saved, decision, shown.ended_by)
+}
+
+// An outsider gets the words and votes of open business, and none of closed. The board gets both.
+spec fn shows_its_due(db: State, is_outsider: Bool, shown: Listing) -> Bool {
+  // A new field won't compile until it's listed here, so decide then whether outsiders may see it.
+  Listing {
+    number,
+    is_closed,
+    resolution,
+    meeting_id,
+    date: _,
+    ends: _,
+    ended_by: _,
+    is_in_force: _,
+  } = shown
+
+  decision = db.decisions.row(number) else return false
+  stored = db.wordings.row((decision.meeting_id, decision.motion_id))
+  is_closed == (stored?.owner != "public")
+    and meeting_id == (if is_outsider { none } else { some(decision.meeting_id) })
+    and (resolution is none) == (stored is none or (is_outsider and is_closed))
+    and (resolution is none or resolution?.votes == decision.votes)
 }
 
 spec fn names_what_it_ended(saved: Decisions, decision: Decision, shown: Link?) -> Bool {

@@ -1,40 +1,97 @@
-// Proofs that closed wording makes no difference to what a visitor is sent. Each function asks a
-// query, rewrites any one piece of closed business, and asks again. Nothing calls them.
-import server/backend { Now }
+// Proofs that an outsider learns nothing but the public register. Nothing calls them.
+//
+// Each of the register's queries is asked twice: by a visitor, and by any outsider of any other
+// book that has the same decisions and the same published words. So its reply can't depend on
+// closed wording, notes, drafts, motions that failed, who came, the roll or anyone's name.
+import server/backend { Now, User }
 import server/private_rows { Private }
-import ./book { Wording }
+import ./access { is_outsider }
+import ./book { Decision, Wording }
+import ./meetings
+import ./minutes
 import ./register
+import ./roll
 import ./state { State }
 
-pub fn list_keeps_secret(
-  edit db: State,
-  now: Now,
-  key: (Text, Text),
-  other: Wording,
-) -> ProofOnly<Bool> fails nothing {
+pub fn list_keeps_secret(db: State, other: State, user: User?, now: Now) -> ProofOnly<Bool>
+    fails nothing {
+  proved require publish_the_same(db, other) and is_outsider(other, user, now)
   claim result
 
-  if db.wordings.get(key)?.owner != "board" { return proof_only(true) }
-  before = answer(() => register.list(none, db, now))
-  db.wordings.put(key, Private("board", other))
-  after = answer(() => register.list(none, db, now))
-  proof_only(identical(before, after))
+  first = answer(() => register.list(none, db, now))
+  second = answer(() => register.list(user, other, now))
+  prove if first is :replied(shown) and second is :replied(other_shown) {
+    shown.map(it => it.number) == other_shown.map(it => it.number)
+  }
+
+  prove if first is :replied(shown) and second is :replied(other_shown) {
+    every i, listing in shown { listing.resolution == other_shown[i].resolution }
+  }
+
+  prove if first is :replied(shown) and second is :replied(other_shown) {
+    every i, listing in shown { listing == other_shown[i] }
+  }
+
+  proof_only(identical(first, second))
 }
 
 pub fn lineage_keeps_secret(
-  edit db: State,
+  db: State,
+  other: State,
+  user: User?,
   now: Now,
   number: Int,
-  key: (Text, Text),
-  other: Wording,
 ) -> ProofOnly<Bool> fails nothing {
+  proved require publish_the_same(db, other) and is_outsider(other, user, now)
   claim result
 
-  if db.wordings.get(key)?.owner != "board" { return proof_only(true) }
-  before = answer(() => register.lineage(none, db, now, number))
-  db.wordings.put(key, Private("board", other))
-  after = answer(() => register.lineage(none, db, now, number))
-  proof_only(identical(before, after))
+  first = answer(() => register.lineage(none, db, now, number))
+  second = answer(() => register.lineage(user, other, now, number))
+  prove if first is :replied(shown) and second is :replied(other_shown) {
+    shown.map(it => it.number) == other_shown.map(it => it.number)
+  }
+
+  prove if first is :replied(shown) and second is :replied(other_shown) {
+    every i, listing in shown { listing.resolution == other_shown[i].resolution }
+  }
+
+  prove if first is :replied(shown) and second is :replied(other_shown) {
+    every i, listing in shown { listing == other_shown[i] }
+  }
+
+  proof_only(identical(first, second))
+}
+
+// The other queries that a trustee may use give an outsider one refusal, whatever is in the book.
+pub fn book_stays_shut(db: State, other: State, user: User, now: Now, id: Text) -> ProofOnly<Bool>
+    fails nothing {
+  proved require is_outsider(db, user, now) and is_outsider(other, user, now)
+  claim result
+
+  (meeting, other_meeting) =
+    (answer(() => minutes.get(user, db, now, id)), answer(() => minutes.get(user, other, now, id)))
+  (list, other_list) =
+    (answer(() => meetings.list(user, db, now)), answer(() => meetings.list(user, other, now)))
+  (board, other_board) =
+    (answer(() => roll.list(user, db, now)), answer(() => roll.list(user, other, now)))
+  proof_only(
+    is_same_refusal(meeting, other_meeting)
+      and is_same_refusal(list, other_list)
+      and is_same_refusal(board, other_board)
+  )
+}
+
+spec fn publish_the_same(db: State, other: State) -> Bool {
+  identical(db.decisions, other.decisions) and every number: Int {
+    if db.decisions.row(number) is some(decision) {
+      identical(published(db, decision), published(other, decision))
+    }
+  }
+}
+
+spec fn published(db: State, decision: Decision) -> Private<Wording>? {
+  stored = db.wordings.row((decision.meeting_id, decision.motion_id))
+  if stored?.owner == "public" { stored } else { none }
 }
 
 // A refusal could give a secret away too.
@@ -42,4 +99,8 @@ type Answer<T, E> = replied(T) | refused(E)
 
 fn answer<T, E>(ask: fn() -> T fails E) -> Answer<T, E> {
   :replied(ask() catch refusal { return :refused(refusal) })
+}
+
+spec fn is_same_refusal<T, E>(first: Answer<T, E>, second: Answer<T, E>) -> Bool {
+  first is :refused(_) and identical(first, second)
 }

@@ -179,6 +179,22 @@ pub fn State.is_on_roll(self, account_id: Str) -> Bool {
   @trustees.count_by(it => it.account, account_id) > 0
 }
 
+pub fn State.is_serving(self, account_id: Str, day: Date) -> Bool {
+  claim result == @is_in_office(account_id, day)
+
+  (_, trustee) = @trustees.find(it => it.account, account_id) else return false
+  trustee.term.covers(day)
+}
+
+pub spec fn State.is_in_office(self, account_id: Str, day: Date) -> Bool {
+  any id: Text {
+    @trustees.row(id) is some(trustee)
+      and trustee.account_id == account_id
+      and not (day < trustee.term.first_day)
+      and not (trustee.term.last_day is some(last_day) and last_day < day)
+  }
+}
+
 pub fn State.was_trustee(self, trustee_id: Str, date: Date) -> Bool {
   @trustees.get(trustee_id) is some(trustee) and trustee.term.covers(date)
 }
