@@ -29,12 +29,13 @@ The brief doesn't settle these. Each has the answer that the app gives today.
 8. Nothing in the register is ever edited or removed.
 9. A decision is replaced or cancelled at most once, and only by a later one.
 10. Nobody is recorded at a meeting outside their term as a trustee.
+11. A meeting's entries are in order of time. Nobody arrives who is already in the room, or leaves who isn't.
 
 ## Other rules
 - A term includes its first and last days. Days begin by the clock in London (share/calendar.stet).
 - Two terms with the same name can't overlap, and an account is linked to one term at most.
 - A motion needs more votes for than against, or two thirds of the votes cast if the secretary says so. Those who abstain count towards the quorum, but not towards the majority.
-- A meeting lies within one day. Its entries go in order of time, and those in the same minute in the order that they were recorded.
+- A meeting lies within one day. Entries in the same minute go in the order that they were recorded.
 - A meeting has at most 500 entries.
 - A motion can be saved before it's counted. A change of attendance that upsets a count is refused, unless the secretary agrees to clear that count.
 - Notes, the names of those present and the titles of meetings are never shown to visitors.

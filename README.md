@@ -15,7 +15,8 @@ With no settings, it starts with an empty register and no accounts.
 
 ## What's proved
 These hold for every mutation, and are also checked on every save (src/state.stet):
-- Saved votes and abstentions add up to the trustees who had arrived, hadn't left and didn't stand aside, going by the order of the minutes. Putting the entries in order of time is only tested.
+- Saved votes and abstentions add up to the trustees who had arrived, hadn't left and didn't stand aside.
+- Saved minutes are in order of time, so who could vote goes by the clock. Nobody arrives who is already in the room, or leaves who isn't. The order of entries within one minute is only tested.
 - Each decision comes from a motion that had a quorum and its majority, in approved minutes.
 - Only a secretary or an admin changes the roll or what the minutes say.
 - Minutes are approved only by a trustee's account that's on the roll and isn't listed as one of their authors. Keeping that list is only tested.

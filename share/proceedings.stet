@@ -94,6 +94,8 @@ spec fn adds_up(entries: [Entry], position: Int) -> Bool {
 
 // The first entry in which someone arrives who is already there, or leaves who isn't.
 pub fn first_impossible(entries: [Entry]) -> Entry? {
+  claim (result is none) == every position in 0..entries.size { could_happen(entries, position) }
+
   for position, entry in entries {
     is_possible = match entry.event {
       :arrival(trustee_id) => not in_room(entries[..position]).has(trustee_id)
@@ -107,11 +109,85 @@ pub fn first_impossible(entries: [Entry]) -> Entry? {
   none
 }
 
+spec fn could_happen(entries: [Entry], position: Int) -> Bool {
+  entry = entries.get(position) else return true
+  match entry.event {
+    :arrival(id) => not has_come_and_stayed(entries[..position], id)
+    :departure(id) => has_come_and_stayed(entries[..position], id)
+    else => true
+  }
+}
+
+// Whether the entries go by the clock, and no two have the same id.
+pub fn are_in_order(entries: [Entry]) -> Bool {
+  claim result == is_timeline(entries)
+
+  for position, entry in entries {
+    invariant is_timeline(entries[..position])
+
+    if entries[..position].any(earlier => earlier.at > entry.at or earlier.id == entry.id) {
+      return false
+    }
+  }
+
+  true
+}
+
+pub spec fn is_timeline(entries: [Entry]) -> Bool {
+  every j in 0..entries.size {
+    every i in 0..j {
+      entries[i].at <= entries[j].at and entries[i].id != entries[j].id
+    }
+  }
+}
+
 // Where an entry with this id and time belongs among the others. Entries in the same minute keep
 // the order that they were recorded in, so one whose time hasn't changed keeps its place.
 fn position_for(entries: [Entry], id: Str, at: TimeOfDay) -> Int {
-  entries.find_where(entry => entry.id == id and entry.at == at)
-    else entries.count(entry => entry.id != id and entry.at <= at)
+  claim if is_timeline(entries) {
+    splits_at(entries.filter(entry => entry.id != id), result, at)
+  }
+
+  spec others = entries.filter(entry => entry.id != id)
+  prove if is_timeline(entries) { is_timeline(others) }
+  if entries.find_where(entry => entry.id == id and entry.at == at) is some(position) {
+    prove if is_timeline(entries) {
+      entries[..position].filter(entry => entry.id != id) == entries[..position]
+    }
+
+    prove if is_timeline(entries) {
+      entries[position + 1..].filter(entry => entry.id != id) == entries[position + 1..]
+    }
+
+    prove entries == entries[..position] + [entries[position]] + entries[position + 1..]
+    prove if is_timeline(entries) { others == entries[..position] + entries[position + 1..] }
+    return position
+  }
+
+  prove entries.count(entry => entry.id != id and entry.at <= at)
+    == others.count(entry => entry.at <= at)
+  proof count_splits(others, at)
+  entries.count(entry => entry.id != id and entry.at <= at)
+}
+
+// Whether an entry with this time could go at this position.
+spec fn splits_at(entries: [Entry], position: Int, at: TimeOfDay) -> Bool {
+  0 <= position <= entries.size and every i, entry in entries {
+    if i < position { entry.at <= at } else { at <= entry.at }
+  }
+}
+
+proof fn count_splits(entries: [Entry], at: TimeOfDay) {
+  claim if is_timeline(entries) {
+    splits_at(entries, entries.count(entry => entry.at <= at), at)
+  }
+
+  if entries.size > 0 {
+    count_splits(entries[..entries.size - 1], at)
+    prove if is_timeline(entries) and entries[entries.size - 1].at <= at {
+      entries.count(entry => entry.at <= at) == entries.size
+    }
+  }
 }
 
 // The entries that would come before one with this id and time.
@@ -123,7 +199,53 @@ pub fn earlier_than(entries: [Entry], id: Str, at: TimeOfDay) -> List<Entry> {
 
 // Adds an entry, or replaces the one that has its id.
 pub fn place(edit entries: List<Entry>, take entry: Entry) {
+  claim if is_timeline(old entries) { is_timeline(entries) }
+  claim entries.has(old entry)
+  claim entries.filter(it => it.id != (old entry).id)
+    == (old entries).filter(it => it.id != (old entry).id)
+
   position = position_for(entries, entry.id, entry.at)
   entries.retain(other => other.id != entry.id)
+  prove if is_timeline(old entries) { is_timeline(entries) }
+  prove every other in entries { other.id != entry.id }
+  prove if is_timeline(old entries) { splits_at(entries, position, entry.at) }
   entries.insert(position, entry)
+}
+
+// In minutes that are in order, who may vote goes by the clock. Only an arrival or a departure in
+// the very minute of the vote is left to the order of the entries.
+pub proof fn voters_go_by_the_clock(entries: [Entry], position: Int, trustee_id: Text) {
+  require is_timeline(entries), 0 <= position < entries.size
+
+  spec vote = entries[position].at
+  spec is_counted = has_come_and_stayed(entries[..position], trustee_id)
+
+  // Nobody is counted who hadn't come yet, or who had already gone.
+  claim if is_counted {
+    any came in entries {
+      came.event == :arrival(trustee_id) and came.at <= vote and every left in entries {
+        if left.event == :departure(trustee_id) { left.at <= came.at or vote <= left.at }
+      }
+    }
+  }
+
+  // Nobody is left out who came before the vote and stayed until after it.
+  claim every came in entries {
+    if came.event == :arrival(trustee_id) and came.at < vote and not is_counted {
+      any left in entries {
+        left.event == :departure(trustee_id) and came.at <= left.at and left.at <= vote
+      }
+    }
+  }
+
+  stays_until_leaving(entries[..position], trustee_id)
+}
+
+proof fn stays_until_leaving(entries: [Entry], trustee_id: Text) {
+  claim has_come_and_stayed(entries, trustee_id) == any i in 0..entries.size {
+    entries[i].event == :arrival(trustee_id)
+      and every j in i..entries.size { entries[j].event != :departure(trustee_id) }
+  }
+
+  if entries.size > 0 { stays_until_leaving(entries[..entries.size - 1], trustee_id) }
 }

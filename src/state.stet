@@ -135,6 +135,23 @@ pub State is saved_state.Stored {
     kept_votes = checks.keeps_rule("votes add up to the trustees who could vote", votes_add_up)
     proved require kept_votes
 
+    // A start has no old rows, so it tests every meeting. Each change then keeps them in order.
+    stay_in_order = meetings.all_changes(before.meetings, (_, was, now) => {
+      is_in_order(now) or not is_in_order(was)
+    })
+
+    kept_order = checks.keeps_rule("minutes go in order of time", stay_in_order)
+    proved require kept_order
+
+    are_possible = meetings.all_new_values(
+      before.meetings,
+      meeting => meeting.entries,
+      entries => proceedings.first_impossible(entries) is none,
+    )
+    kept_movements =
+      checks.keeps_rule("nobody arrives who is in the room, or leaves who isn't", are_possible)
+    proved require kept_movements
+
     are_borne_out = decisions.all_changes(before.decisions, (_, _, saved) => {
       decision = saved else return true
       meetings.get(decision.meeting_id) is some(meeting) and meeting.bears_out(decision)
@@ -173,6 +190,10 @@ pub State is saved_state.Stored {
 fn says_the_same(before: Meeting?, after: Meeting?) -> Bool {
   (some(was), some(now)) = (before, after) else return false
   now == Meeting { ..was, stage: now.stage, history: now.history, revision: now.revision }
+}
+
+fn is_in_order(saved: Meeting?) -> Bool {
+  proceedings.are_in_order((saved else return true).entries)
 }
 
 pub fn State.is_on_roll(self, account_id: Str) -> Bool {

@@ -1,6 +1,6 @@
 // These tests break each rule on purpose. The mutations never do, so nothing else would notice if
 // one were weakened or removed.
-import ../share/proceedings { Ending, Entry, Motion, clock }
+import ../share/proceedings { Ending, Entry, Event, Motion, clock }
 import ../share/voting { Count, Quorum, Votes }
 import ./book { Heading, Stage }
 import ./roll { day, since_2020 }
@@ -173,4 +173,27 @@ test "approved minutes refer only to decisions in the register" {
   set_stage(edit before, :submitted)
   expect broken_rule(before, "ann", :trustee, db => set_stage(edit db, :approved))
     == "approved minutes refer only to decisions in the register"
+}
+
+fn append(edit db: State, id: Str, at: Str, event: Event) {
+  _ = db.meetings.update("feb", meeting => meeting.entries.push(Entry { id, at: clock(at), event }))
+}
+
+test "minutes go in order of time" {
+  (before, rule) = (with_ann_present(), "minutes go in order of time")
+  expect broken_rule(before, "sam", :secretary, db => append(edit db, "a", "18:00", :note)) is none
+  expect broken_rule(before, "sam", :secretary, db => append(edit db, "a", "17:59", :note)) == rule
+  expect broken_rule(before, "sam", :secretary, db => append(edit db, "in", "18:01", :note)) == rule
+}
+
+test "nobody arrives who is in the room, or leaves who isn't" {
+  rule = "nobody arrives who is in the room, or leaves who isn't"
+  (arrive, leave) = (Event.arrival("ann"), Event.departure("ann"))
+  var before = with_ann_present()
+  expect broken_rule(before, "sam", :secretary, db => append(edit db, "a", "18:10", leave)) is none
+  expect broken_rule(before, "sam", :secretary, db => append(edit db, "a", "18:10", arrive)) == rule
+
+  append(edit before, "out", "18:05", leave)
+  expect broken_rule(before, "sam", :secretary, db => append(edit db, "a", "18:10", arrive)) is none
+  expect broken_rule(before, "sam", :secretary, db => append(edit db, "a", "18:10", leave)) == rule
 }
