@@ -27,7 +27,7 @@ The brief doesn't settle these. Each has the answer that the app gives today.
 6. Only a trustee approves minutes, and never someone who helped to write them.
 7. Minutes don't change while they wait for approval, and approved minutes never change. Nor does what a reader is shown of them.
 8. Nothing in the register is ever edited or removed.
-9. A decision is replaced or cancelled at most once, and only by a later one.
+9. A decision is replaced or cancelled at most once, and only by one that was made later, even on the same day. A cancellation is never replaced or cancelled.
 10. Nobody is recorded at a meeting outside their term as a trustee.
 11. A meeting's entries are in order of time. Nobody arrives who is already in the room, or leaves who isn't.
 

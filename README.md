@@ -43,7 +43,7 @@ The proofs trust Stet's store and sign-in.
 ## What's checked on every save, and tested
 - Every motion that approved minutes carried is in the register, once.
 - Minutes are only approved if every decision that they refer to is in the register. Earlier releases didn't ask that of a motion that failed. Their minutes show its target as "A motion that isn't in the register", until it's entered there.
-- A decision is ended at most once, and by a later one.
+- A decision is ended at most once, and by one that was made later, going by the date, the time and the order of the minutes. A cancellation is never ended.
 - Nobody is in the minutes outside their term.
 
 ## What's only tested

@@ -1,6 +1,6 @@
 // What the server saves, and the rules that it follows. Rows are held in memory, and each change is
 // synced to a log on disk before the reply is sent.
-import time { Date }
+import time { Date, TimeOfDay }
 import server/members
 import server/private_rows { Private }
 import server/saved_state
@@ -173,6 +173,16 @@ pub State is saved_state.Stored {
 
     checks.guard_rule("a decision only ends an earlier one", are_in_order)
 
+    spare_cancellations = decisions.all_new_values(
+      before.decisions,
+      decision => decision.ends?.motion_id,
+      target_id => {
+        decisions.find(it => it.motion, target_id else return true)?.1.ends?.how != :cancels
+      },
+    )
+
+    checks.guard_rule("a cancellation is never replaced or cancelled", spare_cancellations)
+
     minutes_fit_terms = meetings.all_changes(before.meetings, (_, _, saved) => {
       after.is_within_terms(saved else return true)
     })
@@ -249,7 +259,22 @@ pub fn State.has_decisions_of(self, meeting: Meeting) -> Bool {
 fn State.follows_its_target(self, number: Int, decision: Decision) -> Bool {
   ending = decision.ends else return true
   (target_number, target) = @decisions.find(it => it.motion, ending.motion_id) else return false
-  target_number < number and target.date <= decision.date
+  target_number < number and @was_made_before(target, decision)
+}
+
+// Within a meeting this goes by the order of the minutes, and between meetings by date and time.
+fn State.was_made_before(self, earlier: Decision, later: Decision) -> Bool {
+  (some(first), some(second)) = (@find_vote(earlier), @find_vote(later)) else return false
+  if earlier.meeting_id == later.meeting_id { return first.position < second.position }
+  (earlier.date, first.at) < (later.date, second.at)
+}
+
+data Vote { position: Int, at: TimeOfDay }
+
+fn State.find_vote(self, decision: Decision) -> Vote? {
+  meeting = try @meetings.get(decision.meeting_id)
+  position = try meeting.entries.find_where(entry => entry.id == decision.motion_id)
+  Vote { position, at: meeting.entries[position].at }
 }
 
 // Whether all that had been approved in the `earlier` book is in this one, just as it was.

@@ -1,6 +1,6 @@
 // These tests break each rule on purpose. The mutations never do, so nothing else would notice if
 // one were weakened or removed.
-import ../share/proceedings { Ending, Entry, Event, Motion, clock }
+import ../share/proceedings { Effect, Ending, Entry, Event, Motion, clock }
 import ../share/voting { Count, Quorum, Votes }
 import ./book { Heading, Stage }
 import ./roll { day, since_2020 }
@@ -196,4 +196,79 @@ test "nobody arrives who is in the room, or leaves who isn't" {
   append(edit before, "out", "18:05", leave)
   expect broken_rule(before, "sam", :secretary, db => append(edit db, "a", "18:10", arrive)) is none
   expect broken_rule(before, "sam", :secretary, db => append(edit db, "a", "18:10", leave)) == rule
+}
+
+// ## One decision ending another
+
+data Carried { meeting: Text, date: Text, at: Text, ends: Ending? = none }
+
+// Ann carries these motions, whose ids are "0", "1" and so on, and approves all of their minutes at
+// once. They're numbered in the order that's given.
+fn rule_broken_by(motions: [Carried], numbered: [Int]) -> Text? {
+  votes = Votes { in_favour: 1, against: 0, abstaining: 0 }
+  var before = with_ann_present()
+  for index, Carried { meeting: id, date, at, ends } in motions {
+    var meeting = before.meetings.get(id) else Meeting {
+      heading: Heading { ..february().heading, date: day(date) },
+      entries: [Entry { id: "in", at: clock("08:00"), event: :arrival("ann") }],
+      stage: :submitted,
+    }
+
+    motion = Motion { majority: :simple, stood_aside: [], votes, ends }
+    meeting.entries.push(Entry { id: "{index}", at: clock(at), event: :motion(motion) })
+    before.meetings.put(id, meeting)
+  }
+
+  broken_rule(before, "ann", :trustee, db => {
+    for number, index in numbered {
+      Carried { meeting: meeting_id, date, ends, .. } = motions[index]
+      _ = db.meetings.update(meeting_id, meeting => { meeting.stage = :approved })
+      db.decisions.put(number + 1, Decision {
+        meeting_id,
+        motion_id: "{index}",
+        date: day(date),
+        votes,
+        ends,
+      })
+    }
+  })
+}
+
+test "a decision can't end one that another meeting made later, even on the same day" {
+  rule: Text? = "a decision only ends an earlier one"
+  target = Carried { meeting: "first", date: "2027-01-04", at: "14:00" }
+  (date, at, expected) = each(
+    ("2027-01-03", "15:00", rule),
+    ("2027-01-04", "13:59", rule),
+    ("2027-01-04", "14:00", rule),
+    ("2027-01-04", "14:01", none),
+    ("2027-01-05", "09:00", none),
+  )
+
+  ending = Carried { meeting: "second", date, at, ends: Ending { how: :replaces, motion_id: "0" } }
+  expect rule_broken_by([target, ending], numbered: [0, 1]) == expected
+  expect rule_broken_by([target, ending], numbered: [1, 0]) == rule
+}
+
+test "within a minute of one meeting, a decision only ends one that's above it" {
+  plain = Carried { meeting: "first", date: "2027-01-04", at: "14:00" }
+  ending_first = Carried { ..plain, ends: Ending { how: :cancels, motion_id: "0" } }
+  ending_second = Carried { ..plain, ends: Ending { how: :cancels, motion_id: "1" } }
+  expect rule_broken_by([plain, ending_first], numbered: [0, 1]) is none
+  expect rule_broken_by([ending_second, plain], numbered: [1, 0])
+    == "a decision only ends an earlier one"
+}
+
+test "a cancellation is never replaced or cancelled" {
+  plain = Carried { meeting: "first", date: "2027-01-04", at: "14:00" }
+  third = Carried {
+    ..plain,
+    ends: Ending { how: each(Effect.replaces, Effect.cancels), motion_id: "1" },
+  }
+
+  replacement = Carried { ..plain, ends: Ending { how: :replaces, motion_id: "0" } }
+  cancellation = Carried { ..plain, ends: Ending { how: :cancels, motion_id: "0" } }
+  expect rule_broken_by([plain, replacement, third], numbered: [0, 1, 2]) is none
+  expect rule_broken_by([plain, cancellation, third], numbered: [0, 1, 2])
+    == "a cancellation is never replaced or cancelled"
 }

@@ -61,6 +61,21 @@ test "a board can change its mind within a meeting, but only about what came ear
   })
 }
 
+test "of two meetings on one day, only the later can end what the other decided" {
+  play(() => {
+    board = Board()
+    (early, late) = (board.sit("2027-02-01"), board.sit("2027-02-01"))
+    (blue, maps) =
+      (early.move(proposed("18:10", "Blue", 3)), late.move(proposed("20:00", "Maps", 3)))
+    expect early.move(cancelling(maps, proposed("18:20", "No maps", 3))) fails e
+      and e.message.contains("hadn't been made by then")
+    _ = late.move(replacing(blue, proposed("20:10", "Red", 3)))
+    early.approve()
+    late.approve()
+    expect in_force() == ["Red", "Maps"]
+  })
+}
+
 test "minutes wait for the ones that they build on, which may still change" {
   play(() => {
     board = Board()
