@@ -24,7 +24,7 @@ The brief doesn't settle these. Each has the answer that the app gives today.
 3. The wording of closed business never reaches a visitor, even when it replaces a public decision.
 4. Only a motion that was carried, in minutes that were approved, becomes a decision.
 5. Only a secretary or an admin writes minutes or changes the roll.
-6. Only a trustee approves minutes, and never someone who helped to write them.
+6. Only a serving trustee approves minutes, and never someone who helped to write them.
 7. Minutes don't change while they wait for approval, and approved minutes never change. Nor does what a reader is shown of them.
 8. Nothing in the register is ever edited or removed.
 9. A decision is replaced or cancelled at most once, and only by one that was made later, even on the same day. A cancellation is never replaced or cancelled.

@@ -19,7 +19,8 @@ These hold for every mutation, and are also checked on every save (src/state.ste
 - Saved minutes are in order of time, so who could vote goes by the clock. Nobody arrives who is already in the room, or leaves who isn't. The order of entries within one minute is only tested.
 - Each decision comes from a motion that had a quorum and its majority, in approved minutes.
 - Only a secretary or an admin changes the roll or what the minutes say.
-- Minutes are approved only by a trustee's account that's on the roll and isn't listed as one of their authors. Keeping that list is only tested.
+- Minutes are approved only by a trustee's account whose term is running that day, and that isn't one of their authors. Only a serving trustee, a secretary or an admin can make them a draft again.
+- Any account that changes what minutes say, even one word, is listed as an author, and is never taken off that list.
 - What submitted minutes say doesn't change until they're a draft again. Approved minutes and saved decisions are never edited or removed.
 
 Approved minutes read the same to every reader of the book, whatever is changed later (src/permanence.stet). That includes the title of whatever a motion replaced, or would have. The proof begins from two rules that are listed further down: the minutes' decisions are in the register, and so are the decisions that they refer to.

@@ -56,7 +56,7 @@ pub fn meeting(db: State, _reader: Insider, id: Str) -> Meeting {
 
 // Why this person may not approve these minutes or send them back, or none if they may.
 pub fn review_refusal(db: State, reader: Insider, minutes: Meeting, now: Moment) -> Str? {
-  if reader.may_record() or not db.is_on_roll(reader.id) {
+  if reader.may_record() or not is_serving(db, reader.id, now) {
     return "Only a trustee can approve minutes."
   }
 

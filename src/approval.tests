@@ -2,6 +2,7 @@ import calls { Edit }
 import tasks
 import test_tabs { css }
 import server/scenarios { kill, start, wait }
+import ../share/proceedings { clock }
 import ../share/voting { Tally }
 import ./account { signed_in }
 import ./board { Board, proposed }
@@ -9,7 +10,9 @@ import ./main { play }
 import ./meetings
 import ./motions { Proposal }
 import ./people { id_of }
-import ./roll { since_2020 }
+import ./roll { day, seated, since_2020 }
+import ./attendance
+import ./minutes
 
 with scenarios
 
@@ -71,6 +74,24 @@ test "a secretary can't approve their minutes, even once they've become a truste
     _ = sam.send(Server.roll.update(meeting.board.ids_of("Cy")[0], linking))
     admin.send(Server.people.set_role(account_id, :trustee))
     expect sam.send(meeting.approval()) fails e and e.message.starts_with("You helped to write")
+  })
+}
+
+test "a trustee whose term has ended can't approve minutes or send them back" {
+  play(() => {
+    meeting = Board().meet("2027-02-01")
+    (flo, flo_id) = seated(meeting.board.sam, "Flo", last_day: day("2027-03-01"))
+    meeting.board.sam.send(
+      Server.attendance.record(meeting.id, [flo_id], :arrived, clock("18:00"), :not_agreed)
+    )
+    meeting.submit()
+    expect flo.send(Server.minutes.get(meeting.id)).review_refusal is none
+
+    wait(24h)
+    expect flo.send(meeting.approval()) fails e and e.kind is :forbidden
+    expect flo.send(Server.approval.send_back(meeting.id, meeting.seen(), "No.")) fails e
+      and e.kind is :forbidden
+    meeting.board.bo.send(meeting.approval())
   })
 }
 

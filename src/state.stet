@@ -7,6 +7,7 @@ import server/saved_state
 import server/store
 import ../share/proceedings
 import ../share/terms { PersonName }
+import ./board_time
 import ./book { Decision, Meeting, Trustee, Wording }
 import ./roles { Role }
 
@@ -95,16 +96,43 @@ pub State is saved_state.Stored {
       tx.keeps_rule("only draft minutes change", meetings_hold_still and wordings_hold_still)
     proved require kept_still
 
-    is_trustee = not is_secretary and before.is_on_roll(tx.user_id)
+    // Deleting a draft takes its list of authors with it.
+    keep_their_authors = meetings.all_changes(before.meetings, (_, was, now) => {
+      authors = now?.authors else return true
+      (was?.authors else []).all(id => authors.has(id))
+        and (says_the_same(was, now) or authors.has(tx.user_id))
+    })
+
+    list_their_writer = wordings.all_changes(before.wordings, (key, _, _) => {
+      meetings.get(key.0)?.authors.has(tx.user_id) else (not wordings.has(key))
+    })
+
+    kept_authors = tx.keeps_rule(
+      "whoever writes minutes stays listed as an author",
+      keep_their_authors and list_their_writer,
+    )
+    proved require kept_authors
+
+    is_trustee = not is_secretary and before.is_serving(tx.user_id, board_time.today(tx.now))
     is_independent = meetings.all_changes(before.meetings, (_, was, now) => {
       if now?.stage != :approved { return true }
       waiting = was else return false
       waiting.stage is :submitted and is_trustee and not waiting.authors.has(tx.user_id)
     })
 
-    kept_approvers =
-      tx.keeps_rule("minutes are approved by a trustee who didn't write them", is_independent)
+    kept_approvers = tx.keeps_rule(
+      "minutes are approved by a serving trustee who didn't write them",
+      is_independent,
+    )
     proved require kept_approvers
+
+    only_reviews =
+      meetings.all_changes(before.meetings, (_, was, _) => is_trustee and was?.stage == :submitted)
+    kept_reviewers = tx.keeps_rule(
+      "only a serving trustee reviews minutes, once they're submitted",
+      is_secretary or only_reviews,
+    )
+    proved require kept_reviewers
 
     only_grows = decisions.all_old_rows(before.decisions, _ => false)
     kept_register = tx.keeps_rule("nothing in the register is edited or removed", only_grows)

@@ -1,13 +1,15 @@
 // These tests break each rule on purpose. The mutations never do, so nothing else would notice if
 // one were weakened or removed.
 import ../share/proceedings { Effect, Ending, Entry, Event, Motion, clock }
+import ../share/terms { Term }
 import ../share/voting { Count, Quorum, Votes }
 import ./book { Heading, Stage }
 import ./roll { day, since_2020 }
 
-// Returns the name of the rule that this edit breaks, if any.
+// Returns the name of the rule that this edit breaks, if any, when it's made on 1 March 2027.
 fn broken_rule(before: State, user_id: Str, role: Role, make_edit: fn(edit State)) -> Text? {
-  var after = copy before, tx = saved_state.fake_tx(user_id, Moment.epoch(), role.rank())
+  noon = time.parse("2027-03-01T12:00:00Z") else panic("that isn't a time")
+  var after = copy before, tx = saved_state.fake_tx(user_id, noon, role.rank())
   make_edit(edit after)
   saved_state.run_rules(before, after, edit tx)
   tx.broken_rule.map(rule => "{rule.text()}")
@@ -28,7 +30,8 @@ test "only a secretary changes the roll" {
 }
 
 fn february(quorum: Quorum = 1) -> Meeting {
-  Meeting { heading: Heading { title: "Meeting", date: day("2027-02-01"), place: "", quorum } }
+  heading = Heading { title: "Meeting", date: day("2027-02-01"), place: "", quorum }
+  Meeting { heading, authors: ["sam"] }
 }
 
 test "only a secretary writes minutes" {
@@ -92,8 +95,8 @@ test "only draft minutes change" {
     == rule
 }
 
-test "minutes are approved by a trustee who didn't write them" {
-  rule = "minutes are approved by a trustee who didn't write them"
+test "minutes are approved by a serving trustee who didn't write them" {
+  rule = "minutes are approved by a serving trustee who didn't write them"
   var before = with_ann_present()
   expect broken_rule(before, "ann", :trustee, db => set_stage(edit db, :approved)) == rule
 
@@ -104,6 +107,50 @@ test "minutes are approved by a trustee who didn't write them" {
 
   _ = before.meetings.update("feb", meeting => meeting.add_author("ann"))
   expect broken_rule(before, "ann", :trustee, db => set_stage(edit db, :approved)) == rule
+}
+
+test "a trustee only approves minutes or sends them back during their term" {
+  (first_day, last_day, is_serving) = each(
+    ("2020-01-01", "2027-02-28", false),
+    ("2020-01-01", "2027-03-01", true),
+    ("2027-03-01", "2030-01-01", true),
+    ("2027-03-02", "2030-01-01", false),
+  )
+
+  var before = with_ann_present()
+  term = Term { name: "Bo", first_day: day(first_day), last_day: day(last_day) }
+  before.trustees.put("bo", Trustee { term, account_id: "bo" })
+  reviewing = "only a serving trustee reviews minutes, once they're submitted"
+  expect broken_rule(before, "bo", :trustee, db => set_stage(edit db, :submitted)) == reviewing
+
+  set_stage(edit before, :submitted)
+  approval = broken_rule(before, "bo", :trustee, db => set_stage(edit db, :approved))
+  sending_back = broken_rule(before, "bo", :trustee, db => set_stage(edit db, :draft))
+  if is_serving {
+    expect approval is none and sending_back is none
+  } else {
+    expect approval == "minutes are approved by a serving trustee who didn't write them"
+    expect sending_back == reviewing
+  }
+}
+
+test "whoever writes minutes stays listed as an author" {
+  rule = "whoever writes minutes stays listed as an author"
+  wording = Private("public", Wording { title: "A", text: "B" })
+  var before = with_ann_present()
+  expect broken_rule(before, "tom", :secretary, db => db.meetings.put("mar", february())) == rule
+  expect broken_rule(before, "tom", :secretary, db => add_motion(edit db, "maps", 1)) == rule
+  expect broken_rule(before, "tom", :secretary, db => db.wordings.put(("feb", "maps"), wording))
+    == rule
+  expect broken_rule(before, "tom", :secretary, db => {
+    _ = db.meetings.update("feb", meeting => { meeting.authors = ["tom"] })
+  }) == rule
+
+  expect broken_rule(before, "tom", :secretary, db => {
+    add_motion(edit db, "maps", 1)
+    db.wordings.put(("feb", "maps"), wording)
+    _ = db.meetings.update("feb", meeting => meeting.add_author("tom"))
+  }) is none
 }
 
 // Ann, who is alone at the meeting, has voted for a motion. The minutes are waiting for approval.
