@@ -1,20 +1,22 @@
-import calls { Seen }
+import calls { Edit, Seen }
 import server/access_test { Customer }
-import server/scenarios { TestClient, anonymous }
+import server/scenarios { Reply, TestClient, anonymous }
 import server/two_worlds
 import ../share/proceedings { clock }
+import ../share/stays
 import ./account { address_of, signed_in }
 import ./approval
-import ./attendance
-import ./board { Board, proposed, replacing }
+import ./attendance { Attendance }
+import ./board { Board, Sitting, proposed, replacing }
 import ./book { Heading }
 import ./main { play }
 import ./meetings
-import ./minutes
+import ./minutes { Minutes }
+import ./notes { Note }
 import ./motions { Proposal }
 import ./people { id_of, invited }
 import ./register
-import ./roll { day, seated }
+import ./roll { day, seated, since_2020 }
 
 // There's one board, so its people share every row. This finds each export by itself, and fails if
 // one lets in a role that `set_up_users` says it should refuse.
@@ -26,19 +28,27 @@ test "each route refuses those whom it isn't for" with scenarios {
 test "only staff can tell what a trustee's email address is" with scenarios {
   set_time_limit(5m)
   two_worlds.run(play, worlds => {
-    (admin, (bo, _)) = (signed_in("admin"), invited("bo"))
+    (admin, board) = (signed_in("admin"), Board())
     _ = worlds.secretly_either(
       owner: admin,
-      outsiders: [bo, anonymous()],
-      () => admin.post_call(Server.people.invite("Ann", "ann@example.com", :trustee)),
-      () => admin.post_call(Server.people.invite("Ann", "amy@example.com", :trustee)),
+      outsiders: [board.bo, anonymous()],
+      () => admin.post_call(Server.people.invite("Gil", "gil@example.com", :trustee)),
+      () => admin.post_call(Server.people.invite("Gil", "guy@example.com", :trustee)),
     )
+
+    meeting = board.sit("2027-02-01")
+    _ = meeting.move(proposed("18:10", "Maps", 3))
+    try_to_write(meeting, [board.bo, anonymous()])
+    meeting.submit()
+    board.bo.send(Server.approval.send_back(meeting.id, meeting.seen(), "Di came too."))
+    meeting.submit()
+    board.bo.send(meeting.approval())
   })
 }
 
-// This plays a scene twice, changing only the wording, and fails if any route then sends an
-// outsider something different.
-test "no outsider learns closed wording, even when it replaces a public decision" with scenarios {
+// This plays a scene twice, with other closed words, votes, notes and people, and fails if any
+// route then sends an outsider something different.
+test "no outsider learns closed business, even when it replaces a public decision" with scenarios {
   set_time_limit(5m)
   two_worlds.run(play, worlds => {
     meeting = Board().sit("2027-02-01")
@@ -46,19 +56,56 @@ test "no outsider learns closed wording, even when it replaces a public decision
     (former, _) = seated(sam, "Flo", last_day: day("2027-02-15"))
     open = meeting.move(proposed("18:10", "Pay scale", 3))
     closed = Proposal { ..replacing(open, proposed("18:20", "Raise", 3)), is_closed: true }
-    other = Proposal { ..closed, title: "Dismissal", text: "That the surveyor is dismissed." }
+    other = Proposal { ..replacing(open, proposed("18:25", "Dismissal", 2, 1)), is_closed: true }
+
     _ = worlds.secretly_either(
       owner: sam,
       outsiders: [anonymous(), former],
-      () => sam.post_call(Server.motions.add(meeting.id, closed)),
-      () => sam.post_call(Server.motions.add(meeting.id, other)),
+      () => meet_in_private(meeting, closed, latecomer: "Di"),
+      () => meet_in_private(meeting, other, latecomer: "Ed"),
     )
 
     // A public decision replaces the closed one in its turn.
     _ = meeting.move(replacing(meeting.minutes().motions[1].id, proposed("18:30", "New scale", 3)))
+    try_to_write(meeting, [anonymous(), former])
     meeting.approve()
     expect anonymous().send(Server.register.lineage(2)).size == 3
   })
+}
+
+fn meet_in_private(meeting: Sitting, proposal: Proposal, latecomer: Str) -> Reply {
+  sam = meeting.board.sam
+  note = Note { at: proposal.at, title: proposal.title, text: "{latecomer} was delayed." }
+  _ = sam.send(Server.notes.add(meeting.id, note))
+  meeting.arrive("19:30", latecomer)
+  sam.post_call(Server.motions.add(meeting.id, proposal))
+}
+
+// The leak tests can't make up these requests, so each outsider sends ones that would work for the
+// secretary. The meeting has to have an open motion first.
+fn try_to_write(meeting: Sitting, outsiders: [TestClient]) {
+  (id, sam) = (copy meeting.id, meeting.board.sam)
+  note = Note { at: clock("18:05"), title: "Apologies", text: "From Ed." }
+  note_id = sam.send(Server.notes.add(id, note))
+  Minutes { entries, motions: moved, .. } = meeting.minutes()
+  (motion_id, proposal, cy) =
+    (copy moved[0].id, copy moved[0].proposal, copy meeting.board.ids_of("Cy")[0])
+  times = Attendance { stays: stays.of(entries, cy) }
+  for outsider in outsiders {
+    replies = [
+      outsider.post_call(meeting.movement("19:00", "Cy", :left)),
+      outsider.post_call(Server.attendance.correct(id, cy, :not_agreed, Edit.of(times, times))),
+      outsider.post_call(Server.motions.add(id, proposal)),
+      outsider.post_call(Server.motions.update(id, motion_id, Edit.of(proposal, proposal))),
+      outsider.post_call(Server.motions.remove(id, motion_id, Seen.of(proposal))),
+      outsider.post_call(Server.notes.add(id, note)),
+      outsider.post_call(Server.notes.update(id, note_id, Edit.of(note, note))),
+      outsider.post_call(Server.notes.remove(id, note_id, Seen.of(note))),
+      outsider.post_call(Server.approval.withdraw(id, meeting.seen())),
+    ]
+
+    expect replies.all(reply => reply.status() is 401 | 403)
+  }
 }
 
 // List what a lower role may use after `except`, so that a route that's added later is refused too.
@@ -79,38 +126,48 @@ const only_for_insiders = """
   /_calls/register/*
   """
 
+const only_for_members = """
+  /_calls/* except /_calls/account/me /_calls/account/sign_in /_calls/reset/* /_calls/session
+  /_calls/sign_out /_calls/register/*
+  """
+
 // This is called for each of two trustees, on one server.
 fn set_up_users(name: Str) -> Customer {
   admin = signed_in("admin")
   ((clerk, _), (off_the_roll, _)) = (invited("clerk-{name}", :secretary), invited("new-{name}"))
   (trustee, trustee_id) = seated(admin, name)
-  make_a_decision(clerk, trustee, trustee_id)
+  colleague_id = admin.send(Server.roll.add(since_2020("colleague-{name}")))
+  make_a_decision(clerk, trustee, [trustee_id, colleague_id])
 
   admin.send(Server.people.invite("unsure-{name}", address_of("unsure-{name}"), :trustee))
   admin.send(Server.people.withdraw(id_of(admin, "unsure-{name}")))
   (signed_out, _) = invited("old-{name}")
   expect signed_out.post("/_calls/sign_out", "").status() == 204
   (leaver, leaver_id) = invited("left-{name}", :secretary)
+  admin.send(Server.people.set_disabled(leaver_id, true))
+  (former, _) = seated(admin, "former-{name}", last_day: day("2027-02-15"))
   Customer {
     people: [copy trustee],
     staff: [copy admin, copy clerk],
     staff_only: ["/_calls/people/*"],
     refused: [
       (signed_out, "/_calls/account/my_name"),
+      (leaver, only_for_members),
       (off_the_roll, only_for_insiders),
+      (former, only_for_insiders),
       (trustee, only_for_staff),
       (clerk, only_for_admins),
     ],
-    leavers: [(leaver, admin.new_call(Server.people.set_disabled(leaver_id, true)))],
   }
 }
 
 // The test can't find its own way through all of these steps, so this shows it each request.
-fn make_a_decision(clerk: TestClient, trustee: TestClient, trustee_id: Text) {
+fn make_a_decision(clerk: TestClient, trustee: TestClient, trustee_ids: List<Text>) {
   heading = Heading { title: "Board meeting", date: day("2027-02-01"), place: "", quorum: 1 }
   id = clerk.send(Server.meetings.add(heading))
-  clerk.send(Server.attendance.record(id, [trustee_id], :arrived, clock("18:00"), :not_agreed))
-  _ = clerk.send(Server.motions.add(id, proposed("18:10", "Maps", 1)))
+  clerk.send(Server.attendance.record(id, trustee_ids, :arrived, clock("18:00"), :not_agreed))
+  _ = clerk.send(Server.motions.add(id, proposed("18:10", "Maps", 2)))
+  clerk.send(Server.attendance.record(id, trustee_ids, :left, clock("19:00"), :not_agreed))
   revision = clerk.send(Server.minutes.get(id)).revision
   clerk.send(Server.approval.submit(id, Seen.of(revision)))
   trustee.send(Server.approval.approve(id, Seen.of(revision + 1)))
