@@ -1,15 +1,16 @@
 import calls { Edit }
 import tasks
 import test_tabs { css }
-import server/scenarios { kill, start, wait }
+import server/scenarios { anonymous, kill, start, wait }
 import ../share/proceedings { clock }
 import ../share/voting { Tally }
 import ./account { signed_in }
-import ./board { Board, proposed }
+import ./board { Board, clear_leader, proposed, start_times }
 import ./main { play }
 import ./meetings
 import ./motions { Proposal }
 import ./people { id_of }
+import ./register
 import ./roll { day, seated, since_2020 }
 import ./attendance
 import ./minutes
@@ -123,17 +124,25 @@ test "a secretary who is also a trustee doesn't hold up their own minutes" {
 test "of an approval, a return and a withdrawal that race, exactly one takes effect" {
   play(() => {
     meeting = Board().sit("2027-02-01")
+    _ = meeting.move(proposed("18:10", "Maps", 3))
     meeting.submit()
-    (board, seen) = (meeting.board, meeting.seen())
+    (board, seen, starts) = (meeting.board, meeting.seen(), start_times(3))
     simulate(only: [], () => {
-      replies = tasks.map_index(3, i => match i {
-        0 => board.ann.post_call(Server.approval.approve(meeting.id, seen))
-        1 => board.bo.post_call(Server.approval.send_back(meeting.id, seen, "Cy was late."))
-        else => board.sam.post_call(Server.approval.withdraw(meeting.id, seen))
+      replies = tasks.map_index(3, i => {
+        wait(starts[i])
+        match i {
+          0 => board.ann.post_call(Server.approval.approve(meeting.id, seen))
+          1 => board.bo.post_call(Server.approval.send_back(meeting.id, seen, "Cy was late."))
+          else => board.sam.post_call(Server.approval.withdraw(meeting.id, seen))
+        }
       })
 
+      is_approved = replies[0].status() == 200
       expect replies.count(reply => reply.status() == 200) == 1
-      expect (meeting.minutes().stage is :approved) == (replies[0].status() == 200)
+      expect replies.all(reply => reply.status() < 500)
+      if clear_leader(starts) is some(i) { expect replies[i].status() == 200 }
+      expect (meeting.minutes().stage is :approved) == is_approved
+      expect anonymous().send(Server.register.list()).size == Int(is_approved)
     })
   })
 }

@@ -114,3 +114,14 @@ pub fn Sitting.approve(self) {
   @submit()
   @board.ann.send(@approval())
 }
+
+// When a caller in a race sets off. Each choice gets orders of its own from `simulate`, so this
+// tries ties, near misses and each clear winner.
+pub fn start_times(callers: Int) -> List<Duration> {
+  List.filled_by(callers, _ => each(0ms, 1ms, 10s))
+}
+
+// The caller who sets off so far ahead of the rest that they have to win.
+pub fn clear_leader(starts: [Duration]) -> Int? {
+  if starts.count(it => it < 10s) == 1 { starts.find_where(it => it < 10s) } else { none }
+}

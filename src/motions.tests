@@ -1,7 +1,7 @@
 import tasks
 import test_tabs { css }
 import server/scenarios
-import ./board { Board, proposed }
+import ./board { Board, clear_leader, proposed, start_times }
 import ./main { play }
 
 with scenarios
@@ -44,15 +44,22 @@ test "of a vote and an earlier departure that are sent together, only one is sav
     meeting = Board().meet("2027-02-01")
     meeting.arrive("18:00", "Ann Bo Cy Di")
     sam = meeting.board.sam
+    starts = start_times(2)
     simulate(only: [], () => {
-      replies = tasks.map_index(2, i => if i == 0 {
-        sam.post_call(Server.motions.add(meeting.id, proposed("18:30", "Maps", 4)))
-      } else {
-        sam.post_call(meeting.movement("18:15", "Di", :left))
+      replies = tasks.map_index(2, i => {
+        scenarios.wait(starts[i])
+        if i == 0 {
+          sam.post_call(Server.motions.add(meeting.id, proposed("18:30", "Maps", 4)))
+        } else {
+          sam.post_call(meeting.movement("18:15", "Di", :left))
+        }
       })
 
       expect replies.count(reply => reply.status() == 200) == 1
+      expect replies.all(reply => reply.status() < 500)
+      if clear_leader(starts) is some(i) { expect replies[i].status() == 200 }
       expect meeting.minutes().entries.size == 5
+      expect meeting.minutes().motions.size == Int(replies[0].status() == 200)
     })
   })
 }
