@@ -51,6 +51,7 @@ The proofs trust Stet's store and sign-in.
 - Everything on the page.
 - Which day it is in London, and that whoever approves was at the meeting.
 - That each route refuses the roles that it isn't for, and that the routes which aren't named above don't give closed wording away.
+- That a valid motion or approval is accepted. src/model.tests drafts, corrects and approves three meetings in random orders, and the server has to accept just what a plain model does.
 - Screens that are out of date, people acting at once, lost replies and restarts.
 
 ## What it takes on trust
