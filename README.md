@@ -17,13 +17,13 @@ With no settings, it starts with an empty register and no accounts.
 These hold for every mutation, and are also checked on every save (src/state.stet):
 - Saved votes and abstentions add up to the trustees who had arrived, hadn't left and didn't stand aside.
 - Saved minutes are in order of time, so who could vote goes by the clock. Nobody arrives who is already in the room, or leaves who isn't. The order of entries within one minute is only tested.
-- Each decision comes from a motion that had a quorum and its majority, in approved minutes.
+- Each decision comes from a motion that had a quorum and its majority, in approved minutes. Every motion that approved minutes carried is in the register.
 - Only a secretary or an admin changes the roll or what the minutes say.
 - Minutes are approved only by a trustee's account whose term is running that day, and that isn't one of their authors. Only a serving trustee, a secretary or an admin can make them a draft again.
 - Any account that changes what minutes say, even one word, is listed as an author, and is never taken off that list.
 - What submitted minutes say doesn't change until they're a draft again. Approved minutes and saved decisions are never edited or removed.
 
-Approved minutes read the same to every reader of the book, whatever is changed later (src/permanence.stet). That includes the title of whatever a motion replaced, or would have. The proof begins from two rules that are listed further down: the minutes' decisions are in the register, and so are the decisions that they refer to.
+Approved minutes read the same to every reader of the book, whatever is changed later (src/permanence.stet). That includes the title of whatever a motion replaced, or would have. The proof takes it that those decisions are in the register, which is checked at each approval.
 
 The register's queries agree with the saved decisions (src/register.stet):
 - The list has each decision once, with the latest meeting's first.
@@ -42,7 +42,7 @@ Adding or editing a motion saves its words as closed exactly when the request ha
 The proofs trust Stet's store and sign-in.
 
 ## What's checked on every save, and tested
-- Every motion that approved minutes carried is in the register, once.
+- No motion is in the register twice.
 - Minutes are only approved if every decision that they refer to is in the register. Earlier releases didn't ask that of a motion that failed. Their minutes show its target as "A motion that isn't in the register", until it's entered there.
 - A decision is ended at most once, and by one that was made later, going by the date, the time and the order of the minutes. A cancellation is never ended.
 - Nobody is in the minutes outside their term.

@@ -49,7 +49,12 @@ export mutation approve(user: User, edit db: State, edit tx: Tx, id: Text, revis
 
 fn enter_decisions(edit db: State, meeting_id: Str) {
   meeting = db.meetings.get(meeting_id) else panic("it has just been saved")
-  for moved in meeting.motions() {
+  motions = meeting.motions()
+  for done, moved in motions {
+    invariant every earlier in motions[..done] {
+      earlier.outcome is not :carried or db.has_entered(earlier.id)
+    }
+
     if moved.outcome is not :carried { continue }
     votes = moved.motion.votes else panic("a motion is carried by its votes")
     decision = Decision {

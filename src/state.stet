@@ -193,7 +193,9 @@ pub State is saved_state.Stored {
       after.has_decisions_of(saved else return true)
     })
 
-    checks.guard_rule("whatever approved minutes carried is in the register", are_all_entered)
+    kept_entries =
+      checks.keeps_rule("whatever approved minutes carried is in the register", are_all_entered)
+    proved require kept_entries
 
     are_in_order = decisions.all_changes(before.decisions, (number, _, saved) => {
       after.follows_its_target(number, saved else return true)
@@ -269,6 +271,10 @@ pub fn State.decision_number(self, motion_id: Str) -> Int? {
   }
 
   @decisions.find(it => it.motion, motion_id)?.0
+}
+
+pub spec fn State.has_entered(self, motion_id: Str) -> Bool {
+  any number: Int { @decisions.row(number)?.motion_id == motion_id }
 }
 
 pub fn State.has_targets_of(self, meeting: Meeting) -> Bool {
