@@ -21,9 +21,10 @@ These hold for every mutation, and are also checked on every save (src/state.ste
 - Only a secretary or an admin changes the roll or what the minutes say.
 - Minutes are approved only by a trustee's account whose term is running that day, and that isn't one of their authors. Only a serving trustee, a secretary or an admin can make them a draft again.
 - Any account that changes what minutes say, even one word, is listed as an author, and is never taken off that list.
+- Minutes are only approved if every decision that they refer to is then in the register.
 - What submitted minutes say doesn't change until they're a draft again. Approved minutes and saved decisions are never edited or removed.
 
-Approved minutes read the same to every reader of the book, whatever is changed later (src/permanence.stet). That includes the title of whatever a motion replaced, or would have. The proof takes it that those decisions are in the register, which is checked at each approval.
+Approved minutes read the same to every reader of the book, whatever is changed later (src/permanence.stet). That includes the title of whatever a motion replaced, or would have. The proof leaves out minutes that an earlier release approved while a failed motion's target wasn't in the register. Those show "A motion that isn't in the register", until it's entered there.
 
 The register's queries agree with the saved decisions (src/register.stet):
 - The list has each decision once, with the latest meeting's first.
@@ -43,7 +44,6 @@ The proofs trust Stet's store and sign-in.
 
 ## What's checked on every save, and tested
 - No motion is in the register twice.
-- Minutes are only approved if every decision that they refer to is in the register. Earlier releases didn't ask that of a motion that failed. Their minutes show its target as "A motion that isn't in the register", until it's entered there.
 - A decision is ended at most once, and by one that was made later, going by the date, the time and the order of the minutes. A cancellation is never ended.
 - Nobody is in the minutes outside their term.
 

@@ -51,6 +51,10 @@ fn enter_decisions(edit db: State, meeting_id: Str) {
   meeting = db.meetings.get(meeting_id) else panic("it has just been saved")
   motions = meeting.motions()
   for done, moved in motions {
+    invariant every number: Int {
+      if (old db).decisions.row(number) is some(decision) { db.decisions.row(number) == decision }
+    }
+
     invariant every earlier in motions[..done] {
       earlier.outcome is not :carried or db.has_entered(earlier.id)
     }

@@ -143,7 +143,9 @@ pub State is saved_state.Stored {
       before.meetings,
       (_, _, now) => after.has_targets_of(now else return true),
     )
-    tx.guard_rule("approved minutes refer only to decisions in the register", are_settled)
+    kept_targets =
+      tx.keeps_rule("approved minutes refer only to decisions in the register", are_settled)
+    proved require kept_targets
 
     // permanence.stet goes on from here to what a reader is shown.
     if not tx.skips_proof {

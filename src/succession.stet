@@ -29,6 +29,10 @@ fn has_failed(moved: Moved) -> Bool { moved.outcome is :lost | :no_quorum }
 
 // Every carried motion in the book, whether or not its minutes have been approved.
 fn all_carried(db: State) -> List<Placed> {
+  claim every placed in result {
+    db.meetings.row(placed.meeting_id) is some(meeting) and carries(meeting, placed.moved.id)
+  }
+
   db.meetings.all().to_list().flat_map(((id, meeting)) => {
     carried = meeting.motions().filter(moved => moved.outcome is :carried)
     carried.map(moved => Placed(id, meeting, moved))
@@ -39,7 +43,13 @@ fn all_carried(db: State) -> List<Placed> {
 
 type Fault = not_carried | only_cancels | not_earlier | already_ended(Date) | unapproved(Date)
 
-fn find_fault(carried: [Placed], motion: Placed) -> Fault? {
+fn find_fault(db: State, carried: [Placed], motion: Placed) -> Fault? {
+  claim if result is none and motion.moved.motion.ends is some(ending) {
+    db.has_entered(ending.motion_id) or any target in carried {
+      target.meeting_id == motion.meeting_id and target.moved.id == ending.motion_id
+    }
+  }
+
   target_id = try motion.target_id()
   target = carried.first_where(it => it.moved.id == target_id) else return :not_carried
   if not target.precedes(motion) { return :not_earlier }
@@ -48,7 +58,10 @@ fn find_fault(carried: [Placed], motion: Placed) -> Fault? {
   }
 
   // Even a motion that failed is shown with its target's title, so that has to be settled first.
-  if target.is_approved or target.meeting_id == motion.meeting_id { return none }
+  if db.decision_number(target_id) is not none or target.meeting_id == motion.meeting_id {
+    return none
+  }
+
   :unapproved(target.date)
 }
 
@@ -77,16 +90,35 @@ fn explain(fault: Fault, moved: Moved) -> Text {
 pub fn check_target(db: State, id: Str, meeting: Meeting, motion_id: Str) {
   moved = meeting.motions().first_where(it => it.id == motion_id) else return
   if moved.motion.ends is none or has_failed(moved) { return }
-  fault = find_fault(all_carried(db), Placed(id, meeting, moved)) else return
+  fault = find_fault(db, all_carried(db), Placed(id, meeting, moved)) else return
   if fault is not :unapproved(_) { fail calls.invalid(explain(fault, moved)) }
 }
 
 // Other minutes can change after a motion is recorded, so it's checked again before approval.
 pub fn obstacles(db: State, id: Str, meeting: Meeting) -> List<Text> {
+  claim if result.is_empty() and identical(db.meetings.row(id), some(meeting)) {
+    has_settled_targets(db, meeting)
+  }
+
   ending = meeting.motions().filter(it => it.motion.ends is not none)
   if ending.is_empty() { return [] }
   carried = all_carried(db)
-  ending.filter_map(moved => explain(try find_fault(carried, Placed(id, meeting, moved)), moved))
+  ending.filter_map(
+    moved => explain(try find_fault(db, carried, Placed(id, meeting, moved)), moved)
+  )
+}
+
+// Whether approving these minutes would leave every decision that they refer to in the register.
+pub spec fn has_settled_targets(db: State, meeting: Meeting) -> Bool {
+  every moved in meeting.motions() {
+    if moved.motion.ends is some(ending) {
+      db.has_entered(ending.motion_id) or carries(meeting, ending.motion_id)
+    }
+  }
+}
+
+spec fn carries(meeting: Meeting, motion_id: Str) -> Bool {
+  any moved in meeting.motions() { moved.id == motion_id and moved.outcome is :carried }
 }
 
 // ## Choosing a decision
