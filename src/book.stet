@@ -57,11 +57,13 @@ pub data Moved {
 
 pub fn Meeting.motions(self) -> List<Moved> {
   claim every moved in result { is_true_of(self, moved) }
+  claim every i in 1..result.size { result[i - 1].position < result[i].position }
   claim result.size == @entries.count(entry => entry.event is :motion(_))
 
   var found = List<Moved>()
   for position, entry in @entries {
-    invariant every moved in found { is_true_of(self, moved) }
+    invariant every moved in found { is_true_of(self, moved) and moved.position < position }
+    invariant every i in 1..found.size { found[i - 1].position < found[i].position }
 
     :motion(motion) = entry.event else continue
     voters = proceedings.voters(@entries[..position], motion.stood_aside)
@@ -73,9 +75,10 @@ pub fn Meeting.motions(self) -> List<Moved> {
 }
 
 spec fn is_true_of(meeting: Meeting, moved: Moved) -> Bool {
-  Moved { id, position, motion, voters, outcome, .. } = moved
+  Moved { id, position, at, motion, voters, outcome } = moved
   entry = meeting.entries.get(position) else return false
   entry.id == id
+    and entry.at == at
     and entry.event == :motion(motion)
     and voters.size == proceedings.voters(meeting.entries[..position], motion.stood_aside).size
     and outcome

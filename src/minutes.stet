@@ -41,6 +41,11 @@ pub data Minutes {
 }
 
 export query get(user: User, db: State, now: Now, id: Text) -> Minutes {
+  // This also holds of minutes that an earlier release approved, which permanence.stet leaves out.
+  claim if succeeds and result.stage is :approved {
+    every motion in result.motions { motion.target is none or motion.target?.number is not none }
+  }
+
   reader = access.insider(db, user, now)
   meeting = access.meeting(db, reader, id)
   is_draft = meeting.stage is :draft

@@ -41,13 +41,11 @@ export mutation update(
   motion_id: Text,
   change: Edit<Proposal>,
 ) -> Proposal {
+  // The second part means that a form which was opened before the box was ticked can't untick it.
   claim every seen: Proposal {
-    every typed: Proposal {
-      if succeeds and identical(change, Edit.of(seen, typed)) {
-        is_saved_as_ticked(old db, db, (id, motion_id), typed)
-          // So a form that was opened before the box was ticked can't untick it.
-          and seen.is_closed == ((old db).wordings.row((id, motion_id))?.owner != "public")
-      }
+    if succeeds and change.over(seen) returns typed {
+      is_saved_as_ticked(old db, db, (id, motion_id), typed)
+        and seen.is_closed == ((old db).wordings.row((id, motion_id))?.owner != "public")
     }
   }
 

@@ -1,5 +1,6 @@
 // Proofs that approved minutes read the same for ever. Nothing calls them.
 import server/backend { Now, User }
+import ./access { is_outsider }
 import ./minutes { Minutes }
 import ./state { State }
 
@@ -22,7 +23,8 @@ pub fn minutes_read_the_same(
 ) -> ProofOnly<Bool> {
   proved require later_db.keeps_record_of(db) and db.is_approved(id)
   proved require are_all_approved(db)
-  claim if succeeds { result }
+  proved require not is_outsider(db, user, now) and not is_outsider(later_db, later_user, later)
+  claim succeeds and result
 
   // Both of these are rules in state.stet.
   meeting = db.meetings.get(id) else return proof_only(true)

@@ -2,11 +2,12 @@
 import calls
 import time { Date }
 import server/backend { Now, User }
+import server/private_rows { Private }
 import server/store
 import ../share/proceedings { Effect }
 import ../share/voting { Votes }
 import ./access { Insider }
-import ./book { Decision }
+import ./book { Decision, Wording }
 import ./state { DecisionIndexes, State }
 
 pub data Resolution { title: Text, text: Text, votes: Votes }
@@ -188,7 +189,13 @@ spec fn shows_its_due(db: State, is_outsider: Bool, shown: Listing) -> Bool {
   is_closed == (stored?.owner != "public")
     and meeting_id == (if is_outsider { none } else { some(decision.meeting_id) })
     and (resolution is none) == (stored is none or (is_outsider and is_closed))
-    and (resolution is none or resolution?.votes == decision.votes)
+    and (resolution is none or is_as_saved(resolution, stored, decision))
+}
+
+spec fn is_as_saved(shown: Resolution?, stored: Private<Wording>?, decision: Decision) -> Bool {
+  sealed = stored else return false
+  wording = sealed.read(private_rows.read_as(sealed.owner)) else return false
+  shown == Resolution { title: wording.title, text: wording.text, votes: decision.votes }
 }
 
 spec fn names_what_it_ended(saved: Decisions, decision: Decision, shown: Link?) -> Bool {

@@ -29,6 +29,12 @@ pub fn list_keeps_secret(db: State, other: State, user: User?, now: Now) -> Proo
   }
 
   prove if first is :replied(shown) and second is :replied(other_shown) {
+    every i, listing in shown {
+      listing.ends == other_shown[i].ends and listing.ended_by == other_shown[i].ended_by
+    }
+  }
+
+  prove if first is :replied(shown) and second is :replied(other_shown) {
     every i, listing in shown { listing == other_shown[i] }
   }
 
