@@ -101,3 +101,13 @@ pub fn unseal(reader: Insider?, stored: Private<Wording>) -> Wording? {
   audience: Str = if reader is none { Audience.public.name } else { stored.owner }
   stored.read(private_rows.read_as(audience))
 }
+
+// What's inside a saved wording, for claims alone.
+pub spec fn saved_words(db: State, meeting_id: Text, entry_id: Text) -> Wording? {
+  stored = db.wordings.row((meeting_id, entry_id)) else return none
+  stored.read(private_rows.read_as(stored.owner))
+}
+
+pub spec fn is_saved_closed(db: State, meeting_id: Text, entry_id: Text) -> Bool {
+  db.wordings.row((meeting_id, entry_id))?.owner != "public"
+}

@@ -10,6 +10,7 @@ import ./drafting
 import ./obstacles
 import ./roll
 import ./state { State }
+import ./succession
 
 export mutation submit(_: Staff, edit db: State, edit tx: Tx, id: Text, revision: Seen<Int>) {
   var meeting = drafting.draft(db, id)
@@ -40,14 +41,26 @@ export mutation send_back(
 }
 
 export mutation approve(user: User, edit db: State, edit tx: Tx, id: Text, revision: Seen<Int>) {
+  claim if succeeds { db.is_approved(id) }
+
   meeting = access.meeting_to_review(db, user, tx, id)
   check_waiting(meeting, revision)
   obstacles.check_none(db, id, meeting, board_time.today(tx.now))
+  spec submitted = meeting
   save_step(edit db, tx, id, meeting, :approved)
+  prove db.meetings.row(id) is some(saved) and identical(saved.motions(), submitted.motions())
+  prove db.meetings.row(id) is some(saved) and succession.has_settled_targets(db, saved)
   enter_decisions(edit db, id)
 }
 
 fn enter_decisions(edit db: State, meeting_id: Str) {
+  claim if (old db).meetings.row(meeting_id) is some(meeting)
+      and succession.has_settled_targets(old db, meeting) {
+    every moved in meeting.motions() {
+      if moved.motion.ends is some(ending) { db.has_entered(ending.motion_id) }
+    }
+  }
+
   meeting = db.meetings.get(meeting_id) else panic("it has just been saved")
   motions = meeting.motions()
   for done, moved in motions {

@@ -41,10 +41,8 @@ pub data Minutes {
 }
 
 export query get(user: User, db: State, now: Now, id: Text) -> Minutes {
-  // This also holds of minutes that an earlier release approved, which permanence.stet leaves out.
-  claim if succeeds and result.stage is :approved {
-    every motion in result.motions { motion.target is none or motion.target?.number is not none }
-  }
+  claim succeeds == (not access.is_outsider(db, user, now) and db.meetings.row(id) is not none)
+  claim if succeeds and db.is_approved(id) { is_fair_copy(db, id, result) }
 
   reader = access.insider(db, user, now)
   meeting = access.meeting(db, reader, id)
@@ -66,7 +64,9 @@ export query get(user: User, db: State, now: Now, id: Text) -> Minutes {
   }
 }
 
-fn motions_of(db: State, reader: Insider, id: Str, meeting: Meeting) -> List<MinutedMotion> {
+fn motions_of(db: State, reader: Insider, id: Text, meeting: Meeting) -> List<MinutedMotion> {
+  claim if meeting.stage is :approved { are_its_motions(db, id, meeting, result) }
+
   pending = succession.pending_targets(db, reader, meeting)
   meeting.motions().map(moved => MinutedMotion {
     id: moved.id,
@@ -79,12 +79,72 @@ fn motions_of(db: State, reader: Insider, id: Str, meeting: Meeting) -> List<Min
 }
 
 fn target_of(db: State, reader: Insider, pending: [Target], moved: Moved) -> Target? {
+  claim if pending.is_empty() { is_its_target(db, moved, result) }
+
   target_id = try moved.motion.ends?.motion_id
   succession.entered_target(db, reader, target_id)
     else pending.first_where(it => it.motion_id == target_id)
 }
 
-fn notes_of(db: State, reader: Insider, id: Str, meeting: Meeting) -> List<MinutedNote> {
+fn notes_of(db: State, reader: Insider, id: Text, meeting: Meeting) -> List<MinutedNote> {
+  claim are_its_notes(db, id, meeting, result)
+
   entries = meeting.entries.filter(entry => entry.event is :note)
   entries.map(entry => MinutedNote { id: entry.id, note: notes.note_of(db, reader, id, entry) })
+}
+
+// ## What approved minutes have to show
+// These settle every field that isn't about the reader, from rows that can no longer change.
+
+pub spec fn is_fair_copy(db: State, id: Text, shown: Minutes) -> Bool {
+  meeting = db.meetings.row(id) else return false
+  Meeting { revision, heading, board, entries, stage, history, .. } = meeting
+  identical(
+    (
+      shown.id,
+      shown.revision,
+      shown.heading,
+      shown.board,
+      shown.entries,
+      shown.stage,
+      shown.history,
+    ),
+    (id, revision, heading, board, entries, stage, history),
+  )
+    and shown.obstacles.is_empty()
+    and not shown.may_edit
+    and are_its_motions(db, id, meeting, shown.motions)
+    and are_its_notes(db, id, meeting, shown.notes)
+}
+
+pub spec fn are_its_motions(db: State, id: Text, meeting: Meeting, shown: [MinutedMotion]) -> Bool {
+  shown.size == meeting.motions().size
+    and every i, moved in meeting.motions() { is_its_motion(db, id, moved, shown[i]) }
+}
+
+pub spec fn is_its_motion(db: State, id: Text, moved: Moved, shown: MinutedMotion) -> Bool {
+  identical((shown.id, shown.voters, shown.outcome), (moved.id, moved.voters, moved.outcome))
+    and motions.is_as_saved(db, id, moved, shown.proposal)
+    and is_its_target(db, moved, shown.target)
+    and (shown.decision_number is none)
+      == (moved.outcome is not :carried or not db.has_entered(moved.id))
+    and (shown.decision_number is none or every number: Int {
+      (shown.decision_number == number) == (db.decisions.row(number)?.motion_id == moved.id)
+    })
+}
+
+spec fn is_its_target(db: State, moved: Moved, shown: Target?) -> Bool {
+  ending = moved.motion.ends else return shown is none
+  succession.is_as_entered(db, ending.motion_id, shown)
+}
+
+spec fn are_its_notes(db: State, id: Text, meeting: Meeting, shown: [MinutedNote]) -> Bool {
+  entries = meeting.entries.filter(entry => entry.event is :note)
+  shown.size == entries.size and every i, entry in entries {
+    access.saved_words(db, id, entry.id) is some(words)
+      and shown[i] == MinutedNote {
+        id: entry.id,
+        note: Note { at: entry.at, title: words.title, text: words.text },
+      }
+  }
 }

@@ -45,7 +45,7 @@ export mutation update(
   claim every seen: Proposal {
     if succeeds and change.over(seen) returns typed {
       is_saved_as_ticked(old db, db, (id, motion_id), typed)
-        and seen.is_closed == ((old db).wordings.row((id, motion_id))?.owner != "public")
+        and seen.is_closed == access.is_saved_closed(old db, id, motion_id)
     }
   }
 
@@ -69,6 +69,8 @@ export mutation remove(
 }
 
 pub fn proposal_of(db: State, reader: Insider, id: Str, moved: Moved) -> Proposal {
+  claim is_as_saved(db, id, moved, result)
+
   wording = access.wording(db, reader, id, moved.id) else panic("every motion has a wording")
   Proposal {
     at: moved.at,
@@ -133,4 +135,15 @@ spec fn is_saved_as_ticked(
     if proposal.is_closed { :board } else { :public },
     wording,
   )
+}
+
+pub spec fn is_as_saved(db: State, id: Str, moved: Moved, shown: Proposal) -> Bool {
+  Proposal { at, title, text, is_closed, majority, stood_aside, tally, effect, target_id } = shown
+  Motion { votes, ends, .. } = moved.motion
+  access.saved_words(db, id, moved.id) == Wording { title, text }
+    and is_closed == access.is_saved_closed(db, id, moved.id)
+    and (at, majority, stood_aside) == (moved.at, moved.motion.majority, moved.motion.stood_aside)
+    and (tally.in_favour, tally.against, tally.abstaining)
+      == (votes?.in_favour, votes?.against, votes?.abstaining)
+    and (effect, target_id) == (ends?.how, ends?.motion_id)
 }

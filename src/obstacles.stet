@@ -21,5 +21,11 @@ pub fn find(db: State, id: Str, meeting: Meeting, today: Date) -> List<Text> {
 }
 
 pub fn check_none(db: State, id: Str, meeting: Meeting, today: Date) {
+  claim if succeeds
+      and meeting.stage is not :approved
+      and identical(db.meetings.row(id), some(meeting)) {
+    succession.has_settled_targets(db, meeting)
+  }
+
   if find(db, id, meeting, today).first() is some(obstacle) { fail calls.invalid(obstacle) }
 }

@@ -1,7 +1,8 @@
 // Proofs that approved minutes read the same for ever. Nothing calls them.
 import server/backend { Now, User }
 import ./access { is_outsider }
-import ./minutes { Minutes }
+import ./book { Moved }
+import ./minutes { MinutedMotion, Minutes }
 import ./state { State }
 
 // state.stet proves that each change keeps the record, so any number of them do.
@@ -33,13 +34,10 @@ pub fn minutes_read_the_same(
   first = minutes.get(user, db, now, id)
   second = minutes.get(later_user, later_db, later, id)
   prove identical(first.notes, second.notes)
-  prove first.motions.size == second.motions.size
-  prove every i, motion in first.motions {
-    motion.decision_number == second.motions[i].decision_number
+  prove every i, moved in meeting.motions() { identical(first.motions[i], second.motions[i]) } by {
+    motion_reads_the_same(db, later_db, id, moved, first.motions[i], second.motions[i])
   }
 
-  prove every i, motion in first.motions { motion.proposal == second.motions[i].proposal }
-  prove every i, motion in first.motions { motion.target == second.motions[i].target }
   prove identical(first.motions, second.motions)
   proof_only(
     identical(second, Minutes {
@@ -48,6 +46,26 @@ pub fn minutes_read_the_same(
       review_refusal: second.review_refusal,
     })
   )
+}
+
+proof fn motion_reads_the_same(
+  db: State,
+  later_db: State,
+  id: Text,
+  moved: Moved,
+  first: MinutedMotion,
+  second: MinutedMotion,
+) {
+  require later_db.keeps_record_of(db), db.is_approved(id), are_all_approved(db)
+  require moved.outcome is not :carried or db.has_entered(moved.id)
+  require if moved.motion.ends is some(ending) { db.has_entered(ending.motion_id) }
+  require minutes.is_its_motion(db, id, moved, first),
+    minutes.is_its_motion(later_db, id, moved, second)
+  claim identical(first, second)
+
+  prove first.proposal == second.proposal
+  prove first.decision_number == second.decision_number
+  prove first.target == second.target
 }
 
 // Each decision comes from approved minutes, which is an invariant in state.stet.

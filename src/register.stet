@@ -2,12 +2,11 @@
 import calls
 import time { Date }
 import server/backend { Now, User }
-import server/private_rows { Private }
 import server/store
 import ../share/proceedings { Effect }
 import ../share/voting { Votes }
 import ./access { Insider }
-import ./book { Decision, Wording }
+import ./book { Decision }
 import ./state { DecisionIndexes, State }
 
 pub data Resolution { title: Text, text: Text, votes: Votes }
@@ -63,7 +62,7 @@ export query lineage(user: User?, db: State, now: Now, number: Int) -> List<List
 }
 
 // Which decisions are listed, and how they're linked, depends on this table and no other.
-type Decisions = store.Table<Int, Decision, store.InMemory, DecisionIndexes>
+pub type Decisions = store.Table<Int, Decision, store.InMemory, DecisionIndexes>
 type Numbered = (Int, Decision)
 
 fn newest_first(saved: Decisions) -> List<Numbered> {
@@ -162,7 +161,7 @@ spec fn has_each_decision_once(saved: Decisions, numbers: [Int]) -> Bool {
     and every number, _ in saved.contents() { numbers.has(number) }
 }
 
-spec fn agrees_with(saved: Decisions, shown: Listing) -> Bool {
+pub spec fn agrees_with(saved: Decisions, shown: Listing) -> Bool {
   decision = saved.row(shown.number) else return false
   shown.date == decision.date
     and shown.is_in_force == (not is_ended(saved, decision) and decision.ends?.how != :cancels)
@@ -171,7 +170,7 @@ spec fn agrees_with(saved: Decisions, shown: Listing) -> Bool {
 }
 
 // An outsider gets the words and votes of open business, and none of closed. The board gets both.
-spec fn shows_its_due(db: State, is_outsider: Bool, shown: Listing) -> Bool {
+pub spec fn shows_its_due(db: State, is_outsider: Bool, shown: Listing) -> Bool {
   // A new field won't compile until it's listed here, so decide then whether outsiders may see it.
   Listing {
     number,
@@ -185,29 +184,33 @@ spec fn shows_its_due(db: State, is_outsider: Bool, shown: Listing) -> Bool {
   } = shown
 
   decision = db.decisions.row(number) else return false
-  stored = db.wordings.row((decision.meeting_id, decision.motion_id))
-  is_closed == (stored?.owner != "public")
+  words = access.saved_words(db, decision.meeting_id, decision.motion_id)
+  is_withheld = words is none or (is_outsider and is_closed)
+  is_closed == access.is_saved_closed(db, decision.meeting_id, decision.motion_id)
     and meeting_id == (if is_outsider { none } else { some(decision.meeting_id) })
-    and (resolution is none) == (stored is none or (is_outsider and is_closed))
-    and (resolution is none or is_as_saved(resolution, stored, decision))
-}
-
-spec fn is_as_saved(shown: Resolution?, stored: Private<Wording>?, decision: Decision) -> Bool {
-  sealed = stored else return false
-  wording = sealed.read(private_rows.read_as(sealed.owner)) else return false
-  shown == Resolution { title: wording.title, text: wording.text, votes: decision.votes }
+    and match resolution {
+      none => is_withheld
+      some(Resolution { title, text, votes }) => not is_withheld
+        and title == words?.title
+        and text == words?.text
+        and votes == decision.votes
+    }
 }
 
 spec fn names_what_it_ended(saved: Decisions, decision: Decision, shown: Link?) -> Bool {
   link = shown else return not ends_any(saved, decision)
   earlier = saved.row(link.number) else return false
-  puts_an_end_to(decision, earlier) and link.date == earlier.date and link.how == decision.ends?.how
+  link.date == earlier.date and link.how == decision.ends?.how and every n: Int {
+    (n == link.number) == (saved.row(n) is some(other) and puts_an_end_to(decision, other))
+  }
 }
 
 spec fn names_what_ended_it(saved: Decisions, decision: Decision, shown: Link?) -> Bool {
   link = shown else return not is_ended(saved, decision)
   later = saved.row(link.number) else return false
-  puts_an_end_to(later, decision) and link.date == later.date and link.how == later.ends?.how
+  link.date == later.date and link.how == later.ends?.how and every n: Int {
+    (n == link.number) == (saved.row(n) is some(other) and puts_an_end_to(other, decision))
+  }
 }
 
 // The first ended nothing, each of the others ended the one before it, and nothing ended the last.

@@ -9,7 +9,7 @@ import ./access { is_outsider }
 import ./book { Decision, Wording }
 import ./meetings
 import ./minutes
-import ./register
+import ./register { Listing }
 import ./roll
 import ./state { State }
 
@@ -24,20 +24,7 @@ pub fn list_keeps_secret(db: State, other: State, user: User?, now: Now) -> Proo
     shown.map(it => it.number) == other_shown.map(it => it.number)
   }
 
-  prove if first is :replied(shown) and second is :replied(other_shown) {
-    every i, listing in shown { listing.resolution == other_shown[i].resolution }
-  }
-
-  prove if first is :replied(shown) and second is :replied(other_shown) {
-    every i, listing in shown {
-      listing.ends == other_shown[i].ends and listing.ended_by == other_shown[i].ended_by
-    }
-  }
-
-  prove if first is :replied(shown) and second is :replied(other_shown) {
-    every i, listing in shown { listing == other_shown[i] }
-  }
-
+  proof replies_agree(db, other, first, second)
   proof_only(identical(first, second))
 }
 
@@ -57,14 +44,7 @@ pub fn lineage_keeps_secret(
     shown.map(it => it.number) == other_shown.map(it => it.number)
   }
 
-  prove if first is :replied(shown) and second is :replied(other_shown) {
-    every i, listing in shown { listing.resolution == other_shown[i].resolution }
-  }
-
-  prove if first is :replied(shown) and second is :replied(other_shown) {
-    every i, listing in shown { listing == other_shown[i] }
-  }
-
+  proof replies_agree(db, other, first, second)
   proof_only(identical(first, second))
 }
 
@@ -98,6 +78,43 @@ spec fn publish_the_same(db: State, other: State) -> Bool {
 spec fn published(db: State, decision: Decision) -> Private<Wording>? {
   stored = db.wordings.row((decision.meeting_id, decision.motion_id))
   if stored?.owner == "public" { stored } else { none }
+}
+
+// The claims in register.stet leave an outsider's listing no freedom, once its number is known.
+proof fn listings_agree(db: State, other: State, first: Listing, second: Listing) {
+  require publish_the_same(db, other), first.number == second.number
+  require is_for_outsiders(db, first), is_for_outsiders(other, second)
+  claim first == second
+
+  prove first.resolution == second.resolution
+  prove first.ends?.number == second.ends?.number
+    and first.ended_by?.number == second.ended_by?.number
+}
+
+proof fn replies_agree<E>(
+  db: State,
+  other: State,
+  first: Answer<List<Listing>, E>,
+  second: Answer<List<Listing>, E>,
+) {
+  require publish_the_same(db, other)
+  require if first is :replied(shown) and second is :replied(other_shown) {
+    shown.map(it => it.number) == other_shown.map(it => it.number)
+      and shown.all(it => is_for_outsiders(db, it))
+      and other_shown.all(it => is_for_outsiders(other, it))
+  }
+
+  claim if first is :replied(shown) and second is :replied(other_shown) { shown == other_shown }
+
+  if first is :replied(shown) and second is :replied(other_shown) {
+    prove every i, listing in shown { listing == other_shown[i] } by {
+      listings_agree(db, other, listing, other_shown[i])
+    }
+  }
+}
+
+spec fn is_for_outsiders(db: State, shown: Listing) -> Bool {
+  register.agrees_with(db.decisions, shown) and register.shows_its_due(db, true, shown)
 }
 
 // A refusal could give a secret away too.

@@ -280,6 +280,11 @@ pub spec fn State.has_entered(self, motion_id: Str) -> Bool {
 }
 
 pub fn State.has_targets_of(self, meeting: Meeting) -> Bool {
+  claim result
+    == (meeting.stage is not :approved or every moved in meeting.motions() {
+      if moved.motion.ends is some(ending) { @has_entered(ending.motion_id) }
+    })
+
   meeting.stage is not :approved or meeting.motions().all(moved => {
     ending = moved.motion.ends else return true
     @decision_number(ending.motion_id) is not none
@@ -287,6 +292,11 @@ pub fn State.has_targets_of(self, meeting: Meeting) -> Bool {
 }
 
 pub fn State.has_decisions_of(self, meeting: Meeting) -> Bool {
+  claim result
+    == (meeting.stage is not :approved or every moved in meeting.motions() {
+      moved.outcome is not :carried or @has_entered(moved.id)
+    })
+
   meeting.stage is not :approved
     or meeting.motions()
       .all(it => it.outcome is not :carried or @decision_number(it.id) is not none)

@@ -146,6 +146,8 @@ export query targets(staff: Staff, db: State, id: Text) -> List<Target> {
 
 // The decision that a motion became, if it's in the register.
 pub fn entered_target(db: State, reader: Insider, motion_id: Text) -> Target? {
+  claim is_as_entered(db, motion_id, result)
+
   (number, Decision { meeting_id, date, .. }) = try db.decisions.find(it => it.motion, motion_id)
   Wording { title, text } =
     access.wording(db, reader, meeting_id, motion_id) else panic("every motion has a wording")
@@ -153,9 +155,24 @@ pub fn entered_target(db: State, reader: Insider, motion_id: Text) -> Target? {
   Target { motion_id, number, date, title, text, is_closed }
 }
 
+pub spec fn is_as_entered(db: State, motion_id: Text, shown: Target?) -> Bool {
+  target = shown else return not db.has_entered(motion_id)
+  number = target.number else return false
+  Decision { meeting_id, date, .. } = db.decisions.row(number) else return false
+  (target.motion_id, target.date) == (motion_id, date)
+    and access.saved_words(db, meeting_id, motion_id)
+      == Wording { title: target.title, text: target.text }
+    and target.is_closed == access.is_saved_closed(db, meeting_id, motion_id)
+    and every other: Int {
+      (other == number) == (db.decisions.row(other)?.motion_id == motion_id)
+    }
+}
+
 // The carried motions that this meeting's motions refer to, and that aren't in the register yet.
 // They may still change, so approved minutes never show one.
 pub fn pending_targets(db: State, reader: Insider, meeting: Meeting) -> List<Target> {
+  claim if meeting.stage is :approved { result.is_empty() }
+
   if meeting.stage is :approved { return [] }
   ids = meeting.motions()
     .filter_map(moved => moved.motion.ends?.motion_id)
