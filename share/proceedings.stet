@@ -123,8 +123,6 @@ pub fn are_in_order(entries: [Entry]) -> Bool {
   claim result == is_timeline(entries)
 
   for position, entry in entries {
-    invariant is_timeline(entries[..position])
-
     if entries[..position].any(earlier => earlier.at > entry.at or earlier.id == entry.id) {
       return false
     }
@@ -155,17 +153,9 @@ fn position_for(entries: [Entry], id: Str, at: TimeOfDay) -> Int {
       entries[..position].filter(entry => entry.id != id) == entries[..position]
     }
 
-    prove if is_timeline(entries) {
-      entries[position + 1..].filter(entry => entry.id != id) == entries[position + 1..]
-    }
-
-    prove entries == entries[..position] + [entries[position]] + entries[position + 1..]
-    prove if is_timeline(entries) { others == entries[..position] + entries[position + 1..] }
     return position
   }
 
-  prove entries.count(entry => entry.id != id and entry.at <= at)
-    == others.count(entry => entry.at <= at)
   proof count_splits(others, at)
   entries.count(entry => entry.id != id and entry.at <= at)
 }
@@ -182,12 +172,7 @@ proof fn count_splits(entries: [Entry], at: TimeOfDay) {
     splits_at(entries, entries.count(entry => entry.at <= at), at)
   }
 
-  if entries.size > 0 {
-    count_splits(entries[..entries.size - 1], at)
-    prove if is_timeline(entries) and entries[entries.size - 1].at <= at {
-      entries.count(entry => entry.at <= at) == entries.size
-    }
-  }
+  if entries.size > 0 { count_splits(entries[..entries.size - 1], at) }
 }
 
 // The entries that would come before one with this id and time.
