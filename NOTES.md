@@ -9,6 +9,7 @@ The brief doesn't settle these. Each has the answer that the app gives today.
 - **May visitors know that closed business was decided?** Yes. They see its number, its date and which decision it ended. Otherwise a public decision would vanish with no explanation.
 - **May a trustee read closed business that they stood aside from?** Yes, since they may have to approve those minutes.
 - **Can approved minutes be corrected, or a published decision be closed afterwards?** No. The board can pass a motion that replaces or cancels the decision.
+- **Should minutes wait for an earlier meeting's, if only a motion that failed refers to them?** Yes. They show that motion's target, so they could otherwise change after approval. If the target has been removed, the secretary has to take the reference off the motion.
 
 ## Rules that must always hold
 

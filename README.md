@@ -40,7 +40,7 @@ One function alone can read a saved wording, and it gives closed ones only to a 
 
 Adding or editing a motion saves its words as closed exactly when the request has the box ticked, and leaves all other wording alone (src/motions.stet). A form that was opened before the box was ticked is refused. A note is always saved as closed, and no other export can seal a wording. That the page sends the tick is only tested.
 
-The proofs trust Stet's store and sign-in.
+The proofs trust Stet's store and sign-in, and say nothing of a call that panics or never ends, or of how long a reply takes.
 
 ## What's checked on every save, and tested
 - No motion is in the register twice.
@@ -48,7 +48,7 @@ The proofs trust Stet's store and sign-in.
 - Nobody is in the minutes outside their term.
 
 ## What's only tested
-- Everything on the page.
+- Everything on the page, and how a draft's or submitted minutes are sent to it.
 - Which day it is in London, and that whoever approves was at the meeting.
 - That each route refuses the roles that it isn't for, and that the routes which aren't named above don't give closed wording away.
 - That a valid motion or approval is accepted. src/model.tests drafts, corrects and approves three meetings in random orders, and the server has to accept just what a plain model does.
@@ -62,7 +62,7 @@ The proofs trust Stet's store and sign-in.
 
 ## Reading the code
 - share/ works out votes and attendance, for both the server and the page.
-- src/ is the server. Start with book.stet for the data, state.stet for its rules and access.stet for who may see what. package.stet limits what it can reach.
+- src/ is the server. Start with book.stet for the data, state.stet for its rules and access.stet for who may see what. secrecy.stet and permanence.stet hold only proofs. package.stet limits what it can reach.
 - site/ is the page, which starts in site/src/app.stet.
 
 The page uses Stet's look, data_table, diff_view, dialog, menus, tabs, toasts, tooltips and combobox. It leaves out data_table for the register, whose entries are paragraphs to read, and for the drawing of who could vote. It leaves out shortcuts, since no screen has enough commands to need them.
