@@ -121,6 +121,18 @@ test "a secretary who is also a trustee doesn't hold up their own minutes" {
   })
 }
 
+test "a trustee who is also the admin doesn't hold up minutes that they can't approve" {
+  play(() => {
+    meeting = Board().meet("2027-02-01")
+    sam = meeting.board.sam
+    linking = Edit.of(since_2020("Cy"), since_2020("Cy", none, id_of(sam, "admin")))
+    _ = sam.send(Server.roll.update(meeting.board.ids_of("Cy")[0], linking))
+    meeting.arrive("18:00", "Cy Di Ed")
+    meeting.approve()
+    expect meeting.minutes().stage is :approved
+  })
+}
+
 test "of an approval, a return and a withdrawal that race, exactly one takes effect" {
   play(() => {
     meeting = Board().sit("2027-02-01")
