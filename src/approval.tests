@@ -1,11 +1,11 @@
 import calls { Edit }
 import tasks
 import test_tabs { css }
-import server/scenarios { anonymous, kill, start, wait }
+import server/scenarios { TestClient, anonymous, kill, start, wait }
 import ../share/proceedings { clock }
 import ../share/voting { Tally }
 import ./account { signed_in }
-import ./board { Board, clear_leader, proposed, start_times }
+import ./board { Board, Sitting, clear_leader, proposed, start_times }
 import ./main { play }
 import ./meetings
 import ./motions { Proposal }
@@ -130,6 +130,62 @@ test "a trustee who is also the admin doesn't hold up minutes that they can't ap
     meeting.arrive("18:00", "Cy Di Ed")
     meeting.approve()
     expect meeting.minutes().stage is :approved
+  })
+}
+
+// What has become of someone since the meeting that they came to.
+type Since = nothing_new | made_secretary | made_admin | disabled | unlinked | retired | wrote_them
+
+// Puts someone on the roll and in the room, and returns their client.
+fn attendee(meeting: Sitting, name: Str, since: Since) -> TestClient {
+  admin = signed_in("admin")
+  (client, id) = seated(admin, name)
+  account_id = id_of(admin, name)
+  admin.send(Server.attendance.record(meeting.id, [id], :arrived, clock("18:00"), :not_agreed))
+
+  seat = since_2020(name, none, account_id)
+  match since {
+    :nothing_new => {}
+    :made_secretary => admin.send(Server.people.set_role(account_id, :secretary))
+    :made_admin => admin.send(Server.people.set_role(account_id, :admin))
+    :disabled => admin.send(Server.people.set_disabled(account_id, true))
+    :unlinked => _ = admin.send(Server.roll.update(id, Edit.of(seat, since_2020(name))))
+    :retired => {
+      ended = since_2020(name, day("2027-02-01"), account_id)
+      _ = admin.send(Server.roll.update(id, Edit.of(seat, ended)))
+    }
+    :wrote_them => {
+      admin.send(Server.people.set_role(account_id, :secretary))
+      client.send(Server.attendance.record(meeting.id, [id], :left, clock("19:00"), :not_agreed))
+      admin.send(Server.people.set_role(account_id, :trustee))
+    }
+  }
+
+  client
+}
+
+// Tries sending the minutes back, which asks the same of someone as approving and can be undone.
+fn may_review(meeting: Sitting, client: TestClient) -> Bool {
+  client.send(Server.approval.send_back(meeting.id, meeting.seen(), "No.")) catch refusal {
+    expect refusal.kind is :forbidden | :signed_out
+    return false
+  }
+
+  meeting.submit()
+  true
+}
+
+test "an absent trustee may review minutes exactly when all who were there are refused" {
+  set_time_limit(2m)
+  play(() => {
+    meeting = Board().meet("2027-02-01")
+    (first, second) = (Since.all[each(0..Since.all.size)], Since.all[each(0..Since.all.size)])
+    present = [attendee(meeting, "Flo", first), attendee(meeting, "Gil", second)]
+    meeting.submit()
+
+    allowed = present.map(client => may_review(meeting, client))
+    expect allowed == [first, second].map(since => since is :nothing_new)
+    expect may_review(meeting, meeting.board.bo) == (not allowed.has(true))
   })
 }
 
