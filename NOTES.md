@@ -41,7 +41,7 @@ The brief doesn't settle these. Each has the answer that the app gives today.
 - A motion can be saved before it's counted. A change of attendance that upsets a count is refused, unless the secretary agrees to clear that count.
 - Notes, the names of those present and the titles of meetings are never shown to visitors.
 - Minutes can be submitted once the meeting's day has come, someone has arrived, and every motion that had a quorum has been counted. Until they're approved, the secretary can withdraw them, and a trustee can send them back with a reason.
-- The trustee who approves has to have been at the meeting, unless nobody who was there is still serving with a linked account, apart from those who wrote the minutes. A disabled account counts until the secretary unlinks it.
+- The trustee who approves has to have been at the meeting, unless nobody who was there is able to. That leaves out secretaries, admins, authors of the minutes, and anyone whose term has ended or whose account is disabled or unlinked. Someone who hasn't accepted their invitation yet is waited for, until it's withdrawn.
 - Decisions are numbered in the order that their minutes are approved, and the register lists them by the date of the meeting.
 - A replacement is a standing decision, and a cancellation isn't. Cancelling a replacement doesn't bring back what it replaced.
 - A motion may refer to one that was carried earlier in the same meeting, or in minutes that aren't approved yet. Those have to be approved first, even if the later motion was lost or had no quorum. Minutes can't be submitted while any motion refers to one that came later, wasn't carried or has been removed.

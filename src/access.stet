@@ -2,6 +2,7 @@
 // themselves. A mutation that's for the secretary takes `Staff`, which refuses everyone else.
 import calls
 import server/backend { Staff, Tx, User }
+import server/members { Members }
 import server/private_rows { Private }
 import ./board_time
 import ./book { Audience, Decision, Meeting, Trustee, Wording }
@@ -55,20 +56,40 @@ pub fn meeting(db: State, _reader: Insider, id: Str) -> Meeting {
 }
 
 // Why this person may not approve these minutes or send them back, or none if they may.
-pub fn review_refusal(db: State, reader: Insider, minutes: Meeting, now: Moment) -> Str? {
-  if reader.may_record() or not is_serving(db, reader.id, now) {
+pub fn review_refusal(
+  db: State,
+  accounts: Members,
+  reader: Insider,
+  minutes: Meeting,
+  now: Moment,
+) -> Str? {
+  if disqualification(db, reader.id, reader.rank, minutes, now) is some(reason) { return reason }
+
+  // If nobody who was there is able to approve them, any trustee will do.
+  witnesses = attendees_accounts(db, minutes).filter(id => {
+    account = accounts.get(id) else return false
+    not account.disabled and disqualification(db, id, account.role, minutes, now) is none
+  })
+
+  if witnesses.is_empty() or witnesses.has(reader.id) { return none }
+  "You weren't at this meeting, so a trustee who was there has to approve its minutes."
+}
+
+// What stops an account from approving these minutes, even if its owner was at the meeting.
+fn disqualification(db: State, account_id: Text, rank: Int, minutes: Meeting, now: Moment) -> Str? {
+  if may_record(rank) or not is_serving(db, account_id, now) {
     return "Only a trustee can approve minutes."
   }
 
-  if minutes.authors.has(reader.id) {
+  if minutes.authors.has(account_id) {
     return "You helped to write these minutes, so another trustee has to approve them."
   }
 
-  // If nobody who was there is able to approve them, any trustee will do.
-  accounts = minutes.attendees().filter_map(id => db.trustees.get(id)?.account_id)
-  witnesses = accounts.filter(id => is_serving(db, id, now) and not minutes.authors.has(id))
-  if witnesses.is_empty() or witnesses.has(reader.id) { return none }
-  "You weren't at this meeting, so a trustee who was there has to approve its minutes."
+  none
+}
+
+fn attendees_accounts(db: State, minutes: Meeting) -> List<Text> {
+  minutes.attendees().filter_map(id => db.trustees.get(id)?.account_id)
 }
 
 pub fn meeting_to_review(db: State, user: User, tx: Tx, id: Str) -> Meeting {
@@ -76,7 +97,10 @@ pub fn meeting_to_review(db: State, user: User, tx: Tx, id: Str) -> Meeting {
 
   // This is the same person as `user`, but the rules' proofs only know them by `tx`.
   reviewer = Insider { id: tx.user_id, rank: tx.role }
-  if review_refusal(db, reviewer, minutes, tx.now) is some(reason) { fail calls.forbidden(reason) }
+  if review_refusal(db, tx.members, reviewer, minutes, tx.now) is some(reason) {
+    fail calls.forbidden(reason)
+  }
+
   minutes
 }
 

@@ -118,6 +118,7 @@ const only_for_staff = """
   /_calls/* except /_calls/account/* /_calls/reset/* /_calls/session /_calls/sign_out
   /_calls/register/*
   /_calls/roll/list /_calls/meetings/list /_calls/minutes/get
+  /_calls/approval/refusal /_calls/approval/waiting
   /_calls/approval/approve /_calls/approval/send_back
   """
 

@@ -1,7 +1,8 @@
 // The secretary submits the minutes, and a trustee approves them or sends them back. Each step
 // takes the revision that the person read, so nobody signs off a change that they haven't seen.
 import calls { Seen }
-import server/backend { Staff, Tx, User }
+import time { Date }
+import server/backend { Now, Staff, Tx, User }
 import ./access
 import ./account
 import ./board_time
@@ -9,8 +10,34 @@ import ./book { Decision, Meeting, Prose, Step, StepKind }
 import ./drafting
 import ./obstacles
 import ./roll
-import ./state { State }
+import ./state { database, State }
 import ./succession
+
+// Why this user may not approve these minutes, or none if they may. That depends on other people's
+// accounts, which a query that takes `db` can't read.
+export query refusal(user: User, now: Now, id: Text) -> Text? {
+  (db, accounts) = (database.state(), database.members())
+  reader = access.insider(db, user, now)
+  meeting = access.meeting(db, reader, id)
+  access.review_refusal(db, accounts, reader, meeting, now).map(reason => Text(reason))
+}
+
+pub data Waiting { key id: Text, date: Date }
+
+// The submitted minutes that this user may approve, with the latest first.
+export query waiting(user: User, now: Now) -> List<Waiting> {
+  (db, accounts) = (database.state(), database.members())
+  reader = access.insider(db, user, now)
+  theirs = access.meetings(db, reader).filter(((_, meeting)) => {
+    meeting.stage is :submitted
+      and access.review_refusal(db, accounts, reader, meeting, now) is none
+  })
+
+  theirs
+    .map(((id, meeting)) => Waiting { id, date: meeting.heading.date })
+    .sorted_by(it => it.date)
+    .reversed()
+}
 
 export mutation submit(_: Staff, edit db: State, edit tx: Tx, id: Text, revision: Seen<Int>) {
   var meeting = drafting.draft(db, id)

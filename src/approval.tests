@@ -13,7 +13,6 @@ import ./people { id_of }
 import ./register
 import ./roll { day, seated, since_2020 }
 import ./attendance
-import ./minutes
 
 with scenarios
 
@@ -86,7 +85,7 @@ test "a trustee whose term has ended can't approve minutes or send them back" {
       Server.attendance.record(meeting.id, [flo_id], :arrived, clock("18:00"), :not_agreed)
     )
     meeting.submit()
-    expect flo.send(Server.minutes.get(meeting.id)).review_refusal is none
+    expect flo.send(Server.approval.refusal(meeting.id)) is none
 
     wait(24h)
     expect flo.send(meeting.approval()) fails e and e.kind is :forbidden
@@ -105,6 +104,11 @@ test "an absent trustee may approve only if nobody who was there can" {
     with_ann.submit()
     without_ann.submit()
     expect board.bo.send(with_ann.approval()) fails e and e.message.starts_with("You weren't at")
+    expect board.bo.send(Server.approval.refusal(with_ann.id))?.starts_with("You weren't at")
+      == true
+    expect board.bo.send(Server.approval.waiting()).map(it => copy it.id) == [without_ann.id]
+    expect board.ann.send(Server.approval.waiting()).map(it => copy it.id)
+      == [without_ann.id, with_ann.id]
     board.bo.send(without_ann.approval())
   })
 }

@@ -14,7 +14,6 @@ pub data Summary {
   motions: Int,
   carried: Int,
   stage: Stage,
-  is_mine_to_approve: Bool,
 }
 
 pub Summary is fields.Fields
@@ -33,8 +32,6 @@ export query list(user: User, db: State, now: Now) -> Contents {
       motions: moved.size,
       carried: moved.count(motion => motion.outcome is :carried),
       stage: meeting.stage,
-      is_mine_to_approve: meeting.stage is :submitted
-        and access.review_refusal(db, reader, meeting, now) is none,
     }
   })
 

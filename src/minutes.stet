@@ -37,7 +37,6 @@ pub data Minutes {
   obstacles: List<Text>,
   may_record: Bool,
   may_edit: Bool,
-  review_refusal: Text?,
 }
 
 export query get(user: User, db: State, now: Now, id: Text) -> Minutes {
@@ -60,7 +59,6 @@ export query get(user: User, db: State, now: Now, id: Text) -> Minutes {
     obstacles: obstacles.find(db, id, meeting, board_time.today(now)),
     may_record: reader.may_record(),
     may_edit: reader.may_record() and is_draft,
-    review_refusal: access.review_refusal(db, reader, meeting, now).map(reason => Text(reason)),
   }
 }
 

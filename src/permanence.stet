@@ -39,13 +39,7 @@ pub fn minutes_read_the_same(
   }
 
   prove identical(first.motions, second.motions)
-  proof_only(
-    identical(second, Minutes {
-      ..first,
-      may_record: second.may_record,
-      review_refusal: second.review_refusal,
-    })
-  )
+  proof_only(identical(second, Minutes { ..first, may_record: second.may_record }))
 }
 
 proof fn motion_reads_the_same(

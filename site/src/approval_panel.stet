@@ -7,7 +7,7 @@ import ../../src/approval
 import ../../src/minutes { Minutes }
 import ./parts { FormButtons, FormDialog }
 
-pub view ApprovalPanel(meeting: Minutes) {
+pub view ApprovalPanel(meeting: Minutes, review_refusal: Text?) {
   live decision = calls.deciding_on(meeting.revision)
 
   if meeting.stage is not :approved {
@@ -16,7 +16,7 @@ pub view ApprovalPanel(meeting: Minutes) {
         if meeting.stage is :draft {
           <DraftAdvice meeting={meeting}/>
         } else {
-          <WaitingAdvice meeting={meeting}/>
+          <WaitingAdvice meeting={meeting} review_refusal={review_refusal}/>
         }
       </div>
       if meeting.may_edit {
@@ -30,7 +30,7 @@ pub view ApprovalPanel(meeting: Minutes) {
         <button on.click={await Server.approval.withdraw(meeting.id, @decision.seen)}>
           "Withdraw to edit"
         </button>
-      } else if meeting.stage is :submitted and meeting.review_refusal is none {
+      } else if meeting.stage is :submitted and review_refusal is none {
         <ReviewButtons meeting={meeting} seen={@decision.seen}/>
       }
     </div>
@@ -48,11 +48,9 @@ view DraftAdvice(meeting: Minutes) {
   if meeting.may_edit { <Obstacles obstacles={meeting.obstacles}/> }
 }
 
-view WaitingAdvice(meeting: Minutes) {
+view WaitingAdvice(meeting: Minutes, review_refusal: Text?) {
   <strong>"These minutes are waiting for a trustee's approval"</strong>
-  <p>
-    {meeting.review_refusal else "Read them through, and approve them if they're a true record."}
-  </p>
+  <p>{review_refusal else "Read them through, and approve them if they're a true record."}</p>
   <Obstacles obstacles={meeting.obstacles}/>
 }
 

@@ -2,6 +2,7 @@
 import icons { Icon }
 import extra/data_table
 import ../../share/calendar { day_text }
+import ../../src/approval
 import ../../src/meetings { Summary }
 import ./heading_forms { NewMeeting }
 import ./layout { Wide }
@@ -9,6 +10,7 @@ import ./parts { StageBadge }
 
 view MeetingsScreen() at "/meetings" in Wide {
   live contents = await Server.meetings.list()
+  live waiting = await Server.approval.waiting()
   live columns = [
     data_table.column("heading.title", "Meeting", cell_class: "wrap", also_shows: [
       "heading.place",
@@ -39,10 +41,10 @@ view MeetingsScreen() at "/meetings" in Wide {
       <p>"Begin by putting the board on the " <a href="/trustees">"roll of trustees"</a> "."</p>
     </div>
   }
-  for meeting in @contents.meetings if meeting.is_mine_to_approve {
+  for meeting in @waiting {
     <div class="alert warning">
       <p>
-        "The minutes of {day_text(meeting.heading.date)} are waiting for you. "
+        "The minutes of {day_text(meeting.date)} are waiting for you. "
         <a href="/meetings/{meeting.id}">"Read and approve them"</a>
       </p>
     </div>

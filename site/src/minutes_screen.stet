@@ -5,6 +5,7 @@ import router
 import widgets/dialog
 import widgets/menus
 import ../../share/calendar { day_text }
+import ../../src/approval
 import ../../src/meetings
 import ../../src/minutes { Minutes }
 import ./approval_panel { ApprovalPanel }
@@ -20,12 +21,13 @@ import ./timeline { Timeline }
 
 view MinutesScreen(id: Text) at "/meetings/{id}" in Wide {
   live meeting = await Server.minutes.get(id)
+  live review_refusal = await Server.approval.refusal(id)
 
   <title>"{@meeting.heading.title}, {day_text(@meeting.heading.date)}"</title>
   <Masthead meeting={@meeting}/>
 
   // The panel starts afresh at each stage, so that reaching one isn't taken for an unseen change.
-  <ApprovalPanel meeting={@meeting} key={@meeting.stage}/>
+  <ApprovalPanel meeting={@meeting} review_refusal={@review_refusal} key={@meeting.stage}/>
   <div class="minutes">
     <div class="margin stack">
       <Room meeting={@meeting}/>
