@@ -255,6 +255,22 @@ test "a trustee sends the minutes back, and approves them the second time" with 
   })
 }
 
+test "minutes that were rewritten while a trustee was away aren't approved unread" with test_tabs {
+  play(() => {
+    meeting = Board().sit("2027-02-01")
+    meeting.submit()
+    tab = meeting.open_as(meeting.board.ann)
+    meeting.board.sam.send(Server.approval.withdraw(meeting.id, meeting.seen()))
+    wait(20s)
+    _ = meeting.move(Proposal { ..proposed("18:10", "A rise for Sam", 3), is_closed: true })
+    meeting.submit()
+    wait(5s)
+    tab.click("Approve the minutes")
+    tab.click("Approve")
+    expect meeting.minutes().stage is :submitted
+  })
+}
+
 test "minutes that change while the question is open aren't approved" with test_tabs {
   play(() => {
     meeting = Board().sit("2027-02-01")
