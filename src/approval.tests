@@ -6,6 +6,7 @@ import ../share/proceedings { clock }
 import ../share/voting { Tally }
 import ./account { signed_in }
 import ./board { Board, Sitting, clear_leader, proposed, start_times }
+import ./book { Heading }
 import ./main { play }
 import ./meetings
 import ./motions { Proposal }
@@ -268,6 +269,44 @@ test "minutes that were rewritten while a trustee was away aren't approved unrea
     tab.click("Approve the minutes")
     tab.click("Approve")
     expect meeting.minutes().stage is :submitted
+  })
+}
+
+test "however minutes change under a trustee's screen, they're told before they approve"
+    with test_tabs {
+  set_time_limit(2m)
+  play(() => {
+    meeting = Board().sit("2027-02-01")
+    meeting.submit()
+    (board, tab) = (meeting.board, meeting.open_as(meeting.board.ann))
+    pause = each(0s, 5s, 15m)
+    if each(true, false) {
+      board.sam.send(Server.approval.withdraw(meeting.id, meeting.seen()))
+    } else {
+      board.bo.send(Server.approval.send_back(meeting.id, meeting.seen(), "Look again."))
+    }
+
+    wait(pause)
+    heading = meeting.minutes().heading
+    match each(0..3) {
+      0 => _ = meeting.move(proposed("18:10", "A rise for Sam", 3))
+      1 => meeting.leave("18:05", "Cy")
+      else => _ = board.sam.send(Server.meetings.update(meeting.id, Edit.of(heading, Heading {
+        ..heading,
+        quorum: 1,
+      })))
+    }
+
+    wait(pause)
+    meeting.submit()
+    wait(pause + 5s)
+    tab.click("Approve the minutes")
+    tab.click("Approve")
+    expect meeting.minutes().stage is :submitted and tab.has_text(css("body"), "changed")
+
+    tab.click("Approve the minutes")
+    tab.click("Approve")
+    expect meeting.minutes().stage is :approved
   })
 }
 
