@@ -242,7 +242,11 @@ test "a trustee sends the minutes back, and approves them the second time" with 
     office.click("Mark in Di")
     office.click("Submit for approval")
 
+    // They've changed since Ann read them on this screen, so her first press is stopped.
     wait(5s)
+    tab.click("Approve the minutes")
+    tab.click("Approve")
+    expect meeting.minutes().stage is :submitted and tab.has_text(css("body"), "changed")
     tab.click("Approve the minutes")
     expect tab.is_visible(
       "They can't be changed afterwards, and anyone will be able to read “Maps”."
@@ -304,6 +308,20 @@ test "however minutes change under a trustee's screen, they're told before they 
     tab.click("Approve")
     expect meeting.minutes().stage is :submitted and tab.has_text(css("body"), "changed")
 
+    tab.click("Approve the minutes")
+    tab.click("Approve")
+    expect meeting.minutes().stage is :approved
+  })
+}
+
+test "a trustee who followed the draft approves it at the first press" with test_tabs {
+  play(() => {
+    meeting = Board().sit("2027-02-01")
+    tab = meeting.open_as(meeting.board.ann)
+    _ = meeting.move(proposed("18:10", "Maps", 3))
+    wait(5s)
+    meeting.submit()
+    wait(5s)
     tab.click("Approve the minutes")
     tab.click("Approve")
     expect meeting.minutes().stage is :approved

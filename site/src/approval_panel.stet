@@ -8,6 +8,8 @@ import ../../src/minutes { Minutes }
 import ./parts { FormButtons, FormDialog }
 
 pub view ApprovalPanel(meeting: Minutes, review_refusal: Text?) {
+  // This has to last through every stage, or minutes that were withdrawn and rewritten would pass
+  // for the ones that a trustee read.
   live decision = calls.deciding_on(meeting.revision)
 
   if meeting.stage is not :approved {
@@ -19,21 +21,30 @@ pub view ApprovalPanel(meeting: Minutes, review_refusal: Text?) {
           <WaitingAdvice meeting={meeting} review_refusal={review_refusal}/>
         }
       </div>
-      if meeting.may_edit {
-        <button
-          disabled={not meeting.obstacles.is_empty()}
-          on.click={await Server.approval.submit(meeting.id, @decision.seen)}
-        >
-          "Submit for approval"
-        </button>
-      } else if meeting.may_record {
-        <button on.click={await Server.approval.withdraw(meeting.id, @decision.seen)}>
-          "Withdraw to edit"
-        </button>
+      if meeting.may_record {
+        // This starts afresh at each stage, so that being sent back isn't taken for an unseen change.
+        <SecretaryButton meeting={meeting} key={meeting.stage}/>
       } else if meeting.stage is :submitted and review_refusal is none {
         <ReviewButtons meeting={meeting} seen={@decision.seen}/>
       }
     </div>
+  }
+}
+
+view SecretaryButton(meeting: Minutes) {
+  live decision = calls.deciding_on(meeting.revision)
+
+  if meeting.may_edit {
+    <button
+      disabled={not meeting.obstacles.is_empty()}
+      on.click={await Server.approval.submit(meeting.id, @decision.seen)}
+    >
+      "Submit for approval"
+    </button>
+  } else {
+    <button on.click={await Server.approval.withdraw(meeting.id, @decision.seen)}>
+      "Withdraw to edit"
+    </button>
   }
 }
 

@@ -25,9 +25,7 @@ view MinutesScreen(id: Text) at "/meetings/{id}" in Wide {
 
   <title>"{@meeting.heading.title}, {day_text(@meeting.heading.date)}"</title>
   <Masthead meeting={@meeting}/>
-
-  // The panel starts afresh at each stage, so that reaching one isn't taken for an unseen change.
-  <ApprovalPanel meeting={@meeting} review_refusal={@review_refusal} key={@meeting.stage}/>
+  <ApprovalPanel meeting={@meeting} review_refusal={@review_refusal}/>
   <div class="minutes">
     <div class="margin stack">
       <Room meeting={@meeting}/>
