@@ -211,6 +211,24 @@ test "the secretary replaces a decision, and a visitor follows what became of it
   })
 }
 
+test "minutes that are written late can replace what a later draft does too" with test_tabs {
+  play(() => {
+    board = Board()
+    (january, february, march) =
+      (board.sit("2027-01-04"), board.sit("2027-02-01"), board.sit("2027-03-01"))
+    blue = january.move(proposed("18:10", "Blue", 3))
+    january.approve()
+    _ = march.move(replacing(blue, proposed("18:10", "Green", 3)))
+
+    office = february.open_as(board.sam)
+    start_replacing(office, "Decision 1: Blue")
+    office.type("Title", "Red")
+    office.click("Save")
+    february.approve()
+    expect in_force() == ["Red"]
+  })
+}
+
 test "a motion that starts from closed wording is closed too" with test_tabs {
   play(() => {
     meeting = Board().sit("2027-02-01")
