@@ -5,11 +5,12 @@ import random
 import server/scenarios { anonymous, kill, start }
 import ../share/proceedings { Effect }
 import ./approval
-import ./board { Board, Sitting, proposed }
+import ./board { Board, Sitting, proposed, replacing }
 import ./main { play }
 import ./minutes { Minutes }
 import ./motions { Proposal }
 import ./register
+import ./succession
 
 with scenarios
 
@@ -104,8 +105,24 @@ fn Model.approve(edit self, sitting: Sitting, meeting: Int) {
   @decided += @motions.filter(it => it.meeting == meeting and it.is_carried())
 }
 
+// The form has to offer a decision exactly when a motion at that meeting could end it, if it came
+// straight after that decision or else first of all.
+fn Model.check_offers(self, sitting: Sitting, meeting: Int) {
+  endable = @motions.filter(target => {
+    proposal = replacing(target.id, proposed("18:10", "Another", 3))
+    order = if target.meeting == meeting { target.order + 1 } else { -1 }
+    @may_save(Modelled { id: "", meeting, order, proposal })
+  })
+
+  offered = sitting.board.sam.send(Server.succession.targets(sitting.id))
+  expect offered.map(it => copy it.motion_id).sorted() == endable.map(it => copy it.id).sorted()
+}
+
 fn Model.check(self, sittings: [Sitting]) {
   for meeting, minutes in @as_approved { expect sittings[meeting].minutes() == minutes }
+  for meeting, sitting in sittings {
+    if not @as_approved.has(meeting) { @check_offers(sitting, meeting) }
+  }
 
   listings = anonymous().send(Server.register.list()).sorted_by(it => it.number)
   expect listings.size == @decided.size
