@@ -137,7 +137,10 @@ pub data Target {
 export query targets(staff: Staff, db: State, id: Text) -> List<Target> {
   reader = access.secretary(staff)
   (date, carried) = (access.meeting(db, reader, id).heading.date, all_carried(db))
-  ended = Set.of(carried.filter_map(it => it.target_id()))
+
+  // An unapproved motion of that day or a later one may yet lose to one that came before it.
+  prevailing = carried.filter(it => it.is_approved or it.date < date)
+  ended = Set.of(prevailing.filter_map(it => it.target_id()))
   standing = carried.filter(
     it => it.date <= date and not it.is_cancellation() and not ended.has(it.moved.id)
   )
