@@ -3,10 +3,12 @@ import tasks
 import test_tabs { css }
 import server/scenarios { kill, start, wait }
 import ../share/proceedings { clock }
+import ../share/voting { Tally }
 import ./board { Board, proposed }
 import ./book { Heading }
 import ./main { play }
 import ./meetings
+import ./motions { Proposal }
 import ./roll { day, since_2020 }
 
 with scenarios
@@ -152,5 +154,26 @@ test "a correction doesn't move an arrival past a vote in the same minute" {
       Server.attendance.correct(meeting.id, cy, :not_agreed, Edit.of(before, after))
     )
     expect meeting.outcomes() == [:carried]
+  })
+}
+
+test "adding a return doesn't move the departure before it past a vote in that minute" {
+  play(() => {
+    meeting = Board().meet("2027-02-01")
+    meeting.arrive("18:00", "Ann Bo Cy")
+    meeting.leave("18:30", "Cy")
+    _ = meeting.move(Proposal { ..proposed("18:30", "Cy's contract", 0), tally: Tally(none) })
+    expect meeting.outcomes() == [:no_quorum]
+
+    cy = copy meeting.board.ids_of("Cy")[0]
+    before = Attendance { stays: stays.of(meeting.minutes().entries, cy) }
+    after = Attendance {
+      stays: before.stays + [Stay { id: "new", arrived: clock("18:30"), left: none }],
+    }
+
+    _ = meeting.board.sam.send(
+      Server.attendance.correct(meeting.id, cy, :not_agreed, Edit.of(before, after))
+    )
+    expect meeting.outcomes() == [:no_quorum] and meeting.minutes().motions[0].voters.size == 2
   })
 }
