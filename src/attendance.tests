@@ -1,6 +1,7 @@
 import calls { Seen }
 import tasks
 import test_tabs { css }
+import server/saved_state
 import server/scenarios { kill, start, wait }
 import ../share/proceedings { clock }
 import ../share/voting { Tally }
@@ -176,4 +177,53 @@ test "adding a return doesn't move the departure before it past a vote in that m
     )
     expect meeting.outcomes() == [:no_quorum] and meeting.minutes().motions[0].voters.size == 2
   })
+}
+
+// These crowd everything into three minutes, so that most entries tie.
+fn crowded_times(numbers: [u8]) -> List<TimeOfDay> {
+  numbers.map(n => clock("18:0{n % 3}")).sorted()
+}
+
+fn stays_between(times: [TimeOfDay]) -> List<Stay> {
+  times.chunks(2)
+    .map(pair => Stay { id: "", arrived: pair[0], left: pair.get(1).map(at => copy at) })
+}
+
+test "a correction gives the times that were asked for, and leaves the rest in place" (
+  recorded: List<(u8, Bool)>,
+  asked_for: List<u8>,
+) {
+  var before = List<Entry>()
+  for index, at in crowded_times(recorded.map(it => it.0)) {
+    movement: Event = if proceedings.in_room(before).has("cy") {
+      :departure("cy")
+    } else {
+      :arrival("cy")
+    }
+
+    before.push(Entry {
+      id: "{index}",
+      at,
+      event: if recorded[index].1 { movement } else { :note },
+    })
+  }
+
+  times = crowded_times(asked_for)
+  var after = copy before, tx = saved_state.fake_tx("sam", Clock.now(), 1)
+  replace_movements(edit after, edit tx, "cy", stays_between(times))
+
+  (old_moves, new_moves) =
+    (before.filter(it => it.event is not :note), after.filter(it => it.event is not :note))
+  expect new_moves.map(it => it.at) == times and proceedings.first_impossible(after) is none
+  expect after.filter(it => it.event is :note) == before.filter(it => it.event is :note)
+  expect after.filter(it => before.has(it)) == before.filter(it => after.has(it))
+
+  // Whatever a minute still begins with keeps its entry, and so its side of any vote.
+  for at in times {
+    (was, now) = (old_moves.filter(it => it.at == at), new_moves.filter(it => it.at == at))
+    for i in 0..min(was.size, now.size) {
+      if was[i].event != now[i].event { break }
+      expect now[i] == was[i]
+    }
+  }
 }
