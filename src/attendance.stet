@@ -75,16 +75,20 @@ fn save(edit db: State, tx: Tx, id: Str, take meeting: Meeting, recount: Recount
   drafting.save(edit db, tx, id, meeting)
 }
 
-// A minute in which nothing has changed keeps its entries, since putting them in again could move
-// them past a vote in that same minute.
+// A movement that's already in the minutes keeps its entry, since putting it in again could move it
+// past a vote in that same minute. A new one goes last in its minute, along with any that follow
+// it.
 fn replace_movements(edit entries: List<Entry>, edit tx: Tx, trustee_id: Text, corrected: [Stay]) {
-  before = movements(trustee_id, stays.of(entries, trustee_id))
-  after = movements(trustee_id, corrected)
-  entries.retain(
-    entry => entry.event.trustee_id() != trustee_id or is_same_at(entry.at, before, after)
-  )
-  for (at, event) in after {
-    if is_same_at(at, before, after) { continue }
+  var missing = movements(trustee_id, corrected), kept_ids = Set<Text>()
+  for entry in entries {
+    next = missing.find_where(it => it.0 == entry.at) else continue
+    if missing[next].1 != entry.event { continue }
+    _ = missing.remove(next)
+    _ = kept_ids.add(entry.id)
+  }
+
+  entries.retain(entry => entry.event.trustee_id() != trustee_id or kept_ids.has(entry.id))
+  for (at, event) in missing {
     proceedings.place(edit entries, Entry { id: tx.new_id(), at, event })
   }
 }
@@ -99,8 +103,4 @@ fn movements(trustee_id: Text, all_stays: [Stay]) -> List<Movement> {
   }
 
   moves
-}
-
-fn is_same_at(at: TimeOfDay, before: [Movement], after: [Movement]) -> Bool {
-  before.filter(it => it.0 == at) == after.filter(it => it.0 == at)
 }
