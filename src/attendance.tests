@@ -1,11 +1,11 @@
-import calls { Seen }
+import calls { ExportCall, Seen }
 import tasks
 import test_tabs { css }
 import server/saved_state
 import server/scenarios { kill, start, wait }
 import ../share/proceedings { clock }
 import ../share/voting { Tally }
-import ./board { Board, proposed }
+import ./board { Board, Sitting, proposed }
 import ./book { Heading }
 import ./main { play }
 import ./meetings
@@ -226,4 +226,30 @@ test "a correction gives the times that were asked for, and leaves the rest in p
       expect now[i] == was[i]
     }
   }
+}
+
+// ## The longest minutes
+
+fn correction(meeting: Sitting, name: Str, times: [TimeOfDay]) -> ExportCall<Attendance> {
+  trustee_id = copy meeting.board.ids_of(name)[0]
+  before = Attendance { stays: stays.of(meeting.minutes().entries, trustee_id) }
+  after = Attendance { stays: stays_between(times) }
+  Server.attendance.correct(meeting.id, trustee_id, :not_agreed, Edit.of(before, after))
+}
+
+// Ann comes and goes once, and Cy makes up the rest.
+fn meeting_of_length(entries: Int) -> Sitting {
+  meeting = Board().meet("2027-02-01")
+  meeting.arrive("18:00", "Ann")
+  meeting.leave("19:00", "Ann")
+  _ = meeting.board.sam.send(correction(meeting, "Cy", List.filled(entries - 2, clock("18:00"))))
+  meeting
+}
+
+test "a departure can be corrected when the minutes are full" {
+  play(() => {
+    meeting = meeting_of_length(500)
+    _ = meeting.board.sam.send(correction(meeting, "Ann", [clock("18:00"), clock("19:05")]))
+    expect meeting.minutes().entries.last()?.at == clock("19:05")
+  })
 }
