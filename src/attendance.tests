@@ -10,6 +10,7 @@ import ./book { Heading }
 import ./main { play }
 import ./meetings
 import ./motions { Proposal }
+import ./notes { Note }
 import ./roll { day, since_2020 }
 
 with scenarios
@@ -251,5 +252,24 @@ test "a departure can be corrected when the minutes are full" {
     meeting = meeting_of_length(500)
     _ = meeting.board.sam.send(correction(meeting, "Ann", [clock("18:00"), clock("19:05")]))
     expect meeting.minutes().entries.last()?.at == clock("19:05")
+  })
+}
+
+test "a change is refused for length exactly when it would leave over 500 entries" {
+  set_time_limit(2m)
+  play(() => {
+    length = each(498..=500)
+    meeting = meeting_of_length(length)
+    (sam, at) = (meeting.board.sam, clock("18:00"))
+    (added, reply) = match each(0..8) {
+      0 => (2, sam.post_call(meeting.movement("18:00", "Bo Di", :arrived)))
+      1 => (1, sam.post_call(Server.motions.add(meeting.id, proposed("17:00", "Maps", 0))))
+      2 => (1, sam.post_call(Server.notes.add(meeting.id, Note { at, title: "A", text: "B" })))
+      choice => (choice - 4, sam.post_call(correction(meeting, "Ann", List.filled(choice - 2, at))))
+    }
+
+    fits = length + added <= 500
+    expect (reply.status() == 200) == fits and reply.contains("more than 500 entries") != fits
+    expect meeting.minutes().entries.size == if fits { length + added } else { length }
   })
 }
