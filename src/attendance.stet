@@ -49,8 +49,10 @@ export mutation correct(
   change: Edit<Attendance>,
 ) -> Attendance {
   var meeting = drafting.draft(db, id)
-  corrected = change.over(Attendance { stays: stays.of(meeting.entries, trustee_id) }).stays
-  drafting.check_room_for(meeting, 2 * corrected.size)
+  recorded = stays.of(meeting.entries, trustee_id)
+  corrected = change.over(Attendance { stays: recorded }).stays
+  added = movements(trustee_id, corrected).size - movements(trustee_id, recorded).size
+  drafting.check_room_for(meeting, added)
   if corrected.any(stay => (stay.left else stay.arrived) < stay.arrived) {
     fail calls.invalid("They can't leave before they arrive.")
   }
