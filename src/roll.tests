@@ -67,6 +67,15 @@ test "nobody is on the roll twice at once, by name or by account" {
   })
 }
 
+test "a second space doesn't get someone on the roll twice" {
+  play(() => {
+    admin = signed_in("admin")
+    _ = admin.send(Server.roll.add(since_2020("Ann Lee")))
+    expect admin.send(Server.roll.add(since_2020("Ann  Lee"))) fails e
+      and e.message == "Ann Lee is already on the roll for those dates."
+  })
+}
+
 test "withdrawing an invitation unlinks it from the roll" {
   play(() => {
     admin = signed_in("admin")
