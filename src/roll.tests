@@ -76,6 +76,27 @@ test "a second space doesn't get someone on the roll twice" {
   })
 }
 
+test "a name is taken exactly when it reads the same as one on the roll" {
+  set_time_limit(2m)
+  play(() => {
+    admin = signed_in("admin")
+    _ = admin.send(Server.roll.add(since_2020("Zoë Lee")))
+    for first_name in ["Zoë", "ZOË", "Zoe\u{308}", "Zo\u{ad}ë", "Zo\u{200d}e\u{308}"] {
+      for gap in [" ", "  ", "\t", "\n", "\u{a0}", "\u{2009}", " \u{200b} "] {
+        for edge in ["", " ", "\u{feff}", "\u{200e} "] {
+          twin = since_2020("{edge}{first_name}{gap}Lee{edge}")
+          expect admin.send(Server.roll.add(twin)) fails e
+            and e.message.contains("already on the roll")
+        }
+      }
+    }
+
+    for other in ["Zoe Lee", "Zoë Leek", "Zoël Ee", "Zoë Lee Jr"] {
+      _ = admin.send(Server.roll.add(since_2020(other)))
+    }
+  })
+}
+
 test "withdrawing an invitation unlinks it from the roll" {
   play(() => {
     admin = signed_in("admin")
