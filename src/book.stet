@@ -1,5 +1,6 @@
 // The rows of the minute book.
 import time { Date, TimeOfDay }
+import unicode
 import ../share/proceedings { Ending, Entry, Motion }
 import ../share/terms { Term }
 import ../share/voting { Outcome, Quorum, Votes }
@@ -21,6 +22,12 @@ pub type Audience = public | board
 
 // A place on the roll. Not every trustee signs in, so it's separate from an account.
 pub data Trustee { term: Term, account_id: Text? = none }
+
+// The roll tells people apart by name. Two names that read the same have the same key.
+pub fn person_key(name: Str) -> Text {
+  visible = unicode.split_where(name, unicode.is_default_ignorable).join("")
+  unicode.name_key(unicode.words(visible).join(" "))
+}
 
 pub data Heading { title: Title, date: Date, place: Place, quorum: Quorum }
 

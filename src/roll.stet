@@ -3,14 +3,13 @@ import calls { Edit, Seen }
 import fields
 import text_search
 import time { Date }
-import unicode
 import server/backend { Now, Staff, Tx, User }
 import ../share/calendar { day_text }
 import ../share/terms { Term }
 import ./access
 import ./account
 import ./board_time
-import ./book { Seat, Trustee }
+import ./book { Seat, Trustee, person_key }
 import ./state { State }
 
 pub data Details { term: Term, account_id: Text? }
@@ -105,9 +104,7 @@ fn check_term(db: State, id: Str, term: Term) {
   for row in db.trustees.all() {
     other = row.value().term
     overlaps = other.covers(term.first_day) or term.covers(other.first_day)
-    if row.key() != id
-        and overlaps
-        and unicode.name_key(other.name) == unicode.name_key(term.name) {
+    if row.key() != id and overlaps and person_key(other.name) == person_key(term.name) {
       fail calls.invalid("{other.name} is already on the roll for those dates.", field: "term.name")
     }
   }
