@@ -3,6 +3,7 @@ import tasks
 import test_tabs { css }
 import server/scenarios { TestClient, anonymous, kill, start, wait }
 import ../share/proceedings { clock }
+import ../share/terms { Term }
 import ../share/voting { Tally }
 import ./account { signed_in }
 import ./board { Board, Sitting, clear_leader, proposed, start_times }
@@ -12,7 +13,7 @@ import ./meetings
 import ./motions { Proposal }
 import ./people { id_of }
 import ./register
-import ./roll { day, seated, since_2020 }
+import ./roll { Details, day, seated, since_2020 }
 import ./attendance
 
 with scenarios
@@ -133,6 +134,25 @@ test "a trustee who is also the admin doesn't hold up minutes that they can't ap
     linking = Edit.of(since_2020("Cy"), since_2020("Cy", none, id_of(sam, "admin")))
     _ = sam.send(Server.roll.update(meeting.board.ids_of("Cy")[0], linking))
     meeting.arrive("18:00", "Cy Di Ed")
+    meeting.approve()
+    expect meeting.minutes().stage is :approved
+  })
+}
+
+// Ends their term on the day of the meeting, and moves their account to a new one.
+fn re_elect(name: Str, trustee_id: Text) {
+  admin = signed_in("admin")
+  account_id = id_of(admin, name)
+  ending = Edit.of(since_2020(name, none, account_id), since_2020(name, day("2027-02-01")))
+  _ = admin.send(Server.roll.update(trustee_id, ending))
+  term = Term { name, first_day: day("2027-02-02"), last_day: none }
+  _ = admin.send(Server.roll.add(Details { term, account_id }))
+}
+
+test "a trustee who was re-elected at a meeting can approve its minutes" {
+  play(() => {
+    meeting = Board().sit("2027-02-01")
+    re_elect("Ann", meeting.board.ids_of("Ann")[0])
     meeting.approve()
     expect meeting.minutes().stage is :approved
   })
