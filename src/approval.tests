@@ -159,7 +159,15 @@ test "a trustee who was re-elected at a meeting can approve its minutes" {
 }
 
 // What has become of someone since the meeting that they came to.
-type Since = nothing_new | made_secretary | made_admin | disabled | unlinked | retired | wrote_them
+type Since =
+  | nothing_new
+  | re_elected
+  | made_secretary
+  | made_admin
+  | disabled
+  | unlinked
+  | retired
+  | wrote_them
 
 // Puts someone on the roll and in the room, and returns their client.
 fn attendee(meeting: Sitting, name: Str, since: Since) -> TestClient {
@@ -171,6 +179,7 @@ fn attendee(meeting: Sitting, name: Str, since: Since) -> TestClient {
   seat = since_2020(name, none, account_id)
   match since {
     :nothing_new => {}
+    :re_elected => re_elect(name, id)
     :made_secretary => admin.send(Server.people.set_role(account_id, :secretary))
     :made_admin => admin.send(Server.people.set_role(account_id, :admin))
     :disabled => admin.send(Server.people.set_disabled(account_id, true))
@@ -209,7 +218,7 @@ test "an absent trustee may review minutes exactly when all who were there are r
     meeting.submit()
 
     allowed = present.map(client => may_review(meeting, client))
-    expect allowed == [first, second].map(since => since is :nothing_new)
+    expect allowed == [first, second].map(since => since is :nothing_new | :re_elected)
     expect may_review(meeting, meeting.board.bo) == (not allowed.has(true))
   })
 }
