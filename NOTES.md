@@ -35,6 +35,7 @@ The brief doesn't settle these. Each has the answer that the app gives today.
 ## Other rules
 - A term includes its first and last days. Days begin by the clock in London (share/calendar.stet).
 - Two terms with the same name can't overlap, whatever its case, spacing or invisible marks, and an account is linked to one term at most.
+- Terms with the same name are taken to be one person's. Someone who is re-elected can approve the minutes of their earlier term, once the secretary has moved their account to the new one.
 - A motion needs more votes for than against, or two thirds of the votes cast if the secretary says so. Those who abstain count towards the quorum, but not towards the majority.
 - A meeting lies within one day. Entries in the same minute go in the order that they were recorded.
 - A meeting has at most 500 entries.

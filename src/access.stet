@@ -5,7 +5,7 @@ import server/backend { Staff, Tx, User }
 import server/members { Members }
 import server/private_rows { Private }
 import ./board_time
-import ./book { Audience, Decision, Meeting, Trustee, Wording }
+import ./book { Audience, Decision, Meeting, Trustee, Wording, person_key }
 import ./roles { Role }
 import ./state { State }
 
@@ -88,8 +88,12 @@ fn disqualification(db: State, account_id: Text, rank: Int, minutes: Meeting, no
   none
 }
 
+// This goes by name, since someone who has been re-elected has their account on another term.
 fn attendees_accounts(db: State, minutes: Meeting) -> List<Text> {
-  minutes.attendees().filter_map(id => db.trustees.get(id)?.account_id)
+  names = minutes.attendees().filter_map(id => db.trustees.get(id)?.term.name)
+  people = Set.of(names.map(name => person_key(name)))
+  theirs = db.trustees.all().values().filter(trustee => people.has(person_key(trustee.term.name)))
+  theirs.filter_map(trustee => copy trustee.account_id)
 }
 
 pub fn meeting_to_review(db: State, user: User, tx: Tx, id: Str) -> Meeting {
