@@ -21,8 +21,11 @@ These hold for every mutation, and are also checked on every save (src/state.ste
 - Only a secretary or an admin changes the roll or what the minutes say.
 - Minutes are approved only by a trustee's account whose term is running that day, and that isn't one of their authors. Only a serving trustee, a secretary or an admin can make them a draft again.
 - Any account that changes what minutes say, even one word, is listed as an author, and is never taken off that list.
+- Each submission has a new revision, and no step of the sign-off is edited or removed.
 - Minutes are only approved if every decision that they refer to is then in the register.
 - What submitted minutes say doesn't change until they're a draft again. Approved minutes and saved decisions are never edited or removed.
+
+An approval only succeeds at the revision that its request names, and is signed with the name of the approver's account (src/approval.stet). That the page names the revision which they read is only tested.
 
 Approved minutes are sent as they were saved, and never show words from a draft (src/minutes.stet). They read the same to every reader of the book, whatever is changed later (src/permanence.stet). That includes the title of whatever a motion replaced, or would have. That second proof leaves out minutes that an earlier release approved while a failed motion's target wasn't in the register. Those show "A motion that isn't in the register", until it's entered there.
 

@@ -68,7 +68,12 @@ export mutation send_back(
 }
 
 export mutation approve(user: User, edit db: State, edit tx: Tx, id: Text, revision: Seen<Int>) {
-  claim if succeeds { db.is_approved(id) }
+  claim if succeeds { db.is_approved(id) and (old db).meetings.row(id)?.revision == revision.value }
+  claim if succeeds {
+    db.meetings.row(id)?.history.last() is some(step)
+      and step.kind is :approved
+      and step.name == (db.names.row(tx.user_id) else "")
+  }
 
   meeting = access.meeting_to_review(db, user, tx, id)
   check_waiting(meeting, revision)

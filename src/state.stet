@@ -134,6 +134,25 @@ pub State is saved_state.Stored {
     )
     proved require kept_reviewers
 
+    // So a revision that a trustee read can't come round again with other words.
+    move_on = meetings.all_changes(before.meetings, (_, was, now) => {
+      (some(earlier), some(later)) = (was, now) else return true
+      later.revision
+        >= earlier.revision + Int(earlier.stage is :draft and later.stage is :submitted)
+    })
+
+    kept_revisions = tx.keeps_rule("each submission has a new revision", move_on)
+    proved require kept_revisions
+
+    keep_their_steps = meetings.all_changes(before.meetings, (_, was, now) => {
+      (some(earlier), some(later)) = (was, now) else return true
+      earlier.history.size <= later.history.size
+        and later.history[..earlier.history.size] == earlier.history
+    })
+
+    kept_steps = tx.keeps_rule("the sign-off is only added to", keep_their_steps)
+    proved require kept_steps
+
     only_grows = decisions.all_old_rows(before.decisions, _ => false)
     kept_register = tx.keeps_rule("nothing in the register is edited or removed", only_grows)
     proved require kept_register

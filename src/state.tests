@@ -3,7 +3,7 @@
 import ../share/proceedings { Effect, Ending, Entry, Event, Motion, clock }
 import ../share/terms { Term }
 import ../share/voting { Count, Quorum, Votes }
-import ./book { Heading, Stage }
+import ./book { Heading, Stage, Step }
 import ./roll { day, since_2020 }
 
 // Returns the name of the rule that this edit breaks, if any, when it's made on 1 March 2027.
@@ -151,6 +151,37 @@ test "whoever writes minutes stays listed as an author" {
     db.wordings.put(("feb", "maps"), wording)
     _ = db.meetings.update("feb", meeting => meeting.add_author("tom"))
   }) is none
+}
+
+test "each submission has a new revision" {
+  rule = "each submission has a new revision"
+  var before = with_ann_present()
+  set_revision(edit before, 5)
+  expect broken_rule(before, "sam", :secretary, db => set_revision(edit db, 4)) == rule
+  expect broken_rule(before, "sam", :secretary, db => set_stage(edit db, :submitted)) == rule
+  expect broken_rule(before, "sam", :secretary, db => {
+    set_stage(edit db, :submitted)
+    set_revision(edit db, 6)
+  }) is none
+}
+
+fn set_revision(edit db: State, revision: Int) {
+  _ = db.meetings.update("feb", meeting => { meeting.revision = revision })
+}
+
+test "the sign-off is only added to" {
+  objection = Step { at: Clock.now(), name: "Bo", kind: :sent_back("Cy was late.") }
+  other = Step { ..objection, name: "Ann" }
+  var before = with_ann_present()
+  _ = before.meetings.update("feb", meeting => meeting.history.push(objection))
+  histories: List<List<Step>> = [[objection, other], [], [other], [other, objection]]
+  for index, history in histories {
+    broken = broken_rule(before, "sam", :secretary, db => {
+      _ = db.meetings.update("feb", meeting => { meeting.history = history })
+    })
+
+    expect broken == if index == 0 { none } else { some("the sign-off is only added to") }
+  }
 }
 
 // Ann, who is alone at the meeting, has voted for a motion. The minutes are waiting for approval.
