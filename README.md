@@ -27,7 +27,7 @@ These hold for every mutation, and are also checked on every save (src/state.ste
 
 An approval only succeeds at the revision that its request names, and is signed with the name of the approver's account (src/approval.stet). That the page names the revision which they read is only tested.
 
-Approved minutes are sent as they were saved, and never show words from a draft (src/minutes.stet). They read the same to every reader of the book, whatever is changed later (src/permanence.stet). That includes the title of whatever a motion replaced, or would have. That second proof leaves out minutes that an earlier release approved while a failed motion's target wasn't in the register. Those show "A motion that isn't in the register", until it's entered there.
+Approved minutes are sent as they were saved, with just the trustees who could vote on each motion, and never show words from a draft (src/minutes.stet). They read the same to every reader of the book, whatever is changed later (src/permanence.stet). That includes the title of whatever a motion replaced, or would have. That second proof leaves out minutes that an earlier release approved while a failed motion's target wasn't in the register. Those show "A motion that isn't in the register", until it's entered there.
 
 The register's queries agree with the saved decisions (src/register.stet):
 - The list has each decision once, with the latest meeting's first.

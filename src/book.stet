@@ -87,7 +87,7 @@ spec fn is_true_of(meeting: Meeting, moved: Moved) -> Bool {
   entry.id == id
     and entry.at == at
     and entry.event == :motion(motion)
-    and voters.size == proceedings.voters(meeting.entries[..position], motion.stood_aside).size
+    and identical(voters, proceedings.voters(meeting.entries[..position], motion.stood_aside))
     and outcome
       == voting.outcome(voters.size, meeting.heading.quorum, motion.majority, motion.votes)
 }
