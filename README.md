@@ -49,6 +49,7 @@ The proofs trust Stet's store and sign-in, and say nothing of a call that panics
 - No motion is in the register twice.
 - A decision is ended at most once, and by one that was made later, going by the date, the time and the order of the minutes. A cancellation is never ended.
 - Nobody is in the minutes outside their term.
+- Every motion and note has its wording. The register's proofs would let a decision that had lost its words pass for closed business.
 
 ## What's only tested
 - Everything on the page, and how a draft's or submitted minutes are sent to it.

@@ -174,7 +174,7 @@ pub State is saved_state.Stored {
 
   // These hold for all the rows, so a release also tests them on the data that it starts with.
   fn invariants(before: State, after: State, edit checks: saved_state.Checks) {
-    State { trustees, meetings, decisions, .. } = after
+    State { trustees, meetings, wordings, decisions, .. } = after
 
     votes_add_up = meetings.all_new_values(
       before.meetings,
@@ -234,6 +234,13 @@ pub State is saved_state.Stored {
 
     checks.guard_rule("a cancellation is never replaced or cancelled", spare_cancellations)
 
+    have_wordings = meetings.all_changes(before.meetings, (id, _, _) => after.has_wordings_of(id))
+      and wordings.all_changes(
+        before.wordings,
+        (key, _, now) => now is not none or after.has_wordings_of(key.0),
+      )
+    checks.guard_rule("every motion and note has its wording", have_wordings)
+
     minutes_fit_terms = meetings.all_changes(before.meetings, (_, _, saved) => {
       after.is_within_terms(saved else return true)
     })
@@ -283,6 +290,13 @@ pub fn State.was_trustee(self, trustee_id: Str, date: Date) -> Bool {
 
 fn State.is_within_terms(self, meeting: Meeting) -> Bool {
   meeting.trustees_named().all(id => @was_trustee(id, meeting.heading.date))
+}
+
+fn State.has_wordings_of(self, meeting_id: Text) -> Bool {
+  meeting = @meetings.get(meeting_id) else return true
+  meeting.entries.all(
+    entry => entry.event is not (:motion(_) | :note) or @wordings.has((meeting_id, entry.id))
+  )
 }
 
 // The number of the decision that a motion became.

@@ -57,6 +57,13 @@ test "nobody is in the minutes outside their term" {
   }) == rule
 }
 
+fn add_wording(edit db: State, meeting_id: Str, entry_id: Str) {
+  db.wordings.put((meeting_id, entry_id), Private("public", Wording {
+    title: "Maps",
+    text: "More.",
+  }))
+}
+
 fn add_motion(edit db: State, id: Str, in_favour: Count) {
   motion = Motion {
     majority: :simple,
@@ -66,6 +73,19 @@ fn add_motion(edit db: State, id: Str, in_favour: Count) {
 
   entry = Entry { id, at: clock("18:30"), event: :motion(motion) }
   _ = db.meetings.update("feb", meeting => meeting.entries.push(entry))
+  add_wording(edit db, "feb", id)
+}
+
+test "every motion and note has its wording" {
+  rule = "every motion and note has its wording"
+  var before = with_ann_present()
+  expect broken_rule(before, "sam", :secretary, db => {
+    append(edit db, "a", "18:00", :note)
+    db.wordings.remove(("feb", "a"))
+  }) == rule
+
+  add_motion(edit before, "maps", 1)
+  expect broken_rule(before, "sam", :secretary, db => db.wordings.remove(("feb", "maps"))) == rule
 }
 
 test "votes add up to the trustees who could vote" {
@@ -255,6 +275,7 @@ test "approved minutes refer only to decisions in the register" {
 
 fn append(edit db: State, id: Str, at: Str, event: Event) {
   _ = db.meetings.update("feb", meeting => meeting.entries.push(Entry { id, at: clock(at), event }))
+  if event is :note { add_wording(edit db, "feb", id) }
 }
 
 test "minutes go in order of time" {
@@ -295,6 +316,7 @@ fn rule_broken_by(motions: [Carried], numbered: [Int]) -> Text? {
     motion = Motion { majority: :simple, stood_aside: [], votes, ends }
     meeting.entries.push(Entry { id: "{index}", at: clock(at), event: :motion(motion) })
     before.meetings.put(id, meeting)
+    add_wording(edit before, id, "{index}")
   }
 
   broken_rule(before, "ann", :trustee, db => {
