@@ -3,12 +3,22 @@
 ## Open questions
 The brief doesn't settle these. Each has the answer that the app gives today.
 
-- **What is the required attendance?** The charity's governing document decides, so the secretary enters it for each meeting. The trustee who approves the minutes sees it.
+### To settle before a release
+Each of these lets a wrong record into the register, where it stays.
+
+- **May the secretary both invite trustees and link their accounts?** Yes. So a secretary can invite a second address of their own as "Ann", link it to an attendee, approve their own minutes and unlink it. The minutes then say "Approved by Ann", and trustees see no trace. The alternative is that only an admin invites and links, and admins don't write minutes.
+- **What is the required attendance?** The charity's governing document decides, so the secretary enters it for each meeting, and can lower it after a vote. A motion that had no quorum is then carried, and only the trustee who approves can notice. The alternative is one quorum, which an admin sets.
+- **May minutes be approved on the meeting's day, before the times that they record?** Yes, so a vote that's entered for 18:10 can be published at 09:00. The alternative is to wait until the last entry's time has passed.
+- **May a trustee read, and approve, closed business that they stood aside from?** Yes, since they may be the only one who can approve those minutes. The alternative is to hide it from them, and have someone else approve.
+- **Can approved minutes be corrected, or a published decision be closed afterwards?** No, so a secret that's published by mistake stays published. The board can pass a motion that replaces or cancels the decision. The alternative is to let a trustee withdraw its wording.
+- **What if minutes are written late, and end a decision that later, approved minutes have already ended?** The late ones can't say so, and their motion has to be recorded as a new decision, which then stays in force. The alternative is to let the register be amended.
+
+### Others
+- **May a meeting run past midnight?** No. A time such as 00:10 goes at the start of its day, so the rest has to be recorded as a second meeting.
+- **What if two meetings on one day each end a decision of the other?** Each waits for the other's approval, until the secretary merges them or takes a reference off.
 - **Does someone who stands aside count towards it?** No.
 - **Does the chair have a casting vote?** No, since the votes would then add up to more than the trustees. A tie is lost.
 - **May visitors know that closed business was decided?** Yes. They see its number, its date and which decision it ended. Otherwise a public decision would vanish with no explanation.
-- **May a trustee read closed business that they stood aside from?** Yes, since they may have to approve those minutes.
-- **Can approved minutes be corrected, or a published decision be closed afterwards?** No. The board can pass a motion that replaces or cancels the decision.
 - **Should minutes wait for an earlier meeting's, if only a motion that failed refers to them?** Yes. They show that motion's target, so they could otherwise change after approval. If the target has been removed, the secretary has to take the reference off the motion.
 
 ## Rules that must always hold
@@ -31,19 +41,21 @@ The brief doesn't settle these. Each has the answer that the app gives today.
 9. A decision is replaced or cancelled at most once, and only by one that was made later, even on the same day. A cancellation is never replaced or cancelled.
 10. Nobody is recorded at a meeting outside their term as a trustee.
 11. A meeting's entries are in order of time. Nobody arrives who is already in the room, or leaves who isn't.
+12. Every motion and note has its wording, and no step of a sign-off is edited or removed.
 
 ## Other rules
 - A term includes its first and last days. Days begin by the clock in London (share/calendar.stet).
 - Two terms with the same name can't overlap, whatever its case, spacing or invisible marks, and an account is linked to one term at most.
 - Terms with the same name are taken to be one person's. Someone who is re-elected can approve the minutes of their earlier term, once the secretary has moved their account to the new one.
 - A motion needs more votes for than against, or two thirds of the votes cast if the secretary says so. Those who abstain count towards the quorum, but not towards the majority.
-- A meeting lies within one day. Entries in the same minute go in the order that they were recorded.
+- A meeting lies within one day. Entries in the same minute go in the order that they were recorded. A correction leaves unchanged arrivals and departures in place, and puts a new one last in its minute, along with any of that trustee's that follow it.
 - A meeting has at most 500 entries.
 - A motion can be saved before it's counted. A change of attendance that upsets a count is refused, unless the secretary agrees to clear that count.
 - Notes, the names of those present and the titles of meetings are never shown to visitors.
 - Minutes can be submitted once the meeting's day has come, someone has arrived, and every motion that had a quorum has been counted. Until they're approved, the secretary can withdraw them, and a trustee can send them back with a reason.
 - The trustee who approves has to have been at the meeting, unless nobody who was there is able to. That leaves out secretaries, admins, authors of the minutes, and anyone whose term has ended or whose account is disabled or unlinked. Someone who hasn't accepted their invitation yet is waited for, until it's withdrawn.
+- If minutes change while a trustee has them open for approval, the trustee's next press is stopped once, with a warning.
 - Decisions are numbered in the order that their minutes are approved, and the register lists them by the date of the meeting.
 - A replacement is a standing decision, and a cancellation isn't. Cancelling a replacement doesn't bring back what it replaced.
 - A motion may refer to one that was carried earlier in the same meeting, or in minutes that aren't approved yet. Those have to be approved first, even if the later motion was lost or had no quorum. Minutes can't be submitted while any motion refers to one that came later, wasn't carried or has been removed.
-- If two carried motions end the same decision, the earlier one stands, unless the later one has already been approved. The other's minutes have to be corrected.
+- If two carried motions end the same decision, the earlier one stands, unless the later one has already been approved. The other's minutes have to be corrected. So a motion's form offers a decision until an approved motion, or one on an earlier day, has ended it.

@@ -20,7 +20,7 @@ These hold for every mutation, and are also checked on every save (src/state.ste
 - Each decision comes from a motion that had a quorum and its majority, in approved minutes. Every motion that approved minutes carried is in the register.
 - Only a secretary or an admin changes the roll or what the minutes say.
 - Minutes are approved only by a trustee's account whose term is running that day, and that isn't one of their authors. Only a serving trustee, a secretary or an admin can make them a draft again.
-- Any account that changes what minutes say, even one word, is listed as an author, and is never taken off that list.
+- Any account that changes what minutes say, even one word, is listed as an author, and is never taken off that list. A draft shows the names on the roll, and changing those doesn't make someone an author.
 - Each submission has a new revision, and no step of the sign-off is edited or removed.
 - Minutes are only approved if every decision that they refer to is then in the register.
 - What submitted minutes say doesn't change until they're a draft again. Approved minutes and saved decisions are never edited or removed.
@@ -53,13 +53,16 @@ The proofs trust Stet's store and sign-in, and say nothing of a call that panics
 
 ## What's only tested
 - Everything on the page, and how a draft's or submitted minutes are sent to it.
-- Which day it is in London, and that whoever approves was at the meeting.
+- Which day it is in London.
+- That whoever approves was at the meeting, unless nobody who was there is able to. The two queries that tell the page who may approve aren't in the proofs about outsiders.
+- That the roll has nobody twice at once, which it can only tell by their name.
 - That each route refuses the roles that it isn't for, and that the routes which aren't named above don't give closed wording away.
-- That a valid motion or approval is accepted. src/model.tests drafts, corrects and approves three meetings in random orders, and the server has to accept just what a plain model does.
+- That a valid motion or approval is accepted. src/model.tests drafts, corrects and approves three meetings in random orders, and the server has to accept and offer just what a plain model does.
 - Screens that are out of date, people acting at once, lost replies and restarts.
 
 ## What it takes on trust
-- The secretary invites trustees and links their accounts, so could make a second account and approve their own minutes. Every trustee can see the roll, and who approved what.
+- The secretary invites trustees and links their accounts, so could make a second account and approve their own minutes. The sign-off shows only the name that the secretary gave that account, so trustees couldn't tell.
+- The secretary enters each meeting's quorum. The proofs go by that figure, whatever the governing document says.
 - Any admin can demote or disable the others.
 - Nothing notices a secret that's typed into an open motion. The trustee who approves is told which motions will be published.
 - Closed business isn't encrypted in the data folder or its backups.
