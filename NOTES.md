@@ -4,7 +4,7 @@
 The brief doesn't settle these. Each has the answer that the app gives today.
 
 ### To settle before a release
-Each of these lets a wrong record into the register, where it stays.
+Each of these can do harm that can't be undone.
 
 - **May the secretary both invite trustees and link their accounts?** Yes. So a secretary can invite a second address of their own as "Ann", link it to an attendee, approve their own minutes and unlink it. The minutes then say "Approved by Ann", and trustees see no trace. The alternative is that only an admin invites and links, and admins don't write minutes.
 - **What is the required attendance?** The charity's governing document decides, so the secretary enters it for each meeting, and can lower it after a vote. A motion that had no quorum is then carried, and only the trustee who approves can notice. The alternative is one quorum, which an admin sets.

@@ -68,7 +68,10 @@ export mutation send_back(
 }
 
 export mutation approve(user: User, edit db: State, edit tx: Tx, id: Text, revision: Seen<Int>) {
-  claim if succeeds { db.is_approved(id) and (old db).meetings.row(id)?.revision == revision.value }
+  claim if succeeds {
+    db.is_approved(id) and (old db).meetings.row(id)?.revision == revision.value
+  }
+
   claim if succeeds {
     db.meetings.row(id)?.history.last() is some(step)
       and step.kind is :approved

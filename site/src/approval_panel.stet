@@ -22,7 +22,8 @@ pub view ApprovalPanel(meeting: Minutes, review_refusal: Text?) {
         }
       </div>
       if meeting.may_record {
-        // This starts afresh at each stage, so that being sent back isn't taken for an unseen change.
+        // This starts afresh at each stage, so that being sent back isn't taken for an unseen
+        // change.
         <SecretaryButton meeting={meeting} key={meeting.stage}/>
       } else if meeting.stage is :submitted and review_refusal is none {
         <ReviewButtons meeting={meeting} seen={@decision.seen}/>
