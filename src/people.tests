@@ -61,3 +61,12 @@ test "an admin can disable another, even the first, but not themselves" with sce
     expect ann.send(Server.people.set_disabled(ann_id, true)) fails e and e.kind is :forbidden
   })
 }
+
+test "a secretary can't make an account to approve their own minutes with" with scenarios {
+  play(() => {
+    (sam, _) = invited("Sam", :secretary)
+    inviting = Server.people.invite("Ann", "sams.other@example.com", :trustee)
+    expect sam.send(inviting) fails e and e.kind is :forbidden
+    expect sam.send(Server.people.list()).size == 2
+  })
+}
