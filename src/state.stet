@@ -65,10 +65,16 @@ pub State is saved_state.Stored {
   // is saved. Each `proved require` also has the prover show that no mutation breaks that rule.
   fn rules(before: State, after: State, edit tx: saved_state.Tx) {
     State { names, trustees, meetings, wordings, decisions } = after
-    is_secretary = tx.role >= Role.secretary.rank()
+    (is_secretary, is_admin) = (tx.role >= Role.secretary.rank(), tx.role >= Role.admin.rank())
 
     only_own_name = names.all_changes(before.names, (account_id, _, _) => account_id == tx.user_id)
-    tx.guard_rule("only a secretary sets someone else's name", only_own_name or is_secretary)
+    tx.guard_rule("only an admin sets someone else's name", only_own_name or is_admin)
+
+    are_same_links =
+      trustees.all_changes(before.trustees, (_, was, now) => was?.account_id == now?.account_id)
+    kept_links =
+      tx.keeps_rule("only an admin links or unlinks an account", is_admin or are_same_links)
+    proved require kept_links
 
     is_same_roll = trustees.all_changes(before.trustees, (_, _, _) => false)
     kept_roll = tx.keeps_rule("only a secretary changes the roll", is_secretary or is_same_roll)

@@ -15,11 +15,31 @@ fn broken_rule(before: State, user_id: Str, role: Role, make_edit: fn(edit State
   tx.broken_rule.map(rule => "{rule.text()}")
 }
 
-test "only a secretary sets someone else's name" {
+test "only an admin sets someone else's name" {
   expect broken_rule(State {}, "ann", :trustee, db => db.names.put("ann", "Ann")) is none
-  expect broken_rule(State {}, "sam", :secretary, db => db.names.put("ann", "Ann")) is none
-  expect broken_rule(State {}, "bo", :trustee, db => db.names.put("ann", "Ann"))
-    == "only a secretary sets someone else's name"
+  expect broken_rule(State {}, "al", :admin, db => db.names.put("ann", "Ann")) is none
+  role = each(Role.trustee, Role.secretary)
+  expect broken_rule(State {}, "bo", role, db => db.names.put("ann", "Ann"))
+    == "only an admin sets someone else's name"
+}
+
+test "only an admin links or unlinks an account" {
+  (rule, term) = ("only an admin links or unlinks an account", since_2020("Cy").term)
+  rows: List<Trustee?> = [
+    none,
+    Trustee { term },
+    Trustee { term, account_id: "cy" },
+    Trustee { term, account_id: "sam" },
+  ]
+  (was, now, role) = (rows[each(0..4)], rows[each(0..4)], each(Role.secretary, Role.admin))
+  var before = State {}
+  if was is some(row) { before.trustees.put("cy", row) }
+  broken = broken_rule(before, "sam", role, db => {
+    if now is some(row) { db.trustees.put("cy", row) } else { db.trustees.remove("cy") }
+  })
+
+  is_allowed = role is :admin or was?.account_id == now?.account_id
+  expect broken == if is_allowed { none } else { some(rule) }
 }
 
 test "only a secretary changes the roll" {
@@ -51,7 +71,7 @@ fn with_ann_present() -> State {
 
 test "nobody is in the minutes outside their term" {
   (before, rule) = (with_ann_present(), "nobody is in the minutes outside their term")
-  expect broken_rule(before, "sam", :secretary, db => db.trustees.remove("ann")) == rule
+  expect broken_rule(before, "al", :admin, db => db.trustees.remove("ann")) == rule
   expect broken_rule(before, "sam", :secretary, db => {
     _ = db.meetings.update("feb", meeting => { meeting.heading.date = day("2019-01-01") })
   }) == rule
