@@ -6,7 +6,6 @@ The brief doesn't settle these. Each has the answer that the app gives today.
 ### To settle before a release
 Each of these can do harm that can't be undone.
 
-- **May the secretary both invite trustees and link their accounts?** Yes. So a secretary can invite a second address of their own as "Ann", link it to an attendee, approve their own minutes and unlink it. The minutes then say "Approved by Ann", and trustees see no trace. The alternative is that only an admin invites and links, and admins don't write minutes.
 - **What is the required attendance?** The charity's governing document decides, so the secretary enters it for each meeting, and can lower it after a vote. A motion that had no quorum is then carried, and only the trustee who approves can notice. The alternative is one quorum, which an admin sets.
 - **May minutes be approved on the meeting's day, before the times that they record?** Yes, so a vote that's entered for 18:10 can be published at 09:00. The alternative is to wait until the last entry's time has passed.
 - **May a trustee read, and approve, closed business that they stood aside from?** Yes, since they may be the only one who can approve those minutes. The alternative is to hide it from them, and have someone else approve.
@@ -26,8 +25,8 @@ Each of these can do harm that can't be undone.
 ### Who may see and do what
 - **A visitor** reads the register, and nothing else. Nobody can create their own account.
 - **A trustee** also reads the meetings, the roll and closed business, while their account is linked to a term on the roll that is running. They approve minutes, or send them back.
-- **A secretary** reads everything, keeps the roll, records meetings and invites trustees. They can't approve minutes.
-- **An admin** can do what a secretary can, and gives out roles.
+- **A secretary** reads everything, keeps the roll's names and dates, and records meetings. They can't approve minutes, or choose which account is a trustee's.
+- **An admin** can do what a secretary can. Only an admin invites people, withdraws invitations, gives out roles, disables or enables accounts, and links or unlinks them, which includes removing a term that has one.
 
 ### The minute book
 1. Votes and abstentions add up to the trustees who were in the room and didn't stand aside.
@@ -46,7 +45,7 @@ Each of these can do harm that can't be undone.
 ## Other rules
 - A term includes its first and last days. Days begin by the clock in London (share/calendar.stet).
 - Two terms with the same name can't overlap, whatever its case, spacing or invisible marks, and an account is linked to one term at most.
-- Terms with the same name are taken to be one person's. Someone who is re-elected can approve the minutes of their earlier term, once the secretary has moved their account to the new one.
+- Terms with the same name are taken to be one person's. Someone who is re-elected can approve the minutes of their earlier term, once an admin has moved their account to the new one.
 - A motion needs more votes for than against, or two thirds of the votes cast if the secretary says so. Those who abstain count towards the quorum, but not towards the majority.
 - A meeting lies within one day. Entries in the same minute go in the order that they were recorded. A correction leaves unchanged arrivals and departures in place, and puts a new one last in its minute, along with any of that trustee's that follow it.
 - A meeting has at most 500 entries.

@@ -15,6 +15,13 @@ pub check Insider { pub readonly id: Text, rank: Int }
 
 pub fn may_record(rank: Int) -> Bool { rank >= Role.secretary.rank() }
 
+pub fn is_admin(rank: Int) -> Bool { rank >= Role.admin.rank() }
+
+// Inside a change, pass `tx.role`, since the rules' proofs only know the caller by that.
+pub fn check_admin(rank: Int, task: Str) {
+  if not is_admin(rank) { fail calls.forbidden("Only an admin can {task}.") }
+}
+
 pub fn Insider.may_record(self) -> Bool { may_record(@rank) }
 
 // A trustee's access ends with their term, even if nobody remembers to disable their account.
@@ -38,7 +45,7 @@ fn is_serving(db: State, account_id: Str, now: Moment) -> Bool {
 
 pub fn insider(db: State, user: User, now: Moment) -> Insider {
   find_insider(db, user, now) else fail calls.forbidden(
-    "The minute book is for serving trustees. If you are one, ask the secretary to link your account to the roll."
+    "The minute book is for serving trustees. If you are one, ask an admin to link your account to the roll."
   )
 }
 

@@ -53,7 +53,7 @@ test "no outsider learns closed business, even when it replaces a public decisio
   two_worlds.run(play, worlds => {
     meeting = Board().sit("2027-02-01")
     sam = meeting.board.sam
-    (former, _) = seated(sam, "Flo", last_day: day("2027-02-15"))
+    (former, _) = seated("Flo", last_day: day("2027-02-15"))
     open = meeting.move(proposed("18:10", "Pay scale", 3))
     closed = Proposal { ..replacing(open, proposed("18:20", "Raise", 3)), is_closed: true }
     other = Proposal { ..replacing(open, proposed("18:25", "Dismissal", 2, 1)), is_closed: true }
@@ -133,7 +133,7 @@ const only_for_members = """
 fn set_up_users(name: Str) -> Customer {
   admin = signed_in("admin")
   ((clerk, _), (off_the_roll, _)) = (invited("clerk-{name}", :secretary), invited("new-{name}"))
-  (trustee, trustee_id) = seated(admin, name)
+  (trustee, trustee_id) = seated(name)
   colleague_id = admin.send(Server.roll.add(since_2020("colleague-{name}")))
   make_a_decision(clerk, trustee, [trustee_id, colleague_id])
 
@@ -143,7 +143,7 @@ fn set_up_users(name: Str) -> Customer {
   expect signed_out.post("/_calls/sign_out", "").status() == 204
   (leaver, leaver_id) = invited("left-{name}", :secretary)
   admin.send(Server.people.set_disabled(leaver_id, true))
-  (former, _) = seated(admin, "former-{name}", last_day: day("2027-02-15"))
+  (former, _) = seated("former-{name}", last_day: day("2027-02-15"))
   Customer {
     people: [copy trustee],
     staff: [copy admin, copy clerk],

@@ -1,7 +1,6 @@
 // Signing in, and a user's own account. Everyone joins by invitation, in people.stet.
 import server/backend { Now, Password, Session, User }
 import ./access
-import ./roles { Role }
 import ./state { database, State }
 
 pub fn name_of(db: State, user_id: Str) -> Text { db.names.get(user_id) else "" }
@@ -20,7 +19,7 @@ export query me(user: User?, db: State, now: Now) -> Me? by anyone {
 
 export query my_name(user: User, db: State) -> Text { name_of(db, user.id) }
 
-export query is_admin(user: User) -> Bool { user.role >= Role.admin.rank() }
+export query is_admin(user: User) -> Bool { access.is_admin(user.role) }
 
 export mutation sign_in(edit session: Session, email: Text, password: Password) by anyone {
   safe to repeat

@@ -73,7 +73,7 @@ test "a secretary can't approve their minutes, even once they've become a truste
     expect admin.send(meeting.approval()) fails e and e.kind is :forbidden
 
     linking = Edit.of(since_2020("Cy"), since_2020("Cy", none, account_id))
-    _ = sam.send(Server.roll.update(meeting.board.ids_of("Cy")[0], linking))
+    _ = admin.send(Server.roll.update(meeting.board.ids_of("Cy")[0], linking))
     admin.send(Server.people.set_role(account_id, :trustee))
     expect sam.send(meeting.approval()) fails e and e.message.starts_with("You helped to write")
   })
@@ -82,7 +82,7 @@ test "a secretary can't approve their minutes, even once they've become a truste
 test "a trustee whose term has ended can't approve minutes or send them back" {
   play(() => {
     meeting = Board().meet("2027-02-01")
-    (flo, flo_id) = seated(meeting.board.sam, "Flo", last_day: day("2027-03-01"))
+    (flo, flo_id) = seated("Flo", last_day: day("2027-03-01"))
     meeting.board.sam.send(
       Server.attendance.record(meeting.id, [flo_id], :arrived, clock("18:00"), :not_agreed)
     )
@@ -120,7 +120,7 @@ test "a secretary who is also a trustee doesn't hold up their own minutes" {
     meeting = Board().meet("2027-02-01")
     sam = meeting.board.sam
     linking = Edit.of(since_2020("Cy"), since_2020("Cy", none, id_of(sam, "Sam")))
-    _ = sam.send(Server.roll.update(meeting.board.ids_of("Cy")[0], linking))
+    _ = signed_in("admin").send(Server.roll.update(meeting.board.ids_of("Cy")[0], linking))
     meeting.arrive("18:00", "Cy Di Ed")
     meeting.approve()
     expect meeting.minutes().stage is :approved
@@ -132,7 +132,7 @@ test "a trustee who is also the admin doesn't hold up minutes that they can't ap
     meeting = Board().meet("2027-02-01")
     sam = meeting.board.sam
     linking = Edit.of(since_2020("Cy"), since_2020("Cy", none, id_of(sam, "admin")))
-    _ = sam.send(Server.roll.update(meeting.board.ids_of("Cy")[0], linking))
+    _ = signed_in("admin").send(Server.roll.update(meeting.board.ids_of("Cy")[0], linking))
     meeting.arrive("18:00", "Cy Di Ed")
     meeting.approve()
     expect meeting.minutes().stage is :approved
@@ -172,7 +172,7 @@ type Since =
 // Puts someone on the roll and in the room, and returns their client.
 fn attendee(meeting: Sitting, name: Str, since: Since) -> TestClient {
   admin = signed_in("admin")
-  (client, id) = seated(admin, name)
+  (client, id) = seated(name)
   account_id = id_of(admin, name)
   admin.send(Server.attendance.record(meeting.id, [id], :arrived, clock("18:00"), :not_agreed))
 

@@ -19,7 +19,7 @@ pub data Board { sam: TestClient, ann: TestClient, bo: TestClient, ids: Map<Text
 
 pub fn Board.new() -> Board {
   (sam, _) = invited("Sam", :secretary)
-  ((ann, ann_id), (bo, bo_id)) = (seated(sam, "Ann"), seated(sam, "Bo"))
+  ((ann, ann_id), (bo, bo_id)) = (seated("Ann"), seated("Bo"))
   var ids = Map<Text, Text>()
   ids["Ann"] = ann_id
   ids["Bo"] = bo_id

@@ -1,6 +1,5 @@
-// What secretaries and admins do to other people's accounts. Each can change those of a lower rank,
-// and admins can also demote or disable each other. Nobody can change their own, so an admin is
-// always left.
+// What admins do to other people's accounts, which a secretary can only list. Admins can demote or
+// disable each other. Nobody can change their own, so an admin is always left.
 //
 // Nothing here sets a password or an address, since whoever can do that can sign in as anyone, and
 // read what's private to them. People choose their own passwords, by a link that's mailed to them.
@@ -9,6 +8,7 @@ import server/backend { After, Staff, Tx }
 import server/members
 import server/password_reset
 import ../share/terms { PersonName }
+import ./access
 import ./account
 import ./account_mail
 import ./roles
@@ -50,8 +50,7 @@ export query list(staff: Staff) -> List<Person> {
     is_on_roll: database.state().is_on_roll(member.id),
     is_invited: member.invited,
     is_disabled: member.disabled,
-    may_change: member.role < staff.role
-      or (member.role == staff.role and staff.role >= Role.admin.rank() and member.id != staff.id),
+    may_change: access.is_admin(staff.role) and member.id != staff.id,
   })
 }
 
@@ -59,11 +58,12 @@ export query list(staff: Staff) -> List<Person> {
 // Checking the mail settings needs a port, which a transaction can't use. So this returns `After`,
 // and Invitation's `save` is the transaction.
 export mutation invite(
-  _: Staff,
+  staff: Staff,
   name: PersonName,
   email: Text,
   role: Role,
 ) -> After<Invitation, ()> {
+  access.check_admin(staff.role, "invite people")
   account_mail.check_can_send()
   After(Invitation { name, email, role })
 }
@@ -72,7 +72,7 @@ data Invitation { name: PersonName, email: Text, role: Role }
 
 Invitation is backend.Change {
   fn save(self, staff: Staff, edit db: State, edit tx: Tx) {
-    if @role is not :trustee { roles.check_at_least(staff.role, :admin) }
+    access.check_admin(tx.role, "invite people")
     member = password_reset.invite(edit tx, @email, members.as_staff(staff), database)
     members.set_role(edit tx, member.id, @role.rank(), members.as_staff(staff), database)
     db.names.put(member.id, @name)
@@ -81,13 +81,14 @@ Invitation is backend.Change {
 
 // Removes someone who hasn't accepted, which ends their link and frees their address.
 export mutation withdraw(staff: Staff, edit db: State, edit tx: Tx, id: Text) {
+  access.check_admin(tx.role, "withdraw an invitation")
   members.withdraw_invitation(edit tx, id, members.as_staff(staff), database)
   db.names.remove(id)
   roll.unlink(edit db, id)
 }
 
 export mutation set_role(staff: Staff, edit _db: State, edit tx: Tx, id: Text, role: Role) {
-  roles.check_at_least(staff.role, :admin)
+  access.check_admin(tx.role, "give out roles")
   members.set_role(edit tx, id, role.rank(), members.as_staff(staff), database)
 }
 
@@ -99,6 +100,7 @@ export mutation set_disabled(
   id: Text,
   is_disabled: Bool,
 ) {
+  access.check_admin(tx.role, "disable or enable an account")
   if is_disabled {
     members.disable(edit tx, id, members.as_staff(staff), database)
   } else {

@@ -54,7 +54,7 @@ test "the register goes by the date of the meeting, and can be searched" with te
 test "closed business is read by serving trustees, and not by visitors or former ones" {
   play(() => {
     meeting = Board().sit("2027-02-01")
-    (flo, _) = seated(meeting.board.sam, "Flo", last_day: day("2027-03-01"))
+    (flo, _) = seated("Flo", last_day: day("2027-03-01"))
     _ = meeting.move(Proposal { ..proposed("18:10", "Pay", 3), is_closed: true })
     meeting.approve()
     expect flo.send(Server.register.list())[0].resolution?.title == "Pay"

@@ -57,9 +57,13 @@ export mutation update(
 }
 
 // This is for a name that was added by mistake. Someone who leaves gets a last day instead.
-export mutation remove(_: Staff, edit db: State, id: Text, seen: Seen<Details>) {
+export mutation remove(_: Staff, edit db: State, edit tx: Tx, id: Text, seen: Seen<Details>) {
   trustee = saved_trustee(db, id)
   seen.check_unchanged(Details(trustee))
+  if trustee.account_id is not none {
+    access.check_admin(tx.role, "remove a trustee whose account is linked")
+  }
+
   if dates_in_minutes(db, id).first() is some(date) { fail needed_on(trustee.term, date) }
   db.trustees.remove(id)
 }
@@ -86,6 +90,10 @@ fn saved_trustee(db: State, id: Str) -> Trustee {
 }
 
 fn save(edit db: State, tx: Tx, id: Str, details: Details) {
+  if details.account_id != db.trustees.get(id)?.account_id {
+    access.check_admin(tx.role, "link or unlink an account")
+  }
+
   check_term(db, id, details.term)
   if details.account_id is some(account_id) { check_account(db, tx, id, account_id) }
   db.trustees.put(id, Trustee { term: details.term, account_id: details.account_id })

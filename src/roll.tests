@@ -2,7 +2,7 @@ import test_tabs { css }
 import server/scenarios { TestClient, wait }
 import ./account { signed_in }
 import ./main { play }
-import ./people { invited }
+import ./people { id_of, invited }
 
 with scenarios
 
@@ -13,9 +13,9 @@ pub fn since_2020(name: Str, last_day: Date? = none, account_id: Text? = none) -
 }
 
 // Puts someone on the roll with an account. Returns their client and their id on the roll.
-pub fn seated(secretary: TestClient, name: Str, last_day: Date? = none) -> (TestClient, Text) {
+pub fn seated(name: Str, last_day: Date? = none) -> (TestClient, Text) {
   (trustee, account_id) = invited(name)
-  (trustee, secretary.send(Server.roll.add(since_2020(name, last_day, account_id))))
+  (trustee, signed_in("admin").send(Server.roll.add(since_2020(name, last_day, account_id))))
 }
 
 test "the secretary adds a trustee, ends their term and removes them" with test_tabs {
@@ -46,7 +46,7 @@ test "the secretary adds a trustee, ends their term and removes them" with test_
 
 test "a trustee reads the book to the end of their last day, and no longer" {
   play(() => {
-    (ann, _) = seated(signed_in("admin"), "Ann", last_day: day("2027-03-01"))
+    (ann, _) = seated("Ann", last_day: day("2027-03-01"))
     expect not ann.send(Server.roll.list()).may_edit
     wait(15h)
     expect ann.send(Server.roll.list()) fails e and e.kind is :forbidden
@@ -105,5 +105,67 @@ test "withdrawing an invitation unlinks it from the roll" {
     _ = admin.send(Server.roll.add(since_2020("Ann", none, account_id)))
     admin.send(Server.people.withdraw(account_id))
     expect admin.send(Server.roll.list()).trustees[0].details.account_id is none
+  })
+}
+
+test "an admin changes accounts and their links, and a secretary can't" {
+  play(() => {
+    (admin, (sam, sam_id), (_, ann_id)) =
+      (signed_in("admin"), invited("Sam", :secretary), seated("Ann"))
+    admin.send(Server.people.invite("Gil", "gil@example.com", :trustee))
+    (account_id, gil) = (id_of(admin, "Ann"), id_of(admin, "Gil"))
+    linked = since_2020("Ann", none, account_id)
+    choice = each(0..8)
+    if choice == 2 { admin.send(Server.people.set_disabled(account_id, true)) }
+    for client in [sam, admin] {
+      before = (sam.send(Server.people.list()), sam.send(Server.roll.list()))
+      reply = match choice {
+        0 => client.post_call(Server.people.invite("Hal", "hal@example.com", :trustee))
+        1 => client.post_call(Server.people.set_disabled(account_id, true))
+        2 => client.post_call(Server.people.set_disabled(account_id, false))
+        3 => client.post_call(Server.people.withdraw(gil))
+        4 => client.post_call(Server.roll.add(since_2020("Gil", none, gil)))
+        5 => client.post_call(Server.roll.update(ann_id, Edit.of(linked, since_2020("Ann"))))
+        6 => client.post_call(
+          Server.roll.update(ann_id, Edit.of(linked, since_2020("Ann", none, sam_id)))
+        )
+        else => client.post_call(Server.roll.remove(ann_id, Seen.of(linked)))
+      }
+
+      is_same = before == (sam.send(Server.people.list()), sam.send(Server.roll.list()))
+      expect (reply.status(), is_same) == if client == admin { (200, false) } else { (403, true) }
+    }
+  })
+}
+
+test "the secretary keeps the roll's names and dates, and leaves its accounts alone"
+    with test_tabs {
+  play(() => {
+    ((sam, _), _) = (invited("Sam", :secretary), seated("Ann"))
+    tab = sam.open_tab("/trustees")
+    tab.click("Edit Ann")
+    expect tab.is_visible("Only an admin can link or unlink their account.")
+    expect tab.count(css("dialog select")) == 0
+    tab.type("Full name", "Ann Lee")
+    tab.type("Last day in office", "2027-12-31")
+    tab.click("Save")
+    expect tab.texts(css("tbody td"))[..5]
+      == ["Ann Lee", "Serving", "1 January 2020", "31 December 2027", "Ann"]
+
+    tab.click("Accounts")
+    expect tab.is_visible("ann@example.com")
+    expect not tab.is_visible("Invite someone") and not tab.is_visible("Change ann@example.com")
+  })
+}
+
+test "an admin links an account on the roll's form" with test_tabs {
+  play(() => {
+    (admin, _) = (signed_in("admin"), invited("Ann"))
+    _ = admin.send(Server.roll.add(since_2020("Ann Lee")))
+    tab = admin.open_tab("/trustees")
+    tab.click("Edit Ann Lee")
+    tab.type(css("dialog select"), "Ann (ann@example.com)")
+    tab.click("Save")
+    expect tab.texts(css("tbody td"))[4] == "Ann"
   })
 }

@@ -1,5 +1,5 @@
-// The secretary's list of accounts. For anyone else the query is refused, and they get the error
-// page.
+// The list of accounts, which a secretary reads and an admin changes. For anyone else the query is
+// refused, and they get the error page.
 import icons { Icon }
 import extra/data_table
 import widgets/menus
@@ -34,26 +34,28 @@ view PeopleScreen() at "/people" in Wide {
     <hgroup>
       <h1>"Accounts"</h1>
       <p>
-        "Invite a trustee here, and then link their account to their place on "
+        "An admin invites each trustee, and then links their account to their place on "
         <a href="/trustees">"the roll"</a> "."
       </p>
     </hgroup>
-    <button class="primary" on.click={@is_inviting = true}>
-      <Icon name={icons.plus}/>"Invite someone"
-    </button>
+    if @is_admin {
+      <button class="primary" on.click={@is_inviting = true}>
+        <Icon name={icons.plus}/>"Invite someone"
+      </button>
+    }
   </header>
   <data_table.DataTable table={@table} label="People with accounts">
     view cell(person, field) {
       match field {
         "role" => "{role_label(person.role)}"
         "access" => <Access person={person}/>
-        "actions" => if person.may_change { <PersonMenu person={person} is_admin={@is_admin}/> }
+        "actions" => if person.may_change { <PersonMenu person={person}/> }
         else => "{@table.cell_text(person, field)}"
       }
     }
   </data_table.DataTable>
   if @is_inviting {
-    <InviteForm is_admin={@is_admin} on.close={@is_inviting = false}/>
+    <InviteForm on.close={@is_inviting = false}/>
   }
 }
 
@@ -69,10 +71,10 @@ view Access(person: Person) {
   }
 }
 
-view PersonMenu(person: Person, is_admin: Bool) {
+view PersonMenu(person: Person) {
   <menus.Menu class="ghost icon small" aria-label="Change {person.email}">
     view label() { <Icon name={icons.ellipsis}/> }
-    for role in Role.all.filter(it => is_admin and it != person.role) key role {
+    for role in Role.all.filter(it => it != person.role) key role {
       <menus.MenuItem on.click={await Server.people.set_role(person.id, role)}>
         "Make {role.name}"
       </menus.MenuItem>
@@ -88,7 +90,7 @@ view PersonMenu(person: Person, is_admin: Bool) {
   </menus.Menu>
 }
 
-view InviteForm(is_admin: Bool, on.close) {
+view InviteForm(on.close) {
   <FormDialog title="A new account" on.close={on.close()}>
     <form
       on.submit={
@@ -103,14 +105,12 @@ view InviteForm(is_admin: Bool, on.close) {
       <label>
         "Their role"
         <select name="role">
-          for role in Role.all.filter(it => is_admin or it is :trustee) key role {
+          for role in Role.all {
             <option value={role}>{role_label(role)}</option>
           }
         </select>
       </label>
-      if is_admin {
-        <p class="muted">"An admin can demote or disable any other admin, including you."</p>
-      }
+      <p class="muted">"An admin can demote or disable any other admin, including you."</p>
       <footer><FormButtons submit="Invite" on.cancel={on.close()}/></footer>
     </form>
   </FormDialog>

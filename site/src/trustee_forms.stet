@@ -2,6 +2,7 @@
 import calls
 import editing { Draft }
 import widgets/dialog
+import ../../src/account
 import ../../src/people
 import ../../src/roll { Details, Listed }
 import ./parts { Field, FormButtons, FormDialog }
@@ -58,13 +59,16 @@ pub view TrusteeEditor(trustee: Listed, on.close) {
 
 view TrusteeFields(edit details: Draft<Details>) {
   live accounts = Server.people.list()
+  live is_admin = Server.account.is_admin()
 
   <Field label="Full name" value={edit @details.term.name} required autocomplete="off"/>
   <div class="field-row">
     <Field label="First day in office" type="date" value={edit @details.term.first_day} required/>
     <Field label="Last day in office" type="date" value={edit @details.term.last_day}/>
   </div>
-  if @accounts is some(accounts) {
+  if @is_admin == false {
+    <p class="muted">"Only an admin can link or unlink their account."</p>
+  } else if @is_admin == true and @accounts is some(accounts) {
     <label>
       "Account"
       <select value={edit @details.account_id}>
