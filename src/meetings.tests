@@ -1,7 +1,7 @@
 import test_tabs { css, open_tab }
 import server/scenarios
 import ./account { sign_in_by_form }
-import ./board { Board }
+import ./board { Board, proposed }
 import ./main { play }
 
 with scenarios
@@ -51,5 +51,17 @@ test "a trustee signs in to the list of meetings, but can't add one" with test_t
     expect not tab.is_visible("New meeting")
     expect board.ann.send(Server.meetings.add(january.minutes().heading)) fails e
       and e.kind is :forbidden
+  })
+}
+
+test "the secretary can't lower the quorum to carry a motion" {
+  play(() => {
+    meeting = Board().meet("2027-02-01")
+    meeting.arrive("18:00", "Ann Bo")
+    _ = meeting.move(proposed("18:10", "Maps", 2))
+    (sam, heading) = (meeting.board.sam, meeting.minutes().heading)
+    lowering = Edit.of(heading, Heading { ..heading, quorum: 2 })
+    expect sam.send(Server.meetings.update(meeting.id, lowering)) fails e and e.kind is :forbidden
+    expect meeting.outcomes() == [:no_quorum]
   })
 }
