@@ -7,6 +7,7 @@ import server/saved_state
 import server/store
 import ../share/proceedings
 import ../share/terms { PersonName }
+import ../share/voting { Quorum }
 import ./board_time
 import ./book { Decision, Meeting, Trustee, Wording }
 import ./roles { Role }
@@ -33,6 +34,9 @@ pub type State {
   // By account id. Show these to others, and not email addresses.
   pub names: store.Table<Text, PersonName> = store.Table(),
   pub trustees: store.Table<Text, Trustee, store.InMemory, TrusteeIndexes> = store.Table(),
+
+  // The board's quorum, from its governing document. Each new meeting takes a copy.
+  pub quorum: Quorum? = none,
   pub meetings: store.Table<Text, Meeting> = store.Table(),
 
   // By meeting and entry. Each is owned by its Audience, and only access.stet can look inside.
@@ -64,7 +68,7 @@ pub State is saved_state.Stored {
   // This runs after every change, whichever mutation or job made it. If a rule is broken, nothing
   // is saved. Each `proved require` also has the prover show that no mutation breaks that rule.
   fn rules(before: State, after: State, edit tx: saved_state.Tx) {
-    State { names, trustees, meetings, wordings, decisions } = after
+    State { names, trustees, quorum, meetings, wordings, decisions } = after
     (is_secretary, is_admin) = (tx.role >= Role.secretary.rank(), tx.role >= Role.admin.rank())
 
     only_own_name = names.all_changes(before.names, (account_id, _, _) => account_id == tx.user_id)
@@ -87,6 +91,17 @@ pub State is saved_state.Stored {
     kept_writers =
       tx.keeps_rule("only a secretary writes minutes", is_secretary or are_same_minutes)
     proved require kept_writers
+
+    have_their_quorum = meetings.all_changes(before.meetings, (_, was, now) => {
+      figure = now?.heading.quorum else return true
+      if was is some(earlier) { figure == earlier.heading.quorum } else { figure == quorum }
+    })
+
+    kept_quorum = tx.keeps_rule(
+      "only an admin chooses a quorum",
+      is_admin or (quorum == before.quorum and have_their_quorum),
+    )
+    proved require kept_quorum
 
     meetings_hold_still = meetings.all_changes(before.meetings, (_, was, now) => match was?.stage {
       some(:approved) => false

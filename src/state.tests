@@ -55,14 +55,31 @@ fn february(quorum: Quorum = 1) -> Meeting {
 }
 
 test "only a secretary writes minutes" {
-  expect broken_rule(State {}, "sam", :secretary, db => db.meetings.put("feb", february())) is none
-  expect broken_rule(State {}, "ann", :trustee, db => db.meetings.put("feb", february()))
+  before = State { quorum: 1 }
+  expect broken_rule(before, "sam", :secretary, db => db.meetings.put("feb", february())) is none
+  expect broken_rule(before, "ann", :trustee, db => db.meetings.put("feb", february()))
     == "only a secretary writes minutes"
+}
+
+test "only an admin chooses a quorum" {
+  role = each(Role.secretary, Role.admin)
+  refusal: Text? = if role is :admin { none } else { "only an admin chooses a quorum" }
+  var before = State {}
+  expect broken_rule(before, "sam", role, db => { db.quorum = 3 }) == refusal
+  expect broken_rule(before, "sam", role, db => db.meetings.put("feb", february(3))) == refusal
+
+  before.quorum = 3
+  expect broken_rule(before, "sam", role, db => db.meetings.put("feb", february(3))) is none
+  expect broken_rule(before, "sam", role, db => db.meetings.put("feb", february(2))) == refusal
+
+  // Not even the board's own figure may be given to a meeting that has another.
+  before.meetings.put("feb", february(4))
+  expect broken_rule(before, "sam", role, db => db.meetings.put("feb", february(3))) == refusal
 }
 
 // Ann is on the roll, and has come to February's meeting.
 fn with_ann_present() -> State {
-  var db = State {}, meeting = february()
+  var db = State { quorum: 1 }, meeting = february()
   meeting.entries.push(Entry { id: "in", at: clock("18:00"), event: :arrival("ann") })
   db.trustees.put("ann", Trustee { term: since_2020("Ann").term, account_id: "ann" })
   db.meetings.put("feb", meeting)
