@@ -6,7 +6,6 @@ The brief doesn't settle these. Each has the answer that the app gives today.
 ### To settle before a release
 Each of these can do harm that can't be undone.
 
-- **What is the required attendance?** The charity's governing document decides, so the secretary enters it for each meeting, and can lower it after a vote. A motion that had no quorum is then carried, and only the trustee who approves can notice. The alternative is one quorum, which an admin sets.
 - **May minutes be approved on the meeting's day, before the times that they record?** Yes, so a vote that's entered for 18:10 can be published at 09:00. The alternative is to wait until the last entry's time has passed.
 - **May a trustee read, and approve, closed business that they stood aside from?** Yes, since they may be the only one who can approve those minutes. The alternative is to hide it from them, and have someone else approve.
 - **Can approved minutes be corrected, or a published decision be closed afterwards?** No, so a secret that's published by mistake stays published. The board can pass a motion that replaces or cancels the decision. The alternative is to let a trustee withdraw its wording.
@@ -41,11 +40,13 @@ Each of these can do harm that can't be undone.
 10. Nobody is recorded at a meeting outside their term as a trustee.
 11. A meeting's entries are in order of time. Nobody arrives who is already in the room, or leaves who isn't.
 12. Every motion and note has its wording, and no step of a sign-off is edited or removed.
+13. A secretary can't choose a meeting's quorum. An admin sets the board's, a new meeting takes the figure that's set then, and only an admin can change a draft's.
 
 ## Other rules
 - A term includes its first and last days. Days begin by the clock in London (share/calendar.stet).
 - Two terms with the same name can't overlap, whatever its case, spacing or invisible marks, and an account is linked to one term at most.
 - Terms with the same name are taken to be one person's. Someone who is re-elected can approve the minutes of their earlier term, once an admin has moved their account to the new one.
+- No meeting can be added until the board has a quorum. Changing that leaves existing meetings alone, and those that an earlier release saved keep their figures.
 - A motion needs more votes for than against, or two thirds of the votes cast if the secretary says so. Those who abstain count towards the quorum, but not towards the majority.
 - A meeting lies within one day. Entries in the same minute go in the order that they were recorded. A correction leaves unchanged arrivals and departures in place, and puts a new one last in its minute, along with any of that trustee's that follow it.
 - A meeting has at most 500 entries.

@@ -9,7 +9,7 @@ A charity board's minute book, written in Stet. The secretary records who came a
 
 1. Sign in as the admin. Under **Accounts**, invite a secretary and at least one trustee. The admin is trusted, so should be someone other than the secretary.
 2. Under **Trustees**, put the board on the roll, and link each account to its trustee.
-3. Under **Meetings**, record a meeting, and submit it for that trustee to approve.
+3. Under **Meetings**, set the board's quorum. The secretary can then record a meeting, and submit it for that trustee to approve.
 
 With no settings, it starts with an empty register and no accounts.
 
@@ -19,6 +19,7 @@ These hold for every mutation, and are also checked on every save (src/state.ste
 - Saved minutes are in order of time, so who could vote goes by the clock. Nobody arrives who is already in the room, or leaves who isn't. The order of entries within one minute is only tested.
 - Each decision comes from a motion that had a quorum and its majority, in approved minutes. Every motion that approved minutes carried is in the register.
 - Only a secretary or an admin changes the roll or what the minutes say, and only an admin changes which account is linked to a term.
+- Only an admin sets the board's quorum or changes a meeting's. A meeting that a secretary adds has the board's.
 - Minutes are approved only by a trustee's account whose term is running that day, and that isn't one of their authors. Only a serving trustee, a secretary or an admin can make them a draft again.
 - Any account that changes what minutes say, even one word, is listed as an author, and is never taken off that list. A draft shows the names on the roll, and changing those doesn't make someone an author.
 - Each submission has a new revision, and no step of the sign-off is edited or removed.
@@ -62,7 +63,7 @@ The proofs trust Stet's store and sign-in, and say nothing of a call that panics
 
 ## What it takes on trust
 - An admin invites trustees and links their accounts, so could make a second account and approve minutes with it, and trustees couldn't tell. That's why the admin shouldn't be the secretary. An earlier release let secretaries invite and link, so after an upgrade, check each address under **Accounts**.
-- The secretary enters each meeting's quorum. The proofs go by that figure, whatever the governing document says.
+- An admin enters the quorum. The proofs go by that figure, whatever the governing document says.
 - Any admin can demote or disable the others.
 - Nothing notices a secret that's typed into an open motion. The trustee who approves is told which motions will be published.
 - Closed business isn't encrypted in the data folder or its backups.

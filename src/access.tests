@@ -7,8 +7,7 @@ import ../share/stays
 import ./account { address_of, signed_in }
 import ./approval
 import ./attendance { Attendance }
-import ./board { Board, Sitting, proposed, replacing }
-import ./book { Heading }
+import ./board { Board, Sitting, occasion, proposed, replacing, set_quorum }
 import ./main { play }
 import ./meetings
 import ./minutes { Minutes }
@@ -109,7 +108,7 @@ fn try_to_write(meeting: Sitting, outsiders: [TestClient]) {
 }
 
 // List what a lower role may use after `except`, so that a route that's added later is refused too.
-const only_for_admins = "/_calls/people/* except /_calls/people/list"
+const only_for_admins = "/_calls/people/* /_calls/meetings/set_quorum except /_calls/people/list"
 
 const only_for_staff = """
   /_calls/* except /_calls/account/* /_calls/reset/* /_calls/session /_calls/sign_out
@@ -135,6 +134,7 @@ fn set_up_users(name: Str) -> Customer {
   ((clerk, _), (off_the_roll, _)) = (invited("clerk-{name}", :secretary), invited("new-{name}"))
   (trustee, trustee_id) = seated(name)
   colleague_id = admin.send(Server.roll.add(since_2020("colleague-{name}")))
+  set_quorum(admin, 1)
   make_a_decision(clerk, trustee, [trustee_id, colleague_id])
 
   admin.send(Server.people.invite("unsure-{name}", address_of("unsure-{name}"), :trustee))
@@ -161,8 +161,7 @@ fn set_up_users(name: Str) -> Customer {
 
 // The test can't find its own way through all of these steps, so this shows it each request.
 fn make_a_decision(clerk: TestClient, trustee: TestClient, trustee_ids: List<Text>) {
-  heading = Heading { title: "Board meeting", date: day("2027-02-01"), place: "", quorum: 1 }
-  id = clerk.send(Server.meetings.add(heading))
+  id = clerk.send(Server.meetings.add(occasion("2027-02-01")))
   clerk.send(Server.attendance.record(id, trustee_ids, :arrived, clock("18:00"), :not_agreed))
   _ = clerk.send(Server.motions.add(id, proposed("18:10", "Maps", 2)))
   clerk.send(Server.attendance.record(id, trustee_ids, :left, clock("19:00"), :not_agreed))

@@ -324,7 +324,7 @@ test "however minutes change under a trustee's screen, they're told before they 
     match each(0..3) {
       0 => _ = meeting.move(proposed("18:10", "A rise for Sam", 3))
       1 => meeting.leave("18:05", "Cy")
-      else => _ = board.sam.send(Server.meetings.update(meeting.id, Edit.of(heading, Heading {
+      else => _ = board.admin.send(Server.meetings.update(meeting.id, Edit.of(heading, Heading {
         ..heading,
         quorum: 1,
       })))

@@ -1,13 +1,14 @@
 // A board of five and its secretary, for the other tests' scenes.
-import calls { ExportCall, Seen }
+import calls { Edit, ExportCall, Seen }
 import test_tabs { BrowserTab }
 import server/scenarios { TestClient }
 import ../share/proceedings { clock }
 import ../share/voting { Count, Outcome, Quorum, Tally }
+import ./account { signed_in }
 import ./approval
 import ./attendance { Direction, Recount }
-import ./book { Heading, Title }
-import ./meetings
+import ./book { Title }
+import ./meetings { Occasion }
 import ./minutes { Minutes }
 import ./motions { Proposal }
 import ./people { invited }
@@ -15,7 +16,13 @@ import ./roll { day, seated, since_2020 }
 
 // Ann, Bo, Cy, Di and Ed are the trustees. The first two have accounts, and so does Sam, the
 // secretary.
-pub data Board { sam: TestClient, ann: TestClient, bo: TestClient, ids: Map<Text, Text> }
+pub data Board {
+  admin: TestClient,
+  sam: TestClient,
+  ann: TestClient,
+  bo: TestClient,
+  ids: Map<Text, Text>,
+}
 
 pub fn Board.new() -> Board {
   (sam, _) = invited("Sam", :secretary)
@@ -24,7 +31,7 @@ pub fn Board.new() -> Board {
   ids["Ann"] = ann_id
   ids["Bo"] = bo_id
   for name in ["Cy", "Di", "Ed"] { ids[name] = sam.send(Server.roll.add(since_2020(name))) }
-  Board { sam, ann, bo, ids }
+  Board { admin: signed_in("admin"), sam, ann, bo, ids }
 }
 
 // Takes names with spaces between them.
@@ -35,9 +42,18 @@ pub fn Board.ids_of(self, names: Str) -> List<Text> {
 // A meeting that Sam is recording.
 pub data Sitting { board: Board, id: Text }
 
+pub fn set_quorum(admin: TestClient, quorum: Quorum) {
+  saved = admin.send(Server.meetings.list()).quorum
+  _ = admin.send(Server.meetings.set_quorum(Edit.of(saved, some(quorum))))
+}
+
+pub fn occasion(date: Str) -> Occasion {
+  Occasion { title: "Board meeting", date: day(date), place: "The map room" }
+}
+
 pub fn Board.meet(self, date: Str, quorum: Quorum = 3) -> Sitting {
-  heading = Heading { title: "Board meeting", date: day(date), place: "The map room", quorum }
-  Sitting { board: self, id: @sam.send(Server.meetings.add(heading)) }
+  set_quorum(@admin, quorum)
+  Sitting { board: self, id: @sam.send(Server.meetings.add(occasion(date))) }
 }
 
 // A meeting at which Ann, Bo and Cy have arrived at 18:00, which is just a quorum.

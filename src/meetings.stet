@@ -1,9 +1,11 @@
-// The list of meetings, and their headings.
+// The list of meetings, their headings, and the quorum that a new one takes.
 import calls { Edit, Seen }
 import fields
+import time { Date }
 import server/backend { Now, Staff, Tx, User }
+import ../share/voting { Quorum }
 import ./access
-import ./book { Heading, Meeting, Stage }
+import ./book { Heading, Meeting, Place, Stage, Title }
 import ./drafting
 import ./state { State }
 
@@ -19,7 +21,7 @@ pub data Summary {
 pub Summary is fields.Fields
 
 // The latest meeting comes first.
-pub data Contents { meetings: List<Summary>, may_record: Bool, has_trustees: Bool }
+pub data Contents { meetings: List<Summary>, quorum: Quorum?, may_record: Bool, has_trustees: Bool }
 
 export query list(user: User, db: State, now: Now) -> Contents {
   reader = access.insider(db, user, now)
@@ -37,12 +39,30 @@ export query list(user: User, db: State, now: Now) -> Contents {
 
   Contents {
     meetings: summaries.sorted_by(summary => summary.heading.date).reversed(),
+    quorum: db.quorum,
     may_record: reader.may_record(),
     has_trustees: not access.roll(db, reader).is_empty(),
   }
 }
 
-export mutation add(_: Staff, edit db: State, edit tx: Tx, heading: Heading) -> Text {
+export mutation set_quorum(
+  _: Staff,
+  edit db: State,
+  edit tx: Tx,
+  change: Edit<Quorum?>,
+) -> Quorum? {
+  access.check_admin(tx.role, "set the board's quorum")
+  db.quorum = change.over(db.quorum) else fail calls.invalid("Enter the quorum.")
+  db.quorum
+}
+
+// The part of a heading that the secretary chooses.
+pub data Occasion { title: Title, date: Date, place: Place }
+
+export mutation add(_: Staff, edit db: State, edit tx: Tx, occasion: Occasion) -> Text {
+  quorum = db.quorum
+    else fail calls.invalid("An admin has to set the board's quorum before a meeting can be added.")
+  heading = Heading { title: occasion.title, date: occasion.date, place: occasion.place, quorum }
   id = tx.new_id()
   db.meetings.insert(id, Meeting { heading, authors: [tx.user_id] })
   id
@@ -57,6 +77,10 @@ export mutation update(
 ) -> Heading {
   meeting = drafting.draft(db, id)
   heading = change.over(meeting.heading)
+  if heading.quorum != meeting.heading.quorum {
+    access.check_admin(tx.role, "change a meeting's quorum")
+  }
+
   drafting.save(edit db, tx, id, Meeting { ..meeting, heading })
   heading
 }

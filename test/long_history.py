@@ -61,7 +61,7 @@ def add_trustee(admin, number, account_id):
 
 def hold_meeting(admin, trustee, board, date, motions, replaced):
     """The first motion replaces `replaced`, if there is one. Returns that motion's id."""
-    meeting = admin.call("meetings/add", heading={"title": "Board", "date": date, "place": "", "quorum": 5})
+    meeting = admin.call("meetings/add", occasion={"title": "Board", "date": date, "place": ""})
     admin.call("attendance/record", id=meeting, trustee_ids=board, direction="arrived", at="18:00", recount="not_agreed")
     proposal = {
         "at": "18:30",
@@ -95,6 +95,7 @@ def check():
     trustee, account_id = invite_trustee(admin)
     board = [add_trustee(admin, number, None if number else account_id) for number in range(TRUSTEES)]
 
+    admin.call("meetings/set_quorum", change={"was": None, "now": 5})
     latest = None
     for date in DATES:
         latest = hold_meeting(admin, trustee, board, date, MOTIONS, latest)

@@ -2,15 +2,17 @@
 import icons { Icon }
 import extra/data_table
 import ../../share/calendar { day_text }
+import ../../src/account
 import ../../src/approval
 import ../../src/meetings { Summary }
-import ./heading_forms { NewMeeting }
+import ./heading_forms { NewMeeting, QuorumEditor }
 import ./layout { Wide }
 import ./parts { StageBadge }
 
 view MeetingsScreen() at "/meetings" in Wide {
   live contents = await Server.meetings.list()
   live waiting = await Server.approval.waiting()
+  live is_admin = await Server.account.is_admin()
   live columns = [
     data_table.column("heading.title", "Meeting", cell_class: "wrap", also_shows: [
       "heading.place",
@@ -23,22 +25,34 @@ view MeetingsScreen() at "/meetings" in Wide {
   ]
   live table = data_table.table(@contents.meetings, meeting => meeting.id, @columns)
   var is_adding = false
+  var is_setting_quorum = false
 
   <title>"Meetings"</title>
   <header>
     <hgroup>
       <h1>"Meetings"</h1>
       <p>"A meeting's decisions enter the register once a trustee has approved its minutes."</p>
+      if @contents.quorum is some(quorum) { <p>"The board's quorum is {quorum}."</p> }
     </hgroup>
     if @contents.may_record {
-      <button class="primary" on.click={@is_adding = true}>
-        <Icon name={icons.plus}/>"New meeting"
-      </button>
+      <div class="row">
+        if @is_admin {
+          <button on.click={@is_setting_quorum = true}>"Set the quorum"</button>
+        }
+        <button class="primary" disabled={@contents.quorum is none} on.click={@is_adding = true}>
+          <Icon name={icons.plus}/>"New meeting"
+        </button>
+      </div>
     }
   </header>
   if not @contents.has_trustees {
     <div class="alert">
       <p>"Begin by putting the board on the " <a href="/trustees">"roll of trustees"</a> "."</p>
+    </div>
+  }
+  if @contents.may_record and @contents.quorum is none {
+    <div class="alert">
+      <p>"An admin has to set the board's quorum before a meeting can be added."</p>
     </div>
   }
   for meeting in @waiting {
@@ -58,6 +72,9 @@ view MeetingsScreen() at "/meetings" in Wide {
   </data_table.DataTable>
   if @is_adding {
     <NewMeeting latest={@contents.meetings.first()?.heading} on.close={@is_adding = false}/>
+  }
+  if @is_setting_quorum {
+    <QuorumEditor quorum={@contents.quorum} on.close={@is_setting_quorum = false}/>
   }
 }
 
