@@ -31,6 +31,16 @@ test "minutes can't be submitted early, empty or with a vote uncounted" {
   })
 }
 
+test "a vote at 18:10 can't be submitted that morning" {
+  play(() => {
+    meeting = Board().sit("2027-03-01")
+    _ = meeting.move(proposed("18:10", "Maps", 3))
+    expect meeting.submit() fails e
+      and e.message
+        == "These minutes have to wait until 18:10 on 1 March 2027, the time of their last entry."
+  })
+}
+
 test "minutes that are waiting or approved can't be changed, even after a restart" {
   play(() => {
     meeting = Board().sit("2027-02-01")
