@@ -147,6 +147,19 @@ pub State is saved_state.Stored {
     )
     proved require kept_approvers
 
+    clock = board_time.local(tx.now)
+    have_happened = meetings.all_changes(before.meetings, (_, _, now) => {
+      meeting = now else return true
+      meeting.stage is :draft
+        or meeting.entries.all(
+          entry => (meeting.heading.date, entry.at) <= (clock.date, clock.time)
+        )
+    })
+
+    kept_times =
+      tx.keeps_rule("minutes are only submitted or approved once they've happened", have_happened)
+    proved require kept_times
+
     only_reviews =
       meetings.all_changes(before.meetings, (_, was, _) => is_trustee and was?.stage == :submitted)
     kept_reviewers = tx.keeps_rule(

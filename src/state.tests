@@ -191,6 +191,37 @@ test "a trustee only approves minutes or sends them back during their term" {
   }
 }
 
+test "minutes are only submitted or approved once they've happened" {
+  (date, at, has_happened) = each(
+    ("2027-02-28", "23:59", true),
+    ("2027-03-01", "12:00", true),
+    ("2027-03-01", "12:01", false),
+    ("2027-03-02", "00:00", false),
+  )
+
+  expected: Text? = if has_happened {
+    none
+  } else {
+    "minutes are only submitted or approved once they've happened"
+  }
+
+  var before = State {}, meeting = february()
+  meeting.heading.date = day(date)
+  before.trustees.put("ann", Trustee { term: since_2020("Ann").term, account_id: "ann" })
+  before.meetings.put("feb", meeting)
+  append(edit before, "in", "00:00", :arrival("ann"))
+  append(edit before, "last", at, each(Event.note, Event.departure("ann")))
+  expect broken_rule(before, "sam", :secretary, db => {
+    set_stage(edit db, :submitted)
+    set_revision(edit db, 1)
+  }) == expected
+
+  // An earlier release may have let them be submitted too soon.
+  set_stage(edit before, :submitted)
+  expect broken_rule(before, "ann", :trustee, db => set_stage(edit db, :approved)) == expected
+  expect broken_rule(before, "ann", :trustee, db => set_stage(edit db, :draft)) is none
+}
+
 test "whoever writes minutes stays listed as an author" {
   rule = "whoever writes minutes stays listed as an author"
   wording = Private("public", Wording { title: "A", text: "B" })
