@@ -6,7 +6,6 @@ The brief doesn't settle these. Each has the answer that the app gives today.
 ### To settle before a release
 Each of these can do harm that can't be undone.
 
-- **May minutes be approved on the meeting's day, before the times that they record?** Yes, so a vote that's entered for 18:10 can be published at 09:00. The alternative is to wait until the last entry's time has passed.
 - **May a trustee read, and approve, closed business that they stood aside from?** Yes, since they may be the only one who can approve those minutes. The alternative is to hide it from them, and have someone else approve.
 - **Can approved minutes be corrected, or a published decision be closed afterwards?** No, so a secret that's published by mistake stays published. The board can pass a motion that replaces or cancels the decision. The alternative is to let a trustee withdraw its wording.
 - **What if minutes are written late, and end a decision that later, approved minutes have already ended?** The late ones can't say so, and their motion has to be recorded as a new decision, which then stays in force. The alternative is to let the register be amended.
@@ -41,6 +40,7 @@ Each of these can do harm that can't be undone.
 11. A meeting's entries are in order of time. Nobody arrives who is already in the room, or leaves who isn't.
 12. Every motion and note has its wording, and no step of a sign-off is edited or removed.
 13. A secretary can't choose a meeting's quorum. An admin sets the board's, a new meeting takes the figure that's set then, and only an admin can change a draft's.
+14. Minutes aren't submitted or approved until the time of their last entry has come, by the clock in London.
 
 ## Other rules
 - A term includes its first and last days. Days begin by the clock in London (share/calendar.stet).
@@ -52,7 +52,7 @@ Each of these can do harm that can't be undone.
 - A meeting has at most 500 entries.
 - A motion can be saved before it's counted. A change of attendance that upsets a count is refused, unless the secretary agrees to clear that count.
 - Notes, the names of those present and the titles of meetings are never shown to visitors.
-- Minutes can be submitted once the meeting's day has come, someone has arrived, and every motion that had a quorum has been counted. Until they're approved, the secretary can withdraw them, and a trustee can send them back with a reason.
+- Minutes can be submitted once someone has arrived, and every motion that had a quorum has been counted. If it's too soon, they say which time they wait for. Until they're approved, the secretary can withdraw them, and a trustee can send them back with a reason.
 - The trustee who approves has to have been at the meeting, unless nobody who was there is able to. That leaves out secretaries, admins, authors of the minutes, and anyone whose term has ended or whose account is disabled or unlinked. Someone who hasn't accepted their invitation yet is waited for, until it's withdrawn.
 - If minutes change while a trustee has them open for approval, the trustee's next press is stopped once, with a warning.
 - Decisions are numbered in the order that their minutes are approved, and the register lists them by the date of the meeting.

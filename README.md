@@ -22,6 +22,7 @@ These hold for every mutation, and are also checked on every save (src/state.ste
 - Only an admin sets the board's quorum or changes a meeting's. A meeting that a secretary adds has the board's.
 - Minutes are approved only by a trustee's account whose term is running that day, and that isn't one of their authors. Only a serving trustee, a secretary or an admin can make them a draft again.
 - Any account that changes what minutes say, even one word, is listed as an author, and is never taken off that list. A draft shows the names on the roll, and changing those doesn't make someone an author.
+- Minutes are only submitted or approved once the time of each entry has come.
 - Each submission has a new revision, and no step of the sign-off is edited or removed.
 - Minutes are only approved if every decision that they refer to is then in the register.
 - What submitted minutes say doesn't change until they're a draft again. Approved minutes and saved decisions are never edited or removed.
@@ -54,7 +55,7 @@ The proofs trust Stet's store and sign-in, and say nothing of a call that panics
 
 ## What's only tested
 - Everything on the page, and how a draft's or submitted minutes are sent to it.
-- Which day it is in London.
+- Which day and time it is in London.
 - That whoever approves was at the meeting, unless nobody who was there is able to. The two queries that tell the page who may approve aren't in the proofs about outsiders.
 - That the roll has nobody twice at once, which it can only tell by their name.
 - That each route refuses the roles that it isn't for, so that only an admin invites, disables or enables anyone, and that the routes which aren't named above don't give closed wording away.

@@ -42,7 +42,7 @@ export query waiting(user: User, now: Now) -> List<Waiting> {
 export mutation submit(_: Staff, edit db: State, edit tx: Tx, id: Text, revision: Seen<Int>) {
   var meeting = drafting.draft(db, id)
   revision.check_unchanged(meeting.revision, message: changed_message)
-  obstacles.check_none(db, id, meeting, board_time.today(tx.now))
+  obstacles.check_none(db, id, meeting, board_time.local(tx.now))
   meeting.board = roll.board_on(db, meeting.heading.date)
   meeting.add_author(tx.user_id)
   save_step(edit db, tx, id, meeting, :submitted)
@@ -80,7 +80,7 @@ export mutation approve(user: User, edit db: State, edit tx: Tx, id: Text, revis
 
   meeting = access.meeting_to_review(db, user, tx, id)
   check_waiting(meeting, revision)
-  obstacles.check_none(db, id, meeting, board_time.today(tx.now))
+  obstacles.check_none(db, id, meeting, board_time.local(tx.now))
   spec submitted = meeting
   save_step(edit db, tx, id, meeting, :approved)
   prove db.meetings.row(id) is some(saved) and identical(saved.motions(), submitted.motions())

@@ -41,6 +41,41 @@ test "a vote at 18:10 can't be submitted that morning" {
   })
 }
 
+fn time_until(utc: Str) -> Duration {
+  (time.parse(utc) else panic("that isn't a time")) - Clock.now()
+}
+
+test "minutes wait for their last entry by the clock in London, which in summer is ahead of UTC" {
+  (date, at, too_soon, due) = each(
+    ("2027-07-01", "18:10", "2027-07-01T17:09:55Z", "2027-07-01T17:10:00Z"),
+    ("2027-06-30", "23:59", "2027-06-30T22:58:55Z", "2027-06-30T23:00:00Z"),
+    ("2027-03-02", "18:10", "2027-03-01T19:00:00Z", "2027-03-02T18:10:00Z"),
+  )
+
+  play(() => {
+    wait(time_until(too_soon) - 1m)
+    meeting = Board().sit(date)
+    meeting.leave(at, "Cy")
+    wait(time_until(too_soon))
+    expect meeting.submit() fails e and e.message.contains("until {at} on")
+    wait(time_until(due))
+    meeting.approve()
+  })
+}
+
+test "the page says which time the minutes wait for, and then lets them be submitted"
+    with test_tabs {
+  play(() => {
+    meeting = Board().meet("2027-03-01")
+    meeting.arrive("09:02", "Ann")
+    tab = meeting.open_as(meeting.board.sam)
+    expect tab.has_text(css(".obstacles"), "until 09:02") and tab.is_disabled("Submit for approval")
+    wait(125s)
+    tab.click("Submit for approval")
+    expect meeting.minutes().stage is :submitted
+  })
+}
+
 test "minutes that are waiting or approved can't be changed, even after a restart" {
   play(() => {
     meeting = Board().sit("2027-02-01")

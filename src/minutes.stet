@@ -56,7 +56,7 @@ export query get(user: User, db: State, now: Now, id: Text) -> Minutes {
     notes: notes_of(db, reader, id, meeting),
     stage: meeting.stage,
     history: meeting.history,
-    obstacles: obstacles.find(db, id, meeting, board_time.today(now)),
+    obstacles: obstacles.find(db, id, meeting, board_time.local(now)),
     may_record: reader.may_record(),
     may_edit: reader.may_record() and is_draft,
   }

@@ -2,7 +2,7 @@
 // rules in NOTES.md. The server has to accept and refuse just what the model does.
 import calls { Edit, ExportCall, Seen }
 import random
-import server/scenarios { anonymous, kill, start }
+import server/scenarios { anonymous, kill, start, wait }
 import ../share/proceedings { Effect }
 import ./approval
 import ./board { Board, Sitting, proposed, replacing }
@@ -141,6 +141,7 @@ fn Model.check(self, sittings: [Sitting]) {
 test "the minute book agrees with a plain model" (seed: u16) {
   set_time_limit(2m)
   play(() => {
+    wait(10h)  // The last of the meetings is this evening.
     board = Board()
     sittings = ["2027-01-04", "2027-02-01", "2027-03-01"].map(date => board.sit(date))
     var model = Model {}, rng = random.new(seed)

@@ -1,6 +1,6 @@
 import calls { Edit, Seen }
 import test_tabs { BrowserTab, css, open_tab }
-import server/scenarios { anonymous }
+import server/scenarios { anonymous, wait }
 import ./board { Board, proposed, replacing, cancelling }
 import ./main { play }
 import ./register
@@ -27,6 +27,7 @@ test "a replacement takes over on approval, and cancelling it revives nothing" {
     ending = march.move(cancelling(new_rate, proposed("18:10", "No mileage", 3)))
     expect march.move(cancelling(ending, proposed("18:20", "Undo", 3))) fails e
       and e.message.contains("a cancellation")
+    wait(10h)
     march.approve()
     expect in_force().is_empty()
   })
@@ -152,6 +153,7 @@ test "when two sets of minutes replace one decision, the earlier meeting's stand
     blue = january.move(proposed("18:10", "Blue", 3))
     january.approve()
     _ = march.move(replacing(blue, proposed("18:10", "Green", 3)))
+    wait(10h)
     march.submit()
     _ = february.move(replacing(blue, proposed("18:10", "Red", 3)))
     expect board.bo.send(march.approval()) fails e and e.message.contains("on 1 February 2027")
@@ -169,6 +171,7 @@ test "minutes that are written late can't end what approved ones already have" {
     _ = (january.move(proposed("18:20", "Maps", 3)), january.move(proposed("18:30", "Van", 0, 3)))
     january.approve()
     _ = march.move(replacing(blue, proposed("18:10", "Green", 3)))
+    wait(10h)
     march.approve()
 
     february = board.sit("2027-02-01")
