@@ -122,6 +122,8 @@ pub fn register_reader(db: State, user: User?, now: Moment) -> Insider? {
 
 // A visitor passes none as the reader, and gets none for closed business.
 pub fn wording(db: State, reader: Insider?, meeting_id: Str, entry_id: Str) -> Wording? {
+  claim if reader is some(known) and must_hide(db, known.id, meeting_id, entry_id) { result is none }
+
   unseal(reader, try db.wordings.get((meeting_id, entry_id)))
 }
 
@@ -145,4 +147,23 @@ pub spec fn saved_words(db: State, meeting_id: Text, entry_id: Text) -> Wording?
 
 pub spec fn is_saved_closed(db: State, meeting_id: Text, entry_id: Text) -> Bool {
   db.wordings.row((meeting_id, entry_id))?.owner != "public"
+}
+
+// Whether this is a closed motion that the account's owner stood aside from, in any of their terms.
+pub spec fn must_hide(db: State, account_id: Text, meeting_id: Text, motion_id: Text) -> Bool {
+  meeting = db.meetings.row(meeting_id) else return false
+  is_saved_closed(db, meeting_id, motion_id) and any entry in meeting.entries {
+    entry.id == motion_id
+      and entry.event is :motion(motion)
+      and any trustee_id in motion.stood_aside { is_their_term(db, account_id, trustee_id) }
+  }
+}
+
+spec fn is_their_term(db: State, account_id: Text, trustee_id: Text) -> Bool {
+  trustee = db.trustees.row(trustee_id) else return false
+  any id: Text {
+    db.trustees.row(id) is some(theirs)
+      and theirs.account_id == account_id
+      and person_key(theirs.term.name) == person_key(trustee.term.name)
+  }
 }

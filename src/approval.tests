@@ -185,7 +185,7 @@ test "a trustee who is also the admin doesn't hold up minutes that they can't ap
 }
 
 // Ends their term on the day of the meeting, and moves their account to a new one.
-fn re_elect(name: Str, trustee_id: Text) {
+pub fn re_elect(name: Str, trustee_id: Text) {
   admin = signed_in("admin")
   account_id = id_of(admin, name)
   ending = Edit.of(since_2020(name, none, account_id), since_2020(name, day("2027-02-01")))
@@ -244,7 +244,7 @@ fn attendee(meeting: Sitting, name: Str, since: Since) -> TestClient {
 }
 
 // Tries sending the minutes back, which asks the same of someone as approving and can be undone.
-fn may_review(meeting: Sitting, client: TestClient) -> Bool {
+pub fn may_review(meeting: Sitting, client: TestClient) -> Bool {
   client.send(Server.approval.send_back(meeting.id, meeting.seen(), "No.")) catch refusal {
     expect refusal.kind is :forbidden | :signed_out
     return false

@@ -1,10 +1,18 @@
 // What a trustee who stood aside from closed business may read and approve.
-import server/scenarios { TestClient }
-import ./board { Board, Sitting, proposed }
-import ./book { Title }
+import calls { Edit, Seen }
+import server/scenarios
+import server/two_worlds
+import ../share/proceedings { clock }
+import ../share/voting { Tally }
+import ./approval { may_review, re_elect }
+import ./attendance
+import ./board { Board, Sitting, proposed, replacing }
+import ./book { Stage, Title }
 import ./main { play }
 import ./minutes
 import ./motions { Proposal }
+import ./people { id_of }
+import ./roll { seated }
 
 with scenarios
 
@@ -27,5 +35,99 @@ test "Bo can't read or approve a complaint that he stood aside from" {
     bo = meeting.board.bo
     expect not bo.post_call(Server.minutes.get(meeting.id)).contains("Complaint")
     expect bo.send(meeting.approval()) fails e and e.kind is :forbidden
+  })
+}
+
+// This plays a scene twice, with another title, words and votes, and fails if any route then sends
+// Bo something different.
+test "whoever stood aside learns nothing of a closed motion, at any stage or in any role" {
+  set_time_limit(5m)
+  (stage, since) = each(
+    (Stage.draft, "nothing"),
+    (Stage.draft, "made secretary"),
+    (Stage.submitted, "nothing"),
+    (Stage.approved, "nothing"),
+    (Stage.approved, "re-elected"),
+  )
+
+  two_worlds.run(play, worlds => {
+    meeting = four_attend()
+    Board { admin, sam, bo, .. } = meeting.board
+    complaint = without(meeting, "Bo", "18:10", "Complaint")
+    other = Proposal {
+      ..without(meeting, "Bo", "18:10", "Dismissal"),
+      tally: Tally { in_favour: 2, against: 1, abstaining: 0 },
+    }
+
+    _ = worlds.secretly_either(
+      owner: sam,
+      outsiders: [bo],
+      () => sam.post_call(Server.motions.add(meeting.id, complaint)),
+      () => sam.post_call(Server.motions.add(meeting.id, other)),
+    )
+
+    // Open motions refer to it, at this meeting and the next.
+    id = copy meeting.minutes().motions[0].id
+    _ = meeting.move(replacing(id, proposed("18:20", "An apology", 1, 3)))
+    _ = meeting.board.sit("2027-02-08").move(replacing(id, proposed("18:10", "A new code", 3)))
+    if stage is :submitted { meeting.submit() }
+    if stage is :approved { meeting.approve() }
+    if since == "re-elected" { re_elect("Bo", meeting.board.ids_of("Bo")[0]) }
+    if since == "made secretary" {
+      admin.send(Server.people.set_role(id_of(admin, "Bo"), :secretary))
+    }
+
+    // A right guess mustn't be answered differently from a wrong one.
+    _ = bo.post_call(Server.motions.update(meeting.id, id, Edit.of(complaint, complaint)))
+    _ = bo.post_call(Server.motions.remove(meeting.id, id, Seen.of(complaint)))
+  })
+}
+
+// Where a trustee stands towards a meeting's closed business.
+data Position { came: Bool, stood_aside: Bool, is_disabled: Bool }
+
+fn Position.claim_to_review(self) -> Int {
+  if @is_disabled { 0 } else { 1 + Int(@came) + 2 * Int(not @stood_aside) }
+}
+
+test "minutes go to those with no conflict first, and then to those who came" (
+  positions: [Position; 3],
+) {
+  set_time_limit(2m)
+  play(() => {
+    meeting = Board().meet("2027-02-01")
+    Board { admin, sam, ann, bo, .. } = meeting.board
+    (flo, flo_id) = seated("Flo")
+    (names, clients) = (["Ann", "Bo", "Flo"], [ann, bo, flo])
+    ids = meeting.board.ids_of("Ann Bo") + [flo_id]
+    meeting.arrive("18:00", "Cy")
+    for i, position in positions {
+      if position.came {
+        sam.send(
+          Server.attendance.record(meeting.id, [ids[i]], :arrived, clock("18:00"), :not_agreed)
+        )
+      }
+
+      if position.is_disabled {
+        admin.send(Server.people.set_disabled(id_of(admin, names[i]), true))
+      }
+    }
+
+    // Everyone stands aside from an open motion, which makes no difference.
+    uncounted = Proposal { ..proposed("17:00", "Maps", 0), tally: Tally(none) }
+    _ = meeting.move(Proposal { ..uncounted, stood_aside: ids })
+    for i, position in positions {
+      stood_aside: List<Text> = if position.stood_aside { [ids[i]] } else { [] }
+      _ = meeting.move(Proposal { ..uncounted, is_closed: true, stood_aside })
+    }
+
+    meeting.submit()
+    best = positions.map(it => it.claim_to_review()).max()
+    for i, position in positions {
+      if position.is_disabled { continue }
+      is_due = position.claim_to_review() == best
+      expect clients[i].send(Server.approval.waiting()).size == Int(is_due)
+      expect may_review(meeting, clients[i]) == is_due
+    }
   })
 }
