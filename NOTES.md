@@ -6,7 +6,6 @@ The brief doesn't settle these. Each has the answer that the app gives today.
 ### To settle before a release
 Each of these can do harm that can't be undone.
 
-- **May a trustee read, and approve, closed business that they stood aside from?** Yes, since they may be the only one who can approve those minutes. The alternative is to hide it from them, and have someone else approve.
 - **Can approved minutes be corrected, or a published decision be closed afterwards?** No, so a secret that's published by mistake stays published. The board can pass a motion that replaces or cancels the decision. The alternative is to let a trustee withdraw its wording.
 - **What if minutes are written late, and end a decision that later, approved minutes have already ended?** The late ones can't say so, and their motion has to be recorded as a new decision, which then stays in force. The alternative is to let the register be amended.
 
@@ -23,7 +22,8 @@ Each of these can do harm that can't be undone.
 ### Who may see and do what
 - **A visitor** reads the register, and nothing else. Nobody can create their own account.
 - **A trustee** also reads the meetings, the roll and closed business, while their account is linked to a term on the roll that is running. They approve minutes, or send them back.
-- **A secretary** reads everything, keeps the roll's names and dates, and records meetings. They can't approve minutes, or choose which account is a trustee's.
+- **A trustee who stood aside** from a closed motion never gets its title, words or votes, anywhere. That lasts if they're re-elected, and holds even if they're also a secretary or an admin.
+- **A secretary** reads the whole book, keeps the roll's names and dates, and records meetings. They can't approve minutes, or choose which account is a trustee's.
 - **An admin** can do what a secretary can. Only an admin invites people, withdraws invitations, gives out roles, disables or enables accounts, and links or unlinks them, which includes removing a term that has one.
 
 ### The minute book
@@ -33,7 +33,7 @@ Each of these can do harm that can't be undone.
 4. Only a motion that was carried, in minutes that were approved, becomes a decision.
 5. Only a secretary or an admin writes minutes or changes the roll.
 6. Only a serving trustee approves minutes, and never someone who helped to write them.
-7. Minutes don't change while they wait for approval, and approved minutes never change. Nor does what a reader is shown of them.
+7. Minutes don't change while they wait for approval, and approved minutes never change. They read the same to everyone, but for what's hidden from a trustee who stood aside.
 8. Nothing in the register is ever edited or removed.
 9. A decision is replaced or cancelled at most once, and only by one that was made later, even on the same day. A cancellation is never replaced or cancelled.
 10. Nobody is recorded at a meeting outside their term as a trustee.
@@ -51,6 +51,9 @@ Each of these can do harm that can't be undone.
 - A meeting lies within one day. Entries in the same minute go in the order that they were recorded. A correction leaves unchanged arrivals and departures in place, and puts a new one last in its minute, along with any of that trustee's that follow it.
 - A meeting has at most 500 entries.
 - A motion can be saved before it's counted. A change of attendance that upsets a count is refused, unless the secretary agrees to clear that count.
+- Whoever stood aside from closed business sees in the minutes its time, its outcome, its number, who could vote and who stood aside, but not which decision it refers to. In the register they see what a visitor does. Standing aside from an open motion hides nothing.
+- A secretary or an admin who stood aside from a closed motion can record it, but another has to edit or remove it.
+- Every trustee reads the notes, and the reasons for sending minutes back. Both forms say so.
 - Notes, the names of those present and the titles of meetings are never shown to visitors.
 - Minutes can be submitted once someone has arrived, and every motion that had a quorum has been counted. If it's too soon, they say which time they wait for. Until they're approved, the secretary can withdraw them, and a trustee can send them back with a reason.
 - The trustee who approves has to have been at the meeting, unless nobody who was there is able to. That leaves out secretaries, admins, authors of the minutes, and anyone whose term has ended or whose account is disabled or unlinked. Someone who hasn't accepted their invitation yet is waited for, until it's withdrawn.

@@ -24,6 +24,10 @@ pub fn Event.trustee_id(self) -> Text? {
   }
 }
 
+pub fn Event.stood_aside(self) -> List<Text> {
+  if self is :motion(motion) { copy motion.stood_aside } else { [] }
+}
+
 pub data Entry { key id: Text, at: TimeOfDay, event: Event }
 
 // Who is in the room once these entries have happened.

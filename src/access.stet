@@ -95,10 +95,18 @@ fn disqualification(db: State, account_id: Text, rank: Int, minutes: Meeting, no
   none
 }
 
-// This goes by name, since someone who has been re-elected has their account on another term.
 fn attendees_accounts(db: State, minutes: Meeting) -> List<Text> {
-  names = minutes.attendees().filter_map(id => db.trustees.get(id)?.term.name)
-  people = Set.of(names.map(name => person_key(name)))
+  accounts_of(db, minutes.attendees().keys())
+}
+
+// This goes by name, since someone who has been re-elected has their account on another term.
+fn accounts_of(db: State, trustee_ids: [Text]) -> List<Text> {
+  claim every account_id: Text {
+    result.has(account_id) == any id in trustee_ids { is_their_term(db, account_id, id) }
+  }
+
+  if trustee_ids.is_empty() { return [] }
+  people = trustee_ids.filter_map(id => db.trustees.get(id)).map(it => person_key(it.term.name))
   theirs = db.trustees.all().values().filter(trustee => people.has(person_key(trustee.term.name)))
   theirs.filter_map(trustee => copy trustee.account_id)
 }
@@ -120,23 +128,60 @@ pub fn register_reader(db: State, user: User?, now: Moment) -> Insider? {
   find_insider(db, try user, now)
 }
 
-// A visitor passes none as the reader, and gets none for closed business.
+// This is the only way to look inside a saved wording, as main.stet claims. An outsider passes none
+// as the reader.
 pub fn wording(db: State, reader: Insider?, meeting_id: Str, entry_id: Str) -> Wording? {
-  claim if reader is some(known) and must_hide(db, known.id, meeting_id, entry_id) { result is none }
+  claim result
+    == if may_read(db, reader?.id, meeting_id, entry_id) {
+      saved_words(db, meeting_id, entry_id)
+    } else {
+      none
+    }
 
-  unseal(reader, try db.wordings.get((meeting_id, entry_id)))
+  stored = try db.wordings.get((meeting_id, entry_id))
+  is_for_board = reader is some(known) and not is_hidden(db, known, meeting_id, entry_id)
+  audience: Str = if is_for_board { stored.owner } else { Audience.public.name }
+  stored.read(private_rows.read_as(audience))
+}
+
+// Gives none if it's hidden from this reader.
+pub fn motion_wording(db: State, reader: Insider, meeting_id: Str, motion_id: Str) -> Wording? {
+  claim (result is none) == must_hide(db, reader.id, meeting_id, motion_id)
+  claim result is none or result == saved_words(db, meeting_id, motion_id)
+
+  words = wording(db, reader, meeting_id, motion_id)
+  if words is none and not is_hidden(db, reader, meeting_id, motion_id) {
+    panic("every motion has a wording")
+  }
+
+  words
+}
+
+// Closed business is hidden from whoever stood aside from it, even if they're a secretary or an
+// admin.
+pub fn is_hidden(db: State, reader: Insider, meeting_id: Str, motion_id: Str) -> Bool {
+  claim result == must_hide(db, reader.id, meeting_id, motion_id)
+
+  is_closed(db, meeting_id, motion_id)
+    and db.meetings.read(meeting_id, meeting => {
+      meeting.entries.any(
+        entry => entry.id == motion_id and accounts_of(db, entry.event.stood_aside()).has(reader.id)
+      )
+    }) == true
 }
 
 pub fn is_closed(db: State, meeting_id: Str, entry_id: Str) -> Bool {
   db.wordings.get((meeting_id, entry_id))?.owner != Audience.public.name
 }
 
-// This is the only way to look inside a saved wording, as main.stet claims.
-pub fn unseal(reader: Insider?, stored: Private<Wording>) -> Wording? {
-  claim (result is not none) == (reader is not none or stored.owner == "public")
+// `reader_id` is none for an outsider.
+pub spec fn may_read(db: State, reader_id: Text?, meeting_id: Text, entry_id: Text) -> Bool {
+  account_id = reader_id else return not is_saved_closed(db, meeting_id, entry_id)
+  not must_hide(db, account_id, meeting_id, entry_id)
+}
 
-  audience: Str = if reader is none { Audience.public.name } else { stored.owner }
-  stored.read(private_rows.read_as(audience))
+pub spec fn insider_id(db: State, user: User?, now: Moment) -> Text? {
+  if is_outsider(db, user, now) { none } else { user?.id }
 }
 
 // What's inside a saved wording, for claims alone.

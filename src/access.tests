@@ -87,8 +87,11 @@ fn try_to_write(meeting: Sitting, outsiders: [TestClient]) {
   note = Note { at: clock("18:05"), title: "Apologies", text: "From Ed." }
   note_id = sam.send(Server.notes.add(id, note))
   Minutes { entries, motions: moved, .. } = meeting.minutes()
-  (motion_id, proposal, cy) =
-    (copy moved[0].id, copy moved[0].proposal, copy meeting.board.ids_of("Cy")[0])
+  (motion_id, proposal, cy) = (
+    copy moved[0].id,
+    moved[0].proposal else panic("Sam reads it"),
+    copy meeting.board.ids_of("Cy")[0],
+  )
   times = Attendance { stays: stays.of(entries, cy) }
   for outsider in outsiders {
     replies = [

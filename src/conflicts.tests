@@ -1,6 +1,7 @@
 // What a trustee who stood aside from closed business may read and approve.
 import calls { Edit, Seen }
-import server/scenarios
+import test_tabs { css }
+import server/scenarios { anonymous }
 import server/two_worlds
 import ../share/proceedings { clock }
 import ../share/voting { Tally }
@@ -12,6 +13,7 @@ import ./main { play }
 import ./minutes
 import ./motions { Proposal }
 import ./people { id_of }
+import ./register
 import ./roll { seated }
 
 with scenarios
@@ -69,7 +71,7 @@ test "whoever stood aside learns nothing of a closed motion, at any stage or in 
     // Open motions refer to it, at this meeting and the next.
     id = copy meeting.minutes().motions[0].id
     _ = meeting.move(replacing(id, proposed("18:20", "An apology", 1, 3)))
-    _ = meeting.board.sit("2027-02-08").move(replacing(id, proposed("18:10", "A new code", 3)))
+    _ = meeting.board.sit("2027-02-01").move(replacing(id, proposed("20:00", "A new code", 3)))
     if stage is :submitted { meeting.submit() }
     if stage is :approved { meeting.approve() }
     if since == "re-elected" { re_elect("Bo", meeting.board.ids_of("Bo")[0]) }
@@ -129,5 +131,74 @@ test "minutes go to those with no conflict first, and then to those who came" (
       expect clients[i].send(Server.approval.waiting()).size == Int(is_due)
       expect may_review(meeting, clients[i]) == is_due
     }
+  })
+}
+
+test "standing aside from an open motion hides nothing" {
+  play(() => {
+    meeting = four_attend()
+    _ = meeting.move(Proposal { ..without(meeting, "Bo", "18:10", "Bo's van"), is_closed: false })
+    meeting.approve()
+    Board { ann, bo, .. } = meeting.board
+    expect bo.send(Server.minutes.get(meeting.id)) == ann.send(Server.minutes.get(meeting.id))
+    expect bo.send(Server.register.list()) == ann.send(Server.register.list())
+  })
+}
+
+test "a secretary who stood aside records the motion, and leaves any change to another" {
+  play(() => {
+    meeting = four_attend()
+    Board { admin, sam, bo, .. } = meeting.board
+    admin.send(Server.people.set_role(id_of(admin, "Bo"), :secretary))
+    complaint = without(meeting, "Bo", "18:10", "Complaint")
+    open = Proposal { ..complaint, is_closed: false }
+    id = bo.send(Server.motions.add(meeting.id, open))
+    expect bo.send(Server.motions.update(meeting.id, id, Edit.of(open, complaint))) == complaint
+    expect bo.send(Server.minutes.get(meeting.id)).motions[0].proposal is none
+
+    reopening = Server.motions.update(meeting.id, id, Edit.of(complaint, open))
+    expect bo.send(reopening) fails e and e.message.starts_with("You stood aside")
+    expect sam.send(reopening) == open
+  })
+}
+
+// ## Through the page
+
+test "Bo sees when he stood aside and what came of it, and reads the rest" with test_tabs {
+  play(() => {
+    meeting = four_attend()
+    Board { ann, bo, .. } = meeting.board
+    complaint = meeting.move(without(meeting, "Bo", "18:10", "Complaint about Bo"))
+    _ = meeting.move(Proposal { ..proposed("18:20", "Pay review", 4), is_closed: true })
+    tab = meeting.open_as(bo)
+    for stage in Stage.all {
+      if stage is :submitted { meeting.submit() }
+      if stage is :approved { ann.send(meeting.approval()) }
+      tab.reload()
+      expect tab.texts(css(".proceedings time")) == ["18:00", "18:10", "18:20"]
+      expect tab.texts(css(".motion h3")) == ["Closed business", "Pay review"]
+      expect tab.texts(css(".outcome")) == ["Carried", "Carried"]
+      expect tab.texts(css(".votes")) == ["4 for, 0 against, 0 abstained"]
+      expect tab.is_visible(
+        "You stood aside from this, so its title, wording and votes aren't shown to you."
+      )
+      expect not tab.screen().contains("Complaint")
+    }
+
+    hers = ann.open_tab("/?search=Complaint")
+    expect hers.texts(css(".listing h3")) == ["Complaint about Bo"]
+    tab.visit("/?search=Complaint")
+    expect tab.is_visible("Nothing here matches that search.")
+
+    later = meeting.board.sit("2027-02-01")
+    _ = later.move(replacing(complaint, proposed("20:00", "A new code", 3)))
+    later.submit()
+    bo.send(later.approval())
+    if each(false, true) { re_elect("Bo", meeting.board.ids_of("Bo")[0]) }
+    tab.visit("/meetings/{later.id}")
+    expect tab.texts(css(".motion dd"))[0] == "Decision 1: Closed business"
+    tab.click("Decision 3")
+    expect tab.texts(css(".lineage a, .lineage strong")) == ["Closed business", "A new code"]
+    expect bo.send(Server.register.lineage(1))[0] == anonymous().send(Server.register.lineage(1))[0]
   })
 }

@@ -21,8 +21,8 @@ import ./routes
 import ./secrecy  // so that its claims are proved
 import ./state { database }
 
-// Only access.unseal can look inside a saved wording.
-claim never uses private_rows.read_as except [access.unseal]
+// Only access.wording can look inside a saved wording.
+claim never uses private_rows.read_as except [access.wording]
 
 // Only these can save one, and each has a claim about whom it's saved for.
 claim never uses private_rows.Private.new except [

@@ -1,6 +1,6 @@
 // One meeting's minutes, as the board and its secretary read them.
 import server/backend { Now, User }
-import ../share/proceedings { Entry }
+import ../share/proceedings { Entry, Motion }
 import ../share/voting { Outcome }
 import ./access { Insider }
 import ./board_time
@@ -12,10 +12,12 @@ import ./roll
 import ./state { State }
 import ./succession { Target }
 
-// `voters` has the ids of those who could vote, and `target` is what it replaces or cancels.
+// `voters` has the ids of those who could vote, and `target` is what it replaces or cancels. A
+// reader who stood aside from closed business gets no `proposal` or `target` for it.
 pub data MinutedMotion {
   key id: Text,
-  proposal: Proposal,
+  proposal: Proposal?,
+  stood_aside: List<Text>,
   voters: Set<Text>,
   outcome: Outcome,
   target: Target?,
@@ -41,7 +43,8 @@ pub data Minutes {
 
 export query get(user: User, db: State, now: Now, id: Text) -> Minutes {
   claim succeeds == (not access.is_outsider(db, user, now) and db.meetings.row(id) is not none)
-  claim if succeeds and db.is_approved(id) { is_fair_copy(db, id, result) }
+  claim if succeeds and db.is_approved(id) { is_fair_copy(db, user.id, id, result) }
+  claim if succeeds { hides_their_conflicts(db, user.id, id, result) }
 
   reader = access.insider(db, user, now)
   meeting = access.meeting(db, reader, id)
@@ -51,7 +54,7 @@ export query get(user: User, db: State, now: Now, id: Text) -> Minutes {
     revision: meeting.revision,
     heading: meeting.heading,
     board: if is_draft { roll.board_on(db, meeting.heading.date) } else { meeting.board },
-    entries: meeting.entries,
+    entries: meeting.entries.map(entry => entry_for(db, reader, id, entry)),
     motions: motions_of(db, reader, id, meeting),
     notes: notes_of(db, reader, id, meeting),
     stage: meeting.stage,
@@ -62,22 +65,41 @@ export query get(user: User, db: State, now: Now, id: Text) -> Minutes {
   }
 }
 
+fn entry_for(db: State, reader: Insider, id: Text, entry: Entry) -> Entry {
+  claim result == due_entry(db, reader.id, id, entry)
+
+  if entry.event is :motion(motion) and access.is_hidden(db, reader, id, entry.id) {
+    return Entry { ..entry, event: :motion(Motion { ..motion, votes: none, ends: none }) }
+  }
+
+  entry
+}
+
 fn motions_of(db: State, reader: Insider, id: Text, meeting: Meeting) -> List<MinutedMotion> {
-  claim if meeting.stage is :approved { are_its_motions(db, id, meeting, result) }
+  claim if meeting.stage is :approved { are_its_motions(db, reader.id, id, meeting, result) }
+  claim every shown in result { hides_their_conflict(db, reader.id, id, shown) }
 
   pending = succession.pending_targets(db, reader, meeting)
-  meeting.motions().map(moved => MinutedMotion {
-    id: moved.id,
-    proposal: motions.proposal_of(db, reader, id, moved),
-    voters: moved.voters,
-    outcome: moved.outcome,
-    target: target_of(db, reader, pending, moved),
-    decision_number: if moved.outcome is :carried { db.decision_number(moved.id) } else { none },
+  meeting.motions().map(moved => {
+    proposal = motions.proposal_of(db, reader, id, moved)
+    target = if proposal is none { none } else { target_of(db, reader, pending, moved) }
+    MinutedMotion {
+      id: moved.id,
+      proposal,
+      stood_aside: moved.motion.stood_aside,
+      voters: moved.voters,
+      outcome: moved.outcome,
+      target,
+      decision_number: if moved.outcome is :carried { db.decision_number(moved.id) } else { none },
+    }
   })
 }
 
 fn target_of(db: State, reader: Insider, pending: [Target], moved: Moved) -> Target? {
-  claim if pending.is_empty() { is_its_target(db, moved, result) }
+  claim if pending.is_empty() { is_its_target(db, reader.id, moved, result) }
+  claim if result is some(target) {
+    pending.has(target) or succession.is_fit_for(db, reader.id, target)
+  }
 
   target_id = try moved.motion.ends?.motion_id
   succession.entered_target(db, reader, target_id)
@@ -91,39 +113,76 @@ fn notes_of(db: State, reader: Insider, id: Text, meeting: Meeting) -> List<Minu
   entries.map(entry => MinutedNote { id: entry.id, note: notes.note_of(db, reader, id, entry) })
 }
 
-// ## What approved minutes have to show
-// These settle every field that isn't about the reader, from rows that can no longer change.
+// ## What minutes have to hide, at any stage
 
-pub spec fn is_fair_copy(db: State, id: Text, shown: Minutes) -> Bool {
+spec fn hides_their_conflicts(db: State, reader_id: Text, id: Text, shown: Minutes) -> Bool {
+  (every motion in shown.motions { hides_their_conflict(db, reader_id, id, motion) })
+    and (every entry in shown.entries {
+      if entry.event is :motion(motion) and access.must_hide(db, reader_id, id, entry.id) {
+        motion.votes is none
+      }
+    })
+}
+
+spec fn hides_their_conflict(db: State, reader_id: Text, id: Text, shown: MinutedMotion) -> Bool {
+  (shown.proposal is none) == access.must_hide(db, reader_id, id, shown.id)
+    and if shown.target is some(target) { succession.is_fit_for(db, reader_id, target) }
+}
+
+// ## What approved minutes have to show
+// These settle every field that isn't about the reader, from rows that can no longer change and
+// from which motions the reader stood aside from.
+
+pub spec fn is_fair_copy(db: State, reader_id: Text, id: Text, shown: Minutes) -> Bool {
   meeting = db.meetings.row(id) else return false
   Meeting { revision, heading, board, entries, stage, history, .. } = meeting
   identical(
-    (
-      shown.id,
-      shown.revision,
-      shown.heading,
-      shown.board,
-      shown.entries,
-      shown.stage,
-      shown.history,
-    ),
-    (id, revision, heading, board, entries, stage, history),
+    (shown.id, shown.revision, shown.heading, shown.board, shown.stage, shown.history),
+    (id, revision, heading, board, stage, history),
   )
+    and shown.entries == entries.map(entry => due_entry(db, reader_id, id, entry))
     and shown.obstacles.is_empty()
     and not shown.may_edit
-    and are_its_motions(db, id, meeting, shown.motions)
+    and are_its_motions(db, reader_id, id, meeting, shown.motions)
     and are_its_notes(db, id, meeting, shown.notes)
 }
 
-pub spec fn are_its_motions(db: State, id: Text, meeting: Meeting, shown: [MinutedMotion]) -> Bool {
-  shown.size == meeting.motions().size
-    and every i, moved in meeting.motions() { is_its_motion(db, id, moved, shown[i]) }
+pub spec fn due_entry(db: State, reader_id: Text, id: Text, entry: Entry) -> Entry {
+  :motion(Motion { majority, stood_aside, .. }) = entry.event else return entry
+  if not access.must_hide(db, reader_id, id, entry.id) { return entry }
+  Entry {
+    id: entry.id,
+    at: entry.at,
+    event: :motion(Motion { majority, stood_aside, votes: none }),
+  }
 }
 
-pub spec fn is_its_motion(db: State, id: Text, moved: Moved, shown: MinutedMotion) -> Bool {
+pub spec fn are_its_motions(
+  db: State,
+  reader_id: Text,
+  id: Text,
+  meeting: Meeting,
+  shown: [MinutedMotion],
+) -> Bool {
+  shown.size == meeting.motions().size
+    and every i, moved in meeting.motions() { is_its_motion(db, reader_id, id, moved, shown[i]) }
+}
+
+pub spec fn is_its_motion(
+  db: State,
+  reader_id: Text,
+  id: Text,
+  moved: Moved,
+  shown: MinutedMotion,
+) -> Bool {
   identical((shown.id, shown.voters, shown.outcome), (moved.id, moved.voters, moved.outcome))
-    and motions.is_as_saved(db, id, moved, shown.proposal)
-    and is_its_target(db, moved, shown.target)
+    and shown.stood_aside == moved.motion.stood_aside
+    and (shown.proposal is none) == access.must_hide(db, reader_id, id, moved.id)
+    and match shown.proposal {
+      none => shown.target is none
+      some(proposal) => motions.is_as_saved(db, id, moved, proposal)
+        and is_its_target(db, reader_id, moved, shown.target)
+    }
     and (shown.decision_number is none)
       == (moved.outcome is not :carried or not db.has_entered(moved.id))
     and (shown.decision_number is none or every number: Int {
@@ -131,9 +190,9 @@ pub spec fn is_its_motion(db: State, id: Text, moved: Moved, shown: MinutedMotio
     })
 }
 
-spec fn is_its_target(db: State, moved: Moved, shown: Target?) -> Bool {
+spec fn is_its_target(db: State, reader_id: Text, moved: Moved, shown: Target?) -> Bool {
   ending = moved.motion.ends else return shown is none
-  succession.is_as_entered(db, ending.motion_id, shown)
+  succession.is_as_entered(db, reader_id, ending.motion_id, shown)
 }
 
 spec fn are_its_notes(db: State, id: Text, meeting: Meeting, shown: [MinutedNote]) -> Bool {

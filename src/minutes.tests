@@ -99,7 +99,7 @@ test "a trustee reads closed business, which is always marked as closed" with te
   play(() => {
     meeting = busy_winter()
     meeting.approve()
-    tab = meeting.open_as(meeting.board.bo)
+    tab = meeting.open_as(meeting.board.ann)
     expect tab.texts(css(".motion .badge"))
       == ["Carried", "Carried", "Closed business", "No quorum"]
     tab.click("Decision 5")

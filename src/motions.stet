@@ -52,7 +52,10 @@ export mutation update(
   meeting = drafting.draft(db, id)
   proposal = change.over(saved_proposal(db, access.secretary(staff), id, meeting, motion_id))
   save(edit db, tx, id, meeting, motion_id, proposal)
-  saved_proposal(db, access.secretary(staff), id, drafting.draft(db, id), motion_id)
+
+  // A secretary who has just recorded that they stood aside gets back only what they typed.
+  saved = find_motion(drafting.draft(db, id), motion_id)
+  proposal_of(db, access.secretary(staff), id, saved) else proposal
 }
 
 export mutation remove(
@@ -68,10 +71,12 @@ export mutation remove(
   drafting.remove_entry(edit db, tx, id, meeting, motion_id)
 }
 
-pub fn proposal_of(db: State, reader: Insider, id: Str, moved: Moved) -> Proposal {
-  claim is_as_saved(db, id, moved, result)
+// Gives none if it's hidden from this reader.
+pub fn proposal_of(db: State, reader: Insider, id: Str, moved: Moved) -> Proposal? {
+  claim (result is none) == access.must_hide(db, reader.id, id, moved.id)
+  claim if result is some(shown) { is_as_saved(db, id, moved, shown) }
 
-  wording = access.wording(db, reader, id, moved.id) else panic("every motion has a wording")
+  wording = try access.motion_wording(db, reader, id, moved.id)
   Proposal {
     at: moved.at,
     title: wording.title,
@@ -92,9 +97,14 @@ fn saved_proposal(
   meeting: Meeting,
   motion_id: Str,
 ) -> Proposal {
-  moved = meeting.motions().first_where(it => it.id == motion_id)
+  proposal_of(db, reader, id, find_motion(meeting, motion_id)) else fail calls.forbidden(
+    "You stood aside from that motion, so another secretary or an admin has to change it."
+  )
+}
+
+fn find_motion(meeting: Meeting, motion_id: Str) -> Moved {
+  meeting.motions().first_where(it => it.id == motion_id)
     else fail calls.not_found("That motion has been removed from the minutes.")
-  proposal_of(db, reader, id, moved)
 }
 
 fn save(

@@ -80,7 +80,7 @@ test "a motion can't be edited or removed from a screen that's out of date" {
       and e.code == "changed_elsewhere"
     expect sam.send(Server.motions.remove(meeting.id, id, Seen.of(open))) fails e
       and e.code == "changed_elsewhere"
-    expect meeting.minutes().motions[0].proposal.is_closed
+    expect meeting.minutes().motions[0].proposal?.is_closed == true
   })
 }
 
@@ -165,7 +165,9 @@ test "a half-written motion is still there after the secretary has marked someon
     tab.click("Record a motion")
     tab.type("Title", "Plotter")
     tab.type("Wording", "That we buy Di's plotter.")
-    tab.click("Closed business: keep the title and wording from visitors")
+    tab.click(
+      "Closed business: keep the title and wording from visitors, and from anyone who stood aside"
+    )
     tab.click("Finish later")
     scenarios.wait(3m)
     tab.click("Mark out Di")
@@ -176,7 +178,7 @@ test "a half-written motion is still there after the secretary has marked someon
     expect tab.value("Title") == "Plotter" and tab.is_visible("3 may vote: Ann, Bo and Cy.")
     tab.click("All in favour")
     tab.click("Save")
-    expect meeting.minutes().motions[0].proposal.is_closed
+    expect meeting.minutes().motions[0].proposal?.is_closed == true
     tab.click("Record a motion")
     expect tab.value("Title") == ""
   })

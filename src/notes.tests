@@ -11,6 +11,7 @@ test "the secretary adds a note, corrects it and removes it" with test_tabs {
     meeting = Board().meet("2027-02-01")
     tab = meeting.open_as(meeting.board.sam)
     tab.click("Add a note")
+    expect tab.has_text(css("dialog"), "every trustee reads them, even one who stood aside")
     tab.type("Heading", "Apologies")
     tab.type("Time", "18:00")
     tab.type("Note", "From Ed.")

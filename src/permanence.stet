@@ -11,8 +11,9 @@ pub proof fn changes_add_up(first: State, second: State, third: State) {
   claim third.keeps_record_of(first)
 }
 
-// Two people read the same approved minutes, with any changes to the book in between. Their replies
-// differ only in what they say of the reader.
+// Two people who stood aside from the same closed motions, or from none, read the same approved
+// minutes, with any changes to the book in between. Their replies differ only in what they say of
+// the reader.
 pub fn minutes_read_the_same(
   id: Text,
   db: State,
@@ -25,6 +26,7 @@ pub fn minutes_read_the_same(
   proved require later_db.keeps_record_of(db) and db.is_approved(id)
   proved require are_all_approved(db)
   proved require not is_outsider(db, user, now) and not is_outsider(later_db, later_user, later)
+  proved require hide_the_same(db, user.id, later_db, later_user.id)
   claim succeeds and result
 
   // Both of these are rules in state.stet.
@@ -34,8 +36,18 @@ pub fn minutes_read_the_same(
   first = minutes.get(user, db, now, id)
   second = minutes.get(later_user, later_db, later, id)
   prove identical(first.notes, second.notes)
+  prove first.entries == second.entries
   prove every i, moved in meeting.motions() { identical(first.motions[i], second.motions[i]) } by {
-    motion_reads_the_same(db, later_db, id, moved, first.motions[i], second.motions[i])
+    motion_reads_the_same(
+      db,
+      user.id,
+      later_db,
+      later_user.id,
+      id,
+      moved,
+      first.motions[i],
+      second.motions[i],
+    )
   }
 
   prove identical(first.motions, second.motions)
@@ -44,22 +56,34 @@ pub fn minutes_read_the_same(
 
 proof fn motion_reads_the_same(
   db: State,
+  reader_id: Text,
   later_db: State,
+  later_reader_id: Text,
   id: Text,
   moved: Moved,
   first: MinutedMotion,
   second: MinutedMotion,
 ) {
   require later_db.keeps_record_of(db), db.is_approved(id), are_all_approved(db)
+  require hide_the_same(db, reader_id, later_db, later_reader_id)
   require moved.outcome is not :carried or db.has_entered(moved.id)
   require if moved.motion.ends is some(ending) { db.has_entered(ending.motion_id) }
-  require minutes.is_its_motion(db, id, moved, first),
-    minutes.is_its_motion(later_db, id, moved, second)
+  require minutes.is_its_motion(db, reader_id, id, moved, first),
+    minutes.is_its_motion(later_db, later_reader_id, id, moved, second)
   claim identical(first, second)
 
   prove first.proposal == second.proposal
   prove first.decision_number == second.decision_number
   prove first.target == second.target
+}
+
+spec fn hide_the_same(db: State, reader_id: Text, later_db: State, later_reader_id: Text) -> Bool {
+  every key: (Text, Text) {
+    if db.is_approved(key.0) {
+      access.must_hide(db, reader_id, key.0, key.1)
+        == access.must_hide(later_db, later_reader_id, key.0, key.1)
+    }
+  }
 }
 
 // Each decision comes from approved minutes, which is an invariant in state.stet.

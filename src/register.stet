@@ -14,7 +14,8 @@ pub data Resolution { title: Text, text: Text, votes: Votes }
 // Another decision, which this one ended or was ended by.
 pub data Link { how: Effect, number: Int, date: Date }
 
-// A visitor gets no `meeting_id`, and no `resolution` for closed business.
+// A visitor gets no `meeting_id`, and no `resolution` for closed business. A trustee who stood
+// aside from a closed decision gets what a visitor does.
 pub data Listing {
   key number: Int,
   date: Date,
@@ -31,7 +32,7 @@ export query list(user: User?, db: State, now: Now) -> List<Listing> by anyone {
   claim succeeds and has_each_decision_once(db.decisions, result.map(it => it.number))
   claim succeeds and every shown in result { agrees_with(db.decisions, shown) }
   claim succeeds
-    and every shown in result { shows_its_due(db, access.is_outsider(db, user, now), shown) }
+    and every shown in result { shows_its_due(db, access.insider_id(db, user, now), shown) }
   claim succeeds and every i in 1..result.size {
     (result[i].date, result[i].number) < (result[i - 1].date, result[i - 1].number)
   }
@@ -49,7 +50,7 @@ export query lineage(user: User?, db: State, now: Now, number: Int) -> List<List
   claim if succeeds {
     every shown in result {
       agrees_with(db.decisions, shown)
-        and shows_its_due(db, access.is_outsider(db, user, now), shown)
+        and shows_its_due(db, access.insider_id(db, user, now), shown)
     }
   }
 
@@ -107,7 +108,7 @@ fn listings(db: State, reader: Insider?, rows: [Numbered]) -> List<Listing> {
   claim every i, shown in result {
     shown.date == rows[i].1.date
       and agrees_with(db.decisions, shown)
-      and shows_its_due(db, reader is none, shown)
+      and shows_its_due(db, reader?.id, shown)
   }
 
   rows.map(((number, decision)) => listing(db, reader, number, decision))
@@ -116,18 +117,19 @@ fn listings(db: State, reader: Insider?, rows: [Numbered]) -> List<Listing> {
 fn listing(db: State, reader: Insider?, number: Int, decision: Decision) -> Listing {
   claim result.number == number and result.date == decision.date
   claim if db.decisions.row(number) == decision {
-    agrees_with(db.decisions, result) and shows_its_due(db, reader is none, result)
+    agrees_with(db.decisions, result) and shows_its_due(db, reader?.id, result)
   }
 
   Decision { meeting_id, motion_id, date, votes, ends } = decision
   ended_by = link_to_successor(db.decisions, decision)
   wording = access.wording(db, reader, meeting_id, motion_id)
+  is_for_board = reader is some(known) and not access.is_hidden(db, known, meeting_id, motion_id)
   Listing {
     number,
     date,
     is_closed: access.is_closed(db, meeting_id, motion_id),
     resolution: wording.map(it => Resolution { title: it.title, text: it.text, votes }),
-    meeting_id: if reader is none { none } else { meeting_id },
+    meeting_id: if is_for_board { meeting_id } else { none },
     ends: link_to_predecessor(db.decisions, decision),
     ended_by,
     // A cancellation has done all that it does as soon as it's made.
@@ -169,8 +171,9 @@ pub spec fn agrees_with(saved: Decisions, shown: Listing) -> Bool {
     and names_what_ended_it(saved, decision, shown.ended_by)
 }
 
-// An outsider gets the words and votes of open business, and none of closed. The board gets both.
-pub spec fn shows_its_due(db: State, is_outsider: Bool, shown: Listing) -> Bool {
+// An outsider gets the words and votes of open business, and none of closed. The board gets both,
+// but whoever stood aside from a closed decision is an outsider to it.
+pub spec fn shows_its_due(db: State, reader_id: Text?, shown: Listing) -> Bool {
   // A new field won't compile until it's listed here, so decide then whether outsiders may see it.
   Listing {
     number,
@@ -185,6 +188,11 @@ pub spec fn shows_its_due(db: State, is_outsider: Bool, shown: Listing) -> Bool 
 
   decision = db.decisions.row(number) else return false
   words = access.saved_words(db, decision.meeting_id, decision.motion_id)
+  is_outsider = match reader_id {
+    none => true
+    some(id) => access.must_hide(db, id, decision.meeting_id, decision.motion_id)
+  }
+
   is_withheld = words is none or (is_outsider and is_closed)
   is_closed == access.is_saved_closed(db, decision.meeting_id, decision.motion_id)
     and meeting_id == (if is_outsider { none } else { some(decision.meeting_id) })

@@ -114,7 +114,7 @@ proof fn replies_agree<E>(
 }
 
 spec fn is_for_outsiders(db: State, shown: Listing) -> Bool {
-  register.agrees_with(db.decisions, shown) and register.shows_its_due(db, true, shown)
+  register.agrees_with(db.decisions, shown) and register.shows_its_due(db, none, shown)
 }
 
 // A refusal could give a secret away too.

@@ -6,7 +6,6 @@ import server/backend { Staff }
 import ../share/calendar { clock_text, day_text }
 import ./access { Insider }
 import ./book { Decision, Meeting, Moved, Prose, Title, Wording }
-import ./motions { Proposal }
 import ./state { State }
 
 // A motion, and where it is in the book.
@@ -123,18 +122,20 @@ spec fn carries(meeting: Meeting, motion_id: Str) -> Bool {
 
 // ## Choosing a decision
 
-// `number` is none until its minutes have been approved.
-pub data Target {
-  motion_id: Text,
-  number: Int?,
-  date: Date,
-  title: Title,
-  text: Prose,
-  is_closed: Bool,
-}
+pub data Words { title: Title, text: Prose }
+
+fn Words.new(wording: Wording) -> Words { Words { title: wording.title, text: wording.text } }
+
+// `number` is none until its minutes have been approved, and `wording` is none if it's hidden from
+// the reader.
+pub data Target { motion_id: Text, number: Int?, date: Date, wording: Words?, is_closed: Bool }
 
 // What a motion at this meeting could replace or cancel, with the newest first.
 export query targets(staff: Staff, db: State, id: Text) -> List<Target> {
+  claim if succeeds {
+    every target in result { is_fit_for(db, staff.id, target) }
+  }
+
   reader = access.secretary(staff)
   (date, carried) = (access.meeting(db, reader, id).heading.date, all_carried(db))
 
@@ -149,32 +150,42 @@ export query targets(staff: Staff, db: State, id: Text) -> List<Target> {
 
 // The decision that a motion became, if it's in the register.
 pub fn entered_target(db: State, reader: Insider, motion_id: Text) -> Target? {
-  claim is_as_entered(db, motion_id, result)
+  claim is_as_entered(db, reader.id, motion_id, result)
 
   (number, Decision { meeting_id, date, .. }) = try db.decisions.find(it => it.motion, motion_id)
-  Wording { title, text } =
-    access.wording(db, reader, meeting_id, motion_id) else panic("every motion has a wording")
+  wording = access.motion_wording(db, reader, meeting_id, motion_id).map(it => Words(it))
   is_closed = access.is_closed(db, meeting_id, motion_id)
-  Target { motion_id, number, date, title, text, is_closed }
+  Target { motion_id, number, date, wording, is_closed }
 }
 
-pub spec fn is_as_entered(db: State, motion_id: Text, shown: Target?) -> Bool {
+pub spec fn is_as_entered(db: State, reader_id: Text, motion_id: Text, shown: Target?) -> Bool {
   target = shown else return not db.has_entered(motion_id)
   number = target.number else return false
   Decision { meeting_id, date, .. } = db.decisions.row(number) else return false
   (target.motion_id, target.date) == (motion_id, date)
-    and access.saved_words(db, meeting_id, motion_id)
-      == Wording { title: target.title, text: target.text }
+    and has_its_wording(db, reader_id, meeting_id, target)
     and target.is_closed == access.is_saved_closed(db, meeting_id, motion_id)
     and every other: Int {
       (other == number) == (db.decisions.row(other)?.motion_id == motion_id)
     }
 }
 
+spec fn has_its_wording(db: State, reader_id: Text, meeting_id: Text, target: Target) -> Bool {
+  is_hidden = access.must_hide(db, reader_id, meeting_id, target.motion_id)
+  Words { title, text } = target.wording else return is_hidden
+  not is_hidden and access.saved_words(db, meeting_id, target.motion_id) == Wording { title, text }
+}
+
+// Whether any words that are shown for it are those of a motion that this reader may read.
+pub spec fn is_fit_for(db: State, reader_id: Text, target: Target) -> Bool {
+  any meeting_id: Text { has_its_wording(db, reader_id, meeting_id, target) }
+}
+
 // The carried motions that this meeting's motions refer to, and that aren't in the register yet.
 // They may still change, so approved minutes never show one.
 pub fn pending_targets(db: State, reader: Insider, meeting: Meeting) -> List<Target> {
   claim if meeting.stage is :approved { result.is_empty() }
+  claim every target in result { is_fit_for(db, reader.id, target) }
 
   if meeting.stage is :approved { return [] }
   ids = meeting.motions()
@@ -185,7 +196,10 @@ pub fn pending_targets(db: State, reader: Insider, meeting: Meeting) -> List<Tar
 }
 
 fn describe(db: State, reader: Insider, placed: Placed) -> Target {
+  claim has_its_wording(db, reader.id, placed.meeting_id, result)
+
   Placed { meeting_id, date, moved, .. } = placed
-  Proposal { title, text, is_closed, .. } = motions.proposal_of(db, reader, meeting_id, moved)
-  Target { motion_id: moved.id, number: db.decision_number(moved.id), date, title, text, is_closed }
+  wording = access.motion_wording(db, reader, meeting_id, moved.id).map(it => Words(it))
+  is_closed = access.is_closed(db, meeting_id, moved.id)
+  Target { motion_id: moved.id, number: db.decision_number(moved.id), date, wording, is_closed }
 }

@@ -4,6 +4,7 @@ import server/scenarios { anonymous, wait }
 import ./board { Board, proposed, replacing, cancelling }
 import ./main { play }
 import ./register
+import ./motions { Proposal }
 
 with scenarios
 
@@ -176,7 +177,7 @@ test "minutes that are written late can't end what approved ones already have" {
 
     february = board.sit("2027-02-01")
     offered = board.sam.send(Server.succession.targets(february.id))
-    expect offered.map(target => copy target.title) == ["Maps"]
+    expect offered.map(target => target.wording?.title) == [some("Maps")]
     expect february.move(replacing(blue, proposed("18:10", "Red", 3))) fails e
       and e.message.contains("replaced or cancelled on 1 March 2027")
   })
@@ -189,6 +190,7 @@ test "the secretary replaces a decision, and a visitor follows what became of it
     board = Board()
     (january, february) = (board.sit("2027-01-04"), board.sit("2027-02-01"))
     _ = january.move(Proposal { ..proposed("18:10", "Mileage", 3), text: "We pay 40p a mile." })
+
     _ = january.move(proposed("18:20", "Maps", 3))
     january.approve()
 
@@ -239,7 +241,7 @@ test "a motion that starts from closed wording is closed too" with test_tabs {
     office = meeting.open_as(meeting.board.sam)
     start_replacing(office, "Pay (1 February 2027, not yet approved)")
     office.click("Save")
-    expect meeting.minutes().motions[1].proposal.is_closed
+    expect meeting.minutes().motions[1].proposal?.is_closed == true
   })
 }
 

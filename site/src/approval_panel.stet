@@ -95,6 +95,9 @@ view ReviewButtons(meeting: Minutes, seen: Seen<Int>) {
     <FormDialog title="Send the minutes back" on.close={@is_objecting = false}>
       <form on.submit={await Server.approval.send_back(meeting.id, seen, form)}>
         <label>"What needs to change?" <textarea name="reason" required></textarea></label>
+        <small class="muted">
+          "Every trustee reads this, even one who stood aside from closed business."
+        </small>
         <footer>
           <FormButtons submit="Send to the secretary" on.cancel={@is_objecting = false}/>
         </footer>
@@ -105,8 +108,9 @@ view ReviewButtons(meeting: Minutes, seen: Seen<Int>) {
 
 // This is the last chance to notice that something should have been closed business.
 fn consequences(meeting: Minutes) -> Text {
-  published = meeting.motions.filter(it => it.outcome is :carried and not it.proposal.is_closed)
-  titles = locale.list(published.map(it => "“{it.proposal.title}”"))
+  carried = meeting.motions.filter(it => it.outcome is :carried).filter_map(it => copy it.proposal)
+  published = carried.filter(it => not it.is_closed)
+  titles = locale.list(published.map(it => "“{it.title}”"))
   if published.is_empty() {
     return "They can't be changed afterwards. No wording will be published."
   }

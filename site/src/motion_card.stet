@@ -3,7 +3,7 @@ import calls
 import widgets/dialog
 import ../../share/voting { Outcome }
 import ../../src/minutes { MinutedMotion, Minutes }
-import ../../src/motions
+import ../../src/motions { Proposal }
 import ../../src/succession { Target }
 import ./motion_forms { MotionEditor }
 import ./parts { ClosedBadge, EntryButtons }
@@ -19,43 +19,65 @@ table tone(outcome: Outcome) -> Literal {
 }
 
 pub view MotionCard(meeting: Minutes, motion: MinutedMotion) {
-  live proposal = motion.proposal
-  live decision = calls.deciding_on(@proposal)
+  if motion.proposal is some(proposal) {
+    <FullMotion meeting={meeting} motion={motion} proposal={proposal}/>
+  } else {
+    <article class="motion card stack closed">
+      <div class="row"><h3>"Closed business"</h3><OutcomeBadge outcome={motion.outcome}/></div>
+      <p class="muted">
+        "You stood aside from this, so its title, wording and votes aren't shown to you."
+      </p>
+      <Particulars meeting={meeting} motion={motion}/>
+    </article>
+  }
+}
+
+view OutcomeBadge(outcome: Outcome) {
+  <span class="badge outcome {tone(outcome)}">{outcome.label}</span>
+}
+
+view FullMotion(meeting: Minutes, motion: MinutedMotion, proposal: Proposal) {
+  live decision = calls.deciding_on(proposal)
   var is_editing = false
 
   fn remove() {
-    if await dialog.confirm("Remove “{@proposal.title}”?", accept: "Remove", is_destructive: true) {
+    if await dialog.confirm("Remove “{proposal.title}”?", accept: "Remove", is_destructive: true) {
       await Server.motions.remove(meeting.id, motion.id, @decision.seen)
     }
   }
 
-  <article class="motion card stack" class.closed={@proposal.is_closed}>
+  <article class="motion card stack" class.closed={proposal.is_closed}>
     <div class="row">
-      <h3>{@proposal.title}</h3>
-      <span class="badge outcome {tone(motion.outcome)}">{motion.outcome.label}</span>
-      if @proposal.is_closed { <ClosedBadge/> }
+      <h3>{proposal.title}</h3>
+      <OutcomeBadge outcome={motion.outcome}/>
+      if proposal.is_closed { <ClosedBadge/> }
       if meeting.may_edit {
         <EntryButtons
-          title={@proposal.title}
+          title={proposal.title}
           on.change={@is_editing = true}
           on.remove={await remove()}
         />
       }
     </div>
-    <p class="wording">{@proposal.text}</p>
-    if @proposal.tally.votes() is some(votes) { <VoteBar votes={votes}/> }
+    <p class="wording">{proposal.text}</p>
+    if proposal.tally.votes() is some(votes) { <VoteBar votes={votes}/> }
     <Particulars meeting={meeting} motion={motion}/>
     if @is_editing {
-      <MotionEditor meeting={meeting} motion={motion} on.close={@is_editing = false}/>
+      <MotionEditor
+        meeting={meeting}
+        motion_id={motion.id}
+        proposal={proposal}
+        on.close={@is_editing = false}
+      />
     }
   </article>
 }
 
 view Particulars(meeting: Minutes, motion: MinutedMotion) {
-  stood_aside = Set.of(motion.proposal.stood_aside)
+  stood_aside = Set.of(motion.stood_aside)
 
   <dl class="particulars">
-    if motion.proposal.effect is some(effect) {
+    if motion.proposal?.effect is some(effect) {
       <dt>
         if motion.outcome is :carried { {effect.present} } else { "Would {effect.verb}" }
       </dt>
@@ -73,8 +95,10 @@ view Particulars(meeting: Minutes, motion: MinutedMotion) {
       <dt>"Stood aside"</dt>
       <dd>{phrases.names(meeting.board, stood_aside)}</dd>
     }
-    <dt>"Needed"</dt>
-    <dd>"{motion.proposal.majority.label}, quorum of {meeting.heading.quorum}"</dd>
+    if motion.proposal is some(proposal) {
+      <dt>"Needed"</dt>
+      <dd>"{proposal.majority.label}, quorum of {meeting.heading.quorum}"</dd>
+    }
     if motion.decision_number is some(number) {
       <dt>"Entered as"</dt>
       <dd><a href="/decisions/{number}">"Decision {number}"</a></dd>

@@ -1,7 +1,7 @@
 // The forms that record a motion and change one.
 import drafts
 import editing { Draft }
-import ../../src/minutes { MinutedMotion, Minutes }
+import ../../src/minutes { Minutes }
 import ../../src/motions { Proposal }
 import ./parts { Field, FormButtons, FormDialog }
 import ./target_fields { TargetFields }
@@ -45,15 +45,15 @@ pub view NewMotion(meeting: Minutes, on.close) {
   </FormDialog>
 }
 
-pub view MotionEditor(meeting: Minutes, motion: MinutedMotion, on.close) {
-  var draft = Draft.of(motion.proposal)
+pub view MotionEditor(meeting: Minutes, motion_id: Text, proposal: Proposal, on.close) {
+  var draft = Draft.of(proposal)
 
   <FormDialog title="Edit the motion" on.close={on.close()}>
     <form
       edits={edit @draft}
-      key={motion.id}
+      key={motion_id}
       on.submit={
-        await Server.motions.update(meeting.id, motion.id, form)
+        await Server.motions.update(meeting.id, motion_id, form)
         await on.close()
       }
     >
@@ -63,7 +63,7 @@ pub view MotionEditor(meeting: Minutes, motion: MinutedMotion, on.close) {
           <WordingFields proposal={edit @draft}/>
         </div>
         <div class="stack">
-          <VoteFields meeting={meeting} motion_id={motion.id} proposal={edit @draft}/>
+          <VoteFields meeting={meeting} motion_id={motion_id} proposal={edit @draft}/>
         </div>
       </div>
       <footer><FormButtons on.cancel={on.close()}/></footer>
@@ -80,6 +80,6 @@ view WordingFields(edit proposal: Draft<Proposal>) {
   </div>
   <label>
     <input type="checkbox" checked={edit @proposal.is_closed}/>
-    "Closed business: keep the title and wording from visitors"
+    "Closed business: keep the title and wording from visitors, and from anyone who stood aside"
   </label>
 }

@@ -87,7 +87,9 @@ view NoteEditor(meeting_id: Text, minuted: MinutedNote, on.close) {
 }
 
 view NoteFields(edit note: Draft<Note>) {
-  <p class="muted">"For a report, a discussion or apologies. Visitors never see notes."</p>
+  <p class="muted">
+    "For a report, a discussion or apologies. Visitors never see notes, but every trustee reads them, even one who stood aside from closed business."
+  </p>
   <div class="field-row">
     <Field label="Heading" value={edit @note.title} required autocomplete="off"/>
     <Field label="Time" type="time" value={edit @note.at} required/>

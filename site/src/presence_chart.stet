@@ -35,7 +35,7 @@ fn columns_of(meeting: Minutes) -> List<Column> {
 
 fn stop_at(motion: MinutedMotion, seat: Seat) -> Stop {
   if motion.voters.has(seat.id) { return :voter }
-  if motion.proposal.stood_aside.has(seat.id) { :aside } else { :away }
+  if motion.stood_aside.has(seat.id) { :aside } else { :away }
 }
 
 pub view PresenceChart(meeting: Minutes) {
@@ -69,7 +69,8 @@ view Route(seat: Seat, columns: List<Column>) {
       >
         if column.motion is some(motion) {
           stop = stop_at(motion, seat)
-          label: Text = "{stop.label}: {motion.proposal.title}"
+          title: Text = motion.proposal?.title else "Closed business"
+          label: Text = "{stop.label}: {title}"
           <span class="stop stop-{stop.name}" data-tip={label}>
             <span class="sr-only">{label}</span>
           </span>

@@ -9,8 +9,9 @@ import ../../src/motions { Proposal }
 import ../../src/succession { Target }
 
 pub fn target_label(target: Target) -> Text {
-  number = target.number else return "{target.title} ({day_text(target.date)}, not yet approved)"
-  "Decision {number}: {target.title}"
+  title: Text = target.wording?.title else "Closed business"
+  number = target.number else return "{title} ({day_text(target.date)}, not yet approved)"
+  "Decision {number}: {title}"
 }
 
 fn option_for(target: Target) -> Option {
@@ -56,14 +57,15 @@ pub view TargetFields(meeting: Minutes, edit proposal: Draft<Proposal>) {
 
 view CopyWording(target: Target, edit proposal: Draft<Proposal>) {
   fn copy_wording() {
-    @proposal.title.set(target.title)
-    @proposal.text.set(target.text)
+    wording = target.wording else return
+    @proposal.title.set(wording.title)
+    @proposal.text.set(wording.text)
 
     // A copy of closed business mustn't be published by an oversight.
     if target.is_closed { @proposal.is_closed.set(true) }
   }
 
-  if @proposal.text.text().is_blank() {
+  if target.wording is not none and @proposal.text.text().is_blank() {
     <div>
       <button type="button" class="link" on.click={copy_wording()}>"Start from its wording"</button>
     </div>
