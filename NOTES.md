@@ -32,7 +32,7 @@ Each of these can do harm that can't be undone.
 3. The wording of closed business never reaches a visitor, even when it replaces a public decision.
 4. Only a motion that was carried, in minutes that were approved, becomes a decision.
 5. Only a secretary or an admin writes minutes or changes the roll.
-6. Only a serving trustee approves minutes, and never someone who helped to write them.
+6. Only a serving trustee approves minutes, and never someone who helped to write them. One who stood aside from closed business in them may approve or send them back only if no trustee who is free of such a conflict is able to, whether or not they attended.
 7. Minutes don't change while they wait for approval, and approved minutes never change. They read the same to everyone, but for what's hidden from a trustee who stood aside.
 8. Nothing in the register is ever edited or removed.
 9. A decision is replaced or cancelled at most once, and only by one that was made later, even on the same day. A cancellation is never replaced or cancelled.
@@ -56,7 +56,7 @@ Each of these can do harm that can't be undone.
 - Every trustee reads the notes, and the reasons for sending minutes back. Both forms say so.
 - Notes, the names of those present and the titles of meetings are never shown to visitors.
 - Minutes can be submitted once someone has arrived, and every motion that had a quorum has been counted. If it's too soon, they say which time they wait for. Until they're approved, the secretary can withdraw them, and a trustee can send them back with a reason.
-- The trustee who approves has to have been at the meeting, unless nobody who was there is able to. That leaves out secretaries, admins, authors of the minutes, and anyone whose term has ended or whose account is disabled or unlinked. Someone who hasn't accepted their invitation yet is waited for, until it's withdrawn.
+- Of the trustees whom rule 6 allows, the one who approves has to have been at the meeting, unless none who was there is able to. Being able leaves out secretaries, admins, authors of the minutes, and anyone whose term has ended or whose account is disabled or unlinked. Someone who hasn't accepted their invitation yet is waited for, until it's withdrawn.
 - If minutes change while a trustee has them open for approval, the trustee's next press is stopped once, with a warning.
 - Decisions are numbered in the order that their minutes are approved, and the register lists them by the date of the meeting.
 - A replacement is a standing decision, and a cancellation isn't. Cancelling a replacement doesn't bring back what it replaced.

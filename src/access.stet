@@ -67,17 +67,29 @@ pub fn review_refusal(
   db: State,
   accounts: Members,
   reader: Insider,
+  id: Str,
   minutes: Meeting,
   now: Moment,
 ) -> Str? {
   if disqualification(db, reader.id, reader.rank, minutes, now) is some(reason) { return reason }
 
-  // If nobody who was there is able to approve them, any trustee will do.
-  witnesses = attendees_accounts(db, minutes).filter(id => {
-    account = accounts.get(id) else return false
-    not account.disabled and disqualification(db, id, account.role, minutes, now) is none
+  able = db.trustees.all().values().filter_map(it => copy it.account_id).filter(account_id => {
+    account = accounts.get(account_id) else return false
+    not account.disabled and disqualification(db, account_id, account.role, minutes, now) is none
   })
 
+  closed =
+    minutes.entries.filter(entry => entry.event is :motion(_) and is_closed(db, id, entry.id))
+  conflicted = accounts_of(db, Set.of(closed.flat_map(entry => entry.event.stood_aside())).keys())
+  free = able.filter(account_id => not conflicted.has(account_id))
+  if conflicted.has(reader.id) and not free.is_empty() {
+    return "You stood aside from closed business in these minutes, so another trustee has to approve them."
+  }
+
+  // If none of those who are left was there, any of them will do.
+  attendees = accounts_of(db, minutes.attendees().keys())
+  witnesses =
+    (if free.is_empty() { able } else { free }).filter(account_id => attendees.has(account_id))
   if witnesses.is_empty() or witnesses.has(reader.id) { return none }
   "You weren't at this meeting, so a trustee who was there has to approve its minutes."
 }
@@ -93,10 +105,6 @@ fn disqualification(db: State, account_id: Text, rank: Int, minutes: Meeting, no
   }
 
   none
-}
-
-fn attendees_accounts(db: State, minutes: Meeting) -> List<Text> {
-  accounts_of(db, minutes.attendees().keys())
 }
 
 // This goes by name, since someone who has been re-elected has their account on another term.
@@ -116,7 +124,7 @@ pub fn meeting_to_review(db: State, user: User, tx: Tx, id: Str) -> Meeting {
 
   // This is the same person as `user`, but the rules' proofs only know them by `tx`.
   reviewer = Insider { id: tx.user_id, rank: tx.role }
-  if review_refusal(db, tx.members, reviewer, minutes, tx.now) is some(reason) {
+  if review_refusal(db, tx.members, reviewer, id, minutes, tx.now) is some(reason) {
     fail calls.forbidden(reason)
   }
 

@@ -19,7 +19,7 @@ export query refusal(user: User, now: Now, id: Text) -> Text? {
   (db, accounts) = (database.state(), database.members())
   reader = access.insider(db, user, now)
   meeting = access.meeting(db, reader, id)
-  access.review_refusal(db, accounts, reader, meeting, now).map(reason => Text(reason))
+  access.review_refusal(db, accounts, reader, id, meeting, now).map(reason => Text(reason))
 }
 
 pub data Waiting { key id: Text, date: Date }
@@ -28,9 +28,9 @@ pub data Waiting { key id: Text, date: Date }
 export query waiting(user: User, now: Now) -> List<Waiting> {
   (db, accounts) = (database.state(), database.members())
   reader = access.insider(db, user, now)
-  theirs = access.meetings(db, reader).filter(((_, meeting)) => {
+  theirs = access.meetings(db, reader).filter(((id, meeting)) => {
     meeting.stage is :submitted
-      and access.review_refusal(db, accounts, reader, meeting, now) is none
+      and access.review_refusal(db, accounts, reader, id, meeting, now) is none
   })
 
   theirs

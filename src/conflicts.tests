@@ -4,17 +4,18 @@ import test_tabs { css }
 import server/scenarios { anonymous }
 import server/two_worlds
 import ../share/proceedings { clock }
+import ../share/stays
 import ../share/voting { Tally }
 import ./approval { may_review, re_elect }
-import ./attendance
+import ./attendance { Attendance }
 import ./board { Board, Sitting, proposed, replacing }
 import ./book { Stage, Title }
 import ./main { play }
 import ./minutes
 import ./motions { Proposal }
-import ./people { id_of }
+import ./people { id_of, invited }
 import ./register
-import ./roll { seated }
+import ./roll { seated, since_2020 }
 
 with scenarios
 
@@ -82,6 +83,18 @@ test "whoever stood aside learns nothing of a closed motion, at any stage or in 
     // A right guess mustn't be answered differently from a wrong one.
     _ = bo.post_call(Server.motions.update(meeting.id, id, Edit.of(complaint, complaint)))
     _ = bo.post_call(Server.motions.remove(meeting.id, id, Seen.of(complaint)))
+
+    // The test can't make up these requests.
+    cy = copy meeting.board.ids_of("Cy")[0]
+    leaving = Edit.of(
+      Attendance { stays: stays.of(meeting.minutes().entries, cy) },
+      Attendance { stays: [] },
+    )
+    _ = bo.post_call(Server.attendance.correct(meeting.id, cy, :not_agreed, leaving))
+    _ = bo.post_call(Server.approval.submit(meeting.id, meeting.seen()))
+    _ = bo.post_call(meeting.approval())
+    _ = bo.post_call(Server.approval.send_back(meeting.id, meeting.seen(), "No."))
+    _ = bo.post_call(Server.approval.withdraw(meeting.id, meeting.seen()))
   })
 }
 
@@ -162,6 +175,27 @@ test "a secretary who stood aside records the motion, and leaves any change to a
   })
 }
 
+test "an absent trustee approves before any who stood aside, who then still can't read it" {
+  play(() => {
+    meeting = Board().meet("2027-02-01")
+    Board { admin, ann, bo, .. } = meeting.board
+    (di, account_id) = invited("Di")
+    linking = Edit.of(since_2020("Di"), since_2020("Di", none, account_id))
+    _ = admin.send(Server.roll.update(meeting.board.ids_of("Di")[0], linking))
+    meeting.arrive("18:00", "Ann Bo Cy Ed")
+    _ = meeting.move(without(meeting, "Ann", "18:10", "Ann's lease"))
+    _ = meeting.move(without(meeting, "Bo", "18:20", "Bo's van"))
+    meeting.submit()
+    expect [di, ann, bo].map(client => may_review(meeting, client)) == [true, false, false]
+    expect ann.send(meeting.approval()) fails e and e.message.starts_with("You stood aside")
+
+    admin.send(Server.people.set_disabled(account_id, true))
+    ann.send(meeting.approval())
+    titles = ann.send(Server.minutes.get(meeting.id)).motions.map(it => it.proposal?.title)
+    expect titles == [none, some("Bo's van")]
+  })
+}
+
 // ## Through the page
 
 test "Bo sees when he stood aside and what came of it, and reads the rest" with test_tabs {
@@ -183,6 +217,7 @@ test "Bo sees when he stood aside and what came of it, and reads the rest" with 
         "You stood aside from this, so its title, wording and votes aren't shown to you."
       )
       expect not tab.screen().contains("Complaint")
+      expect not tab.is_visible("Approve the minutes") and not tab.is_visible("Send back")
     }
 
     hers = ann.open_tab("/?search=Complaint")
