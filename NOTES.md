@@ -51,6 +51,7 @@ Each of these can do harm that can't be undone.
 - A meeting lies within one day. Entries in the same minute go in the order that they were recorded. A correction leaves unchanged arrivals and departures in place, and puts a new one last in its minute, along with any of that trustee's that follow it.
 - A meeting has at most 500 entries.
 - A motion can be saved before it's counted. A change of attendance that upsets a count is refused, unless the secretary agrees to clear that count.
+- What someone stood aside from stays hidden from their account if it's moved to a term with another name, or if either term is renamed. A term counts as its last account's until an admin links another to it.
 - Whoever stood aside from closed business sees in the minutes its time, its outcome, its number, who could vote and who stood aside, but not which decision it refers to. In the register they see what a visitor does. Standing aside from an open motion hides nothing.
 - A secretary or an admin who stood aside from a closed motion can record it, but another has to edit or remove it.
 - Every trustee reads the notes, and the reasons for sending minutes back. Both forms say so.

@@ -80,14 +80,14 @@ pub fn review_refusal(
 
   closed =
     minutes.entries.filter(entry => entry.event is :motion(_) and is_closed(db, id, entry.id))
-  conflicted = accounts_of(db, Set.of(closed.flat_map(entry => entry.event.stood_aside())).keys())
+  conflicted = holders_of(db, Set.of(closed.flat_map(entry => entry.event.stood_aside())).keys())
   free = able.filter(account_id => not conflicted.has(account_id))
   if conflicted.has(reader.id) and not free.is_empty() {
     return "You stood aside from closed business in these minutes, so another trustee has to approve them."
   }
 
   // If none of those who are left was there, any of them will do.
-  attendees = accounts_of(db, minutes.attendees().keys())
+  attendees = db.namesakes(minutes.attendees().keys()).filter_map(((_, it)) => copy it.account_id)
   witnesses =
     (if free.is_empty() { able } else { free }).filter(account_id => attendees.has(account_id))
   if witnesses.is_empty() or witnesses.has(reader.id) { return none }
@@ -107,16 +107,13 @@ fn disqualification(db: State, account_id: Text, rank: Int, minutes: Meeting, no
   none
 }
 
-// This goes by name, since someone who has been re-elected has their account on another term.
-fn accounts_of(db: State, trustee_ids: [Text]) -> List<Text> {
+// The accounts of these trustees, in this term or any other.
+fn holders_of(db: State, trustee_ids: [Text]) -> List<Text> {
   claim every account_id: Text {
     result.has(account_id) == any id in trustee_ids { is_their_term(db, account_id, id) }
   }
 
-  if trustee_ids.is_empty() { return [] }
-  people = trustee_ids.filter_map(id => db.trustees.get(id)).map(it => person_key(it.term.name))
-  theirs = db.trustees.all().values().filter(trustee => people.has(person_key(trustee.term.name)))
-  theirs.filter_map(trustee => copy trustee.account_id)
+  db.namesakes(trustee_ids).filter_map(((_, trustee)) => trustee.holder())
 }
 
 pub fn meeting_to_review(db: State, user: User, tx: Tx, id: Str) -> Meeting {
@@ -173,7 +170,7 @@ pub fn is_hidden(db: State, reader: Insider, meeting_id: Str, motion_id: Str) ->
   is_closed(db, meeting_id, motion_id)
     and db.meetings.read(meeting_id, meeting => {
       meeting.entries.any(
-        entry => entry.id == motion_id and accounts_of(db, entry.event.stood_aside()).has(reader.id)
+        entry => entry.id == motion_id and holders_of(db, entry.event.stood_aside()).has(reader.id)
       )
     }) == true
 }
@@ -216,7 +213,8 @@ spec fn is_their_term(db: State, account_id: Text, trustee_id: Text) -> Bool {
   trustee = db.trustees.row(trustee_id) else return false
   any id: Text {
     db.trustees.row(id) is some(theirs)
-      and theirs.account_id == account_id
+      and (theirs.account_id == account_id
+        or (theirs.account_id is none and theirs.known_account_id == account_id))
       and person_key(theirs.term.name) == person_key(trustee.term.name)
   }
 }

@@ -21,7 +21,13 @@ pub data Wording { title: Title, text: Prose }
 pub type Audience = public | board
 
 // A place on the roll. Not every trustee signs in, so it's separate from an account.
-pub data Trustee { term: Term, account_id: Text? = none }
+pub data Trustee { term: Term, account_id: Text? = none, known_account_id: Text? = none }
+
+// Whose term this is, even once their account has moved to another. This gives no access, and only
+// keeps closed business from someone who stood aside.
+pub fn Trustee.holder(self) -> Text? {
+  if @account_id is none { @known_account_id } else { @account_id }
+}
 
 // The roll tells people apart by name. Two names that read the same have the same key.
 pub fn person_key(name: Str) -> Text {

@@ -96,7 +96,25 @@ fn save(edit db: State, tx: Tx, id: Str, details: Details) {
 
   check_term(db, id, details.term)
   if details.account_id is some(account_id) { check_account(db, tx, id, account_id) }
-  db.trustees.put(id, Trustee { term: details.term, account_id: details.account_id })
+  remember_holder(edit db, id)
+  known_account_id = db.trustees.get(id)?.known_account_id
+  db.trustees.put(id, Trustee {
+    term: details.term,
+    account_id: details.account_id,
+    known_account_id,
+  })
+}
+
+// A new name or an unlinked account could part someone from a term in which they stood aside. So
+// before one of a person's terms changes, each of them keeps a note of whose it is.
+fn remember_holder(edit db: State, id: Text) {
+  terms = db.namesakes([id])
+  account_id = terms.filter_map(((_, trustee)) => trustee.holder()).last() else return
+  for (term_id, _) in terms {
+    _ = db.trustees.update(term_id, trustee => {
+      trustee.known_account_id = trustee.holder() else account_id
+    })
+  }
 }
 
 fn check_term(db: State, id: Str, term: Term) {

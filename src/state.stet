@@ -9,7 +9,7 @@ import ../share/proceedings
 import ../share/terms { PersonName }
 import ../share/voting { Quorum }
 import ./board_time
-import ./book { Decision, Meeting, Trustee, Wording }
+import ./book { Decision, Meeting, Trustee, Wording, person_key }
 import ./roles { Role }
 
 pub data TrusteeIndexes { account: store.Index<Text> }
@@ -316,6 +316,13 @@ pub spec fn State.is_in_office(self, account_id: Str, day: Date) -> Bool {
       and not (day < trustee.term.first_day)
       and not (trustee.term.last_day is some(last_day) and last_day < day)
   }
+}
+
+// These terms, and every other that has one of their names, as after a re-election.
+pub fn State.namesakes(self, trustee_ids: [Text]) -> List<(Text, Trustee)> {
+  if trustee_ids.is_empty() { return [] }
+  people = trustee_ids.filter_map(id => @trustees.get(id)).map(it => person_key(it.term.name))
+  @trustees.all().to_list().filter(((_, trustee)) => people.has(person_key(trustee.term.name)))
 }
 
 pub fn State.was_trustee(self, trustee_id: Str, date: Date) -> Bool {
