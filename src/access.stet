@@ -71,16 +71,22 @@ pub fn review_refusal(
   minutes: Meeting,
   now: Moment,
 ) -> Str? {
+  // Someone who can't read all of them only reviews them if that's true of everyone who is able to.
+  claim if result is none
+      and identical(db.meetings.row(id), some(minutes))
+      and has_conflict(db, reader.id, id) {
+    every trustee_id: Text {
+      if db.trustees.row(trustee_id)?.account_id is some(account_id)
+          and is_able(db, accounts, account_id, minutes, now) {
+        has_conflict(db, account_id, id)
+      }
+    }
+  }
+
   if disqualification(db, reader.id, reader.rank, minutes, now) is some(reason) { return reason }
 
-  able = db.trustees.all().values().filter_map(it => copy it.account_id).filter(account_id => {
-    account = accounts.get(account_id) else return false
-    not account.disabled and disqualification(db, account_id, account.role, minutes, now) is none
-  })
-
-  closed =
-    minutes.entries.filter(entry => entry.event is :motion(_) and is_closed(db, id, entry.id))
-  conflicted = holders_of(db, Set.of(closed.flat_map(entry => entry.event.stood_aside())).keys())
+  able = able_accounts(db, accounts, minutes, now)
+  conflicted = conflicted_accounts(db, id, minutes)
   free = able.filter(account_id => not conflicted.has(account_id))
   if conflicted.has(reader.id) and not free.is_empty() {
     return "You stood aside from closed business in these minutes, so another trustee has to approve them."
@@ -92,6 +98,33 @@ pub fn review_refusal(
     (if free.is_empty() { able } else { free }).filter(account_id => attendees.has(account_id))
   if witnesses.is_empty() or witnesses.has(reader.id) { return none }
   "You weren't at this meeting, so a trustee who was there has to approve its minutes."
+}
+
+fn able_accounts(db: State, accounts: Members, minutes: Meeting, now: Moment) -> List<Text> {
+  claim every trustee_id: Text {
+    if db.trustees.row(trustee_id)?.account_id is some(account_id)
+        and is_able(db, accounts, account_id, minutes, now) {
+      result.has(account_id)
+    }
+  }
+
+  linked = db.trustees.all().values().filter_map(trustee => copy trustee.account_id)
+  linked.filter(account_id => is_able(db, accounts, account_id, minutes, now))
+}
+
+fn is_able(db: State, accounts: Members, account_id: Text, minutes: Meeting, now: Moment) -> Bool {
+  account = accounts.get(account_id) else return false
+  not account.disabled and disqualification(db, account_id, account.role, minutes, now) is none
+}
+
+// The accounts of those who stood aside from closed business at this meeting.
+fn conflicted_accounts(db: State, id: Str, minutes: Meeting) -> List<Text> {
+  claim if identical(db.meetings.row(id), some(minutes)) {
+    every account_id: Text { result.has(account_id) == has_conflict(db, account_id, id) }
+  }
+
+  closed = minutes.entries.filter(entry => is_closed(db, id, entry.id))
+  holders_of(db, closed.flat_map(entry => entry.event.stood_aside()))
 }
 
 // What stops an account from approving these minutes, even if its owner was at the meeting.
@@ -207,6 +240,10 @@ pub spec fn must_hide(db: State, account_id: Text, meeting_id: Text, motion_id: 
       and entry.event is :motion(motion)
       and any trustee_id in motion.stood_aside { is_their_term(db, account_id, trustee_id) }
   }
+}
+
+spec fn has_conflict(db: State, account_id: Text, meeting_id: Text) -> Bool {
+  any motion_id: Text { must_hide(db, account_id, meeting_id, motion_id) }
 }
 
 spec fn is_their_term(db: State, account_id: Text, trustee_id: Text) -> Bool {

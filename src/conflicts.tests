@@ -87,11 +87,13 @@ test "whoever stood aside learns nothing of a closed motion, at any stage or in 
 
     // The test can't make up these requests.
     cy = copy meeting.board.ids_of("Cy")[0]
-    leaving = Edit.of(
-      Attendance { stays: stays.of(meeting.minutes().entries, cy) },
-      Attendance { stays: [] },
-    )
-    _ = bo.post_call(Server.attendance.correct(meeting.id, cy, :not_agreed, leaving))
+    times = Attendance { stays: stays.of(meeting.minutes().entries, cy) }
+    for corrected in [Attendance { stays: [] }, copy times] {
+      _ = bo.post_call(
+        Server.attendance.correct(meeting.id, cy, :not_agreed, Edit.of(times, corrected))
+      )
+    }
+
     _ = bo.post_call(Server.approval.submit(meeting.id, meeting.seen()))
     _ = bo.post_call(meeting.approval())
     _ = bo.post_call(Server.approval.send_back(meeting.id, meeting.seen(), "No."))

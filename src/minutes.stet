@@ -54,7 +54,7 @@ export query get(user: User, db: State, now: Now, id: Text) -> Minutes {
     revision: meeting.revision,
     heading: meeting.heading,
     board: if is_draft { roll.board_on(db, meeting.heading.date) } else { meeting.board },
-    entries: meeting.entries.map(entry => entry_for(db, reader, id, entry)),
+    entries: entries_of(db, reader, id, meeting),
     motions: motions_of(db, reader, id, meeting),
     notes: notes_of(db, reader, id, meeting),
     stage: meeting.stage,
@@ -63,6 +63,13 @@ export query get(user: User, db: State, now: Now, id: Text) -> Minutes {
     may_record: reader.may_record(),
     may_edit: reader.may_record() and is_draft,
   }
+}
+
+fn entries_of(db: State, reader: Insider, id: Text, meeting: Meeting) -> List<Entry> {
+  claim are_its_entries(db, reader.id, id, meeting, result)
+  claim every entry in result { hides_their_votes(db, reader.id, id, entry) }
+
+  meeting.entries.map(entry => entry_for(db, reader, id, entry))
 }
 
 fn entry_for(db: State, reader: Insider, id: Text, entry: Entry) -> Entry {
@@ -117,11 +124,12 @@ fn notes_of(db: State, reader: Insider, id: Text, meeting: Meeting) -> List<Minu
 
 spec fn hides_their_conflicts(db: State, reader_id: Text, id: Text, shown: Minutes) -> Bool {
   (every motion in shown.motions { hides_their_conflict(db, reader_id, id, motion) })
-    and (every entry in shown.entries {
-      if entry.event is :motion(motion) and access.must_hide(db, reader_id, id, entry.id) {
-        motion.votes is none
-      }
-    })
+    and (every entry in shown.entries { hides_their_votes(db, reader_id, id, entry) })
+}
+
+spec fn hides_their_votes(db: State, reader_id: Text, id: Text, shown: Entry) -> Bool {
+  :motion(motion) = shown.event else return true
+  motion.votes is none or not access.must_hide(db, reader_id, id, shown.id)
 }
 
 spec fn hides_their_conflict(db: State, reader_id: Text, id: Text, shown: MinutedMotion) -> Bool {
@@ -135,16 +143,27 @@ spec fn hides_their_conflict(db: State, reader_id: Text, id: Text, shown: Minute
 
 pub spec fn is_fair_copy(db: State, reader_id: Text, id: Text, shown: Minutes) -> Bool {
   meeting = db.meetings.row(id) else return false
-  Meeting { revision, heading, board, entries, stage, history, .. } = meeting
+  Meeting { revision, heading, board, stage, history, .. } = meeting
   identical(
     (shown.id, shown.revision, shown.heading, shown.board, shown.stage, shown.history),
     (id, revision, heading, board, stage, history),
   )
-    and shown.entries == entries.map(entry => due_entry(db, reader_id, id, entry))
+    and are_its_entries(db, reader_id, id, meeting, shown.entries)
     and shown.obstacles.is_empty()
     and not shown.may_edit
     and are_its_motions(db, reader_id, id, meeting, shown.motions)
     and are_its_notes(db, id, meeting, shown.notes)
+}
+
+spec fn are_its_entries(
+  db: State,
+  reader_id: Text,
+  id: Text,
+  meeting: Meeting,
+  shown: [Entry],
+) -> Bool {
+  shown.size == meeting.entries.size
+    and every i, entry in meeting.entries { shown[i] == due_entry(db, reader_id, id, entry) }
 }
 
 pub spec fn due_entry(db: State, reader_id: Text, id: Text, entry: Entry) -> Entry {

@@ -7,6 +7,8 @@ import ./state { State }
 import ./succession
 
 pub fn find(db: State, id: Str, meeting: Meeting, clock: LocalTime) -> List<Text> {
+  claim if meeting.stage is :approved { result.is_empty() }
+
   if meeting.stage is :approved { return [] }
   var found = List<Text>()
   if too_soon(meeting, clock) is some(reason) { found.push(reason) }

@@ -36,7 +36,12 @@ pub fn minutes_read_the_same(
   first = minutes.get(user, db, now, id)
   second = minutes.get(later_user, later_db, later, id)
   prove identical(first.notes, second.notes)
-  prove first.entries == second.entries
+  prove every i, entry in meeting.entries {
+    access.must_hide(db, user.id, id, entry.id)
+        == access.must_hide(later_db, later_user.id, id, entry.id)
+      and first.entries[i] == second.entries[i]
+  }
+
   prove every i, moved in meeting.motions() { identical(first.motions[i], second.motions[i]) } by {
     motion_reads_the_same(
       db,

@@ -320,9 +320,26 @@ pub spec fn State.is_in_office(self, account_id: Str, day: Date) -> Bool {
 
 // These terms, and every other that has one of their names, as after a re-election.
 pub fn State.namesakes(self, trustee_ids: [Text]) -> List<(Text, Trustee)> {
+  claim every row in result {
+    @trustees.row(row.0) == row.1 and @has_namesake_in(trustee_ids, row.1)
+  }
+
+  claim every id: Text {
+    if @trustees.row(id) is some(trustee) and @has_namesake_in(trustee_ids, trustee) {
+      result.has((id, trustee))
+    }
+  }
+
   if trustee_ids.is_empty() { return [] }
   people = trustee_ids.filter_map(id => @trustees.get(id)).map(it => person_key(it.term.name))
   @trustees.all().to_list().filter(((_, trustee)) => people.has(person_key(trustee.term.name)))
+}
+
+spec fn State.has_namesake_in(self, trustee_ids: [Text], trustee: Trustee) -> Bool {
+  any id in trustee_ids {
+    @trustees.row(id) is some(other)
+      and person_key(other.term.name) == person_key(trustee.term.name)
+  }
 }
 
 pub fn State.was_trustee(self, trustee_id: Str, date: Date) -> Bool {
