@@ -214,8 +214,12 @@ pub fn is_closed(db: State, meeting_id: Str, entry_id: Str) -> Bool {
 
 // `reader_id` is none for an outsider.
 pub spec fn may_read(db: State, reader_id: Text?, meeting_id: Text, entry_id: Text) -> Bool {
-  account_id = reader_id else return not is_saved_closed(db, meeting_id, entry_id)
+  account_id = reader_id else return is_published(db, meeting_id, entry_id)
   not must_hide(db, account_id, meeting_id, entry_id)
+}
+
+pub spec fn is_published(db: State, meeting_id: Text, entry_id: Text) -> Bool {
+  not is_saved_closed(db, meeting_id, entry_id) and db.withdrawals.row((meeting_id, entry_id)) is none
 }
 
 pub spec fn insider_id(db: State, user: User?, now: Moment) -> Text? {

@@ -124,6 +124,9 @@ pub data Decision {
   ends: Ending? = none,
 }
 
+// Who took a decision's wording out of public view, when and why.
+pub data Withdrawal { at: Moment, name: Text, reason: Prose }
+
 // Whether these minutes show that the board made this decision.
 pub fn Meeting.bears_out(self, decision: Decision) -> Bool {
   @stage is :approved and @heading.date == decision.date and @motions().any(moved => {

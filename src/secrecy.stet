@@ -2,7 +2,8 @@
 //
 // Each of the register's queries is asked twice: by a visitor, and by any outsider of any other
 // book that has the same decisions and the same published words. So its reply can't depend on
-// closed wording, notes, drafts, motions that failed, who came, the roll or anyone's name.
+// closed or withdrawn wording, which of those it is, notes, drafts, motions that failed, who came,
+// the roll or anyone's name.
 import server/backend { Now, User }
 import server/private_rows { Private }
 import ./access { is_outsider }
@@ -76,8 +77,9 @@ spec fn publish_the_same(db: State, other: State) -> Bool {
 }
 
 spec fn published(db: State, decision: Decision) -> Private<Wording>? {
-  stored = db.wordings.row((decision.meeting_id, decision.motion_id))
-  if stored?.owner == "public" { stored } else { none }
+  key = (decision.meeting_id, decision.motion_id)
+  stored = db.wordings.row(key)
+  if stored?.owner == "public" and db.withdrawals.row(key) is none { stored } else { none }
 }
 
 // The claims in register.stet leave an outsider's listing no freedom, once its number is known.

@@ -9,7 +9,7 @@ import ../share/proceedings
 import ../share/terms { PersonName }
 import ../share/voting { Quorum }
 import ./board_time
-import ./book { Decision, Meeting, Trustee, Wording, person_key }
+import ./book { Decision, Meeting, Trustee, Withdrawal, Wording, person_key }
 import ./roles { Role }
 
 pub data TrusteeIndexes { account: store.Index<Text> }
@@ -44,6 +44,9 @@ pub type State {
 
   // The register, by number.
   pub decisions: store.Table<Int, Decision, store.InMemory, DecisionIndexes> = store.Table(),
+
+  // Under the key of the wording that outsiders may no longer read.
+  pub withdrawals: store.Table<(Text, Text), Withdrawal> = store.Table(),
 }
 
 pub State is store.Tables
@@ -68,7 +71,7 @@ pub State is saved_state.Stored {
   // This runs after every change, whichever mutation or job made it. If a rule is broken, nothing
   // is saved. Each `proved require` also has the prover show that no mutation breaks that rule.
   fn rules(before: State, after: State, edit tx: saved_state.Tx) {
-    State { names, trustees, quorum, meetings, wordings, decisions } = after
+    State { names, trustees, quorum, meetings, wordings, decisions, withdrawals } = after
     (is_secretary, is_admin) = (tx.role >= Role.secretary.rank(), tx.role >= Role.admin.rank())
 
     only_own_name = names.all_changes(before.names, (account_id, _, _) => account_id == tx.user_id)
@@ -190,6 +193,22 @@ pub State is saved_state.Stored {
     only_grows = decisions.all_old_rows(before.decisions, _ => false)
     kept_register = tx.keeps_rule("nothing in the register is edited or removed", only_grows)
     proved require kept_register
+
+    are_final = withdrawals.all_old_rows(before.withdrawals, _ => false)
+    kept_withdrawals = tx.keeps_rule("a withdrawal of wording is final", are_final)
+    proved require kept_withdrawals
+
+    are_withdrawable = withdrawals.all_changes(before.withdrawals, (key, _, _) => {
+      (is_secretary or is_trustee)
+        and before.decision_number(key.1) is not none
+        and before.wordings.get(key)?.owner == "public"
+    })
+
+    kept_withdrawers = tx.keeps_rule(
+      "only the board withdraws wording, and only an open decision's",
+      are_withdrawable,
+    )
+    proved require kept_withdrawers
 
     // This is a rule and not an invariant, since earlier releases approved minutes that break it.
     are_settled = meetings.all_changes(

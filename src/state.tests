@@ -312,6 +312,33 @@ test "whatever approved minutes carried is in the register, and stays there" {
     == "nothing in the register is edited or removed"
 }
 
+fn withdraw(edit db: State, name: Text) {
+  db.withdrawals.put(("feb", "maps"), Withdrawal { at: Clock.now(), name, reason: "An address" })
+}
+
+test "only the board withdraws wording, and only an open decision's" {
+  rule = "only the board withdraws wording, and only an open decision's"
+  var before = awaiting_approval(1)
+  expect broken_rule(before, "ann", :trustee, db => withdraw(edit db, "Ann")) == rule
+
+  approve(edit before)
+  expect broken_rule(before, "ann", :trustee, db => withdraw(edit db, "Ann")) is none
+  expect broken_rule(before, "sam", :secretary, db => withdraw(edit db, "Sam")) is none
+  expect broken_rule(before, "flo", :trustee, db => withdraw(edit db, "Flo")) == rule
+
+  before.wordings.put(("feb", "maps"), Private("board", Wording { title: "A", text: "B" }))
+  expect broken_rule(before, "ann", :trustee, db => withdraw(edit db, "Ann")) == rule
+}
+
+test "a withdrawal of wording is final" {
+  rule = "a withdrawal of wording is final"
+  var before = awaiting_approval(1)
+  approve(edit before)
+  withdraw(edit before, "Ann")
+  expect broken_rule(before, "al", :admin, db => withdraw(edit db, "Al")) == rule
+  expect broken_rule(before, "al", :admin, db => db.withdrawals.remove(("feb", "maps"))) == rule
+}
+
 test "a decision only ends an earlier one" {
   var before = awaiting_approval(1)
   itself = Ending { how: :replaces, motion_id: "maps" }
