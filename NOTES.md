@@ -6,7 +6,6 @@ The brief doesn't settle these. Each has the answer that the app gives today.
 ### To settle before a release
 Each of these can do harm that can't be undone.
 
-- **Can approved minutes be corrected, or a published decision be closed afterwards?** No, so a secret that's published by mistake stays published. The board can pass a motion that replaces or cancels the decision. The alternative is to let a trustee withdraw its wording.
 - **What if minutes are written late, and end a decision that later, approved minutes have already ended?** The late ones can't say so, and their motion has to be recorded as a new decision, which then stays in force. The alternative is to let the register be amended.
 
 ### Others
@@ -41,6 +40,7 @@ Each of these can do harm that can't be undone.
 12. Every motion and note has its wording, and no step of a sign-off is edited or removed.
 13. A secretary can't choose a meeting's quorum. An admin sets the board's, a new meeting takes the figure that's set then, and only an admin can change a draft's.
 14. Minutes aren't submitted or approved until the time of their last entry has come, by the clock in London.
+15. Withdrawn wording never again reaches an outsider, who sees that decision as closed business. A withdrawal is final, and doesn't change the decision's minutes, number, links or standing.
 
 ## Other rules
 - A term includes its first and last days. Days begin by the clock in London (share/calendar.stet).
@@ -60,6 +60,8 @@ Each of these can do harm that can't be undone.
 - Of the trustees whom rule 6 allows, the one who approves has to have been at the meeting, unless none who was there is able to. Being able leaves out secretaries, admins, authors of the minutes, and anyone whose term has ended or whose account is disabled or unlinked. Someone who hasn't accepted their invitation yet is waited for, until it's withdrawn.
 - If minutes change while a trustee has them open for approval, the trustee's next press is stopped once, with a warning.
 - Decisions are numbered in the order that their minutes are approved, and the register lists them by the date of the meeting.
+- Anyone who may read the book can withdraw an open decision's wording, in force or not, by giving a reason and confirming. The board still reads it, with who withdrew it, when and why. Withdrawing it again, or withdrawing a closed decision, is refused.
+- A motion that starts from closed or withdrawn wording has its box for closed business ticked.
 - A replacement is a standing decision, and a cancellation isn't. Cancelling a replacement doesn't bring back what it replaced.
 - A motion may refer to one that was carried earlier in the same meeting, or in minutes that aren't approved yet. Those have to be approved first, even if the later motion was lost or had no quorum. Minutes can't be submitted while any motion refers to one that came later, wasn't carried or has been removed.
 - If two carried motions end the same decision, the earlier one stands, unless the later one has already been approved. The other's minutes have to be corrected. So a motion's form offers a decision until an approved motion, or one on an earlier day, has ended it.

@@ -26,6 +26,7 @@ hgroup > .facts { margin-top: .5rem }
 .motion { --gap: .65rem }
 .history { --gap: .25rem }
 .note { --gap: .2rem }
+.withdrawal { white-space: pre-line; overflow-wrap: anywhere }
 
 /* Closed business has a hatched edge, as restricted ground does on a map. */
 .closed { background: repeating-linear-gradient(135deg, var(--input) 0 2px, transparent 2px 6px) 0 0 / 8px 100% no-repeat, var(--muted) }

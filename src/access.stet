@@ -44,7 +44,11 @@ fn is_serving(db: State, account_id: Str, now: Moment) -> Bool {
 }
 
 pub fn insider(db: State, user: User, now: Moment) -> Insider {
-  find_insider(db, user, now) else fail calls.forbidden(
+  find_insider(db, user, now) else fail not_for_outsiders()
+}
+
+pub fn not_for_outsiders() -> calls.CallError {
+  calls.forbidden(
     "The minute book is for serving trustees. If you are one, ask an admin to link your account to the roll."
   )
 }
@@ -161,6 +165,12 @@ pub fn meeting_to_review(db: State, user: User, tx: Tx, id: Str) -> Meeting {
   minutes
 }
 
+// Any insider may withdraw wording. This goes by `tx`, as the rules do.
+pub fn decision_to_withdraw(db: State, tx: Tx, number: Int) -> Decision {
+  if not (may_record(tx.role) or is_serving(db, tx.user_id, tx.now)) { fail not_for_outsiders() }
+  db.decisions.get(number) else fail calls.not_found("There's no such decision.")
+}
+
 // Anyone may read the register. Someone whose term has ended reads it as a visitor does.
 pub fn register_reader(db: State, user: User?, now: Moment) -> Insider? {
   find_insider(db, try user, now)
@@ -176,6 +186,7 @@ pub fn wording(db: State, reader: Insider?, meeting_id: Str, entry_id: Str) -> W
       none
     }
 
+  if reader is none and is_withdrawn(db, meeting_id, entry_id) { return none }
   stored = try db.wordings.get((meeting_id, entry_id))
   is_for_board = reader is some(known) and not is_hidden(db, known, meeting_id, entry_id)
   audience: Str = if is_for_board { stored.owner } else { Audience.public.name }
@@ -212,6 +223,10 @@ pub fn is_closed(db: State, meeting_id: Str, entry_id: Str) -> Bool {
   db.wordings.get((meeting_id, entry_id))?.owner != Audience.public.name
 }
 
+pub fn is_withdrawn(db: State, meeting_id: Str, motion_id: Str) -> Bool {
+  db.withdrawals.has((meeting_id, motion_id))
+}
+
 // `reader_id` is none for an outsider.
 pub spec fn may_read(db: State, reader_id: Text?, meeting_id: Text, entry_id: Text) -> Bool {
   account_id = reader_id else return is_published(db, meeting_id, entry_id)
@@ -219,7 +234,8 @@ pub spec fn may_read(db: State, reader_id: Text?, meeting_id: Text, entry_id: Te
 }
 
 pub spec fn is_published(db: State, meeting_id: Text, entry_id: Text) -> Bool {
-  not is_saved_closed(db, meeting_id, entry_id) and db.withdrawals.row((meeting_id, entry_id)) is none
+  not is_saved_closed(db, meeting_id, entry_id)
+    and db.withdrawals.row((meeting_id, entry_id)) is none
 }
 
 pub spec fn insider_id(db: State, user: User?, now: Moment) -> Text? {

@@ -82,7 +82,7 @@ fn meet_in_private(meeting: Sitting, proposal: Proposal, latecomer: Str) -> Repl
 
 // The leak tests can't make up these requests, so each outsider sends ones that would work for the
 // secretary. The meeting has to have an open motion first.
-fn try_to_write(meeting: Sitting, outsiders: [TestClient]) {
+pub fn try_to_write(meeting: Sitting, outsiders: [TestClient]) {
   (id, sam) = (copy meeting.id, meeting.board.sam)
   note = Note { at: clock("18:05"), title: "Apologies", text: "From Ed." }
   note_id = sam.send(Server.notes.add(id, note))
@@ -118,7 +118,7 @@ const only_for_staff = """
   /_calls/register/*
   /_calls/roll/list /_calls/meetings/list /_calls/minutes/get
   /_calls/approval/refusal /_calls/approval/waiting
-  /_calls/approval/approve /_calls/approval/send_back
+  /_calls/approval/approve /_calls/approval/send_back /_calls/withdrawal/add
   """
 
 const only_for_insiders = """

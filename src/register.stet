@@ -14,8 +14,11 @@ pub data Resolution { title: Text, text: Text, votes: Votes }
 // Another decision, which this one ended or was ended by.
 pub data Link { how: Effect, number: Int, date: Date }
 
-// A visitor gets no `meeting_id`, and no `resolution` for closed business. A trustee who stood
-// aside from a closed decision gets what a visitor does.
+pub data Withdrawn { at: Moment, name: Text, reason: Text }
+
+// A visitor gets no `meeting_id`, and no `resolution` for closed business. To them, a decision is
+// also closed once its wording has been withdrawn. A trustee who stood aside from a closed decision
+// gets what a visitor does.
 pub data Listing {
   key number: Int,
   date: Date,
@@ -25,6 +28,8 @@ pub data Listing {
   ends: Link?,
   ended_by: Link?,
   is_in_force: Bool,
+  withdrawn: Withdrawn?,
+  may_withdraw: Bool,
 }
 
 // The newest decision comes first.
@@ -124,16 +129,22 @@ fn listing(db: State, reader: Insider?, number: Int, decision: Decision) -> List
   ended_by = link_to_successor(db.decisions, decision)
   wording = access.wording(db, reader, meeting_id, motion_id)
   is_for_board = reader is some(known) and not access.is_hidden(db, known, meeting_id, motion_id)
+  is_closed = access.is_closed(db, meeting_id, motion_id)
+  withdrawn = db.withdrawals.get((meeting_id, motion_id))
+    .map(it => Withdrawn { at: it.at, name: it.name, reason: it.reason })
+  is_public = not is_closed and withdrawn is none
   Listing {
     number,
     date,
-    is_closed: access.is_closed(db, meeting_id, motion_id),
+    is_closed: if is_for_board { is_closed } else { not is_public },
     resolution: wording.map(it => Resolution { title: it.title, text: it.text, votes }),
     meeting_id: if is_for_board { meeting_id } else { none },
     ends: link_to_predecessor(db.decisions, decision),
     ended_by,
     // A cancellation has done all that it does as soon as it's made.
     is_in_force: ended_by is none and ends?.how != :cancels,
+    withdrawn: if is_for_board { withdrawn } else { none },
+    may_withdraw: is_for_board and is_public,
   }
 }
 
@@ -171,8 +182,8 @@ pub spec fn agrees_with(saved: Decisions, shown: Listing) -> Bool {
     and names_what_ended_it(saved, decision, shown.ended_by)
 }
 
-// An outsider gets the words and votes of open business, and none of closed. The board gets both,
-// but whoever stood aside from a closed decision is an outsider to it.
+// An outsider gets the words and votes of open business, and none of closed or withdrawn. The board
+// gets them all, but whoever stood aside from a closed decision is an outsider to it.
 pub spec fn shows_its_due(db: State, reader_id: Text?, shown: Listing) -> Bool {
   // A new field won't compile until it's listed here, so decide then whether outsiders may see it.
   Listing {
@@ -180,6 +191,8 @@ pub spec fn shows_its_due(db: State, reader_id: Text?, shown: Listing) -> Bool {
     is_closed,
     resolution,
     meeting_id,
+    withdrawn,
+    may_withdraw,
     date: _,
     ends: _,
     ended_by: _,
@@ -194,7 +207,19 @@ pub spec fn shows_its_due(db: State, reader_id: Text?, shown: Listing) -> Bool {
   }
 
   is_withheld = words is none or (is_outsider and is_closed)
-  is_closed == access.is_saved_closed(db, decision.meeting_id, decision.motion_id)
+  is_published = access.is_published(db, decision.meeting_id, decision.motion_id)
+  withdrawal = if is_outsider {
+    none
+  } else {
+    db.withdrawals.row((decision.meeting_id, decision.motion_id))
+  }
+
+  is_closed
+      == (access.is_saved_closed(db, decision.meeting_id, decision.motion_id)
+        or (is_outsider and not is_published))
+    and (withdrawn?.at, withdrawn?.name, withdrawn?.reason)
+      == (withdrawal?.at, withdrawal?.name, withdrawal?.reason)
+    and may_withdraw == (is_published and not is_outsider)
     and meeting_id == (if is_outsider { none } else { some(decision.meeting_id) })
     and match resolution {
       none => is_withheld

@@ -15,6 +15,7 @@ import ./reset
 import ./roll
 import ./state { database }
 import ./succession
+import ./withdrawal
 
 pub fn config() -> http.Config {
   http.Config {
@@ -36,6 +37,7 @@ pub fn add(edit router: backend.Router) {
   reset.add_routes(edit router)
   roll.add_routes(edit router)
   succession.add_routes(edit router)
+  withdrawal.add_routes(edit router)
   backend.add_sign_out(edit router, database)
   router.background(() => account_mail.send_links(database))
 }

@@ -200,6 +200,9 @@ fn describe(db: State, reader: Insider, placed: Placed) -> Target {
 
   Placed { meeting_id, date, moved, .. } = placed
   wording = access.motion_wording(db, reader, meeting_id, moved.id).map(it => Words(it))
-  is_closed = access.is_closed(db, meeting_id, moved.id)
+
+  // A motion that starts from withdrawn wording mustn't publish it again.
+  is_closed =
+    access.is_closed(db, meeting_id, moved.id) or access.is_withdrawn(db, meeting_id, moved.id)
   Target { motion_id: moved.id, number: db.decision_number(moved.id), date, wording, is_closed }
 }

@@ -245,7 +245,7 @@ test "a motion that starts from closed wording is closed too" with test_tabs {
   })
 }
 
-fn start_replacing(tab: BrowserTab, label: Str) {
+pub fn start_replacing(tab: BrowserTab, label: Str) {
   tab.click("Record a motion")
   tab.type("Effect", "Replaces an earlier decision")
   tab.type("Earlier decision", label.first_bytes(3))

@@ -6,6 +6,7 @@ import ../../src/register { Listing }
 import ./layout { Wide }
 import ./listing { ListingFacts, ListingWording, Standing, title_of }
 import ./vote_bar { VoteBar }
+import ./withdrawal_views { WithdrawButton, WithdrawalNotice }
 
 view DecisionScreen(number: Int) at "/decisions/{number}" in Wide {
   live lineage = await Server.register.lineage(number)
@@ -24,12 +25,18 @@ view DecisionScreen(number: Int) at "/decisions/{number}" in Wide {
       </p>
     </div>
   }
+  if decision.withdrawn is some(withdrawn) { <WithdrawalNotice withdrawn={withdrawn}/> }
   <div class="decision">
     <div class="stack">
       <div class="card stack">
         <ListingWording listing={decision}/>
         if decision.resolution is some(resolution) { <VoteBar votes={resolution.votes}/> }
-        if decision.meeting_id is some(id) { <a href="/meetings/{id}">"Read the minutes"</a> }
+        if decision.meeting_id is some(id) {
+          <div class="row">
+            <a href="/meetings/{id}">"Read the minutes"</a>
+            if decision.may_withdraw { <WithdrawButton number={number}/> }
+          </div>
+        }
       </div>
       if decision.ends is some(link)
           and link.how is :replaces

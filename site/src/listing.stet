@@ -26,6 +26,7 @@ pub view ListingFacts(listing: Listing) {
       </a>
     }
     if listing.is_closed and listing.resolution is not none { <ClosedBadge/> }
+    if listing.withdrawn is not none { <span class="badge">"Wording withdrawn"</span> }
   </p>
 }
 

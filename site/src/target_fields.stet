@@ -20,7 +20,7 @@ fn option_for(target: Target) -> Option {
 
 pub view TargetFields(meeting: Minutes, edit proposal: Draft<Proposal>) {
   live standing = Server.succession.targets(meeting.id)
-  live chosen = (meeting.motions.filter_map(it => it.target) + (@standing else [])).first_where(
+  live chosen = ((@standing else []) + meeting.motions.filter_map(it => it.target)).first_where(
     it => it.motion_id == @proposal.target_id.value()
   )
   var search = ""
@@ -61,7 +61,7 @@ view CopyWording(target: Target, edit proposal: Draft<Proposal>) {
     @proposal.title.set(wording.title)
     @proposal.text.set(wording.text)
 
-    // A copy of closed business mustn't be published by an oversight.
+    // A copy of closed or withdrawn wording mustn't be published by an oversight.
     if target.is_closed { @proposal.is_closed.set(true) }
   }
 
