@@ -3,6 +3,7 @@
 import calls { Seen }
 import time { Date }
 import server/backend { Now, Staff, Tx, User }
+import server/saved_state
 import ./access
 import ./account
 import ./board_time
@@ -14,8 +15,16 @@ import ./state { database, State }
 import ./succession
 
 // Why this user may not approve these minutes, or none if they may. That depends on other people's
-// accounts, which a query that takes `db` can't read.
+// accounts, which a query that takes `db` can't read. So secrecy.stet can't hand it a book, and it
+// makes the same promise of whichever one it reads: an outsider gets one refusal, and nothing else.
 export query refusal(user: User, now: Now, id: Text) -> Text? {
+  claim saved_state.Database<State>.state called
+  claim every saved_state.Database<State>.state(_) returned book {
+    if access.is_outsider(book, user, now) {
+      fails calls.CallError(e) and identical(e, access.not_for_outsiders())
+    }
+  }
+
   (db, accounts) = (database.state(), database.members())
   reader = access.insider(db, user, now)
   meeting = access.meeting(db, reader, id)
@@ -26,6 +35,13 @@ pub data Waiting { key id: Text, date: Date }
 
 // The submitted minutes that this user may approve, with the latest first.
 export query waiting(user: User, now: Now) -> List<Waiting> {
+  claim saved_state.Database<State>.state called
+  claim every saved_state.Database<State>.state(_) returned book {
+    if access.is_outsider(book, user, now) {
+      fails calls.CallError(e) and identical(e, access.not_for_outsiders())
+    }
+  }
+
   (db, accounts) = (database.state(), database.members())
   reader = access.insider(db, user, now)
   theirs = access.meetings(db, reader).filter(((id, meeting)) => {

@@ -7,7 +7,7 @@ import ../share/terms { Term }
 import ../share/voting { Tally }
 import ./account { signed_in }
 import ./board { Board, Sitting, clear_leader, proposed, start_times }
-import ./book { Heading }
+import ./book { Heading, Stage }
 import ./main { play }
 import ./meetings
 import ./motions { Proposal }
@@ -139,6 +139,27 @@ test "a trustee whose term has ended can't approve minutes or send them back" {
     expect flo.send(Server.approval.send_back(meeting.id, meeting.seen(), "No.")) fails e
       and e.kind is :forbidden
     meeting.board.bo.send(meeting.approval())
+  })
+}
+
+test "a former trustee gets one refusal, whether or not a meeting exists or is waiting" {
+  play(() => {
+    (board, (flo, _)) = (Board(), seated("Flo", last_day: day("2027-02-15")))
+    first = flo.post_call(Server.approval.waiting())
+    expect first.status() == 403
+
+    meeting = board.sit("2027-02-01")
+    for stage in Stage.all {
+      if stage is :submitted { meeting.submit() }
+      if stage is :approved { board.ann.send(meeting.approval()) }
+      for reply in [
+        flo.post_call(Server.approval.waiting()),
+        flo.post_call(Server.approval.refusal(meeting.id)),
+        flo.post_call(Server.approval.refusal("no such meeting")),
+      ] {
+        expect (reply.status(), reply.body) == (first.status(), first.body)
+      }
+    }
   })
 }
 
