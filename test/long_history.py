@@ -1,50 +1,13 @@
 #!/usr/bin/env python3
 """Gives the built server twenty years of monthly meetings, and one of the greatest length."""
-import json
-import os
 import re
-import subprocess
 import time
-import urllib.error
-import urllib.request
-import uuid
 
-PASSWORD = "a-long-password"
+from support.served import PASSWORD, Client, eventually, run
+
 TRUSTEES = 12
 MOTIONS = 6
 DATES = [f"{year}-{month:02}-05" for year in range(2001, 2021) for month in range(1, 13)]
-
-
-class Client:
-    def __init__(self, email=None):
-        self.cookie = ""
-        if email:
-            self.call("account/sign_in", email=email, password=PASSWORD)
-
-    def call(self, export, **arguments):
-        headers = {
-            "content-type": "application/json",
-            "cookie": self.cookie,
-            "idempotency-key": str(uuid.uuid4()),
-            "origin": os.environ["URL"],
-        }
-        address = f"{os.environ['URL']}/_calls/{export}"
-        request = urllib.request.Request(address, json.dumps(arguments).encode(), headers)
-        try:
-            with urllib.request.urlopen(request, timeout=60) as reply:
-                self.cookie = reply.headers.get("set-cookie", self.cookie).split(";")[0]
-                return json.loads(reply.read() or "null")
-        except urllib.error.HTTPError as refusal:
-            raise RuntimeError(f"{export}: {refusal.read().decode()}") from None
-
-
-def eventually(attempt):
-    for _ in range(300):
-        try:
-            return attempt()
-        except (OSError, IndexError):
-            time.sleep(0.1)
-    return attempt()
 
 
 def invite_trustee(admin):
@@ -109,11 +72,4 @@ def check():
     assert len(timed(trustee, "meetings/list")["meetings"]) == len(DATES) + 1
 
 
-settings = {"ADMIN_EMAIL": "admin@example.com", "ADMIN_PASSWORD": PASSWORD, "SMTP": "log"}
-with open("server.log", "w") as log:
-    server = subprocess.Popen([os.environ["PROGRAM"]], env=os.environ | settings, stdout=log, stderr=log)
-    try:
-        check()
-    finally:
-        server.terminate()
-        server.wait()
+run(check)
