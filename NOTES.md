@@ -1,20 +1,11 @@
 # Notes
 
 ## Open questions
-The brief doesn't settle these. Each has the answer that the app gives today.
+Each has the answer that the app gives today.
 
-### To settle before a release
-Each of these can do harm that can't be undone.
-
-- **What if minutes are written late, and end a decision that later, approved minutes have already ended?** The late ones can't say so, and their motion has to be recorded as a new decision, which then stays in force. The alternative is to let the register be amended.
-
-### Others
-- **May a meeting run past midnight?** No. A time such as 00:10 goes at the start of its day, so the rest has to be recorded as a second meeting.
-- **What if two meetings on one day each end a decision of the other?** Each waits for the other's approval, until the secretary merges them or takes a reference off.
-- **Does someone who stands aside count towards it?** No.
-- **Does the chair have a casting vote?** No, since the votes would then add up to more than the trustees. A tie is lost.
-- **May visitors know that closed business was decided?** Yes. They see its number, its date and which decision it ended. Otherwise a public decision would vanish with no explanation.
-- **Should minutes wait for an earlier meeting's, if only a motion that failed refers to them?** Yes. They show that motion's target, so they could otherwise change after approval. If the target has been removed, the secretary has to take the reference off the motion.
+- **Is closed business hidden from a secretary or an admin who is on the roll and stood aside?** Yes, as from any trustee, so someone else has to correct that motion. If all of them stood aside, its meeting has to be deleted and recorded again. The alternative is that staff read everything.
+- **May a trustee who stood aside read why minutes were sent back?** Yes, as they do the notes, and the form says so. A reason that quotes the closed motion would reach them. The alternative is to hide every reason on those minutes from them.
+- **May the secretary change a draft's date, or delete a draft and record it again?** Yes. Once the board's quorum has changed, either can put a meeting under a figure that wasn't in force on its day, though only one that the book already has. The alternative is to date each figure.
 
 ## Rules that must always hold
 
@@ -48,13 +39,16 @@ Each of these can do harm that can't be undone.
 - Terms with the same name are taken to be one person's. Someone who is re-elected can approve the minutes of their earlier term, once an admin has moved their account to the new one.
 - No meeting can be added until the board has a quorum. Changing that leaves existing meetings alone, and those that an earlier release saved keep their figures.
 - A motion needs more votes for than against, or two thirds of the votes cast if the secretary says so. Those who abstain count towards the quorum, but not towards the majority.
-- A meeting lies within one day. Entries in the same minute go in the order that they were recorded. A correction leaves unchanged arrivals and departures in place, and puts a new one last in its minute, along with any of that trustee's that follow it.
+- Someone who stands aside doesn't count towards that motion's quorum.
+- A tie is lost. The chair has no casting vote.
+- A meeting lies within one day, so whatever comes after midnight is recorded as a second meeting. Entries in the same minute go in the order that they were recorded. A correction leaves unchanged arrivals and departures in place, and puts a new one last in its minute, along with any of that trustee's that follow it.
 - A meeting has at most 500 entries.
 - A motion can be saved before it's counted. A change of attendance that upsets a count is refused, unless the secretary agrees to clear that count.
 - What someone stood aside from stays hidden from their account if it's moved to a term with another name, or if either term is renamed. A term counts as its last account's until an admin links another to it.
 - Whoever stood aside from closed business sees in the minutes its time, its outcome, its number, who could vote and who stood aside, but not which decision it refers to. In the register they see what a visitor does. Standing aside from an open motion hides nothing.
 - A secretary or an admin who stood aside from a closed motion can record it, but another has to edit or remove it.
 - Every trustee reads the notes, and the reasons for sending minutes back. Both forms say so.
+- Visitors see a closed decision's number, its date, and which decisions it ended or was ended by.
 - Notes, the names of those present and the titles of meetings are never shown to visitors.
 - Minutes can be submitted once someone has arrived, and every motion that had a quorum has been counted. If it's too soon, they say which time they wait for. Until they're approved, the secretary can withdraw them, and a trustee can send them back with a reason.
 - Of the trustees whom rule 6 allows, the one who approves has to have been at the meeting, unless none who was there is able to. Being able leaves out secretaries, admins, authors of the minutes, and anyone whose term has ended or whose account is disabled or unlinked. Someone who hasn't accepted their invitation yet is waited for, until it's withdrawn.
@@ -63,5 +57,7 @@ Each of these can do harm that can't be undone.
 - Anyone who may read the book can withdraw an open decision's wording, in force or not, by giving a reason and confirming. The board still reads it, with who withdrew it, when and why. Withdrawing it again, or withdrawing a closed decision, is refused.
 - A motion that starts from closed or withdrawn wording has its box for closed business ticked.
 - A replacement is a standing decision, and a cancellation isn't. Cancelling a replacement doesn't bring back what it replaced.
-- A motion may refer to one that was carried earlier in the same meeting, or in minutes that aren't approved yet. Those have to be approved first, even if the later motion was lost or had no quorum. Minutes can't be submitted while any motion refers to one that came later, wasn't carried or has been removed.
+- A motion may refer to one that was carried earlier in the same meeting, or in minutes that aren't approved yet. Those have to be approved first, even if the later motion was lost or had no quorum. Minutes can't be submitted while any motion refers to one that came later, wasn't carried or has been removed, until the secretary takes that reference off.
+- Two meetings on one day that each end a decision of the other wait for each other, until the secretary merges them or takes a reference off.
+- Minutes that are written late can't end a decision that later, approved minutes have already ended. Their motion is recorded as a new decision, which stays in force.
 - If two carried motions end the same decision, the earlier one stands, unless the later one has already been approved. The other's minutes have to be corrected. So a motion's form offers a decision until an approved motion, or one on an earlier day, has ended it.

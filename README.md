@@ -24,12 +24,13 @@ These hold for every mutation, and are also checked on every save (src/state.ste
 - Any account that changes what minutes say, even one word, is listed as an author, and is never taken off that list. A draft shows the names on the roll, and changing those doesn't make someone an author.
 - Minutes are only submitted or approved once the time of each entry has come.
 - Each submission has a new revision, and no step of the sign-off is edited or removed.
+- Wording is only withdrawn by someone who may read the book, and only an open decision's. A withdrawal is never edited or removed.
 - Minutes are only approved if every decision that they refer to is then in the register.
 - What submitted minutes say doesn't change until they're a draft again. Approved minutes and saved decisions are never edited or removed.
 
-An approval only succeeds at the revision that its request names, and is signed with the name of the approver's account (src/approval.stet). That the page names the revision which they read is only tested.
+An approval only succeeds at the revision that its request names, and is signed with the name of the approver's account (src/approval.stet). That the page names the revision which they read is only tested. A withdrawal that succeeds is saved for the decision that was named, with the time, the account's name and the reason (src/withdrawal.stet).
 
-Approved minutes are sent as they were saved, with just the trustees who could vote on each motion, and never show words from a draft (src/minutes.stet). They read the same to every reader of the book, whatever is changed later (src/permanence.stet). That includes the title of whatever a motion replaced, or would have. That second proof leaves out minutes that an earlier release approved while a failed motion's target wasn't in the register. Those show "A motion that isn't in the register", until it's entered there.
+Approved minutes are sent as they were saved, with just the trustees who could vote on each motion, and never show words from a draft (src/minutes.stet). They read the same to any two readers from whom the same motions are hidden, or none, whatever is changed later (src/permanence.stet). That includes the title of whatever a motion replaced, or would have. That second proof leaves out minutes that an earlier release approved while a failed motion's target wasn't in the register. Those show "A motion that isn't in the register", until it's entered there.
 
 The register's queries agree with the saved decisions (src/register.stet):
 - The list has each decision once, with the latest meeting's first.
@@ -37,11 +38,16 @@ The register's queries agree with the saved decisions (src/register.stet):
 - A decision's history has that decision, and every link of its chain from the first to the last.
 
 An outsider is a visitor, or a trustee's account that isn't linked to a term which is running, such as a former trustee's.
-- What the register's queries send an outsider depends only on the saved decisions and their published words. Closed wording, notes, drafts, attendance, the roll and people's names make no difference, even to a refusal (src/secrecy.stet).
-- An outsider gets no words or votes for a closed decision, and no link to any minutes. They do get the words and votes of open ones, and the board gets those of all (src/register.stet).
-- An outsider who asks for minutes, the list of meetings or the roll is refused, in the same words whatever the book holds.
+- What the register's queries send an outsider depends only on the saved decisions and their published words. Closed or withdrawn wording, the reason for a withdrawal, notes, drafts, attendance, the roll and people's names make no difference, even to a refusal (src/secrecy.stet).
+- An outsider gets no words or votes for a closed or withdrawn decision, can't tell one kind from the other, and gets no link to any minutes. They do get the words and votes of the rest. The board gets those of all, but for what follows, and who withdrew any wording, when and why (src/register.stet).
+- An outsider who asks for minutes, the list of meetings or the roll is refused, in the same words whatever the book holds. So is one who asks who may approve minutes, or which are waiting for them (src/approval.stet).
 
-One function alone can read a saved wording, and it gives closed ones only to a caller who has been admitted to the book.
+A closed motion is hidden from an account if one of those who stood aside has the name of a term that's linked to it, or is remembered as its own (src/access.stet). That the roll remembers a term when it's unlinked or renamed is only tested.
+- Minutes at any stage give that account none of the motion's title, words or votes, and no wording where another motion refers to it. Nor do the decisions that the motion form offers. They hide no other motion (src/minutes.stet, src/succession.stet).
+- The register gives it what a visitor gets for that decision.
+- The function that decides who may approve or send back minutes only allows such an account if every trustee who is able to has a conflict there too. Who is able, and that both steps ask that function, are only tested.
+
+One function alone can read a saved wording, and it gives closed or withdrawn ones only to a caller who has been admitted to the book, and from whom they aren't hidden.
 
 Adding or editing a motion saves its words as closed exactly when the request has the box ticked, and leaves all other wording alone (src/motions.stet). A form that was opened before the box was ticked is refused. A note is always saved as closed, and no other export can seal a wording. That the page sends the tick is only tested.
 
@@ -56,17 +62,20 @@ The proofs trust Stet's store and sign-in, and say nothing of a call that panics
 ## What's only tested
 - Everything on the page, and how a draft's or submitted minutes are sent to it.
 - Which day and time it is in London.
-- That whoever approves was at the meeting, unless nobody who was there is able to. The two queries that tell the page who may approve aren't in the proofs about outsiders.
+- That whoever approves was at the meeting, unless nobody who was there and may approve is able to.
 - That the roll has nobody twice at once, which it can only tell by their name.
 - That each route refuses the roles that it isn't for, so that only an admin invites, disables or enables anyone, and that the routes which aren't named above don't give closed wording away.
 - That a valid motion or approval is accepted. src/model.tests drafts, corrects and approves three meetings in random orders, and the server has to accept and offer just what a plain model does.
+- That a book which the first release saved still opens (test/old_book.py).
 - Screens that are out of date, people acting at once, lost replies and restarts.
 
 ## What it takes on trust
 - An admin invites trustees and links their accounts, so could make a second account and approve minutes with it, and trustees couldn't tell. That's why the admin shouldn't be the secretary. An earlier release let secretaries invite and link, so after an upgrade, check each address under **Accounts**.
 - An admin enters the quorum. The proofs go by that figure, whatever the governing document says.
+- A re-elected trustee is recognised by their account or their name. One who comes back with neither is taken for a new person, and an exact namesake for the same one.
 - Any admin can demote or disable the others.
-- Nothing notices a secret that's typed into an open motion. The trustee who approves is told which motions will be published.
+- Nothing notices a secret that's typed into an open motion. The trustee who approves is told which motions will be published, and the wording can be withdrawn later, though not from anyone who has already read it.
+- Nothing notices closed business that's repeated in a note, in another motion or in a reason for sending minutes back, where a trustee who stood aside would read it.
 - Closed business isn't encrypted in the data folder or its backups.
 
 ## Reading the code

@@ -24,9 +24,9 @@ pub view MotionCard(meeting: Minutes, motion: MinutedMotion) {
   } else {
     <article class="motion card stack closed">
       <div class="row"><h3>"Closed business"</h3><OutcomeBadge outcome={motion.outcome}/></div>
-      <p class="muted">
+      <div class="muted">
         "You stood aside from this, so its title, wording and votes aren't shown to you."
-      </p>
+      </div>
       <Particulars meeting={meeting} motion={motion}/>
     </article>
   }
