@@ -1,6 +1,7 @@
 // A meeting is a list of entries, in the order that they happened. Who could vote on a motion
 // follows from the entries above it. The page and the server both work that out here.
-import time { TimeOfDay }
+import time { Date, TimeOfDay }
+import ./timing { Timing }
 import ./voting { Majority, Votes }
 
 pub table Effect | verb: Str | present: Str | past: Str {
@@ -12,7 +13,14 @@ pub table Effect | verb: Str | present: Str | past: Str {
 pub data Ending { how: Effect, motion_id: Text }
 
 // A motion's wording isn't here, since it may be closed business. Trustees go by their ids.
-pub data Motion { majority: Majority, stood_aside: List<Text>, votes: Votes?, ends: Ending? = none }
+pub data Motion {
+  majority: Majority,
+  stood_aside: List<Text>,
+  votes: Votes?,
+  ends: Ending? = none,
+  timing: Timing = Timing {},
+  review_day: Date? = none,
+}
 
 pub type Event = arrival(Text) | departure(Text) | motion(Motion) | note
 

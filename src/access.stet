@@ -219,6 +219,26 @@ pub fn is_hidden(db: State, reader: Insider, meeting_id: Str, motion_id: Str) ->
     }) == true
 }
 
+// If a motion has no first day, its meeting can be moved as far as its review day. So someone from
+// whom that day is hidden could find it by trying dates.
+pub fn check_may_postpone(db: State, reader: Insider, id: Str, minutes: Meeting) {
+  claim succeeds == every entry in minutes.entries {
+    if entry.event is :motion(motion) and must_hide(db, reader.id, id, entry.id) {
+      motion.review_day is none or motion.timing.first_day is not none
+    }
+  }
+
+  for entry in minutes.entries {
+    :motion(motion) = entry.event else continue
+    if motion.review_day is none or motion.timing.first_day is not none { continue }
+    if is_hidden(db, reader, id, entry.id) {
+      fail calls.forbidden(
+        "You stood aside from a motion whose days limit this meeting's date, so another secretary or an admin has to move it later."
+      )
+    }
+  }
+}
+
 pub fn is_closed(db: State, meeting_id: Str, entry_id: Str) -> Bool {
   db.wordings.get((meeting_id, entry_id))?.owner != Audience.public.name
 }

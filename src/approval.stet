@@ -131,6 +131,7 @@ fn enter_decisions(edit db: State, meeting_id: Str) {
       date: meeting.heading.date,
       votes,
       ends: moved.motion.ends,
+      timing: moved.motion.timing,
     }
 
     db.decisions.insert(db.decisions.size() + 1, decision)

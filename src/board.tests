@@ -1,13 +1,15 @@
 // A board of five and its secretary, for the other tests' scenes.
 import calls { Edit, ExportCall, Seen }
 import test_tabs { BrowserTab }
+import time { Date }
 import server/scenarios { TestClient }
 import ../share/proceedings { clock }
+import ../share/timing { Timing }
 import ../share/voting { Count, Outcome, Quorum, Tally }
 import ./account { signed_in }
 import ./approval
 import ./attendance { Direction, Recount }
-import ./book { Title }
+import ./book { Heading, Title }
 import ./meetings { Occasion }
 import ./minutes { Minutes }
 import ./motions { Proposal }
@@ -110,6 +112,24 @@ pub fn replacing(target_id: Text, proposal: Proposal) -> Proposal {
 
 pub fn cancelling(target_id: Text, proposal: Proposal) -> Proposal {
   Proposal { ..proposal, effect: :cancels, target_id }
+}
+
+// A day that's "" is left blank.
+pub fn dated(proposal: Proposal, first: Str = "", review: Str = "", last: Str = "") -> Proposal {
+  timing = Timing { first_day: optional_day(first), last_day: optional_day(last) }
+  Proposal { ..proposal, timing, review_day: optional_day(review) }
+}
+
+fn optional_day(text: Str) -> Date? { if text.is_empty() { none } else { day(text) } }
+
+pub fn one_off(proposal: Proposal) -> Proposal {
+  Proposal { ..proposal, timing: Timing { ..proposal.timing, is_one_off: true } }
+}
+
+// The call that gives this meeting another date.
+pub fn Sitting.redating(self, date: Str) -> ExportCall<Heading> {
+  heading = @minutes().heading
+  Server.meetings.update(@id, Edit.of(heading, Heading { ..heading, date: day(date) }))
 }
 
 // Records a motion, and returns its id.

@@ -3,6 +3,7 @@ import time { Date, TimeOfDay }
 import unicode
 import ../share/proceedings { Ending, Entry, Motion }
 import ../share/terms { Term }
+import ../share/timing { Timing }
 import ../share/voting { Outcome, Quorum, Votes }
 
 // A form shows the message that follows each `where`.
@@ -115,13 +116,15 @@ pub fn Meeting.trustees_named(self) -> List<Text> {
 // A member of the board on the day of a meeting, by their id on the roll.
 pub data Seat { key id: Text, name: Text }
 
-// A motion that was carried, in minutes that have been approved. Its wording stays with the motion.
+// A motion that was carried, in minutes that have been approved. Its wording and its review day stay
+// with the motion, since not everyone may see them.
 pub data Decision {
   meeting_id: Text,
   motion_id: Text,
   date: Date,
   votes: Votes,
   ends: Ending? = none,
+  timing: Timing = Timing {},
 }
 
 // Who took a decision's wording out of public view, when and why.
@@ -135,5 +138,6 @@ pub fn Meeting.bears_out(self, decision: Decision) -> Bool {
       and moved.outcome is :carried
       and moved.motion.votes == decision.votes
       and moved.motion.ends == decision.ends
+      and moved.motion.timing == decision.timing
   })
 }

@@ -5,6 +5,7 @@ import server/private_rows { Private }
 import ../share/calendar { clock_text, day_text }
 import ../share/proceedings { Entry }
 import ./book { Audience, Meeting, Wording }
+import ./days
 import ./state { State }
 
 // Checking the minutes takes time that grows with the square of their length. No real meeting comes
@@ -27,6 +28,7 @@ pub fn save(edit db: State, tx: Tx, id: Str, take meeting: Meeting) {
     fail calls.invalid(miscount_text(meeting.entries, position))
   }
 
+  if days.first_fault(meeting) is some(fault) { fail calls.invalid(fault) }
   meeting.add_author(tx.user_id)
   meeting.revision += 1
   db.meetings.put(id, meeting)

@@ -69,7 +69,7 @@ export mutation add(_: Staff, edit db: State, edit tx: Tx, occasion: Occasion) -
 }
 
 export mutation update(
-  _: Staff,
+  staff: Staff,
   edit db: State,
   edit tx: Tx,
   id: Text,
@@ -79,6 +79,10 @@ export mutation update(
   heading = change.over(meeting.heading)
   if heading.quorum != meeting.heading.quorum {
     access.check_admin(tx.role, "change a meeting's quorum")
+  }
+
+  if heading.date > meeting.heading.date {
+    access.check_may_postpone(db, access.secretary(staff), id, meeting)
   }
 
   drafting.save(edit db, tx, id, Meeting { ..meeting, heading })

@@ -1,6 +1,7 @@
 // One meeting's minutes, as the board and its secretary read them.
 import server/backend { Now, User }
 import ../share/proceedings { Entry, Motion }
+import ../share/timing { Timing }
 import ../share/voting { Outcome }
 import ./access { Insider }
 import ./board_time
@@ -18,6 +19,7 @@ pub data MinutedMotion {
   key id: Text,
   proposal: Proposal?,
   stood_aside: List<Text>,
+  timing: Timing,
   voters: Set<Text>,
   outcome: Outcome,
   target: Target?,
@@ -67,7 +69,7 @@ export query get(user: User, db: State, now: Now, id: Text) -> Minutes {
 
 fn entries_of(db: State, reader: Insider, id: Text, meeting: Meeting) -> List<Entry> {
   claim are_its_entries(db, reader.id, id, meeting, result)
-  claim every entry in result { hides_their_votes(db, reader.id, id, entry) }
+  claim every entry in result { hides_their_entry(db, reader.id, id, entry) }
 
   meeting.entries.map(entry => entry_for(db, reader, id, entry))
 }
@@ -76,7 +78,7 @@ fn entry_for(db: State, reader: Insider, id: Text, entry: Entry) -> Entry {
   claim result == due_entry(db, reader.id, id, entry)
 
   if entry.event is :motion(motion) and access.is_hidden(db, reader, id, entry.id) {
-    return Entry { ..entry, event: :motion(Motion { ..motion, votes: none, ends: none }) }
+    return Entry { ..entry, event: :motion(Motion { ..motion, votes: none, ends: none, review_day: none }) }
   }
 
   entry
@@ -94,6 +96,7 @@ fn motions_of(db: State, reader: Insider, id: Text, meeting: Meeting) -> List<Mi
       id: moved.id,
       proposal,
       stood_aside: moved.motion.stood_aside,
+      timing: moved.motion.timing,
       voters: moved.voters,
       outcome: moved.outcome,
       target,
@@ -124,12 +127,12 @@ fn notes_of(db: State, reader: Insider, id: Text, meeting: Meeting) -> List<Minu
 
 spec fn hides_their_conflicts(db: State, reader_id: Text, id: Text, shown: Minutes) -> Bool {
   (every motion in shown.motions { hides_their_conflict(db, reader_id, id, motion) })
-    and (every entry in shown.entries { hides_their_votes(db, reader_id, id, entry) })
+    and (every entry in shown.entries { hides_their_entry(db, reader_id, id, entry) })
 }
 
-spec fn hides_their_votes(db: State, reader_id: Text, id: Text, shown: Entry) -> Bool {
+spec fn hides_their_entry(db: State, reader_id: Text, id: Text, shown: Entry) -> Bool {
   :motion(motion) = shown.event else return true
-  motion.votes is none or not access.must_hide(db, reader_id, id, shown.id)
+  (motion.votes is none and motion.review_day is none) or not access.must_hide(db, reader_id, id, shown.id)
 }
 
 spec fn hides_their_conflict(db: State, reader_id: Text, id: Text, shown: MinutedMotion) -> Bool {
@@ -167,12 +170,12 @@ spec fn are_its_entries(
 }
 
 pub spec fn due_entry(db: State, reader_id: Text, id: Text, entry: Entry) -> Entry {
-  :motion(Motion { majority, stood_aside, .. }) = entry.event else return entry
+  :motion(Motion { majority, stood_aside, timing, .. }) = entry.event else return entry
   if not access.must_hide(db, reader_id, id, entry.id) { return entry }
   Entry {
     id: entry.id,
     at: entry.at,
-    event: :motion(Motion { majority, stood_aside, votes: none }),
+    event: :motion(Motion { majority, stood_aside, votes: none, timing }),
   }
 }
 
@@ -195,7 +198,7 @@ pub spec fn is_its_motion(
   shown: MinutedMotion,
 ) -> Bool {
   identical((shown.id, shown.voters, shown.outcome), (moved.id, moved.voters, moved.outcome))
-    and shown.stood_aside == moved.motion.stood_aside
+    and (shown.stood_aside, shown.timing) == (moved.motion.stood_aside, moved.motion.timing)
     and (shown.proposal is none) == access.must_hide(db, reader_id, id, moved.id)
     and match shown.proposal {
       none => shown.target is none

@@ -1,8 +1,9 @@
 // Recording motions and their votes.
 import calls { Edit, Seen }
-import time { TimeOfDay }
+import time { Date, TimeOfDay }
 import server/backend { Staff, Tx }
 import ../share/proceedings { Effect, Ending, Entry, Motion }
+import ../share/timing { Timing }
 import ../share/voting { Majority, Tally }
 import ./access { Insider }
 import ./book { Audience, Meeting, Moved, Prose, Title, Wording }
@@ -21,6 +22,8 @@ pub data Proposal {
   tally: Tally,
   effect: Effect?,
   target_id: Text?,
+  timing: Timing = Timing {},
+  review_day: Date? = none,
 }
 
 export mutation add(_: Staff, edit db: State, edit tx: Tx, id: Text, proposal: Proposal) -> Text {
@@ -87,6 +90,8 @@ pub fn proposal_of(db: State, reader: Insider, id: Str, moved: Moved) -> Proposa
     tally: Tally(moved.motion.votes),
     effect: moved.motion.ends?.how,
     target_id: moved.motion.ends?.motion_id,
+    timing: moved.motion.timing,
+    review_day: moved.motion.review_day,
   }
 }
 
@@ -115,8 +120,9 @@ fn save(
   motion_id: Str,
   proposal: Proposal,
 ) {
-  Proposal { at, title, text, is_closed, majority, stood_aside, tally, .. } = proposal
-  motion = Motion { majority, stood_aside, votes: tally.votes(), ends: ending_of(proposal) }
+  Proposal { at, title, text, is_closed, majority, stood_aside, tally, timing, review_day, .. } = proposal
+  ends = ending_of(proposal)
+  motion = Motion { majority, stood_aside, votes: tally.votes(), ends, timing, review_day }
   proceedings.place(edit meeting.entries, Entry { id: motion_id, at, event: :motion(motion) })
   drafting.save(edit db, tx, id, meeting)
   succession.check_target(db, id, meeting, motion_id)
@@ -148,7 +154,7 @@ spec fn is_saved_as_ticked(
 }
 
 pub spec fn is_as_saved(db: State, id: Str, moved: Moved, shown: Proposal) -> Bool {
-  Proposal { at, title, text, is_closed, majority, stood_aside, tally, effect, target_id } = shown
+  Proposal { at, title, text, is_closed, majority, stood_aside, tally, effect, target_id, timing, review_day } = shown
   Motion { votes, ends, .. } = moved.motion
   access.saved_words(db, id, moved.id) == Wording { title, text }
     and is_closed == access.is_saved_closed(db, id, moved.id)
@@ -156,4 +162,5 @@ pub spec fn is_as_saved(db: State, id: Str, moved: Moved, shown: Proposal) -> Bo
     and (tally.in_favour, tally.against, tally.abstaining)
       == (votes?.in_favour, votes?.against, votes?.abstaining)
     and (effect, target_id) == (ends?.how, ends?.motion_id)
+    and (timing, review_day) == (moved.motion.timing, moved.motion.review_day)
 }

@@ -125,7 +125,7 @@ fn listing(db: State, reader: Insider?, number: Int, decision: Decision) -> List
     agrees_with(db.decisions, result) and shows_its_due(db, reader?.id, result)
   }
 
-  Decision { meeting_id, motion_id, date, votes, ends } = decision
+  Decision { meeting_id, motion_id, date, votes, ends, .. } = decision
   ended_by = link_to_successor(db.decisions, decision)
   wording = access.wording(db, reader, meeting_id, motion_id)
   is_for_board = reader is some(known) and not access.is_hidden(db, known, meeting_id, motion_id)

@@ -10,6 +10,7 @@ import ../share/terms { PersonName }
 import ../share/voting { Quorum }
 import ./board_time
 import ./book { Decision, Meeting, Trustee, Withdrawal, Wording, person_key }
+import ./days
 import ./roles { Role }
 
 pub data TrusteeIndexes { account: store.Index<Text> }
@@ -254,6 +255,14 @@ pub State is saved_state.Stored {
       checks.keeps_rule("nobody arrives who is in the room, or leaves who isn't", are_possible)
     proved require kept_movements
 
+    keep_their_days = meetings.all_changes(before.meetings, (_, was, now) => {
+      has_allowed_days(now) or not has_allowed_days(was)
+    })
+
+    kept_days =
+      checks.keeps_rule("a motion's days are in order, and suit its kind", keep_their_days)
+    proved require kept_days
+
     are_borne_out = decisions.all_changes(before.decisions, (_, _, saved) => {
       decision = saved else return true
       meetings.get(decision.meeting_id) is some(meeting) and meeting.bears_out(decision)
@@ -316,6 +325,8 @@ fn says_the_same(before: Meeting?, after: Meeting?) -> Bool {
 fn is_in_order(saved: Meeting?) -> Bool {
   proceedings.are_in_order((saved else return true).entries)
 }
+
+fn has_allowed_days(saved: Meeting?) -> Bool { days.first_fault(saved else return true) is none }
 
 pub fn State.is_on_roll(self, account_id: Str) -> Bool {
   @trustees.count_by(it => it.account, account_id) > 0

@@ -2,6 +2,7 @@
 // one were weakened or removed.
 import ../share/proceedings { Effect, Ending, Entry, Event, Motion, clock }
 import ../share/terms { Term }
+import ../share/timing { Timing }
 import ../share/voting { Count, Quorum, Votes }
 import ./book { Heading, Stage, Step }
 import ./roll { day, since_2020 }
@@ -135,6 +136,25 @@ test "votes add up to the trustees who could vote" {
     :secretary,
     db => add_motion(edit db, "maps", in_favour),
   ) == "votes add up to the trustees who could vote"
+}
+
+fn set_first_day(edit db: State, first_day: Str) {
+  _ = db.meetings.update("feb", meeting => {
+    if edit meeting.entries[1].event is :motion(motion) { motion.timing.first_day = day(first_day) }
+  })
+}
+
+test "a motion's days are in order, and suit its kind" {
+  rule = "a motion's days are in order, and suit its kind"
+  var before = with_ann_present()
+  add_motion(edit before, "maps", 1)
+  expect broken_rule(before, "sam", :secretary, db => set_first_day(edit db, "2027-02-01")) is none
+  expect broken_rule(before, "sam", :secretary, db => set_first_day(edit db, "2027-01-31")) == rule
+
+  set_first_day(edit before, "2027-02-10")
+  expect broken_rule(before, "sam", :secretary, db => {
+    _ = db.meetings.update("feb", meeting => { meeting.heading.date = day("2027-02-11") })
+  }) == rule
 }
 
 fn set_stage(edit db: State, stage: Stage) {
@@ -301,6 +321,10 @@ test "a decision was carried with a quorum, in approved minutes" {
   expect broken_rule(awaiting_approval(1), "ann", :trustee, approve) is none
   expect broken_rule(awaiting_approval(2), "ann", :trustee, approve) == rule
   expect broken_rule(awaiting_approval(1), "ann", :trustee, enter_decision) == rule
+  expect broken_rule(awaiting_approval(1), "ann", :trustee, db => {
+    approve(edit db)
+    _ = db.decisions.update(1, decision => { decision.timing = Timing { is_one_off: true } })
+  }) == rule
 }
 
 test "whatever approved minutes carried is in the register, and stays there" {

@@ -1,0 +1,118 @@
+import calls { Edit }
+import server/scenarios
+import ./board { Board, cancelling, dated, one_off, proposed }
+import ./main { play }
+import ./motions { Proposal }
+import ./people { id_of }
+import ./roll { day }
+import ./minutes
+
+with scenarios
+
+test "days that are out of order, or don't suit the motion, are refused with the reason" {
+  play(() => {
+    meeting = Board().sit("2027-02-01")
+    (sam, plain) = (copy meeting.board.sam, proposed("18:20", "Maps", 3))
+    cancellation = cancelling(meeting.move(proposed("18:10", "Van", 3)), plain)
+    id = meeting.move(plain)
+    as_cancellation = "is a cancellation, so it can have only a first day, and can't be a one-off"
+    as_one_off = "is a one-off, so it can't have a first day, a last day or a review day"
+    refused: List<(Proposal, Text)> = [
+      (
+        dated(plain, first: "2027-01-31"),
+        "can't have its first day, 31 January 2027, before the meeting's date, 1 February 2027",
+      ),
+      (
+        dated(plain, last: "2027-01-31"),
+        "can't have its last day, 31 January 2027, before the meeting's date, 1 February 2027",
+      ),
+      (
+        dated(plain, first: "2027-03-01", last: "2027-02-28"),
+        "can't have its last day, 28 February 2027, before its first day, 1 March 2027",
+      ),
+      (
+        dated(plain, review: "2027-07-01", last: "2027-06-30"),
+        "can't have its review day after its last day, 30 June 2027",
+      ),
+      (
+        dated(proposed("18:20", "Lost", 0, 3), review: "2027-01-31"),
+        "can't have its review day before the meeting's date, 1 February 2027",
+      ),
+      (
+        dated(plain, first: "2027-03-01", review: "2027-02-28"),
+        "can't have its review day before its first day, 1 March 2027",
+      ),
+      (dated(cancellation, last: "2027-06-30"), as_cancellation),
+      (dated(cancellation, review: "2027-06-30"), as_cancellation),
+      (one_off(cancellation), as_cancellation),
+      (one_off(dated(plain, first: "2027-02-01")), as_one_off),
+      (one_off(dated(plain, review: "2027-06-30")), as_one_off),
+      (one_off(dated(plain, last: "2027-06-30")), as_one_off),
+    ]
+
+    before = meeting.minutes()
+    for (proposal, reason) in refused {
+      message = "The motion at 18:20 {reason}."
+      expect meeting.move(proposal) fails e and e.message == message
+      expect sam.send(Server.motions.update(meeting.id, id, Edit.of(plain, proposal))) fails e
+        and e.message == message
+    }
+
+    expect meeting.minutes() == before
+
+    one_day = dated(plain, first: "2027-02-01", review: "2027-02-01", last: "2027-02-01")
+    for proposal in [one_day, one_off(plain), dated(cancellation, first: "2027-04-06")] {
+      _ = meeting.move(proposal)
+      expect meeting.minutes().motions.last()?.proposal == proposal
+    }
+  })
+}
+
+test "a meeting can be moved as far as its motion's earliest day, and no further" {
+  play(() => {
+    meeting = Board().sit("2027-02-01")
+    (sam, plain) = (copy meeting.board.sam, proposed("18:10", "Maps", 3))
+    _ = meeting.move(
+      each(
+        dated(plain, first: "2027-02-10"),
+        dated(plain, review: "2027-02-10"),
+        dated(plain, last: "2027-02-10"),
+      )
+    )
+
+    expect sam.send(meeting.redating("2027-02-10")).date == day("2027-02-10")
+    expect sam.send(meeting.redating("2027-02-11")) fails e
+      and e.message.ends_with("before the meeting's date, 11 February 2027.")
+    expect meeting.minutes().heading.date == day("2027-02-10")
+  })
+}
+
+test "a secretary who stood aside can't find the review day by moving the meeting" {
+  play(() => {
+    meeting = Board().meet("2027-02-01")
+    Board { admin, sam, bo, .. } = meeting.board
+    meeting.arrive("18:00", "Ann Bo Cy Di")
+    admin.send(Server.people.set_role(id_of(admin, "Bo"), :secretary))
+    closed = Proposal {
+      ..proposed("18:10", "Complaint", 3),
+      is_closed: true,
+      stood_aside: meeting.board.ids_of("Bo"),
+    }
+
+    // He may see a first day, and it comes before the review day.
+    _ = (
+      meeting.move(closed),
+      meeting.move(dated(closed, first: "2027-02-20", review: "2027-03-15")),
+    )
+    _ = bo.send(meeting.redating("2027-02-02"))
+
+    _ = meeting.move(dated(closed, review: "2027-02-10"))
+    for date in ["2027-02-10", "2027-02-11"] {
+      expect bo.send(meeting.redating(date)) fails e and e.message.starts_with("You stood aside")
+    }
+
+    _ = (bo.send(meeting.redating("2027-02-01")), sam.send(meeting.redating("2027-02-10")))
+    shown = bo.post_call(Server.minutes.get(meeting.id))
+    expect shown.contains("2027-02-20") and not shown.contains("2027-03-15")
+  })
+}
