@@ -38,6 +38,7 @@ hgroup > .facts { margin-top: .5rem }
 .motion-fields { display: grid; grid-template-columns: repeat(auto-fit, minmax(min(100%, 26rem), 1fr)); gap: 1.25rem 2.5rem; align-items: start }
 .motion-fields textarea { min-height: 7rem }
 .field-row { display: grid; grid-template-columns: repeat(auto-fit, minmax(10rem, 1fr)); gap: 1rem; align-items: start }
+.field-row.days { grid-template-columns: repeat(auto-fit, minmax(8.75rem, 1fr)); gap: .6rem }
 
 .sign-in { width: 100%; max-width: 24rem; margin-inline: auto }
 .signed-out, .signed-out dialog { visibility: hidden }

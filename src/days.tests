@@ -1,4 +1,5 @@
 import calls { Edit }
+import test_tabs { css }
 import server/scenarios
 import ./board { Board, cancelling, dated, one_off, proposed }
 import ./main { play }
@@ -114,5 +115,44 @@ test "a secretary who stood aside can't find the review day by moving the meetin
     _ = (bo.send(meeting.redating("2027-02-01")), sam.send(meeting.redating("2027-02-10")))
     shown = bo.post_call(Server.minutes.get(meeting.id))
     expect shown.contains("2027-02-20") and not shown.contains("2027-03-15")
+  })
+}
+
+test "the secretary gives a motion its days, and the minutes show them" with test_tabs {
+  play(() => {
+    meeting = Board().sit("2027-02-01")
+    tab = meeting.open_as(meeting.board.sam)
+    tab.click("Record a motion")
+    tab.type("Title", "Mileage")
+    tab.type("Wording", "We pay 45p a mile.")
+    tab.type("Time of the vote", "18:30")
+    tab.click("All in favour")
+    tab.type("First day", "2027-04-06")
+    tab.type("Review day", "2027-07-01")
+    tab.type("Last day", "2027-06-30")
+    tab.click("Save")
+    expect tab.is_visible(
+      "The motion at 18:30 can't have its review day after its last day, 30 June 2027."
+    )
+    tab.type("Review day", "2027-06-01")
+    tab.click("Save")
+    expect tab.texts(css(".motion dt"))[..3] == ["First day", "Review day", "Last day"]
+    expect tab.texts(css(".motion dd"))[..3] == ["6 April 2027", "1 June 2027", "30 June 2027"]
+
+    tab.click("More")
+    tab.click("Edit the details")
+    tab.type("Date of the meeting", "2027-04-07")
+    tab.click("Save")
+    expect tab.has_text(css("dialog"), "can't have its first day, 6 April 2027, before")
+    tab.click("Cancel")
+
+    tab.click("Edit Mileage")
+    tab.click("A one-off: it's never in force, and has none of these days")
+    tab.click("Save")
+    expect tab.has_text(css("dialog"), "is a one-off, so it can't have a first day")
+    for label in ["First day", "Review day", "Last day"] { tab.type(label, "") }
+    tab.click("Save")
+    expect tab.texts(css(".motion dt"))[..2] == ["Kind", "Could vote"]
+    expect tab.texts(css(".motion dd"))[0] == "A one-off"
   })
 }

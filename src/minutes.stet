@@ -78,7 +78,10 @@ fn entry_for(db: State, reader: Insider, id: Text, entry: Entry) -> Entry {
   claim result == due_entry(db, reader.id, id, entry)
 
   if entry.event is :motion(motion) and access.is_hidden(db, reader, id, entry.id) {
-    return Entry { ..entry, event: :motion(Motion { ..motion, votes: none, ends: none, review_day: none }) }
+    return Entry {
+      ..entry,
+      event: :motion(Motion { ..motion, votes: none, ends: none, review_day: none }),
+    }
   }
 
   entry
@@ -132,7 +135,8 @@ spec fn hides_their_conflicts(db: State, reader_id: Text, id: Text, shown: Minut
 
 spec fn hides_their_entry(db: State, reader_id: Text, id: Text, shown: Entry) -> Bool {
   :motion(motion) = shown.event else return true
-  (motion.votes is none and motion.review_day is none) or not access.must_hide(db, reader_id, id, shown.id)
+  (motion.votes is none and motion.review_day is none)
+    or not access.must_hide(db, reader_id, id, shown.id)
 }
 
 spec fn hides_their_conflict(db: State, reader_id: Text, id: Text, shown: MinutedMotion) -> Bool {

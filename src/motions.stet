@@ -120,7 +120,8 @@ fn save(
   motion_id: Str,
   proposal: Proposal,
 ) {
-  Proposal { at, title, text, is_closed, majority, stood_aside, tally, timing, review_day, .. } = proposal
+  Proposal { at, title, text, is_closed, majority, stood_aside, tally, timing, review_day, .. } =
+    proposal
   ends = ending_of(proposal)
   motion = Motion { majority, stood_aside, votes: tally.votes(), ends, timing, review_day }
   proceedings.place(edit meeting.entries, Entry { id: motion_id, at, event: :motion(motion) })
@@ -154,7 +155,20 @@ spec fn is_saved_as_ticked(
 }
 
 pub spec fn is_as_saved(db: State, id: Str, moved: Moved, shown: Proposal) -> Bool {
-  Proposal { at, title, text, is_closed, majority, stood_aside, tally, effect, target_id, timing, review_day } = shown
+  Proposal {
+    at,
+    title,
+    text,
+    is_closed,
+    majority,
+    stood_aside,
+    tally,
+    effect,
+    target_id,
+    timing,
+    review_day,
+  } = shown
+
   Motion { votes, ends, .. } = moved.motion
   access.saved_words(db, id, moved.id) == Wording { title, text }
     and is_closed == access.is_saved_closed(db, id, moved.id)

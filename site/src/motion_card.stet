@@ -1,6 +1,8 @@
 // A motion in the minutes, with its vote and what came of it.
 import calls
+import time { Date }
 import widgets/dialog
+import ../../share/calendar { day_text }
 import ../../share/voting { Outcome }
 import ../../src/minutes { MinutedMotion, Minutes }
 import ../../src/motions { Proposal }
@@ -83,6 +85,13 @@ view Particulars(meeting: Minutes, motion: MinutedMotion) {
       </dt>
       <dd><TargetLink target={motion.target} is_approved={meeting.stage is :approved}/></dd>
     }
+    if motion.timing.is_one_off {
+      <dt>"Kind"</dt>
+      <dd>"A one-off"</dd>
+    }
+    <DayRow label="First day" day={motion.timing.first_day}/>
+    <DayRow label="Review day" day={motion.proposal?.review_day}/>
+    <DayRow label="Last day" day={motion.timing.last_day}/>
     <dt>"Could vote"</dt>
     <dd>
       if motion.voters.is_empty() {
@@ -104,6 +113,13 @@ view Particulars(meeting: Minutes, motion: MinutedMotion) {
       <dd><a href="/decisions/{number}">"Decision {number}"</a></dd>
     }
   </dl>
+}
+
+view DayRow(label: Str, day: Date?) {
+  if day is some(given) {
+    <dt>{label}</dt>
+    <dd>{day_text(given)}</dd>
+  }
 }
 
 view TargetLink(target: Target?, is_approved: Bool) {

@@ -26,7 +26,10 @@ pub view NewMotion(meeting: Minutes, on.close) {
           <TargetFields meeting={meeting} proposal={edit @draft}/>
           <WordingFields proposal={edit @draft}/>
         </div>
-        <div class="stack"><VoteFields meeting={meeting} motion_id="" proposal={edit @draft}/></div>
+        <div class="stack">
+          <VoteFields meeting={meeting} motion_id="" proposal={edit @draft}/>
+          <DayFields proposal={edit @draft}/>
+        </div>
       </div>
       <footer>
         <button type="button" class="ghost" on.click={on.close()}>"Finish later"</button>
@@ -64,6 +67,7 @@ pub view MotionEditor(meeting: Minutes, motion_id: Text, proposal: Proposal, on.
         </div>
         <div class="stack">
           <VoteFields meeting={meeting} motion_id={motion_id} proposal={edit @draft}/>
+          <DayFields proposal={edit @draft}/>
         </div>
       </div>
       <footer><FormButtons on.cancel={on.close()}/></footer>
@@ -81,5 +85,20 @@ view WordingFields(edit proposal: Draft<Proposal>) {
   <label>
     <input type="checkbox" checked={edit @proposal.is_closed}/>
     "Closed business: keep the title and wording from visitors, and from anyone who stood aside"
+  </label>
+}
+
+view DayFields(edit proposal: Draft<Proposal>) {
+  <div class="field-row days">
+    <Field label="First day" type="date" value={edit @proposal.timing.first_day}/>
+    <Field label="Review day" type="date" value={edit @proposal.review_day}/>
+    <Field label="Last day" type="date" value={edit @proposal.timing.last_day}/>
+  </div>
+  <small class="muted">
+    "Each is optional, and a blank first day means the meeting's date. A cancellation may have only a first day. Visitors see the first and last days, even of closed business, but never the review day."
+  </small>
+  <label>
+    <input type="checkbox" checked={edit @proposal.timing.is_one_off}/>
+    "A one-off: it's never in force, and has none of these days"
   </label>
 }
