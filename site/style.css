@@ -22,7 +22,7 @@
 h2, h3 { font-family: var(--font-heading); overflow-wrap: anywhere }
 h2 { font-size: 1.3rem }
 h3 { font-size: 1.15rem }
-hgroup > .facts { margin-top: .5rem }
+hgroup > .facts, hgroup > .standing { margin-top: .5rem }
 .motion { --gap: .65rem }
 .history { --gap: .25rem }
 .note { --gap: .2rem }

@@ -151,6 +151,14 @@ pub fn Sitting.approve(self) {
   @board.ann.send(@approval())
 }
 
+// Holds a meeting that votes on one motion, and has its minutes approved. Returns the motion's id.
+pub fn Board.decide(self, date: Str, proposal: Proposal) -> Text {
+  meeting = @sit(date)
+  id = meeting.move(proposal)
+  meeting.approve()
+  id
+}
+
 // When a caller in a race sets off. Each choice gets orders of its own from `simulate`, so this
 // tries ties, near misses and each clear winner.
 pub fn start_times(callers: Int) -> List<Duration> {

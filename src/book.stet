@@ -127,6 +127,12 @@ pub data Decision {
   timing: Timing = Timing {},
 }
 
+pub fn Decision.first_day(self) -> Date { @timing.start(@date) }
+
+pub fn Decision.is_replacement(self) -> Bool { @ends?.how == :replaces }
+
+pub fn Decision.is_cancellation(self) -> Bool { @ends?.how == :cancels }
+
 // Who took a decision's wording out of public view, when and why.
 pub data Withdrawal { at: Moment, name: Text, reason: Prose }
 

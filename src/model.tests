@@ -133,8 +133,9 @@ fn Model.check(self, sittings: [Sitting]) {
     expect shown.resolution?.title == if proposal.is_closed { none } else { some(proposal.title) }
     expect shown.ends?.number
       == @decided.find_where(it => it.id == proposal.target_id).map(i => i + 1)
-    expect shown.ended_by?.number == ended_by.map(i => i + 1)
-    expect shown.is_in_force == (ended_by is none and proposal.effect != :cancels)
+    expect shown.status.ended_by?.number == ended_by.map(i => i + 1)
+    expect (shown.status.standing is :in_force)
+      == (ended_by is none and proposal.effect != :cancels)
   }
 }
 

@@ -2,17 +2,15 @@
 import calls
 import time { Date }
 import server/backend { Now, User }
-import server/store
-import ../share/proceedings { Effect }
+import ../share/timing { Timing }
 import ../share/voting { Votes }
 import ./access { Insider }
+import ./board_time
 import ./book { Decision }
-import ./state { DecisionIndexes, State }
+import ./standing { Decisions, Link, Numbered, Status }
+import ./state { State }
 
 pub data Resolution { title: Text, text: Text, votes: Votes }
-
-// Another decision, which this one ended or was ended by.
-pub data Link { how: Effect, number: Int, date: Date }
 
 pub data Withdrawn { at: Moment, name: Text, reason: Text }
 
@@ -26,8 +24,8 @@ pub data Listing {
   resolution: Resolution?,
   meeting_id: Text?,
   ends: Link?,
-  ended_by: Link?,
-  is_in_force: Bool,
+  timing: Timing,
+  status: Status,
   withdrawn: Withdrawn?,
   may_withdraw: Bool,
 }
@@ -42,14 +40,19 @@ export query list(user: User?, db: State, now: Now) -> List<Listing> by anyone {
     (result[i].date, result[i].number) < (result[i - 1].date, result[i - 1].number)
   }
 
-  listings(db, access.register_reader(db, user, now), newest_first(db.decisions))
+  listings(
+    db,
+    access.register_reader(db, user, now),
+    board_time.today(now),
+    newest_first(db.decisions),
+  )
 }
 
 // A decision, with all that led up to it and all that followed from it. The oldest comes first.
 export query lineage(user: User?, db: State, now: Now, number: Int) -> List<Listing> by anyone {
   claim succeeds == (db.decisions.row(number) is not none)
   claim if succeeds {
-    is_whole_chain(db.decisions, number, result.map(it => it.number))
+    is_whole_history(db.decisions, number, result.map(it => it.number))
   }
 
   claim if succeeds {
@@ -59,18 +62,12 @@ export query lineage(user: User?, db: State, now: Now, number: Int) -> List<List
     }
   }
 
-  decision = db.decisions.get(number) else fail calls.not_found("There's no such decision.")
-  listings(
-    db,
-    access.register_reader(db, user, now),
-    chain_through(db.decisions, (number, decision)),
-  )
+  if not db.decisions.has(number) { fail calls.not_found("There's no such decision.") }
+  reader = access.register_reader(db, user, now)
+  listings(db, reader, board_time.today(now), history_of(db.decisions, number))
 }
 
-// Which decisions are listed, and how they're linked, depends on this table and no other.
-pub type Decisions = store.Table<Int, Decision, store.InMemory, DecisionIndexes>
-type Numbered = (Int, Decision)
-
+// Which decisions are listed, and how they're linked, depends on their table and no other.
 fn newest_first(saved: Decisions) -> List<Numbered> {
   claim are_saved(saved, result) and has_each_decision_once(saved, result.map(it => it.0))
   claim every i in 1..result.size {
@@ -85,29 +82,15 @@ fn newest_first(saved: Decisions) -> List<Numbered> {
   rows
 }
 
-// These loops end because a decision only ever ends one that has a lower number.
-fn chain_through(saved: Decisions, start: Numbered) -> List<Numbered> {
-  proved require saved.row(start.0) == start.1
-  claim are_saved(saved, result) and is_whole_chain(saved, start.0, result.map(it => it.0))
+fn history_of(saved: Decisions, number: Int) -> List<Numbered> {
+  proved require saved.row(number) is not none
+  claim are_saved(saved, result) and is_whole_history(saved, number, result.map(it => it.0))
 
-  var chain: List<Numbered> = [start]
-  while predecessor(saved, chain[0].1) is some(earlier) {
-    invariant are_saved(saved, chain) and are_linked(chain) and chain.has(start)
-
-    chain.insert(0, earlier)
-  }
-
-  while successor(saved, chain[chain.size - 1].1) is some(later) {
-    invariant are_saved(saved, chain) and are_linked(chain) and chain.has(start)
-    invariant not ends_any(saved, chain[0].1)
-
-    chain.push(later)
-  }
-
-  chain
+  origins = standing.origins(saved)
+  saved.all().to_list().filter(((other, _)) => origins.get(other) == origins.get(number))
 }
 
-fn listings(db: State, reader: Insider?, rows: [Numbered]) -> List<Listing> {
+fn listings(db: State, reader: Insider?, as_of: Date, rows: [Numbered]) -> List<Listing> {
   proved require are_saved(db.decisions, rows)
   claim result.map(it => it.number) == rows.map(it => it.0)
   claim every i, shown in result {
@@ -116,17 +99,23 @@ fn listings(db: State, reader: Insider?, rows: [Numbered]) -> List<Listing> {
       and shows_its_due(db, reader?.id, shown)
   }
 
-  rows.map(((number, decision)) => listing(db, reader, number, decision))
+  statuses = standing.statuses(db.decisions, as_of, rows)
+  List.filled_by(rows.size, i => listing(db, reader, rows[i].0, rows[i].1, statuses[i]))
 }
 
-fn listing(db: State, reader: Insider?, number: Int, decision: Decision) -> Listing {
+fn listing(
+  db: State,
+  reader: Insider?,
+  number: Int,
+  decision: Decision,
+  status: Status,
+) -> Listing {
   claim result.number == number and result.date == decision.date
   claim if db.decisions.row(number) == decision {
     agrees_with(db.decisions, result) and shows_its_due(db, reader?.id, result)
   }
 
-  Decision { meeting_id, motion_id, date, votes, ends, .. } = decision
-  ended_by = link_to_successor(db.decisions, decision)
+  Decision { meeting_id, motion_id, date, votes, timing, .. } = decision
   wording = access.wording(db, reader, meeting_id, motion_id)
   is_for_board = reader is some(known) and not access.is_hidden(db, known, meeting_id, motion_id)
   is_closed = access.is_closed(db, meeting_id, motion_id)
@@ -140,30 +129,16 @@ fn listing(db: State, reader: Insider?, number: Int, decision: Decision) -> List
     resolution: wording.map(it => Resolution { title: it.title, text: it.text, votes }),
     meeting_id: if is_for_board { meeting_id } else { none },
     ends: link_to_predecessor(db.decisions, decision),
-    ended_by,
-    // A cancellation has done all that it does as soon as it's made.
-    is_in_force: ended_by is none and ends?.how != :cancels,
+    timing,
+    status,
     withdrawn: if is_for_board { withdrawn } else { none },
     may_withdraw: is_for_board and is_public,
   }
 }
 
-fn predecessor(saved: Decisions, decision: Decision) -> Numbered? {
-  saved.find(it => it.motion, try decision.ends?.motion_id)
-}
-
-fn successor(saved: Decisions, decision: Decision) -> Numbered? {
-  saved.find(it => it.ended_motion, decision.motion_id)
-}
-
 fn link_to_predecessor(saved: Decisions, decision: Decision) -> Link? {
-  (number, earlier) = try predecessor(saved, decision)
-  Link { how: try decision.ends?.how, number, date: earlier.date }
-}
-
-fn link_to_successor(saved: Decisions, decision: Decision) -> Link? {
-  (number, later) = try successor(saved, decision)
-  Link { how: try later.ends?.how, number, date: later.date }
+  (number, earlier) = try standing.predecessor(saved, decision)
+  Link(try decision.ends?.how, number, earlier)
 }
 
 // ## What the register has to say
@@ -176,10 +151,8 @@ spec fn has_each_decision_once(saved: Decisions, numbers: [Int]) -> Bool {
 
 pub spec fn agrees_with(saved: Decisions, shown: Listing) -> Bool {
   decision = saved.row(shown.number) else return false
-  shown.date == decision.date
-    and shown.is_in_force == (not is_ended(saved, decision) and decision.ends?.how != :cancels)
+  (shown.date, shown.timing) == (decision.date, decision.timing)
     and names_what_it_ended(saved, decision, shown.ends)
-    and names_what_ended_it(saved, decision, shown.ended_by)
 }
 
 // An outsider gets the words and votes of open business, and none of closed or withdrawn. The board
@@ -195,8 +168,8 @@ pub spec fn shows_its_due(db: State, reader_id: Text?, shown: Listing) -> Bool {
     may_withdraw,
     date: _,
     ends: _,
-    ended_by: _,
-    is_in_force: _,
+    timing: _,
+    status: _,
   } = shown
 
   decision = db.decisions.row(number) else return false
@@ -238,32 +211,25 @@ spec fn names_what_it_ended(saved: Decisions, decision: Decision, shown: Link?) 
   }
 }
 
-spec fn names_what_ended_it(saved: Decisions, decision: Decision, shown: Link?) -> Bool {
-  link = shown else return not is_ended(saved, decision)
-  later = saved.row(link.number) else return false
-  link.date == later.date and link.how == later.ends?.how and every n: Int {
-    (n == link.number) == (saved.row(n) is some(other) and puts_an_end_to(other, decision))
-  }
-}
-
-// The first ended nothing, each of the others ended the one before it, and nothing ended the last.
-spec fn is_whole_chain(saved: Decisions, number: Int, numbers: [Int]) -> Bool {
+// It has whatever one of them ends or is ended by. Each but the first ends one that's above it.
+spec fn is_whole_history(saved: Decisions, number: Int, numbers: [Int]) -> Bool {
   numbers.has(number)
-    and saved.row(numbers[0]) is some(first)
-    and saved.row(numbers[numbers.size - 1]) is some(last)
-    and not ends_any(saved, first)
-    and not is_ended(saved, last)
-    and every i in 1..numbers.size {
-      saved.row(numbers[i]) is some(later)
-        and saved.row(numbers[i - 1]) is some(earlier)
-        and puts_an_end_to(later, earlier)
+    and (every i in 1..numbers.size { numbers[i - 1] < numbers[i] })
+    and (every later: Int {
+      every earlier: Int {
+        if names(saved, later, earlier) { numbers.has(later) == numbers.has(earlier) }
+      }
+    })
+    and every later in numbers {
+      later == numbers[0]
+        or any earlier in numbers { earlier < later and names(saved, later, earlier) }
     }
 }
 
-spec fn is_ended(saved: Decisions, decision: Decision) -> Bool {
-  any n: Int {
-    saved.row(n) is some(later) and puts_an_end_to(later, decision)
-  }
+spec fn names(saved: Decisions, later: Int, earlier: Int) -> Bool {
+  saved.row(later) is some(ending)
+    and saved.row(earlier) is some(ended)
+    and puts_an_end_to(ending, ended)
 }
 
 spec fn ends_any(saved: Decisions, decision: Decision) -> Bool {
@@ -278,8 +244,4 @@ spec fn puts_an_end_to(later: Decision, earlier: Decision) -> Bool {
 
 spec fn are_saved(saved: Decisions, rows: [Numbered]) -> Bool {
   every row in rows { saved.row(row.0) == row.1 }
-}
-
-spec fn are_linked(rows: [Numbered]) -> Bool {
-  every i in 1..rows.size { puts_an_end_to(rows[i].1, rows[i - 1].1) }
 }

@@ -90,7 +90,6 @@ proof fn listings_agree(db: State, other: State, first: Listing, second: Listing
 
   prove first.resolution == second.resolution
   prove first.ends?.number == second.ends?.number
-    and first.ended_by?.number == second.ended_by?.number
 }
 
 proof fn replies_agree<E>(

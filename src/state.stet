@@ -21,13 +21,19 @@ pub TrusteeIndexes is store.Indexes<Text, Trustee> {
   }
 }
 
-// Both are unique, so a motion is entered only once, and is replaced or cancelled only once.
-pub data DecisionIndexes { motion: store.Index<Text>, ended_motion: store.Index<Text> }
+// Each is unique, so a motion is entered only once, and is replaced or cancelled only once.
+pub data DecisionIndexes {
+  motion: store.Index<Text>,
+  ended_motion: store.Index<Text>,
+  cancelled_motion: store.Index<Text>,
+}
 
 pub DecisionIndexes is store.Indexes<Int, Decision> {
   fn add_keys(edit self, _number: Int, decision: Decision) {
     @motion.add_unique(decision.motion_id)
-    if decision.ends is some(ending) { @ended_motion.add_unique(ending.motion_id) }
+    ending = decision.ends else return
+    @ended_motion.add_unique(ending.motion_id)
+    if ending.how is :cancels { @cancelled_motion.add_unique(ending.motion_id) }
   }
 }
 

@@ -9,7 +9,7 @@ import ./motions { Proposal }
 with scenarios
 
 fn in_force() -> List<Text> {
-  standing = anonymous().send(Server.register.list()).filter(listing => listing.is_in_force)
+  standing = anonymous().send(Server.register.list()).filter(it => it.status.standing is :in_force)
   standing.map(listing => listing.resolution?.title else "(closed)")
 }
 
@@ -207,7 +207,8 @@ test "the secretary replaces a decision, and a visitor follows what became of it
     february.approve()
 
     tab = open_tab("/", browser: "visitor")
-    expect tab.texts(css("[role=tab]")) == ["In force (2)", "Past decisions (1)"]
+    expect tab.texts(css("[role=tab]"))
+      == ["In force (2)", "Still to come (0)", "Past decisions (1)"]
     expect tab.texts(css(".listing h3")) == ["New mileage", "Maps"]
     tab.click("Past decisions (1)")
     tab.click("Replaced by decision 3")

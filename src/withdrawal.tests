@@ -41,7 +41,8 @@ test "a trustee withdraws an address that was published by mistake" with test_ta
     expect visitor.texts(css(".listing h3")) == ["Closed business"]
     expect visitor.is_visible("Replaced by decision 2")
     visitor.type("Search the register", "Mill Lane")
-    expect visitor.texts(css("[role=tab]")) == ["In force (0)", "Past decisions (0)"]
+    expect visitor.texts(css("[role=tab]"))
+      == ["In force (0)", "Still to come (0)", "Past decisions (0)"]
     for number in [1, 2] {
       visitor.visit("/decisions/{number}")
       expect visitor.texts(css(".lineage a, .lineage strong"))
@@ -75,7 +76,7 @@ test "a withdrawal that's refused changes nothing" {
     board.sam.send(Server.withdrawal.add(2, "Too soon"))
     before = board.bo.send(Server.register.list())
     expect before.map(it => it.withdrawn?.name) == [none, some("Sam"), none]
-    expect before.map(it => it.is_in_force) == [true, true, false]
+    expect before.map(it => it.status.standing) == [:in_force, :in_force, :replaced]
 
     expect anonymous().send(Server.withdrawal.add(1, "Why not")) fails e and e.kind is :signed_out
     for number in 1..=4 {

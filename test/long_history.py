@@ -67,7 +67,7 @@ def check():
 
     register = timed(Client(), "register/list")
     assert len(register) == len(DATES) * MOTIONS + most_motions
-    assert sum(not listing["is_in_force"] for listing in register) == len(DATES)
+    assert sum(listing["status"]["standing"] != "in_force" for listing in register) == len(DATES)
     assert len(timed(Client(), "register/lineage", number=1 + MOTIONS)) == len(DATES) + 1
     assert len(timed(trustee, "meetings/list")["meetings"]) == len(DATES) + 1
 

@@ -3,8 +3,9 @@ import extra/diff_view
 import extra/prose_diff
 import ../../share/calendar { day_text }
 import ../../src/register { Listing }
+import ../../src/standing { Status }
 import ./layout { Wide }
-import ./listing { ListingFacts, ListingWording, Standing, title_of }
+import ./listing { ListingFacts, ListingWording, StandingBadge, title_of }
 import ./vote_bar { VoteBar }
 import ./withdrawal_views { WithdrawButton, WithdrawalNotice }
 
@@ -16,15 +17,7 @@ view DecisionScreen(number: Int) at "/decisions/{number}" in Wide {
   <title>"Decision {number}: {title_of(decision)}"</title>
   <p class="screen-only"><a href="/">"← The register"</a></p>
   <header><hgroup><h1>{title_of(decision)}</h1><ListingFacts listing={decision}/></hgroup></header>
-  if decision.ended_by is some(later) {
-    <div class="alert warning">
-      <p>
-        "This no longer stands. It was {later.how.past.lower_ascii()} on {day_text(later.date)} by "
-        <a href="/decisions/{later.number}">"decision {later.number}"</a>
-        "."
-      </p>
-    </div>
-  }
+  <EndingNotice status={decision.status}/>
   if decision.withdrawn is some(withdrawn) { <WithdrawalNotice withdrawn={withdrawn}/> }
   <div class="decision">
     <div class="stack">
@@ -46,6 +39,25 @@ view DecisionScreen(number: Int) at "/decisions/{number}" in Wide {
     </div>
     <Lineage lineage={@lineage} current={number}/>
   </div>
+}
+
+view EndingNotice(status: Status) {
+  if status.standing is :expired and status.span?.through is some(last_day) {
+    <div class="alert warning">
+      <p>"This no longer stands. It expired at the end of {day_text(last_day)}."</p>
+    </div>
+  } else if status.standing is :replaced | :cancelled | :called_off and status.ended_by is some(later) {
+    lead: Str = if status.span is none { "This never comes into force." } else { "This no longer stands." }
+    verb: Text = if status.standing is :called_off { "called off" } else { later.how.past.lower_ascii() }
+    <div class="alert warning">
+      <p>
+        "{lead} It was {verb} on {day_text(later.date)} by "
+        <a href="/decisions/{later.number}">"decision {later.number}"</a>
+        if later.first_day != later.date { ", with effect from {day_text(later.first_day)}" }
+        "."
+      </p>
+    </div>
+  }
 }
 
 view Changes(earlier: Listing, later: Listing) {
@@ -71,7 +83,7 @@ view Lineage(lineage: List<Listing>, current: Int) {
             <a href="/decisions/{listing.number}">{title_of(listing)}</a>
           }
           <small class="muted">"Decision {listing.number}, {day_text(listing.date)}"</small>
-          <Standing listing={listing}/>
+          <StandingBadge standing={listing.status.standing}/>
         </li>
       }
     </ol>

@@ -7,10 +7,17 @@ import ./listing { ListingRow }
 
 table Shelf | label: Str       | empty_text: Str {
   standing  | "In force"       | "No decisions are in force."
-  past      | "Past decisions" | "No decision has been replaced or cancelled."
+  coming    | "Still to come"  | "No decisions are still to come."
+  past      | "Past decisions" | "There are no past decisions."
 }
 
-fn Shelf.holds(self, listing: Listing) -> Bool { listing.is_in_force == (self is :standing) }
+fn Shelf.holds(self, listing: Listing) -> Bool {
+  match listing.status.standing {
+    :in_force => self is :standing
+    :to_come => self is :coming
+    else => self is :past
+  }
+}
 
 view RegisterScreen(edit search: Text = "", edit show: Shelf = :standing) at "/" in Wide {
   live listings = await Server.register.list()

@@ -40,7 +40,7 @@ pub view TargetFields(meeting: Minutes, edit proposal: Draft<Proposal>) {
       <combobox.SelectField
         id="target"
         placeholder="Search by title or number"
-        no_options="No standing decision matches."
+        no_options="No decision that can be ended matches."
         value={edit @proposal.target_id}
         saved={@chosen.map(option_for)}
         options={@standing.map(

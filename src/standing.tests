@@ -1,0 +1,182 @@
+import test_tabs { BrowserTab, css, open_tab }
+import server/scenarios { wait }
+import ./board { Board, cancelling, dated, one_off, proposed, replacing }
+import ./main { play }
+import ./motions { Proposal }
+import ../share/voting { Count }
+
+with scenarios
+
+// Decision 1 pays 40p, and decision 2 replaces it from 6 April 2027. These are their motions' ids.
+pub data Mileage { board: Board, forty: Text, forty_five: Text }
+
+pub fn Mileage.new() -> Mileage {
+  board = Board()
+  forty = board.decide("2026-01-12", proposed("18:10", "Mileage is 40p", 3))
+  raise = dated(proposed("18:10", "Mileage is 45p", 3), first: "2027-04-06")
+  Mileage { board, forty, forty_five: board.decide("2026-11-09", replacing(forty, raise)) }
+}
+
+// Reads the register's three lists in turn, with a line for each decision.
+pub fn lines(tab: BrowserTab) -> List<Text> {
+  var found = List<Text>()
+  for shelf in tab.texts(css("[role=tab]")) {
+    tab.click(shelf)
+    numbers = tab.texts(css(".listing .facts > :first-child"))
+    (badges, spans) = (tab.texts(css(".standing .badge")), tab.texts(css(".standing .days")))
+    for i, number in numbers {
+      expect shelf.starts_with(badges[i]) == (badges[i] is "In force" | "Still to come")
+      expect shelf.starts_with(badges[i]) or shelf.starts_with("Past")
+      found.push("{number}. {badges[i]}. {spans[i]}")
+    }
+  }
+
+  found
+}
+
+pub const before_the_raise: List<Text> = [
+  "Decision 1. In force. In force from 12 January 2026 through 5 April 2027",
+  "Decision 2. Still to come. Will be in force from 6 April 2027, with no end",
+]
+
+pub const after_the_raise: List<Text> = [
+  "Decision 2. In force. In force from 6 April 2027, with no end",
+  "Decision 1. Replaced by decision 2. Was in force from 12 January 2026 through 5 April 2027",
+]
+
+pub const never_45p = "In force on no day (it was to run from 6 April 2027, with no end)"
+
+test "a replacement takes over at midnight in London, with nothing saved" with test_tabs {
+  play(() => {
+    _ = Mileage()
+    expect lines(open_tab("/")) == before_the_raise
+    wait((time.parse("2027-04-05T22:59:00Z") else panic("that isn't a time")) - Clock.now())
+    tab = open_tab("/")
+    expect lines(tab) == before_the_raise
+    wait(1m)
+    tab.reload()
+    expect lines(tab) == after_the_raise
+    tab.click("Mileage is 40p")
+    expect tab.texts(css(".alert")) == [
+      "This no longer stands. It was replaced on 9 November 2026 by decision 2, with effect from 6 April 2027.",
+    ]
+  })
+}
+
+pub fn Mileage.raise_again(self, first: Str) {
+  raise = dated(proposed("18:10", "Mileage is 50p", 3), first: first)
+  _ = @board.decide("2027-02-01", replacing(@forty_five, raise))
+}
+
+test "a replacement ends everything before it, even what hasn't started" with test_tabs {
+  play(() => {
+    Mileage().raise_again("2027-03-01")
+    expect lines(open_tab("/")) == [
+      "Decision 3. In force. In force from 1 March 2027, with no end",
+      "Decision 2. Replaced by decision 3. {never_45p}",
+      "Decision 1. Replaced by decision 3. Was in force from 12 January 2026 through 28 February 2027",
+    ]
+  })
+}
+
+test "replacements that are still to come each have their turn" with test_tabs {
+  play(() => {
+    Mileage().raise_again("2027-06-01")
+    tab = open_tab("/")
+    expect tab.is_visible("Its replacement is decision 2")
+    expect lines(tab) == [
+      "Decision 1. In force. In force from 12 January 2026 through 5 April 2027",
+      "Decision 3. Still to come. Will be in force from 1 June 2027, with no end",
+      "Decision 2. Still to come. Will be in force from 6 April 2027 through 31 May 2027",
+    ]
+  })
+}
+
+pub fn Mileage.cancellation(self, first: Str = "", in_favour: Count = 3) -> Proposal {
+  cancelling(
+    @forty_five,
+    dated(proposed("18:10", "No raise", in_favour, 0, 3 - in_favour), first: first),
+  )
+}
+
+test "a replacement is called off if it's cancelled from before its first day" with test_tabs {
+  play(() => {
+    mileage = Mileage()
+    first = each("", "2027-04-05", "2027-04-06")
+    _ = mileage.board.decide("2027-02-01", mileage.cancellation(first))
+    carries_on = "Decision 1. In force. In force from 12 January 2026, with no end"
+    called_off = "Decision 2. Called off by decision 3. {never_45p}"
+    expected: List<Text> = match first {
+      "" => [carries_on, "Decision 3. A cancellation. Took effect on 1 February 2027", called_off]
+      "2027-04-05" => [
+        carries_on,
+        "Decision 3. Still to come. Takes effect on 5 April 2027",
+        called_off,
+      ]
+      else => [
+        before_the_raise[0],
+        "Decision 3. Still to come. Takes effect on 6 April 2027",
+        "Decision 2. Cancelled by decision 3. {never_45p}",
+      ]
+    }
+
+    expect lines(open_tab("/")) == expected
+  })
+}
+
+test "a cancellation that's lost, or not yet approved, calls nothing off" with test_tabs {
+  play(() => {
+    mileage = Mileage()
+    _ = mileage.board.decide("2027-01-25", mileage.cancellation(in_favour: 0))
+    waiting = mileage.board.sit("2027-02-01")
+    _ = waiting.move(mileage.cancellation())
+    waiting.submit()
+    expect lines(open_tab("/")) == before_the_raise
+  })
+}
+
+// Decision 1 is a ban that ends in June, 2 is a one-off, and 3 renews the ban in September.
+pub fn ban_drones(board: Board) {
+  march = board.sit("2026-03-09")
+  ban = march.move(dated(proposed("18:10", "No drone flights", 3), last: "2026-06-30"))
+  _ = march.move(one_off(proposed("18:20", "Print 500 atlases", 3)))
+  march.approve()
+  renewal = dated(proposed("18:10", "Still no drone flights", 3), last: "2026-12-31")
+  _ = board.decide("2026-09-14", replacing(ban, renewal))
+}
+
+test "an expired decision can be replaced, and still says that it expired" with test_tabs {
+  play(() => {
+    ban_drones(Board())
+    tab = open_tab("/")
+    expect lines(tab) == [
+      "Decision 3. Expired. Was in force from 14 September 2026 through 31 December 2026",
+      "Decision 2. A one-off. In force on no day",
+      "Decision 1. Expired. Was in force from 9 March 2026 through 30 June 2026",
+    ]
+
+    tab.click("No drone flights")
+    expect tab.is_visible("This no longer stands. It expired at the end of 30 June 2026.")
+    expect tab.texts(css(".lineage a, .lineage strong"))
+      == ["No drone flights", "Still no drone flights"]
+    expect tab.texts(css(".lineage .badge")) == ["Expired", "Expired"]
+  })
+}
+
+test "a decision has expired only if it was in force on its own last day" with test_tabs {
+  play(() => {
+    board = Board()
+    ban = board.decide("2026-03-09", dated(proposed("18:10", "No drones", 3), last: "2026-06-30"))
+    (date, expected) = each(
+      ("2026-07-01", "Expired. Was in force from 9 March 2026 through 30 June 2026"),
+      (
+        "2026-06-30",
+        "Replaced by decision 2. Was in force from 9 March 2026 through 29 June 2026 (it was to run through 30 June 2026)",
+      ),
+    )
+
+    _ = board.decide(date, replacing(ban, one_off(proposed("18:10", "Sell the drone", 3))))
+    expect lines(open_tab("/"))
+      == ["Decision 2. A one-off. In force on no day", "Decision 1. {expected}"]
+  })
+}
