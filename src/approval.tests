@@ -310,7 +310,7 @@ test "of an approval, a return and a withdrawal that race, exactly one takes eff
       expect replies.all(reply => reply.status() < 500)
       if clear_leader(starts) is some(i) { expect replies[i].status() == 200 }
       expect (meeting.minutes().stage is :approved) == is_approved
-      expect anonymous().send(Server.register.list()).size == Int(is_approved)
+      expect anonymous().send(Server.register.list()).listings.size == Int(is_approved)
     })
   })
 }

@@ -226,7 +226,7 @@ test "closed business stays hidden after a re-election, whatever the two terms a
     term = Term { name: new_name, first_day: day("2027-02-02"), last_day: none }
     second = admin.send(Server.roll.add(Details { term, account_id }))
     for surname in ["Lee", "Moss"] {
-      expect reader.send(Server.register.list())[0].resolution is none
+      expect reader.send(Server.register.list()).listings[0].resolution is none
       if each(true, false) {
         change_term(sam, first, "{name} {surname}", none)
       } else {
@@ -234,7 +234,7 @@ test "closed business stays hidden after a re-election, whatever the two terms a
       }
     }
 
-    expect reader.send(Server.register.list())[0].resolution is none
+    expect reader.send(Server.register.list()).listings[0].resolution is none
     expect reader.send(Server.minutes.get(meeting.id)).motions[0].proposal is none
   })
 }

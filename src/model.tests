@@ -124,7 +124,7 @@ fn Model.check(self, sittings: [Sitting]) {
     if not @as_approved.has(meeting) { @check_offers(sitting, meeting) }
   }
 
-  listings = anonymous().send(Server.register.list()).sorted_by(it => it.number)
+  listings = anonymous().send(Server.register.list()).listings.sorted_by(it => it.number)
   expect listings.size == @decided.size
   for index, Modelled { id, proposal, .. } in @decided {
     shown = listings[index]

@@ -31,21 +31,31 @@ pub data Listing {
 }
 
 // The newest decision comes first.
-export query list(user: User?, db: State, now: Now) -> List<Listing> by anyone {
-  claim succeeds and has_each_decision_once(db.decisions, result.map(it => it.number))
-  claim succeeds and every shown in result { agrees_with(db.decisions, shown) }
+pub data Register { as_of: Date, today: Date, listings: List<Listing> }
+
+// The register as of `day`, or else today. Who may read what always goes by today.
+export query list(user: User?, db: State, now: Now, day: Date? = none) -> Register by anyone {
+  spec as_of = day else board_time.today(now)
+  claim succeeds and (result.as_of, result.today) == (as_of, board_time.today(now))
   claim succeeds
-    and every shown in result { shows_its_due(db, access.insider_id(db, user, now), shown) }
-  claim succeeds and every i in 1..result.size {
-    (result[i].date, result[i].number) < (result[i - 1].date, result[i - 1].number)
+    and has_each_decision_once(db.decisions, as_of, result.listings.map(it => it.number))
+  claim succeeds and every shown in result.listings { agrees_with(db.decisions, shown) }
+  claim succeeds and every shown in result.listings {
+    shows_its_due(db, access.insider_id(db, user, now), shown)
   }
 
-  listings(
-    db,
-    access.register_reader(db, user, now),
-    board_time.today(now),
-    newest_first(db.decisions),
-  )
+  claim succeeds and every i in 1..result.listings.size {
+    (result.listings[i].date, result.listings[i].number)
+      < (result.listings[i - 1].date, result.listings[i - 1].number)
+  }
+
+  today = board_time.today(now)
+  (reader, chosen) = (access.register_reader(db, user, now), day else today)
+  Register {
+    as_of: chosen,
+    today,
+    listings: listings(db, reader, chosen, newest_first(db.decisions, chosen)),
+  }
 }
 
 // A decision, with all that led up to it and all that followed from it. The oldest comes first.
@@ -68,18 +78,14 @@ export query lineage(user: User?, db: State, now: Now, number: Int) -> List<List
 }
 
 // Which decisions are listed, and how they're linked, depends on their table and no other.
-fn newest_first(saved: Decisions) -> List<Numbered> {
-  claim are_saved(saved, result) and has_each_decision_once(saved, result.map(it => it.0))
+fn newest_first(saved: Decisions, as_of: Date) -> List<Numbered> {
+  claim are_saved(saved, result) and has_each_decision_once(saved, as_of, result.map(it => it.0))
   claim every i in 1..result.size {
     (result[i].1.date, result[i].0) < (result[i - 1].1.date, result[i - 1].0)
   }
 
-  rows = saved.all().to_list().sorted_by(((_, decision)) => decision.date).reversed()
-  prove every number, _ in saved.contents() {
-    any row in rows { row.0 == number }
-  }
-
-  rows
+  made = saved.all().to_list().filter(((_, decision)) => decision.date <= as_of)
+  made.sorted_by(((_, decision)) => decision.date).reversed()
 }
 
 fn history_of(saved: Decisions, number: Int) -> List<Numbered> {
@@ -144,9 +150,11 @@ fn link_to_predecessor(saved: Decisions, decision: Decision) -> Link? {
 // ## What the register has to say
 // These read the saved decisions themselves, and not the indexes that the code goes by.
 
-spec fn has_each_decision_once(saved: Decisions, numbers: [Int]) -> Bool {
-  numbers.size == saved.entries().size
-    and every number, _ in saved.contents() { numbers.has(number) }
+spec fn has_each_decision_once(saved: Decisions, as_of: Date, numbers: [Int]) -> Bool {
+  numbers.size == saved.entries().count(row => row.1.date <= as_of)
+    and every number, decision in saved.contents() {
+      numbers.has(number) == (decision.date <= as_of)
+    }
 }
 
 pub spec fn agrees_with(saved: Decisions, shown: Listing) -> Bool {

@@ -57,11 +57,11 @@ test "closed business is read by serving trustees, and not by visitors or former
     (flo, _) = seated("Flo", last_day: day("2027-03-01"))
     _ = meeting.move(Proposal { ..proposed("18:10", "Pay", 3), is_closed: true })
     meeting.approve()
-    expect flo.send(Server.register.list())[0].resolution?.title == "Pay"
+    expect flo.send(Server.register.list()).listings[0].resolution?.title == "Pay"
 
     wait(24h)
     for outsider in [anonymous(), flo] {
-      [only] = outsider.send(Server.register.list()) else panic("there's one decision")
+      [only] = outsider.send(Server.register.list()).listings else panic("there's one decision")
       expect only.is_closed and only.resolution is none and only.meeting_id is none
       expect outsider.send(Server.minutes.get(meeting.id)) fails _
     }
@@ -77,6 +77,6 @@ test "a decision is entered once, even if the server crashes during the approval
       (meeting.board.ann.with_header("idempotency-key", "first"), meeting.approval())
     _ = simulate(() => same_call.post_call(approval))
     same_call.send(approval)
-    expect anonymous().send(Server.register.list()).size == 1
+    expect anonymous().send(Server.register.list()).listings.size == 1
   })
 }

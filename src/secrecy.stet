@@ -4,6 +4,7 @@
 // book that has the same decisions and the same published words. So its reply can't depend on
 // closed or withdrawn wording, which of those it is, notes, drafts, motions that failed, who came,
 // the roll or anyone's name.
+import time { Date }
 import server/backend { Now, User }
 import server/private_rows { Private }
 import ./access { is_outsider }
@@ -14,18 +15,13 @@ import ./register { Listing }
 import ./roll
 import ./state { State }
 
-pub fn list_keeps_secret(db: State, other: State, user: User?, now: Now) -> ProofOnly<Bool>
+pub fn list_keeps_secret(db: State, other: State, user: User?, now: Now, day: Date?) -> ProofOnly<Bool>
     fails nothing {
   proved require publish_the_same(db, other) and is_outsider(other, user, now)
   claim result
 
-  first = answer(() => register.list(none, db, now))
-  second = answer(() => register.list(user, other, now))
-  prove if first is :replied(shown) and second is :replied(other_shown) {
-    shown.map(it => it.number) == other_shown.map(it => it.number)
-  }
-
-  proof replies_agree(db, other, first, second)
+  first = answer(() => register.list(none, db, now, day))
+  second = answer(() => register.list(user, other, now, day))
   proof_only(identical(first, second))
 }
 

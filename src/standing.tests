@@ -1,8 +1,10 @@
 import test_tabs { BrowserTab, css, open_tab }
-import server/scenarios { wait }
+import server/scenarios { anonymous, becomes_true, wait }
 import ./board { Board, cancelling, dated, one_off, proposed, replacing }
 import ./main { play }
 import ./motions { Proposal }
+import ./register
+import ./roll { day }
 import ../share/voting { Count }
 
 with scenarios
@@ -53,8 +55,9 @@ test "a replacement takes over at midnight in London, with nothing saved" with t
     wait((time.parse("2027-04-05T22:59:00Z") else panic("that isn't a time")) - Clock.now())
     tab = open_tab("/")
     expect lines(tab) == before_the_raise
+    expect tab.is_visible("As of today, 5 April 2027")
     wait(1m)
-    tab.reload()
+    expect becomes_true(1s, () => tab.is_visible("As of today, 6 April 2027"))
     expect lines(tab) == after_the_raise
     tab.click("Mileage is 40p")
     expect tab.texts(css(".alert")) == [
@@ -178,5 +181,83 @@ test "a decision has expired only if it was in force on its own last day" with t
     _ = board.decide(date, replacing(ban, one_off(proposed("18:10", "Sell the drone", 3))))
     expect lines(open_tab("/"))
       == ["Decision 2. A one-off. In force on no day", "Decision 1. {expected}"]
+  })
+}
+
+// ## Choosing a day
+
+pub fn lines_on(date: Str) -> List<Text> { lines(open_tab("/?day={date}")) }
+
+test "anyone can choose a day, search it, print it and share its address" with test_tabs {
+  play(() => {
+    _ = Mileage()
+    tab = open_tab("/")
+    tab.type("Choose a day", "2027-04-06")
+    expect tab.address() == "/?day=2027-04-06" and tab.is_visible("As of 6 April 2027")
+    other = open_tab(tab.address(), browser: "auditor")
+    expect lines(tab) == after_the_raise and lines(other) == after_the_raise
+    other.type("Search the register", "40p")
+    expect lines(other) == after_the_raise[1..]
+    other.set_printing(true)
+    expect other.is_visible("As of 6 April 2027")
+
+    tab.type("Choose a day", "2026-11-08")
+    expect lines(tab) == ["Decision 1. In force. In force from 12 January 2026, with no end"]
+    tab.type("Choose a day", "2026-11-09")
+    expect lines(tab) == before_the_raise
+    tab.type("Choose a day", "2026-01-11")
+    expect lines(tab).is_empty()
+      and tab.is_visible("The register has no decisions that were made by then.")
+    tab.click("Back to today")
+    expect tab.is_visible("As of today, 1 March 2027") and lines(tab) == before_the_raise
+    expect lines_on("0000-01-01").is_empty() and lines_on("9999-12-31") == after_the_raise
+  })
+}
+
+// The numbers of the decisions that a visitor is told are in force on each of these days.
+pub fn in_force_on(dates: Str) -> List<List<Int>> {
+  dates.words().list().map(date => {
+    listings = anonymous().send(Server.register.list(day(date))).listings
+    listings.filter(it => it.status.standing is :in_force).map(it => it.number)
+  })
+}
+
+test "each day has the replacement whose turn it is" {
+  play(() => {
+    first = each("2027-03-01", "2027-06-01")
+    Mileage().raise_again(first)
+    expected: List<List<Int>> = if first == "2027-03-01" {
+      [[1], [3], [3], [3], [3], [3]]
+    } else {
+      [[1], [1], [1], [2], [2], [3]]
+    }
+
+    expect in_force_on("2027-02-28 2027-03-01 2027-04-05 2027-04-06 2027-05-31 2027-06-01")
+      == expected
+  })
+}
+
+test "a replacement was still to come until the meeting that called it off" with test_tabs {
+  play(() => {
+    mileage = Mileage()
+    first = each("", "2027-04-06")
+    _ = mileage.board.decide("2027-02-01", mileage.cancellation(first))
+    expect lines_on("2027-01-31") == before_the_raise
+    expected: List<List<Int>> = if first.is_empty() { [[1], [1]] } else { [[1], []] }
+    expect in_force_on("2027-04-05 2027-04-06") == expected
+  })
+}
+
+test "nothing is in force between one ban and the next, and a one-off never is" with test_tabs {
+  play(() => {
+    ban_drones(Board())
+    expect lines_on("2026-03-09") == [
+      "Decision 1. In force. In force from 9 March 2026 through 30 June 2026",
+      "Decision 2. A one-off. In force on no day",
+    ]
+
+    expect lines_on("2026-07-01")[1].starts_with("Decision 1. Expired.")
+    expect in_force_on("2026-06-30 2026-07-01 2026-09-13 2026-09-14 2026-12-31 2027-01-01")
+      == [[1], [], [], [3], [3], []]
   })
 }

@@ -9,7 +9,8 @@ import ./motions { Proposal }
 with scenarios
 
 fn in_force() -> List<Text> {
-  standing = anonymous().send(Server.register.list()).filter(it => it.status.standing is :in_force)
+  standing =
+    anonymous().send(Server.register.list()).listings.filter(it => it.status.standing is :in_force)
   standing.map(listing => listing.resolution?.title else "(closed)")
 }
 

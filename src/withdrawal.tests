@@ -74,7 +74,7 @@ test "a withdrawal that's refused changes nothing" {
     later.approve()
     (former, _) = seated("Flo", last_day: day("2027-02-15"))
     board.sam.send(Server.withdrawal.add(2, "Too soon"))
-    before = board.bo.send(Server.register.list())
+    before = board.bo.send(Server.register.list()).listings
     expect before.map(it => it.withdrawn?.name) == [none, some("Sam"), none]
     expect before.map(it => it.status.standing) == [:in_force, :in_force, :replaced]
 
@@ -90,7 +90,7 @@ test "a withdrawal that's refused changes nothing" {
     expect board.ann.send(Server.withdrawal.add(3, "Closed")) fails e
       and e.message.contains("closed business")
     expect board.ann.send(Server.withdrawal.add(4, "Missing")) fails e and e.kind is :not_found
-    expect board.bo.send(Server.register.list()) == before
+    expect board.bo.send(Server.register.list()).listings == before
   })
 }
 

@@ -65,7 +65,7 @@ def check():
     most_motions = 500 - TRUSTEES
     hold_meeting(admin, trustee, board, "2021-01-05", most_motions, latest)
 
-    register = timed(Client(), "register/list")
+    register = timed(Client(), "register/list")["listings"]
     assert len(register) == len(DATES) * MOTIONS + most_motions
     assert sum(listing["status"]["standing"] != "in_force" for listing in register) == len(DATES)
     assert len(timed(Client(), "register/lineage", number=1 + MOTIONS)) == len(DATES) + 1

@@ -11,7 +11,8 @@ from support.served import Client, eventually, run
 
 
 def titles(client):
-    return [(listing.get("resolution") or {}).get("title") for listing in client.call("register/list")]
+    listings = client.call("register/list")["listings"]
+    return [(listing.get("resolution") or {}).get("title") for listing in listings]
 
 
 def check():

@@ -73,7 +73,7 @@ view Changes(earlier: Listing, later: Listing) {
 
 view Lineage(lineage: List<Listing>, current: Int) {
   <aside class="stack">
-    <h2>"History"</h2>
+    <hgroup><h2>"History"</h2><p>"As each stands today"</p></hgroup>
     <ol class="lineage">
       for listing in lineage {
         <li class.current={listing.number == current}>

@@ -50,7 +50,7 @@ table label(standing: Standing) -> Str {
 }
 
 pub view StandingBadge(standing: Standing) {
-  <span class="badge" class.success={standing is :in_force} class.primary={standing is :to_come}>
+  <span class="badge" class.success={standing is :in_force} class.hue-1={standing is :to_come}>
     {label(standing)}
   </span>
 }

@@ -7,6 +7,11 @@
 .banner path { fill: none; stroke: #d9c58f; opacity: .25; vector-effect: non-scaling-stroke }
 
 .toolbar { display: flex; flex-wrap: wrap; align-items: center; justify-content: space-between; gap: 1rem }
+.as-of { padding: .6rem 1rem; border: 1px solid var(--border); border-radius: var(--radius) }
+.as-of.other-day { border-color: var(--primary-text); background: var(--muted) }
+.as-of p { display: grid; flex: 1 1 16rem; margin: 0 }
+.as-of strong { font: 600 1.15rem var(--font-heading) }
+.as-of label { display: flex; align-items: center; gap: .6rem; white-space: nowrap }
 .search { flex: 0 1 22rem }
 .search input { width: 100% }
 

@@ -1,6 +1,9 @@
 // The public register of decisions.
+import locale
 import text_search
+import time { Date }
 import widgets/tabs
+import ../../share/calendar { board_zone, day_text }
 import ../../src/register { Listing }
 import ./layout { Wide }
 import ./listing { ListingRow }
@@ -19,17 +22,28 @@ fn Shelf.holds(self, listing: Listing) -> Bool {
   }
 }
 
-view RegisterScreen(edit search: Text = "", edit show: Shelf = :standing) at "/" in Wide {
-  live listings = await Server.register.list()
-  live found = @listings.filter(listing => matches(listing, @search))
+view RegisterScreen(edit search: Text = "", edit show: Shelf = :standing, edit day: Date? = none) at "/" in Wide {
+  live register = await Server.register.list(@day)
+  live found = @register.listings.filter(listing => matches(listing, @search))
   live shown = @found.filter(listing => @show.holds(listing))
 
-  <title>"Register of standing decisions"</title>
+  // What's in force changes at midnight, and a visitor's page doesn't follow the server.
+  task follow_the_clock {
+    loop {
+      await sleep(Duration.from_ms(60_000 - Clock.now().ms() % 60_000))
+      if locale.local_date(Clock.now(), zone: board_zone) != @register.today { Server.refresh() }
+    }
+  }
+
+  <title>
+    if @day is some(chosen) { "Register as of {day_text(chosen)}" } else { "Register of standing decisions" }
+  </title>
   <div class="banner">
     <Contours/>
     <h1>"Register of standing decisions"</h1>
     <p>"What the trustees have decided and still stand by, taken from their approved minutes."</p>
   </div>
+  <DayChooser today={@register.today} shown={@register.as_of} day={edit @day}/>
   <div class="toolbar">
     <tabs.Tabs
       id="shelves"
@@ -52,8 +66,10 @@ view RegisterScreen(edit search: Text = "", edit show: Shelf = :standing) at "/"
     </div>
   </div>
   <tabs.Panel id="shelves">
-    if @listings.is_empty() {
-      <p class="empty">"No decisions have been published yet."</p>
+    if @register.listings.is_empty() {
+      <p class="empty">
+        if @register.as_of < @register.today { "The register has no decisions that were made by then." } else { "No decisions have been published yet." }
+      </p>
     } else if @shown.is_empty() {
       <p class="empty">
         if @search.is_blank() { {@show.empty_text} } else { "Nothing here matches that search." }
@@ -61,6 +77,31 @@ view RegisterScreen(edit search: Text = "", edit show: Shelf = :standing) at "/"
     }
     <ByYear listings={@shown}/>
   </tabs.Panel>
+}
+
+view DayChooser(today: Date, shown: Date, edit day: Date?) {
+  <div class="as-of toolbar" class.other-day={shown != today}>
+    <p role="status">
+      if shown == today {
+        <strong>"As of today, {day_text(shown)}"</strong>
+      } else {
+        <strong>"As of {day_text(shown)}"</strong>
+        <small>
+          if shown < today {
+            "This is a past day. Later meetings are left out, and it goes by all the minutes approved up to {day_text(today)}."
+          } else {
+            "This day hasn't come yet. It goes by the minutes approved up to {day_text(today)}."
+          }
+        </small>
+      }
+    </p>
+    <div class="row screen-only">
+      if @day is not none {
+        <button on.click={@day = none}>"Back to today"</button>
+      }
+      <label>"Choose a day" <input type="date" value={edit @day}/></label>
+    </div>
+  </div>
 }
 
 fn matches(listing: Listing, search: Str) -> Bool {
