@@ -21,7 +21,8 @@ pub TrusteeIndexes is store.Indexes<Text, Trustee> {
   }
 }
 
-// Each is unique, so a motion is entered only once, and is replaced or cancelled only once.
+// A motion is entered only once, and cancelled only once. Several may end it, if all but the last
+// are called off.
 pub data DecisionIndexes {
   motion: store.Index<Text>,
   ended_motion: store.Index<Text>,
@@ -32,7 +33,7 @@ pub DecisionIndexes is store.Indexes<Int, Decision> {
   fn add_keys(edit self, _number: Int, decision: Decision) {
     @motion.add_unique(decision.motion_id)
     ending = decision.ends else return
-    @ended_motion.add_unique(ending.motion_id)
+    @ended_motion.add(ending.motion_id)
     if ending.how is :cancels { @cancelled_motion.add_unique(ending.motion_id) }
   }
 }
@@ -292,6 +293,15 @@ pub State is saved_state.Stored {
 
     checks.guard_rule("a decision only ends an earlier one", are_in_order)
 
+    end_only_once = decisions.all_changes(before.decisions, (number, _, saved) => {
+      after.has_no_rival(number, saved else return true)
+    })
+
+    checks.guard_rule(
+      "a decision is only ended again once its replacement is called off",
+      end_only_once,
+    )
+
     spare_cancellations = decisions.all_new_values(
       before.decisions,
       decision => decision.ends?.motion_id,
@@ -433,6 +443,20 @@ fn State.follows_its_target(self, number: Int, decision: Decision) -> Bool {
   ending = decision.ends else return true
   (target_number, target) = @decisions.find(it => it.motion, ending.motion_id) else return false
   target_number < number and @was_made_before(target, decision)
+}
+
+// Only the last one that ended the same decision is looked at, since it passed this test in its
+// turn.
+fn State.has_no_rival(self, number: Int, decision: Decision) -> Bool {
+  ending = decision.ends else return true
+  earlier = @decisions.all_with_key(it => it.ended_motion, ending.motion_id).before(number)
+  rival = earlier.reversed().limit(1).values().pop() else return true
+  (cancellation_number, cancellation) =
+    @decisions.find(it => it.cancelled_motion, rival.motion_id) else return false
+  rival.is_replacement()
+    and cancellation.first_day() < rival.first_day()
+    and cancellation_number < number
+    and @was_made_before(cancellation, decision)
 }
 
 // Within a meeting this goes by the order of the minutes, and between meetings by date and time.

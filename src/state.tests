@@ -418,21 +418,27 @@ test "nobody arrives who is in the room, or leaves who isn't" {
 
 // ## One decision ending another
 
-data Carried { meeting: Text, date: Text, at: Text, ends: Ending? = none }
+data Carried {
+  meeting: Text,
+  date: Text,
+  at: Text,
+  ends: Ending? = none,
+  timing: Timing = Timing {},
+}
 
 // Ann carries these motions, whose ids are "0", "1" and so on, and approves all of their minutes at
 // once. They're numbered in the order that's given.
 fn rule_broken_by(motions: [Carried], numbered: [Int]) -> Text? {
   votes = Votes { in_favour: 1, against: 0, abstaining: 0 }
   var before = with_ann_present()
-  for index, Carried { meeting: id, date, at, ends } in motions {
+  for index, Carried { meeting: id, date, at, ends, timing } in motions {
     var meeting = before.meetings.get(id) else Meeting {
       heading: Heading { ..february().heading, date: day(date) },
       entries: [Entry { id: "in", at: clock("08:00"), event: :arrival("ann") }],
       stage: :submitted,
     }
 
-    motion = Motion { majority: :simple, stood_aside: [], votes, ends }
+    motion = Motion { majority: :simple, stood_aside: [], votes, ends, timing }
     meeting.entries.push(Entry { id: "{index}", at: clock(at), event: :motion(motion) })
     before.meetings.put(id, meeting)
     add_wording(edit before, id, "{index}")
@@ -440,7 +446,7 @@ fn rule_broken_by(motions: [Carried], numbered: [Int]) -> Text? {
 
   broken_rule(before, "ann", :trustee, db => {
     for number, index in numbered {
-      Carried { meeting: meeting_id, date, ends, .. } = motions[index]
+      Carried { meeting: meeting_id, date, ends, timing, .. } = motions[index]
       _ = db.meetings.update(meeting_id, meeting => { meeting.stage = :approved })
       db.decisions.put(number + 1, Decision {
         meeting_id,
@@ -448,6 +454,7 @@ fn rule_broken_by(motions: [Carried], numbered: [Int]) -> Text? {
         date: day(date),
         votes,
         ends,
+        timing,
       })
     }
   })
@@ -490,4 +497,38 @@ test "a cancellation is never replaced or cancelled" {
   expect rule_broken_by([plain, replacement, third], numbered: [0, 1, 2]) is none
   expect rule_broken_by([plain, cancellation, third], numbered: [0, 1, 2])
     == "a cancellation is never replaced or cancelled"
+}
+
+test "a decision is only ended again once its replacement is called off" {
+  rule: Text? = "a decision is only ended again once its replacement is called off"
+  (replaces, april) =
+    (Ending { how: :replaces, motion_id: "0" }, Timing { first_day: day("2027-04-06") })
+  plain = Carried { meeting: "first", date: "2027-01-04", at: "14:00" }
+  raise = Carried { ..plain, ends: replaces, timing: april }
+  call_off = Carried {
+    meeting: "second",
+    date: "2027-01-11",
+    at: "14:00",
+    ends: Ending { how: :cancels, motion_id: "1" },
+  }
+
+  again = Carried {
+    meeting: "third",
+    date: "2027-01-18",
+    at: "14:00",
+    ends: Ending { ..replaces, how: each(Effect.replaces, Effect.cancels) },
+  }
+
+  expect rule_broken_by([plain, raise, call_off, again], numbered: [0, 1, 2, 3]) is none
+  expect rule_broken_by([plain, raise, call_off, again], numbered: [0, 1, 3, 2]) == rule
+  expect rule_broken_by([plain, raise, again], numbered: [0, 1, 2]) == rule
+  for fourth in [Carried { ..again, date: "2027-01-10" }, Carried { ..again, date: "2027-01-11" }] {
+    expect rule_broken_by([plain, raise, call_off, fourth], numbered: [0, 1, 2, 3]) == rule
+  }
+
+  too_late = Carried { ..call_off, timing: april }
+  expect rule_broken_by([plain, raise, too_late, again], numbered: [0, 1, 2, 3]) == rule
+  once_more = Carried { ..again, ends: replaces }
+  expect rule_broken_by([plain, raise, call_off, again, once_more], numbered: [0, 1, 2, 3, 4])
+    == rule
 }

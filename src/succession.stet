@@ -24,6 +24,20 @@ fn Placed.target_id(self) -> Text? { @moved.motion.ends?.motion_id }
 
 fn Placed.is_cancellation(self) -> Bool { @moved.motion.ends?.how == :cancels }
 
+fn Placed.first_day(self) -> Date { @moved.motion.timing.start(@date) }
+
+// Takes a motion that this one ends.
+fn Placed.calls_off(self, target: Placed) -> Bool {
+  @is_cancellation()
+    and target.moved.motion.ends?.how == :replaces
+    and @first_day() < target.first_day()
+}
+
+// Whether this had called off the rival by the time that the motion was made.
+fn Placed.clears_way(self, rival: Placed, motion: Placed) -> Bool {
+  @calls_off(rival) and @precedes(motion)
+}
+
 fn has_failed(moved: Moved) -> Bool { moved.outcome is :lost | :no_quorum }
 
 // Every carried motion in the book, whether or not its minutes have been approved.
@@ -38,11 +52,33 @@ fn all_carried(db: State) -> List<Placed> {
   })
 }
 
+// The carried motions that end another, under that one's id.
+type Endings { by_target: Map<Text, List<Placed>> = Map() }
+
+fn Endings.new(carried: [Placed]) -> Endings {
+  var endings = Endings {}
+  for placed in carried {
+    if placed.target_id() is some(id) { endings.by_target.get_or_insert(id, []).push(placed) }
+  }
+
+  endings
+}
+
+fn Endings.of(self, target: Placed) -> [Placed] {
+  if @by_target.get(target.moved.id) is some(found) { found } else { [] }
+}
+
 // ## Checking a motion
 
-type Fault = not_carried | only_cancels | not_earlier | already_ended(Date) | unapproved(Date)
+type Fault =
+  | not_carried
+  | only_cancels
+  | not_earlier
+  | already_ended(Date)
+  | unapproved(Date)
+  | call_off_unapproved(Date)
 
-fn find_fault(db: State, carried: [Placed], motion: Placed) -> Fault? {
+fn find_fault(db: State, carried: [Placed], endings: Endings, motion: Placed) -> Fault? {
   claim if result is none and motion.moved.motion.ends is some(ending) {
     db.has_entered(ending.motion_id) or any target in carried {
       target.meeting_id == motion.meeting_id and target.moved.id == ending.motion_id
@@ -52,7 +88,7 @@ fn find_fault(db: State, carried: [Placed], motion: Placed) -> Fault? {
   target_id = try motion.target_id()
   target = carried.first_where(it => it.moved.id == target_id) else return :not_carried
   if not target.precedes(motion) { return :not_earlier }
-  if not has_failed(motion.moved) and find_conflict(carried, target, motion) is some(fault) {
+  if not has_failed(motion.moved) and find_conflict(endings, target, motion) is some(fault) {
     return fault
   }
 
@@ -65,12 +101,25 @@ fn find_fault(db: State, carried: [Placed], motion: Placed) -> Fault? {
 }
 
 // Why the target can't be ended, which only matters to a motion that might end it.
-fn find_conflict(carried: [Placed], target: Placed, motion: Placed) -> Fault? {
+fn find_conflict(endings: Endings, target: Placed, motion: Placed) -> Fault? {
   if target.is_cancellation() { return :only_cancels }
-  rivals =
-    carried.filter(it => it.target_id() == target.moved.id and it.moved.id != motion.moved.id)
-  rival = try rivals.first_where(it => it.is_approved or it.precedes(motion))
-  :already_ended(rival.date)
+  var waiting: Fault? = none
+  for rival in endings.of(target) {
+    if rival.moved.id == motion.moved.id or not (rival.is_approved or rival.precedes(motion)) {
+      continue
+    }
+
+    others = endings.of(rival)
+    call_off =
+      others.first_where(it => it.clears_way(rival, motion)) else return :already_ended(rival.date)
+    is_settled = others.any(it => {
+      it.clears_way(rival, motion) and (it.is_approved or it.meeting_id == motion.meeting_id)
+    })
+
+    if not is_settled { waiting = :call_off_unapproved(call_off.date) }
+  }
+
+  waiting
 }
 
 fn explain(fault: Fault, moved: Moved) -> Text {
@@ -80,6 +129,7 @@ fn explain(fault: Fault, moved: Moved) -> Text {
     :not_earlier => "a decision that hadn't been made by then"
     :already_ended(date) => "a decision that was replaced or cancelled on {day_text(date)}"
     :unapproved(date) => "a decision of {day_text(date)}, whose minutes have to be approved first"
+    :call_off_unapproved(date) => "a decision whose replacement was called off on {day_text(date)}, in minutes that have to be approved first"
   }
 
   "The motion at {clock_text(moved.at)} refers to {target}."
@@ -89,8 +139,11 @@ fn explain(fault: Fault, moved: Moved) -> Text {
 pub fn check_target(db: State, id: Str, meeting: Meeting, motion_id: Str) {
   moved = meeting.motions().first_where(it => it.id == motion_id) else return
   if moved.motion.ends is none or has_failed(moved) { return }
-  fault = find_fault(db, all_carried(db), Placed(id, meeting, moved)) else return
-  if fault is not :unapproved(_) { fail calls.invalid(explain(fault, moved)) }
+  carried = all_carried(db)
+  fault = find_fault(db, carried, Endings(carried), Placed(id, meeting, moved)) else return
+  if fault is not (:unapproved(_) | :call_off_unapproved(_)) {
+    fail calls.invalid(explain(fault, moved))
+  }
 }
 
 // Other minutes can change after a motion is recorded, so it's checked again before approval.
@@ -102,8 +155,9 @@ pub fn obstacles(db: State, id: Str, meeting: Meeting) -> List<Text> {
   ending = meeting.motions().filter(it => it.motion.ends is not none)
   if ending.is_empty() { return [] }
   carried = all_carried(db)
+  endings = Endings(carried)
   ending.filter_map(
-    moved => explain(try find_fault(db, carried, Placed(id, meeting, moved)), moved)
+    moved => explain(try find_fault(db, carried, endings, Placed(id, meeting, moved)), moved)
   )
 }
 
@@ -138,14 +192,19 @@ export query targets(staff: Staff, db: State, id: Text) -> List<Target> {
 
   reader = access.secretary(staff)
   (date, carried) = (access.meeting(db, reader, id).heading.date, all_carried(db))
-
-  // An unapproved motion of that day or a later one may yet lose to one that came before it.
-  prevailing = carried.filter(it => it.is_approved or it.date < date)
-  ended = Set.of(prevailing.filter_map(it => it.target_id()))
+  endings = Endings(carried)
   standing = carried.filter(
-    it => it.date <= date and not it.is_cancellation() and not ended.has(it.moved.id)
+    it => it.date <= date and not it.is_cancellation() and not is_ended_for(endings, it, date)
   )
   standing.sorted_by(it => it.date).reversed().map(it => describe(db, reader, it))
+}
+
+// An unapproved motion of that day or a later one may yet lose to one that came before it.
+fn is_ended_for(endings: Endings, target: Placed, date: Date) -> Bool {
+  endings.of(target).any(rival => {
+    (rival.is_approved or rival.date < date)
+      and not endings.of(rival).any(it => it.calls_off(rival) and it.date <= date)
+  })
 }
 
 // The decision that a motion became, if it's in the register.
