@@ -36,6 +36,10 @@ pub fn Event.stood_aside(self) -> List<Text> {
   if self is :motion(motion) { copy motion.stood_aside } else { [] }
 }
 
+pub fn Event.review_day(self) -> Date? {
+  if self is :motion(motion) { motion.review_day } else { none }
+}
+
 pub data Entry { key id: Text, at: TimeOfDay, event: Event }
 
 // Who is in the room once these entries have happened.

@@ -40,6 +40,12 @@ hgroup > .facts, hgroup > .standing { margin-top: .5rem }
 .field-row { display: grid; grid-template-columns: repeat(auto-fit, minmax(10rem, 1fr)); gap: 1rem; align-items: start }
 .field-row.days { grid-template-columns: repeat(auto-fit, minmax(8.75rem, 1fr)); gap: .6rem }
 
+/* Five links don't fit a tablet's top bar with their icons. */
+@media (48rem < width < 66rem) {
+  .shell > header nav svg, .shell > header .wide-only { display: none }
+  .shell > header nav a { padding-inline: .45rem }
+}
+
 .sign-in { width: 100%; max-width: 24rem; margin-inline: auto }
 .signed-out, .signed-out dialog { visibility: hidden }
 .sign-in-again { width: 26rem; border: 0; background: none; box-shadow: none }

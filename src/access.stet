@@ -1,6 +1,7 @@
 // Who may see and do what. Queries ask these functions who is reading, and don't test the user
 // themselves. A mutation that's for the secretary takes `Staff`, which refuses everyone else.
 import calls
+import time { Date }
 import server/backend { Staff, Tx, User }
 import server/members { Members }
 import server/private_rows { Private }
@@ -219,6 +220,22 @@ pub fn is_hidden(db: State, reader: Insider, meeting_id: Str, motion_id: Str) ->
     }) == true
 }
 
+// Gives none if it's hidden from this reader.
+pub fn review_day(db: State, reader: Insider, meeting_id: Str, motion_id: Str) -> Date? {
+  claim result
+    == if must_hide(db, reader.id, meeting_id, motion_id) {
+      none
+    } else {
+      saved_review_day(db, meeting_id, motion_id)
+    }
+
+  day = try try db.meetings.read(meeting_id, meeting => {
+    meeting.entries.first_where(entry => entry.id == motion_id)?.event.review_day()
+  })
+
+  if is_hidden(db, reader, meeting_id, motion_id) { none } else { day }
+}
+
 // If a motion has no first day, its meeting can be moved as far as its review day. So someone from
 // whom that day is hidden could find it by trying dates.
 pub fn check_may_postpone(db: State, reader: Insider, id: Str, minutes: Meeting) {
@@ -266,6 +283,12 @@ pub spec fn insider_id(db: State, user: User?, now: Moment) -> Text? {
 pub spec fn saved_words(db: State, meeting_id: Text, entry_id: Text) -> Wording? {
   stored = db.wordings.row((meeting_id, entry_id)) else return none
   stored.read(private_rows.read_as(stored.owner))
+}
+
+pub spec fn saved_review_day(db: State, meeting_id: Text, motion_id: Text) -> Date? {
+  meeting = db.meetings.row(meeting_id) else return none
+  entry = meeting.entries.first_where(it => it.id == motion_id) else return none
+  if entry.event is :motion(motion) { motion.review_day } else { none }
 }
 
 pub spec fn is_saved_closed(db: State, meeting_id: Text, entry_id: Text) -> Bool {

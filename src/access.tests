@@ -116,7 +116,7 @@ const only_for_admins = "/_calls/people/* /_calls/meetings/set_quorum except /_c
 const only_for_staff = """
   /_calls/* except /_calls/account/* /_calls/reset/* /_calls/session /_calls/sign_out
   /_calls/register/*
-  /_calls/roll/list /_calls/meetings/list /_calls/minutes/get
+  /_calls/roll/list /_calls/meetings/list /_calls/minutes/get /_calls/reviews/due
   /_calls/approval/refusal /_calls/approval/waiting
   /_calls/approval/approve /_calls/approval/send_back /_calls/withdrawal/add
   """

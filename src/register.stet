@@ -14,7 +14,7 @@ pub data Resolution { title: Text, text: Text, votes: Votes }
 
 pub data Withdrawn { at: Moment, name: Text, reason: Text }
 
-// A visitor gets no `meeting_id`, and no `resolution` for closed business. To them, a decision is
+// A visitor gets no `meeting_id` or `review_day`, and no `resolution` for closed business. To them, a decision is
 // also closed once its wording has been withdrawn. A trustee who stood aside from a closed decision
 // gets what a visitor does.
 pub data Listing {
@@ -26,6 +26,7 @@ pub data Listing {
   ends: Link?,
   timing: Timing,
   status: Status,
+  review_day: Date?,
   withdrawn: Withdrawn?,
   may_withdraw: Bool,
 }
@@ -137,6 +138,7 @@ fn listing(
     ends: link_to_predecessor(db.decisions, decision),
     timing,
     status,
+    review_day: if reader is some(known) { access.review_day(db, known, meeting_id, motion_id) } else { none },
     withdrawn: if is_for_board { withdrawn } else { none },
     may_withdraw: is_for_board and is_public,
   }
@@ -172,6 +174,7 @@ pub spec fn shows_its_due(db: State, reader_id: Text?, shown: Listing) -> Bool {
     is_closed,
     resolution,
     meeting_id,
+    review_day,
     withdrawn,
     may_withdraw,
     date: _,
@@ -202,6 +205,7 @@ pub spec fn shows_its_due(db: State, reader_id: Text?, shown: Listing) -> Bool {
       == (withdrawal?.at, withdrawal?.name, withdrawal?.reason)
     and may_withdraw == (is_published and not is_outsider)
     and meeting_id == (if is_outsider { none } else { some(decision.meeting_id) })
+    and review_day == (if is_outsider { none } else { access.saved_review_day(db, decision.meeting_id, decision.motion_id) })
     and match resolution {
       none => is_withheld
       some(Resolution { title, text, votes }) => not is_withheld

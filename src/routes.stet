@@ -12,6 +12,7 @@ import ./notes
 import ./people
 import ./register
 import ./reset
+import ./reviews
 import ./roll
 import ./state { database }
 import ./succession
@@ -35,6 +36,7 @@ pub fn add(edit router: backend.Router) {
   people.add_routes(edit router)
   register.add_routes(edit router)
   reset.add_routes(edit router)
+  reviews.add_routes(edit router)
   roll.add_routes(edit router)
   succession.add_routes(edit router)
   withdrawal.add_routes(edit router)

@@ -2,8 +2,8 @@
 //
 // Each of the register's queries is asked twice: by a visitor, and by any outsider of any other
 // book that has the same decisions and the same published words. So its reply can't depend on
-// closed or withdrawn wording, which of those it is, notes, drafts, motions that failed, who came,
-// the roll or anyone's name.
+// closed or withdrawn wording, which of those it is, notes, drafts, review days, motions that failed,
+// who came, the roll or anyone's name.
 import time { Date }
 import server/backend { Now, User }
 import server/private_rows { Private }
@@ -12,6 +12,7 @@ import ./book { Decision, Wording }
 import ./meetings
 import ./minutes
 import ./register { Listing }
+import ./reviews
 import ./roll
 import ./state { State }
 
@@ -57,10 +58,12 @@ pub fn book_stays_shut(db: State, other: State, user: User, now: Now, id: Text) 
     (answer(() => meetings.list(user, db, now)), answer(() => meetings.list(user, other, now)))
   (board, other_board) =
     (answer(() => roll.list(user, db, now)), answer(() => roll.list(user, other, now)))
+  (due, other_due) = (answer(() => reviews.due(user, db, now)), answer(() => reviews.due(user, other, now)))
   proof_only(
     is_same_refusal(meeting, other_meeting)
       and is_same_refusal(list, other_list)
       and is_same_refusal(board, other_board)
+      and is_same_refusal(due, other_due)
   )
 }
 

@@ -9,6 +9,7 @@ import ./minutes_screen
 import ./people_screen
 import ./register_screen
 import ./reset_screens
+import ./reviews_screen
 import ./roll_screen
 import ./sign_in { SignInForm }
 

@@ -61,6 +61,9 @@ view Navigation(me: Me) {
       <a href="/meetings" aria-current={if @section == "meetings" { "page" }}>
         <Icon name={icons.book_open}/>"Meetings"
       </a>
+      <a href="/reviews" aria-current={if @section == "reviews" { "page" }}>
+        <Icon name={icons.calendar_clock}/>"Due for review"
+      </a>
       <a href="/trustees" aria-current={if @section == "trustees" { "page" }}>
         <Icon name={icons.users}/>"Trustees"
       </a>

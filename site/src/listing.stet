@@ -72,6 +72,7 @@ view ListingStanding(listing: Listing) {
       noun: Str = if later.how is :replaces { "replacement" } else { "cancellation" }
       <a href="/decisions/{later.number}">"Its {noun} is decision {later.number}"</a>
     }
+    if listing.review_day is some(day) { <span class="muted">"Review day: {day_text(day)}"</span> }
   </p>
 }
 
