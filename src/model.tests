@@ -2,17 +2,22 @@
 // rules in NOTES.md. The server has to accept and refuse just what the model does.
 import calls { Edit, ExportCall, Seen }
 import random
+import time { Date }
 import server/scenarios { anonymous, kill, start, wait }
 import ../share/proceedings { Effect }
 import ./approval
 import ./board { Board, Sitting, proposed, replacing }
+import ./day_model { Made, calendar, check_statuses, invent_timing }
 import ./main { play }
 import ./minutes { Minutes }
 import ./motions { Proposal }
 import ./register
+import ./roll { day }
 import ./succession
 
 with scenarios
+
+const dates: List<Text> = ["2027-02-25", "2027-02-27", "2027-03-01"]
 
 // Every motion is at the same time of day, so `order` is the order that they were recorded in.
 data Modelled { id: Text, meeting: Int, order: Int, proposal: Proposal }
@@ -22,6 +27,8 @@ fn Modelled.is_carried(self) -> Bool { @proposal.tally.in_favour == 3 }
 fn Modelled.precedes(self, other: Modelled) -> Bool {
   (@meeting, @order) < (other.meeting, other.order)
 }
+
+fn Modelled.first_day(self) -> Date { @proposal.timing.first_day else day(dates[@meeting]) }
 
 data Model {
   motions: List<Modelled> = [],
@@ -35,23 +42,48 @@ fn Model.target_of(self, motion: Modelled) -> Modelled? {
   )
 }
 
+// The other carried motions that end the same decision, and would prevail over this one.
+fn Model.rivals(self, motion: Modelled) -> List<Modelled> {
+  @motions.filter(rival => {
+    rival.id != motion.id
+      and rival.is_carried()
+      and rival.proposal.target_id == motion.proposal.target_id
+      and (rival.precedes(motion) or @as_approved.has(rival.meeting))
+  })
+}
+
+// The cancellations that called off this rival before the motion was made.
+fn Model.call_offs(self, rival: Modelled, motion: Modelled) -> List<Modelled> {
+  @motions.filter(it => {
+    (rival.proposal.effect, it.proposal.effect) == (some(:replaces), some(:cancels))
+      and it.is_carried()
+      and it.proposal.target_id == rival.id
+      and it.first_day() < rival.first_day()
+      and it.precedes(motion)
+  })
+}
+
 fn Model.may_save(self, motion: Modelled) -> Bool {
   if @as_approved.has(motion.meeting) { return false }
   if motion.proposal.effect is none or not motion.is_carried() { return true }
   target = @target_of(motion) else return false
-  target.proposal.effect != :cancels and not @motions.any(rival => {
-    rival.id != motion.id
-      and rival.is_carried()
-      and rival.proposal.target_id == target.id
-      and (rival.precedes(motion) or @as_approved.has(rival.meeting))
-  })
+  target.proposal.effect != :cancels
+    and @rivals(motion).all(rival => not @call_offs(rival, motion).is_empty())
+}
+
+fn Model.is_settled_for(self, meeting: Int, other: Modelled) -> Bool {
+  other.meeting == meeting or @as_approved.has(other.meeting)
 }
 
 fn Model.may_approve(self, meeting: Int) -> Bool {
   not @as_approved.has(meeting) and @motions.all(motion => {
     if motion.meeting != meeting or motion.proposal.effect is none { return true }
     target = @target_of(motion) else return false
-    @may_save(motion) and (target.meeting == meeting or @as_approved.has(target.meeting))
+    @may_save(motion)
+      and @is_settled_for(meeting, target)
+      and (not motion.is_carried() or @rivals(motion).all(rival => {
+        @call_offs(rival, motion).any(it => @is_settled_for(meeting, it))
+      }))
   })
 }
 
@@ -63,16 +95,33 @@ fn attempt<T: Owned>(sitting: Sitting, call: ExportCall<T>) -> T? {
   }
 }
 
-fn Model.invent(self, edit rng: random.Rng, order: Int) -> Proposal {
+fn Model.invent(self, edit rng: random.Rng, meeting: Int, order: Int) -> Proposal {
   in_favour = if rng.below(4) == 0 { 1 } else { 3 }
-  plain = Proposal {
+  var proposal = Proposal {
     ..proposed("18:10", "Motion {order}", in_favour, 3 - in_favour),
     is_closed: rng.below(3) == 0,
   }
 
-  if @motions.is_empty() or rng.below(3) == 0 { return plain }
-  effect: Effect = if rng.below(3) == 0 { :cancels } else { :replaces }
-  Proposal { ..plain, effect, target_id: @motions[rng.below(@motions.size)].id }
+  if not @motions.is_empty() and rng.below(4) != 0 {
+    // Replacements are often cancelled, and what they ended is often tried again.
+    other = @motions[rng.below(@motions.size)]
+    is_replacement = other.proposal.effect == :replaces
+    proposal.effect = if rng.below(4) < (if is_replacement { 3 } else { 1 }) {
+      :cancels
+    } else {
+      :replaces
+    }
+
+    proposal.target_id = other.id
+    if @target_of(other) is some(ended)
+        and ended.proposal.effect == :replaces
+        and rng.below(4) != 0 {
+      proposal.target_id = ended.proposal.target_id
+    }
+  }
+
+  proposal.timing = invent_timing(edit rng, day(dates[meeting]), proposal.effect)
+  proposal
 }
 
 fn Model.add(edit self, sitting: Sitting, take motion: Modelled) {
@@ -106,19 +155,21 @@ fn Model.approve(edit self, sitting: Sitting, meeting: Int) {
 }
 
 // The form has to offer a decision exactly when a motion at that meeting could end it, if it came
-// straight after that decision or else first of all.
+// last of all and took the place of any there that ends it already.
 fn Model.check_offers(self, sitting: Sitting, meeting: Int) {
   endable = @motions.filter(target => {
     proposal = replacing(target.id, proposed("18:10", "Another", 3))
-    order = if target.meeting == meeting { target.order + 1 } else { -1 }
-    @may_save(Modelled { id: "", meeting, order, proposal })
+    others = @motions.filter(
+      it => it.id == target.id or (it.meeting, it.proposal.target_id) != (meeting, some(target.id))
+    )
+    Model { ..self, motions: others }.may_save(Modelled { id: "", meeting, order: 1000, proposal })
   })
 
   offered = sitting.board.sam.send(Server.succession.targets(sitting.id))
   expect offered.map(it => copy it.motion_id).sorted() == endable.map(it => copy it.id).sorted()
 }
 
-fn Model.check(self, sittings: [Sitting]) {
+fn Model.check(self, sittings: [Sitting], as_of: Date) {
   for meeting, minutes in @as_approved { expect sittings[meeting].minutes() == minutes }
   for meeting, sitting in sittings {
     if not @as_approved.has(meeting) { @check_offers(sitting, meeting) }
@@ -126,17 +177,23 @@ fn Model.check(self, sittings: [Sitting]) {
 
   listings = anonymous().send(Server.register.list()).listings.sorted_by(it => it.number)
   expect listings.size == @decided.size
-  for index, Modelled { id, proposal, .. } in @decided {
+  book = @decided.map(made => Made {
+    date: day(dates[made.meeting]),
+    timing: made.proposal.timing,
+    effect: made.proposal.effect,
+    target: @decided.find_where(it => it.id == made.proposal.target_id),
+  })
+
+  for index, Modelled { proposal, .. } in @decided {
     shown = listings[index]
-    ended_by = @decided.find_where(it => it.proposal.target_id == id)
     expect shown.number == index + 1
     expect shown.resolution?.title == if proposal.is_closed { none } else { some(proposal.title) }
-    expect shown.ends?.number
-      == @decided.find_where(it => it.id == proposal.target_id).map(i => i + 1)
-    expect shown.status.ended_by?.number == ended_by.map(i => i + 1)
-    expect (shown.status.standing is :in_force)
-      == (ended_by is none and proposal.effect != :cancels)
+    expect shown.ends?.number == book[index].target.map(i => i + 1)
   }
+
+  check_statuses(book, day("2027-03-01"), Map.of(listings, it => (it.number, copy it.status)))
+  chosen = anonymous().send(Server.register.list(as_of)).listings
+  check_statuses(book, as_of, Map.of(chosen, it => (it.number, copy it.status)))
 }
 
 test "the minute book agrees with a plain model" (seed: u16) {
@@ -144,29 +201,31 @@ test "the minute book agrees with a plain model" (seed: u16) {
   play(() => {
     wait(10h)  // The last of the meetings is this evening.
     board = Board()
-    sittings = ["2027-01-04", "2027-02-01", "2027-03-01"].map(date => board.sit(date))
+    sittings = dates.map(date => board.sit(date))
     var model = Model {}, rng = random.new(seed)
-    for order in 0..30 {
-      (choice, meeting, proposal) = (rng.below(10), rng.below(3), model.invent(edit rng, order))
-      if choice < 4 or model.motions.size < 3 {
+    for order in 0..40 {
+      (choice, meeting) = (rng.below(10), rng.below(3))
+      if choice < 5 or model.motions.size < 3 {
+        proposal = model.invent(edit rng, meeting, order)
         model.add(sittings[meeting], Modelled { id: "", meeting, order, proposal })
-      } else if choice < 8 {
+      } else if choice < 9 {
         index = rng.below(model.motions.size)
-        sitting = sittings[model.motions[index].meeting]
-        if choice < 7 {
-          model.update(sitting, index, proposal)
+        held_at = model.motions[index].meeting
+        if choice < 8 {
+          model.update(sittings[held_at], index, model.invent(edit rng, held_at, order))
         } else {
-          model.remove(sitting, index)
+          model.remove(sittings[held_at], index)
         }
       } else {
         model.approve(sittings[meeting], meeting)
       }
 
-      model.check(sittings)
+      model.check(sittings, calendar()[rng.below(calendar().size)])
     }
 
+    for meeting, sitting in sittings { model.approve(sitting, meeting) }
     kill()
     start([])
-    model.check(sittings)
+    for as_of in calendar() { model.check(sittings, as_of) }
   })
 }
