@@ -6,7 +6,7 @@ import time { Date }
 import server/scenarios { anonymous, kill, start, wait }
 import ../share/proceedings { Effect }
 import ./approval
-import ./board { Board, Sitting, proposed, replacing }
+import ./board { Board, Sitting, dated, proposed, replacing }
 import ./day_model { Made, calendar, check_statuses, invent_timing }
 import ./main { play }
 import ./minutes { Minutes }
@@ -196,6 +196,16 @@ fn Model.check(self, sittings: [Sitting], as_of: Date) {
   check_statuses(book, as_of, Map.of(chosen, it => (it.number, copy it.status)))
 }
 
+// Random steps seldom get as far as calling off a replacement in one meeting, and ending the old
+// decision in the next.
+fn Model.begin_with_replacement(edit self, first: Sitting) {
+  plain = proposed("18:10", "Mileage", 3)
+  @add(first, Modelled { id: "", meeting: 0, order: -2, proposal: plain })
+  proposal = replacing(@motions[0].id, dated(plain, first: "2027-03-04"))
+  @add(first, Modelled { id: "", meeting: 0, order: -1, proposal })
+  @approve(first, 0)
+}
+
 test "the minute book agrees with a plain model" (seed: u16) {
   set_time_limit(2m)
   play(() => {
@@ -203,6 +213,7 @@ test "the minute book agrees with a plain model" (seed: u16) {
     board = Board()
     sittings = dates.map(date => board.sit(date))
     var model = Model {}, rng = random.new(seed)
+    if rng.below(3) == 0 { model.begin_with_replacement(sittings[0]) }
     for order in 0..40 {
       (choice, meeting) = (rng.below(10), rng.below(3))
       if choice < 5 or model.motions.size < 3 {
