@@ -75,16 +75,21 @@ fn Model.is_settled_for(self, meeting: Int, other: Modelled) -> Bool {
   other.meeting == meeting or @as_approved.has(other.meeting)
 }
 
-fn Model.may_approve(self, meeting: Int) -> Bool {
-  not @as_approved.has(meeting) and @motions.all(motion => {
-    if motion.meeting != meeting or motion.proposal.effect is none { return true }
-    target = @target_of(motion) else return false
-    @may_save(motion)
-      and @is_settled_for(meeting, target)
-      and (not motion.is_carried() or @rivals(motion).all(rival => {
-        @call_offs(rival, motion).any(it => @is_settled_for(meeting, it))
-      }))
+fn Model.is_ready(self, motion: Modelled) -> Bool {
+  if motion.proposal.effect is none { return true }
+  target = @target_of(motion) else return false
+  if not (@may_save(motion) and @is_settled_for(motion.meeting, target)) { return false }
+  not motion.is_carried() or @rivals(motion).all(rival => {
+    @call_offs(rival, motion).any(it => @is_settled_for(motion.meeting, it))
   })
+}
+
+fn Model.obstacle_count(self, meeting: Int) -> Int {
+  @motions.count(motion => motion.meeting == meeting and not @is_ready(motion))
+}
+
+fn Model.may_approve(self, meeting: Int) -> Bool {
+  not @as_approved.has(meeting) and @obstacle_count(meeting) == 0
 }
 
 // Sends a call as the secretary, and returns none if it's refused.
@@ -172,7 +177,9 @@ fn Model.check_offers(self, sitting: Sitting, meeting: Int) {
 fn Model.check(self, sittings: [Sitting], as_of: Date) {
   for meeting, minutes in @as_approved { expect sittings[meeting].minutes() == minutes }
   for meeting, sitting in sittings {
-    if not @as_approved.has(meeting) { @check_offers(sitting, meeting) }
+    if @as_approved.has(meeting) { continue }
+    @check_offers(sitting, meeting)
+    expect sitting.minutes().obstacles.size == @obstacle_count(meeting)
   }
 
   listings = anonymous().send(Server.register.list()).listings.sorted_by(it => it.number)
