@@ -1,5 +1,5 @@
 #!/usr/bin/env python3
-"""Gives the built server twenty years of monthly meetings, and one of the greatest length."""
+"""Gives the built server twenty years of monthly meetings, and two of the greatest length."""
 import re
 import time
 
@@ -22,8 +22,11 @@ def add_trustee(admin, number, account_id):
     return admin.call("roll/add", details={"term": term, "account_id": account_id})
 
 
-def hold_meeting(admin, trustee, board, date, motions, replaced):
-    """The first motion replaces `replaced`, if there is one. Returns that motion's id."""
+def hold_meeting(admin, trustee, board, date, motions, replaced, call_offs=0):
+    """Returns the id of the motion that replaces `replaced`, if there is one.
+
+    Before that, it's replaced `call_offs` times by motions that are then called off.
+    """
     meeting = admin.call("meetings/add", occasion={"title": "Board", "date": date, "place": ""})
     admin.call("attendance/record", id=meeting, trustee_ids=board, direction="arrived", at="18:00", recount="not_agreed")
     proposal = {
@@ -34,10 +37,15 @@ def hold_meeting(admin, trustee, board, date, motions, replaced):
         "majority": "simple",
         "stood_aside": [],
         "tally": {"in_favour": TRUSTEES},
+        "review_day": date,
     }
     ending = {"effect": "replaces", "target_id": replaced} if replaced else {}
+    for _ in range(call_offs):
+        later = {"timing": {"first_day": "2099-01-01"}, "review_day": None}
+        raised = admin.call("motions/add", id=meeting, proposal=proposal | ending | later)
+        admin.call("motions/add", id=meeting, proposal=proposal | {"effect": "cancels", "target_id": raised, "review_day": None})
     first = admin.call("motions/add", id=meeting, proposal=proposal | ending)
-    for _ in range(motions - 1):
+    for _ in range(motions - 1 - 2 * call_offs):
         admin.call("motions/add", id=meeting, proposal=proposal)
 
     revision = admin.call("minutes/get", id=meeting)["revision"]
@@ -63,13 +71,19 @@ def check():
     for date in DATES:
         latest = hold_meeting(admin, trustee, board, date, MOTIONS, latest)
     most_motions = 500 - TRUSTEES
-    hold_meeting(admin, trustee, board, "2021-01-05", most_motions, latest)
+    latest = hold_meeting(admin, trustee, board, "2021-01-05", most_motions, latest)
 
     register = timed(Client(), "register/list")["listings"]
     assert len(register) == len(DATES) * MOTIONS + most_motions
     assert sum(listing["status"]["standing"] != "in_force" for listing in register) == len(DATES)
     assert len(timed(Client(), "register/lineage", number=1 + MOTIONS)) == len(DATES) + 1
     assert len(timed(trustee, "meetings/list")["meetings"]) == len(DATES) + 1
+    assert len(timed(trustee, "reviews/due")) == len(register) - len(DATES)
+
+    call_offs = (most_motions - 1) // 2
+    hold_meeting(admin, trustee, board, "2021-02-05", most_motions, latest, call_offs)
+    assert len(timed(Client(), "register/lineage", number=1)) == len(DATES) + 2 + 2 * call_offs
+    assert timed(Client(), "register/list", day="2021-02-04")["listings"] == register
 
 
 run(check)
