@@ -120,7 +120,9 @@ pub fn dated(proposal: Proposal, first: Str = "", review: Str = "", last: Str = 
   Proposal { ..proposal, timing, review_day: optional_day(review) }
 }
 
-fn optional_day(text: Str) -> Date? { if text.is_empty() { none } else { day(text) } }
+fn optional_day(text: Str) -> Date? {
+  if text.is_empty() { none } else { day(text) }
+}
 
 pub fn one_off(proposal: Proposal) -> Proposal {
   Proposal { ..proposal, timing: Timing { ..proposal.timing, is_one_off: true } }

@@ -116,8 +116,8 @@ pub fn Meeting.trustees_named(self) -> List<Text> {
 // A member of the board on the day of a meeting, by their id on the roll.
 pub data Seat { key id: Text, name: Text }
 
-// A motion that was carried, in minutes that have been approved. Its wording and its review day stay
-// with the motion, since not everyone may see them.
+// A motion that was carried, in minutes that have been approved. Its wording and its review day
+// stay with the motion, since not everyone may see them.
 pub data Decision {
   meeting_id: Text,
   motion_id: Text,
@@ -125,7 +125,7 @@ pub data Decision {
   votes: Votes,
   ends: Ending? = none,
   timing: Timing = Timing {},
-}
+} where date <= (timing.first_day else date) <= (timing.last_day else (timing.first_day else date))
 
 pub fn Decision.first_day(self) -> Date { @timing.start(@date) }
 

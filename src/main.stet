@@ -13,6 +13,7 @@ import server/http
 import server/private_rows
 import server/saved_state
 import ./access
+import ./continuity  // so that its claims are proved
 import ./motions
 import ./notes
 import ./people

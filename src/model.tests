@@ -4,7 +4,6 @@ import calls { Edit, ExportCall, Seen }
 import random
 import time { Date }
 import server/scenarios { anonymous, kill, start, wait }
-import ../share/proceedings { Effect }
 import ./approval
 import ./board { Board, Sitting, dated, proposed, replacing }
 import ./day_model { Made, calendar, check_statuses, invent_timing }

@@ -7,16 +7,16 @@ import ../share/voting { Votes }
 import ./access { Insider }
 import ./board_time
 import ./book { Decision }
-import ./standing { Decisions, Link, Numbered, Status }
+import ./standing { Decisions, Link, Numbered, Status, names, origin_of }
 import ./state { State }
 
 pub data Resolution { title: Text, text: Text, votes: Votes }
 
 pub data Withdrawn { at: Moment, name: Text, reason: Text }
 
-// A visitor gets no `meeting_id` or `review_day`, and no `resolution` for closed business. To them, a decision is
-// also closed once its wording has been withdrawn. A trustee who stood aside from a closed decision
-// gets what a visitor does.
+// A visitor gets no `meeting_id` or `review_day`, and no `resolution` for closed business. To them,
+// a decision is also closed once its wording has been withdrawn. A trustee who stood aside from a
+// closed decision gets what a visitor does.
 pub data Listing {
   key number: Int,
   date: Date,
@@ -40,7 +40,7 @@ export query list(user: User?, db: State, now: Now, day: Date? = none) -> Regist
   claim succeeds and (result.as_of, result.today) == (as_of, board_time.today(now))
   claim succeeds
     and has_each_decision_once(db.decisions, as_of, result.listings.map(it => it.number))
-  claim succeeds and every shown in result.listings { agrees_with(db.decisions, shown) }
+  claim succeeds and every shown in result.listings { agrees_with(db.decisions, as_of, shown) }
   claim succeeds and every shown in result.listings {
     shows_its_due(db, access.insider_id(db, user, now), shown)
   }
@@ -68,7 +68,7 @@ export query lineage(user: User?, db: State, now: Now, number: Int) -> List<List
 
   claim if succeeds {
     every shown in result {
-      agrees_with(db.decisions, shown)
+      agrees_with(db.decisions, board_time.today(now), shown)
         and shows_its_due(db, access.insider_id(db, user, now), shown)
     }
   }
@@ -85,8 +85,21 @@ fn newest_first(saved: Decisions, as_of: Date) -> List<Numbered> {
     (result[i].1.date, result[i].0) < (result[i - 1].1.date, result[i - 1].0)
   }
 
-  made = saved.all().to_list().filter(((_, decision)) => decision.date <= as_of)
-  made.sorted_by(((_, decision)) => decision.date).reversed()
+  made = standing.rows_where(saved, row => row.1.date <= as_of)
+  spec unsorted = made
+  rows = made.sorted_by(((_, decision)) => decision.date).reversed()
+  prove every row in rows { saved.row(row.0) == row.1 and row.1.date <= as_of }
+  prove every row in unsorted {
+    any other in rows { other.0 == row.0 }
+  }
+
+  prove every number, decision in saved.contents() {
+    if decision.date <= as_of {
+      any row in rows { row.0 == number }
+    }
+  }
+
+  rows
 }
 
 fn history_of(saved: Decisions, number: Int) -> List<Numbered> {
@@ -94,15 +107,49 @@ fn history_of(saved: Decisions, number: Int) -> List<Numbered> {
   claim are_saved(saved, result) and is_whole_history(saved, number, result.map(it => it.0))
 
   origins = standing.origins(saved)
-  saved.all().to_list().filter(((other, _)) => origins.get(other) == origins.get(number))
+  rows = standing.rows_where(saved, row => origins.get(row.0) == origins.get(number))
+  prove every n, _ in saved.contents() {
+    if origin_of(saved, n) == origin_of(saved, number) {
+      any row in rows { row.0 == n }
+    }
+  }
+
+  prove every row in rows { origin_of(saved, row.0) == origin_of(saved, number) }
+  proof shares_an_origin(saved, number, rows.map(it => it.0))
+  rows
+}
+
+proof fn shares_an_origin(saved: Decisions, number: Int, numbers: [Int]) {
+  require saved.row(number) is not none
+  require every n in numbers {
+    saved.row(n) is not none and origin_of(saved, n) == origin_of(saved, number)
+  }
+
+  require every n, _ in saved.contents() {
+    if origin_of(saved, n) == origin_of(saved, number) { numbers.has(n) }
+  }
+
+  require every i in 0..numbers.size {
+    every j in 0..i { numbers[j] < numbers[i] }
+  }
+
+  require every n, _ in saved.contents() { standing.shares_history_with_target(saved, n) }
+  claim is_whole_history(saved, number, numbers)
+
+  prove every n in numbers { numbers[0] <= n and origin_of(saved, n) <= numbers[0] }
+  prove every n in numbers {
+    n == numbers[0]
+      or (standing.target_of(saved, n) is some(earlier) and earlier < n and numbers.has(earlier))
+  }
 }
 
 fn listings(db: State, reader: Insider?, as_of: Date, rows: [Numbered]) -> List<Listing> {
   proved require are_saved(db.decisions, rows)
   claim result.map(it => it.number) == rows.map(it => it.0)
+  claim result.map(it => it.status) == standing.statuses(db.decisions, as_of, rows)
   claim every i, shown in result {
     shown.date == rows[i].1.date
-      and agrees_with(db.decisions, shown)
+      and agrees_with(db.decisions, as_of, shown)
       and shows_its_due(db, reader?.id, shown)
   }
 
@@ -117,9 +164,9 @@ fn listing(
   decision: Decision,
   status: Status,
 ) -> Listing {
-  claim result.number == number and result.date == decision.date
+  claim result.number == number and result.date == decision.date and result.status == status
   claim if db.decisions.row(number) == decision {
-    agrees_with(db.decisions, result) and shows_its_due(db, reader?.id, result)
+    is_as_entered(db.decisions, result) and shows_its_due(db, reader?.id, result)
   }
 
   Decision { meeting_id, motion_id, date, votes, timing, .. } = decision
@@ -138,7 +185,11 @@ fn listing(
     ends: link_to_predecessor(db.decisions, decision),
     timing,
     status,
-    review_day: if reader is some(known) { access.review_day(db, known, meeting_id, motion_id) } else { none },
+    review_day: if reader is some(known) {
+      access.review_day(db, known, meeting_id, motion_id)
+    } else {
+      none
+    },
     withdrawn: if is_for_board { withdrawn } else { none },
     may_withdraw: is_for_board and is_public,
   }
@@ -159,7 +210,11 @@ spec fn has_each_decision_once(saved: Decisions, as_of: Date, numbers: [Int]) ->
     }
 }
 
-pub spec fn agrees_with(saved: Decisions, shown: Listing) -> Bool {
+pub spec fn agrees_with(saved: Decisions, as_of: Date, shown: Listing) -> Bool {
+  is_as_entered(saved, shown) and standing.is_true_status(saved, as_of, shown.number, shown.status)
+}
+
+pub spec fn is_as_entered(saved: Decisions, shown: Listing) -> Bool {
   decision = saved.row(shown.number) else return false
   (shown.date, shown.timing) == (decision.date, decision.timing)
     and names_what_it_ended(saved, decision, shown.ends)
@@ -205,7 +260,12 @@ pub spec fn shows_its_due(db: State, reader_id: Text?, shown: Listing) -> Bool {
       == (withdrawal?.at, withdrawal?.name, withdrawal?.reason)
     and may_withdraw == (is_published and not is_outsider)
     and meeting_id == (if is_outsider { none } else { some(decision.meeting_id) })
-    and review_day == (if is_outsider { none } else { access.saved_review_day(db, decision.meeting_id, decision.motion_id) })
+    and review_day
+      == (if is_outsider {
+        none
+      } else {
+        access.saved_review_day(db, decision.meeting_id, decision.motion_id)
+      })
     and match resolution {
       none => is_withheld
       some(Resolution { title, text, votes }) => not is_withheld
@@ -218,14 +278,17 @@ pub spec fn shows_its_due(db: State, reader_id: Text?, shown: Listing) -> Bool {
 spec fn names_what_it_ended(saved: Decisions, decision: Decision, shown: Link?) -> Bool {
   link = shown else return not ends_any(saved, decision)
   earlier = saved.row(link.number) else return false
-  link.date == earlier.date and link.how == decision.ends?.how and every n: Int {
-    (n == link.number) == (saved.row(n) is some(other) and puts_an_end_to(decision, other))
-  }
+  (link.date, link.first_day) == (earlier.date, standing.start(earlier))
+    and link.how == decision.ends?.how
+    and every n: Int {
+      (n == link.number) == (saved.row(n) is some(other) and puts_an_end_to(decision, other))
+    }
 }
 
 // It has whatever one of them ends or is ended by. Each but the first ends one that's above it.
 spec fn is_whole_history(saved: Decisions, number: Int, numbers: [Int]) -> Bool {
   numbers.has(number)
+    and (every other in numbers { origin_of(saved, other) == origin_of(saved, number) })
     and (every i in 1..numbers.size { numbers[i - 1] < numbers[i] })
     and (every later: Int {
       every earlier: Int {
@@ -236,12 +299,6 @@ spec fn is_whole_history(saved: Decisions, number: Int, numbers: [Int]) -> Bool 
       later == numbers[0]
         or any earlier in numbers { earlier < later and names(saved, later, earlier) }
     }
-}
-
-spec fn names(saved: Decisions, later: Int, earlier: Int) -> Bool {
-  saved.row(later) is some(ending)
-    and saved.row(earlier) is some(ended)
-    and puts_an_end_to(ending, ended)
 }
 
 spec fn ends_any(saved: Decisions, decision: Decision) -> Bool {

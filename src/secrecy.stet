@@ -2,8 +2,8 @@
 //
 // Each of the register's queries is asked twice: by a visitor, and by any outsider of any other
 // book that has the same decisions and the same published words. So its reply can't depend on
-// closed or withdrawn wording, which of those it is, notes, drafts, review days, motions that failed,
-// who came, the roll or anyone's name.
+// closed or withdrawn wording, which of those it is, notes, drafts, review days, motions that
+// failed, who came, the roll or anyone's name.
 import time { Date }
 import server/backend { Now, User }
 import server/private_rows { Private }
@@ -16,13 +16,22 @@ import ./reviews
 import ./roll
 import ./state { State }
 
-pub fn list_keeps_secret(db: State, other: State, user: User?, now: Now, day: Date?) -> ProofOnly<Bool>
-    fails nothing {
+pub fn list_keeps_secret(
+  db: State,
+  other: State,
+  user: User?,
+  now: Now,
+  day: Date?,
+) -> ProofOnly<Bool> fails nothing {
   proved require publish_the_same(db, other) and is_outsider(other, user, now)
   claim result
 
   first = answer(() => register.list(none, db, now, day))
   second = answer(() => register.list(user, other, now, day))
+  if first is :replied(shown) and second is :replied(other_shown) {
+    proof lists_agree(db, other, shown.listings, other_shown.listings)
+  }
+
   proof_only(identical(first, second))
 }
 
@@ -38,11 +47,10 @@ pub fn lineage_keeps_secret(
 
   first = answer(() => register.lineage(none, db, now, number))
   second = answer(() => register.lineage(user, other, now, number))
-  prove if first is :replied(shown) and second is :replied(other_shown) {
-    shown.map(it => it.number) == other_shown.map(it => it.number)
+  if first is :replied(shown) and second is :replied(other_shown) {
+    proof lists_agree(db, other, shown, other_shown)
   }
 
-  proof replies_agree(db, other, first, second)
   proof_only(identical(first, second))
 }
 
@@ -58,7 +66,8 @@ pub fn book_stays_shut(db: State, other: State, user: User, now: Now, id: Text) 
     (answer(() => meetings.list(user, db, now)), answer(() => meetings.list(user, other, now)))
   (board, other_board) =
     (answer(() => roll.list(user, db, now)), answer(() => roll.list(user, other, now)))
-  (due, other_due) = (answer(() => reviews.due(user, db, now)), answer(() => reviews.due(user, other, now)))
+  (due, other_due) =
+    (answer(() => reviews.due(user, db, now)), answer(() => reviews.due(user, other, now)))
   proof_only(
     is_same_refusal(meeting, other_meeting)
       and is_same_refusal(list, other_list)
@@ -81,9 +90,10 @@ spec fn published(db: State, decision: Decision) -> Private<Wording>? {
   if stored?.owner == "public" and db.withdrawals.row(key) is none { stored } else { none }
 }
 
-// The claims in register.stet leave an outsider's listing no freedom, once its number is known.
+// The claims in register.stet leave an outsider's listing no freedom, once its number and its
+// status are known. Those come from the decisions alone.
 proof fn listings_agree(db: State, other: State, first: Listing, second: Listing) {
-  require publish_the_same(db, other), first.number == second.number
+  require publish_the_same(db, other), first.number == second.number, first.status == second.status
   require is_for_outsiders(db, first), is_for_outsiders(other, second)
   claim first == second
 
@@ -91,30 +101,20 @@ proof fn listings_agree(db: State, other: State, first: Listing, second: Listing
   prove first.ends?.number == second.ends?.number
 }
 
-proof fn replies_agree<E>(
-  db: State,
-  other: State,
-  first: Answer<List<Listing>, E>,
-  second: Answer<List<Listing>, E>,
-) {
+proof fn lists_agree(db: State, other: State, first: [Listing], second: [Listing]) {
   require publish_the_same(db, other)
-  require if first is :replied(shown) and second is :replied(other_shown) {
-    shown.map(it => it.number) == other_shown.map(it => it.number)
-      and shown.all(it => is_for_outsiders(db, it))
-      and other_shown.all(it => is_for_outsiders(other, it))
-  }
+  require first.map(it => it.number) == second.map(it => it.number)
+  require first.map(it => it.status) == second.map(it => it.status)
+  require first.all(it => is_for_outsiders(db, it)), second.all(it => is_for_outsiders(other, it))
+  claim first == second
 
-  claim if first is :replied(shown) and second is :replied(other_shown) { shown == other_shown }
-
-  if first is :replied(shown) and second is :replied(other_shown) {
-    prove every i, listing in shown { listing == other_shown[i] } by {
-      listings_agree(db, other, listing, other_shown[i])
-    }
+  prove every i, listing in first { listing == second[i] } by {
+    listings_agree(db, other, listing, second[i])
   }
 }
 
 spec fn is_for_outsiders(db: State, shown: Listing) -> Bool {
-  register.agrees_with(db.decisions, shown) and register.shows_its_due(db, none, shown)
+  register.is_as_entered(db.decisions, shown) and register.shows_its_due(db, none, shown)
 }
 
 // A refusal could give a secret away too.

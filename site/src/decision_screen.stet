@@ -46,9 +46,18 @@ view EndingNotice(status: Status) {
     <div class="alert warning">
       <p>"This no longer stands. It expired at the end of {day_text(last_day)}."</p>
     </div>
-  } else if status.standing is :replaced | :cancelled | :called_off and status.ended_by is some(later) {
-    lead: Str = if status.span is none { "This never comes into force." } else { "This no longer stands." }
-    verb: Text = if status.standing is :called_off { "called off" } else { later.how.past.lower_ascii() }
+  } else if status.standing is :replaced | :cancelled | :called_off
+      and status.ended_by is some(later) {
+    lead: Str = if status.span is none {
+      "This never comes into force."
+    } else {
+      "This no longer stands."
+    }
+    verb: Text = if status.standing is :called_off {
+      "called off"
+    } else {
+      later.how.past.lower_ascii()
+    }
     <div class="alert warning">
       <p>
         "{lead} It was {verb} on {day_text(later.date)} by "

@@ -19,7 +19,11 @@ pub view ListingFacts(listing: Listing) {
     <span>"Decision {listing.number}"</span>
     <span>{day_text(listing.date)}</span>
     if listing.ends is some(earlier) {
-      verb: Str = if listing.status.standing is :called_off { "Would have replaced" } else { earlier.how.present }
+      verb: Str = if listing.status.standing is :called_off {
+        "Would have replaced"
+      } else {
+        earlier.how.present
+      }
       <a href="/decisions/{earlier.number}">"{verb} decision {earlier.number}"</a>
     }
     if listing.is_closed and listing.resolution is not none { <ClosedBadge/> }

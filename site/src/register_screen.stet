@@ -22,7 +22,11 @@ fn Shelf.holds(self, listing: Listing) -> Bool {
   }
 }
 
-view RegisterScreen(edit search: Text = "", edit show: Shelf = :standing, edit day: Date? = none) at "/" in Wide {
+view RegisterScreen(
+  edit search: Text = "",
+  edit show: Shelf = :standing,
+  edit day: Date? = none,
+) at "/" in Wide {
   live register = await Server.register.list(@day)
   live found = @register.listings.filter(listing => matches(listing, @search))
   live shown = @found.filter(listing => @show.holds(listing))
@@ -36,7 +40,11 @@ view RegisterScreen(edit search: Text = "", edit show: Shelf = :standing, edit d
   }
 
   <title>
-    if @day is some(chosen) { "Register as of {day_text(chosen)}" } else { "Register of standing decisions" }
+    if @day is some(chosen) {
+      "Register as of {day_text(chosen)}"
+    } else {
+      "Register of standing decisions"
+    }
   </title>
   <div class="banner">
     <Contours/>
@@ -68,7 +76,11 @@ view RegisterScreen(edit search: Text = "", edit show: Shelf = :standing, edit d
   <tabs.Panel id="shelves">
     if @register.listings.is_empty() {
       <p class="empty">
-        if @register.as_of < @register.today { "The register has no decisions that were made by then." } else { "No decisions have been published yet." }
+        if @register.as_of < @register.today {
+          "The register has no decisions that were made by then."
+        } else {
+          "No decisions have been published yet."
+        }
       </p>
     } else if @shown.is_empty() {
       <p class="empty">

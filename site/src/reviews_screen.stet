@@ -21,7 +21,11 @@ view ReviewsScreen() at "/reviews" in Wide {
       </p>
     </hgroup>
   </header>
-  <data_table.DataTable table={@table} label="Decisions to review" empty="Nothing is due for review.">
+  <data_table.DataTable
+    table={@table}
+    label="Decisions to review"
+    empty="Nothing is due for review."
+  >
     view cell(review, field) { <ReviewCell review={review} field={field}/> }
   </data_table.DataTable>
 }
