@@ -1,6 +1,6 @@
 # Minutes and Standing Decisions
 
-A charity board's minute book, written in Stet. The secretary records who came and went, and each motion with its votes. The app works out who could vote, whether there was a quorum and what was carried. When a trustee approves the minutes, their decisions enter a public register, which shows what still stands and what became of the rest. NOTES.md has the rules, and the questions that the brief left open.
+A charity board's minute book, written in Stet. The secretary records who came and went, and each motion with its votes. The app works out who could vote, whether there was a quorum and what was carried. When a trustee approves the minutes, their decisions enter a public register, which shows what's in force, what's still to come and what became of the rest, today or as of any other day. A decision can have a first day, a last day and a review day, and the board has a list of those that are due for review. NOTES.md has the rules, and the questions that the brief left open.
 
 ## Starting it
     ADMIN_EMAIL=you@example.com ADMIN_PASSWORD=… stet run    # serves http://127.0.0.1:8080, and prints any mail
@@ -17,7 +17,8 @@ With no settings, it starts with an empty register and no accounts.
 These hold for every mutation, and are also checked on every save (src/state.stet):
 - Saved votes and abstentions add up to the trustees who had arrived, hadn't left and didn't stand aside.
 - Saved minutes are in order of time, so who could vote goes by the clock. Nobody arrives who is already in the room, or leaves who isn't. The order of entries within one minute is only tested.
-- Each decision comes from a motion that had a quorum and its majority, in approved minutes. Every motion that approved minutes carried is in the register.
+- A meeting's date and each motion's first day, review day and last day are in that order. A one-off has none of them, and a cancellation has at most a first day.
+- Each decision comes from a motion that had a quorum and its majority, in approved minutes, and has that motion's first and last days. Every motion that approved minutes carried is in the register.
 - Only a secretary or an admin changes the roll or what the minutes say, and only an admin changes which account is linked to a term.
 - Only an admin sets the board's quorum or changes a meeting's. A meeting that a secretary adds has the board's.
 - Minutes are approved only by a trustee's account whose term is running that day, and that isn't one of their authors. Only a serving trustee, a secretary or an admin can make them a draft again.
@@ -33,18 +34,26 @@ An approval only succeeds at the revision that its request names, and is signed 
 Approved minutes are sent as they were saved, with just the trustees who could vote on each motion, and never show words from a draft (src/minutes.stet). They read the same to any two readers from whom the same motions are hidden, or none, whatever is changed later (src/permanence.stet). That includes the title of whatever a motion replaced, or would have. That second proof leaves out minutes that an earlier release approved while a failed motion's target wasn't in the register. Those show "A motion that isn't in the register", until it's entered there.
 
 The register's queries agree with the saved decisions (src/register.stet):
-- The list has each decision once, with the latest meeting's first.
-- A decision is shown as in force exactly when no saved decision has ended it and it isn't itself a cancellation. What it replaces or cancels, and what replaced or cancelled it, are shown with the right number and date.
-- A decision's history has that decision, and every link of its chain from the first to the last.
+- As of any day, the list has once each decision that had been made by then, and no other, with the latest meeting's first.
+- A decision's days are sent as exactly those on which it's in force by the rules in NOTES.md. It's in force, still to come or past accordingly, and with the right reason for being past (src/standing.stet).
+- What it replaces or cancels, and the first to take effect of those that end it, are sent with the right number and dates.
+- A decision's history has every decision that's linked to it, even one that was called off, and no other, in order of number. That this is the order in which they were made is checked on every save.
+
+Those rules can't do these harms (src/continuity.stet):
+- On any day, at most one decision of a history is in force. None is in force outside its own days or before its meeting, and a one-off or a cancellation never is.
+- What was in force on a day is the same whether or not later meetings are counted, and doesn't change when their decisions are added. That new decisions get higher numbers than old ones is only tested.
+
+Due for review has just the decisions in force today that nothing is to end, and whose review day has passed or is at most 60 days away, leaving out any that's hidden from the reader. They're in order of that day and then of number, and marked overdue once it has passed (src/reviews.stet).
 
 An outsider is a visitor, or a trustee's account that isn't linked to a term which is running, such as a former trustee's.
-- What the register's queries send an outsider depends only on the saved decisions and their published words. Closed or withdrawn wording, the reason for a withdrawal, notes, drafts, attendance, the roll and people's names make no difference, even to a refusal (src/secrecy.stet).
-- An outsider gets no words or votes for a closed or withdrawn decision, can't tell one kind from the other, and gets no link to any minutes. They do get the words and votes of the rest. The board gets those of all, but for what follows, and who withdrew any wording, when and why (src/register.stet).
-- An outsider who asks for minutes, the list of meetings or the roll is refused, in the same words whatever the book holds. So is one who asks who may approve minutes, or which are waiting for them (src/approval.stet).
+- Whichever day they choose, what the register's queries send an outsider depends only on the saved decisions and the words that are published now. Closed or withdrawn wording, the reason for a withdrawal, review days, notes, drafts, attendance, the roll and people's names make no difference, even to a refusal (src/secrecy.stet).
+- An outsider gets no words or votes for a closed or withdrawn decision, can't tell one kind from the other, and gets no review day and no link to any minutes. They do get the words and votes of the rest, and every decision's first and last days. The board gets all of that, but for what follows, and who withdrew any wording, when and why (src/register.stet).
+- An outsider who asks for minutes, the list of meetings, the roll or what's due for review is refused, in the same words whatever the book holds. So is one who asks who may approve minutes, or which are waiting for them (src/approval.stet).
 
 A closed motion is hidden from an account if one of those who stood aside has the name of a term that's linked to it, or is remembered as its own (src/access.stet). That the roll remembers a term when it's unlinked or renamed is only tested.
-- Minutes at any stage give that account none of the motion's title, words or votes, and no wording where another motion refers to it. Nor do the decisions that the motion form offers. They hide no other motion (src/minutes.stet, src/succession.stet).
-- The register gives it what a visitor gets for that decision.
+- Minutes at any stage give that account none of the motion's title, words, votes or review day, and no wording where another motion refers to it. Nor do the decisions that the motion form offers. They hide no other motion (src/minutes.stet, src/succession.stet).
+- The register gives it what a visitor gets for that decision, as of any day.
+- The check on moving a meeting later refuses that account whenever the answer could depend on the motion's review day. That changing a meeting's date makes that check is only tested.
 - The function that decides who may approve or send back minutes only allows such an account if every trustee who is able to has a conflict there too. Who is able, and that both steps ask that function, are only tested.
 
 One function alone can read a saved wording, and it gives closed or withdrawn ones only to a caller who has been admitted to the book, and from whom they aren't hidden.
@@ -55,18 +64,19 @@ The proofs trust Stet's store and sign-in, and say nothing of a call that panics
 
 ## What's checked on every save, and tested
 - No motion is in the register twice.
-- A decision is ended at most once, and by one that was made later, going by the date, the time and the order of the minutes. A cancellation is never ended.
+- A decision is only ended by one that was made later, going by the date, the time and the order of the minutes. It's ended a second time only by a motion that was made and approved after its replacement was called off. A cancellation is never ended.
 - Nobody is in the minutes outside their term.
 - Every motion and note has its wording. The register's proofs would let a decision that had lost its words pass for closed business.
 
 ## What's only tested
 - Everything on the page, and how a draft's or submitted minutes are sent to it.
 - Which day and time it is in London.
+- That a motion is saved with the days that were typed, and that a refusal of its days gives the right reason.
 - That whoever approves was at the meeting, unless nobody who was there and may approve is able to.
 - That the roll has nobody twice at once, which it can only tell by their name.
 - That each route refuses the roles that it isn't for, so that only an admin invites, disables or enables anyone, and that the routes which aren't named above don't give closed wording away.
-- That a valid motion or approval is accepted. src/model.tests drafts, corrects and approves three meetings in random orders, and the server has to accept and offer just what a plain model does.
-- That a book which the first release saved still opens (test/old_book.py).
+- That a valid motion or approval is accepted. src/model.tests drafts, corrects and approves three meetings in random orders, and the server has to accept and offer just what a plain model does. src/day_model.tests compares the register with a model that lives through each day in turn.
+- That books which earlier releases saved still open, with every decision standing as before (test/old_book.py, test/book_without_days.py).
 - Screens that are out of date, people acting at once, lost replies and restarts.
 
 ## What it takes on trust
@@ -75,12 +85,12 @@ The proofs trust Stet's store and sign-in, and say nothing of a call that panics
 - A re-elected trustee is recognised by their account or their name. One who comes back with neither is taken for a new person, and an exact namesake for the same one.
 - Any admin can demote or disable the others.
 - Nothing notices a secret that's typed into an open motion. The trustee who approves is told which motions will be published, and the wording can be withdrawn later, though not from anyone who has already read it.
-- Nothing notices closed business that's repeated in a note, in another motion or in a reason for sending minutes back, where a trustee who stood aside would read it.
+- Nothing notices closed business that's repeated in a note, in another motion or in a reason for sending minutes back, where a trustee who stood aside would read it. Nor does anything notice a review day that's written in a motion's wording.
 - Closed business isn't encrypted in the data folder or its backups.
 
 ## Reading the code
 - share/ works out votes and attendance, for both the server and the page.
-- src/ is the server. Start with book.stet for the data, state.stet for its rules and access.stet for who may see what. secrecy.stet and permanence.stet hold only proofs. package.stet limits what it can reach.
+- src/ is the server. Start with book.stet for the data, state.stet for its rules, access.stet for who may see what and standing.stet for what's in force. secrecy.stet, permanence.stet and continuity.stet hold only proofs. package.stet limits what it can reach.
 - site/ is the page, which starts in site/src/app.stet.
 
 The page uses Stet's look, data_table, diff_view, dialog, menus, tabs, toasts, tooltips and combobox. It leaves out data_table for the register, whose entries are paragraphs to read, and for the drawing of who could vote. It leaves out shortcuts, since no screen has enough commands to need them.
