@@ -70,10 +70,11 @@ Each has the answer that the app gives today.
 - Each decision shows the days that it's really in force, and its own first or last day where that differs. A past one says why it's past: expired, replaced, cancelled, called off, a one-off or a cancellation. One that was in force on its own last day has expired.
 - A decision is shown as ended by whichever later one takes effect first, which may not be the one that names it. If two take effect on one day, it's the one that was made first.
 - Anyone can read the three lists as of another day, which leaves out later meetings and goes by all the minutes that have been approved so far. A decision's own page is always as of today, and its history has every decision in the order made, including any that was called off.
+- If no day is chosen, a register that's left open moves on to the new day at midnight in London. An address whose day can't be read shows today's register.
 - Due for review has the decisions in force today whose review day has passed or is at most 60 days away, by review day and then by number. One whose day has passed is marked overdue, and stays in force. It leaves the list once its replacement or cancellation is approved, unless that's called off.
 - Expired decisions and one-offs can still be replaced or cancelled. A replacement may be a one-off, which ends the old decision on the meeting's date.
 - A motion that ends a decision whose replacement was called off waits for the cancellation's minutes, if they're separate. One that was lost or had no quorum doesn't, since it ends nothing.
 - A motion may refer to one that was carried earlier in the same meeting, or in minutes that aren't approved yet. Those have to be approved first, even if the later motion was lost or had no quorum. Minutes can't be submitted while any motion refers to one that came later, wasn't carried or has been removed, until the secretary takes that reference off.
 - Two meetings on one day that each end a decision of the other wait for each other, until the secretary merges them or takes a reference off.
-- Minutes that are written late can't end a decision that later, approved minutes have already ended. Their motion is recorded as a new decision, which nothing has ended.
+- Minutes that are written late can't end a decision that later, approved minutes have already ended. Their motion is recorded as a new decision, which stays in force for its own days.
 - If two carried motions end the same decision, the earlier one stands, unless the later one has already been approved. The other's minutes have to be corrected. So a motion's form offers a decision until an approved motion, or one on an earlier day, has ended it, and again from the meeting that calls that one off.
