@@ -3,15 +3,15 @@
 ## Open questions
 Each has the answer that the app gives today.
 
-- **May a secretary or an admin who stood aside from a closed motion move its meeting to a later date?** Not if that motion has a review day and no first day, since trying dates would tell them the review day. Another has to move it, and they learn only that there is such a day. The alternative is to refuse just the dates after it.
-- **Where is a decision listed once it's known that it will never come into force?** Under Past decisions, even while the replacement or cancellation that stops it is still to come. The alternative is to leave it under Still to come until that takes effect.
+- **May someone who stood aside from a closed motion read it once it's brought back?** No, even if they don't stand aside at the new meeting and vote on it. The ticket has it start afresh, but its words are the old motion's, which they may never get. If their conflict is over, the secretary types it as a new motion. The alternative is to let the secretary lift that when editing it.
+- **Does an open motion come back open if a decision with the same title and wording has had that wording withdrawn?** No, it comes back closed, by rule 15. The secretary can untick the box. The alternative is to leave it to the trustee who approves the minutes to notice.
 
 ## Rules that must always hold
 
 ### Who may see and do what
 - **A visitor** reads the register, and nothing else. They never get a review day. Nobody can create their own account.
 - **A trustee** also reads the meetings, the roll, closed business and what's due for review, while their account is linked to a term on the roll that is running. They approve minutes, or send them back.
-- **A trustee who stood aside** from a closed motion never gets its title, words, votes or review day, anywhere. That lasts if they're re-elected, and holds even if they're also a secretary or an admin.
+- **A trustee who stood aside** from a closed motion never gets its title, words, votes or review day, anywhere. That lasts if they're re-elected, and holds even if they're also a secretary or an admin. It covers that motion when it's brought back, however often, while it's closed business.
 - **A secretary** reads the whole book, keeps the roll's names and dates, and records meetings. They can't approve minutes, or choose which account is a trustee's.
 - **An admin** can do what a secretary can. Only an admin invites people, withdraws invitations, gives out roles, disables or enables accounts, and links or unlinks them, which includes removing a term that has one.
 
@@ -35,6 +35,8 @@ Each has the answer that the app gives today.
 17. On any day, at most one decision of a history is in force, and none outside its own days.
 18. No meeting changes what was in force before its date.
 19. Whichever day is chosen, nobody gets wording or a review day that's kept from them today.
+20. Bringing a motion back never changes the minutes that it came from.
+21. A motion that's brought back becomes a decision only by a new vote, with a quorum, in approved minutes.
 
 ### What's in force
 - A decision is in force from its first day through its last, by the clock in London. A blank first day means the meeting's date. One-offs and cancellations are never in force.
@@ -47,6 +49,7 @@ Each has the answer that the app gives today.
 - Two terms with the same name can't overlap, whatever its case, spacing or invisible marks, and an account is linked to one term at most.
 - Terms with the same name are taken to be one person's. Someone who is re-elected can approve the minutes of their earlier term, once an admin has moved their account to the new one.
 - The secretary may change a draft's date, or delete a draft and record it again, even if that puts the meeting under another of the book's quorums. A date that would put any motion's days out of order is refused, even a motion that failed.
+- A secretary or an admin who stood aside from a closed motion that has a review day and no first day can't move its meeting to a later date, since trying dates would tell them the review day. Another has to move it, and they learn only that there is such a day.
 - No meeting can be added until the board has a quorum. Changing that leaves existing meetings alone, and those that an earlier release saved keep their figures.
 - A motion needs more votes for than against, or two thirds of the votes cast if the secretary says so. Those who abstain count towards the quorum, but not towards the majority.
 - Someone who stands aside doesn't count towards that motion's quorum.
@@ -57,6 +60,10 @@ Each has the answer that the app gives today.
 - What someone stood aside from stays hidden from their account if it's moved to a term with another name, or if either term is renamed. A term counts as its last account's until an admin links another to it.
 - Whoever stood aside from closed business sees in the minutes its time, its outcome, its number, its first and last days, whether it's a one-off, who could vote and who stood aside, but not which decision it refers to. In the register they see what a visitor does. Standing aside from an open motion hides nothing.
 - A secretary or an admin who stood aside from a closed motion can record it, but another has to edit or remove it. If all of them stood aside, its meeting has to be deleted and recorded again.
+- A secretary or an admin can bring back a motion that had no quorum, from minutes at any stage, to a draft with a later date, at a time that they choose. If there's no such draft, they're told to add the meeting first. One who stood aside from a closed motion can't bring it back.
+- The new motion has the old one's title, wording, majority, effect, earlier decision and days, and is closed business or a one-off if that is. A first day before the new meeting's date is left blank. It's uncounted, and nobody stands aside from it until the secretary records that. Whatever would refuse it if it were typed there refuses it, and nothing is added.
+- It's then edited, counted or removed like any other. Changing or removing either motion leaves the other alone, and a motion may be brought back more than once.
+- Whoever a closed motion was kept from when it was brought back counts as having stood aside from the new one for what they may read, change and approve, but not for its quorum or its votes. The minutes say that it's kept from them, and their term can't be removed from the roll.
 - Every trustee reads the notes, and the reasons for sending minutes back, even one who stood aside from closed business in them. Both forms say so.
 - Visitors see a closed decision's number, its date, its first and last days, whether it's a one-off, and which decisions it ended or was ended by.
 - Notes, the names of those present and the titles of meetings are never shown to visitors.
@@ -66,8 +73,8 @@ Each has the answer that the app gives today.
 - Decisions are numbered in the order that their minutes are approved, and the register lists them by the date of the meeting.
 - Anyone who may read the book can withdraw an open decision's wording, in force or not, by giving a reason and confirming. The board still reads it, with who withdrew it, when and why. Withdrawing it again, or withdrawing a closed decision, is refused.
 - A motion that starts from closed or withdrawn wording has its box for closed business ticked.
-- The register has three lists: In force, Still to come and Past decisions. Still to come has whatever is due to come into force later, and cancellations that haven't taken effect.
-- Each decision shows the days that it's really in force, and its own first or last day where that differs. A past one says why it's past: expired, replaced, cancelled, called off, a one-off or a cancellation. One that was in force on its own last day has expired.
+- The register has three lists: In force, Still to come and Past decisions. Still to come has whatever is due to come into force later, and cancellations that haven't taken effect. A decision that will never come into force is under Past decisions as soon as that's known, even while the replacement or cancellation that stops it is still to come.
+- Each decision shows the days that it's really in force, and its own first or last day where that differs. "In force" is said once, in its badge, and a one-off shows no days. A past one says why it's past: expired, replaced, cancelled, called off, a one-off or a cancellation. One that was in force on its own last day has expired.
 - A decision is shown as ended by whichever later one takes effect first, which may not be the one that names it. If two take effect on one day, it's the one that was made first.
 - Anyone can read the three lists as of another day, which leaves out later meetings and goes by all the minutes that have been approved so far. A decision's own page is always as of today, and its history has every decision in the order made, including any that was called off.
 - If no day is chosen, a register that's left open moves on to the new day at midnight in London. An address whose day can't be read shows today's register.
