@@ -125,8 +125,7 @@ test "whoever stood aside sees a closed decision's first and last days, and no m
     expect due_for(ann) == [(2, false)] and due_for(bo).is_empty()
     for tab in [bo.open_tab("/"), open_tab("/", browser: "visitor")] {
       expect tab.texts(css(".listing h3")) == ["Closed business"]
-      expect lines(tab)[0]
-        == "Decision 2. In force. In force from 15 February 2027 through 31 December 2027"
+      expect lines(tab)[0] == "Decision 2. In force. From 15 February 2027 through 31 December 2027"
     }
 
     minutes_tab = meeting.open_as(bo)
@@ -154,8 +153,7 @@ test "whoever stood aside sees a closed decision's first and last days, and no m
     ] {
       expect tab.texts(css(".listing h3")) == ["Closed business"]
         and not tab.screen().contains("Mill")
-      expect lines(tab)[0]
-        == "Decision 1. In force. In force from 12 January 2026 through 14 February 2027"
+      expect lines(tab)[0] == "Decision 1. In force. From 12 January 2026 through 14 February 2027"
     }
   })
 }

@@ -25,24 +25,28 @@ pub fn lines(tab: BrowserTab) -> List<Text> {
   for shelf in tab.texts(css("[role=tab]")) {
     tab.click(shelf)
     numbers = tab.texts(css(".listing .facts > :first-child"))
-    (badges, spans) = (tab.texts(css(".standing .badge")), tab.texts(css(".standing .days")))
+    badges = tab.texts(css(".standing .badge"))
+    var spans = tab.texts(css(".standing .days"))
     for i, number in numbers {
       expect shelf.starts_with(badges[i]) == (badges[i] is "In force" | "Still to come")
       expect shelf.starts_with(badges[i]) or shelf.starts_with("Past")
-      found.push("{number}. {badges[i]}. {spans[i]}")
+      days: Text = if badges[i] == "A one-off" { "" } else { ". {spans.remove(0)}" }
+      found.push("{number}. {badges[i]}{days}")
     }
+
+    expect spans.is_empty()
   }
 
   found
 }
 
 pub const before_the_raise: List<Text> = [
-  "Decision 1. In force. In force from 12 January 2026 through 5 April 2027",
+  "Decision 1. In force. From 12 January 2026 through 5 April 2027",
   "Decision 2. Still to come. Will be in force from 6 April 2027, with no end",
 ]
 
 pub const after_the_raise: List<Text> = [
-  "Decision 2. In force. In force from 6 April 2027, with no end",
+  "Decision 2. In force. From 6 April 2027, with no end",
   "Decision 1. Replaced by decision 2. Was in force from 12 January 2026 through 5 April 2027",
 ]
 
@@ -75,7 +79,7 @@ test "a replacement ends everything before it, even what hasn't started" with te
   play(() => {
     Mileage().raise_again("2027-03-01")
     expect lines(open_tab("/")) == [
-      "Decision 3. In force. In force from 1 March 2027, with no end",
+      "Decision 3. In force. From 1 March 2027, with no end",
       "Decision 2. Replaced by decision 3. {never_45p}",
       "Decision 1. Replaced by decision 3. Was in force from 12 January 2026 through 28 February 2027",
     ]
@@ -88,7 +92,7 @@ test "replacements that are still to come each have their turn" with test_tabs {
     tab = open_tab("/")
     expect tab.is_visible("Its replacement is decision 2")
     expect lines(tab) == [
-      "Decision 1. In force. In force from 12 January 2026 through 5 April 2027",
+      "Decision 1. In force. From 12 January 2026 through 5 April 2027",
       "Decision 3. Still to come. Will be in force from 1 June 2027, with no end",
       "Decision 2. Still to come. Will be in force from 6 April 2027 through 31 May 2027",
     ]
@@ -107,7 +111,7 @@ test "a replacement is called off if it's cancelled from before its first day" w
     mileage = Mileage()
     first = each("", "2027-04-05", "2027-04-06")
     _ = mileage.board.decide("2027-02-01", mileage.cancellation(first))
-    carries_on = "Decision 1. In force. In force from 12 January 2026, with no end"
+    carries_on = "Decision 1. In force. From 12 January 2026, with no end"
     called_off = "Decision 2. Called off by decision 3. {never_45p}"
     expected: List<Text> = match first {
       "" => [carries_on, "Decision 3. A cancellation. Took effect on 1 February 2027", called_off]
@@ -154,7 +158,7 @@ test "an expired decision can be replaced, and still says that it expired" with 
     tab = open_tab("/")
     expect lines(tab) == [
       "Decision 3. Expired. Was in force from 14 September 2026 through 31 December 2026",
-      "Decision 2. A one-off. In force on no day",
+      "Decision 2. A one-off",
       "Decision 1. Expired. Was in force from 9 March 2026 through 30 June 2026",
     ]
 
@@ -179,8 +183,25 @@ test "a decision has expired only if it was in force on its own last day" with t
     )
 
     _ = board.decide(date, replacing(ban, one_off(proposed("18:10", "Sell the drone", 3))))
-    expect lines(open_tab("/"))
-      == ["Decision 2. A one-off. In force on no day", "Decision 1. {expected}"]
+    expect lines(open_tab("/")) == ["Decision 2. A one-off", "Decision 1. {expected}"]
+  })
+}
+
+test "a decision says once that it's in force, and a one-off shows no days" with test_tabs {
+  play(() => {
+    board = Board()
+    _ = board.decide("2026-01-12", proposed("18:10", "Mileage is 40p", 3))
+    _ = board.decide("2026-03-09", one_off(proposed("18:10", "Print 500 atlases", 3)))
+    tab = open_tab("/")
+    for address in ["/", "/decisions/1"] {
+      tab.visit(address)
+      expect tab.texts(css(".standing > *")) == ["In force", "From 12 January 2026, with no end"]
+    }
+
+    for address in ["/?show=past", "/decisions/2"] {
+      tab.visit(address)
+      expect tab.is_visible("Print 500 atlases") and tab.texts(css(".standing")) == ["A one-off"]
+    }
   })
 }
 
@@ -202,7 +223,7 @@ test "anyone can choose a day, search it, print it and share its address" with t
     expect other.is_visible("As of 6 April 2027")
 
     tab.type("Choose a day", "2026-11-08")
-    expect lines(tab) == ["Decision 1. In force. In force from 12 January 2026, with no end"]
+    expect lines(tab) == ["Decision 1. In force. From 12 January 2026, with no end"]
     tab.type("Choose a day", "2026-11-09")
     expect lines(tab) == before_the_raise
     tab.type("Choose a day", "2026-01-11")
@@ -251,10 +272,8 @@ test "a replacement was still to come until the meeting that called it off" with
 test "nothing is in force between one ban and the next, and a one-off never is" with test_tabs {
   play(() => {
     ban_drones(Board())
-    expect lines_on("2026-03-09") == [
-      "Decision 1. In force. In force from 9 March 2026 through 30 June 2026",
-      "Decision 2. A one-off. In force on no day",
-    ]
+    expect lines_on("2026-03-09")
+      == ["Decision 1. In force. From 9 March 2026 through 30 June 2026", "Decision 2. A one-off"]
 
     expect lines_on("2026-07-01")[1].starts_with("Decision 1. Expired.")
     expect in_force_on("2026-06-30 2026-07-01 2026-09-13 2026-09-14 2026-12-31 2027-01-01")

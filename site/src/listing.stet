@@ -71,7 +71,7 @@ view ListingStanding(listing: Listing) {
     } else {
       <StandingBadge standing={standing}/>
     }
-    <span class="days">{days_text(listing)}</span>
+    if standing is not :one_off { <span class="days">{days_text(listing)}</span> }
     if not is_cut_short and listing.status.ended_by is some(later) {
       noun: Str = if later.how is :replaces { "replacement" } else { "cancellation" }
       <a href="/decisions/{later.number}">"Its {noun} is decision {later.number}"</a>
@@ -88,12 +88,11 @@ fn days_text(listing: Listing) -> Text {
     return "{if standing is :to_come { "Takes" } else { "Took" }} effect on {day_text(own.from)}"
   }
 
-  if standing is :one_off { return "In force on no day" }
-  span = listing.status.span else return "In force on no day (it was to run {span_text(own)})"
+  span = listing.status.span else return "In force on no day (it was to run from {span_text(own)})"
   lead: Str = match standing {
-    :in_force => "In force"
-    :to_come => "Will be in force"
-    else => "Was in force"
+    :in_force => "From"  // Its badge has just said "In force".
+    :to_come => "Will be in force from"
+    else => "Was in force from"
   }
 
   if own.through is some(last_day) and span != own {
@@ -104,6 +103,6 @@ fn days_text(listing: Listing) -> Text {
 }
 
 fn span_text(span: Span) -> Text {
-  through = span.through else return "from {day_text(span.from)}, with no end"
-  "from {day_text(span.from)} through {day_text(through)}"
+  through = span.through else return "{day_text(span.from)}, with no end"
+  "{day_text(span.from)} through {day_text(through)}"
 }
