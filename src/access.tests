@@ -100,6 +100,7 @@ pub fn try_to_write(meeting: Sitting, outsiders: [TestClient]) {
       outsider.post_call(Server.motions.add(id, proposal)),
       outsider.post_call(Server.motions.update(id, motion_id, Edit.of(proposal, proposal))),
       outsider.post_call(Server.motions.remove(id, motion_id, Seen.of(proposal))),
+      outsider.post_call(meeting.bringing_back(motion_id, meeting)),
       outsider.post_call(Server.notes.add(id, note)),
       outsider.post_call(Server.notes.update(id, note_id, Edit.of(note, note))),
       outsider.post_call(Server.notes.remove(id, note_id, Seen.of(note))),
@@ -168,6 +169,9 @@ fn make_a_decision(clerk: TestClient, trustee: TestClient, trustee_ids: List<Tex
   clerk.send(Server.attendance.record(id, trustee_ids, :arrived, clock("18:00"), :not_agreed))
   _ = clerk.send(Server.motions.add(id, proposed("18:10", "Maps", 2)))
   clerk.send(Server.attendance.record(id, trustee_ids, :left, clock("19:00"), :not_agreed))
+  too_late = clerk.send(Server.motions.add(id, proposed("19:10", "Vans", 0)))
+  next_id = clerk.send(Server.meetings.add(occasion("2027-02-15")))
+  _ = clerk.send(Server.motions.bring_back(id, too_late, next_id, clock("18:30")))
   revision = clerk.send(Server.minutes.get(id)).revision
   clerk.send(Server.approval.submit(id, Seen.of(revision)))
   trustee.send(Server.approval.approve(id, Seen.of(revision + 1)))

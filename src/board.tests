@@ -139,6 +139,11 @@ pub fn Sitting.move(self, proposal: Proposal) -> Text {
   @board.sam.send(Server.motions.add(@id, proposal))
 }
 
+// The call that brings one of this meeting's motions back to another, at 18:30.
+pub fn Sitting.bringing_back(self, motion_id: Text, to: Sitting) -> ExportCall<Text> {
+  Server.motions.bring_back(@id, motion_id, to.id, clock("18:30"))
+}
+
 pub fn Sitting.outcomes(self) -> List<Outcome> { @minutes().motions.map(motion => motion.outcome) }
 
 pub fn Sitting.seen(self) -> Seen<Int> { Seen.of(@minutes().revision) }

@@ -29,6 +29,7 @@ claim never uses private_rows.read_as except [access.wording]
 claim never uses private_rows.Private.new except [
   motions.add,
   motions.update,
+  motions.bring_back,
   notes.add,
   notes.update,
 ]

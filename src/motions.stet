@@ -2,6 +2,7 @@
 import calls { Edit, Seen }
 import time { Date, TimeOfDay }
 import server/backend { Staff, Tx }
+import ../share/calendar { day_text }
 import ../share/proceedings { Effect, Ending, Entry, Motion }
 import ../share/timing { Timing }
 import ../share/voting { Majority, Tally }
@@ -72,6 +73,46 @@ export mutation remove(
   meeting = drafting.draft(db, id)
   seen.check_unchanged(saved_proposal(db, access.secretary(staff), id, meeting, motion_id))
   drafting.remove_entry(edit db, tx, id, meeting, motion_id)
+}
+
+// Adds a motion that had no quorum to a later draft, and returns the new motion's id.
+export mutation bring_back(
+  staff: Staff,
+  edit db: State,
+  edit tx: Tx,
+  id: Text,
+  motion_id: Text,
+  draft_id: Text,
+  at: TimeOfDay,
+) -> Text {
+  reader = access.secretary(staff)
+  earlier = access.meeting(db, reader, id)
+  moved = find_motion(earlier, motion_id)
+  original = proposal_of(db, reader, id, moved) else fail calls.forbidden(
+    "You stood aside from that motion, so another secretary or an admin has to bring it back."
+  )
+
+  if moved.outcome is not :no_quorum {
+    fail calls.invalid("Only a motion that had no quorum can be brought back.")
+  }
+
+  meeting = drafting.draft(db, draft_id)
+  if meeting.heading.date <= earlier.heading.date {
+    fail calls.invalid("Choose a meeting that's after {day_text(earlier.heading.date)}.")
+  }
+
+  drafting.check_room_for(meeting, 1)
+  proposal = afresh(original, meeting.heading.date, at)
+  new_id = tx.new_id()
+  save(edit db, tx, draft_id, meeting, new_id, proposal)
+  new_id
+}
+
+// What the secretary would type to put the same motion to a meeting of this date.
+fn afresh(original: Proposal, date: Date, at: TimeOfDay) -> Proposal {
+  var proposal = Proposal { ..original, at, stood_aside: [], tally: Tally(none) }
+  if proposal.timing.start(date) < date { proposal.timing.first_day = none }
+  proposal
 }
 
 // Gives none if it's hidden from this reader.
