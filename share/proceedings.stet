@@ -20,6 +20,10 @@ pub data Motion {
   ends: Ending? = none,
   timing: Timing = Timing {},
   review_day: Date? = none,
+
+  // Those who stood aside from it as closed business before it was brought back. This doesn't
+  // affect who can vote, and their terms may have ended.
+  kept_from: List<Text> = [],
 }
 
 pub type Event = arrival(Text) | departure(Text) | motion(Motion) | note
@@ -32,8 +36,11 @@ pub fn Event.trustee_id(self) -> Text? {
   }
 }
 
-pub fn Event.stood_aside(self) -> List<Text> {
-  if self is :motion(motion) { copy motion.stood_aside } else { [] }
+// Who stood aside from it, at this meeting or before it was brought back.
+pub fn Motion.conflicted(self) -> List<Text> { @stood_aside + @kept_from }
+
+pub fn Event.conflicted(self) -> List<Text> {
+  if self is :motion(motion) { motion.conflicted() } else { [] }
 }
 
 pub fn Event.review_day(self) -> Date? {

@@ -129,7 +129,7 @@ fn conflicted_accounts(db: State, id: Str, minutes: Meeting) -> List<Text> {
   }
 
   closed = minutes.entries.filter(entry => is_closed(db, id, entry.id))
-  holders_of(db, closed.flat_map(entry => entry.event.stood_aside()))
+  holders_of(db, closed.flat_map(entry => entry.event.conflicted()))
 }
 
 // What stops an account from approving these minutes, even if its owner was at the meeting.
@@ -215,7 +215,7 @@ pub fn is_hidden(db: State, reader: Insider, meeting_id: Str, motion_id: Str) ->
   is_closed(db, meeting_id, motion_id)
     and db.meetings.read(meeting_id, meeting => {
       meeting.entries.any(
-        entry => entry.id == motion_id and holders_of(db, entry.event.stood_aside()).has(reader.id)
+        entry => entry.id == motion_id and holders_of(db, entry.event.conflicted()).has(reader.id)
       )
     }) == true
 }
@@ -264,6 +264,11 @@ pub fn is_withdrawn(db: State, meeting_id: Str, motion_id: Str) -> Bool {
   db.withdrawals.has((meeting_id, motion_id))
 }
 
+// Whether some decision had this very title and text, and has had them withdrawn.
+pub fn repeats_withdrawn(db: State, reader: Insider, words: Wording) -> Bool {
+  db.withdrawals.all().keys().any(key => wording(db, reader, key.0, key.1) == words)
+}
+
 // `reader_id` is none for an outsider.
 pub spec fn may_read(db: State, reader_id: Text?, meeting_id: Text, entry_id: Text) -> Bool {
   account_id = reader_id else return is_published(db, meeting_id, entry_id)
@@ -295,13 +300,16 @@ pub spec fn is_saved_closed(db: State, meeting_id: Text, entry_id: Text) -> Bool
   db.wordings.row((meeting_id, entry_id))?.owner != "public"
 }
 
-// Whether this is a closed motion that the account's owner stood aside from, in any of their terms.
+// Whether this is a closed motion that the account's owner stood aside from, in any of their terms,
+// whether at this meeting or before it was brought back.
 pub spec fn must_hide(db: State, account_id: Text, meeting_id: Text, motion_id: Text) -> Bool {
   meeting = db.meetings.row(meeting_id) else return false
   is_saved_closed(db, meeting_id, motion_id) and any entry in meeting.entries {
     entry.id == motion_id
       and entry.event is :motion(motion)
-      and any trustee_id in motion.stood_aside { is_their_term(db, account_id, trustee_id) }
+      and any trustee_id in motion.stood_aside + motion.kept_from {
+        is_their_term(db, account_id, trustee_id)
+      }
   }
 }
 

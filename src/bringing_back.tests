@@ -1,19 +1,27 @@
 // Bringing a motion that had no quorum back to a later meeting.
 import calls { Edit, Seen }
 import tasks
-import server/scenarios { anonymous, wait }
+import server/scenarios { TestClient, anonymous, wait }
+import server/two_worlds
 import ../share/proceedings { clock }
+import ../share/stays
 import ../share/voting { Tally }
+import ./attendance { Attendance }
 import ./board {
   Board, Sitting, cancelling, clear_leader, dated, one_off, proposed, replacing, start_times,
 }
-import ./book { Stage }
+import ./book { Stage, Title }
 import ./main { play }
 import ./meetings
 import ./motions { Proposal }
+import ./people { id_of }
 import ./register
-import ./roll { day }
-import ./approval
+import ./roll { day, since_2020 }
+import ./withdrawal
+import ./access { try_to_write }
+import ./approval { may_review, re_elect }
+import ./minutes { Minutes }
+import ./notes
 
 with scenarios
 
@@ -243,5 +251,123 @@ test "a draft that's submitted as a motion is brought back to it takes only one 
       expect (minutes.motions.size, minutes.stage)
         == if replies[0].status() == 200 { (1, Stage.draft) } else { (0, Stage.submitted) }
     })
+  })
+}
+
+// ## Words that are kept from someone
+
+// A closed motion of January's that Bo stood aside from, which left Ann to vote alone.
+fn complaint(board: Board, title: Title = "Complaint about Bo") -> Proposal {
+  Proposal { ..proposed("18:10", title, 1), is_closed: true, stood_aside: board.ids_of("Bo") }
+}
+
+fn titles_for(reader: TestClient, meeting: Sitting) -> List<Text?> {
+  reader.send(Server.minutes.get(meeting.id)).motions.map(it => it.proposal?.title)
+}
+
+test "closed business stays hidden from whoever stood aside, however often it's brought back" {
+  play(() => {
+    board = Board()
+    (january, thin, february) = (thin_january(board), board.meet("2027-01-18"), four_attend(board))
+    again = bring_back(january, january.move(complaint(board)), thin)
+    change(thin, again, it => Proposal { ..it, stood_aside: board.ids_of("Ed") })
+    if each(false, true) { re_elect("Bo", board.ids_of("Bo")[0]) }
+    id = bring_back(thin, again, february)
+    expect saved(february, id) == Proposal { ..uncounted(complaint(board)), stood_aside: [] }
+    expect february.minutes().motions[0].voters.size == 4
+
+    carry(february, id)
+    february.submit()
+    expect may_review(february, board.ann) and not may_review(february, board.bo)
+    board.ann.send(february.approval())
+    for meeting in [thin, february] {
+      expect titles_for(board.bo, meeting) == [none]
+      expect titles_for(board.ann, meeting) == [some("Complaint about Bo")]
+    }
+
+    expect board.bo.send(Server.register.list()) == anonymous().send(Server.register.list())
+  })
+}
+
+// This plays a scene twice, with another title, words and review day, and fails if any route then
+// sends Bo something different. One of those review days is too early for March.
+test "whoever stood aside learns nothing from its being brought back, even as a secretary" {
+  set_time_limit(5m)
+  is_secretary = each(false, true)
+  two_worlds.run(play, worlds => {
+    board = Board()
+    Board { admin, sam, bo, .. } = board
+    (january, february, march) = (thin_january(board), four_attend(board), board.meet("2027-03-15"))
+    (first, second) = (
+      dated(complaint(board), review: "2027-02-16"),
+      dated(complaint(board, "Dismissal"), review: "2027-11-15"),
+    )
+
+    _ = worlds.secretly_either(
+      owner: sam,
+      outsiders: [bo, anonymous()],
+      () => sam.post_call(Server.motions.add(january.id, first)),
+      () => sam.post_call(Server.motions.add(january.id, second)),
+    )
+
+    old_id = copy january.minutes().motions[0].id
+    id = bring_back(january, old_id, february)
+    if is_secretary {
+      admin.send(Server.people.set_role(id_of(admin, "Bo"), :secretary))
+    }
+
+    expect bo.post_call(january.bringing_back(old_id, march)).status() == 403
+    expect bo.post_call(february.bringing_back(id, march)).status() == 403
+    try_to_write(february, [anonymous()])
+
+    // The test can't make up these requests. The guess is right in one of the two scenes.
+    guess = Proposal { ..uncounted(first), stood_aside: [] }
+    Minutes { entries, notes: minuted, .. } = february.minutes()
+    (note_id, note, cy) = (copy minuted[0].id, copy minuted[0].note, copy board.ids_of("Cy")[0])
+    times = Attendance { stays: stays.of(entries, cy) }
+    _ = bo.post_call(Server.motions.update(february.id, id, Edit.of(guess, guess)))
+    _ = bo.post_call(Server.motions.remove(february.id, id, Seen.of(guess)))
+    _ = bo.post_call(Server.attendance.correct(february.id, cy, :not_agreed, Edit.of(times, times)))
+    _ = bo.post_call(Server.notes.update(february.id, note_id, Edit.of(note, note)))
+    _ = bo.post_call(Server.notes.remove(february.id, note_id, Seen.of(note)))
+    carry(february, id)
+    february.submit()
+    _ = bo.post_call(Server.approval.withdraw(february.id, february.seen()))
+    if is_secretary { february.submit() }
+    board.ann.send(february.approval())
+  })
+}
+
+test "a term can't be removed while a motion that was brought back is kept from it" {
+  play(() => {
+    board = Board()
+    (january, february) = (thin_january(board), board.sit("2027-02-01"))
+    lease = Proposal {
+      ..proposed("18:10", "Ed's lease", 2),
+      is_closed: true,
+      stood_aside: board.ids_of("Ed"),
+    }
+
+    id = bring_back(january, january.move(lease), february)
+    board.sam.send(Server.meetings.remove(january.id, january.seen()))
+    removal = Server.roll.remove(board.ids_of("Ed")[0], Seen.of(since_2020("Ed")))
+    expect board.sam.send(removal) fails e
+      and e.message
+        == "A motion of 1 February 2027 is kept from Ed, so they have to stay on the roll."
+    board.sam.send(Server.motions.remove(february.id, id, Seen.of(saved(february, id))))
+    board.sam.send(removal)
+  })
+}
+
+test "wording that has since been withdrawn comes back closed, and other wording doesn't" {
+  play(() => {
+    board = Board()
+    (january, february, later) =
+      (thin_january(board), four_attend(board), four_attend(board, "2027-02-15"))
+    ids = ["Write to 4 Mill Lane", "Maps"].map(title => january.move(proposed("18:10", title, 2)))
+    carry(february, bring_back(january, ids[0], february))
+    february.approve()
+    board.ann.send(Server.withdrawal.add(1, "Home address"))
+    expect ids.map(id => saved(later, bring_back(january, id, later)).is_closed) == [true, false]
   })
 }

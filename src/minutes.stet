@@ -174,12 +174,12 @@ spec fn are_its_entries(
 }
 
 pub spec fn due_entry(db: State, reader_id: Text, id: Text, entry: Entry) -> Entry {
-  :motion(Motion { majority, stood_aside, timing, .. }) = entry.event else return entry
+  :motion(Motion { majority, stood_aside, timing, kept_from, .. }) = entry.event else return entry
   if not access.must_hide(db, reader_id, id, entry.id) { return entry }
   Entry {
     id: entry.id,
     at: entry.at,
-    event: :motion(Motion { majority, stood_aside, votes: none, timing }),
+    event: :motion(Motion { majority, stood_aside, votes: none, timing, kept_from }),
   }
 }
 

@@ -33,7 +33,7 @@ export mutation add(_: Staff, edit db: State, edit tx: Tx, id: Text, proposal: P
   meeting = drafting.draft(db, id)
   drafting.check_room_for(meeting, 1)
   motion_id = tx.new_id()
-  save(edit db, tx, id, meeting, motion_id, proposal)
+  save(edit db, tx, id, meeting, motion_id, proposal, kept_from: [])
   motion_id
 }
 
@@ -55,7 +55,8 @@ export mutation update(
 
   meeting = drafting.draft(db, id)
   proposal = change.over(saved_proposal(db, access.secretary(staff), id, meeting, motion_id))
-  save(edit db, tx, id, meeting, motion_id, proposal)
+  kept_from = find_motion(meeting, motion_id).motion.kept_from
+  save(edit db, tx, id, meeting, motion_id, proposal, kept_from)
 
   // A secretary who has just recorded that they stood aside gets back only what they typed.
   saved = find_motion(drafting.draft(db, id), motion_id)
@@ -102,9 +103,15 @@ export mutation bring_back(
   }
 
   drafting.check_room_for(meeting, 1)
-  proposal = afresh(original, meeting.heading.date, at)
+  var proposal = afresh(original, meeting.heading.date, at)
+
+  // The copy mustn't give anyone words that are kept from them.
+  kept_from: List<Text> = if original.is_closed { moved.motion.conflicted() } else { [] }
+  words = Wording { title: original.title, text: original.text }
+  if access.repeats_withdrawn(db, reader, words) { proposal.is_closed = true }
+
   new_id = tx.new_id()
-  save(edit db, tx, draft_id, meeting, new_id, proposal)
+  save(edit db, tx, draft_id, meeting, new_id, proposal, kept_from)
   new_id
 }
 
@@ -160,11 +167,12 @@ fn save(
   take meeting: Meeting,
   motion_id: Str,
   proposal: Proposal,
+  kept_from: List<Text>,
 ) {
   Proposal { at, title, text, is_closed, majority, stood_aside, tally, timing, review_day, .. } =
     proposal
   ends = ending_of(proposal)
-  motion = Motion { majority, stood_aside, votes: tally.votes(), ends, timing, review_day }
+  motion = Motion { majority, stood_aside, votes: tally.votes(), ends, timing, review_day, kept_from }
   proceedings.place(edit meeting.entries, Entry { id: motion_id, at, event: :motion(motion) })
   drafting.save(edit db, tx, id, meeting)
   succession.check_target(db, id, meeting, motion_id)
