@@ -1,6 +1,7 @@
 // Bringing a motion that had no quorum back to a later meeting.
 import calls { Edit, Seen }
 import tasks
+import test_tabs { BrowserTab, css }
 import server/scenarios { TestClient, anonymous, wait }
 import server/two_worlds
 import ../share/proceedings { clock }
@@ -369,5 +370,120 @@ test "wording that has since been withdrawn comes back closed, and other wording
     february.approve()
     board.ann.send(Server.withdrawal.add(1, "Home address"))
     expect ids.map(id => saved(later, bring_back(january, id, later)).is_closed) == [true, false]
+  })
+}
+
+// ## Through the page
+
+fn choose(tab: BrowserTab, title: Str) {
+  tab.click("Bring back {title}")
+  tab.type("Time of the vote", "18:30")
+}
+
+test "the secretary chooses a later draft and a time, and is taken to that draft" with test_tabs {
+  play(() => {
+    board = Board()
+    january = board.meet("2027-01-04")
+    january.arrive("18:00", "Ann Bo Di")
+    _ = january.move(Proposal {
+      ..proposed("18:10", "Print the footpath atlas", 2),
+      majority: :two_thirds,
+      stood_aside: board.ids_of("Di"),
+    })
+
+    january.approve()
+    _ = ["2027-02-15", "2027-01-04", "2027-01-03", "2027-01-25"].map(date => board.meet(date))
+    board.sit("2027-01-11").submit()
+    board.sit("2027-01-18").approve()
+    (february, tab) = (four_attend(board), january.open_as(board.sam))
+    as_it_read = tab.screen()
+
+    choose(tab, "Print the footpath atlas")
+    expect tab.texts(css("option")) == [
+      "25 January 2027: Board meeting",
+      "1 February 2027: Board meeting",
+      "15 February 2027: Board meeting",
+    ]
+
+    tab.type("Meeting", "1 February 2027: Board meeting")
+    tab.set_network(each(:ok, :lost_reply(1), :repeat(5s)))
+    tab.click("Bring back")
+    wait(45s)
+    expect tab.address() == "/meetings/{february.id}" and tab.count(css("dialog[open]")) == 0
+    expect tab.texts(css(".proceedings time")) == ["18:00", "18:30"]
+    expect tab.texts(css(".motion h3, .outcome, .motion .wording, .motion dd")) == [
+      "Print the footpath atlas",
+      "Not counted yet",
+      "That the board agrees: Print the footpath atlas.",
+      "4: Ann, Bo, Cy and Di",
+      "Two-thirds majority, quorum of 3",
+    ]
+
+    expect tab.is_disabled("Submit for approval")
+    tab.visit("/meetings/{january.id}")
+    expect tab.screen() == as_it_read
+  })
+}
+
+test "only staff have the button, on a motion that had no quorum and that they may read"
+    with test_tabs {
+  play(() => {
+    board = Board()
+    january = thin_january(board)
+    _ = [proposed("18:10", "Maps", 2), complaint(board)].map(proposal => january.move(proposal))
+    january.arrive("18:15", "Cy")
+    _ = [proposed("18:20", "Carried", 3), proposed("18:20", "Lost", 1, 2)].map(
+      it => january.move(it)
+    )
+    match each(Stage.all) {
+      :draft => _ = january.move(uncounted(proposed("18:30", "Uncounted", 0)))
+      :submitted => january.submit()
+      :approved => january.approve()
+    }
+
+    board.admin.send(Server.people.set_role(id_of(board.admin, "Bo"), :secretary))
+    for (reader, count) in [(board.sam, 2), (board.admin, 2), (board.bo, 1), (board.ann, 0)] {
+      tab = january.open_as(reader)
+      expect tab.count(css("button", text: "Bring back")) == count
+      expect tab.is_visible("Bring back Maps") == (count > 0)
+      expect tab.is_visible("Bring back Complaint about Bo") == (count == 2)
+    }
+  })
+}
+
+test "the secretary is told to add the meeting first, or why the motion is refused" with test_tabs {
+  play(() => {
+    board = Board()
+    january = thin_january(board)
+    _ = january.move(dated(proposed("18:10", "Winter hours", 2), last: "2027-01-31"))
+    tab = january.open_as(board.sam)
+    tab.click("Bring back Winter hours")
+    expect tab.is_visible(
+      "There's no draft of a meeting after 4 January 2027. Add the meeting first, and then bring this back to it."
+    )
+    tab.click("Cancel")
+
+    february = four_attend(board)
+    choose(tab, "Winter hours")
+    tab.click("Bring back")
+    expect tab.is_visible(
+      "The motion at 18:30 can't have its last day, 31 January 2027, before the meeting's date, 1 February 2027."
+    )
+    expect tab.address() == "/meetings/{january.id}" and february.outcomes().is_empty()
+  })
+}
+
+test "the minutes say that closed business is still kept from someone" with test_tabs {
+  play(() => {
+    board = Board()
+    (january, february) = (thin_january(board), four_attend(board))
+    _ = bring_back(january, january.move(complaint(board)), february)
+    for (reader, title) in [(board.sam, "Complaint about Bo"), (board.bo, "Closed business")] {
+      tab = february.open_as(reader)
+      expect tab.texts(css(".motion h3")) == [title]
+      expect tab.texts(css(".motion dt"))[..2] == ["Could vote", "Kept from"]
+      expect tab.texts(css(".motion dd"))[..2]
+        == ["4: Ann, Bo, Cy and Di", "Whoever stood aside from it before it was brought back"]
+    }
   })
 }

@@ -19,6 +19,7 @@ pub data MinutedMotion {
   key id: Text,
   proposal: Proposal?,
   stood_aside: List<Text>,
+  kept_from: List<Text>,
   timing: Timing,
   voters: Set<Text>,
   outcome: Outcome,
@@ -99,6 +100,7 @@ fn motions_of(db: State, reader: Insider, id: Text, meeting: Meeting) -> List<Mi
       id: moved.id,
       proposal,
       stood_aside: moved.motion.stood_aside,
+      kept_from: moved.motion.kept_from,
       timing: moved.motion.timing,
       voters: moved.voters,
       outcome: moved.outcome,
@@ -203,6 +205,7 @@ pub spec fn is_its_motion(
 ) -> Bool {
   identical((shown.id, shown.voters, shown.outcome), (moved.id, moved.voters, moved.outcome))
     and (shown.stood_aside, shown.timing) == (moved.motion.stood_aside, moved.motion.timing)
+    and shown.kept_from == moved.motion.kept_from
     and (shown.proposal is none) == access.must_hide(db, reader_id, id, moved.id)
     and match shown.proposal {
       none => shown.target is none

@@ -7,6 +7,7 @@ import ../../share/voting { Outcome }
 import ../../src/minutes { MinutedMotion, Minutes }
 import ../../src/motions { Proposal }
 import ../../src/succession { Target }
+import ./bring_back { BringBackButton }
 import ./motion_forms { MotionEditor }
 import ./parts { ClosedBadge, EntryButtons }
 import ./phrases
@@ -64,6 +65,9 @@ view FullMotion(meeting: Minutes, motion: MinutedMotion, proposal: Proposal) {
     <p class="wording">{proposal.text}</p>
     if proposal.tally.votes() is some(votes) { <VoteBar votes={votes}/> }
     <Particulars meeting={meeting} motion={motion}/>
+    if meeting.may_record and motion.outcome is :no_quorum {
+      <BringBackButton meeting={meeting} motion_id={motion.id} proposal={proposal}/>
+    }
     if @is_editing {
       <MotionEditor
         meeting={meeting}
@@ -103,6 +107,10 @@ view Particulars(meeting: Minutes, motion: MinutedMotion) {
     if not stood_aside.is_empty() {
       <dt>"Stood aside"</dt>
       <dd>{phrases.names(meeting.board, stood_aside)}</dd>
+    }
+    if not motion.kept_from.is_empty() and motion.proposal?.is_closed != false {
+      <dt>"Kept from"</dt>
+      <dd>"Whoever stood aside from it before it was brought back"</dd>
     }
     if motion.proposal is some(proposal) {
       <dt>"Needed"</dt>
