@@ -4,6 +4,8 @@ import calls { Edit, ExportCall, Seen }
 import random
 import time { Date }
 import server/scenarios { anonymous, kill, start, wait }
+import ../share/proceedings { clock }
+import ../share/voting { Tally }
 import ./approval
 import ./board { Board, Sitting, dated, proposed, replacing }
 import ./day_model { Made, calendar, check_statuses, invent_timing }
@@ -22,6 +24,13 @@ const dates: List<Text> = ["2027-02-25", "2027-02-27", "2027-03-01"]
 data Modelled { id: Text, meeting: Int, order: Int, proposal: Proposal }
 
 fn Modelled.is_carried(self) -> Bool { @proposal.tally.in_favour == 3 }
+
+fn Modelled.is_uncounted(self) -> Bool { @proposal.tally.in_favour is none }
+
+fn Modelled.has_failed(self) -> Bool { not (@is_carried() or @is_uncounted()) }
+
+// Each meeting has just a quorum.
+fn Modelled.had_no_quorum(self) -> Bool { not @proposal.stood_aside.is_empty() }
 
 fn Modelled.precedes(self, other: Modelled) -> Bool {
   (@meeting, @order) < (other.meeting, other.order)
@@ -64,7 +73,8 @@ fn Model.call_offs(self, rival: Modelled, motion: Modelled) -> List<Modelled> {
 
 fn Model.may_save(self, motion: Modelled) -> Bool {
   if @as_approved.has(motion.meeting) { return false }
-  if motion.proposal.effect is none or not motion.is_carried() { return true }
+  if motion.proposal.timing.last_day is some(last) and last < motion.first_day() { return false }
+  if motion.proposal.effect is none or motion.has_failed() { return true }
   target = @target_of(motion) else return false
   target.proposal.effect != :cancels
     and @rivals(motion).all(rival => not @call_offs(rival, motion).is_empty())
@@ -78,13 +88,14 @@ fn Model.is_ready(self, motion: Modelled) -> Bool {
   if motion.proposal.effect is none { return true }
   target = @target_of(motion) else return false
   if not (@may_save(motion) and @is_settled_for(motion.meeting, target)) { return false }
-  not motion.is_carried() or @rivals(motion).all(rival => {
+  motion.has_failed() or @rivals(motion).all(rival => {
     @call_offs(rival, motion).any(it => @is_settled_for(motion.meeting, it))
   })
 }
 
 fn Model.obstacle_count(self, meeting: Int) -> Int {
   @motions.count(motion => motion.meeting == meeting and not @is_ready(motion))
+    + @motions.count(motion => motion.meeting == meeting and motion.is_uncounted())
 }
 
 fn Model.may_approve(self, meeting: Int) -> Bool {
@@ -134,6 +145,20 @@ fn Model.add(edit self, sitting: Sitting, take motion: Modelled) {
   @motions.push(Modelled { ..motion, id: id else return })
 }
 
+// Returns the new motion's index, or none if it's refused.
+fn Model.bring_back(edit self, sittings: [Sitting], index: Int, meeting: Int, order: Int) -> Int? {
+  earlier = copy @motions[index]
+  var proposal = Proposal { ..earlier.proposal, stood_aside: [], tally: Tally(none) }
+  if earlier.first_day() < day(dates[meeting]) { proposal.timing.first_day = none }
+  motion = Modelled { id: "", meeting, order, proposal }
+  (from, to) = (sittings[earlier.meeting], sittings[meeting])
+  id = attempt(to, Server.motions.bring_back(from.id, earlier.id, to.id, clock("18:10")))
+  expect (id is not none)
+    == (earlier.had_no_quorum() and earlier.meeting < meeting and @may_save(motion))
+  @motions.push(Modelled { ..motion, id: try id })
+  @motions.size - 1
+}
+
 fn Model.update(edit self, sitting: Sitting, index: Int, proposal: Proposal) {
   motion = Modelled { ..@motions[index], proposal }
   change = Edit.of(@motions[index].proposal, proposal)
@@ -178,7 +203,10 @@ fn Model.check(self, sittings: [Sitting], as_of: Date) {
   for meeting, sitting in sittings {
     if @as_approved.has(meeting) { continue }
     @check_offers(sitting, meeting)
-    expect sitting.minutes().obstacles.size == @obstacle_count(meeting)
+    minutes = sitting.minutes()
+    expect minutes.obstacles.size == @obstacle_count(meeting)
+    expect minutes.motions.map(it => copy it.proposal)
+      == @motions.filter(it => it.meeting == meeting).map(it => some(copy it.proposal))
   }
 
   listings = anonymous().send(Server.register.list()).listings.sorted_by(it => it.number)
@@ -212,6 +240,25 @@ fn Model.begin_with_replacement(edit self, first: Sitting) {
   @approve(first, 0)
 }
 
+// Puts a motion that too few can vote on, and then brings one back, which is usually that one. Most
+// are then carried.
+fn Model.fail_and_bring_back(edit self, edit rng: random.Rng, sittings: [Sitting], order: Int) {
+  held_at = rng.below(2)
+  proposal = Proposal {
+    ..@invent(edit rng, held_at, order),
+    stood_aside: sittings[held_at].board.ids_of("Cy"),
+    tally: Tally { in_favour: 2, against: 0, abstaining: 0 },
+  }
+
+  @add(sittings[held_at], Modelled { id: "", meeting: held_at, order, proposal })
+  index = if rng.below(3) == 0 { rng.below(@motions.size) } else { @motions.size - 1 }
+  meeting = 1 + rng.below(2)
+  added = @bring_back(sittings, index, meeting, order) else return
+  if rng.below(4) == 0 { return }
+  tally = Tally { in_favour: 3, against: 0, abstaining: 0 }
+  @update(sittings[meeting], added, Proposal { ..@motions[added].proposal, tally })
+}
+
 test "the minute book agrees with a plain model" (seed: u16) {
   set_time_limit(2m)
   play(() => {
@@ -220,8 +267,8 @@ test "the minute book agrees with a plain model" (seed: u16) {
     sittings = dates.map(date => board.sit(date))
     var model = Model {}, rng = random.new(seed)
     if rng.below(3) == 0 { model.begin_with_replacement(sittings[0]) }
-    for order in 0..40 {
-      (choice, meeting) = (rng.below(10), rng.below(3))
+    for order in 0..48 {
+      (choice, meeting) = (rng.below(12), rng.below(3))
       if choice < 5 or model.motions.size < 3 {
         proposal = model.invent(edit rng, meeting, order)
         model.add(sittings[meeting], Modelled { id: "", meeting, order, proposal })
@@ -233,6 +280,8 @@ test "the minute book agrees with a plain model" (seed: u16) {
         } else {
           model.remove(sittings[held_at], index)
         }
+      } else if choice < 11 {
+        model.fail_and_bring_back(edit rng, sittings, order)
       } else {
         model.approve(sittings[meeting], meeting)
       }
