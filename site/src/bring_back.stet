@@ -38,14 +38,16 @@ view BringBackForm(meeting: Minutes, motion_id: Text, proposal: Proposal, on.clo
   drafts = later_drafts(book.meetings, meeting)
 
   <FormDialog title="Bring back “{proposal.title}”" on.close={on.close()}>
-    if drafts.first() is some(next) {
+    if not drafts.is_empty() {
       <form on.submit={await bring_back(form)}>
         <div class="field-row">
           <label>
             "Meeting"
-            <select name="draft_id" value={next.id} required>
+            <select name="draft_id" required>
               for draft in drafts {
-                <option value={draft.id}>"{day_text(draft.heading.date)}: {draft.heading.title}"</option>
+                <option value={draft.id}>
+                  "{day_text(draft.heading.date)}: {draft.heading.title}"
+                </option>
               }
             </select>
           </label>
