@@ -86,6 +86,29 @@ export mutation bring_back(
   draft_id: Text,
   at: TimeOfDay,
 ) -> Text {
+  claim if succeeds {
+    is_brought_back(old db, db, (id, motion_id), (draft_id, result), at)
+  }
+
+  // The minutes that it came from are as they were, and so is the register.
+  claim if succeeds {
+    id != draft_id
+      and db.meetings.differs_only_at((old db).meetings, draft_id)
+      and db.wordings.differs_only_at((old db).wordings, (draft_id, result))
+      and identical(db.decisions, (old db).decisions)
+  }
+
+  // Nobody gets its words who may not read the old one's.
+  claim if succeeds { not access.must_hide(old db, staff.id, id, motion_id) }
+  claim every account_id: Text {
+    if succeeds
+        and (old db).meetings.row(id) is some(source)
+        and proceedings.is_timeline(source.entries)  // This is a rule in state.stet.
+        and access.must_hide(old db, account_id, id, motion_id) {
+      access.must_hide(db, account_id, draft_id, result)
+    }
+  }
+
   reader = access.secretary(staff)
   earlier = access.meeting(db, reader, id)
   moved = find_motion(earlier, motion_id)
@@ -169,10 +192,27 @@ fn save(
   proposal: Proposal,
   kept_from: List<Text>,
 ) {
+  claim if succeeds {
+    is_saved_as_ticked(old db, db, (id, motion_id), proposal)
+      and db.meetings.differs_only_at((old db).meetings, id)
+      and db.meetings.row(id) is some(saved)
+      and (saved.heading, saved.stage) == ((old meeting).heading, (old meeting).stage)
+      and any entry in saved.entries { is_its_entry(entry, motion_id, proposal, kept_from) }
+  }
+
   Proposal { at, title, text, is_closed, majority, stood_aside, tally, timing, review_day, .. } =
     proposal
   ends = ending_of(proposal)
-  motion = Motion { majority, stood_aside, votes: tally.votes(), ends, timing, review_day, kept_from }
+  motion = Motion {
+    majority,
+    stood_aside,
+    votes: tally.votes(),
+    ends,
+    timing,
+    review_day,
+    kept_from,
+  }
+
   proceedings.place(edit meeting.entries, Entry { id: motion_id, at, event: :motion(motion) })
   drafting.save(edit db, tx, id, meeting)
   succession.check_target(db, id, meeting, motion_id)
@@ -201,6 +241,52 @@ spec fn is_saved_as_ticked(
     if proposal.is_closed { :board } else { :public },
     wording,
   )
+}
+
+spec fn is_its_entry(entry: Entry, motion_id: Str, proposal: Proposal, kept_from: [Text]) -> Bool {
+  :motion(motion) = entry.event else return false
+  (entry.id, entry.at) == (motion_id, proposal.at)
+    and (motion.majority, motion.stood_aside) == (proposal.majority, proposal.stood_aside)
+    and (motion.timing, motion.review_day) == (proposal.timing, proposal.review_day)
+    and motion.votes == proposal.tally.votes()
+    and motion.ends?.how == proposal.effect
+    and (motion.ends is none or motion.ends?.motion_id == proposal.target_id)
+    and motion.kept_from == kept_from
+}
+
+// Whether a motion that had no quorum now has an uncounted copy in a later draft. Each key is the
+// ids of a meeting and a motion.
+spec fn is_brought_back(
+  before: State,
+  after: State,
+  from: (Text, Text),
+  to: (Text, Text),
+  at: TimeOfDay,
+) -> Bool {
+  earlier = before.meetings.row(from.0) else return false
+  later = after.meetings.row(to.0) else return false
+  moved = earlier.motions().first_where(it => it.id == from.1) else return false
+  (was_closed, date) = (access.is_saved_closed(before, from.0, from.1), later.heading.date)
+  has_passed = moved.motion.timing.first_day is some(first) and first < date
+  moved.voters.size < earlier.heading.quorum
+    and later.stage is :draft
+    and earlier.heading.date < date
+    and access.saved_words(after, to.0, to.1) == access.saved_words(before, from.0, from.1)
+    and (access.is_saved_closed(after, to.0, to.1) or not was_closed)
+    and any entry in later.entries {
+      (entry.id, entry.at) == (to.1, at)
+        and entry.event is :motion(motion)
+        and motion.votes is none
+        and motion.stood_aside.is_empty()
+        and (motion.majority, motion.ends, motion.review_day)
+          == (moved.motion.majority, moved.motion.ends, moved.motion.review_day)
+        and motion.timing
+          == if has_passed {
+            Timing { ..moved.motion.timing, first_day: none }
+          } else {
+            moved.motion.timing
+          }
+    }
 }
 
 pub spec fn is_as_saved(db: State, id: Str, moved: Moved, shown: Proposal) -> Bool {
