@@ -1,5 +1,5 @@
 #!/usr/bin/env python3
-"""Gives the built server twenty years of monthly meetings, and two of the greatest length."""
+"""Gives the built server twenty years of monthly meetings, and some of the greatest length."""
 import re
 import time
 
@@ -61,6 +61,40 @@ def timed(client, export, **arguments):
     return reply
 
 
+def fill_by_bringing_back(admin, board, replaced):
+    """Brings the longest motion back until a draft is full, and then from there to the next."""
+    thin, full, last = [
+        admin.call("meetings/add", occasion={"title": "Board", "date": f"2021-{month:02}-05", "place": ""})
+        for month in (3, 4, 5)
+    ]
+    proposal = {
+        "at": "18:30",
+        "title": "M" * 150,
+        "text": "m" * 10_000,
+        "is_closed": True,
+        "majority": "simple",
+        "stood_aside": board,
+        "tally": {},
+        "effect": "replaces",
+        "target_id": replaced,
+    }
+    motion = admin.call("motions/add", id=thin, proposal=proposal)
+    request = {"id": thin, "motion_id": motion, "draft_id": full, "at": "18:30"}
+    for _ in range(499):
+        admin.call("motions/bring_back", **request)
+    again = timed(admin, "motions/bring_back", **request)
+    try:
+        admin.call("motions/bring_back", **request)
+    except RuntimeError as refusal:
+        assert "can't have more than 500 entries" in str(refusal)
+    assert len(timed(admin, "minutes/get", id=full)["motions"]) == 500
+
+    admin.call("attendance/record", id=last, trustee_ids=board, direction="arrived", at="18:00", recount="not_agreed")
+    timed(admin, "motions/bring_back", id=full, motion_id=again, draft_id=last, at="18:30")
+    [shown] = admin.call("minutes/get", id=last)["motions"]
+    assert shown["outcome"] == "uncounted" and shown["proposal"]["text"] == proposal["text"]
+
+
 def check():
     admin = eventually(lambda: Client("admin@example.com"))
     trustee, account_id = invite_trustee(admin)
@@ -81,9 +115,11 @@ def check():
     assert len(timed(trustee, "reviews/due")) == len(register) - len(DATES)
 
     call_offs = (most_motions - 1) // 2
-    hold_meeting(admin, trustee, board, "2021-02-05", most_motions, latest, call_offs)
+    latest = hold_meeting(admin, trustee, board, "2021-02-05", most_motions, latest, call_offs)
     assert len(timed(Client(), "register/lineage", number=1)) == len(DATES) + 2 + 2 * call_offs
     assert timed(Client(), "register/list", day="2021-02-04")["listings"] == register
+
+    fill_by_bringing_back(admin, board, latest)
 
 
 run(check)
