@@ -1,6 +1,6 @@
 # Minutes and Standing Decisions
 
-A charity board's minute book, written in Stet. The secretary records who came and went, and each motion with its votes. The app works out who could vote, whether there was a quorum and what was carried. When a trustee approves the minutes, their decisions enter a public register, which shows what's in force, what's still to come and what became of the rest, today or as of any other day. A decision can have a first day, a last day and a review day, and the board has a list of those that are due for review. NOTES.md has the rules, and the questions that the brief left open.
+A charity board's minute book, written in Stet. The secretary records who came and went, and each motion with its votes. The app works out who could vote, whether there was a quorum and what was carried. A motion that had no quorum can be brought back to a later meeting without being typed again. When a trustee approves the minutes, their decisions enter a public register, which shows what's in force, what's still to come and what became of the rest, today or as of any other day. A decision can have a first day, a last day and a review day, and the board has a list of those that are due for review. NOTES.md has the rules, and the questions that the brief left open.
 
 ## Starting it
     ADMIN_EMAIL=you@example.com ADMIN_PASSWORD=… stet run    # serves http://127.0.0.1:8080, and prints any mail
@@ -50,7 +50,7 @@ An outsider is a visitor, or a trustee's account that isn't linked to a term whi
 - An outsider gets no words or votes for a closed or withdrawn decision, can't tell one kind from the other, and gets no review day and no link to any minutes. They do get the words and votes of the rest, and every decision's first and last days. The board gets all of that, but for what follows, and who withdrew any wording, when and why (src/register.stet).
 - An outsider who asks for minutes, the list of meetings, the roll or what's due for review is refused, in the same words whatever the book holds. So is one who asks who may approve minutes, or which are waiting for them (src/approval.stet).
 
-A closed motion is hidden from an account if one of those who stood aside has the name of a term that's linked to it, or is remembered as its own (src/access.stet). That the roll remembers a term when it's unlinked or renamed is only tested.
+A closed motion is hidden from an account if one of those who stood aside, there or before it was brought back, has the name of a term that's linked to it, or is remembered as its own (src/access.stet). That the roll remembers a term when it's unlinked or renamed is only tested.
 - Minutes at any stage give that account none of the motion's title, words, votes or review day, and no wording where another motion refers to it. Nor do the decisions that the motion form offers. They hide no other motion (src/minutes.stet, src/succession.stet).
 - The register gives it what a visitor gets for that decision, as of any day.
 - The check on moving a meeting later refuses that account whenever the answer could depend on the motion's review day. That changing a meeting's date makes that check is only tested.
@@ -58,7 +58,13 @@ A closed motion is hidden from an account if one of those who stood aside has th
 
 One function alone can read a saved wording, and it gives closed or withdrawn ones only to a caller who has been admitted to the book, and from whom they aren't hidden.
 
-Adding or editing a motion saves its words as closed exactly when the request has the box ticked, and leaves all other wording alone (src/motions.stet). A form that was opened before the box was ticked is refused. A note is always saved as closed, and no other export can seal a wording. That the page sends the tick is only tested.
+Adding or editing a motion saves its words as closed exactly when the request has the box ticked, and leaves all other wording alone (src/motions.stet). A form that was opened before the box was ticked is refused. A note is always saved as closed, and no other export can seal a wording, but for bringing a motion back. That the page sends the tick is only tested.
+
+When a motion is brought back (src/motions.stet):
+- It had no quorum, and its copy is in a draft with a later date. The copy has the chosen time, and the same title, wording, majority, effect, earlier decision and days, but for a first day that has passed. It's closed business if the old one is.
+- The copy is uncounted, nobody stands aside from it, and the register is as it was. So, by the rule above for every decision, it becomes one only by a vote with a quorum, in approved minutes.
+- No other meeting or wording changes, so the minutes that it came from are as they were.
+- The old motion wasn't hidden from whoever brought it back, and the copy is hidden from every account that the old one was. That it stays hidden when it's edited, counted or approved is only tested.
 
 The proofs trust Stet's store and sign-in, and say nothing of a call that panics or never ends, or of how long a reply takes.
 
@@ -72,10 +78,11 @@ The proofs trust Stet's store and sign-in, and say nothing of a call that panics
 - Everything on the page, and how a draft's or submitted minutes are sent to it.
 - Which day and time it is in London.
 - That a motion is saved with the days that were typed, and that a refusal of its days gives the right reason.
+- That bringing a motion back is refused by just what would refuse it if it were typed, and that an open one comes back open, unless its very words have been withdrawn.
 - That whoever approves was at the meeting, unless nobody who was there and may approve is able to.
 - That the roll has nobody twice at once, which it can only tell by their name.
 - That each route refuses the roles that it isn't for, so that only an admin invites, disables or enables anyone, and that the routes which aren't named above don't give closed wording away.
-- That a valid motion or approval is accepted. src/model.tests drafts, corrects and approves three meetings in random orders, and the server has to accept and offer just what a plain model does. src/day_model.tests compares the register with a model that lives through each day in turn.
+- That a valid motion or approval is accepted. src/model.tests drafts, corrects and approves three meetings in random orders, bringing motions back as it goes, and the server has to accept and offer just what a plain model does. src/day_model.tests compares the register with a model that lives through each day in turn.
 - That books which earlier releases saved still open, with every decision standing as before (test/old_book.py, test/book_without_days.py).
 - Screens that are out of date, people acting at once, lost replies and restarts.
 
@@ -85,7 +92,7 @@ The proofs trust Stet's store and sign-in, and say nothing of a call that panics
 - A re-elected trustee is recognised by their account or their name. One who comes back with neither is taken for a new person, and an exact namesake for the same one.
 - Any admin can demote or disable the others.
 - Nothing notices a secret that's typed into an open motion. The trustee who approves is told which motions will be published, and the wording can be withdrawn later, though not from anyone who has already read it.
-- Nothing notices closed business that's repeated in a note, in another motion or in a reason for sending minutes back, where a trustee who stood aside would read it. Nor does anything notice a review day that's written in a motion's wording.
+- Nothing notices closed business that's typed again in a note, in another motion or in a reason for sending minutes back, where a trustee who stood aside would read it. A motion that's brought back is separate from then on, so closing the old one doesn't close it, and unticking its box shows its words as for any open motion. Nor does anything notice a review day that's written in a motion's wording.
 - Closed business isn't encrypted in the data folder or its backups.
 
 ## Reading the code
@@ -93,7 +100,7 @@ The proofs trust Stet's store and sign-in, and say nothing of a call that panics
 - src/ is the server. Start with book.stet for the data, state.stet for its rules, access.stet for who may see what and standing.stet for what's in force. secrecy.stet, permanence.stet and continuity.stet hold only proofs. package.stet limits what it can reach.
 - site/ is the page, which starts in site/src/app.stet.
 
-The page uses Stet's look, data_table, diff_view, dialog, menus, tabs, toasts, tooltips and combobox. It leaves out data_table for the register, whose entries are paragraphs to read, and for the drawing of who could vote. It leaves out shortcuts, since no screen has enough commands to need them.
+The page uses Stet's look, data_table, diff_view, dialog, menus, tabs, toasts, tooltips and combobox. It leaves out data_table for the register, whose entries are paragraphs to read, and for the drawing of who could vote. A motion is brought back with a plain select and not a combobox, since there are only ever a few drafts. It leaves out shortcuts, since no screen has enough commands to need them.
 
 ## Putting it online
 Stet's pages are experimental, and `stet doc KNOWN.pages` lists their known bugs.
