@@ -1,6 +1,6 @@
 # Minutes and Standing Decisions
 
-A charity board's minute book, written in Stet. The secretary records who came and went, and each motion with its votes. The app works out who could vote, whether there was a quorum and what was carried. A motion that had no quorum can be brought back to a later meeting without being typed again. When a trustee approves the minutes, their decisions enter a public register, which shows what's in force, what's still to come and what became of the rest, today or as of any other day. A decision can have a first day, a last day and a review day, and the board has a list of those that are due for review. NOTES.md has the rules, and the questions that the brief left open.
+A charity board's minute book, written in Stet. The secretary records who came and went, and each motion with its votes. The app works out who could vote, whether there was a quorum and what was carried. A motion that had no quorum can be brought back to a later meeting without being typed again. When a trustee approves the minutes, their decisions enter a public register, which shows what's in force, what's still to come and what became of the rest, today or as of any other day. A decision can have a first day, a last day and a review day, and the board has a list of those that are due for review. NOTES.md has the rules, and the questions that the brief left open. REVIEWS.md has the known bugs.
 
 ## Starting it
     ADMIN_EMAIL=you@example.com ADMIN_PASSWORD=… stet run    # serves http://127.0.0.1:8080, and prints any mail
@@ -29,9 +29,11 @@ These hold for every mutation, and are also checked on every save (src/state.ste
 - Minutes are only approved if every decision that they refer to is then in the register.
 - What submitted minutes say doesn't change until they're a draft again. Approved minutes and saved decisions are never edited or removed.
 
+None of that stops a draft from being deleted, even one that was sent back. Its authors and its sign-off go with it.
+
 An approval only succeeds at the revision that its request names, and is signed with the name of the approver's account (src/approval.stet). That the page names the revision which they read is only tested. A withdrawal that succeeds is saved for the decision that was named, with the time, the account's name and the reason (src/withdrawal.stet).
 
-Approved minutes are sent as they were saved, with just the trustees who could vote on each motion, and never show words from a draft (src/minutes.stet). They read the same to any two readers from whom the same motions are hidden, or none, whatever is changed later (src/permanence.stet). That includes the title of whatever a motion replaced, or would have. That second proof leaves out minutes that an earlier release approved while a failed motion's target wasn't in the register. Those show "A motion that isn't in the register", until it's entered there.
+Approved minutes are sent as they were saved, with just the trustees who could vote on each motion, and never show words from a draft (src/minutes.stet). Whatever is changed later, they read the same to everyone on the board, apart from any motion that's hidden from the reader (src/permanence.stet). That includes the title of whatever a motion replaced, or would have. That second proof leaves out minutes that an earlier release approved while a failed motion's target wasn't in the register. Those show "A motion that isn't in the register", until it's entered there.
 
 The register's queries agree with the saved decisions (src/register.stet):
 - As of any day, the list has once each decision that had been made by then, and no other, with the latest meeting's first.
@@ -39,21 +41,21 @@ The register's queries agree with the saved decisions (src/register.stet):
 - What it replaces or cancels, and the first to take effect of those that end it, are sent with the right number and dates.
 - A decision's history has every decision that's linked to it, even one that was called off, and no other, in order of number. That this is the order in which they were made is checked on every save.
 
-Those rules can't do these harms (src/continuity.stet):
+The rules for what's in force also guarantee this (src/continuity.stet):
 - On any day, at most one decision of a history is in force. None is in force outside its own days or before its meeting, and a one-off or a cancellation never is.
 - What was in force on a day is the same whether or not later meetings are counted, and doesn't change when their decisions are added. That new decisions get higher numbers than old ones is only tested.
 
-Due for review has just the decisions in force today that nothing is to end, and whose review day has passed or is at most 60 days away, leaving out any that's hidden from the reader. They're in order of that day and then of number, and marked overdue once it has passed (src/reviews.stet).
+Due for review has just the decisions in force today whose review day has passed or is at most 60 days away. It leaves out any that an approved replacement or cancellation is going to end, and any that's hidden from the reader. They're in order of that day and then of number, and marked overdue once it has passed (src/reviews.stet).
 
 An outsider is a visitor, or a trustee's account that isn't linked to a term which is running, such as a former trustee's.
 - Whichever day they choose, what the register's queries send an outsider depends only on the saved decisions and the words that are published now. Closed or withdrawn wording, the reason for a withdrawal, review days, notes, drafts, attendance, the roll and people's names make no difference, even to a refusal (src/secrecy.stet).
 - An outsider gets no words or votes for a closed or withdrawn decision, can't tell one kind from the other, and gets no review day and no link to any minutes. They do get the words and votes of the rest, and every decision's first and last days. The board gets all of that, but for what follows, and who withdrew any wording, when and why (src/register.stet).
 - An outsider who asks for minutes, the list of meetings, the roll or what's due for review is refused, in the same words whatever the book holds. So is one who asks who may approve minutes, or which are waiting for them (src/approval.stet).
 
-A closed motion is hidden from an account if one of those who stood aside, there or before it was brought back, has the name of a term that's linked to it, or is remembered as its own (src/access.stet). That the roll remembers a term when it's unlinked or renamed is only tested.
-- Minutes at any stage give that account none of the motion's title, words, votes or review day, and no wording where another motion refers to it. Nor do the decisions that the motion form offers. They hide no other motion (src/minutes.stet, src/succession.stet).
+A closed motion is hidden from whoever stood aside from it, there or before it was brought back (src/access.stet). The proofs go by the roll as it is now, where an account's terms are the one that it's linked to, any that the roll remembers as its own, and any others with those names. That it stays hidden when the roll changes isn't proved, and renaming or removing a re-elected trustee's term can reveal it (REVIEWS.md). While it's hidden from an account:
+- Minutes at any stage give that account none of the motion's title, words, votes or review day, and no wording where another motion refers to it. Nor do the decisions that the motion form offers. They hide no other motion (src/minutes.stet, src/succession.stet). This doesn't cover the messages that say why minutes can't be submitted or approved yet, which can give the date of the decision that it refers to.
 - The register gives it what a visitor gets for that decision, as of any day.
-- The check on moving a meeting later refuses that account whenever the answer could depend on the motion's review day. That changing a meeting's date makes that check is only tested.
+- That account is refused permission to move the meeting later, if trying dates could tell it the motion's review day. That a change of date asks for this permission is only tested.
 - The function that decides who may approve or send back minutes only allows such an account if every trustee who is able to has a conflict there too. Who is able, and that both steps ask that function, are only tested.
 
 One function alone can read a saved wording, and it gives closed or withdrawn ones only to a caller who has been admitted to the book, and from whom they aren't hidden.
@@ -61,10 +63,12 @@ One function alone can read a saved wording, and it gives closed or withdrawn on
 Adding or editing a motion saves its words as closed exactly when the request has the box ticked, and leaves all other wording alone (src/motions.stet). A form that was opened before the box was ticked is refused. A note is always saved as closed, and no other export can seal a wording, but for bringing a motion back. That the page sends the tick is only tested.
 
 When a motion is brought back (src/motions.stet):
-- It had no quorum, and its copy is in a draft with a later date. The copy has the chosen time, and the same title, wording, majority, effect, earlier decision and days, but for a first day that has passed. It's closed business if the old one is.
+- It had no quorum, and its copy is in a draft with a later date. The copy has the chosen time, and the same title, wording, majority, effect, earlier decision and days, except that a first day before the new meeting's date is left blank. It's closed business if the old one is.
 - The copy is uncounted, nobody stands aside from it, and the register is as it was. So, by the rule above for every decision, it becomes one only by a vote with a quorum, in approved minutes.
 - No other meeting or wording changes, so the minutes that it came from are as they were.
-- The old motion wasn't hidden from whoever brought it back, and the copy is hidden from every account that the old one was. That it stays hidden when it's edited, counted or approved is only tested.
+- The old motion wasn't hidden from whoever brought it back, and the copy is hidden from every account that the old one was hidden from at that moment. That it stays hidden when it's edited, counted or approved is only tested.
+
+The proofs about closed and withdrawn wording each cover one motion, and not the same words in another. "Start from its wording" makes a copy that someone who stood aside can read, and withdrawing a decision's wording leaves any existing copy open.
 
 The proofs trust Stet's store and sign-in, and say nothing of a call that panics or never ends, or of how long a reply takes.
 
@@ -88,6 +92,7 @@ The proofs trust Stet's store and sign-in, and say nothing of a call that panics
 
 ## What it takes on trust
 - An admin invites trustees and links their accounts, so could make a second account and approve minutes with it, and trustees couldn't tell. That's why the admin shouldn't be the secretary. An earlier release let secretaries invite and link, so after an upgrade, check each address under **Accounts**.
+- A secretary enters each term's dates, which decide whether a linked account may read the book and approve minutes.
 - An admin enters the quorum. The proofs go by that figure, whatever the governing document says.
 - A re-elected trustee is recognised by their account or their name. One who comes back with neither is taken for a new person, and an exact namesake for the same one.
 - Any admin can demote or disable the others.
