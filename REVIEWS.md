@@ -35,3 +35,45 @@ Each was seen, and may be deliberate.
 - **Should a copy follow a correction to the motion that it came from?** If Sam brings a motion back, and then ticks closed business on the old one, the copy stays open. If he then records that Bo stood aside from the old closed one, Bo still reads the copy. So does he if he stood aside while it was open, and both are closed afterwards, or if it was brought back a second time while its box was unticked.
 - **Should a draft that was sent back be deletable?** Ann sends minutes back because the count is wrong, and a secretary deletes them. Her objection goes with no trace, though rule 12 says that no step of a sign-off is removed. A secretary who stood aside can do this to the draft that holds a complaint about them, even when there's another secretary.
 - **Should a secretary's change to a term's dates need an admin?** By clearing a former trustee's last day, Sam gave their account closed business again. By backdating Ann's last day and then putting it back, he let Bo approve minutes with a complaint about Bo, which rule 6 had just refused. The book keeps no record of either change.
+
+## 9 January 2027, a second review, at 371c0db
+
+**Tried,** on the built server and with real keys and clicks in Chromium: half-filled fields; forms that someone else changes meanwhile; printing, sorting and a phone's screen; signing out, and losing access with a page open; wrong links, repeated and withdrawn invitations, and two admins who demote each other at once; restarts with another ADMIN_EMAIL; a data file that's cut short, altered, emptied or in use; and 480 motions with a roll of 170. None gave a panic, lost a saved change or sent closed wording to a visitor. The only slow page was "What changed" between two wordings of 5,000 one-letter words, at about 20 seconds. Prose and price lists of that length took under 2.
+
+### Bugs
+These are numbered on from the four above, which are still open. The quorum is 3, Sam is the secretary, and the "complaint" is a closed motion that was carried 3 to 0.
+
+5. **A name that's typed under "Stood aside" but not picked from the list is dropped, so that trustee reads the closed motion.**
+   - Input: Ann, Bo, Cy and Di arrive at 18:00, and Bo leaves at 18:20. Sam records a complaint about Bo at 18:30 and ticks closed business. He types "Bo" under "Stood aside over a conflict of interest", presses Tab, enters 3 for and saves.
+   - Right: Bo is saved as standing aside, or the form is refused, as it is for text that's left under "Earlier decision". When Sam saves, the field reads "Bo", above "3 may vote: Ann, Cy and Di. The motion is carried."
+   - Seen: it's saved with no warning and with nobody standing aside. Bo at once gets its title, words and votes, and may approve those minutes although Ann is able to.
+
+6. **A secretary who stood aside can erase the complaint's votes, and overturn it.**
+   - Input: Ann, Bo, Cy and Sam, who is also a trustee, arrive at 18:00. The admin records a complaint about Sam at 18:30, from which he stands aside. In the draft, Sam marks Cy out at 18:20, presses "Clear those votes", and submits.
+   - Right: he's refused, as he is if he edits the motion. NOTES.md says that "another has to edit or remove it".
+   - Seen: the votes are gone, and "Carried" becomes "No quorum". Ann is shown no sign that there was a count, and once she approves there's no decision. Putting Cy's times back leaves the motion uncounted. An admin who stood aside can also make it "No quorum", by raising the draft's quorum to 4.
+
+7. **An account that was linked to the wrong term goes on counting as that trustee's after the link is corrected.**
+   - Input: Bo has an ended term with no account, and a current one. Only he and Flo have trustees' accounts. The admin links Flo's account to Bo's current term by mistake, replaces it with Bo's, and links Flo's to her own term. Bo, Cy, Di and Flo then meet, Bo stands aside from a complaint about him, and Sam submits the minutes.
+   - Right: Flo reads the complaint, and only she may approve, by rule 6. NOTES.md says that a term counts as its last account's "until an admin links another to it", and hers was never linked to the ended term.
+   - Seen: Flo, who voted on it, is told "You stood aside from this", and gets no title, words or votes. Bo approves the minutes.
+   - Likewise, if Bo has only one term: the admin corrects the link to an account that Bo has been invited to, and Flo reads the complaint. The admin withdraws that invitation, and it's hidden from her.
+
+8. **A register that's printed during a search passes for the whole register.**
+   - Input: three decisions are in force. A visitor searches for "mileage", which matches one, and prints.
+   - Right: the sheet says that it shows only what matches, since its reader can't otherwise tell.
+   - Seen: it has "Register of standing decisions", "As of today", "In force (1)" and that decision, and nothing about a search.
+
+9. **A half-typed time is called invalid, but the arrival is saved at another time.**
+   - Input: at 06:51 on the day of the meeting, in a browser with a 12-hour clock, Sam types 06:00 under "Arriving or leaving at", leaves out AM or PM, and presses "Mark everyone in".
+   - Right: nothing is saved, as on any other day. Only a blank field means now.
+   - Seen: a message says "Please enter a valid value", and all five are saved as arriving at 06:51.
+
+### For the owner to decide
+Each was seen, and may be deliberate.
+
+- **Should late minutes leave a replaced rule in force?** December's approved minutes replace "Mileage is 40p" with 50p. October's are written late, and had replaced it with 45p, which NOTES.md has recorded as a new decision. The register then has both 45p and 50p in force, until the board votes again. As of 1 November it has both 40p and 45p, and nothing can correct that.
+- **Should anything warn that a secretary's term isn't linked to their account?** If Sam is on the roll with no link, he reads a complaint that he stood aside from. Accounts shows him as "Active", where it would show a trustee as "Not linked to the roll".
+- **Should punctuation tell two names apart?** "Pat O'Neil" stood aside from a complaint, and was re-elected as "Pat O’Neil", with a phone's curly apostrophe and a first account. That account reads the complaint. Those two names can also be on the roll at once, as can "J. R. Lee" and "J.R. Lee", though NOTES.md says "whatever its case, spacing or invisible marks".
+- **Should signing out warn about a motion that was left with "Finish later"?** It's erased without a question, and neither the page nor NOTES.md says that it will be. Until then, its title and wording are printed at the foot of the minutes.
+- **Should the sign-off show which account approved?** As README.md warns, an admin can invite a second "Ann", link it to her term, approve minutes that they wrote, and put the link back. The minutes say "Approved by Ann" for good.
