@@ -176,3 +176,20 @@ pub fn start_times(callers: Int) -> List<Duration> {
 pub fn clear_leader(starts: [Duration]) -> Int? {
   if starts.count(it => it < 10s) == 1 { starts.find_where(it => it < 10s) } else { none }
 }
+
+// Ann, Bo, Cy and Di arrive at 18:00 on 4 January.
+pub fn Board.sit_in_january(self) -> Sitting {
+  meeting = @meet("2027-01-04")
+  meeting.arrive("18:00", "Ann Bo Cy Di")
+  meeting
+}
+
+// A closed motion at 18:30, with three votes in favour, from which these trustees stood aside.
+pub fn Board.complaint(self, names: Str) -> Proposal {
+  Proposal { ..proposed("18:30", "Complaint", 3), is_closed: true, stood_aside: @ids_of(names) }
+}
+
+// The titles of its motions, with none for any that's hidden from the reader.
+pub fn Sitting.titles_for(self, reader: TestClient) -> List<Text?> {
+  reader.send(Server.minutes.get(@id)).motions.map(it => it.proposal?.title)
+}

@@ -2,7 +2,7 @@
 import calls { Edit, Seen }
 import tasks
 import test_tabs { BrowserTab, css }
-import server/scenarios { TestClient, anonymous, wait }
+import server/scenarios { anonymous, wait }
 import server/two_worlds
 import ../share/proceedings { clock }
 import ../share/stays
@@ -262,10 +262,6 @@ fn complaint(board: Board, title: Title = "Complaint about Bo") -> Proposal {
   Proposal { ..proposed("18:10", title, 1), is_closed: true, stood_aside: board.ids_of("Bo") }
 }
 
-fn titles_for(reader: TestClient, meeting: Sitting) -> List<Text?> {
-  reader.send(Server.minutes.get(meeting.id)).motions.map(it => it.proposal?.title)
-}
-
 test "closed business stays hidden from whoever stood aside, however often it's brought back" {
   play(() => {
     board = Board()
@@ -282,8 +278,8 @@ test "closed business stays hidden from whoever stood aside, however often it's 
     expect may_review(february, board.ann) and not may_review(february, board.bo)
     board.ann.send(february.approval())
     for meeting in [thin, february] {
-      expect titles_for(board.bo, meeting) == [none]
-      expect titles_for(board.ann, meeting) == [some("Complaint about Bo")]
+      expect meeting.titles_for(board.bo) == [none]
+      expect meeting.titles_for(board.ann) == [some("Complaint about Bo")]
     }
 
     expect board.bo.send(Server.register.list()) == anonymous().send(Server.register.list())

@@ -1,0 +1,70 @@
+// A name that's typed under "Stood aside" has to be picked or cleared.
+import test_tabs { BrowserTab, css }
+import server/scenarios
+import ./approval { may_review }
+import ./board { Board, Sitting }
+import ./main { play }
+
+with scenarios, test_tabs
+
+const field = "Stood aside over a conflict of interest"
+const advice = "Pick the name from the list, or clear it."
+
+pub const closed_box =
+  "Closed business: keep the title and wording from visitors, and from anyone who stood aside"
+
+// Bo has left by the time of the vote, so the count adds up whether or not he stands aside.
+fn bo_leaves() -> Sitting {
+  meeting = Board().sit_in_january()
+  meeting.leave("18:20", "Bo")
+  meeting
+}
+
+// Gives Sam's form for a complaint from which nobody stands aside yet.
+fn open_form(meeting: Sitting, is_saved: Bool) -> BrowserTab {
+  if is_saved { _ = meeting.move(meeting.board.complaint("")) }
+  tab = meeting.open_as(meeting.board.sam)
+  if is_saved {
+    tab.click("Edit Complaint")
+    return tab
+  }
+
+  tab.click("Record a motion")
+  tab.type("Title", "Complaint")
+  tab.type("Wording", "That it's upheld.")
+  tab.click(closed_box)
+  tab.type("Time of the vote", "18:30")
+  tab.type("For", "3")
+  tab
+}
+
+fn complaints_at_field(tab: BrowserTab) -> List<Text> {
+  tab.texts(css(".labelled:has(#stood-aside) .field-error"))
+}
+
+test "a name that's typed but not picked stops the form, until it's picked or cleared" {
+  set_time_limit(2m)
+  play(() => {
+    (meeting, typed, is_picked) = (bo_leaves(), each("Bo", "Zed"), each(true, false))
+    tab = open_form(meeting, is_saved: each(false, true))
+    (as_it_was, wording) = (meeting.minutes(), tab.value("Wording"))
+    tab.type(field, typed)
+    tab.press("tab")
+    tab.click("Save")
+    expect meeting.minutes() == as_it_was
+    expect complaints_at_field(tab) == [advice]
+    expect ["Title", "Wording", "For", field].map(label => tab.value(label))
+      == ["Complaint", wording, "3", typed]
+
+    tab.type(field, if is_picked { "Bo" } else { "" })
+    if is_picked { tab.click(css("[role=option]", text: "Bo")) }
+    tab.click("Save")
+    Board { ann, bo, .. } = meeting.board
+    expect meeting.outcomes() == [:carried]
+    expect meeting.minutes().motions[0].stood_aside
+      == meeting.board.ids_of(if is_picked { "Bo" } else { "" })
+    expect (meeting.titles_for(bo) == [none]) == is_picked
+    meeting.submit()
+    expect may_review(meeting, ann) and may_review(meeting, bo) == (not is_picked)
+  })
+}
