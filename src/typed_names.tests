@@ -68,3 +68,53 @@ test "a name that's typed but not picked stops the form, until it's picked or cl
     expect may_review(meeting, ann) and may_review(meeting, bo) == (not is_picked)
   })
 }
+
+type Touch =
+  | types_name
+  | types_part
+  | types_stranger
+  | types_space
+  | picks
+  | erases
+  | tabs
+  | escapes
+
+fn touch(tab: BrowserTab, how: Touch) {
+  match how {
+    :types_name => tab.type(field, "Bo")
+    :types_part => tab.type(field, "e")
+    :types_stranger => tab.type(field, "Zed")
+    :types_space => tab.type(field, " ")
+    :picks => if tab.count(css("[role=option]")) > 0 {
+      tab.press_in(field, "down")
+      tab.press_in(field, "enter")
+    }
+    :erases => tab.type(field, "")
+    :tabs => tab.press_in(field, "tab")
+    :escapes => if tab.count(css("[role=option]")) > 0 { tab.press_in(field, "escape") }
+  }
+}
+
+test "a motion is saved with just the names that its form shows, or not at all" (
+  touches: [Touch; 4],
+  is_saved: Bool,
+) {
+  set_time_limit(3m)
+  play(() => {
+    meeting = bo_leaves()
+    tab = open_form(meeting, is_saved)
+    for label in ["For", "Against", "Abstained"] { tab.type(label, "") }
+    for how in touches { touch(tab, how) }
+    (left_over, chips) = (tab.value(field), tab.texts(css(".multi-select .chip")))
+    as_it_was = meeting.minutes()
+    tab.press_in(field, "tab")
+    tab.click("Save")
+    if left_over.is_blank() {
+      expect meeting.minutes().motions[0].stood_aside.sorted()
+        == meeting.board.ids_of(chips.join(" ").replace("×", "")).sorted()
+      expect tab.count(css("dialog[open]")) == 0
+    } else {
+      expect meeting.minutes() == as_it_was and complaints_at_field(tab) == [advice]
+    }
+  })
+}
