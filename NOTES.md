@@ -56,6 +56,7 @@ Each has the answer that the app gives today.
 - A tie is lost. The chair has no casting vote.
 - A meeting lies within one day, so whatever comes after midnight is recorded as a second meeting. Entries in the same minute go in the order that they were recorded. A correction leaves unchanged arrivals and departures in place, and puts a new one last in its minute, along with any of that trustee's that follow it.
 - A meeting has at most 500 entries.
+- A new or edited motion can't be saved while a name is typed under "Stood aside" but not picked. The form says so at that field, and keeps what was typed. "Finish later" keeps only the names that were picked.
 - A motion can be saved before it's counted. A change of attendance that upsets a count is refused, unless the secretary agrees to clear that count.
 - What someone stood aside from stays hidden from their account if it's moved to a term with another name, or if either term is renamed. A term counts as its last account's until an admin links another to it.
 - Whoever stood aside from closed business sees in the minutes its time, its outcome, its number, its first and last days, whether it's a one-off, who could vote and who stood aside, but not which decision it refers to. In the register they see what a visitor does. Standing aside from an open motion hides nothing.

@@ -28,11 +28,7 @@ pub view VoteFields(meeting: Minutes, motion_id: Str, edit proposal: Draft<Propo
       </select>
     </label>
   </div>
-  <StoodAside
-    board={meeting.board}
-    chosen={@stood_aside}
-    on.change={@proposal.stood_aside.set(value)}
-  />
+  <StoodAside board={meeting.board} chosen={edit @proposal.stood_aside}/>
   <div class="tally">
     <Field label="For" inputmode="numeric" value={edit @proposal.tally.in_favour}/>
     <Field label="Against" inputmode="numeric" value={edit @proposal.tally.against}/>
@@ -83,7 +79,8 @@ view VoteTime(date: Date, edit at: Draft<TimeOfDay>) {
   </div>
 }
 
-view StoodAside(board: List<Seat>, chosen: List<Text>, on.change: List<Text>) {
+// A name that was only typed would look as if it had been recorded, so it stops the form.
+view StoodAside(board: List<Seat>, edit chosen: Draft<List<Text>>) {
   live everyone = board.map(seat => Option { value: seat.id, label: seat.name })
   var search = ""
 
@@ -92,10 +89,12 @@ view StoodAside(board: List<Seat>, chosen: List<Text>, on.change: List<Text>) {
     <combobox.MultiSelect
       id="stood-aside"
       placeholder="Type a name"
-      chosen={@everyone.filter(option => chosen.has(option.value))}
+      form-part={edit @chosen}
+      form-problem={if not @search.is_blank() { "Pick the name from the list, or clear it." }}
+      chosen={@everyone.filter(option => (@chosen.value() else []).has(option.value))}
       options={@everyone.filter(option => text_search.contains(option.label, @search))}
       on.search={@search = value}
-      on.change={on.change(value.map(option => copy option.value))}
+      on.change={@chosen.set(value.map(option => copy option.value))}
     />
   </div>
 }
