@@ -193,3 +193,6 @@ pub fn Board.complaint(self, names: Str) -> Proposal {
 pub fn Sitting.titles_for(self, reader: TestClient) -> List<Text?> {
   reader.send(Server.minutes.get(@id)).motions.map(it => it.proposal?.title)
 }
+
+pub const closed_box =
+  "Closed business: keep the title and wording from visitors, and from anyone who stood aside"

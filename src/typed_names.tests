@@ -2,16 +2,13 @@
 import test_tabs { BrowserTab, css }
 import server/scenarios
 import ./approval { may_review }
-import ./board { Board, Sitting }
+import ./board { Board, Sitting, closed_box }
 import ./main { play }
 
 with scenarios, test_tabs
 
 const field = "Stood aside over a conflict of interest"
 const advice = "Pick the name from the list, or clear it."
-
-pub const closed_box =
-  "Closed business: keep the title and wording from visitors, and from anyone who stood aside"
 
 // Bo has left by the time of the vote, so the count adds up whether or not he stands aside.
 fn bo_leaves() -> Sitting {
