@@ -1,6 +1,8 @@
 // Motions that start from an earlier one's wording.
+import calls { Edit }
 import test_tabs { BrowserTab, css }
 import server/scenarios { anonymous }
+import ../share/calendar { day_text }
 import ../share/voting { Tally }
 import ./board { Board, Sitting, closed_box }
 import ./main { play }
@@ -103,5 +105,79 @@ test "Bo is told that a motion which was brought back is kept from him" {
     id = january.move(Proposal { ..board.complaint("Bo"), tally: Tally(none) })
     _ = board.sam.send(january.bringing_back(id, february))
     check_bo_is_told(february)
+  })
+}
+
+// ## Any run of copies
+
+type Making = typed | started_from | brought_back
+type Editing = untouched | reworded | made_a_new_decision | opened_and_closed_again
+
+// One motion of a run, each of which comes from the one before it.
+data Link { making: Making, editing: Editing, ann_stands_aside: Bool, bo_stands_aside: Bool }
+
+fn change(meeting: Sitting, edited: fn(Proposal) -> Proposal) {
+  saved = copy meeting.minutes().motions[0]
+  was = saved.proposal else panic("Sam reads it")
+  _ = meeting.board.sam.send(Server.motions.update(meeting.id, saved.id, Edit.of(was, edited(was))))
+}
+
+fn start_from(source: Sitting, meeting: Sitting) {
+  tab = meeting.open_as(meeting.board.sam)
+  start_replacing(tab, "Complaint ({day_text(source.minutes().heading.date)}, not yet approved)")
+  tab.click("Save")
+  tab.close()
+}
+
+fn edit_as(meeting: Sitting, editing: Editing) {
+  match editing {
+    :untouched => {}
+    :reworded => change(meeting, it => Proposal { ..it, text: "That it's dismissed." })
+    :made_a_new_decision => change(meeting, it => Proposal { ..it, effect: none, target_id: none })
+    :opened_and_closed_again => for is_closed in [false, true] {
+      change(meeting, it => Proposal { ..it, is_closed })
+    }
+  }
+}
+
+test "closed words are hidden from just those who stood aside somewhere on their way" (
+  links: [Link; 3],
+) {
+  set_time_limit(3m)
+  play(() => {
+    board = Board()
+    var earlier: Sitting? = none, conflicted = Set<Text>()
+    for i, link in links {
+      // Only a motion that had no quorum is brought back, and only a carried one is replaced.
+      is_thin = links.get(i + 1)?.making == :brought_back
+      meeting = board.meet("2027-02-0{i + 1}", quorum: if is_thin { 4 } else { 3 })
+      meeting.arrive("18:00", "Cy Di Ed")
+      match (link.making, copy earlier) {
+        (:started_from, some(source)) => start_from(source, meeting)
+        (:brought_back, some(source)) =>
+          _ = board.sam.send(source.bringing_back(source.minutes().motions[0].id, meeting))
+        else => {
+          _ = meeting.move(board.complaint(""))
+          conflicted.clear()
+        }
+      }
+
+      names = [("Ann", link.ann_stands_aside), ("Bo", link.bo_stands_aside)]
+        .filter(it => it.1)
+        .map(it => Text(it.0))
+      for name in names { _ = conflicted.add(name) }
+      change(meeting, it => Proposal {
+        ..board.complaint(names.join(" ")),
+        effect: it.effect,
+        target_id: it.target_id,
+      })
+
+      edit_as(meeting, link.editing)
+      for (name, reader) in [("Ann", board.ann), ("Bo", board.bo)] {
+        expect (meeting.titles_for(reader) == [none]) == conflicted.has(name)
+      }
+
+      earlier = meeting
+    }
   })
 }
