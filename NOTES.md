@@ -1,17 +1,14 @@
 # Notes
 
 ## Open questions
-Each has the answer that the app gives today.
-
-- **May someone who stood aside from a closed motion read it once it's brought back?** No, even if they don't stand aside at the new meeting and vote on it. The ticket has it start afresh, but its words are the old motion's, which they may never get. If their conflict is over, the secretary types it as a new motion. The alternative is to let the secretary lift that when editing it.
-- **Does an open motion come back open if a decision with the same title and wording has had that wording withdrawn?** No, it comes back closed, by rule 15. The secretary can untick the box. The alternative is to leave it to the trustee who approves the minutes to notice.
+There are none.
 
 ## Rules that must always hold
 
 ### Who may see and do what
 - **A visitor** reads the register, and nothing else. They never get a review day. Nobody can create their own account.
 - **A trustee** also reads the meetings, the roll, closed business and what's due for review, while their account is linked to a term on the roll that is running. They approve minutes, or send them back.
-- **A trustee who stood aside** from a closed motion never gets its title, words, votes or review day, anywhere. That lasts if they're re-elected, and holds even if they're also a secretary or an admin. It covers that motion when it's brought back, however often, while it's closed business.
+- **A trustee who stood aside** from a closed motion never gets its title, words, votes or review day, anywhere. That lasts if they're re-elected, and holds even if they're also a secretary or an admin. It covers each copy that the app makes, by bringing the motion back or starting from its wording, however often and however the copy is edited, while that's closed business.
 - **A secretary** reads the whole book, keeps the roll's names and dates, and records meetings. They can't approve minutes, or choose which account is a trustee's.
 - **An admin** can do what a secretary can. Only an admin invites people, withdraws invitations, gives out roles, disables or enables accounts, and links or unlinks them, which includes removing a term that has one.
 
@@ -64,7 +61,10 @@ Each has the answer that the app gives today.
 - A secretary or an admin can bring back a motion that had no quorum, from minutes at any stage, to a draft with a later date, at a time that they choose. If there's no such draft, they're told to add the meeting first. One who stood aside from a closed motion can't bring it back.
 - The new motion has the old one's title, wording, majority, effect, earlier decision and days, and is closed business or a one-off if that is. A first day before the new meeting's date is left blank. It's uncounted, and nobody stands aside from it until the secretary records that. Whatever would refuse it if it were typed there refuses it, and nothing is added.
 - It's then edited, counted or removed like any other. Changing or removing either motion leaves the other alone, and a motion may be brought back more than once.
-- Whoever a closed motion was kept from when it was brought back counts as having stood aside from the new one for what they may read, change and approve, but not for its quorum or its votes. The minutes say that it's kept from them, and their term can't be removed from the roll.
+- An open motion comes back closed if a decision with the same title and wording has had that wording withdrawn. The secretary can untick the box.
+- Whoever a closed motion was kept from when it was copied counts as having stood aside from the copy for what they may read, change and approve, but not for its quorum or its votes. They're told that it's kept from them, and only that they stood aside if they did so from the copy itself. Their term can't be removed from the roll.
+- That holds even if they vote on the copy, and no edit lifts it. If their conflict is over, the secretary types a new motion, which is separate.
+- A motion that starts from closed wording is kept from whoever the original was kept from when the button was pressed, or is when the form is saved. A copy's form names them, and warns if its box for closed business is unticked. A copy of open wording is kept from nobody, even if it's then closed.
 - Every trustee reads the notes, and the reasons for sending minutes back, even one who stood aside from closed business in them. Both forms say so.
 - Visitors see a closed decision's number, its date, its first and last days, whether it's a one-off, and which decisions it ended or was ended by.
 - Notes, the names of those present and the titles of meetings are never shown to visitors.

@@ -21,8 +21,8 @@ pub data Motion {
   timing: Timing = Timing {},
   review_day: Date? = none,
 
-  // Those who stood aside from it as closed business before it was brought back. This doesn't
-  // affect who can vote, and their terms may have ended.
+  // Those whom closed business was kept from when this was brought back from it, or started from
+  // its wording. This doesn't affect who can vote, and their terms may have ended.
   kept_from: List<Text> = [],
 }
 
@@ -36,7 +36,7 @@ pub fn Event.trustee_id(self) -> Text? {
   }
 }
 
-// Who stood aside from it, at this meeting or before it was brought back.
+// Who stood aside from it, or from closed business that it's a copy of.
 pub fn Motion.conflicted(self) -> List<Text> { @stood_aside + @kept_from }
 
 pub fn Event.conflicted(self) -> List<Text> {

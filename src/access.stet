@@ -5,6 +5,7 @@ import time { Date }
 import server/backend { Staff, Tx, User }
 import server/members { Members }
 import server/private_rows { Private }
+import ../share/proceedings { Motion }
 import ./board_time
 import ./book { Audience, Decision, Meeting, Trustee, Wording, person_key }
 import ./roles { Role }
@@ -94,7 +95,12 @@ pub fn review_refusal(
   conflicted = conflicted_accounts(db, id, minutes)
   free = able.filter(account_id => not conflicted.has(account_id))
   if conflicted.has(reader.id) and not free.is_empty() {
-    return "You stood aside from closed business in these minutes, so another trustee has to approve them."
+    if minutes.motions()
+        .any(it => is_closed(db, id, it.id) and stood_aside(db, reader, it.motion)) {
+      return "You stood aside from closed business in these minutes, so another trustee has to approve them."
+    }
+
+    return "Closed business in these minutes is kept from you, so another trustee has to approve them."
   }
 
   // If none of those who are left was there, any of them will do.
@@ -220,6 +226,37 @@ pub fn is_hidden(db: State, reader: Insider, meeting_id: Str, motion_id: Str) ->
     }) == true
 }
 
+// The terms of those whom a motion is hidden from. A copy of its words has to be kept from them
+// too.
+pub fn kept_from(db: State, meeting_id: Str, motion_id: Str) -> List<Text> {
+  claim result == saved_kept_from(db, meeting_id, motion_id)
+  claim every account_id: Text {
+    must_hide(db, account_id, meeting_id, motion_id)
+      == any trustee_id in result { is_their_term(db, account_id, trustee_id) }
+  }
+
+  if not is_closed(db, meeting_id, motion_id) { return [] }
+  db.meetings.read(meeting_id, meeting => {
+    meeting.entries.filter(entry => entry.id == motion_id).flat_map(it => it.event.conflicted())
+  }) else []
+}
+
+// A copy can be hidden from someone who didn't stand aside from it, and who mustn't be told so.
+pub fn stood_aside(db: State, reader: Insider, motion: Motion) -> Bool {
+  holders_of(db, motion.stood_aside).has(reader.id)
+}
+
+// For a secretary or an admin from whom this motion is hidden.
+pub fn left_to_another(db: State, reader: Insider, motion: Motion, task: Str) -> calls.CallError {
+  reason: Str = if stood_aside(db, reader, motion) {
+    "You stood aside from that motion"
+  } else {
+    "That motion is kept from you"
+  }
+
+  calls.forbidden("{reason}, so another secretary or an admin has to {task}.")
+}
+
 // Gives none if it's hidden from this reader.
 pub fn review_day(db: State, reader: Insider, meeting_id: Str, motion_id: Str) -> Date? {
   claim result
@@ -249,9 +286,13 @@ pub fn check_may_postpone(db: State, reader: Insider, id: Str, minutes: Meeting)
     :motion(motion) = entry.event else continue
     if motion.review_day is none or motion.timing.first_day is not none { continue }
     if is_hidden(db, reader, id, entry.id) {
-      fail calls.forbidden(
-        "You stood aside from a motion whose days limit this meeting's date, so another secretary or an admin has to move it later."
-      )
+      reason: Str = if stood_aside(db, reader, motion) {
+        "You stood aside from a motion whose days limit this meeting's date"
+      } else {
+        "A motion that's kept from you limits this meeting's date"
+      }
+
+      fail calls.forbidden("{reason}, so another secretary or an admin has to move it later.")
     }
   }
 }
@@ -296,12 +337,18 @@ pub spec fn saved_review_day(db: State, meeting_id: Text, motion_id: Text) -> Da
   if entry.event is :motion(motion) { motion.review_day } else { none }
 }
 
+pub spec fn saved_kept_from(db: State, meeting_id: Text, motion_id: Text) -> [Text] {
+  meeting = db.meetings.row(meeting_id) else return []
+  if not is_saved_closed(db, meeting_id, motion_id) { return [] }
+  meeting.entries.filter(entry => entry.id == motion_id).flat_map(it => it.event.conflicted())
+}
+
 pub spec fn is_saved_closed(db: State, meeting_id: Text, entry_id: Text) -> Bool {
   db.wordings.row((meeting_id, entry_id))?.owner != "public"
 }
 
 // Whether this is a closed motion that the account's owner stood aside from, in any of their terms,
-// whether at this meeting or before it was brought back.
+// or a closed copy of one.
 pub spec fn must_hide(db: State, account_id: Text, meeting_id: Text, motion_id: Text) -> Bool {
   meeting = db.meetings.row(meeting_id) else return false
   is_saved_closed(db, meeting_id, motion_id) and any entry in meeting.entries {

@@ -479,7 +479,7 @@ test "the minutes say that closed business is still kept from someone" with test
       expect tab.texts(css(".motion h3")) == [title]
       expect tab.texts(css(".motion dt"))[..2] == ["Could vote", "Kept from"]
       expect tab.texts(css(".motion dd"))[..2]
-        == ["4: Ann, Bo, Cy and Di", "Whoever stood aside from it before it was brought back"]
+        == ["4: Ann, Bo, Cy and Di", "Whoever stood aside from a motion that its wording came from"]
     }
   })
 }

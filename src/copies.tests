@@ -1,12 +1,15 @@
 // Motions that start from an earlier one's wording.
-import calls { Edit }
+import calls { Edit, Seen }
 import test_tabs { BrowserTab, css }
 import server/scenarios { anonymous }
 import ../share/calendar { day_text }
 import ../share/voting { Tally }
-import ./board { Board, Sitting, closed_box }
+import ./approval { re_elect }
+import ./board { Board, Sitting, closed_box, dated, proposed }
 import ./main { play }
+import ./meetings
 import ./motions { Proposal }
+import ./people { id_of }
 import ./register
 import ./succession { start_replacing }
 
@@ -105,6 +108,92 @@ test "Bo is told that a motion which was brought back is kept from him" {
     id = january.move(Proposal { ..board.complaint("Bo"), tally: Tally(none) })
     _ = board.sam.send(january.bringing_back(id, february))
     check_bo_is_told(february)
+  })
+}
+
+test "an edit that starts from closed wording is kept from its subject, and its form says so" {
+  play(() => {
+    board = with_complaint()
+    february = board.meet("2027-02-15")
+    february.arrive("18:00", "Ann Cy Di")
+    _ = february.move(proposed("18:30", "Maps", 3))
+
+    // The term in which he stood aside has ended by this meeting.
+    re_elect("Bo", board.ids_of("Bo")[0])
+    tab = february.open_as(board.sam)
+    tab.click("Edit Maps")
+    tab.type("Effect", "Replaces an earlier decision")
+    tab.type("Earlier decision", "Com")
+    tab.click(css("[role=option]", text: "Decision 1: Complaint"))
+    tab.type("Wording", "")
+    tab.click("Start from its wording")
+    tab.click("Save")
+    expect february.titles_for(board.bo) == [none]
+
+    tab.click("Edit Complaint")
+    expect warnings(tab) == ["Its wording came from closed business, so it'll be kept from Bo."]
+    tab.click(closed_box)
+    expect warnings(tab) == [
+      "Its wording came from closed business, but it won't be kept from Bo unless that box is ticked.",
+    ]
+  })
+}
+
+test "a copy is kept from the right people, whatever becomes of the original while it's typed" {
+  play(() => {
+    january = Board().sit_in_january()
+    january.leave("18:20", "Ann")
+    january.arrive("18:20", "Ed")
+    _ = january.move(january.board.complaint("Bo"))
+    Board { sam, ann, bo, .. } = january.board
+    february = january.board.sit("2027-02-01")
+    tab = february.open_as(sam)
+    start_replacing(tab, "Complaint (4 January 2027, not yet approved)")
+    tab.type("Effect", "Makes a new decision")
+    is_deleted = each(true, false)
+    if is_deleted {
+      sam.send(Server.meetings.remove(january.id, january.seen()))
+    } else {
+      change(january, _ => january.board.complaint("Ann Bo"))
+    }
+
+    tab.click("Save")
+    expect february.titles_for(bo) == [none]
+    expect (february.titles_for(ann) == [none]) == (not is_deleted)
+  })
+}
+
+test "only someone who stood aside from the copy itself is told that they did" {
+  play(() => {
+    board = Board()
+    (january, february) = (board.sit("2027-01-04"), board.sit("2027-02-01"))
+    original = Proposal { ..board.complaint("Bo"), tally: Tally(none) }
+    id = board.sam.send(
+      january.bringing_back(january.move(dated(original, review: "2027-06-01")), february)
+    )
+    stands_aside = each(true, false)
+    if stands_aside {
+      change(february, it => Proposal { ..it, stood_aside: board.ids_of("Bo") })
+    }
+
+    expect february.open_as(board.bo).is_visible(kept_from_you) == (not stands_aside)
+
+    refusal = board.bo.send(Server.approval.refusal(february.id)) else ""
+    board.admin.send(Server.people.set_role(id_of(board.admin, "Bo"), :secretary))
+    replies = [
+      board.bo.post_call(Server.motions.remove(february.id, id, Seen.of(original))),
+      board.bo.post_call(february.bringing_back(id, january)),
+      board.bo.post_call(february.redating("2027-02-02")),
+    ]
+
+    (said, unsaid) = if stands_aside {
+      ("You stood aside", "kept from you")
+    } else {
+      ("kept from you", "stood aside")
+    }
+
+    expect refusal.contains(said) and not refusal.contains(unsaid)
+    expect replies.all(reply => reply.contains(said) and not reply.contains(unsaid))
   })
 }
 

@@ -42,6 +42,9 @@ pub data Minutes {
   obstacles: List<Text>,
   may_record: Bool,
   may_edit: Bool,
+
+  // The copies that are hidden from the reader, though they didn't stand aside from them.
+  kept_from_reader: List<Text>,
 }
 
 export query get(user: User, db: State, now: Now, id: Text) -> Minutes {
@@ -65,7 +68,21 @@ export query get(user: User, db: State, now: Now, id: Text) -> Minutes {
     obstacles: obstacles.find(db, id, meeting, board_time.local(now)),
     may_record: reader.may_record(),
     may_edit: reader.may_record() and is_draft,
+    kept_from_reader: copies_kept_from(db, reader, id, meeting),
   }
+}
+
+fn copies_kept_from(db: State, reader: Insider, id: Text, meeting: Meeting) -> List<Text> {
+  claim every motion_id in result { access.must_hide(db, reader.id, id, motion_id) }
+
+  copies = meeting.entries.filter(entry => {
+    entry.event is :motion(motion)
+      and not motion.kept_from.is_empty()
+      and access.is_hidden(db, reader, id, entry.id)
+      and not access.stood_aside(db, reader, motion)
+  })
+
+  copies.map(entry => copy entry.id)
 }
 
 fn entries_of(db: State, reader: Insider, id: Text, meeting: Meeting) -> List<Entry> {
@@ -160,6 +177,9 @@ pub spec fn is_fair_copy(db: State, reader_id: Text, id: Text, shown: Minutes) -
     and are_its_entries(db, reader_id, id, meeting, shown.entries)
     and shown.obstacles.is_empty()
     and not shown.may_edit
+    and (every motion_id in shown.kept_from_reader {
+      access.must_hide(db, reader_id, id, motion_id)
+    })
     and are_its_motions(db, reader_id, id, meeting, shown.motions)
     and are_its_notes(db, id, meeting, shown.notes)
 }

@@ -25,7 +25,14 @@ pub data Proposal {
   target_id: Text?,
   timing: Timing = Timing {},
   review_day: Date? = none,
+
+  // The motions whose wording this form has copied. Once it's saved, only `Motion.kept_from` is
+  // left.
+  originals: List<Original> = [],
 }
+
+// `kept_from` is as it was when the wording was copied, since a form can outlast the original.
+pub data Original { motion_id: Text, kept_from: List<Text> }
 
 export mutation add(_: Staff, edit db: State, edit tx: Tx, id: Text, proposal: Proposal) -> Text {
   claim if succeeds { is_saved_as_ticked(old db, db, (id, result), proposal) }
@@ -33,7 +40,7 @@ export mutation add(_: Staff, edit db: State, edit tx: Tx, id: Text, proposal: P
   meeting = drafting.draft(db, id)
   drafting.check_room_for(meeting, 1)
   motion_id = tx.new_id()
-  save(edit db, tx, id, meeting, motion_id, proposal, kept_from: [])
+  save(edit db, tx, id, meeting, motion_id, proposal, with_originals(db, [], proposal.originals))
   motion_id
 }
 
@@ -55,7 +62,8 @@ export mutation update(
 
   meeting = drafting.draft(db, id)
   proposal = change.over(saved_proposal(db, access.secretary(staff), id, meeting, motion_id))
-  kept_from = find_motion(meeting, motion_id).motion.kept_from
+  kept_from =
+    with_originals(db, find_motion(meeting, motion_id).motion.kept_from, proposal.originals)
   save(edit db, tx, id, meeting, motion_id, proposal, kept_from)
 
   // A secretary who has just recorded that they stood aside gets back only what they typed.
@@ -112,9 +120,8 @@ export mutation bring_back(
   reader = access.secretary(staff)
   earlier = access.meeting(db, reader, id)
   moved = find_motion(earlier, motion_id)
-  original = proposal_of(db, reader, id, moved) else fail calls.forbidden(
-    "You stood aside from that motion, so another secretary or an admin has to bring it back."
-  )
+  original = proposal_of(db, reader, id, moved)
+    else fail access.left_to_another(db, reader, moved.motion, "bring it back")
 
   if moved.outcome is not :no_quorum {
     fail calls.invalid("Only a motion that had no quorum can be brought back.")
@@ -136,6 +143,16 @@ export mutation bring_back(
   new_id = tx.new_id()
   save(edit db, tx, draft_id, meeting, new_id, proposal, kept_from)
   new_id
+}
+
+// Adds whomever these motions are kept from, or were when their wording was copied.
+fn with_originals(db: State, kept_from: [Text], originals: [Original]) -> List<Text> {
+  as_copied = originals.flat_map(it => it.kept_from.filter(id => db.trustees.has(id)))
+  as_saved = originals.flat_map(original => {
+    db.meetings.all().keys().flat_map(id => access.kept_from(db, id, original.motion_id))
+  })
+
+  Set.of(kept_from + as_copied + as_saved).keys()
 }
 
 // What the secretary would type to put the same motion to a meeting of this date.
@@ -173,9 +190,9 @@ fn saved_proposal(
   meeting: Meeting,
   motion_id: Str,
 ) -> Proposal {
-  proposal_of(db, reader, id, find_motion(meeting, motion_id)) else fail calls.forbidden(
-    "You stood aside from that motion, so another secretary or an admin has to change it."
-  )
+  moved = find_motion(meeting, motion_id)
+  proposal_of(db, reader, id, moved)
+    else fail access.left_to_another(db, reader, moved.motion, "change it")
 }
 
 fn find_motion(meeting: Meeting, motion_id: Str) -> Moved {
@@ -302,6 +319,7 @@ pub spec fn is_as_saved(db: State, id: Str, moved: Moved, shown: Proposal) -> Bo
     target_id,
     timing,
     review_day,
+    originals,
   } = shown
 
   Motion { votes, ends, .. } = moved.motion
@@ -312,4 +330,5 @@ pub spec fn is_as_saved(db: State, id: Str, moved: Moved, shown: Proposal) -> Bo
       == (votes?.in_favour, votes?.against, votes?.abstaining)
     and (effect, target_id) == (ends?.how, ends?.motion_id)
     and (timing, review_day) == (moved.motion.timing, moved.motion.review_day)
+    and originals.is_empty()
 }

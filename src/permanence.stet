@@ -56,7 +56,8 @@ pub fn minutes_read_the_same(
   }
 
   prove identical(first.motions, second.motions)
-  proof_only(identical(second, Minutes { ..first, may_record: second.may_record }))
+  Minutes { may_record, kept_from_reader, .. } = second
+  proof_only(identical(second, Minutes { ..first, may_record, kept_from_reader }))
 }
 
 proof fn motion_reads_the_same(

@@ -66,7 +66,7 @@ export mutation remove(_: Staff, edit db: State, edit tx: Tx, id: Text, seen: Se
 
   if dates_in_minutes(db, id).first() is some(date) { fail needed_on(trustee.term, date) }
 
-  // Without this term, nothing would say whom a motion that was brought back is kept from.
+  // Without this term, nothing would say whom a copy of closed business is kept from.
   for meeting in db.meetings.all().values() {
     if meeting.entries.any(entry => entry.event.conflicted().has(id)) {
       fail calls.invalid(

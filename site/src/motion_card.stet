@@ -28,7 +28,11 @@ pub view MotionCard(meeting: Minutes, motion: MinutedMotion) {
     <article class="motion card stack closed">
       <div class="row"><h3>"Closed business"</h3><OutcomeBadge outcome={motion.outcome}/></div>
       <div class="muted">
-        "You stood aside from this, so its title, wording and votes aren't shown to you."
+        if meeting.kept_from_reader.has(motion.id) {
+          "This is kept from you, so its title, wording and votes aren't shown."
+        } else {
+          "You stood aside from this, so its title, wording and votes aren't shown to you."
+        }
       </div>
       <Particulars meeting={meeting} motion={motion}/>
     </article>
@@ -73,6 +77,7 @@ view FullMotion(meeting: Minutes, motion: MinutedMotion, proposal: Proposal) {
         meeting={meeting}
         motion_id={motion.id}
         proposal={proposal}
+        kept_from={motion.kept_from}
         on.close={@is_editing = false}
       />
     }
@@ -110,7 +115,7 @@ view Particulars(meeting: Minutes, motion: MinutedMotion) {
     }
     if not motion.kept_from.is_empty() and motion.proposal?.is_closed != false {
       <dt>"Kept from"</dt>
-      <dd>"Whoever stood aside from it before it was brought back"</dd>
+      <dd>"Whoever stood aside from a motion that its wording came from"</dd>
     }
     if motion.proposal is some(proposal) {
       <dt>"Needed"</dt>

@@ -1,8 +1,10 @@
 // The forms that record a motion and change one.
 import drafts
 import editing { Draft }
+import locale
 import ../../src/minutes { Minutes }
 import ../../src/motions { Proposal }
+import ../../src/roll
 import ./parts { Field, FormButtons, FormDialog }
 import ./target_fields { TargetFields }
 import ./vote_fields { VoteFields }
@@ -24,7 +26,7 @@ pub view NewMotion(meeting: Minutes, on.close) {
       <div class="motion-fields">
         <div class="stack">
           <TargetFields meeting={meeting} proposal={edit @draft}/>
-          <WordingFields proposal={edit @draft}/>
+          <WordingFields kept_from={[]} proposal={edit @draft}/>
         </div>
         <div class="stack">
           <VoteFields meeting={meeting} motion_id="" proposal={edit @draft}/>
@@ -48,7 +50,13 @@ pub view NewMotion(meeting: Minutes, on.close) {
   </FormDialog>
 }
 
-pub view MotionEditor(meeting: Minutes, motion_id: Text, proposal: Proposal, on.close) {
+pub view MotionEditor(
+  meeting: Minutes,
+  motion_id: Text,
+  proposal: Proposal,
+  kept_from: List<Text>,
+  on.close,
+) {
   var draft = Draft.of(proposal)
 
   <FormDialog title="Edit the motion" on.close={on.close()}>
@@ -63,7 +71,7 @@ pub view MotionEditor(meeting: Minutes, motion_id: Text, proposal: Proposal, on.
       <div class="motion-fields">
         <div class="stack">
           <TargetFields meeting={meeting} proposal={edit @draft}/>
-          <WordingFields proposal={edit @draft}/>
+          <WordingFields kept_from={kept_from} proposal={edit @draft}/>
         </div>
         <div class="stack">
           <VoteFields meeting={meeting} motion_id={motion_id} proposal={edit @draft}/>
@@ -75,7 +83,11 @@ pub view MotionEditor(meeting: Minutes, motion_id: Text, proposal: Proposal, on.
   </FormDialog>
 }
 
-view WordingFields(edit proposal: Draft<Proposal>) {
+// `kept_from` has those whom the saved motion is already kept from.
+view WordingFields(kept_from: List<Text>, edit proposal: Draft<Proposal>) {
+  live trustee_ids =
+    kept_from + (@proposal.originals.value() else []).flat_map(it => copy it.kept_from)
+
   <Field label="Title" value={edit @proposal.title} required autocomplete="off"/>
   <div>
     <label>
@@ -86,6 +98,26 @@ view WordingFields(edit proposal: Draft<Proposal>) {
     <input type="checkbox" checked={edit @proposal.is_closed}/>
     "Closed business: keep the title and wording from visitors, and from anyone who stood aside"
   </label>
+  if not @trustee_ids.is_empty() {
+    <KeptFrom trustee_ids={@trustee_ids} is_closed={@proposal.is_closed.value() == true}/>
+  }
+}
+
+// Their terms may have ended, so the names come from the whole roll.
+view KeptFrom(trustee_ids: List<Text>, is_closed: Bool) {
+  live everyone = Server.roll.list()
+
+  listed = @everyone else return
+  terms = listed.trustees.filter(it => trustee_ids.has(it.id))
+  names = locale.list(Set.of(terms.map(it => Text(it.details.term.name))).keys().sorted())
+
+  <p class="kept-from alert" class.warning={not is_closed} role="status">
+    if is_closed {
+      "Its wording came from closed business, so it'll be kept from {names}."
+    } else {
+      "Its wording came from closed business, but it won't be kept from {names} unless that box is ticked."
+    }
+  </p>
 }
 
 view DayFields(edit proposal: Draft<Proposal>) {

@@ -5,7 +5,7 @@ import widgets/combobox { Option }
 import ../../share/calendar { day_text }
 import ../../share/proceedings { Effect }
 import ../../src/minutes { Minutes }
-import ../../src/motions { Proposal }
+import ../../src/motions { Original, Proposal }
 import ../../src/succession { Target }
 
 pub fn target_label(target: Target) -> Text {
@@ -60,6 +60,10 @@ view CopyWording(target: Target, edit proposal: Draft<Proposal>) {
     wording = target.wording else return
     @proposal.title.set(wording.title)
     @proposal.text.set(wording.text)
+    @proposal.originals.push(Draft.of(Original {
+      motion_id: target.motion_id,
+      kept_from: target.kept_from,
+    }))
 
     // A copy of closed or withdrawn wording mustn't be published by an oversight.
     if target.is_closed { @proposal.is_closed.set(true) }
