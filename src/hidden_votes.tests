@@ -1,0 +1,134 @@
+// What a secretary or an admin may do to a draft that has a motion hidden from them.
+import calls { Edit, ExportCall, Seen }
+import test_tabs { BrowserTab, css }
+import server/scenarios
+import ../share/proceedings { clock }
+import ../share/stays { Stay }
+import ../share/voting { Quorum, Tally }
+import ./attendance { Attendance, Recount }
+import ./board { Board, Sitting }
+import ./book { Heading }
+import ./main { play }
+import ./meetings
+import ./motions { Proposal }
+import ./people { id_of, invited }
+import ./roll { since_2020 }
+import ./minutes
+
+with scenarios
+
+const refusal = "That changes who could vote on a motion that's hidden from you, or its outcome, so another secretary or an admin has to do it."
+
+const deletion_refusal = "These minutes have a motion that's hidden from you, so another secretary or an admin has to delete them."
+
+// Sam is a trustee too, and has come with Ann, Bo and Cy.
+fn sam_attends() -> Sitting {
+  var board = Board()
+  board.ids["Sam"] =
+    board.admin.send(Server.roll.add(since_2020("Sam", none, id_of(board.admin, "Sam"))))
+  meeting = board.meet("2027-01-04")
+  meeting.arrive("18:00", "Ann Bo Cy Sam")
+  meeting
+}
+
+fn complaint_about_sam() -> Sitting {
+  meeting = sam_attends()
+  _ = meeting.board.admin.send(Server.motions.add(meeting.id, meeting.board.complaint("Sam")))
+  meeting
+}
+
+fn check_carried(meeting: Sitting) {
+  motion = copy meeting.board.ann.send(Server.minutes.get(meeting.id)).motions[0]
+  expect motion.outcome is :carried and motion.voters == Set.of(meeting.board.ids_of("Ann Bo Cy"))
+  expect motion.proposal?.tally == Tally { in_favour: 3, against: 0, abstaining: 0 }
+}
+
+fn arriving(meeting: Sitting, name: Str, at: Str, recount: Recount) -> ExportCall<Attendance> {
+  id = copy meeting.board.ids_of(name)[0]
+  was = Attendance { stays: stays.of(meeting.minutes().entries, id) }
+  now = Attendance { stays: [Stay { id: "new", arrived: clock(at), left: none }] }
+  Server.attendance.correct(meeting.id, id, recount, Edit.of(was, now))
+}
+
+fn requiring(meeting: Sitting, quorum: Quorum) -> ExportCall<Heading> {
+  heading = meeting.minutes().heading
+  Server.meetings.update(meeting.id, Edit.of(heading, Heading { ..heading, quorum }))
+}
+
+fn deletion(meeting: Sitting) -> ExportCall<()> {
+  Server.meetings.remove(meeting.id, meeting.seen())
+}
+
+test "a secretary can't overturn a complaint about himself, though an admin can correct it" {
+  play(() => {
+    meeting = complaint_about_sam()
+    Board { admin, sam, .. } = meeting.board
+    agreed = Recount.agreed(meeting.minutes().revision)
+    for recount in [agreed, :not_agreed] {
+      expect sam.send(meeting.movement("18:20", "Cy", :left, recount)) fails e
+        and e.message == refusal
+      expect sam.send(arriving(meeting, "Cy", "18:40", recount)) fails e and e.message == refusal
+      expect sam.send(meeting.movement("18:10", "Di", :arrived, recount)) fails e
+        and e.message == refusal
+    }
+
+    expect sam.send(deletion(meeting)) fails e and e.message == deletion_refusal
+    check_carried(meeting)
+    if each(true, false) {
+      meeting.leave("18:45", "Cy")
+      meeting.submit()
+      check_carried(meeting)
+    } else {
+      admin.send(meeting.movement("18:20", "Cy", :left, agreed))
+      expect meeting.outcomes() == [:no_quorum]
+    }
+  })
+}
+
+test "as an admin he can't raise its quorum, and only deletes it if nobody else could" {
+  play(() => {
+    meeting = complaint_about_sam()
+    Board { admin, sam, .. } = meeting.board
+    admin.send(Server.people.set_role(id_of(admin, "Sam"), :admin))
+    expect sam.send(requiring(meeting, 4)) fails e and e.message == refusal
+    _ = sam.send(requiring(meeting, 2))
+    check_carried(meeting)
+
+    expect sam.send(deletion(meeting)) fails e and e.message == deletion_refusal
+    sam.send(Server.people.set_disabled(id_of(sam, "admin"), true))
+    sam.send(deletion(meeting))
+    expect sam.send(Server.meetings.list()).meetings.is_empty()
+  })
+}
+
+test "the page tells him that another has to do it, and doesn't offer to clear the votes"
+    with test_tabs {
+  play(() => {
+    meeting = complaint_about_sam()
+    (tab, choice) = (meeting.open_as(meeting.board.sam), each(0..4))
+    match choice {
+      0 => {
+        tab.type("Arriving or leaving at", "18:20")
+        tab.click("Mark out Cy")
+      }
+      1 => {
+        tab.click("Correct the times of Cy")
+        tab.type("Arrival 1", "18:40")
+        tab.click("Save")
+      }
+      2 => {
+        tab.type("Arriving or leaving at", "18:10")
+        tab.click("Mark in Di")
+      }
+      else => {
+        tab.click("More")
+        tab.click("Delete the meeting")
+        tab.click("Delete")
+      }
+    }
+
+    expect tab.screen().contains(if choice == 3 { deletion_refusal } else { refusal })
+    expect not tab.is_visible("Clear those votes")
+    check_carried(meeting)
+  })
+}
