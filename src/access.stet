@@ -273,6 +273,12 @@ pub fn review_day(db: State, reader: Insider, meeting_id: Str, motion_id: Str) -
   if is_hidden(db, reader, meeting_id, motion_id) { none } else { day }
 }
 
+// Whether saving these minutes would alter the vote on a motion that's hidden from this account.
+pub fn alters_hidden(db: State, account_id: Text, id: Str, changed: Meeting) -> Bool {
+  altered = db.meetings.read(id, saved => saved.altered_by(changed)) else []
+  altered.any(motion_id => holders_of(db, kept_from(db, id, motion_id)).has(account_id))
+}
+
 // If a motion has no first day, its meeting can be moved as far as its review day. So someone from
 // whom that day is hidden could find it by trying dates.
 pub fn check_may_postpone(db: State, reader: Insider, id: Str, minutes: Meeting) {
@@ -360,7 +366,7 @@ pub spec fn must_hide(db: State, account_id: Text, meeting_id: Text, motion_id: 
   }
 }
 
-spec fn has_conflict(db: State, account_id: Text, meeting_id: Text) -> Bool {
+pub spec fn has_conflict(db: State, account_id: Text, meeting_id: Text) -> Bool {
   any motion_id: Text { must_hide(db, account_id, meeting_id, motion_id) }
 }
 

@@ -99,6 +99,21 @@ spec fn is_true_of(meeting: Meeting, moved: Moved) -> Bool {
       == voting.outcome(voters.size, meeting.heading.quorum, motion.majority, motion.votes)
 }
 
+// The ids of the motions that the `later` minutes lack, or give other voters, votes or outcome.
+pub fn Meeting.altered_by(self, later: Meeting) -> List<Text> {
+  if @entries == later.entries and @heading.quorum == later.heading.quorum { return [] }
+  after = later.motions()
+  altered = @motions().filter(moved => not after.any(other => is_same_vote(moved, other)))
+  altered.map(moved => copy moved.id)
+}
+
+fn is_same_vote(first: Moved, second: Moved) -> Bool {
+  first.id == second.id
+    and first.voters == second.voters
+    and first.motion.votes == second.motion.votes
+    and first.outcome == second.outcome
+}
+
 // The ids of the trustees who were there for any of the meeting.
 pub fn Meeting.attendees(self) -> Set<Text> {
   Set.of(@entries.filter_map(entry => entry.event.trustee_id()))

@@ -1,10 +1,10 @@
 // What a secretary or an admin may do to a draft that has a motion hidden from them.
 import calls { Edit, ExportCall, Seen }
 import test_tabs { BrowserTab, css }
-import server/scenarios
+import server/scenarios { Reply, TestClient }
 import ../share/proceedings { clock }
 import ../share/stays { Stay }
-import ../share/voting { Quorum, Tally }
+import ../share/voting { Outcome, Quorum, Tally }
 import ./attendance { Attendance, Recount }
 import ./board { Board, Sitting }
 import ./book { Heading }
@@ -13,7 +13,7 @@ import ./meetings
 import ./motions { Proposal }
 import ./people { id_of, invited }
 import ./roll { since_2020 }
-import ./minutes
+import ./minutes { Minutes }
 
 with scenarios
 
@@ -130,5 +130,111 @@ test "the page tells him that another has to do it, and doesn't offer to clear t
     expect tab.screen().contains(if choice == 3 { deletion_refusal } else { refusal })
     expect not tab.is_visible("Clear those votes")
     check_carried(meeting)
+  })
+}
+
+// ## Any change
+
+type Name = ann | cy | di | sam
+type Time = early | in_its_minute | late
+
+type Change = marks(Name, Time) | moves_arrival(Name, Time) | sets_quorum(Figure)
+
+type Figure = Int where 1 <= it <= 5
+
+table Name.text(self) -> Str {
+  :ann => "Ann"
+  :cy  => "Cy"
+  :di  => "Di"
+  :sam => "Sam"
+}
+
+table Time.text(self) -> Str {
+  :early         => "18:10"
+  :in_its_minute => "18:30"
+  :late          => "18:45"
+}
+
+fn attempt(meeting: Sitting, client: TestClient, change: Change) -> Reply {
+  Minutes { revision, entries, .. } = meeting.minutes()
+  match change {
+    :marks(name, at) => {
+      is_in = proceedings.in_room(entries).has(meeting.board.ids_of(name.text())[0])
+      client.post_call(
+        meeting.movement(
+          at.text(),
+          name.text(),
+          if is_in { :left } else { :arrived },
+          :agreed(revision),
+        )
+      )
+    }
+    :moves_arrival(name, at) =>
+      client.post_call(arriving(meeting, name.text(), at.text(), :agreed(revision)))
+    :sets_quorum(quorum) => client.post_call(requiring(meeting, quorum))
+  }
+}
+
+fn vote_as_ann_reads_it(meeting: Sitting) -> (Set<Text>, Tally?, Outcome) {
+  motion = copy meeting.board.ann.send(Server.minutes.get(meeting.id)).motions[0]
+  (motion.voters, motion.proposal?.tally, motion.outcome)
+}
+
+test "a change is left to another exactly when it would alter the hidden vote" (
+  changes: [Change; 6],
+  is_copy: Bool,
+  is_counted: Bool,
+) {
+  set_time_limit(2m)
+  play(() => {
+    meeting = sam_attends()
+    Board { admin, sam, .. } = meeting.board
+    admin.send(Server.people.set_role(id_of(admin, "Sam"), :admin))
+    complaint = meeting.board.complaint("Sam")
+    uncounted = Proposal { ..complaint, tally: Tally(none) }
+    if is_copy {
+      thin = meeting.board.meet("2027-01-01")
+      _ = admin.send(thin.bringing_back(thin.move(uncounted), meeting))
+    } else {
+      _ = meeting.move(if is_counted { complaint } else { uncounted })
+    }
+
+    for change in changes {
+      (minutes, vote) = (meeting.minutes(), vote_as_ann_reads_it(meeting))
+      reply = attempt(meeting, sam, change)
+      expect vote_as_ann_reads_it(meeting) == vote
+      if reply.status() == 200 { continue }
+
+      // Whatever else he's refused, the admin is refused too.
+      expect meeting.minutes() == minutes and reply.status() is 400 | 403
+      expect attempt(meeting, admin, change).status()
+        == if reply.status() == 403 { 200 } else { 400 }
+      expect (vote_as_ann_reads_it(meeting) != vote) == (reply.status() == 403)
+    }
+  })
+}
+
+// Where another secretary or admin stands towards a draft.
+type Colleague = free | disabled | has_a_motion_hidden | stood_aside_in_the_open
+
+test "he may delete the draft exactly when no enabled secretary or admin reads all of it" {
+  set_time_limit(2m)
+  play(() => {
+    meeting = complaint_about_sam()
+    Board { admin, sam, .. } = meeting.board
+    admin.send(Server.people.set_role(id_of(admin, "Sam"), :admin))
+    sam.send(Server.people.set_disabled(id_of(sam, "admin"), true))
+    (bo, colleague) = (id_of(sam, "Bo"), each(Colleague.all))
+    sam.send(Server.people.set_role(bo, each(:secretary, :admin)))
+    theirs = meeting.board.complaint("Bo")
+    match colleague {
+      :free => {}
+      :disabled => sam.send(Server.people.set_disabled(bo, true))
+      :has_a_motion_hidden => _ = meeting.move(theirs)
+      :stood_aside_in_the_open => _ = meeting.move(Proposal { ..theirs, is_closed: false })
+    }
+
+    expect sam.post_call(deletion(meeting)).status()
+      == if colleague is :disabled | :has_a_motion_hidden { 200 } else { 403 }
   })
 }

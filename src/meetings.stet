@@ -89,7 +89,16 @@ export mutation update(
   heading
 }
 
-export mutation remove(_: Staff, edit db: State, id: Text, revision: Seen<Int>) {
+export mutation remove(_: Staff, edit db: State, edit tx: Tx, id: Text, revision: Seen<Int>) {
+  // Nobody deletes a motion that's hidden from them, unless nobody else is in a better position.
+  claim if succeeds and access.has_conflict(old db, tx.user_id, id) {
+    every account in tx.members.list().items {
+      account.disabled
+        or not access.may_record(account.role)
+        or access.has_conflict(old db, account.id, id)
+    }
+  }
+
   meeting = drafting.draft(db, id)
   revision.check_unchanged(meeting.revision)
   for entry in meeting.entries { db.wordings.remove((id, entry.id)) }

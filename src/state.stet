@@ -8,6 +8,7 @@ import server/store
 import ../share/proceedings
 import ../share/terms { PersonName }
 import ../share/voting { Quorum }
+import ./access
 import ./board_time
 import ./book { Decision, Meeting, Trustee, Withdrawal, Wording, person_key }
 import ./days
@@ -127,6 +128,15 @@ pub State is saved_state.Stored {
     kept_still =
       tx.keeps_rule("only draft minutes change", meetings_hold_still and wordings_hold_still)
     proved require kept_still
+
+    // meetings.remove claims who may delete such a motion along with its draft.
+    spare_hidden = meetings.all_changes(before.meetings, (id, _, now) => {
+      not access.alters_hidden(before, tx.user_id, id, now else return true)
+    })
+
+    kept_hidden =
+      tx.keeps_rule("nobody alters the vote on a motion that's hidden from them", spare_hidden)
+    proved require kept_hidden
 
     // Deleting a draft takes its list of authors with it.
     keep_their_authors = meetings.all_changes(before.meetings, (_, was, now) => {

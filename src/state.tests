@@ -138,6 +138,45 @@ test "votes add up to the trustees who could vote" {
   ) == "votes add up to the trustees who could vote"
 }
 
+test "nobody alters the vote on a motion that's hidden from them" {
+  var before = with_ann_present()
+  for name in ["al", "cy"] {
+    before.trustees.put(name, Trustee { term: since_2020(name).term, account_id: name })
+  }
+
+  add_motion(edit before, "pay", 1)
+  (is_closed, user_id, choice) = (each(true, false), each("al", "cy"), each(0..6))
+  if is_closed {
+    before.wordings.put(("feb", "pay"), Private("board", Wording { title: "A", text: "B" }))
+  }
+
+  _ = before.meetings.update("feb", meeting => {
+    meeting.authors = ["al", "cy"]
+    if edit meeting.entries[1].event is :motion(motion) { motion.stood_aside = ["al"] }
+  })
+
+  broken = broken_rule(before, user_id, :admin, db => {
+    _ = db.meetings.update("feb", meeting => match choice {
+      0 => meeting.heading.title = "Renamed"
+      1 => meeting.heading.quorum = 2
+      2 => meeting.entries[0].event = :arrival("cy")
+      3 => meeting.entries.truncate(1)
+      4 => if edit meeting.entries[1].event is :motion(motion) { motion.votes = none }
+      else => if edit meeting.entries[1].event is :motion(motion) {
+        motion.votes = Votes { in_favour: 0, against: 1, abstaining: 0 }
+      }
+    })
+  })
+
+  is_allowed = choice == 0 or user_id == "cy" or not is_closed
+  expect broken
+    == if is_allowed {
+      none
+    } else {
+      some("nobody alters the vote on a motion that's hidden from them")
+    }
+}
+
 fn set_first_day(edit db: State, first_day: Str) {
   _ = db.meetings.update("feb", meeting => {
     if edit meeting.entries[1].event is :motion(motion) { motion.timing.first_day = day(first_day) }
