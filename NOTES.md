@@ -34,6 +34,7 @@ There are none.
 19. Whichever day is chosen, nobody gets wording or a review day that's kept from them today.
 20. Bringing a motion back never changes the minutes that it came from.
 21. A motion that's brought back becomes a decision only by a new vote, with a quorum, in approved minutes.
+22. Nobody changes the votes or the outcome of a motion that's hidden from them, or who could vote on it. They delete its draft only if every enabled secretary and admin has a motion hidden from them there.
 
 ### What's in force
 - A decision is in force from its first day through its last, by the clock in London. A blank first day means the meeting's date. One-offs and cancellations are never in force.
@@ -45,7 +46,7 @@ There are none.
 - A term includes its first and last days. Days begin by the clock in London (share/calendar.stet).
 - Two terms with the same name can't overlap, whatever its case, spacing or invisible marks, and an account is linked to one term at most.
 - Terms with the same name are taken to be one person's. Someone who is re-elected can approve the minutes of their earlier term, once an admin has moved their account to the new one.
-- The secretary may change a draft's date, or delete a draft and record it again, even if that puts the meeting under another of the book's quorums. A date that would put any motion's days out of order is refused, even a motion that failed.
+- The secretary may change a draft's date, or delete a draft that rule 22 allows and record it again, even if that puts the meeting under another of the book's quorums. A date that would put any motion's days out of order is refused, even a motion that failed.
 - A secretary or an admin who stood aside from a closed motion that has a review day and no first day can't move its meeting to a later date, since trying dates would tell them the review day. Another has to move it, and they learn only that there is such a day.
 - No meeting can be added until the board has a quorum. Changing that leaves existing meetings alone, and those that an earlier release saved keep their figures.
 - A motion needs more votes for than against, or two thirds of the votes cast if the secretary says so. Those who abstain count towards the quorum, but not towards the majority.
@@ -58,6 +59,7 @@ There are none.
 - What someone stood aside from stays hidden from their account if it's moved to a term with another name, or if either term is renamed. A term counts as its last account's until an admin links another to it.
 - Whoever stood aside from closed business sees in the minutes its time, its outcome, its number, its first and last days, whether it's a one-off, who could vote and who stood aside, but not which decision it refers to. In the register they see what a visitor does. Standing aside from an open motion hides nothing.
 - A secretary or an admin who stood aside from a closed motion can record it, but another has to edit or remove it. If all of them stood aside, its meeting has to be deleted and recorded again.
+- A change of attendance or quorum that rule 22 refuses says that another secretary or an admin has to do it, and never offers to clear the votes. That holds before the motion is counted too. A secretary or an admin who hasn't accepted their invitation yet counts as enabled.
 - A secretary or an admin can bring back a motion that had no quorum, from minutes at any stage, to a draft with a later date, at a time that they choose. If there's no such draft, they're told to add the meeting first. One who stood aside from a closed motion can't bring it back.
 - The new motion has the old one's title, wording, majority, effect, earlier decision and days, and is closed business or a one-off if that is. A first day before the new meeting's date is left blank. It's uncounted, and nobody stands aside from it until the secretary records that. Whatever would refuse it if it were typed there refuses it, and nothing is added.
 - It's then edited, counted or removed like any other. Changing or removing either motion leaves the other alone, and a motion may be brought back more than once.

@@ -279,6 +279,27 @@ pub fn alters_hidden(db: State, account_id: Text, id: Str, changed: Meeting) -> 
   altered.any(motion_id => holders_of(db, kept_from(db, id, motion_id)).has(account_id))
 }
 
+pub fn check_may_save(db: State, account_id: Text, id: Str, changed: Meeting) {
+  if alters_hidden(db, account_id, id, changed) {
+    fail calls.forbidden(
+      "That changes who could vote on a motion that's hidden from you, or its outcome, so another secretary or an admin has to do it."
+    )
+  }
+}
+
+// If every secretary and admin has a motion hidden from them, deleting the draft may be the only
+// way to correct it.
+pub fn check_may_delete(db: State, tx: Tx, id: Str, minutes: Meeting) {
+  conflicted = conflicted_accounts(db, id, minutes)
+  if not conflicted.has(tx.user_id) { return }
+  staff = tx.members.list().items.filter(it => may_record(it.role) and not it.disabled)
+  if staff.any(account => not conflicted.has(account.id)) {
+    fail calls.forbidden(
+      "These minutes have a motion that's hidden from you, so another secretary or an admin has to delete them."
+    )
+  }
+}
+
 // If a motion has no first day, its meeting can be moved as far as its review day. So someone from
 // whom that day is hidden could find it by trying dates.
 pub fn check_may_postpone(db: State, reader: Insider, id: Str, minutes: Meeting) {

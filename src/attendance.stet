@@ -5,6 +5,7 @@ import server/backend { Staff, Tx }
 import ../share/calendar { clock_text }
 import ../share/proceedings { Entry, Event }
 import ../share/stays { Stay }
+import ./access
 import ./book { Meeting }
 import ./drafting
 import ./state { State }
@@ -63,7 +64,10 @@ export mutation correct(
 }
 
 fn save(edit db: State, tx: Tx, id: Str, take meeting: Meeting, recount: Recount) {
+  // Nobody is asked to clear votes for a change that would then be refused.
   drafting.check_attendance(db, meeting)
+  access.check_may_save(db, tx.user_id, id, meeting)
+
   positions = proceedings.miscounted(meeting.entries)
   if not positions.is_empty() and recount != :agreed(meeting.revision) {
     times = positions.map(position => clock_text(meeting.entries[position].at)).join(", ")

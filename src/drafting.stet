@@ -4,6 +4,7 @@ import server/backend { Tx }
 import server/private_rows { Private }
 import ../share/calendar { clock_text, day_text }
 import ../share/proceedings { Entry }
+import ./access
 import ./book { Audience, Meeting, Wording }
 import ./days
 import ./state { State }
@@ -24,6 +25,7 @@ pub fn draft(db: State, id: Str) -> Meeting {
 
 pub fn save(edit db: State, tx: Tx, id: Str, take meeting: Meeting) {
   check_attendance(db, meeting)
+  access.check_may_save(db, tx.user_id, id, meeting)
   if proceedings.miscounted(meeting.entries).first() is some(position) {
     fail calls.invalid(miscount_text(meeting.entries, position))
   }

@@ -100,6 +100,7 @@ export mutation remove(_: Staff, edit db: State, edit tx: Tx, id: Text, revision
   }
 
   meeting = drafting.draft(db, id)
+  access.check_may_delete(db, tx, id, meeting)
   revision.check_unchanged(meeting.revision)
   for entry in meeting.entries { db.wordings.remove((id, entry.id)) }
   db.meetings.remove(id)
