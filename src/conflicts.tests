@@ -16,7 +16,7 @@ import ./minutes
 import ./motions { Proposal }
 import ./people { id_of, invited }
 import ./register
-import ./roll { Details, day, seated, since_2020 }
+import ./roll { Details, change_term, day, seated, since_2020 }
 
 with scenarios
 
@@ -197,15 +197,6 @@ test "an absent trustee approves before any who stood aside, who then still can'
     titles = ann.send(Server.minutes.get(meeting.id)).motions.map(it => it.proposal?.title)
     expect titles == [none, some("Bo's van")]
   })
-}
-
-fn change_term(client: TestClient, id: Text, name: Str, account_id: Text?) {
-  saved = client.send(Server.roll.list()).trustees.first_where(it => it.id == id)?.details
-    else panic("not on the roll")
-  _ = client.send(Server.roll.update(id, Edit.of(saved, Details {
-    term: Term { ..saved.term, name },
-    account_id,
-  })))
 }
 
 test "closed business stays hidden after a re-election, whatever the two terms are called" {

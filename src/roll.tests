@@ -18,6 +18,15 @@ pub fn seated(name: Str, last_day: Date? = none) -> (TestClient, Text) {
   (trustee, signed_in("admin").send(Server.roll.add(since_2020(name, last_day, account_id))))
 }
 
+pub fn change_term(client: TestClient, id: Text, name: Str, account_id: Text?) {
+  saved = client.send(Server.roll.list()).trustees.first_where(it => it.id == id)?.details
+    else panic("not on the roll")
+  _ = client.send(Server.roll.update(id, Edit.of(saved, Details {
+    term: Term { ..saved.term, name },
+    account_id,
+  })))
+}
+
 test "the secretary adds a trustee, ends their term and removes them" with test_tabs {
   play(() => {
     tab = signed_in("admin").open_tab("/trustees")
