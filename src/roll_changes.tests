@@ -2,6 +2,8 @@
 import calls { Edit, Seen }
 import server/scenarios { TestClient }
 import ../share/terms { Term }
+import ./account { address_of }
+import ./approval { may_review }
 import ./board { Board, Sitting }
 import ./main { play }
 import ./people { id_of, invited }
@@ -76,5 +78,55 @@ test "a secretary can't pass his first term off as someone else's" {
     change_term(cy, meeting.board.ids_of("Cy")[0], "Cyril", none)
     _ = cy.send(Server.roll.update(flo_id, Edit.of(disguised, flo)))
     expect not reads(cy, meeting)
+  })
+}
+
+// Flo's account is linked to Bo's current term by mistake, and then replaced by `right_id`. Bo
+// later stands aside. Only he and Flo have trustees' accounts.
+fn after_a_wrong_link(take board: Board, flos_account: Text, right_id: Text) -> Sitting {
+  [anns_term, bos_term] = board.ids_of("Ann Bo") else panic("there are two")
+  change_term(board.admin, anns_term, "Ann", none)
+  board.ids["Flo"] = board.admin.send(Server.roll.add(since_2020("Flo")))
+  for account_id in [flos_account, right_id] {
+    change_term(board.admin, bos_term, "Bo", account_id)
+  }
+
+  change_term(board.admin, board.ids_of("Flo")[0], "Flo", flos_account)
+  meeting = board.meet("2027-01-04")
+  meeting.arrive("18:00", "Bo Cy Di Flo")
+  _ = meeting.move(board.complaint("Bo"))
+  meeting.submit()
+  meeting
+}
+
+// Bo's term has never had an account.
+fn with_bo_unlinked() -> Board {
+  var board = Board()
+  linked = since_2020("Bo", none, id_of(board.admin, "Bo"))
+  board.admin.send(Server.roll.remove(board.ids_of("Bo")[0], Seen.of(linked)))
+  board.ids["Bo"] = board.admin.send(Server.roll.add(since_2020("Bo")))
+  board
+}
+
+test "a wrong link that has been replaced counts for nothing in the trustee's other term" {
+  play(() => {
+    (board, (flo, flos_account)) = (with_bo_unlinked(), invited("Flo"))
+    term = Term { name: "Bo", first_day: day("2010-01-01"), last_day: day("2012-12-31") }
+    _ = board.admin.send(Server.roll.add(Details { term, account_id: none }))
+    meeting = after_a_wrong_link(board, flos_account, id_of(board.admin, "Bo"))
+    expect meeting.titles_for(flo) == [some("Complaint")] and may_review(meeting, flo)
+    expect meeting.titles_for(board.bo) == [none] and not may_review(meeting, board.bo)
+  })
+}
+
+test "a wrong link doesn't come back when the right account's invitation is withdrawn" {
+  play(() => {
+    (board, (flo, flos_account)) = (with_bo_unlinked(), invited("Flo"))
+    board.admin.send(Server.people.invite("Bo", address_of("Bo-again"), :trustee))
+    invited_id = id_of(board.admin, "Bo-again")
+    meeting = after_a_wrong_link(board, flos_account, invited_id)
+    expect meeting.titles_for(flo) == [some("Complaint")]
+    board.admin.send(Server.people.withdraw(invited_id))
+    expect meeting.titles_for(flo) == [some("Complaint")]
   })
 }
