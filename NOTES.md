@@ -1,14 +1,18 @@
 # Notes
 
 ## Open questions
-There are none.
+Each has the answer that the app gives today.
+
+- **Should an admin be able to say that two terms which once shared a name are different people's?** No. A term that was given another trustee's name by mistake goes on counting as theirs too, so whatever either stood aside from is hidden from both. Nothing tells that slip from a re-elected trustee whose name is changed twice, and a change of name mustn't uncover anything. The alternative is a button for an admin that parts them.
+- **Should a name that's no longer on the roll identify anyone?** No. If "Cy" is renamed "Cy Lee", and a new term is later added as "Cy" with a new account, that's a new person. The alternative hides one trustee's business from another whenever a name has been corrected and then used for someone else.
 
 ## Rules that must always hold
 
 ### Who may see and do what
 - **A visitor** reads the register, and nothing else. They never get a review day. Nobody can create their own account.
 - **A trustee** also reads the meetings, the roll, closed business and what's due for review, while their account is linked to a term on the roll that is running. They approve minutes, or send them back.
-- **A trustee who stood aside** from a closed motion never gets its title, words, votes or review day, anywhere. That lasts if they're re-elected, and holds even if they're also a secretary or an admin. It covers each copy that the app makes, by bringing the motion back or starting from its wording, however often and however the copy is edited, while that's closed business.
+- **A trustee who stood aside** from a closed motion never gets its title, words, votes or review day, anywhere. That lasts if they're re-elected, however their terms are renamed, and holds even if they're also a secretary or an admin. It covers each copy that the app makes, by bringing the motion back or starting from its wording, however often and however the copy is edited, while that's closed business.
+- **A wrong link,** once another account has been linked in its place, hides nothing from its account in any of that trustee's terms, even if the other's invitation is then withdrawn.
 - **A secretary** reads the whole book, keeps the roll's names and dates, and records meetings. They can't approve minutes, or choose which account is a trustee's.
 - **An admin** can do what a secretary can. Only an admin invites people, withdraws invitations, gives out roles, disables or enables accounts, and links or unlinks them, which includes removing a term that has one.
 
@@ -56,7 +60,9 @@ There are none.
 - A meeting has at most 500 entries.
 - A new or edited motion can't be saved while a name is typed under "Stood aside" but not picked. The form says so at that field, and keeps what was typed. "Finish later" keeps only the names that were picked.
 - A motion can be saved before it's counted. A change of attendance that upsets a count is refused, unless the secretary agrees to clear that count.
-- What someone stood aside from stays hidden from their account if it's moved to a term with another name, or if either term is renamed. A term counts as its last account's until an admin links another to it.
+- A term that's added or renamed is taken for whoever has that name on the roll then, as well as for whoever it was before. What was stood aside from in one of a person's terms is hidden from the accounts of them all, whatever they're called later. Who was at a meeting, for approving its minutes, goes by today's names.
+- A term counts as its last account's until an admin links another to it, even if that account is taken off or moved to a term with another name.
+- So does a term that's removed, until an admin links another account to a term of that person's that covers some of its days.
 - Whoever stood aside from closed business sees in the minutes its time, its outcome, its number, its first and last days, whether it's a one-off, who could vote and who stood aside, but not which decision it refers to. In the register they see what a visitor does. Standing aside from an open motion hides nothing.
 - A secretary or an admin who stood aside from a closed motion can record it, but another has to edit or remove it. If all of them stood aside, its meeting has to be deleted and recorded again.
 - A change of attendance or quorum that rule 22 refuses says that another secretary or an admin has to do it, and never offers to clear the votes. That holds before the motion is counted too. A secretary or an admin who hasn't accepted their invitation yet counts as enabled.

@@ -8,6 +8,10 @@ pub data Term { name: PersonName, first_day: Date, last_day: Date? }
 
 pub fn Term.covers(self, day: Date) -> Bool { @first_day <= day and day <= (@last_day else day) }
 
+pub fn Term.overlaps(self, other: Term) -> Bool {
+  @covers(other.first_day) or other.covers(@first_day)
+}
+
 test "a term includes its first day and its last" {
   day = each(9..=13)
   term = Term {

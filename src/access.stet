@@ -7,7 +7,7 @@ import server/members { Members }
 import server/private_rows { Private }
 import ../share/proceedings { Motion }
 import ./board_time
-import ./book { Audience, Decision, Meeting, Trustee, Wording, person_key }
+import ./book { Audience, Decision, Meeting, Trustee, Wording }
 import ./roles { Role }
 import ./state { State }
 
@@ -157,7 +157,10 @@ fn holders_of(db: State, trustee_ids: [Text]) -> List<Text> {
     result.has(account_id) == any id in trustee_ids { is_their_term(db, account_id, id) }
   }
 
-  db.namesakes(trustee_ids).filter_map(((_, trustee)) => trustee.holder())
+  if trustee_ids.is_empty() { return [] }
+  people = trustee_ids.filter_map(id => db.trustees.get(id)).flat_map(it => it.people())
+  terms = db.trustees.all().values() + db.removed_trustees.all().values()
+  terms.filter(it => it.people().any(id => people.has(id))).filter_map(it => it.holder())
 }
 
 pub fn meeting_to_review(db: State, user: User, tx: Tx, id: Str) -> Meeting {
@@ -394,9 +397,15 @@ pub spec fn has_conflict(db: State, account_id: Text, meeting_id: Text) -> Bool 
 spec fn is_their_term(db: State, account_id: Text, trustee_id: Text) -> Bool {
   trustee = db.trustees.row(trustee_id) else return false
   any id: Text {
-    db.trustees.row(id) is some(theirs)
-      and (theirs.account_id == account_id
-        or (theirs.account_id is none and theirs.known_account_id == account_id))
-      and person_key(theirs.term.name) == person_key(trustee.term.name)
+    ties(db.trustees.row(id), account_id, trustee)
+      or ties(db.removed_trustees.row(id), account_id, trustee)
   }
+}
+
+// Whether this row shows that the account is that trustee's.
+spec fn ties(row: Trustee?, account_id: Text, trustee: Trustee) -> Bool {
+  theirs = row else return false
+  (theirs.account_id == account_id
+      or (theirs.account_id is none and theirs.known_account_id == account_id))
+    and any id in theirs.people() { trustee.people().has(id) }
 }

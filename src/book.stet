@@ -22,7 +22,22 @@ pub data Wording { title: Title, text: Prose }
 pub type Audience = public | board
 
 // A place on the roll. Not every trustee signs in, so it's separate from an account.
-pub data Trustee { term: Term, account_id: Text? = none, known_account_id: Text? = none }
+pub data Trustee {
+  term: Term,
+  account_id: Text? = none,
+  known_account_id: Text? = none,  // The account that was last linked to it.
+  person_ids: List<Text> = [],
+}
+
+// Everyone whom this term has been taken for. A change of name may add to these, but never takes
+// one away. A term that an earlier release saved has only its name to go by.
+pub fn Trustee.people(self) -> List<Text> {
+  if @person_ids.is_empty() { [person_key(@term.name)] } else { @person_ids }
+}
+
+pub fn Trustee.is_same_person(self, other: Trustee) -> Bool {
+  @people().any(id => other.people().has(id))
+}
 
 // Whose term this is, even once their account has moved to another. This gives no access, and only
 // keeps closed business from someone who stood aside.

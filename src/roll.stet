@@ -75,6 +75,7 @@ export mutation remove(_: Staff, edit db: State, edit tx: Tx, id: Text, seen: Se
     }
   }
 
+  if trustee.holder() is not none { db.removed_trustees.put(id, trustee) }
   db.trustees.remove(id)
 }
 
@@ -88,7 +89,7 @@ pub fn board_on(db: State, date: Date) -> List<Seat> {
 // For an account that's being deleted.
 pub fn unlink(edit db: State, account_id: Str) {
   (id, trustee) = db.trustees.find(it => it.account, account_id) else return
-  db.trustees.put(id, Trustee { ..trustee, account_id: none })
+  db.trustees.put(id, Trustee { ..trustee, account_id: none, known_account_id: trustee.account_id })
 }
 
 fn Details.new(trustee: Trustee) -> Details {
@@ -100,30 +101,40 @@ fn saved_trustee(db: State, id: Str) -> Trustee {
 }
 
 fn save(edit db: State, tx: Tx, id: Str, details: Details) {
-  if details.account_id != db.trustees.get(id)?.account_id {
-    access.check_admin(tx.role, "link or unlink an account")
+  Details { term, account_id } = details
+  saved = db.trustees.get(id)
+  if account_id != saved?.account_id { access.check_admin(tx.role, "link or unlink an account") }
+  check_term(db, id, term)
+  if account_id is some(linked_id) { check_account(db, tx, id, linked_id) }
+
+  // An account that's taken off is remembered, since that may be a re-election. One that's replaced
+  // is forgotten.
+  known_account_id = if account_id is none { saved?.holder() } else { copy account_id }
+  trustee = Trustee { term, account_id, known_account_id, person_ids: people_of(db, id, term.name) }
+  if account_id is not none and account_id != saved?.account_id {
+    replace_removed_links(edit db, trustee)
   }
 
-  check_term(db, id, details.term)
-  if details.account_id is some(account_id) { check_account(db, tx, id, account_id) }
-  remember_holder(edit db, id)
-  known_account_id = db.trustees.get(id)?.known_account_id
-  db.trustees.put(id, Trustee {
-    term: details.term,
-    account_id: details.account_id,
-    known_account_id,
-  })
+  db.trustees.put(id, trustee)
 }
 
-// A new name or an unlinked account could part someone from a term in which they stood aside. So
-// before one of a person's terms changes, each of them keeps a note of whose it is.
-fn remember_holder(edit db: State, id: Text) {
-  terms = db.namesakes([id])
-  account_id = terms.filter_map(((_, trustee)) => trustee.holder()).last() else return
-  for (term_id, _) in terms {
-    _ = db.trustees.update(term_id, trustee => {
-      trustee.known_account_id = trustee.holder() else account_id
-    })
+// A term that's given a name is taken for whoever has that name on the roll, as well as for whoever
+// it was before. No other term changes, so a slip doesn't make two trustees one.
+fn people_of(db: State, id: Text, name: Str) -> List<Text> {
+  (saved, key) = (db.trustees.get(id), person_key(name))
+  if saved is some(trustee) and person_key(trustee.term.name) == key { return trustee.people() }
+  namesakes = db.trustees.all().values().filter(it => person_key(it.term.name) == key)
+  Set.of((saved?.people() else [id]) + namesakes.flat_map(it => it.people())).keys()
+}
+
+// An account that's linked for some of a removed term's days takes the place of that term's.
+fn replace_removed_links(edit db: State, linked: Trustee) {
+  for (id, removed) in db.removed_trustees.all().to_list() {
+    if removed.is_same_person(linked)
+        and removed.term.overlaps(linked.term)
+        and removed.holder() != linked.account_id {
+      db.removed_trustees.remove(id)
+    }
   }
 }
 
@@ -139,8 +150,9 @@ fn check_term(db: State, id: Str, term: Term) {
   // Someone who was on the roll twice could be counted twice towards a quorum.
   for row in db.trustees.all() {
     other = row.value().term
-    overlaps = other.covers(term.first_day) or term.covers(other.first_day)
-    if row.key() != id and overlaps and person_key(other.name) == person_key(term.name) {
+    if row.key() != id
+        and other.overlaps(term)
+        and person_key(other.name) == person_key(term.name) {
       fail calls.invalid("{other.name} is already on the roll for those dates.", field: "term.name")
     }
   }

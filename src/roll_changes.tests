@@ -130,3 +130,30 @@ test "a wrong link doesn't come back when the right account's invitation is with
     expect meeting.titles_for(flo) == [some("Complaint")]
   })
 }
+
+test "a wrong link that went with its term counts until the term is added again with another" {
+  play(() => {
+    meeting = stands_aside_and_retires("Cy")
+    (admin, (flo, flos_account), (cy, cys_account)) =
+      (meeting.board.admin, invited("Flo"), invited("Cy"))
+    mistake = admin.send(Server.roll.add(from_february("Cy", flos_account)))
+    admin.send(Server.roll.remove(mistake, Seen.of(from_february("Cy", flos_account))))
+    _ = admin.send(Server.roll.add(from_february("Flo", flos_account)))
+    expect not reads(flo, meeting)
+    _ = admin.send(Server.roll.add(from_february("Cy", cys_account)))
+    expect reads(flo, meeting) and not reads(cy, meeting)
+  })
+}
+
+test "an old term that's entered under the wrong name and corrected hides nothing from that trustee" {
+  play(() => {
+    meeting = Board().sit_in_january()
+    Board { sam, ann, bo, .. } = meeting.board
+    term = Term { name: "Ann", first_day: day("2010-01-01"), last_day: day("2012-12-31") }
+    change_term(sam, sam.send(Server.roll.add(Details { term, account_id: none })), "Bo", none)
+    change_term(sam, meeting.board.ids_of("Bo")[0], "Bo", id_of(sam, "Bo"))
+    _ = meeting.move(meeting.board.complaint("Bo"))
+    meeting.approve()
+    expect reads(ann, meeting) and not reads(bo, meeting)
+  })
+}

@@ -1,5 +1,5 @@
 // Changes the roll at random, and compares who reads a complaint with a plain model, which
-// remembers every link that was made and every pair of terms that shared a name.
+// remembers every link that was made and every name that was shared.
 import calls { Seen }
 import server/scenarios
 import ../share/terms { Term }
@@ -33,31 +33,35 @@ data Link { account: Account, term_id: Text, year: Year }
 
 type Model {
   rows: Map<Year, Row> = Map(),
-  shared_a_name: List<(Text, Text)> = [],
-  links: List<Link> = [],  // A link stays here until another is made in its place.
+  namings: List<(Text, Text)> = [],  // In order, each term that was given the name of another.
+  links: List<Link> = [],            // A link stays here until another is made in its place.
 }
 
-// This term, and all that can be reached from it by way of a shared name.
-fn Model.terms_of(self, term_id: Text) -> Set<Text> {
+// This term, those whose name it was given, and those whose name they had been given by then.
+fn Model.taken_for(self, term_id: Text) -> Set<Text> {
   var found = Set.of([term_id])
-  for _ in @shared_a_name {
-    for (first, second) in @shared_a_name {
-      if found.has(first) { _ = found.add(second) }
-      if found.has(second) { _ = found.add(first) }
-    }
+  for (named, namesake) in reverse @namings {
+    if found.has(named) { _ = found.add(namesake) }
   }
 
   found
 }
 
+fn Model.is_one_person(self, first_id: Text, second_id: Text) -> Bool {
+  @taken_for(first_id).keys().any(id => @taken_for(second_id).has(id))
+}
+
 fn Model.put(edit self, year: Year, row: Row) {
+  was = copy @rows.get(year)
   for _, other in @rows {
-    if other.name == row.name { @shared_a_name.push((other.id, row.id)) }
+    if other.name == row.name and was?.name != row.name { @namings.push((row.id, other.id)) }
   }
 
-  if row.account is some(account) and @rows.get(year)?.account != account {
-    theirs = @terms_of(row.id)
-    @links.retain(link => link.year != year or not theirs.has(link.term_id))
+  if row.account is some(account) and was?.account != account {
+    @links = @links.filter(link => {
+      link.account == account or link.year != year or not @is_one_person(link.term_id, row.id)
+    })
+
     @links.push(Link { account, term_id: row.id, year })
   }
 
@@ -65,7 +69,7 @@ fn Model.put(edit self, year: Year, row: Row) {
 }
 
 fn Model.hides(self, term_id: Text, account: Account) -> Bool {
-  @links.any(link => link.account == account and @terms_of(term_id).has(link.term_id))
+  @links.any(link => link.account == account and @is_one_person(link.term_id, term_id))
 }
 
 type Office { board: Board, account_ids: List<Text>, model: Model = Model {} }
@@ -139,10 +143,17 @@ test "a complaint is hidden from just the accounts whose link to its subject was
     subject = copy (office.model.rows.get(0) else panic("it has just been added")).id
     _ = meeting.move(Proposal { ..meeting.board.complaint(""), stood_aside: [subject] })
 
+    var is_hidden = [false; 3]
     for step in steps {
       office.take_step(step)
       for account, (reader, _) in readers {
-        expect (meeting.titles_for(reader) == [none]) == office.model.hides(subject, account)
+        was_hidden = replace(edit is_hidden[account], meeting.titles_for(reader) == [none])
+        expect is_hidden[account] == office.model.hides(subject, account)
+
+        // Whatever the model says, only a link to another account ever uncovers it.
+        if was_hidden and not is_hidden[account] {
+          expect step is :link(_, other) and other != account
+        }
       }
     }
   })

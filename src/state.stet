@@ -44,6 +44,10 @@ pub type State {
   pub names: store.Table<Text, PersonName> = store.Table(),
   pub trustees: store.Table<Text, Trustee, store.InMemory, TrusteeIndexes> = store.Table(),
 
+  // Terms that had an account when they left the roll, since its owner may come back under another
+  // name. These only keep closed business from someone who stood aside.
+  pub removed_trustees: store.Table<Text, Trustee> = store.Table(),
+
   // The board's quorum, from its governing document. Each new meeting takes a copy.
   pub quorum: Quorum? = none,
   pub meetings: store.Table<Text, Meeting> = store.Table(),
@@ -80,7 +84,17 @@ pub State is saved_state.Stored {
   // This runs after every change, whichever mutation or job made it. If a rule is broken, nothing
   // is saved. Each `proved require` also has the prover show that no mutation breaks that rule.
   fn rules(before: State, after: State, edit tx: saved_state.Tx) {
-    State { names, trustees, quorum, meetings, wordings, decisions, withdrawals } = after
+    State {
+      names,
+      trustees,
+      removed_trustees,
+      quorum,
+      meetings,
+      wordings,
+      decisions,
+      withdrawals,
+    } = after
+
     (is_secretary, is_admin) = (tx.role >= Role.secretary.rank(), tx.role >= Role.admin.rank())
 
     only_own_name = names.all_changes(before.names, (account_id, _, _) => account_id == tx.user_id)
@@ -93,6 +107,7 @@ pub State is saved_state.Stored {
     proved require kept_links
 
     is_same_roll = trustees.all_changes(before.trustees, (_, _, _) => false)
+      and removed_trustees.all_changes(before.removed_trustees, (_, _, _) => false)
     kept_roll = tx.keeps_rule("only a secretary changes the roll", is_secretary or is_same_roll)
     proved require kept_roll
 
@@ -328,6 +343,13 @@ pub State is saved_state.Stored {
         (key, _, now) => now is not none or after.has_wordings_of(key.0),
       )
     checks.guard_rule("every motion and note has its wording", have_wordings)
+
+    are_one_person = trustees.all_changes(before.trustees, (id, _, saved) => {
+      trustee = saved else return true
+      after.namesakes([id]).all(((_, namesake)) => namesake.is_same_person(trustee))
+    })
+
+    checks.guard_rule("terms with the same name are one person's", are_one_person)
 
     minutes_fit_terms = meetings.all_changes(before.meetings, (_, _, saved) => {
       after.is_within_terms(saved else return true)

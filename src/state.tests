@@ -43,10 +43,22 @@ test "only an admin links or unlinks an account" {
   expect broken == if is_allowed { none } else { some(rule) }
 }
 
+test "terms with the same name are one person's" {
+  var before = State {}
+  before.trustees.put("first", Trustee { term: since_2020("Bo").term, person_ids: ["bo"] })
+  (name, person_id) = (each("BO", "Cy"), each("bo", "another"))
+  second = Trustee { term: since_2020(name).term, person_ids: ["second", person_id] }
+  is_allowed = name == "Cy" or person_id == "bo"
+  expect broken_rule(before, "sam", :secretary, db => db.trustees.put("second", second))
+    == if is_allowed { none } else { some("terms with the same name are one person's") }
+}
+
 test "only a secretary changes the roll" {
   ann = Trustee { term: since_2020("Ann").term }
   expect broken_rule(State {}, "sam", :secretary, db => db.trustees.put("ann", ann)) is none
   expect broken_rule(State {}, "ann", :trustee, db => db.trustees.put("ann", ann))
+    == "only a secretary changes the roll"
+  expect broken_rule(State {}, "ann", :trustee, db => db.removed_trustees.put("ann", ann))
     == "only a secretary changes the roll"
 }
 
