@@ -7,9 +7,9 @@ import server/members { Members }
 import server/private_rows { Private }
 import ../share/proceedings { Motion }
 import ./board_time
-import ./book { Audience, Decision, Meeting, Trustee, Wording }
+import ./book { Audience, Decision, Meeting, Trustee, Wording, merged }
 import ./roles { Role }
-import ./state { State }
+import ./state { RemovedTerms, State, Terms }
 
 // Someone who may read the minute book. Only this module can make one, and closed wording
 // can't be read without it.
@@ -158,9 +158,41 @@ fn holders_of(db: State, trustee_ids: [Text]) -> List<Text> {
   }
 
   if trustee_ids.is_empty() { return [] }
-  people = trustee_ids.filter_map(id => db.trustees.get(id)).flat_map(it => it.people())
-  terms = db.trustees.all().values() + db.removed_trustees.all().values()
-  terms.filter(it => it.people().any(id => people.has(id))).filter_map(it => it.holder())
+  accounts_of(db, people_with(db, trustee_ids))
+}
+
+fn people_with(db: State, trustee_ids: [Text]) -> List<Text> {
+  claim every person_id: Text {
+    result.has(person_id) == any id in trustee_ids {
+      db.trustees.row(id) is some(trustee) and trustee.people().has(person_id)
+    }
+  }
+
+  trustee_ids.filter_map(id => db.trustees.get(id)).flat_map(it => it.people())
+}
+
+fn accounts_of(db: State, person_ids: [Text]) -> List<Text> {
+  claim every account_id: Text {
+    result.has(account_id) == any person_id in person_ids {
+      is_their_account(db.trustees, db.removed_trustees, account_id, person_id)
+    }
+  }
+
+  (on_roll, removed) = (db.trustees.all().to_list(), db.removed_trustees.all().to_list())
+  prove every row in on_roll { identical(db.trustees.row(row.0), some(row.1)) }
+  prove every row in removed { identical(db.removed_trustees.row(row.0), some(row.1)) }
+  holders_among(on_roll, person_ids) + holders_among(removed, person_ids)
+}
+
+fn holders_among(rows: [(Text, Trustee)], person_ids: [Text]) -> List<Text> {
+  claim every account_id: Text {
+    result.has(account_id) == any row in rows {
+      any person_id in person_ids { ties(row.1, account_id, person_id) }
+    }
+  }
+
+  theirs = rows.filter(((_, trustee)) => trustee.people().any(id => person_ids.has(id)))
+  theirs.filter_map(((_, trustee)) => trustee.holder())
 }
 
 pub fn meeting_to_review(db: State, user: User, tx: Tx, id: Str) -> Meeting {
@@ -221,10 +253,16 @@ pub fn motion_wording(db: State, reader: Insider, meeting_id: Str, motion_id: St
 pub fn is_hidden(db: State, reader: Insider, meeting_id: Str, motion_id: Str) -> Bool {
   claim result == must_hide(db, reader.id, meeting_id, motion_id)
 
+  is_hidden_from(db, reader.id, meeting_id, motion_id)
+}
+
+fn is_hidden_from(db: State, account_id: Text, meeting_id: Str, motion_id: Str) -> Bool {
+  claim result == must_hide(db, account_id, meeting_id, motion_id)
+
   is_closed(db, meeting_id, motion_id)
     and db.meetings.read(meeting_id, meeting => {
       meeting.entries.any(
-        entry => entry.id == motion_id and holders_of(db, entry.event.conflicted()).has(reader.id)
+        entry => entry.id == motion_id and holders_of(db, entry.event.conflicted()).has(account_id)
       )
     }) == true
 }
@@ -242,6 +280,21 @@ pub fn kept_from(db: State, meeting_id: Str, motion_id: Str) -> List<Text> {
   db.meetings.read(meeting_id, meeting => {
     meeting.entries.filter(entry => entry.id == motion_id).flat_map(it => it.event.conflicted())
   }) else []
+}
+
+// The same, for a motion whose meeting isn't known.
+pub fn kept_from_anywhere(db: State, motion_id: Text) -> List<Text> {
+  claim every meeting_id: Text { covers(db, meeting_id, motion_id, result) }
+
+  meeting_ids = db.meetings.all().keys()
+  var found = List<Text>()
+  for done, id in meeting_ids {
+    invariant every earlier in meeting_ids[..done] { covers(db, earlier, motion_id, found) }
+
+    found = merged(found, kept_from(db, id, motion_id))
+  }
+
+  found
 }
 
 // A copy can be hidden from someone who didn't stand aside from it, and who mustn't be told so.
@@ -278,8 +331,12 @@ pub fn review_day(db: State, reader: Insider, meeting_id: Str, motion_id: Str) -
 
 // Whether saving these minutes would alter the vote on a motion that's hidden from this account.
 pub fn alters_hidden(db: State, account_id: Text, id: Str, changed: Meeting) -> Bool {
+  claim result
+    == (db.meetings.row(id) is some(saved)
+      and any motion_id in saved.altered_by(changed) { must_hide(db, account_id, id, motion_id) })
+
   altered = db.meetings.read(id, saved => saved.altered_by(changed)) else []
-  altered.any(motion_id => holders_of(db, kept_from(db, id, motion_id)).has(account_id))
+  altered.any(motion_id => is_hidden_from(db, account_id, id, motion_id))
 }
 
 pub fn check_may_save(db: State, account_id: Text, id: Str, changed: Meeting) {
@@ -390,22 +447,51 @@ pub spec fn must_hide(db: State, account_id: Text, meeting_id: Text, motion_id: 
   }
 }
 
+// Whether every account that this motion is hidden from has one of these terms.
+pub spec fn covers(db: State, meeting_id: Text, motion_id: Text, trustee_ids: List<Text>) -> Bool {
+  every account_id: Text {
+    if must_hide(db, account_id, meeting_id, motion_id) {
+      any trustee_id in trustee_ids { is_their_term(db, account_id, trustee_id) }
+    }
+  }
+}
+
 pub spec fn has_conflict(db: State, account_id: Text, meeting_id: Text) -> Bool {
   any motion_id: Text { must_hide(db, account_id, meeting_id, motion_id) }
 }
 
-spec fn is_their_term(db: State, account_id: Text, trustee_id: Text) -> Bool {
-  trustee = db.trustees.row(trustee_id) else return false
+pub spec fn is_their_term(db: State, account_id: Text, trustee_id: Text) -> Bool {
+  shares_a_person(db.trustees, db.removed_trustees, account_id, trustee_id)
+}
+
+// This takes only the roll's tables, so that a proof can see that no other change affects it.
+pub spec fn shares_a_person(
+  terms: Terms,
+  removed: RemovedTerms,
+  account_id: Text,
+  trustee_id: Text,
+) -> Bool {
+  opaque
+
+  trustee = terms.row(trustee_id) else return false
+  any person_id in trustee.people() { is_their_account(terms, removed, account_id, person_id) }
+}
+
+pub spec fn is_their_account(
+  terms: Terms,
+  removed: RemovedTerms,
+  account_id: Text,
+  person_id: Text,
+) -> Bool {
   any id: Text {
-    ties(db.trustees.row(id), account_id, trustee)
-      or ties(db.removed_trustees.row(id), account_id, trustee)
+    ties(terms.row(id), account_id, person_id) or ties(removed.row(id), account_id, person_id)
   }
 }
 
-// Whether this row shows that the account is that trustee's.
-spec fn ties(row: Trustee?, account_id: Text, trustee: Trustee) -> Bool {
-  theirs = row else return false
-  (theirs.account_id == account_id
-      or (theirs.account_id is none and theirs.known_account_id == account_id))
-    and any id in theirs.people() { trustee.people().has(id) }
+// Whether this is one of that person's terms, and the account is the last that was linked to it.
+pub spec fn ties(row: Trustee?, account_id: Text, person_id: Text) -> Bool {
+  trustee = row else return false
+  trustee.people().has(person_id)
+    and (trustee.account_id == account_id
+      or (trustee.account_id is none and trustee.known_account_id == account_id))
 }

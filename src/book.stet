@@ -36,6 +36,8 @@ pub fn Trustee.people(self) -> List<Text> {
 }
 
 pub fn Trustee.is_same_person(self, other: Trustee) -> Bool {
+  claim result == any id in @people() { other.people().has(id) }
+
   @people().any(id => other.people().has(id))
 }
 
@@ -49,6 +51,13 @@ pub fn Trustee.holder(self) -> Text? {
 pub fn person_key(name: Str) -> Text {
   visible = unicode.split_where(name, unicode.is_default_ignorable).join("")
   unicode.name_key(unicode.words(visible).join(" "))
+}
+
+// The ids in either list, each once.
+pub fn merged(first: [Text], second: [Text]) -> List<Text> {
+  claim every id: Text { result.has(id) == (first.has(id) or second.has(id)) }
+
+  Set.of(first + second).keys()
 }
 
 pub data Heading { title: Title, date: Date, place: Place, quorum: Quorum }
@@ -116,6 +125,13 @@ spec fn is_true_of(meeting: Meeting, moved: Moved) -> Bool {
 
 // The ids of the motions that the `later` minutes lack, or give other voters, votes or outcome.
 pub fn Meeting.altered_by(self, later: Meeting) -> List<Text> {
+  claim every moved in @motions() {
+    result.has(moved.id) or any other in later.motions() {
+      (other.id, other.motion.votes, other.outcome) == (moved.id, moved.motion.votes, moved.outcome)
+        and every trustee_id: Text { other.voters.has(trustee_id) == moved.voters.has(trustee_id) }
+    }
+  }
+
   if @entries == later.entries and @heading.quorum == later.heading.quorum { return [] }
   after = later.motions()
   altered = @motions().filter(moved => not after.any(other => is_same_vote(moved, other)))

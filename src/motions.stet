@@ -7,7 +7,7 @@ import ../share/proceedings { Effect, Ending, Entry, Motion }
 import ../share/timing { Timing }
 import ../share/voting { Majority, Tally }
 import ./access { Insider }
-import ./book { Audience, Meeting, Moved, Prose, Title, Wording }
+import ./book { Audience, Meeting, Moved, Prose, Title, Wording, merged }
 import ./drafting
 import ./state { State }
 import ./succession
@@ -36,11 +36,13 @@ pub data Original { motion_id: Text, kept_from: List<Text> }
 
 export mutation add(_: Staff, edit db: State, edit tx: Tx, id: Text, proposal: Proposal) -> Text {
   claim if succeeds { is_saved_as_ticked(old db, db, (id, result), proposal) }
+  claim if succeeds { hides_as_originals(old db, db, (id, result), proposal) }
 
   meeting = drafting.draft(db, id)
   drafting.check_room_for(meeting, 1)
   motion_id = tx.new_id()
-  save(edit db, tx, id, meeting, motion_id, proposal, with_originals(db, [], proposal.originals))
+  kept_from = with_originals(db, [], proposal.originals)
+  save(edit db, tx, id, meeting, motion_id, proposal, kept_from)
   motion_id
 }
 
@@ -57,8 +59,12 @@ export mutation update(
     if succeeds and change.over(seen) returns typed {
       is_saved_as_ticked(old db, db, (id, motion_id), typed)
         and seen.is_closed == access.is_saved_closed(old db, id, motion_id)
+        and hides_as_originals(old db, db, (id, motion_id), typed)
     }
   }
+
+  // No edit takes anyone off the list of those whom a copy is kept from.
+  claim if succeeds { is_still_kept(old db, db, id, motion_id) }
 
   meeting = drafting.draft(db, id)
   proposal = change.over(saved_proposal(db, access.secretary(staff), id, meeting, motion_id))
@@ -147,12 +153,19 @@ export mutation bring_back(
 
 // Adds whomever these motions are kept from, or were when their wording was copied.
 fn with_originals(db: State, kept_from: [Text], originals: [Original]) -> List<Text> {
-  as_copied = originals.flat_map(it => it.kept_from.filter(id => db.trustees.has(id)))
-  as_saved = originals.flat_map(original => {
-    db.meetings.all().keys().flat_map(id => access.kept_from(db, id, original.motion_id))
-  })
+  claim every trustee_id in kept_from { result.has(trustee_id) }
+  claim covers_originals(db, originals, result)
 
-  Set.of(kept_from + as_copied + as_saved).keys()
+  as_copied = originals.flat_map(it => it.kept_from.filter(id => db.trustees.has(id)))
+  var found = merged(kept_from, as_copied)
+  for done, original in originals {
+    invariant every trustee_id in kept_from { found.has(trustee_id) }
+    invariant covers_originals(db, originals[..done], found)
+
+    found = merged(found, access.kept_from_anywhere(db, original.motion_id))
+  }
+
+  found
 }
 
 // What the secretary would type to put the same motion to a meeting of this date.
@@ -217,6 +230,14 @@ fn save(
       and any entry in saved.entries { is_its_entry(entry, motion_id, proposal, kept_from) }
   }
 
+  claim every account_id: Text {
+    if succeeds
+        and proposal.is_closed
+        and any trustee_id in kept_from { access.is_their_term(old db, account_id, trustee_id) } {
+      access.must_hide(db, account_id, id, motion_id)
+    }
+  }
+
   Proposal { at, title, text, is_closed, majority, stood_aside, tally, timing, review_day, .. } =
     proposal
   ends = ending_of(proposal)
@@ -258,6 +279,41 @@ spec fn is_saved_as_ticked(
     if proposal.is_closed { :board } else { :public },
     wording,
   )
+}
+
+// Whether a closed motion is hidden from every account that any of its originals was hidden from.
+spec fn hides_as_originals(
+  before: State,
+  after: State,
+  key: (Text, Text),
+  proposal: Proposal,
+) -> Bool {
+  not proposal.is_closed or every original in proposal.originals {
+    every meeting_id: Text {
+      every account_id: Text {
+        if access.must_hide(before, account_id, meeting_id, original.motion_id) {
+          access.must_hide(after, account_id, key.0, key.1)
+        }
+      }
+    }
+  }
+}
+
+spec fn covers_originals(db: State, originals: [Original], kept_from: List<Text>) -> Bool {
+  every original in originals {
+    every meeting_id: Text { access.covers(db, meeting_id, original.motion_id, kept_from) }
+  }
+}
+
+spec fn is_still_kept(before: State, after: State, id: Text, motion_id: Text) -> Bool {
+  earlier = before.meetings.row(id) else return false
+  later = after.meetings.row(id) else return false
+  moved = earlier.motions().first_where(it => it.id == motion_id) else return false
+  any entry in later.entries {
+    entry.id == motion_id
+      and entry.event is :motion(motion)
+      and every trustee_id in moved.motion.kept_from { motion.kept_from.has(trustee_id) }
+  }
 }
 
 spec fn is_its_entry(entry: Entry, motion_id: Str, proposal: Proposal, kept_from: [Text]) -> Bool {

@@ -9,8 +9,8 @@ import ../share/terms { Term }
 import ./access
 import ./account
 import ./board_time
-import ./book { Seat, Trustee, person_key }
-import ./state { State }
+import ./book { Seat, Trustee, merged, person_key }
+import ./state { RemovedTerms, State }
 
 pub data Details { term: Term, account_id: Text? }
 pub type Service = serving | incoming | former
@@ -58,6 +58,8 @@ export mutation update(
 
 // This is for a name that was added by mistake. Someone who leaves gets a last day instead.
 export mutation remove(_: Staff, edit db: State, edit tx: Tx, id: Text, seen: Seen<Details>) {
+  claim if succeeds { uncovers_nothing(old db, db) }
+
   trustee = saved_trustee(db, id)
   seen.check_unchanged(Details(trustee))
   if trustee.account_id is not none {
@@ -75,8 +77,9 @@ export mutation remove(_: Staff, edit db: State, edit tx: Tx, id: Text, seen: Se
     }
   }
 
-  if trustee.holder() is not none { db.removed_trustees.put(id, trustee) }
+  if trustee.holder() is not none { db.removed_trustees.insert(id, trustee) }
   db.trustees.remove(id)
+  proof rows_keep_their_ties(old db, db)
 }
 
 // Everyone whose term includes this day, in order of name.
@@ -101,6 +104,14 @@ fn saved_trustee(db: State, id: Str) -> Trustee {
 }
 
 fn save(edit db: State, tx: Tx, id: Str, details: Details) {
+  claim if succeeds
+      and (details.account_id is none
+        or details.account_id == (old db).trustees.row(id)?.account_id) {
+    uncovers_nothing(old db, db)
+  }
+
+  claim if succeeds and (old db).is_one_with_namesakes(id) { db.is_one_with_namesakes(id) }
+
   Details { term, account_id } = details
   saved = db.trustees.get(id)
   if account_id != saved?.account_id { access.check_admin(tx.role, "link or unlink an account") }
@@ -112,28 +123,75 @@ fn save(edit db: State, tx: Tx, id: Str, details: Details) {
   known_account_id = if account_id is none { saved?.holder() } else { copy account_id }
   trustee = Trustee { term, account_id, known_account_id, person_ids: people_of(db, id, term.name) }
   if account_id is not none and account_id != saved?.account_id {
-    replace_removed_links(edit db, trustee)
+    replace_removed_links(edit db.removed_trustees, trustee)
+  }
+
+  prove trustee.people().has(trustee.person_ids[0])
+  prove every other_id: Text {
+    if other_id != id
+        and (old db).is_one_with_namesakes(id)
+        and db.trustees.row(other_id) is some(other)
+        and person_key(other.term.name) == person_key(term.name) {
+      any person_id in other.people() { trustee.people().has(person_id) }
+    }
   }
 
   db.trustees.put(id, trustee)
+  proof if details.account_id is none or details.account_id == saved?.account_id {
+    rows_keep_their_ties(old db, db)
+  }
 }
 
 // A term that's given a name is taken for whoever has that name on the roll, as well as for whoever
 // it was before. No other term changes, so a slip doesn't make two trustees one.
 fn people_of(db: State, id: Text, name: Str) -> List<Text> {
+  claim not result.is_empty()
+  claim if db.trustees.row(id) is some(trustee) {
+    every person_id in trustee.people() { result.has(person_id) }
+  }
+
+  claim if db.trustees.row(id) is some(trustee)
+      and person_key(trustee.term.name) == person_key(name) {
+    result == trustee.people()
+  } else {
+    every other_id: Text {
+      if db.trustees.row(other_id) is some(other)
+          and person_key(other.term.name) == person_key(name) {
+        every person_id in other.people() { result.has(person_id) }
+      }
+    }
+  }
+
   (saved, key) = (db.trustees.get(id), person_key(name))
   if saved is some(trustee) and person_key(trustee.term.name) == key { return trustee.people() }
-  namesakes = db.trustees.all().values().filter(it => person_key(it.term.name) == key)
-  Set.of((saved?.people() else [id]) + namesakes.flat_map(it => it.people())).keys()
+  namesakes = db.trustees.all().to_list().filter(((_, other)) => person_key(other.term.name) == key)
+  theirs = namesakes.flat_map(((_, other)) => other.people())
+  prove every other_id: Text {
+    if db.trustees.row(other_id) is some(other) and person_key(other.term.name) == key {
+      namesakes.has((other_id, other))
+    }
+  }
+
+  prove every row in namesakes {
+    every person_id in row.1.people() { theirs.has(person_id) }
+  }
+
+  prove every other_id: Text {
+    if db.trustees.row(other_id) is some(other) and namesakes.has((other_id, other)) {
+      every person_id in other.people() { theirs.has(person_id) }
+    }
+  }
+
+  merged(saved?.people() else [id], theirs)
 }
 
 // An account that's linked for some of a removed term's days takes the place of that term's.
-fn replace_removed_links(edit db: State, linked: Trustee) {
-  for (id, removed) in db.removed_trustees.all().to_list() {
+fn replace_removed_links(edit terms: RemovedTerms, linked: Trustee) {
+  for (id, removed) in terms.all().to_list() {
     if removed.is_same_person(linked)
         and removed.term.overlaps(linked.term)
         and removed.holder() != linked.account_id {
-      db.removed_trustees.remove(id)
+      terms.remove(id)
     }
   }
 }
@@ -173,5 +231,55 @@ fn check_account(db: State, tx: Tx, id: Str, account_id: Str) {
   if tx.members.get(account_id) is none { fail calls.invalid("That account no longer exists.") }
   if db.trustees.find(it => it.account, account_id) is some((other_id, other)) and other_id != id {
     fail calls.invalid("That account is already linked to {other.term.name}.")
+  }
+}
+
+// Whether every motion that was hidden from an account still is.
+spec fn uncovers_nothing(before: State, after: State) -> Bool {
+  every account_id: Text {
+    every key: (Text, Text) {
+      if access.must_hide(before, account_id, key.0, key.1) {
+        access.must_hide(after, account_id, key.0, key.1)
+      }
+    }
+  }
+}
+
+proof fn rows_keep_their_ties(before: State, after: State) {
+  require identical((before.meetings, before.wordings), (after.meetings, after.wordings))
+  require every account_id: Text {
+    every person_id: Text {
+      if access.is_their_account(before.trustees, before.removed_trustees, account_id, person_id) {
+        access.is_their_account(after.trustees, after.removed_trustees, account_id, person_id)
+      }
+    }
+  }
+
+  require every id: Text {
+    if before.trustees.row(id) is some(was) {
+      if after.trustees.row(id) is some(now) {
+        every person_id in was.people() { now.people().has(person_id) }
+      } else {
+        not is_conflicted(before, id)
+      }
+    }
+  }
+
+  claim uncovers_nothing(before, after)
+
+  prove every account_id: Text {
+    every id: Text {
+      if access.is_their_term(before, account_id, id) and is_conflicted(before, id) {
+        access.is_their_term(after, account_id, id)
+      }
+    }
+  }
+}
+
+spec fn is_conflicted(db: State, trustee_id: Text) -> Bool {
+  any meeting_id: Text {
+    db.meetings.row(meeting_id) is some(meeting) and any entry in meeting.entries {
+      entry.event is :motion(motion) and (motion.stood_aside + motion.kept_from).has(trustee_id)
+    }
   }
 }

@@ -39,14 +39,17 @@ pub DecisionIndexes is store.Indexes<Int, Decision> {
   }
 }
 
+pub type Terms = store.Table<Text, Trustee, store.InMemory, TrusteeIndexes>
+pub type RemovedTerms = store.Table<Text, Trustee>
+
 pub type State {
   // By account id. Show these to others, and not email addresses.
   pub names: store.Table<Text, PersonName> = store.Table(),
-  pub trustees: store.Table<Text, Trustee, store.InMemory, TrusteeIndexes> = store.Table(),
+  pub trustees: Terms = store.Table(),
 
   // Terms that had an account when they left the roll, since its owner may come back under another
   // name. These only keep closed business from someone who stood aside.
-  pub removed_trustees: store.Table<Text, Trustee> = store.Table(),
+  pub removed_trustees: RemovedTerms = store.Table(),
 
   // The board's quorum, from its governing document. Each new meeting takes a copy.
   pub quorum: Quorum? = none,
@@ -344,12 +347,12 @@ pub State is saved_state.Stored {
       )
     checks.guard_rule("every motion and note has its wording", have_wordings)
 
-    are_one_person = trustees.all_changes(before.trustees, (id, _, saved) => {
-      trustee = saved else return true
-      after.namesakes([id]).all(((_, namesake)) => namesake.is_same_person(trustee))
+    are_one_person = trustees.all_changes(before.trustees, (id, _, _) => {
+      after.joins_its_namesakes(id) or not before.joins_its_namesakes(id)
     })
 
-    checks.guard_rule("terms with the same name are one person's", are_one_person)
+    kept_people = checks.keeps_rule("terms with the same name are one person's", are_one_person)
+    proved require kept_people
 
     minutes_fit_terms = meetings.all_changes(before.meetings, (_, _, saved) => {
       after.is_within_terms(saved else return true)
@@ -417,6 +420,23 @@ spec fn State.has_namesake_in(self, trustee_ids: [Text], trustee: Trustee) -> Bo
   any id in trustee_ids {
     @trustees.row(id) is some(other)
       and person_key(other.term.name) == person_key(trustee.term.name)
+  }
+}
+
+fn State.joins_its_namesakes(self, id: Text) -> Bool {
+  claim result == @is_one_with_namesakes(id)
+
+  trustee = @trustees.get(id) else return true
+  @namesakes([id]).all(((_, namesake)) => namesake.is_same_person(trustee))
+}
+
+pub spec fn State.is_one_with_namesakes(self, id: Text) -> Bool {
+  trustee = @trustees.row(id) else return true
+  every other_id: Text {
+    if @trustees.row(other_id) is some(other)
+        and person_key(other.term.name) == person_key(trustee.term.name) {
+      any person_id in other.people() { trustee.people().has(person_id) }
+    }
   }
 }
 
