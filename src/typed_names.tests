@@ -66,6 +66,19 @@ test "a name that's typed but not picked stops the form, until it's picked or cl
   })
 }
 
+test "after a half-written motion is discarded, the form is stopped only by text that still shows" {
+  play(() => {
+    meeting = bo_leaves()
+    tab = open_form(meeting, is_saved: false)
+    tab.click("Finish later")
+    tab.click("Record a motion")
+    tab.type(field, "Bo")
+    tab.press("tab")
+    tab.click(css("dialog button:not(footer *)", text: "Discard"))
+    expect tab.value(field).is_blank() == (tab.attribute(field, "form-problem") is none)
+  })
+}
+
 type Touch =
   | types_name
   | types_part
