@@ -95,6 +95,39 @@ def fill_by_bringing_back(admin, board, replaced):
     assert shown["outcome"] == "uncounted" and shown["proposal"]["text"] == proposal["text"]
 
 
+def refused(client, export, **arguments):
+    try:
+        timed(client, export, **arguments)
+    except RuntimeError as refusal:
+        return "another secretary or an admin" in str(refusal)
+    return False
+
+
+def fill_with_hidden_copies(admin, trustee, account_id, board):
+    """Each motion starts from the one before, so all are kept from the trustee, who is made an admin."""
+    occasion = {"title": "Board", "date": "2021-06-05", "place": ""}
+    meeting = admin.call("meetings/add", occasion=occasion)
+    moving = {"id": meeting, "trustee_ids": board, "direction": "arrived", "at": "18:00", "recount": "not_agreed"}
+    admin.call("attendance/record", **moving)
+    proposal = {"at": "18:30", "title": "Pay", "text": "More.", "is_closed": True, "majority": "simple", "stood_aside": []}
+    latest = admin.call("motions/add", id=meeting, proposal=proposal | {"stood_aside": board[:1], "tally": {}})
+    copies = 500 - TRUSTEES - 2
+    for number in range(1, copies + 1):
+        copy = proposal | {"tally": {"in_favour": TRUSTEES}, "originals": [{"motion_id": latest, "kept_from": []}]}
+        call = timed if number == copies else Client.call
+        latest = call(admin, "motions/add", id=meeting, proposal=copy)
+
+    admin.call("people/set_role", id=account_id, role="admin")
+    minutes = timed(trustee, "minutes/get", id=meeting)
+    assert len(minutes["kept_from_reader"]) == copies and not any("proposal" in it for it in minutes["motions"])
+    leaving = moving | {"trustee_ids": board[1:2], "direction": "left"}
+    heading = minutes["heading"]
+    assert refused(trustee, "attendance/record", **leaving | {"at": "18:10"})
+    assert refused(trustee, "meetings/update", id=meeting, change={"was": heading, "now": heading | {"quorum": 13}})
+    assert refused(trustee, "meetings/remove", id=meeting, revision=minutes["revision"])
+    timed(trustee, "attendance/record", **leaving | {"at": "18:45"})
+
+
 def check():
     admin = eventually(lambda: Client("admin@example.com"))
     trustee, account_id = invite_trustee(admin)
@@ -120,6 +153,7 @@ def check():
     assert timed(Client(), "register/list", day="2021-02-04")["listings"] == register
 
     fill_by_bringing_back(admin, board, latest)
+    fill_with_hidden_copies(admin, trustee, account_id, board)
 
 
 run(check)
