@@ -28,7 +28,7 @@ Each has the answer that the app gives today.
 9. A decision is replaced or cancelled at most once, and only by one that was made later, even on the same day. A cancellation is never replaced or cancelled. The one exception is that once a replacement has been called off, a motion made after that cancellation may end the old decision.
 10. Nobody is recorded at a meeting outside their term as a trustee.
 11. A meeting's entries are in order of time. Nobody arrives who is already in the room, or leaves who isn't.
-12. Every motion and note has its wording, and no step of a sign-off is edited or removed.
+12. Every motion and note has its wording, and no step of a sign-off is edited or removed, unless its whole draft is deleted.
 13. A secretary can't choose a meeting's quorum. An admin sets the board's, a new meeting takes the figure that's set then, and only an admin can change a draft's.
 14. Minutes aren't submitted or approved until the time of their last entry has come, by the clock in London.
 15. Withdrawn wording never again reaches an outsider, who sees that decision as closed business. A withdrawal is final, and doesn't change the decision's minutes, number, links or standing.

@@ -1,5 +1,7 @@
 # Reviews
 
+**Still open:** bugs 4, 8 and 9. Bugs 1, 2, 5, 6 and 7 are fixed. So is the leak in bug 3, though the complaint there is still hidden from Flo, which is an open question in NOTES.md. The owner has settled all the questions below, and README.md gives the answers as limits.
+
 ## 9 January 2027, at da741bc
 
 **Tried,** on the built server and through the page: re-elections, renames and new accounts; bringing motions back twice, through other drafts and with a double click; out-of-date forms and approvals; "Finish later" with a reload; the longest and oddest text; the years 0 and 9999; bad addresses; four approvals at once; a repeated request across a kill and restart; and 150 random runs of four meetings that replace, cancel and call off each other's decisions. None gave a panic, a wrong count, two decisions of one history in force, or closed wording to a visitor.
