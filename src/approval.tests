@@ -5,7 +5,7 @@ import server/scenarios { TestClient, anonymous, kill, start, wait }
 import ../share/proceedings { clock }
 import ../share/terms { Term }
 import ../share/voting { Tally }
-import ./account { signed_in }
+import ./account { address_of, signed_in }
 import ./board { Board, Sitting, clear_leader, proposed, start_times }
 import ./book { Heading, Stage }
 import ./main { play }
@@ -13,7 +13,7 @@ import ./meetings
 import ./motions { Proposal }
 import ./people { id_of }
 import ./register
-import ./roll { Details, day, seated, since_2020 }
+import ./roll { Details, change_term, day, seated, since_2020 }
 import ./attendance
 
 with scenarios
@@ -201,6 +201,23 @@ test "a trustee who is also the admin doesn't hold up minutes that they can't ap
     _ = signed_in("admin").send(Server.roll.update(meeting.board.ids_of("Cy")[0], linking))
     meeting.arrive("18:00", "Cy Di Ed")
     meeting.approve()
+    expect meeting.minutes().stage is :approved
+  })
+}
+
+test "a trustee who came and hasn't accepted her invitation is waited for, until it's withdrawn" {
+  play(() => {
+    meeting = Board().meet("2027-01-04")
+    Board { admin, ann, .. } = meeting.board
+    admin.send(Server.people.invite("Cy", address_of("Cy"), :trustee))
+    change_term(admin, meeting.board.ids_of("Cy")[0], "Cy", id_of(admin, "Cy"))
+    meeting.arrive("18:00", "Cy Di Ed")
+    meeting.submit()
+    expect ann.send(meeting.approval()) fails e
+      and e.message.starts_with("You weren't at this meeting")
+
+    admin.send(Server.people.withdraw(id_of(admin, "Cy")))
+    ann.send(meeting.approval())
     expect meeting.minutes().stage is :approved
   })
 }

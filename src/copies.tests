@@ -197,6 +197,56 @@ test "only someone who stood aside from the copy itself is told that they did" {
   })
 }
 
+// Records a closed motion with words of its own, and three votes in favour.
+fn type_closed_motion(tab: BrowserTab, title: Str, at: Str) {
+  tab.click("Record a motion")
+  tab.type("Title", title)
+  tab.type("Wording", "That the board agrees: {title}.")
+  tab.click(closed_box)
+  tab.type("Time of the vote", at)
+  tab.click("All in favour")
+  tab.click("Save")
+}
+
+test "a form forgets the wording that it started from, once it's discarded or saved" {
+  play(() => {
+    february = with_complaint().sit("2027-02-01")
+    tab = february.open_as(february.board.sam)
+    start_replacing(tab, "Decision 1: Complaint")
+    tab.click(css("dialog footer button", text: "Discard"))
+    type_closed_motion(tab, "Pay", "18:10")
+    start_replacing(tab, "Decision 1: Complaint")
+    tab.click("Save")
+    type_closed_motion(tab, "Lease", "18:40")
+    expect february.minutes().motions.map(it => it.proposal?.is_closed) == [some(true); 3]
+    expect february.outcomes() == [:carried, :carried, :carried]
+    expect february.titles_for(february.board.bo) == [some("Pay"), none, some("Lease")]
+  })
+}
+
+test "a copy is only kept from someone while its box for closed business is ticked" {
+  play(() => {
+    february = with_complaint().sit("2027-02-01")
+    Board { sam, bo, .. } = february.board
+    tab = february.open_as(sam)
+    start_replacing(tab, "Decision 1: Complaint")
+    tab.click("Save")
+
+    tab.click("Edit Complaint")
+    tab.click(closed_box)
+    tab.click("Save")
+    expect february.titles_for(bo) == [some("Complaint")]
+    expect bo.send(Server.approval.refusal(february.id)) is none
+
+    tab.click("Edit Complaint")
+    tab.click(closed_box)
+    tab.click("Save")
+    expect february.titles_for(bo) == [none]
+    expect bo.send(Server.approval.refusal(february.id))
+      == "Closed business in these minutes is kept from you, so another trustee has to approve them."
+  })
+}
+
 // ## Any run of copies
 
 type Making = typed | started_from | brought_back

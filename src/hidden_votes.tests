@@ -5,6 +5,7 @@ import server/scenarios { Reply, TestClient }
 import ../share/proceedings { clock }
 import ../share/stays { Stay }
 import ../share/voting { Outcome, Quorum, Tally }
+import ./account { address_of }
 import ./attendance { Attendance, Recount }
 import ./board { Board, Sitting }
 import ./book { Heading }
@@ -96,6 +97,21 @@ test "as an admin he can't raise its quorum, and only deletes it if nobody else 
 
     expect sam.send(deletion(meeting)) fails e and e.message == deletion_refusal
     sam.send(Server.people.set_disabled(id_of(sam, "admin"), true))
+    sam.send(deletion(meeting))
+    expect sam.send(Server.meetings.list()).meetings.is_empty()
+  })
+}
+
+test "a secretary who hasn't accepted her invitation is waited for, until it's withdrawn" {
+  play(() => {
+    meeting = complaint_about_sam()
+    Board { admin, sam, .. } = meeting.board
+    admin.send(Server.people.invite("Tia", address_of("Tia"), :secretary))
+    admin.send(Server.people.set_role(id_of(admin, "Sam"), :admin))
+    sam.send(Server.people.set_disabled(id_of(sam, "admin"), true))
+    expect sam.send(deletion(meeting)) fails e and e.message == deletion_refusal
+
+    sam.send(Server.people.withdraw(id_of(sam, "Tia")))
     sam.send(deletion(meeting))
     expect sam.send(Server.meetings.list()).meetings.is_empty()
   })

@@ -157,3 +157,52 @@ test "an old term that's entered under the wrong name and corrected hides nothin
     expect reads(ann, meeting) and not reads(bo, meeting)
   })
 }
+
+test "who was at a meeting goes by today's names, and what's hidden doesn't" {
+  play(() => {
+    meeting = stands_aside_and_retires("Bo")
+    Board { admin, sam, .. } = meeting.board
+    later = meeting.board.sit("2027-01-18")
+    later.submit()
+    (reader, account_id) = invited("Bo-again")
+    second = admin.send(Server.roll.add(from_february("Bo", account_id)))
+    expect may_review(later, reader) and not reads(reader, meeting)
+
+    change_term(sam, second, "Bo Lee", account_id)
+    expect reader.send(later.approval()) fails e
+      and e.message
+        == "You weren't at this meeting, so a trustee who was there has to approve its minutes."
+    expect not reads(reader, meeting)
+
+    change_term(sam, second, "Bo", account_id)
+    reader.send(later.approval())
+    expect not reads(reader, meeting)
+  })
+}
+
+test "a name that's no longer on the roll identifies nobody" {
+  play(() => {
+    meeting = Board().sit_in_january()
+    Board { admin, sam, .. } = meeting.board
+    _ = meeting.move(meeting.board.complaint("Cy"))
+    meeting.approve()
+    change_term(sam, meeting.board.ids_of("Cy")[0], "Cy Lee", none)
+    (newcomer, account_id) = invited("Cy")
+    _ = admin.send(Server.roll.add(from_february("Cy", account_id)))
+    expect reads(newcomer, meeting)
+  })
+}
+
+test "a term that once had another trustee's name goes on counting as theirs" {
+  play(() => {
+    meeting = stands_aside_and_retires("Cy")
+    Board { admin, sam, ann, .. } = meeting.board
+    (flo, account_id) = invited("Flo")
+    flos_term = admin.send(Server.roll.add(from_february("Flo", account_id)))
+    expect reads(flo, meeting) and reads(ann, meeting)
+    for name in ["Cy", "Flo"] {
+      change_term(sam, flos_term, name, account_id)
+      expect not reads(flo, meeting) and reads(ann, meeting)
+    }
+  })
+}

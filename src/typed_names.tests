@@ -79,6 +79,26 @@ test "after a half-written motion is discarded, the form is stopped only by text
   })
 }
 
+test "a motion that's finished later keeps only the names that were picked" {
+  play(() => {
+    meeting = Board().sit_in_january()
+    tab = meeting.open_as(meeting.board.sam)
+    tab.click("Record a motion")
+    tab.type("Title", "Complaint")
+    tab.type("Wording", "That it's upheld.")
+    tab.type("Time of the vote", "18:30")
+    tab.type(field, "Bo")
+    tab.click(css("[role=option]", text: "Bo"))
+    tab.type(field, "Cy")
+    tab.click("Finish later")
+
+    tab.click("Record a motion")
+    expect tab.value(field) == ""
+    tab.click("Save")
+    expect meeting.minutes().motions[0].stood_aside == meeting.board.ids_of("Bo")
+  })
+}
+
 type Touch =
   | types_name
   | types_part
