@@ -21,8 +21,9 @@ pub data Motion {
   timing: Timing = Timing {},
   review_day: Date? = none,
 
-  // Those whom closed business was kept from when this was brought back from it, or started from
-  // its wording. This doesn't affect who can vote, and their terms may have ended.
+  // A copy is a motion that was brought back, or that started from another's wording. It's kept
+  // from those whom its original was hidden from, and this has only them. It doesn't affect who can
+  // vote, and their terms may have ended.
   kept_from: List<Text> = [],
 }
 
@@ -36,7 +37,8 @@ pub fn Event.trustee_id(self) -> Text? {
   }
 }
 
-// Who stood aside from it, or from closed business that it's a copy of.
+// Those who stood aside from it, and those whom it's kept from. It's hidden from all of them while
+// it's closed business (access.hidden_from).
 pub fn Motion.conflicted(self) -> List<Text> { @stood_aside + @kept_from }
 
 pub fn Event.conflicted(self) -> List<Text> {

@@ -128,7 +128,7 @@ fn is_able(db: State, accounts: Members, account_id: Text, minutes: Meeting, now
   not account.disabled and disqualification(db, account_id, account.role, minutes, now) is none
 }
 
-// The accounts of those who stood aside from closed business at this meeting.
+// The accounts that any of this meeting's motions is hidden from.
 fn conflicted_accounts(db: State, id: Str, minutes: Meeting) -> List<Text> {
   claim if identical(db.meetings.row(id), some(minutes)) {
     every account_id: Text { result.has(account_id) == has_conflict(db, account_id, id) }
@@ -248,8 +248,8 @@ pub fn motion_wording(db: State, reader: Insider, meeting_id: Str, motion_id: St
   words
 }
 
-// Closed business is hidden from whoever stood aside from it, even if they're a secretary or an
-// admin.
+// Closed business is hidden from whoever stood aside from it, and a closed copy also from those
+// whom it's kept from. That holds even for a secretary or an admin.
 pub fn is_hidden(db: State, reader: Insider, meeting_id: Str, motion_id: Str) -> Bool {
   claim result == must_hide(db, reader.id, meeting_id, motion_id)
 
@@ -267,10 +267,10 @@ fn is_hidden_from(db: State, account_id: Text, meeting_id: Str, motion_id: Str) 
     }) == true
 }
 
-// The terms of those whom a motion is hidden from. A copy of its words has to be kept from them
-// too.
-pub fn kept_from(db: State, meeting_id: Str, motion_id: Str) -> List<Text> {
-  claim result == saved_kept_from(db, meeting_id, motion_id)
+// The terms of those whom a motion is hidden from, which is nobody if it's open. A copy of it has
+// to be kept from them.
+pub fn hidden_from(db: State, meeting_id: Str, motion_id: Str) -> List<Text> {
+  claim result == saved_hidden_from(db, meeting_id, motion_id)
   claim every account_id: Text {
     must_hide(db, account_id, meeting_id, motion_id)
       == any trustee_id in result { is_their_term(db, account_id, trustee_id) }
@@ -283,7 +283,7 @@ pub fn kept_from(db: State, meeting_id: Str, motion_id: Str) -> List<Text> {
 }
 
 // The same, for a motion whose meeting isn't known.
-pub fn kept_from_anywhere(db: State, motion_id: Text) -> List<Text> {
+pub fn hidden_from_anywhere(db: State, motion_id: Text) -> List<Text> {
   claim every meeting_id: Text { covers(db, meeting_id, motion_id, result) }
 
   meeting_ids = db.meetings.all().keys()
@@ -291,7 +291,7 @@ pub fn kept_from_anywhere(db: State, motion_id: Text) -> List<Text> {
   for done, id in meeting_ids {
     invariant every earlier in meeting_ids[..done] { covers(db, earlier, motion_id, found) }
 
-    found = merged(found, kept_from(db, id, motion_id))
+    found = merged(found, hidden_from(db, id, motion_id))
   }
 
   found
@@ -424,7 +424,7 @@ pub spec fn saved_review_day(db: State, meeting_id: Text, motion_id: Text) -> Da
   if entry.event is :motion(motion) { motion.review_day } else { none }
 }
 
-pub spec fn saved_kept_from(db: State, meeting_id: Text, motion_id: Text) -> [Text] {
+pub spec fn saved_hidden_from(db: State, meeting_id: Text, motion_id: Text) -> [Text] {
   meeting = db.meetings.row(meeting_id) else return []
   if not is_saved_closed(db, meeting_id, motion_id) { return [] }
   meeting.entries.filter(entry => entry.id == motion_id).flat_map(it => it.event.conflicted())
@@ -434,8 +434,8 @@ pub spec fn is_saved_closed(db: State, meeting_id: Text, entry_id: Text) -> Bool
   db.wordings.row((meeting_id, entry_id))?.owner != "public"
 }
 
-// Whether this is a closed motion that the account's owner stood aside from, in any of their terms,
-// or a closed copy of one.
+// Whether this is a closed motion that the account's owner stood aside from, or that's kept from
+// them, in any of their terms.
 pub spec fn must_hide(db: State, account_id: Text, meeting_id: Text, motion_id: Text) -> Bool {
   meeting = db.meetings.row(meeting_id) else return false
   is_saved_closed(db, meeting_id, motion_id) and any entry in meeting.entries {

@@ -1,4 +1,5 @@
 // One meeting's minutes, as the board and its secretary read them.
+import json { Json }
 import server/backend { Now, User }
 import ../share/proceedings { Entry, Motion }
 import ../share/timing { Timing }
@@ -14,7 +15,7 @@ import ./state { State }
 import ./succession { Target }
 
 // `voters` has the ids of those who could vote, and `target` is what it replaces or cancels. A
-// reader who stood aside from closed business gets no `proposal` or `target` for it.
+// reader from whom it's hidden gets no `proposal` or `target`.
 pub data MinutedMotion {
   key id: Text,
   proposal: Proposal?,
@@ -44,8 +45,11 @@ pub data Minutes {
   may_edit: Bool,
 
   // The copies that are hidden from the reader, though they didn't stand aside from them.
-  kept_from_reader: List<Text>,
+  hidden_copy_ids: List<Text>,
 }
+
+// A page that an earlier release served may still be open, so the name that's sent stays.
+pub Minutes is Json { hidden_copy_ids as "kept_from_reader" }
 
 export query get(user: User, db: State, now: Now, id: Text) -> Minutes {
   claim succeeds == (not access.is_outsider(db, user, now) and db.meetings.row(id) is not none)
@@ -68,11 +72,11 @@ export query get(user: User, db: State, now: Now, id: Text) -> Minutes {
     obstacles: obstacles.find(db, id, meeting, board_time.local(now)),
     may_record: reader.may_record(),
     may_edit: reader.may_record() and is_draft,
-    kept_from_reader: copies_kept_from(db, reader, id, meeting),
+    hidden_copy_ids: hidden_copies(db, reader, id, meeting),
   }
 }
 
-fn copies_kept_from(db: State, reader: Insider, id: Text, meeting: Meeting) -> List<Text> {
+fn hidden_copies(db: State, reader: Insider, id: Text, meeting: Meeting) -> List<Text> {
   claim every motion_id in result { access.must_hide(db, reader.id, id, motion_id) }
 
   copies = meeting.entries.filter(entry => {
@@ -165,7 +169,7 @@ spec fn hides_their_conflict(db: State, reader_id: Text, id: Text, shown: Minute
 
 // ## What approved minutes have to show
 // These settle every field that isn't about the reader, from rows that can no longer change and
-// from which motions the reader stood aside from.
+// from which motions are hidden from the reader.
 
 pub spec fn is_fair_copy(db: State, reader_id: Text, id: Text, shown: Minutes) -> Bool {
   meeting = db.meetings.row(id) else return false
@@ -177,7 +181,7 @@ pub spec fn is_fair_copy(db: State, reader_id: Text, id: Text, shown: Minutes) -
     and are_its_entries(db, reader_id, id, meeting, shown.entries)
     and shown.obstacles.is_empty()
     and not shown.may_edit
-    and (every motion_id in shown.kept_from_reader {
+    and (every motion_id in shown.hidden_copy_ids {
       access.must_hide(db, reader_id, id, motion_id)
     })
     and are_its_motions(db, reader_id, id, meeting, shown.motions)

@@ -31,7 +31,9 @@ pub data Proposal {
   originals: List<Original> = [],
 }
 
-// `kept_from` is as it was when the wording was copied, since a form can outlast the original.
+// `kept_from` is what this original adds to the copy's `Motion.kept_from`. The form notes it as the
+// wording is copied, since a form can outlast the original. "Finish later" stores these fields by
+// name in the browser, so renaming one would strand a motion that's half written.
 pub data Original { motion_id: Text, kept_from: List<Text> }
 
 export mutation add(_: Staff, edit db: State, edit tx: Tx, id: Text, proposal: Proposal) -> Text {
@@ -115,10 +117,7 @@ export mutation bring_back(
   // Nobody gets its words who may not read the old one's.
   claim if succeeds { not access.must_hide(old db, staff.id, id, motion_id) }
   claim every account_id: Text {
-    if succeeds
-        and (old db).meetings.row(id) is some(source)
-        and proceedings.is_timeline(source.entries)  // This is a rule in state.stet.
-        and access.must_hide(old db, account_id, id, motion_id) {
+    if succeeds and access.must_hide(old db, account_id, id, motion_id) {
       access.must_hide(db, account_id, draft_id, result)
     }
   }
@@ -141,8 +140,8 @@ export mutation bring_back(
   drafting.check_room_for(meeting, 1)
   var proposal = afresh(original, meeting.heading.date, at)
 
-  // The copy mustn't give anyone words that are kept from them.
-  kept_from: List<Text> = if original.is_closed { moved.motion.conflicted() } else { [] }
+  // The copy mustn't give anyone words that they can't read now.
+  kept_from = access.hidden_from(db, id, motion_id)
   words = Wording { title: original.title, text: original.text }
   if access.repeats_withdrawn(db, reader, words) { proposal.is_closed = true }
 
@@ -151,7 +150,7 @@ export mutation bring_back(
   new_id
 }
 
-// Adds whomever these motions are kept from, or were when their wording was copied.
+// Adds whomever these motions are hidden from, or were when their wording was copied.
 fn with_originals(db: State, kept_from: [Text], originals: [Original]) -> List<Text> {
   claim every trustee_id in kept_from { result.has(trustee_id) }
   claim covers_originals(db, originals, result)
@@ -162,7 +161,7 @@ fn with_originals(db: State, kept_from: [Text], originals: [Original]) -> List<T
     invariant every trustee_id in kept_from { found.has(trustee_id) }
     invariant covers_originals(db, originals[..done], found)
 
-    found = merged(found, access.kept_from_anywhere(db, original.motion_id))
+    found = merged(found, access.hidden_from_anywhere(db, original.motion_id))
   }
 
   found

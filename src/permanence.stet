@@ -11,7 +11,7 @@ pub proof fn changes_add_up(first: State, second: State, third: State) {
   claim third.keeps_record_of(first)
 }
 
-// Two people who stood aside from the same closed motions, or from none, read the same approved
+// Two people from whom the same motions are hidden, or none are, read the same approved
 // minutes, with any changes to the book in between. Their replies differ only in what they say of
 // the reader.
 pub fn minutes_read_the_same(
@@ -56,8 +56,8 @@ pub fn minutes_read_the_same(
   }
 
   prove identical(first.motions, second.motions)
-  Minutes { may_record, kept_from_reader, .. } = second
-  proof_only(identical(second, Minutes { ..first, may_record, kept_from_reader }))
+  Minutes { may_record, hidden_copy_ids, .. } = second
+  proof_only(identical(second, Minutes { ..first, may_record, hidden_copy_ids }))
 }
 
 proof fn motion_reads_the_same(

@@ -15,8 +15,8 @@ pub data Resolution { title: Text, text: Text, votes: Votes }
 pub data Withdrawn { at: Moment, name: Text, reason: Text }
 
 // A visitor gets no `meeting_id` or `review_day`, and no `resolution` for closed business. To them,
-// a decision is also closed once its wording has been withdrawn. A trustee who stood aside from a
-// closed decision gets what a visitor does.
+// a decision is also closed once its wording has been withdrawn. Anyone from whom a closed
+// decision is hidden gets what a visitor does.
 pub data Listing {
   key number: Int,
   date: Date,
@@ -221,7 +221,7 @@ pub spec fn is_as_entered(saved: Decisions, shown: Listing) -> Bool {
 }
 
 // An outsider gets the words and votes of open business, and none of closed or withdrawn. The board
-// gets them all, but whoever stood aside from a closed decision is an outsider to it.
+// gets them all, but anyone from whom a decision is hidden is an outsider to it.
 pub spec fn shows_its_due(db: State, reader_id: Text?, shown: Listing) -> Bool {
   // A new field won't compile until it's listed here, so decide then whether outsiders may see it.
   Listing {

@@ -1,6 +1,7 @@
 // Which earlier decision a motion may replace or cancel. Minutes are often approved weeks later, so
 // a motion may refer to one that was carried but hasn't reached the register yet.
 import calls
+import json { Json }
 import time { Date }
 import server/backend { Staff }
 import ../share/calendar { clock_text, day_text }
@@ -181,15 +182,18 @@ pub data Words { title: Title, text: Prose }
 fn Words.new(wording: Wording) -> Words { Words { title: wording.title, text: wording.text } }
 
 // `number` is none until its minutes have been approved, and `wording` is none if it's hidden from
-// the reader. `kept_from` has the terms of everyone whom it's hidden from.
+// the reader. `hidden_from` has the terms of everyone whom it's hidden from.
 pub data Target {
   motion_id: Text,
   number: Int?,
   date: Date,
   wording: Words?,
   is_closed: Bool,
-  kept_from: List<Text>,
+  hidden_from: List<Text>,
 }
+
+// A page that an earlier release served may still be open, so the name that's sent stays.
+pub Target is Json { hidden_from as "kept_from" }
 
 // What a motion at this meeting could replace or cancel, with the newest first.
 export query targets(staff: Staff, db: State, id: Text) -> List<Target> {
@@ -221,8 +225,8 @@ pub fn entered_target(db: State, reader: Insider, motion_id: Text) -> Target? {
   (number, Decision { meeting_id, date, .. }) = try db.decisions.find(it => it.motion, motion_id)
   wording = access.motion_wording(db, reader, meeting_id, motion_id).map(it => Words(it))
   is_closed = access.is_closed(db, meeting_id, motion_id)
-  kept_from = access.kept_from(db, meeting_id, motion_id)
-  Target { motion_id, number, date, wording, is_closed, kept_from }
+  hidden_from = access.hidden_from(db, meeting_id, motion_id)
+  Target { motion_id, number, date, wording, is_closed, hidden_from }
 }
 
 pub spec fn is_as_entered(db: State, reader_id: Text, motion_id: Text, shown: Target?) -> Bool {
@@ -232,7 +236,7 @@ pub spec fn is_as_entered(db: State, reader_id: Text, motion_id: Text, shown: Ta
   (target.motion_id, target.date) == (motion_id, date)
     and has_its_wording(db, reader_id, meeting_id, target)
     and target.is_closed == access.is_saved_closed(db, meeting_id, motion_id)
-    and target.kept_from == access.saved_kept_from(db, meeting_id, motion_id)
+    and target.hidden_from == access.saved_hidden_from(db, meeting_id, motion_id)
     and every other: Int {
       (other == number) == (db.decisions.row(other)?.motion_id == motion_id)
     }
@@ -272,6 +276,7 @@ fn describe(db: State, reader: Insider, placed: Placed) -> Target {
   // A motion that starts from withdrawn wording mustn't publish it again.
   is_closed =
     access.is_closed(db, meeting_id, moved.id) or access.is_withdrawn(db, meeting_id, moved.id)
-  (number, kept_from) = (db.decision_number(moved.id), access.kept_from(db, meeting_id, moved.id))
-  Target { motion_id: moved.id, number, date, wording, is_closed, kept_from }
+  (number, hidden_from) =
+    (db.decision_number(moved.id), access.hidden_from(db, meeting_id, moved.id))
+  Target { motion_id: moved.id, number, date, wording, is_closed, hidden_from }
 }

@@ -28,7 +28,7 @@ pub view MotionCard(meeting: Minutes, motion: MinutedMotion) {
     <article class="motion card stack closed">
       <div class="row"><h3>"Closed business"</h3><OutcomeBadge outcome={motion.outcome}/></div>
       <div class="muted">
-        if meeting.kept_from_reader.has(motion.id) {
+        if meeting.hidden_copy_ids.has(motion.id) {
           "This is kept from you, so its title, wording and votes aren't shown."
         } else {
           "You stood aside from this, so its title, wording and votes aren't shown to you."

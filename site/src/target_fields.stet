@@ -62,7 +62,7 @@ view CopyWording(target: Target, edit proposal: Draft<Proposal>) {
     @proposal.text.set(wording.text)
     @proposal.originals.push(Draft.of(Original {
       motion_id: target.motion_id,
-      kept_from: target.kept_from,
+      kept_from: target.hidden_from,
     }))
 
     // A copy of closed or withdrawn wording mustn't be published by an oversight.
