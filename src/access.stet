@@ -95,12 +95,8 @@ pub fn review_refusal(
   conflicted = conflicted_accounts(db, id, minutes)
   free = able.filter(account_id => not conflicted.has(account_id))
   if conflicted.has(reader.id) and not free.is_empty() {
-    if minutes.motions()
-        .any(it => is_closed(db, id, it.id) and stood_aside(db, reader, it.motion)) {
-      return "You stood aside from closed business in these minutes, so another trustee has to approve them."
-    }
-
-    return "Closed business in these minutes is kept from you, so another trustee has to approve them."
+    closed = minutes.motions().filter(it => is_closed(db, id, it.id)).map(it => copy it.motion)
+    return refusal(:approve, why_hidden(db, reader, closed))
   }
 
   // If none of those who are left was there, any of them will do.
@@ -297,20 +293,31 @@ pub fn hidden_from_anywhere(db: State, motion_id: Text) -> List<Text> {
   found
 }
 
-// A copy can be hidden from someone who didn't stand aside from it, and who mustn't be told so.
-pub fn stood_aside(db: State, reader: Insider, motion: Motion) -> Bool {
-  holders_of(db, motion.stood_aside).has(reader.id)
+// A copy can be hidden from someone who didn't stand aside from it, and who mustn't be told that they did.
+pub type Reason = stood_aside | kept_from
+
+// Takes closed motions, of which at least one is hidden from this reader.
+pub fn why_hidden(db: State, reader: Insider, motions: [Motion]) -> Reason {
+  stood_aside = holders_of(db, motions.flat_map(motion => copy motion.stood_aside))
+  if stood_aside.has(reader.id) { :stood_aside } else { :kept_from }
+}
+
+pub type Task = approve | change | bring_back | postpone
+
+table refusal(task: Task, reason: Reason) -> Str {
+  :approve | :stood_aside => "You stood aside from closed business in these minutes, so another trustee has to approve them."
+  :approve | :kept_from => "Closed business in these minutes is kept from you, so another trustee has to approve them."
+  :change | :stood_aside => "You stood aside from that motion, so another secretary or an admin has to change it."
+  :change | :kept_from => "That motion is kept from you, so another secretary or an admin has to change it."
+  :bring_back | :stood_aside => "You stood aside from that motion, so another secretary or an admin has to bring it back."
+  :bring_back | :kept_from => "That motion is kept from you, so another secretary or an admin has to bring it back."
+  :postpone | :stood_aside => "You stood aside from a motion whose days limit this meeting's date, so another secretary or an admin has to move it later."
+  :postpone | :kept_from => "A motion that's kept from you limits this meeting's date, so another secretary or an admin has to move it later."
 }
 
 // For a secretary or an admin from whom this motion is hidden.
-pub fn left_to_another(db: State, reader: Insider, motion: Motion, task: Str) -> calls.CallError {
-  reason: Str = if stood_aside(db, reader, motion) {
-    "You stood aside from that motion"
-  } else {
-    "That motion is kept from you"
-  }
-
-  calls.forbidden("{reason}, so another secretary or an admin has to {task}.")
+pub fn left_to_another(db: State, reader: Insider, motion: Motion, task: Task) -> calls.CallError {
+  calls.forbidden(refusal(task, why_hidden(db, reader, [motion])))
 }
 
 // Gives none if it's hidden from this reader.
@@ -372,15 +379,7 @@ pub fn check_may_postpone(db: State, reader: Insider, id: Str, minutes: Meeting)
   for entry in minutes.entries {
     :motion(motion) = entry.event else continue
     if motion.review_day is none or motion.timing.first_day is not none { continue }
-    if is_hidden(db, reader, id, entry.id) {
-      reason: Str = if stood_aside(db, reader, motion) {
-        "You stood aside from a motion whose days limit this meeting's date"
-      } else {
-        "A motion that's kept from you limits this meeting's date"
-      }
-
-      fail calls.forbidden("{reason}, so another secretary or an admin has to move it later.")
-    }
+    if is_hidden(db, reader, id, entry.id) { fail left_to_another(db, reader, motion, :postpone) }
   }
 }
 

@@ -83,7 +83,7 @@ fn hidden_copies(db: State, reader: Insider, id: Text, meeting: Meeting) -> List
     entry.event is :motion(motion)
       and not motion.kept_from.is_empty()
       and access.is_hidden(db, reader, id, entry.id)
-      and not access.stood_aside(db, reader, motion)
+      and access.why_hidden(db, reader, [motion]) is :kept_from
   })
 
   copies.map(entry => copy entry.id)

@@ -126,7 +126,7 @@ export mutation bring_back(
   earlier = access.meeting(db, reader, id)
   moved = find_motion(earlier, motion_id)
   original = proposal_of(db, reader, id, moved)
-    else fail access.left_to_another(db, reader, moved.motion, "bring it back")
+    else fail access.left_to_another(db, reader, moved.motion, :bring_back)
 
   if moved.outcome is not :no_quorum {
     fail calls.invalid("Only a motion that had no quorum can be brought back.")
@@ -204,7 +204,7 @@ fn saved_proposal(
 ) -> Proposal {
   moved = find_motion(meeting, motion_id)
   proposal_of(db, reader, id, moved)
-    else fail access.left_to_another(db, reader, moved.motion, "change it")
+    else fail access.left_to_another(db, reader, moved.motion, :change)
 }
 
 fn find_motion(meeting: Meeting, motion_id: Str) -> Moved {
