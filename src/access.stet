@@ -7,9 +7,10 @@ import server/members { Members }
 import server/private_rows { Private }
 import ../share/proceedings { Motion }
 import ./board_time
-import ./book { Audience, Decision, Meeting, Trustee, Wording, merged }
+import ./book { Audience, Decision, Meeting, Wording, merged }
+import ./holders { Trustee }
 import ./roles { Role }
-import ./state { RemovedTerms, State, Terms }
+import ./state { State }
 
 // Someone who may read the minute book. Only this module can make one, and closed wording
 // can't be read without it.
@@ -99,8 +100,10 @@ pub fn review_refusal(
     return refusal(:approve, why_hidden(db, reader, closed))
   }
 
-  // If none of those who are left was there, any of them will do.
-  attendees = db.namesakes(minutes.attendees().keys()).filter_map(((_, it)) => copy it.account_id)
+  // Who was there goes by today's names on purpose, though conflicts go by all whom a term was ever
+  // taken for. A change of name mustn't uncover anything, but nor should a slip in one make someone
+  // a witness for good. If none of those who are left was there, any of them will do.
+  attendees = holders.accounts_by_name(db, minutes.attendees().keys())
   witnesses =
     (if free.is_empty() { able } else { free }).filter(account_id => attendees.has(account_id))
   if witnesses.is_empty() or witnesses.has(reader.id) { return none }
@@ -131,7 +134,7 @@ fn conflicted_accounts(db: State, id: Str, minutes: Meeting) -> List<Text> {
   }
 
   closed = minutes.entries.filter(entry => is_closed(db, id, entry.id))
-  holders_of(db, closed.flat_map(entry => entry.event.conflicted()))
+  holders.accounts_of(db, closed.flat_map(entry => entry.event.conflicted()))
 }
 
 // What stops an account from approving these minutes, even if its owner was at the meeting.
@@ -145,50 +148,6 @@ fn disqualification(db: State, account_id: Text, rank: Int, minutes: Meeting, no
   }
 
   none
-}
-
-// The accounts of these trustees, in this term or any other.
-fn holders_of(db: State, trustee_ids: [Text]) -> List<Text> {
-  claim every account_id: Text {
-    result.has(account_id) == any id in trustee_ids { is_their_term(db, account_id, id) }
-  }
-
-  if trustee_ids.is_empty() { return [] }
-  accounts_of(db, people_with(db, trustee_ids))
-}
-
-fn people_with(db: State, trustee_ids: [Text]) -> List<Text> {
-  claim every person_id: Text {
-    result.has(person_id) == any id in trustee_ids {
-      db.trustees.row(id) is some(trustee) and trustee.people().has(person_id)
-    }
-  }
-
-  trustee_ids.filter_map(id => db.trustees.get(id)).flat_map(it => it.people())
-}
-
-fn accounts_of(db: State, person_ids: [Text]) -> List<Text> {
-  claim every account_id: Text {
-    result.has(account_id) == any person_id in person_ids {
-      is_their_account(db.trustees, db.removed_trustees, account_id, person_id)
-    }
-  }
-
-  (on_roll, removed) = (db.trustees.all().to_list(), db.removed_trustees.all().to_list())
-  prove every row in on_roll { identical(db.trustees.row(row.0), some(row.1)) }
-  prove every row in removed { identical(db.removed_trustees.row(row.0), some(row.1)) }
-  holders_among(on_roll, person_ids) + holders_among(removed, person_ids)
-}
-
-fn holders_among(rows: [(Text, Trustee)], person_ids: [Text]) -> List<Text> {
-  claim every account_id: Text {
-    result.has(account_id) == any row in rows {
-      any person_id in person_ids { ties(row.1, account_id, person_id) }
-    }
-  }
-
-  theirs = rows.filter(((_, trustee)) => trustee.people().any(id => person_ids.has(id)))
-  theirs.filter_map(((_, trustee)) => trustee.holder())
 }
 
 pub fn meeting_to_review(db: State, user: User, tx: Tx, id: Str) -> Meeting {
@@ -258,7 +217,8 @@ fn is_hidden_from(db: State, account_id: Text, meeting_id: Str, motion_id: Str) 
   is_closed(db, meeting_id, motion_id)
     and db.meetings.read(meeting_id, meeting => {
       meeting.entries.any(
-        entry => entry.id == motion_id and holders_of(db, entry.event.conflicted()).has(account_id)
+        entry => entry.id == motion_id
+          and holders.accounts_of(db, entry.event.conflicted()).has(account_id)
       )
     }) == true
 }
@@ -269,7 +229,7 @@ pub fn hidden_from(db: State, meeting_id: Str, motion_id: Str) -> List<Text> {
   claim result == saved_hidden_from(db, meeting_id, motion_id)
   claim every account_id: Text {
     must_hide(db, account_id, meeting_id, motion_id)
-      == any trustee_id in result { is_their_term(db, account_id, trustee_id) }
+      == any trustee_id in result { holders.is_their_term(db, account_id, trustee_id) }
   }
 
   if not is_closed(db, meeting_id, motion_id) { return [] }
@@ -293,26 +253,27 @@ pub fn hidden_from_anywhere(db: State, motion_id: Text) -> List<Text> {
   found
 }
 
-// A copy can be hidden from someone who didn't stand aside from it, and who mustn't be told that they did.
+// A copy can be hidden from someone who didn't stand aside from it, and who mustn't be told that
+// they did.
 pub type Reason = stood_aside | kept_from
 
 // Takes closed motions, of which at least one is hidden from this reader.
 pub fn why_hidden(db: State, reader: Insider, motions: [Motion]) -> Reason {
-  stood_aside = holders_of(db, motions.flat_map(motion => copy motion.stood_aside))
+  stood_aside = holders.accounts_of(db, motions.flat_map(motion => copy motion.stood_aside))
   if stood_aside.has(reader.id) { :stood_aside } else { :kept_from }
 }
 
 pub type Task = approve | change | bring_back | postpone
 
 table refusal(task: Task, reason: Reason) -> Str {
-  :approve | :stood_aside => "You stood aside from closed business in these minutes, so another trustee has to approve them."
-  :approve | :kept_from => "Closed business in these minutes is kept from you, so another trustee has to approve them."
-  :change | :stood_aside => "You stood aside from that motion, so another secretary or an admin has to change it."
-  :change | :kept_from => "That motion is kept from you, so another secretary or an admin has to change it."
+  :approve    | :stood_aside => "You stood aside from closed business in these minutes, so another trustee has to approve them."
+  :approve    | :kept_from   => "Closed business in these minutes is kept from you, so another trustee has to approve them."
+  :change     | :stood_aside => "You stood aside from that motion, so another secretary or an admin has to change it."
+  :change     | :kept_from   => "That motion is kept from you, so another secretary or an admin has to change it."
   :bring_back | :stood_aside => "You stood aside from that motion, so another secretary or an admin has to bring it back."
-  :bring_back | :kept_from => "That motion is kept from you, so another secretary or an admin has to bring it back."
-  :postpone | :stood_aside => "You stood aside from a motion whose days limit this meeting's date, so another secretary or an admin has to move it later."
-  :postpone | :kept_from => "A motion that's kept from you limits this meeting's date, so another secretary or an admin has to move it later."
+  :bring_back | :kept_from   => "That motion is kept from you, so another secretary or an admin has to bring it back."
+  :postpone   | :stood_aside => "You stood aside from a motion whose days limit this meeting's date, so another secretary or an admin has to move it later."
+  :postpone   | :kept_from   => "A motion that's kept from you limits this meeting's date, so another secretary or an admin has to move it later."
 }
 
 // For a secretary or an admin from whom this motion is hidden.
@@ -441,7 +402,7 @@ pub spec fn must_hide(db: State, account_id: Text, meeting_id: Text, motion_id: 
     entry.id == motion_id
       and entry.event is :motion(motion)
       and any trustee_id in motion.stood_aside + motion.kept_from {
-        is_their_term(db, account_id, trustee_id)
+        holders.is_their_term(db, account_id, trustee_id)
       }
   }
 }
@@ -450,47 +411,11 @@ pub spec fn must_hide(db: State, account_id: Text, meeting_id: Text, motion_id: 
 pub spec fn covers(db: State, meeting_id: Text, motion_id: Text, trustee_ids: List<Text>) -> Bool {
   every account_id: Text {
     if must_hide(db, account_id, meeting_id, motion_id) {
-      any trustee_id in trustee_ids { is_their_term(db, account_id, trustee_id) }
+      any trustee_id in trustee_ids { holders.is_their_term(db, account_id, trustee_id) }
     }
   }
 }
 
 pub spec fn has_conflict(db: State, account_id: Text, meeting_id: Text) -> Bool {
   any motion_id: Text { must_hide(db, account_id, meeting_id, motion_id) }
-}
-
-pub spec fn is_their_term(db: State, account_id: Text, trustee_id: Text) -> Bool {
-  shares_a_person(db.trustees, db.removed_trustees, account_id, trustee_id)
-}
-
-// This takes only the roll's tables, so that a proof can see that no other change affects it.
-pub spec fn shares_a_person(
-  terms: Terms,
-  removed: RemovedTerms,
-  account_id: Text,
-  trustee_id: Text,
-) -> Bool {
-  opaque
-
-  trustee = terms.row(trustee_id) else return false
-  any person_id in trustee.people() { is_their_account(terms, removed, account_id, person_id) }
-}
-
-pub spec fn is_their_account(
-  terms: Terms,
-  removed: RemovedTerms,
-  account_id: Text,
-  person_id: Text,
-) -> Bool {
-  any id: Text {
-    ties(terms.row(id), account_id, person_id) or ties(removed.row(id), account_id, person_id)
-  }
-}
-
-// Whether this is one of that person's terms, and the account is the last that was linked to it.
-pub spec fn ties(row: Trustee?, account_id: Text, person_id: Text) -> Bool {
-  trustee = row else return false
-  trustee.people().has(person_id)
-    and (trustee.account_id == account_id
-      or (trustee.account_id is none and trustee.known_account_id == account_id))
 }

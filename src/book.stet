@@ -1,8 +1,6 @@
-// The rows of the minute book.
+// The rows of the minute book, but for the roll's, which are in holders.stet.
 import time { Date, TimeOfDay }
-import unicode
 import ../share/proceedings { Ending, Entry, Motion }
-import ../share/terms { Term }
 import ../share/timing { Timing }
 import ../share/voting { Outcome, Quorum, Votes }
 
@@ -20,38 +18,6 @@ pub data Wording { title: Title, text: Prose }
 
 // Whom a wording is for. Closed business is for the board.
 pub type Audience = public | board
-
-// A place on the roll. Not every trustee signs in, so it's separate from an account.
-pub data Trustee {
-  term: Term,
-  account_id: Text? = none,
-  known_account_id: Text? = none,  // The account that was last linked to it.
-  person_ids: List<Text> = [],
-}
-
-// Everyone whom this term has been taken for. A change of name may add to these, but never takes
-// one away. A term that an earlier release saved has only its name to go by.
-pub fn Trustee.people(self) -> List<Text> {
-  if @person_ids.is_empty() { [person_key(@term.name)] } else { @person_ids }
-}
-
-pub fn Trustee.is_same_person(self, other: Trustee) -> Bool {
-  claim result == any id in @people() { other.people().has(id) }
-
-  @people().any(id => other.people().has(id))
-}
-
-// Whose term this is, even once their account has moved to another. This gives no access, and only
-// keeps closed business from someone who stood aside.
-pub fn Trustee.holder(self) -> Text? {
-  if @account_id is none { @known_account_id } else { @account_id }
-}
-
-// The roll tells people apart by name. Two names that read the same have the same key.
-pub fn person_key(name: Str) -> Text {
-  visible = unicode.split_where(name, unicode.is_default_ignorable).join("")
-  unicode.name_key(unicode.words(visible).join(" "))
-}
 
 // The ids in either list, each once.
 pub fn merged(first: [Text], second: [Text]) -> List<Text> {

@@ -9,6 +9,7 @@ import ../share/voting { Majority, Tally }
 import ./access { Insider }
 import ./book { Audience, Meeting, Moved, Prose, Title, Wording, merged }
 import ./drafting
+import ./holders
 import ./state { State }
 import ./succession
 
@@ -232,7 +233,7 @@ fn save(
   claim every account_id: Text {
     if succeeds
         and proposal.is_closed
-        and any trustee_id in kept_from { access.is_their_term(old db, account_id, trustee_id) } {
+        and any trustee_id in kept_from { holders.is_their_term(old db, account_id, trustee_id) } {
       access.must_hide(db, account_id, id, motion_id)
     }
   }

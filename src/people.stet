@@ -11,9 +11,9 @@ import ../share/terms { PersonName }
 import ./access
 import ./account
 import ./account_mail
+import ./holders
 import ./roles
 import ./roles { Role }
-import ./roll
 import ./state { database, State }
 
 // If the role went to whoever joined first, a stranger could take over a new server. If no admin
@@ -84,7 +84,7 @@ export mutation withdraw(staff: Staff, edit db: State, edit tx: Tx, id: Text) {
   access.check_admin(tx.role, "withdraw an invitation")
   members.withdraw_invitation(edit tx, id, members.as_staff(staff), database)
   db.names.remove(id)
-  roll.unlink(edit db, id)
+  holders.unlink(edit db, id)
 }
 
 export mutation set_role(staff: Staff, edit _db: State, edit tx: Tx, id: Text, role: Role) {

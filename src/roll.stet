@@ -1,4 +1,5 @@
-// The roll of trustees, which says who was on the board on any day.
+// The roll of trustees, which says who was on the board on any day. holders.stet says which of its
+// terms are one person's.
 import calls { Edit, Seen }
 import fields
 import text_search
@@ -9,8 +10,9 @@ import ../share/terms { Term }
 import ./access
 import ./account
 import ./board_time
-import ./book { Seat, Trustee, merged, person_key }
-import ./state { RemovedTerms, State }
+import ./book { Seat }
+import ./holders { Trustee }
+import ./state { State }
 
 pub data Details { term: Term, account_id: Text? }
 pub type Service = serving | incoming | former
@@ -77,8 +79,7 @@ export mutation remove(_: Staff, edit db: State, edit tx: Tx, id: Text, seen: Se
     }
   }
 
-  if trustee.holder() is not none { db.removed_trustees.insert(id, trustee) }
-  db.trustees.remove(id)
+  holders.remove(edit db, id, trustee)
   proof rows_keep_their_ties(old db, db)
 }
 
@@ -87,12 +88,6 @@ pub fn board_on(db: State, date: Date) -> List<Seat> {
   serving = db.trustees.all().to_list().filter(((_, trustee)) => trustee.term.covers(date))
   seats = serving.map(((id, trustee)) => Seat { id, name: trustee.term.name })
   seats.sorted_by(seat => text_search.fold(seat.name))
-}
-
-// For an account that's being deleted.
-pub fn unlink(edit db: State, account_id: Str) {
-  (id, trustee) = db.trustees.find(it => it.account, account_id) else return
-  db.trustees.put(id, Trustee { ..trustee, account_id: none, known_account_id: trustee.account_id })
 }
 
 fn Details.new(trustee: Trustee) -> Details {
@@ -110,89 +105,18 @@ fn save(edit db: State, tx: Tx, id: Str, details: Details) {
     uncovers_nothing(old db, db)
   }
 
-  claim if succeeds and (old db).is_one_with_namesakes(id) { db.is_one_with_namesakes(id) }
+  claim if succeeds and holders.is_one_with_namesakes(old db, id) {
+    holders.is_one_with_namesakes(db, id)
+  }
 
   Details { term, account_id } = details
   saved = db.trustees.get(id)
   if account_id != saved?.account_id { access.check_admin(tx.role, "link or unlink an account") }
   check_term(db, id, term)
   if account_id is some(linked_id) { check_account(db, tx, id, linked_id) }
-
-  // An account that's taken off is remembered, since that may be a re-election. One that's replaced
-  // is forgotten.
-  known_account_id = if account_id is none { saved?.holder() } else { copy account_id }
-  trustee = Trustee { term, account_id, known_account_id, person_ids: people_of(db, id, term.name) }
-  if account_id is not none and account_id != saved?.account_id {
-    replace_removed_links(edit db.removed_trustees, trustee)
-  }
-
-  prove trustee.people().has(trustee.person_ids[0])
-  prove every other_id: Text {
-    if other_id != id
-        and (old db).is_one_with_namesakes(id)
-        and db.trustees.row(other_id) is some(other)
-        and person_key(other.term.name) == person_key(term.name) {
-      any person_id in other.people() { trustee.people().has(person_id) }
-    }
-  }
-
-  db.trustees.put(id, trustee)
+  holders.put(edit db, id, term, account_id)
   proof if details.account_id is none or details.account_id == saved?.account_id {
     rows_keep_their_ties(old db, db)
-  }
-}
-
-// A term that's given a name is taken for whoever has that name on the roll, as well as for whoever
-// it was before. No other term changes, so a slip doesn't make two trustees one.
-fn people_of(db: State, id: Text, name: Str) -> List<Text> {
-  claim not result.is_empty()
-  claim if db.trustees.row(id) is some(trustee) {
-    every person_id in trustee.people() { result.has(person_id) }
-  }
-
-  claim if db.trustees.row(id) is some(trustee)
-      and person_key(trustee.term.name) == person_key(name) {
-    result == trustee.people()
-  } else {
-    every other_id: Text {
-      if db.trustees.row(other_id) is some(other)
-          and person_key(other.term.name) == person_key(name) {
-        every person_id in other.people() { result.has(person_id) }
-      }
-    }
-  }
-
-  (saved, key) = (db.trustees.get(id), person_key(name))
-  if saved is some(trustee) and person_key(trustee.term.name) == key { return trustee.people() }
-  namesakes = db.trustees.all().to_list().filter(((_, other)) => person_key(other.term.name) == key)
-  theirs = namesakes.flat_map(((_, other)) => other.people())
-  prove every other_id: Text {
-    if db.trustees.row(other_id) is some(other) and person_key(other.term.name) == key {
-      namesakes.has((other_id, other))
-    }
-  }
-
-  prove every row in namesakes {
-    every person_id in row.1.people() { theirs.has(person_id) }
-  }
-
-  prove every other_id: Text {
-    if db.trustees.row(other_id) is some(other) and namesakes.has((other_id, other)) {
-      every person_id in other.people() { theirs.has(person_id) }
-    }
-  }
-
-  merged(saved?.people() else [id], theirs)
-}
-
-// An account that's linked for some of a removed term's days takes the place of that term's.
-fn replace_removed_links(edit terms: RemovedTerms, linked: Trustee) {
-  for (id, removed) in terms.all().to_list() {
-    if removed.is_same_person(linked)
-        and removed.term.overlaps(linked.term)
-        and removed.holder() != linked.account_id {
-      terms.remove(id)
-    }
   }
 }
 
@@ -206,12 +130,12 @@ fn check_term(db: State, id: Str, term: Term) {
   }
 
   // Someone who was on the roll twice could be counted twice towards a quorum.
-  for row in db.trustees.all() {
-    other = row.value().term
-    if row.key() != id
-        and other.overlaps(term)
-        and person_key(other.name) == person_key(term.name) {
-      fail calls.invalid("{other.name} is already on the roll for those dates.", field: "term.name")
+  for (other_id, other) in holders.namesakes(db, [term.name]) {
+    if other_id != id and other.term.overlaps(term) {
+      fail calls.invalid(
+        "{other.term.name} is already on the roll for those dates.",
+        field: "term.name",
+      )
     }
   }
 }
@@ -234,6 +158,8 @@ fn check_account(db: State, tx: Tx, id: Str, account_id: Str) {
   }
 }
 
+// ## What a change has to leave hidden
+
 // Whether every motion that was hidden from an account still is.
 spec fn uncovers_nothing(before: State, after: State) -> Bool {
   every account_id: Text {
@@ -249,8 +175,8 @@ proof fn rows_keep_their_ties(before: State, after: State) {
   require identical((before.meetings, before.wordings), (after.meetings, after.wordings))
   require every account_id: Text {
     every person_id: Text {
-      if access.is_their_account(before.trustees, before.removed_trustees, account_id, person_id) {
-        access.is_their_account(after.trustees, after.removed_trustees, account_id, person_id)
+      if holders.is_their_account(before.trustees, before.removed_trustees, account_id, person_id) {
+        holders.is_their_account(after.trustees, after.removed_trustees, account_id, person_id)
       }
     }
   }
@@ -269,8 +195,8 @@ proof fn rows_keep_their_ties(before: State, after: State) {
 
   prove every account_id: Text {
     every id: Text {
-      if access.is_their_term(before, account_id, id) and is_conflicted(before, id) {
-        access.is_their_term(after, account_id, id)
+      if holders.is_their_term(before, account_id, id) and is_conflicted(before, id) {
+        holders.is_their_term(after, account_id, id)
       }
     }
   }

@@ -10,8 +10,9 @@ import ../share/terms { PersonName }
 import ../share/voting { Quorum }
 import ./access
 import ./board_time
-import ./book { Decision, Meeting, Trustee, Withdrawal, Wording, person_key }
+import ./book { Decision, Meeting, Withdrawal, Wording }
 import ./days
+import ./holders { Trustee }
 import ./roles { Role }
 
 pub data TrusteeIndexes { account: store.Index<Text> }
@@ -47,8 +48,8 @@ pub type State {
   pub names: store.Table<Text, PersonName> = store.Table(),
   pub trustees: Terms = store.Table(),
 
-  // Terms that had an account when they left the roll, since its owner may come back under another
-  // name. These only keep closed business from someone who stood aside.
+  // Terms that had an account when they left the roll. They only say whom closed business is hidden
+  // from (holders.stet).
   pub removed_trustees: RemovedTerms = store.Table(),
 
   // The board's quorum, from its governing document. Each new meeting takes a copy.
@@ -348,7 +349,7 @@ pub State is saved_state.Stored {
     checks.guard_rule("every motion and note has its wording", have_wordings)
 
     are_one_person = trustees.all_changes(before.trustees, (id, _, _) => {
-      after.joins_its_namesakes(id) or not before.joins_its_namesakes(id)
+      holders.joins_its_namesakes(after, id) or not holders.joins_its_namesakes(before, id)
     })
 
     kept_people = checks.keeps_rule("terms with the same name are one person's", are_one_person)
@@ -396,47 +397,6 @@ pub spec fn State.is_in_office(self, account_id: Str, day: Date) -> Bool {
       and trustee.account_id == account_id
       and not (day < trustee.term.first_day)
       and not (trustee.term.last_day is some(last_day) and last_day < day)
-  }
-}
-
-// These terms, and every other that has one of their names, as after a re-election.
-pub fn State.namesakes(self, trustee_ids: [Text]) -> List<(Text, Trustee)> {
-  claim every row in result {
-    @trustees.row(row.0) == row.1 and @has_namesake_in(trustee_ids, row.1)
-  }
-
-  claim every id: Text {
-    if @trustees.row(id) is some(trustee) and @has_namesake_in(trustee_ids, trustee) {
-      result.has((id, trustee))
-    }
-  }
-
-  if trustee_ids.is_empty() { return [] }
-  people = trustee_ids.filter_map(id => @trustees.get(id)).map(it => person_key(it.term.name))
-  @trustees.all().to_list().filter(((_, trustee)) => people.has(person_key(trustee.term.name)))
-}
-
-spec fn State.has_namesake_in(self, trustee_ids: [Text], trustee: Trustee) -> Bool {
-  any id in trustee_ids {
-    @trustees.row(id) is some(other)
-      and person_key(other.term.name) == person_key(trustee.term.name)
-  }
-}
-
-fn State.joins_its_namesakes(self, id: Text) -> Bool {
-  claim result == @is_one_with_namesakes(id)
-
-  trustee = @trustees.get(id) else return true
-  @namesakes([id]).all(((_, namesake)) => namesake.is_same_person(trustee))
-}
-
-pub spec fn State.is_one_with_namesakes(self, id: Text) -> Bool {
-  trustee = @trustees.row(id) else return true
-  every other_id: Text {
-    if @trustees.row(other_id) is some(other)
-        and person_key(other.term.name) == person_key(trustee.term.name) {
-      any person_id in other.people() { trustee.people().has(person_id) }
-    }
   }
 }
 
