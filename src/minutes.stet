@@ -82,7 +82,7 @@ fn hidden_copies(db: State, reader: Insider, id: Text, meeting: Meeting) -> List
   copies = meeting.entries.filter(entry => {
     entry.event is :motion(motion)
       and not motion.kept_from.is_empty()
-      and access.is_hidden(db, reader, id, entry.id)
+      and access.is_hidden(db, reader.id, id, entry.id)
       and access.why_hidden(db, reader, [motion]) is :kept_from
   })
 
@@ -99,7 +99,7 @@ fn entries_of(db: State, reader: Insider, id: Text, meeting: Meeting) -> List<En
 fn entry_for(db: State, reader: Insider, id: Text, entry: Entry) -> Entry {
   claim result == due_entry(db, reader.id, id, entry)
 
-  if entry.event is :motion(motion) and access.is_hidden(db, reader, id, entry.id) {
+  if entry.event is :motion(motion) and access.is_hidden(db, reader.id, id, entry.id) {
     return Entry {
       ..entry,
       event: :motion(Motion { ..motion, votes: none, ends: none, review_day: none }),

@@ -171,7 +171,7 @@ fn listing(
 
   Decision { meeting_id, motion_id, date, votes, timing, .. } = decision
   wording = access.wording(db, reader, meeting_id, motion_id)
-  is_for_board = reader is some(known) and not access.is_hidden(db, known, meeting_id, motion_id)
+  is_for_board = reader is some(known) and not access.is_hidden(db, known.id, meeting_id, motion_id)
   is_closed = access.is_closed(db, meeting_id, motion_id)
   withdrawn = db.withdrawals.get((meeting_id, motion_id))
     .map(it => Withdrawn { at: it.at, name: it.name, reason: it.reason })
