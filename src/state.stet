@@ -88,173 +88,22 @@ pub State is saved_state.Stored {
   // This runs after every change, whichever mutation or job made it. If a rule is broken, nothing
   // is saved. Each `proved require` also has the prover show that no mutation breaks that rule.
   fn rules(before: State, after: State, edit tx: saved_state.Tx) {
+    // A new table won't compile until it's listed here, so give it its rules then.
     State {
-      names,
-      trustees,
-      removed_trustees,
-      quorum,
-      meetings,
-      wordings,
-      decisions,
-      withdrawals,
+      names: _,
+      trustees: _,
+      removed_trustees: _,
+      quorum: _,
+      meetings: _,
+      wordings: _,
+      decisions: _,
+      withdrawals: _,
     } = after
 
-    (is_secretary, is_admin) = (tx.role >= Role.secretary.rank(), tx.role >= Role.admin.rank())
-
-    only_own_name = names.all_changes(before.names, (account_id, _, _) => account_id == tx.user_id)
-    tx.guard_rule("only an admin sets someone else's name", only_own_name or is_admin)
-
-    are_same_links =
-      trustees.all_changes(before.trustees, (_, was, now) => was?.account_id == now?.account_id)
-    kept_links =
-      tx.keeps_rule("only an admin links or unlinks an account", is_admin or are_same_links)
-    proved require kept_links
-
-    is_same_roll = trustees.all_changes(before.trustees, (_, _, _) => false)
-      and removed_trustees.all_changes(before.removed_trustees, (_, _, _) => false)
-    kept_roll = tx.keeps_rule("only a secretary changes the roll", is_secretary or is_same_roll)
-    proved require kept_roll
-
-    are_same_minutes = meetings.all_changes(
-      before.meetings,
-      (_, was, now) => says_the_same(was, now),
-    ) and wordings.all_changes(before.wordings, (_, _, _) => false)
-    kept_writers =
-      tx.keeps_rule("only a secretary writes minutes", is_secretary or are_same_minutes)
-    proved require kept_writers
-
-    have_their_quorum = meetings.all_changes(before.meetings, (_, was, now) => {
-      figure = now?.heading.quorum else return true
-      if was is some(earlier) { figure == earlier.heading.quorum } else { figure == quorum }
-    })
-
-    kept_quorum = tx.keeps_rule(
-      "only an admin chooses a quorum",
-      is_admin or (quorum == before.quorum and have_their_quorum),
-    )
-    proved require kept_quorum
-
-    meetings_hold_still = meetings.all_changes(before.meetings, (_, was, now) => match was?.stage {
-      some(:approved) => false
-      some(:submitted) => says_the_same(was, now)
-      else => true
-    })
-
-    wordings_hold_still = wordings.all_changes(before.wordings, (key, _, _) => {
-      (before.meetings.get(key.0)?.stage else :draft) is :draft
-    })
-
-    kept_still =
-      tx.keeps_rule("only draft minutes change", meetings_hold_still and wordings_hold_still)
-    proved require kept_still
-
-    // meetings.remove claims who may delete such a motion along with its draft.
-    spare_hidden = meetings.all_changes(before.meetings, (id, _, now) => {
-      not access.alters_hidden(before, tx.user_id, id, now else return true)
-    })
-
-    kept_hidden =
-      tx.keeps_rule("nobody alters the vote on a motion that's hidden from them", spare_hidden)
-    proved require kept_hidden
-
-    // Deleting a draft takes its list of authors with it.
-    keep_their_authors = meetings.all_changes(before.meetings, (_, was, now) => {
-      authors = now?.authors else return true
-      (was?.authors else []).all(id => authors.has(id))
-        and (says_the_same(was, now) or authors.has(tx.user_id))
-    })
-
-    list_their_writer = wordings.all_changes(before.wordings, (key, _, _) => {
-      meetings.get(key.0)?.authors.has(tx.user_id) else (not wordings.has(key))
-    })
-
-    kept_authors = tx.keeps_rule(
-      "whoever writes minutes stays listed as an author",
-      keep_their_authors and list_their_writer,
-    )
-    proved require kept_authors
-
-    is_trustee = not is_secretary and before.is_serving(tx.user_id, board_time.today(tx.now))
-    is_independent = meetings.all_changes(before.meetings, (_, was, now) => {
-      if now?.stage != :approved { return true }
-      waiting = was else return false
-      waiting.stage is :submitted and is_trustee and not waiting.authors.has(tx.user_id)
-    })
-
-    kept_approvers = tx.keeps_rule(
-      "minutes are approved by a serving trustee who didn't write them",
-      is_independent,
-    )
-    proved require kept_approvers
-
-    clock = board_time.local(tx.now)
-    have_happened = meetings.all_changes(before.meetings, (_, _, now) => {
-      meeting = now else return true
-      meeting.stage is :draft
-        or meeting.entries.all(
-          entry => (meeting.heading.date, entry.at) <= (clock.date, clock.time)
-        )
-    })
-
-    kept_times =
-      tx.keeps_rule("minutes are only submitted or approved once they've happened", have_happened)
-    proved require kept_times
-
-    only_reviews =
-      meetings.all_changes(before.meetings, (_, was, _) => is_trustee and was?.stage == :submitted)
-    kept_reviewers = tx.keeps_rule(
-      "only a serving trustee reviews minutes, once they're submitted",
-      is_secretary or only_reviews,
-    )
-    proved require kept_reviewers
-
-    // So a revision that a trustee read can't come round again with other words.
-    move_on = meetings.all_changes(before.meetings, (_, was, now) => {
-      (some(earlier), some(later)) = (was, now) else return true
-      later.revision
-        >= earlier.revision + Int(earlier.stage is :draft and later.stage is :submitted)
-    })
-
-    kept_revisions = tx.keeps_rule("each submission has a new revision", move_on)
-    proved require kept_revisions
-
-    keep_their_steps = meetings.all_changes(before.meetings, (_, was, now) => {
-      (some(earlier), some(later)) = (was, now) else return true
-      earlier.history.size <= later.history.size
-        and later.history[..earlier.history.size] == earlier.history
-    })
-
-    kept_steps = tx.keeps_rule("the sign-off is only added to", keep_their_steps)
-    proved require kept_steps
-
-    only_grows = decisions.all_old_rows(before.decisions, _ => false)
-    kept_register = tx.keeps_rule("nothing in the register is edited or removed", only_grows)
-    proved require kept_register
-
-    are_final = withdrawals.all_old_rows(before.withdrawals, _ => false)
-    kept_withdrawals = tx.keeps_rule("a withdrawal of wording is final", are_final)
-    proved require kept_withdrawals
-
-    are_withdrawable = withdrawals.all_changes(before.withdrawals, (key, _, _) => {
-      (is_secretary or is_trustee)
-        and before.decision_number(key.1) is not none
-        and before.wordings.get(key)?.owner == "public"
-    })
-
-    kept_withdrawers = tx.keeps_rule(
-      "only the board withdraws wording, and only an open decision's",
-      are_withdrawable,
-    )
-    proved require kept_withdrawers
-
-    // This is a rule and not an invariant, since earlier releases approved minutes that break it.
-    are_settled = meetings.all_changes(
-      before.meetings,
-      (_, _, now) => after.has_targets_of(now else return true),
-    )
-    kept_targets =
-      tx.keeps_rule("approved minutes refer only to decisions in the register", are_settled)
-    proved require kept_targets
+    roll_rules(before, after, edit tx)
+    writing_rules(before, after, edit tx)
+    sign_off_rules(before, after, edit tx)
+    register_rules(before, after, edit tx)
 
     // permanence.stet goes on from here to what a reader is shown.
     if not tx.skips_proof {
@@ -368,11 +217,187 @@ pub State is saved_state.Stored {
   }
 }
 
+// ## The rules for a change
+
+// Who changes names, the roll and its links.
+fn roll_rules(before: State, after: State, edit tx: saved_state.Tx) {
+  State { names, trustees, removed_trustees, .. } = after
+  (is_secretary, is_admin) = (is_by(tx, :secretary), is_by(tx, :admin))
+
+  only_own_name = names.all_changes(before.names, (account_id, _, _) => account_id == tx.user_id)
+  tx.guard_rule("only an admin sets someone else's name", only_own_name or is_admin)
+
+  are_same_links =
+    trustees.all_changes(before.trustees, (_, was, now) => was?.account_id == now?.account_id)
+  kept_links =
+    tx.keeps_rule("only an admin links or unlinks an account", is_admin or are_same_links)
+  proved require kept_links
+
+  is_same_roll = trustees.all_changes(before.trustees, (_, _, _) => false)
+    and removed_trustees.all_changes(before.removed_trustees, (_, _, _) => false)
+  kept_roll = tx.keeps_rule("only a secretary changes the roll", is_secretary or is_same_roll)
+  proved require kept_roll
+}
+
+// Who changes what minutes say, and when.
+fn writing_rules(before: State, after: State, edit tx: saved_state.Tx) {
+  State { quorum, meetings, wordings, .. } = after
+  (is_secretary, is_admin) = (is_by(tx, :secretary), is_by(tx, :admin))
+
+  are_same_minutes = meetings.all_changes(before.meetings, (_, was, now) => says_the_same(was, now))
+    and wordings.all_changes(before.wordings, (_, _, _) => false)
+  kept_writers = tx.keeps_rule("only a secretary writes minutes", is_secretary or are_same_minutes)
+  proved require kept_writers
+
+  have_their_quorum = meetings.all_changes(before.meetings, (_, was, now) => {
+    figure = now?.heading.quorum else return true
+    if was is some(earlier) { figure == earlier.heading.quorum } else { figure == quorum }
+  })
+
+  kept_quorum = tx.keeps_rule(
+    "only an admin chooses a quorum",
+    is_admin or (quorum == before.quorum and have_their_quorum),
+  )
+  proved require kept_quorum
+
+  meetings_hold_still = meetings.all_changes(before.meetings, (_, was, now) => match was?.stage {
+    some(:approved) => false
+    some(:submitted) => says_the_same(was, now)
+    else => true
+  })
+
+  wordings_hold_still = wordings.all_changes(before.wordings, (key, _, _) => {
+    (before.meetings.get(key.0)?.stage else :draft) is :draft
+  })
+
+  kept_still =
+    tx.keeps_rule("only draft minutes change", meetings_hold_still and wordings_hold_still)
+  proved require kept_still
+
+  // meetings.remove claims who may delete such a motion along with its draft.
+  spare_hidden = meetings.all_changes(before.meetings, (id, _, now) => {
+    not access.alters_hidden(before, tx.user_id, id, now else return true)
+  })
+
+  kept_hidden =
+    tx.keeps_rule("nobody alters the vote on a motion that's hidden from them", spare_hidden)
+  proved require kept_hidden
+
+  // Deleting a draft takes its list of authors with it.
+  keep_their_authors = meetings.all_changes(before.meetings, (_, was, now) => {
+    authors = now?.authors else return true
+    (was?.authors else []).all(id => authors.has(id))
+      and (says_the_same(was, now) or authors.has(tx.user_id))
+  })
+
+  list_their_writer = wordings.all_changes(before.wordings, (key, _, _) => {
+    meetings.get(key.0)?.authors.has(tx.user_id) else (not wordings.has(key))
+  })
+
+  kept_authors = tx.keeps_rule(
+    "whoever writes minutes stays listed as an author",
+    keep_their_authors and list_their_writer,
+  )
+  proved require kept_authors
+}
+
+// How minutes are submitted, sent back and approved.
+fn sign_off_rules(before: State, after: State, edit tx: saved_state.Tx) {
+  State { meetings, .. } = after
+  (is_secretary, is_trustee) = (is_by(tx, :secretary), is_by_serving_trustee(before, tx))
+
+  is_independent = meetings.all_changes(before.meetings, (_, was, now) => {
+    if now?.stage != :approved { return true }
+    waiting = was else return false
+    waiting.stage is :submitted and is_trustee and not waiting.authors.has(tx.user_id)
+  })
+
+  kept_approvers =
+    tx.keeps_rule("minutes are approved by a serving trustee who didn't write them", is_independent)
+  proved require kept_approvers
+
+  clock = board_time.local(tx.now)
+  have_happened = meetings.all_changes(before.meetings, (_, _, now) => {
+    meeting = now else return true
+    meeting.stage is :draft
+      or meeting.entries.all(entry => (meeting.heading.date, entry.at) <= (clock.date, clock.time))
+  })
+
+  kept_times =
+    tx.keeps_rule("minutes are only submitted or approved once they've happened", have_happened)
+  proved require kept_times
+
+  only_reviews =
+    meetings.all_changes(before.meetings, (_, was, _) => is_trustee and was?.stage == :submitted)
+  kept_reviewers = tx.keeps_rule(
+    "only a serving trustee reviews minutes, once they're submitted",
+    is_secretary or only_reviews,
+  )
+  proved require kept_reviewers
+
+  // So a revision that a trustee read can't come round again with other words.
+  move_on = meetings.all_changes(before.meetings, (_, was, now) => {
+    (some(earlier), some(later)) = (was, now) else return true
+    later.revision >= earlier.revision + Int(earlier.stage is :draft and later.stage is :submitted)
+  })
+
+  kept_revisions = tx.keeps_rule("each submission has a new revision", move_on)
+  proved require kept_revisions
+
+  keep_their_steps = meetings.all_changes(before.meetings, (_, was, now) => {
+    (some(earlier), some(later)) = (was, now) else return true
+    earlier.history.size <= later.history.size
+      and later.history[..earlier.history.size] == earlier.history
+  })
+
+  kept_steps = tx.keeps_rule("the sign-off is only added to", keep_their_steps)
+  proved require kept_steps
+}
+
+// What may happen to the register, and to a decision's wording.
+fn register_rules(before: State, after: State, edit tx: saved_state.Tx) {
+  State { meetings, decisions, withdrawals, .. } = after
+
+  only_grows = decisions.all_old_rows(before.decisions, _ => false)
+  kept_register = tx.keeps_rule("nothing in the register is edited or removed", only_grows)
+  proved require kept_register
+
+  are_final = withdrawals.all_old_rows(before.withdrawals, _ => false)
+  kept_withdrawals = tx.keeps_rule("a withdrawal of wording is final", are_final)
+  proved require kept_withdrawals
+
+  are_withdrawable = withdrawals.all_changes(before.withdrawals, (key, _, _) => {
+    (is_by(tx, :secretary) or is_by_serving_trustee(before, tx))
+      and before.decision_number(key.1) is not none
+      and before.wordings.get(key)?.owner == "public"
+  })
+
+  kept_withdrawers =
+    tx.keeps_rule("only the board withdraws wording, and only an open decision's", are_withdrawable)
+  proved require kept_withdrawers
+
+  // This is a rule and not an invariant, since earlier releases approved minutes that break it.
+  are_settled =
+    meetings.all_changes(before.meetings, (_, _, now) => after.has_targets_of(now else return true))
+  kept_targets =
+    tx.keeps_rule("approved minutes refer only to decisions in the register", are_settled)
+  proved require kept_targets
+}
+
+// Whether the change is made for someone who has this role or a higher one.
+fn is_by(tx: saved_state.Tx, role: Role) -> Bool { tx.role >= role.rank() }
+
+fn is_by_serving_trustee(before: State, tx: saved_state.Tx) -> Bool {
+  not is_by(tx, :secretary) and before.is_serving(tx.user_id, board_time.today(tx.now))
+}
+
 // Whether a change leaves what the minutes say alone, and at most moves them to another stage.
 fn says_the_same(before: Meeting?, after: Meeting?) -> Bool {
   (some(was), some(now)) = (before, after) else return false
   now == Meeting { ..was, stage: now.stage, history: now.history, revision: now.revision }
 }
+
+// ## Questions about the rows
 
 fn is_in_order(saved: Meeting?) -> Bool {
   proceedings.are_in_order((saved else return true).entries)
@@ -485,6 +510,8 @@ fn State.find_vote(self, decision: Decision) -> Vote? {
   position = try meeting.entries.find_where(entry => entry.id == decision.motion_id)
   Vote { position, at: meeting.entries[position].at }
 }
+
+// ## What no change may undo
 
 // Whether all that had been approved in the `earlier` book is in this one, just as it was.
 pub spec fn State.keeps_record_of(self, earlier: State) -> Bool {
