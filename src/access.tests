@@ -1,21 +1,22 @@
-import calls { Edit, Seen }
+import calls { Seen }
 import server/access_test { Customer }
 import server/scenarios { Reply, TestClient, anonymous }
 import server/two_worlds
 import ../share/proceedings { clock }
-import ../share/stays
-import ./account { address_of, signed_in }
 import ./approval
-import ./attendance { Attendance }
-import ./board { Board, Sitting, occasion, proposed, replacing, set_quorum }
+import ./attendance
+import ./helpers/accounts { address_of, id_of, invited, signed_in }
+import ./helpers/board { Board, Sitting, occasion, proposed, replacing, set_quorum }
+import ./helpers/outsiders { try_to_write }
+import ./helpers/seating { day, seated, since_2020 }
 import ./main { play }
 import ./meetings
-import ./minutes { Minutes }
-import ./notes { Note }
+import ./minutes
 import ./motions { Proposal }
-import ./people { id_of, invited }
+import ./notes { Note }
+import ./people
 import ./register
-import ./roll { day, seated, since_2020 }
+import ./roll
 
 // There's one board, so its people share every row. This finds each export by itself, and fails if
 // one lets in a role that `set_up_users` says it should refuse.
@@ -78,37 +79,6 @@ fn meet_in_private(meeting: Sitting, proposal: Proposal, latecomer: Str) -> Repl
   _ = sam.send(Server.notes.add(meeting.id, note))
   meeting.arrive("19:30", latecomer)
   sam.post_call(Server.motions.add(meeting.id, proposal))
-}
-
-// The leak tests can't make up these requests, so each outsider sends ones that would work for the
-// secretary. The meeting has to have an open motion first.
-pub fn try_to_write(meeting: Sitting, outsiders: [TestClient]) {
-  (id, sam) = (copy meeting.id, meeting.board.sam)
-  note = Note { at: clock("18:05"), title: "Apologies", text: "From Ed." }
-  note_id = sam.send(Server.notes.add(id, note))
-  Minutes { entries, motions: moved, .. } = meeting.minutes()
-  (motion_id, proposal, cy) = (
-    copy moved[0].id,
-    moved[0].proposal else panic("Sam reads it"),
-    copy meeting.board.ids_of("Cy")[0],
-  )
-  times = Attendance { stays: stays.of(entries, cy) }
-  for outsider in outsiders {
-    replies = [
-      outsider.post_call(meeting.movement("19:00", "Cy", :left)),
-      outsider.post_call(Server.attendance.correct(id, cy, :not_agreed, Edit.of(times, times))),
-      outsider.post_call(Server.motions.add(id, proposal)),
-      outsider.post_call(Server.motions.update(id, motion_id, Edit.of(proposal, proposal))),
-      outsider.post_call(Server.motions.remove(id, motion_id, Seen.of(proposal))),
-      outsider.post_call(meeting.bringing_back(motion_id, meeting)),
-      outsider.post_call(Server.notes.add(id, note)),
-      outsider.post_call(Server.notes.update(id, note_id, Edit.of(note, note))),
-      outsider.post_call(Server.notes.remove(id, note_id, Seen.of(note))),
-      outsider.post_call(Server.approval.withdraw(id, meeting.seen())),
-    ]
-
-    expect replies.all(reply => reply.status() is 401 | 403)
-  }
 }
 
 // List what a lower role may use after `except`, so that a route that's added later is refused too.

@@ -3,18 +3,18 @@ import tasks
 import test_tabs { css }
 import server/scenarios { TestClient, anonymous, kill, start, wait }
 import ../share/proceedings { clock }
-import ../share/terms { Term }
 import ../share/voting { Tally }
-import ./account { address_of, signed_in }
-import ./board { Board, Sitting, clear_leader, proposed, start_times }
+import ./attendance
 import ./book { Heading, Stage }
+import ./helpers/accounts { address_of, id_of, signed_in }
+import ./helpers/board { Board, Sitting, clear_leader, may_review, proposed, start_times }
+import ./helpers/seating { change_term, day, re_elect, seated, since_2020 }
 import ./main { play }
 import ./meetings
 import ./motions { Proposal }
-import ./people { id_of }
+import ./people
 import ./register
-import ./roll { Details, change_term, day, seated, since_2020 }
-import ./attendance
+import ./roll
 
 with scenarios
 
@@ -222,16 +222,6 @@ test "a trustee who came and hasn't accepted her invitation is waited for, until
   })
 }
 
-// Ends their term on the day of the meeting, and moves their account to a new one.
-pub fn re_elect(name: Str, trustee_id: Text) {
-  admin = signed_in("admin")
-  account_id = id_of(admin, name)
-  ending = Edit.of(since_2020(name, none, account_id), since_2020(name, day("2027-02-01")))
-  _ = admin.send(Server.roll.update(trustee_id, ending))
-  term = Term { name, first_day: day("2027-02-02"), last_day: none }
-  _ = admin.send(Server.roll.add(Details { term, account_id }))
-}
-
 test "a trustee who was re-elected at a meeting can approve its minutes" {
   play(() => {
     meeting = Board().sit("2027-02-01")
@@ -279,17 +269,6 @@ fn attendee(meeting: Sitting, name: Str, since: Since) -> TestClient {
   }
 
   client
-}
-
-// Tries sending the minutes back, which asks the same of someone as approving and can be undone.
-pub fn may_review(meeting: Sitting, client: TestClient) -> Bool {
-  client.send(Server.approval.send_back(meeting.id, meeting.seen(), "No.")) catch refusal {
-    expect refusal.kind is :forbidden | :signed_out
-    return false
-  }
-
-  meeting.submit()
-  true
 }
 
 test "an absent trustee may review minutes exactly when all who were there are refused" {

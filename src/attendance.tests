@@ -5,13 +5,14 @@ import server/saved_state
 import server/scenarios { kill, start, wait }
 import ../share/proceedings { clock }
 import ../share/voting { Tally }
-import ./board { Board, Sitting, proposed }
 import ./book { Heading }
+import ./helpers/board { Board, Sitting, proposed }
+import ./helpers/seating { day, since_2020 }
 import ./main { play }
 import ./meetings
 import ./motions { Proposal }
 import ./notes { Note }
-import ./roll { day, since_2020 }
+import ./roll
 
 with scenarios
 

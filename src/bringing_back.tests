@@ -7,22 +7,25 @@ import server/two_worlds
 import ../share/proceedings { clock }
 import ../share/stays
 import ../share/voting { Tally }
+import ./approval
 import ./attendance { Attendance }
-import ./board {
-  Board, Sitting, cancelling, clear_leader, dated, one_off, proposed, replacing, start_times,
-}
 import ./book { Stage, Title }
+import ./helpers/accounts { id_of }
+import ./helpers/board {
+  Board, Sitting, cancelling, clear_leader, dated, may_review, one_off, proposed, replacing,
+  start_times,
+}
+import ./helpers/outsiders { try_to_write }
+import ./helpers/seating { day, re_elect, since_2020 }
 import ./main { play }
 import ./meetings
-import ./motions { Proposal }
-import ./people { id_of }
-import ./register
-import ./roll { day, since_2020 }
-import ./withdrawal
-import ./access { try_to_write }
-import ./approval { may_review, re_elect }
 import ./minutes { Minutes }
+import ./motions { Proposal }
 import ./notes
+import ./people
+import ./register
+import ./roll
+import ./withdrawal
 
 with scenarios
 

@@ -3,12 +3,13 @@ import calls { Edit }
 import tasks
 import test_tabs { css, open_tab }
 import server/scenarios { anonymous, wait }
-import ./board { Board, cancelling, dated, proposed, replacing, start_times }
+import ./helpers/board { cancelling, dated, proposed, replacing, start_times }
+import ./helpers/mileage { Mileage }
+import ./helpers/screens { in_force_on, start_replacing }
 import ./main { play }
 import ./motions { Proposal }
 import ./register
-import ./standing { Mileage, in_force_on }
-import ./succession { start_replacing }
+import ./succession
 
 with scenarios
 

@@ -1,22 +1,24 @@
 // What a trustee who stood aside from closed business may read and approve.
 import calls { Edit, Seen }
 import test_tabs { css }
-import server/scenarios { TestClient, anonymous }
+import server/scenarios { anonymous }
 import server/two_worlds
 import ../share/proceedings { clock }
 import ../share/stays
 import ../share/terms { Term }
 import ../share/voting { Tally }
-import ./approval { may_review, re_elect }
+import ./approval
 import ./attendance { Attendance }
-import ./board { Board, Sitting, proposed, replacing }
 import ./book { Stage, Title }
+import ./helpers/accounts { id_of, invited }
+import ./helpers/board { Board, Sitting, may_review, proposed, replacing }
+import ./helpers/seating { change_term, day, re_elect, seated, since_2020 }
 import ./main { play }
 import ./minutes
 import ./motions { Proposal }
-import ./people { id_of, invited }
+import ./people
 import ./register
-import ./roll { Details, change_term, day, seated, since_2020 }
+import ./roll { Details }
 
 with scenarios
 

@@ -4,14 +4,16 @@ import test_tabs { BrowserTab, css }
 import server/scenarios { anonymous }
 import ../share/calendar { day_text }
 import ../share/voting { Tally }
-import ./approval { re_elect }
-import ./board { Board, Sitting, closed_box, dated, proposed }
+import ./approval
+import ./helpers/accounts { id_of }
+import ./helpers/board { Board, Sitting, dated, proposed }
+import ./helpers/screens { closed_box, start_replacing }
+import ./helpers/seating { re_elect }
 import ./main { play }
 import ./meetings
 import ./motions { Proposal }
-import ./people { id_of }
+import ./people
 import ./register
-import ./succession { start_replacing }
 
 with scenarios, test_tabs
 

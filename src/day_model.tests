@@ -6,7 +6,7 @@ import ../share/proceedings { Effect, Ending }
 import ../share/timing { Timing }
 import ../share/voting { Votes }
 import ./book { Decision }
-import ./roll { day }
+import ./helpers/seating { day }
 import ./standing { Decisions, Standing, Status }
 
 // No day is ever given after the 9th, so a decision that's in force on the 10th has no end.

@@ -1,12 +1,13 @@
 import calls { Edit }
 import test_tabs { css }
 import server/scenarios
-import ./board { Board, cancelling, dated, one_off, proposed }
+import ./helpers/accounts { id_of }
+import ./helpers/board { Board, cancelling, dated, one_off, proposed }
+import ./helpers/seating { day }
 import ./main { play }
-import ./motions { Proposal }
-import ./people { id_of }
-import ./roll { day }
 import ./minutes
+import ./motions { Proposal }
+import ./people
 
 with scenarios
 

@@ -1,20 +1,21 @@
 // What a secretary or an admin may do to a draft that has a motion hidden from them.
-import calls { Edit, ExportCall, Seen }
-import test_tabs { BrowserTab, css }
+import calls { Edit, ExportCall }
+import test_tabs
 import server/scenarios { Reply, TestClient }
 import ../share/proceedings { clock }
 import ../share/stays { Stay }
 import ../share/voting { Outcome, Quorum, Tally }
-import ./account { address_of }
 import ./attendance { Attendance, Recount }
-import ./board { Board, Sitting }
 import ./book { Heading }
+import ./helpers/accounts { address_of, id_of }
+import ./helpers/board { Board, Sitting }
+import ./helpers/seating { since_2020 }
 import ./main { play }
 import ./meetings
-import ./motions { Proposal }
-import ./people { id_of, invited }
-import ./roll { since_2020 }
 import ./minutes { Minutes }
+import ./motions { Proposal }
+import ./people
+import ./roll
 
 with scenarios
 

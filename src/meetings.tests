@@ -1,7 +1,7 @@
 import test_tabs { css, open_tab }
 import server/scenarios
-import ./account { sign_in_by_form }
-import ./board { Board, Sitting, occasion, proposed, set_quorum }
+import ./helpers/accounts { sign_in_by_form }
+import ./helpers/board { Board, Sitting, occasion, proposed, set_quorum }
 import ./main { play }
 
 with scenarios

@@ -2,7 +2,7 @@
 import test_tabs { css, open_tab }
 import server/scenarios
 import ../share/proceedings { clock }
-import ./board { Board, Sitting, cancelling, proposed, replacing }
+import ./helpers/board { Board, Sitting, cancelling, proposed, replacing }
 import ./main { play }
 
 with scenarios

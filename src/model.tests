@@ -7,13 +7,13 @@ import server/scenarios { anonymous, kill, start, wait }
 import ../share/proceedings { clock }
 import ../share/voting { Tally }
 import ./approval
-import ./board { Board, Sitting, dated, proposed, replacing }
 import ./day_model { Made, calendar, check_statuses, invent_timing }
+import ./helpers/board { Board, Sitting, dated, proposed, replacing }
+import ./helpers/seating { day }
 import ./main { play }
 import ./minutes { Minutes }
 import ./motions { Proposal }
 import ./register
-import ./roll { day }
 import ./succession
 
 with scenarios

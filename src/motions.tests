@@ -1,7 +1,7 @@
 import tasks
 import test_tabs { css }
 import server/scenarios
-import ./board { Board, clear_leader, proposed, start_times }
+import ./helpers/board { Board, clear_leader, proposed, start_times }
 import ./main { play }
 
 with scenarios

@@ -1,6 +1,6 @@
 import test_tabs { css }
 import server/scenarios
-import ./board { Board, proposed }
+import ./helpers/board { Board, proposed }
 import ./main { play }
 import ./motions
 

@@ -1,10 +1,10 @@
 import test_tabs { css, open_tab }
 import server/scenarios { anonymous, wait }
-import ./board { Board, proposed }
+import ./helpers/board { Board, proposed }
+import ./helpers/seating { day, seated }
 import ./main { play }
 import ./minutes
 import ./motions { Proposal }
-import ./roll { day, seated }
 
 with scenarios
 

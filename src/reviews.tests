@@ -1,14 +1,14 @@
 import test_tabs { css, open_tab }
 import server/scenarios { TestClient, anonymous, wait }
 import server/two_worlds
-import ./access { try_to_write }
-import ./board { Board, Sitting, cancelling, dated, proposed, replacing }
+import ./helpers/board { Board, Sitting, cancelling, dated, proposed, replacing }
+import ./helpers/outsiders { try_to_write }
+import ./helpers/screens { in_force_on, lines }
+import ./helpers/seating { day, seated }
 import ./main { play }
 import ./minutes
 import ./motions { Proposal }
 import ./register
-import ./roll { day, seated }
-import ./standing { in_force_on, lines }
 import ./withdrawal
 
 with scenarios
@@ -18,7 +18,7 @@ fn due_for(reader: TestClient) -> List<(Int, Bool)> {
 }
 
 // Decisions 1 to 3 have review days of 1 May, 30 April and 1 February. Returns the last one's id.
-pub fn three_to_review(board: Board) -> Text {
+fn three_to_review(board: Board) -> Text {
   meeting = board.sit("2026-05-04")
   _ = meeting.move(dated(proposed("18:10", "Reserves", 3), review: "2027-05-01"))
   _ = meeting.move(dated(proposed("18:20", "Expenses", 3), review: "2027-04-30"))

@@ -1,31 +1,11 @@
 import test_tabs { css }
-import server/scenarios { TestClient, wait }
-import ./account { signed_in }
+import server/scenarios { wait }
+import ./helpers/accounts { id_of, invited, signed_in }
+import ./helpers/seating { day, seated, since_2020 }
 import ./main { play }
-import ./people { id_of, invited }
+import ./people
 
 with scenarios
-
-pub fn day(text: Str) -> Date { Date.parse(text) else panic("that isn't a date") }
-
-pub fn since_2020(name: Str, last_day: Date? = none, account_id: Text? = none) -> Details {
-  Details { term: Term { name, first_day: day("2020-01-01"), last_day }, account_id }
-}
-
-// Puts someone on the roll with an account. Returns their client and their id on the roll.
-pub fn seated(name: Str, last_day: Date? = none) -> (TestClient, Text) {
-  (trustee, account_id) = invited(name)
-  (trustee, signed_in("admin").send(Server.roll.add(since_2020(name, last_day, account_id))))
-}
-
-pub fn change_term(client: TestClient, id: Text, name: Str, account_id: Text?) {
-  saved = client.send(Server.roll.list()).trustees.first_where(it => it.id == id)?.details
-    else panic("not on the roll")
-  _ = client.send(Server.roll.update(id, Edit.of(saved, Details {
-    term: Term { ..saved.term, name },
-    account_id,
-  })))
-}
 
 test "the secretary adds a trustee, ends their term and removes them" with test_tabs {
   play(() => {

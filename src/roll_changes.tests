@@ -2,13 +2,13 @@
 import calls { Edit, Seen }
 import server/scenarios { TestClient }
 import ../share/terms { Term }
-import ./account { address_of }
-import ./approval { may_review }
-import ./board { Board, Sitting }
+import ./helpers/accounts { address_of, id_of, invited }
+import ./helpers/board { Board, Sitting, may_review }
+import ./helpers/seating { change_term, day, since_2020 }
 import ./main { play }
-import ./people { id_of, invited }
+import ./people
 import ./register
-import ./roll { Details, change_term, day, since_2020 }
+import ./roll { Details }
 
 with scenarios
 

@@ -3,12 +3,13 @@
 import calls { Seen }
 import server/scenarios
 import ../share/terms { Term }
-import ./account { address_of }
-import ./board { Board }
+import ./helpers/accounts { address_of, id_of, invited }
+import ./helpers/board { Board }
+import ./helpers/seating { change_term, day }
 import ./main { play }
 import ./motions { Proposal }
-import ./people { id_of, invited }
-import ./roll { Details, change_term, day }
+import ./people
+import ./roll { Details }
 
 with scenarios
 

@@ -1,56 +1,23 @@
-import test_tabs { BrowserTab, css, open_tab }
-import server/scenarios { anonymous, becomes_true, wait }
-import ./board { Board, cancelling, dated, one_off, proposed, replacing }
+import test_tabs { css, open_tab }
+import server/scenarios { becomes_true, wait }
+import ./helpers/board { Board, dated, one_off, proposed, replacing }
+import ./helpers/mileage { Mileage }
+import ./helpers/screens { in_force_on, lines }
 import ./main { play }
-import ./motions { Proposal }
-import ./register
-import ./roll { day }
-import ../share/voting { Count }
 
 with scenarios
 
-// Decision 1 pays 40p, and decision 2 replaces it from 6 April 2027. These are their motions' ids.
-pub data Mileage { board: Board, forty: Text, forty_five: Text }
-
-pub fn Mileage.new() -> Mileage {
-  board = Board()
-  forty = board.decide("2026-01-12", proposed("18:10", "Mileage is 40p", 3))
-  raise = dated(proposed("18:10", "Mileage is 45p", 3), first: "2027-04-06")
-  Mileage { board, forty, forty_five: board.decide("2026-11-09", replacing(forty, raise)) }
-}
-
-// Reads the register's three lists in turn, with a line for each decision.
-pub fn lines(tab: BrowserTab) -> List<Text> {
-  var found = List<Text>()
-  for shelf in tab.texts(css("[role=tab]")) {
-    tab.click(shelf)
-    numbers = tab.texts(css(".listing .facts > :first-child"))
-    badges = tab.texts(css(".standing .badge"))
-    var spans = tab.texts(css(".standing .days"))
-    for i, number in numbers {
-      expect shelf.starts_with(badges[i]) == (badges[i] is "In force" | "Still to come")
-      expect shelf.starts_with(badges[i]) or shelf.starts_with("Past")
-      days: Text = if badges[i] == "A one-off" { "" } else { ". {spans.remove(0)}" }
-      found.push("{number}. {badges[i]}{days}")
-    }
-
-    expect spans.is_empty()
-  }
-
-  found
-}
-
-pub const before_the_raise: List<Text> = [
+const before_the_raise: List<Text> = [
   "Decision 1. In force. From 12 January 2026 through 5 April 2027",
   "Decision 2. Still to come. Will be in force from 6 April 2027, with no end",
 ]
 
-pub const after_the_raise: List<Text> = [
+const after_the_raise: List<Text> = [
   "Decision 2. In force. From 6 April 2027, with no end",
   "Decision 1. Replaced by decision 2. Was in force from 12 January 2026 through 5 April 2027",
 ]
 
-pub const never_45p = "In force on no day (it was to run from 6 April 2027, with no end)"
+const never_45p = "In force on no day (it was to run from 6 April 2027, with no end)"
 
 test "a replacement takes over at midnight in London, with nothing saved" with test_tabs {
   play(() => {
@@ -68,11 +35,6 @@ test "a replacement takes over at midnight in London, with nothing saved" with t
       "This no longer stands. It was replaced on 9 November 2026 by decision 2, with effect from 6 April 2027.",
     ]
   })
-}
-
-pub fn Mileage.raise_again(self, first: Str) {
-  raise = dated(proposed("18:10", "Mileage is 50p", 3), first: first)
-  _ = @board.decide("2027-02-01", replacing(@forty_five, raise))
 }
 
 test "a replacement ends everything before it, even what hasn't started" with test_tabs {
@@ -97,13 +59,6 @@ test "replacements that are still to come each have their turn" with test_tabs {
       "Decision 2. Still to come. Will be in force from 6 April 2027 through 31 May 2027",
     ]
   })
-}
-
-pub fn Mileage.cancellation(self, first: Str = "", in_favour: Count = 3) -> Proposal {
-  cancelling(
-    @forty_five,
-    dated(proposed("18:10", "No raise", in_favour, 0, 3 - in_favour), first: first),
-  )
 }
 
 test "a replacement is called off if it's cancelled from before its first day" with test_tabs {
@@ -143,7 +98,7 @@ test "a cancellation that's lost, or not yet approved, calls nothing off" with t
 }
 
 // Decision 1 is a ban that ends in June, 2 is a one-off, and 3 renews the ban in September.
-pub fn ban_drones(board: Board) {
+fn ban_drones(board: Board) {
   march = board.sit("2026-03-09")
   ban = march.move(dated(proposed("18:10", "No drone flights", 3), last: "2026-06-30"))
   _ = march.move(one_off(proposed("18:20", "Print 500 atlases", 3)))
@@ -207,7 +162,7 @@ test "a decision says once that it's in force, and a one-off shows no days" with
 
 // ## Choosing a day
 
-pub fn lines_on(date: Str) -> List<Text> { lines(open_tab("/?day={date}")) }
+fn lines_on(date: Str) -> List<Text> { lines(open_tab("/?day={date}")) }
 
 test "anyone can choose a day, search it, print it and share its address" with test_tabs {
   play(() => {
@@ -232,14 +187,6 @@ test "anyone can choose a day, search it, print it and share its address" with t
     tab.click("Back to today")
     expect tab.is_visible("As of today, 1 March 2027") and lines(tab) == before_the_raise
     expect lines_on("0000-01-01").is_empty() and lines_on("9999-12-31") == after_the_raise
-  })
-}
-
-// The numbers of the decisions that a visitor is told are in force on each of these days.
-pub fn in_force_on(dates: Str) -> List<List<Int>> {
-  dates.words().list().map(date => {
-    listings = anonymous().send(Server.register.list(day(date))).listings
-    listings.filter(it => it.status.standing is :in_force).map(it => it.number)
   })
 }
 

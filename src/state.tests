@@ -5,7 +5,7 @@ import ../share/terms { Term }
 import ../share/timing { Timing }
 import ../share/voting { Count, Quorum, Votes }
 import ./book { Heading, Stage, Step }
-import ./roll { day, since_2020 }
+import ./helpers/seating { day, since_2020 }
 
 // Returns the name of the rule that this edit breaks, if any, when it's made on 1 March 2027.
 fn broken_rule(before: State, user_id: Str, role: Role, make_edit: fn(edit State)) -> Text? {

@@ -1,10 +1,11 @@
 import calls { Edit, Seen }
-import test_tabs { BrowserTab, css, open_tab }
+import test_tabs { css, open_tab }
 import server/scenarios { anonymous, wait }
-import ./board { Board, proposed, replacing, cancelling }
+import ./helpers/board { Board, cancelling, proposed, replacing }
+import ./helpers/screens { start_replacing }
 import ./main { play }
-import ./register
 import ./motions { Proposal }
+import ./register
 
 with scenarios
 
@@ -245,14 +246,4 @@ test "a motion that starts from closed wording is closed too" with test_tabs {
     office.click("Save")
     expect meeting.minutes().motions[1].proposal?.is_closed == true
   })
-}
-
-pub fn start_replacing(tab: BrowserTab, label: Str) {
-  tab.click("Record a motion")
-  tab.type("Effect", "Replaces an earlier decision")
-  tab.type("Earlier decision", label.first_bytes(3))
-  tab.click(css("[role=option]", text: label))
-  tab.click("Start from its wording")
-  tab.type("Time of the vote", "18:30")
-  tab.click("All in favour")
 }

@@ -1,8 +1,8 @@
 // A name that's typed under "Stood aside" has to be picked or cleared.
 import test_tabs { BrowserTab, css }
 import server/scenarios
-import ./approval { may_review }
-import ./board { Board, Sitting, closed_box }
+import ./helpers/board { Board, Sitting, may_review }
+import ./helpers/screens { closed_box }
 import ./main { play }
 
 with scenarios, test_tabs

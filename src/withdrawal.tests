@@ -2,13 +2,14 @@ import tasks
 import test_tabs { css, open_tab }
 import server/scenarios { anonymous, kill, start, wait }
 import server/two_worlds
-import ./access { try_to_write }
-import ./board { Board, Sitting, clear_leader, start_times, proposed, replacing }
+import ./access
+import ./helpers/board { Board, Sitting, clear_leader, proposed, replacing, start_times }
+import ./helpers/outsiders { try_to_write }
+import ./helpers/screens { start_replacing }
+import ./helpers/seating { day, seated }
 import ./main { play }
 import ./motions { Proposal }
 import ./register
-import ./roll { day, seated }
-import ./succession { start_replacing }
 
 with scenarios
 

@@ -3,18 +3,18 @@ import calls { Edit, ExportCall, Seen }
 import test_tabs { BrowserTab }
 import time { Date }
 import server/scenarios { TestClient }
-import ../share/proceedings { clock }
-import ../share/timing { Timing }
-import ../share/voting { Count, Outcome, Quorum, Tally }
-import ./account { signed_in }
-import ./approval
-import ./attendance { Direction, Recount }
-import ./book { Heading, Title }
-import ./meetings { Occasion }
-import ./minutes { Minutes }
-import ./motions { Proposal }
-import ./people { invited }
-import ./roll { day, seated, since_2020 }
+import ../../share/proceedings { clock }
+import ../../share/timing { Timing }
+import ../../share/voting { Count, Outcome, Quorum, Tally }
+import ../approval
+import ../attendance { Direction, Recount }
+import ../book { Heading, Title }
+import ../meetings { Occasion }
+import ../minutes { Minutes }
+import ../motions { Proposal }
+import ../roll
+import ./accounts { invited, signed_in }
+import ./seating { day, seated, since_2020 }
 
 // Ann, Bo, Cy, Di and Ed are the trustees. The first two have accounts, and so does Sam, the
 // secretary.
@@ -158,6 +158,17 @@ pub fn Sitting.approve(self) {
   @board.ann.send(@approval())
 }
 
+// Tries sending the minutes back, which asks the same of someone as approving and can be undone.
+pub fn may_review(meeting: Sitting, client: TestClient) -> Bool {
+  client.send(Server.approval.send_back(meeting.id, meeting.seen(), "No.")) catch refusal {
+    expect refusal.kind is :forbidden | :signed_out
+    return false
+  }
+
+  meeting.submit()
+  true
+}
+
 // Holds a meeting that votes on one motion, and has its minutes approved. Returns the motion's id.
 pub fn Board.decide(self, date: Str, proposal: Proposal) -> Text {
   meeting = @sit(date)
@@ -193,6 +204,3 @@ pub fn Board.complaint(self, names: Str) -> Proposal {
 pub fn Sitting.titles_for(self, reader: TestClient) -> List<Text?> {
   reader.send(Server.minutes.get(@id)).motions.map(it => it.proposal?.title)
 }
-
-pub const closed_box =
-  "Closed business: keep the title and wording from visitors, and from anyone who stood aside"
