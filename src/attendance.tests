@@ -1,4 +1,4 @@
-import calls { ExportCall, Seen }
+import calls { Seen }
 import tasks
 import test_tabs { css }
 import server/saved_state
@@ -6,7 +6,7 @@ import server/scenarios { kill, start, wait }
 import ../share/proceedings { clock }
 import ../share/voting { Tally }
 import ./book { Heading }
-import ./helpers/board { Board, Sitting, proposed }
+import ./helpers/board { Board, Sitting, proposed, stays_between }
 import ./helpers/seating { day, since_2020 }
 import ./main { play }
 import ./meetings
@@ -111,8 +111,7 @@ test "no change to a term or a date leaves someone at a meeting outside their te
 
 test "a departure that upsets a vote clears it, but only if the secretary agrees" with test_tabs {
   play(() => {
-    meeting = Board().meet("2027-02-01")
-    meeting.arrive("18:00", "Ann Bo Cy Di")
+    meeting = Board().sit_four("2027-02-01")
     _ = (meeting.move(proposed("18:10", "Maps", 4)), meeting.move(proposed("18:30", "Van", 4)))
     tab = meeting.open_as(meeting.board.sam)
     tab.type("Arriving or leaving at", "18:20")
@@ -137,8 +136,7 @@ test "a departure that upsets a vote clears it, but only if the secretary agrees
 
 test "agreeing to a recount doesn't clear a vote that's been recorded since" {
   play(() => {
-    meeting = Board().meet("2027-02-01")
-    meeting.arrive("18:00", "Ann Bo Cy Di")
+    meeting = Board().sit_four("2027-02-01")
     leaving = meeting.movement("18:20", "Di", :left, :agreed(meeting.minutes().revision))
     _ = meeting.move(proposed("18:30", "Van", 4))
     expect meeting.board.sam.send(leaving) fails e and e.code == "needs_recount"
@@ -186,11 +184,6 @@ fn crowded_times(numbers: [u8]) -> List<TimeOfDay> {
   numbers.map(n => clock("18:0{n % 3}")).sorted()
 }
 
-fn stays_between(times: [TimeOfDay]) -> List<Stay> {
-  times.chunks(2)
-    .map(pair => Stay { id: "", arrived: pair[0], left: pair.get(1).map(at => copy at) })
-}
-
 test "a correction gives the times that were asked for, and leaves the rest in place" (
   recorded: List<(u8, Bool)>,
   asked_for: List<u8>,
@@ -232,26 +225,19 @@ test "a correction gives the times that were asked for, and leaves the rest in p
 
 // ## The longest minutes
 
-fn correction(meeting: Sitting, name: Str, times: [TimeOfDay]) -> ExportCall<Attendance> {
-  trustee_id = copy meeting.board.ids_of(name)[0]
-  before = Attendance { stays: stays.of(meeting.minutes().entries, trustee_id) }
-  after = Attendance { stays: stays_between(times) }
-  Server.attendance.correct(meeting.id, trustee_id, :not_agreed, Edit.of(before, after))
-}
-
 // Ann comes and goes once, and Cy makes up the rest.
 fn meeting_of_length(entries: Int) -> Sitting {
   meeting = Board().meet("2027-02-01")
   meeting.arrive("18:00", "Ann")
   meeting.leave("19:00", "Ann")
-  _ = meeting.board.sam.send(correction(meeting, "Cy", List.filled(entries - 2, clock("18:00"))))
+  _ = meeting.board.sam.send(meeting.correction("Cy", List.filled(entries - 2, clock("18:00"))))
   meeting
 }
 
 test "a departure can be corrected when the minutes are full" {
   play(() => {
     meeting = meeting_of_length(500)
-    _ = meeting.board.sam.send(correction(meeting, "Ann", [clock("18:00"), clock("19:05")]))
+    _ = meeting.board.sam.send(meeting.correction("Ann", [clock("18:00"), clock("19:05")]))
     expect meeting.minutes().entries.last()?.at == clock("19:05")
   })
 }
@@ -266,7 +252,7 @@ test "a change is refused for length exactly when it would leave over 500 entrie
       0 => (2, sam.post_call(meeting.movement("18:00", "Bo Di", :arrived)))
       1 => (1, sam.post_call(Server.motions.add(meeting.id, proposed("17:00", "Maps", 0))))
       2 => (1, sam.post_call(Server.notes.add(meeting.id, Note { at, title: "A", text: "B" })))
-      choice => (choice - 4, sam.post_call(correction(meeting, "Ann", List.filled(choice - 2, at))))
+      choice => (choice - 4, sam.post_call(meeting.correction("Ann", List.filled(choice - 2, at))))
     }
 
     fits = length + added <= 500

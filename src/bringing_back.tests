@@ -36,31 +36,13 @@ fn thin_january(board: Board) -> Sitting {
   meeting
 }
 
-fn four_attend(board: Board, date: Str = "2027-02-01") -> Sitting {
-  meeting = board.meet(date)
-  meeting.arrive("18:00", "Ann Bo Cy Di")
-  meeting
-}
-
 fn bring_back(from: Sitting, motion_id: Text, to: Sitting) -> Text {
   from.board.sam.send(from.bringing_back(motion_id, to))
 }
 
-fn saved(meeting: Sitting, motion_id: Text) -> Proposal {
-  meeting.minutes().motions.first_where(it => it.id == motion_id)?.proposal
-    else panic("Sam reads it")
-}
-
-fn change(meeting: Sitting, motion_id: Text, edited: fn(Proposal) -> Proposal) {
-  was = saved(meeting, motion_id)
-  _ = meeting.board.sam.send(
-    Server.motions.update(meeting.id, motion_id, Edit.of(was, edited(was)))
-  )
-}
-
 fn carry(meeting: Sitting, motion_id: Text) {
   tally = Tally { in_favour: 3, against: 1, abstaining: 0 }
-  change(meeting, motion_id, it => Proposal { ..it, tally })
+  meeting.change(motion_id, it => Proposal { ..it, tally })
 }
 
 fn uncounted(proposal: Proposal) -> Proposal {
@@ -77,10 +59,10 @@ test "a motion starts afresh, and becomes a decision only by a new vote" {
     stage = each(Stage.all)
     if stage is :submitted { january.submit() }
     if stage is :approved { january.approve() }
-    (as_it_was, february) = (january.minutes(), four_attend(board))
+    (as_it_was, february) = (january.minutes(), board.sit_four("2027-02-01"))
 
     id = bring_back(january, old_id, february)
-    expect saved(february, id) == uncounted(atlas) and february.outcomes() == [:uncounted]
+    expect february.saved(id) == uncounted(atlas) and february.outcomes() == [:uncounted]
     expect february.minutes().motions[0].voters.size == 4
     expect february.submit() fails e
       and e.message == "The votes on the motion at 18:30 haven't been entered."
@@ -112,12 +94,12 @@ test "it keeps its effect and its days, but for a first day that has passed" {
 
     ids = proposals.map(proposal => january.move(proposal))
     january.approve()
-    (first, fifteenth) = (four_attend(board), four_attend(board, "2027-02-15"))
+    (first, fifteenth) = (board.sit_four("2027-02-01"), board.sit_four("2027-02-15"))
     for i, proposal in proposals {
-      expect saved(first, bring_back(january, ids[i], first)) == uncounted(proposal)
+      expect first.saved(bring_back(january, ids[i], first)) == uncounted(proposal)
     }
 
-    expect saved(fifteenth, bring_back(january, ids[0], fifteenth))
+    expect fifteenth.saved(bring_back(january, ids[0], fifteenth))
       == uncounted(dated(raise, review: "2027-10-01", last: "2027-12-31"))
   })
 }
@@ -148,7 +130,7 @@ test "what would be refused if it were typed is refused in the same words, and a
     id = january.move(proposal)
     january.approve()
     _ = board.decide("2027-01-18", replacing(forty, proposed("18:10", "Mileage is 50p", 3)))
-    february = four_attend(board)
+    february = board.sit_four("2027-02-01")
     as_it_was = february.minutes()
     expect bring_back(january, id, february) fails e
       and e.message == "The motion at 18:30 {reason}."
@@ -161,7 +143,7 @@ test "what would be refused if it were typed is refused in the same words, and a
 test "closed business comes back closed" {
   play(() => {
     board = Board()
-    (january, february) = (thin_january(board), four_attend(board))
+    (january, february) = (thin_january(board), board.sit_four("2027-02-01"))
     offer = Proposal { ..proposed("18:10", "Accept the insurer's offer", 2), is_closed: true }
     old_id = january.move(offer)
     january.approve()
@@ -186,10 +168,10 @@ test "only staff bring a motion back, only if it had no quorum, and only to a la
     ].map(proposal => january.move(proposal))
 
     (february, submitted, approved) =
-      (four_attend(board), four_attend(board, "2027-02-08"), four_attend(board, "2027-02-15"))
+      (board.sit_four("2027-02-01"), board.sit_four("2027-02-08"), board.sit_four("2027-02-15"))
     submitted.submit()
     approved.approve()
-    too_early = [copy january, four_attend(board, "2027-01-04"), four_attend(board, "2027-01-03")]
+    too_early = [copy january, board.sit_four("2027-01-04"), board.sit_four("2027-01-03")]
     book = board.sam.send(Server.meetings.list())
 
     for other_id in quorate {
@@ -208,7 +190,7 @@ test "only staff bring a motion back, only if it had no quorum, and only to a la
     expect anonymous().post_call(january.bringing_back(id, february)).status() == 401
     expect board.sam.send(Server.meetings.list()) == book
 
-    _ = board.admin.send(january.bringing_back(id, four_attend(board, "2027-01-05")))
+    _ = board.admin.send(january.bringing_back(id, board.sit_four("2027-01-05")))
   })
 }
 
@@ -216,26 +198,26 @@ test "changing or removing either motion leaves the other alone" {
   play(() => {
     board = Board()
     (january, february, maps) =
-      (thin_january(board), four_attend(board), proposed("18:10", "Maps", 2))
+      (thin_january(board), board.sit_four("2027-02-01"), proposed("18:10", "Maps", 2))
     old_id = january.move(maps)
     as_it_was = january.minutes()
     first_id = bring_back(january, old_id, february)
-    change(february, first_id, it => Proposal { ..it, text: "That we make fewer." })
-    board.sam.send(Server.motions.remove(february.id, first_id, Seen.of(saved(february, first_id))))
+    february.change(first_id, it => Proposal { ..it, text: "That we make fewer." })
+    board.sam.send(Server.motions.remove(february.id, first_id, Seen.of(february.saved(first_id))))
     expect january.minutes() == as_it_was and february.outcomes().is_empty()
 
     id = bring_back(january, old_id, february)
-    change(january, old_id, it => Proposal { ..it, text: "That we make more." })
-    expect saved(february, id) == uncounted(maps)
+    january.change(old_id, it => Proposal { ..it, text: "That we make more." })
+    expect february.saved(id) == uncounted(maps)
     board.sam.send(Server.meetings.remove(january.id, january.seen()))
-    expect saved(february, id) == uncounted(maps)
+    expect february.saved(id) == uncounted(maps)
   })
 }
 
 test "a draft that's submitted as a motion is brought back to it takes only one of the two" {
   play(() => {
     board = Board()
-    (january, february) = (thin_january(board), four_attend(board))
+    (january, february) = (thin_january(board), board.sit_four("2027-02-01"))
     (id, seen, starts) =
       (january.move(proposed("18:10", "Maps", 2)), february.seen(), start_times(2))
     simulate(only: [], () => {
@@ -260,20 +242,21 @@ test "a draft that's submitted as a motion is brought back to it takes only one 
 
 // ## Words that are kept from someone
 
-// A closed motion of January's that Bo stood aside from, which left Ann to vote alone.
-fn complaint(board: Board, title: Title = "Complaint about Bo") -> Proposal {
-  Proposal { ..proposed("18:10", title, 1), is_closed: true, stood_aside: board.ids_of("Bo") }
+// In January this leaves Ann to vote alone.
+fn about_bo(board: Board, title: Title = "Complaint about Bo") -> Proposal {
+  board.complaint("Bo", at: "18:10", title: title, in_favour: 1)
 }
 
 test "closed business stays hidden from whoever stood aside, however often it's brought back" {
   play(() => {
     board = Board()
-    (january, thin, february) = (thin_january(board), board.meet("2027-01-18"), four_attend(board))
-    again = bring_back(january, january.move(complaint(board)), thin)
-    change(thin, again, it => Proposal { ..it, stood_aside: board.ids_of("Ed") })
+    (january, thin, february) =
+      (thin_january(board), board.meet("2027-01-18"), board.sit_four("2027-02-01"))
+    again = bring_back(january, january.move(about_bo(board)), thin)
+    thin.change(again, it => Proposal { ..it, stood_aside: board.ids_of("Ed") })
     if each(false, true) { re_elect("Bo", board.ids_of("Bo")[0]) }
     id = bring_back(thin, again, february)
-    expect saved(february, id) == Proposal { ..uncounted(complaint(board)), stood_aside: [] }
+    expect february.saved(id) == Proposal { ..uncounted(about_bo(board)), stood_aside: [] }
     expect february.minutes().motions[0].voters.size == 4
 
     carry(february, id)
@@ -297,10 +280,11 @@ test "whoever stood aside learns nothing from its being brought back, even as a 
   two_worlds.run(play, worlds => {
     board = Board()
     Board { admin, sam, bo, .. } = board
-    (january, february, march) = (thin_january(board), four_attend(board), board.meet("2027-03-15"))
+    (january, february, march) =
+      (thin_january(board), board.sit_four("2027-02-01"), board.meet("2027-03-15"))
     (first, second) = (
-      dated(complaint(board), review: "2027-02-16"),
-      dated(complaint(board, "Dismissal"), review: "2027-11-15"),
+      dated(about_bo(board), review: "2027-02-16"),
+      dated(about_bo(board, "Dismissal"), review: "2027-11-15"),
     )
 
     _ = worlds.secretly_either(
@@ -310,7 +294,7 @@ test "whoever stood aside learns nothing from its being brought back, even as a 
       () => sam.post_call(Server.motions.add(january.id, second)),
     )
 
-    old_id = copy january.minutes().motions[0].id
+    old_id = january.first_motion_id()
     id = bring_back(january, old_id, february)
     if is_secretary {
       admin.send(Server.people.set_role(id_of(admin, "Bo"), :secretary))
@@ -342,19 +326,14 @@ test "a term can't be removed while a motion that was brought back is kept from 
   play(() => {
     board = Board()
     (january, february) = (thin_january(board), board.sit("2027-02-01"))
-    lease = Proposal {
-      ..proposed("18:10", "Ed's lease", 2),
-      is_closed: true,
-      stood_aside: board.ids_of("Ed"),
-    }
-
+    lease = board.complaint("Ed", at: "18:10", title: "Ed's lease", in_favour: 2)
     id = bring_back(january, january.move(lease), february)
     board.sam.send(Server.meetings.remove(january.id, january.seen()))
     removal = Server.roll.remove(board.ids_of("Ed")[0], Seen.of(since_2020("Ed")))
     expect board.sam.send(removal) fails e
       and e.message
         == "A motion of 1 February 2027 is kept from Ed, so they have to stay on the roll."
-    board.sam.send(Server.motions.remove(february.id, id, Seen.of(saved(february, id))))
+    board.sam.send(Server.motions.remove(february.id, id, Seen.of(february.saved(id))))
     board.sam.send(removal)
   })
 }
@@ -363,12 +342,12 @@ test "wording that has since been withdrawn comes back closed, and other wording
   play(() => {
     board = Board()
     (january, february, later) =
-      (thin_january(board), four_attend(board), four_attend(board, "2027-02-15"))
+      (thin_january(board), board.sit_four("2027-02-01"), board.sit_four("2027-02-15"))
     ids = ["Write to 4 Mill Lane", "Maps"].map(title => january.move(proposed("18:10", title, 2)))
     carry(february, bring_back(january, ids[0], february))
     february.approve()
     board.ann.send(Server.withdrawal.add(1, "Home address"))
-    expect ids.map(id => saved(later, bring_back(january, id, later)).is_closed) == [true, false]
+    expect ids.map(id => later.saved(bring_back(january, id, later)).is_closed) == [true, false]
   })
 }
 
@@ -394,7 +373,7 @@ test "the secretary chooses a later draft and a time, and is taken to that draft
     _ = ["2027-02-15", "2027-01-04", "2027-01-03", "2027-01-25"].map(date => board.meet(date))
     board.sit("2027-01-11").submit()
     board.sit("2027-01-18").approve()
-    (february, tab) = (four_attend(board), january.open_as(board.sam))
+    (february, tab) = (board.sit_four("2027-02-01"), january.open_as(board.sam))
     as_it_read = tab.screen()
 
     choose(tab, "Print the footpath atlas")
@@ -429,7 +408,7 @@ test "only staff have the button, on a motion that had no quorum and that they m
   play(() => {
     board = Board()
     january = thin_january(board)
-    _ = [proposed("18:10", "Maps", 2), complaint(board)].map(proposal => january.move(proposal))
+    _ = [proposed("18:10", "Maps", 2), about_bo(board)].map(proposal => january.move(proposal))
     january.arrive("18:15", "Cy")
     _ = [proposed("18:20", "Carried", 3), proposed("18:20", "Lost", 1, 2)].map(
       it => january.move(it)
@@ -462,7 +441,7 @@ test "the secretary is told to add the meeting first, or why the motion is refus
     )
     tab.click("Cancel")
 
-    february = four_attend(board)
+    february = board.sit_four("2027-02-01")
     choose(tab, "Winter hours")
     tab.click("Bring back")
     expect tab.is_visible(
@@ -475,8 +454,8 @@ test "the secretary is told to add the meeting first, or why the motion is refus
 test "the minutes say that closed business is still kept from someone" with test_tabs {
   play(() => {
     board = Board()
-    (january, february) = (thin_january(board), four_attend(board))
-    _ = bring_back(january, january.move(complaint(board)), february)
+    (january, february) = (thin_january(board), board.sit_four("2027-02-01"))
+    _ = bring_back(january, january.move(about_bo(board)), february)
     for (reader, title) in [(board.sam, "Complaint about Bo"), (board.bo, "Closed business")] {
       tab = february.open_as(reader)
       expect tab.texts(css(".motion h3")) == [title]

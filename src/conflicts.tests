@@ -9,9 +9,9 @@ import ../share/terms { Term }
 import ../share/voting { Tally }
 import ./approval
 import ./attendance { Attendance }
-import ./book { Stage, Title }
+import ./book { Stage }
 import ./helpers/accounts { id_of, invited }
-import ./helpers/board { Board, Sitting, may_review, proposed, replacing }
+import ./helpers/board { Board, may_review, proposed, replacing }
 import ./helpers/seating { change_term, day, re_elect, seated, since_2020 }
 import ./main { play }
 import ./minutes
@@ -22,21 +22,10 @@ import ./roll { Details }
 
 with scenarios
 
-// A closed motion that's carried 3 to 0.
-fn without(meeting: Sitting, name: Str, at: Str, title: Title) -> Proposal {
-  Proposal { ..proposed(at, title, 3), is_closed: true, stood_aside: meeting.board.ids_of(name) }
-}
-
-fn four_attend() -> Sitting {
-  meeting = Board().meet("2027-02-01")
-  meeting.arrive("18:00", "Ann Bo Cy Di")
-  meeting
-}
-
 test "Bo can't read or approve a complaint that he stood aside from" {
   play(() => {
-    meeting = four_attend()
-    _ = meeting.move(without(meeting, "Bo", "18:10", "Complaint about Bo"))
+    meeting = Board().sit_four("2027-02-01")
+    _ = meeting.move(meeting.board.complaint("Bo", at: "18:10", title: "Complaint about Bo"))
     meeting.submit()
     bo = meeting.board.bo
     expect not bo.post_call(Server.minutes.get(meeting.id)).contains("Complaint")
@@ -57,11 +46,11 @@ test "whoever stood aside learns nothing of a closed motion, at any stage or in 
   )
 
   two_worlds.run(play, worlds => {
-    meeting = four_attend()
+    meeting = Board().sit_four("2027-02-01")
     Board { admin, sam, bo, .. } = meeting.board
-    complaint = without(meeting, "Bo", "18:10", "Complaint")
+    complaint = meeting.board.complaint("Bo", at: "18:10")
     other = Proposal {
-      ..without(meeting, "Bo", "18:10", "Dismissal"),
+      ..meeting.board.complaint("Bo", at: "18:10", title: "Dismissal"),
       tally: Tally { in_favour: 2, against: 1, abstaining: 0 },
     }
 
@@ -73,7 +62,7 @@ test "whoever stood aside learns nothing of a closed motion, at any stage or in 
     )
 
     // Open motions refer to it, at this meeting and the next.
-    id = copy meeting.minutes().motions[0].id
+    id = meeting.first_motion_id()
     _ = meeting.move(replacing(id, proposed("18:20", "An apology", 1, 3)))
     _ = meeting.board.sit("2027-02-01").move(replacing(id, proposed("20:00", "A new code", 3)))
     if stage is :submitted { meeting.submit() }
@@ -154,8 +143,12 @@ test "minutes go to those with no conflict first, and then to those who came" (
 
 test "standing aside from an open motion hides nothing" {
   play(() => {
-    meeting = four_attend()
-    _ = meeting.move(Proposal { ..without(meeting, "Bo", "18:10", "Bo's van"), is_closed: false })
+    meeting = Board().sit_four("2027-02-01")
+    _ = meeting.move(Proposal {
+      ..meeting.board.complaint("Bo", at: "18:10", title: "Bo's van"),
+      is_closed: false,
+    })
+
     meeting.approve()
     Board { ann, bo, .. } = meeting.board
     expect bo.send(Server.minutes.get(meeting.id)) == ann.send(Server.minutes.get(meeting.id))
@@ -165,10 +158,10 @@ test "standing aside from an open motion hides nothing" {
 
 test "a secretary who stood aside records the motion, and leaves any change to another" {
   play(() => {
-    meeting = four_attend()
+    meeting = Board().sit_four("2027-02-01")
     Board { admin, sam, bo, .. } = meeting.board
     admin.send(Server.people.set_role(id_of(admin, "Bo"), :secretary))
-    complaint = without(meeting, "Bo", "18:10", "Complaint")
+    complaint = meeting.board.complaint("Bo", at: "18:10")
     open = Proposal { ..complaint, is_closed: false }
     id = bo.send(Server.motions.add(meeting.id, open))
     expect bo.send(Server.motions.update(meeting.id, id, Edit.of(open, complaint))) == complaint
@@ -188,8 +181,8 @@ test "an absent trustee approves before any who stood aside, who then still can'
     linking = Edit.of(since_2020("Di"), since_2020("Di", none, account_id))
     _ = admin.send(Server.roll.update(meeting.board.ids_of("Di")[0], linking))
     meeting.arrive("18:00", "Ann Bo Cy Ed")
-    _ = meeting.move(without(meeting, "Ann", "18:10", "Ann's lease"))
-    _ = meeting.move(without(meeting, "Bo", "18:20", "Bo's van"))
+    _ = meeting.move(meeting.board.complaint("Ann", at: "18:10", title: "Ann's lease"))
+    _ = meeting.move(meeting.board.complaint("Bo", at: "18:20", title: "Bo's van"))
     meeting.submit()
     expect [di, ann, bo].map(client => may_review(meeting, client)) == [true, false, false]
     expect ann.send(meeting.approval()) fails e and e.message.starts_with("You stood aside")
@@ -204,14 +197,14 @@ test "an absent trustee approves before any who stood aside, who then still can'
 test "closed business stays hidden after a re-election, whatever the two terms are called" {
   set_time_limit(2m)
   play(() => {
-    meeting = four_attend()
+    meeting = Board().sit_four("2027-02-01")
     Board { admin, sam, .. } = meeting.board
 
     // Cy has no account until the second term, so only the name says that it's the same person.
     (name, new_name) = each(("Bo", "Bo"), ("Bo", "Robert"), ("Cy", "Cy"))
     reader = if name == "Bo" { copy meeting.board.bo } else { invited(name).0 }
     (first, account_id) = (copy meeting.board.ids_of(name)[0], id_of(admin, name))
-    _ = meeting.move(without(meeting, name, "18:10", "Complaint"))
+    _ = meeting.move(meeting.board.complaint(name, at: "18:10"))
     meeting.approve()
 
     linked = since_2020(name, none, if name == "Bo" { some(account_id) } else { none })
@@ -234,9 +227,9 @@ test "closed business stays hidden after a re-election, whatever the two terms a
 
 test "an account that was linked to the wrong term is cleared once the right one is" {
   play(() => {
-    meeting = four_attend()
+    meeting = Board().sit_four("2027-02-01")
     Board { admin, ann, bo, .. } = meeting.board
-    _ = meeting.move(without(meeting, "Bo", "18:10", "Complaint"))
+    _ = meeting.move(meeting.board.complaint("Bo", at: "18:10"))
     [anns_term, bos_term] = meeting.board.ids_of("Ann Bo") else panic("there are two")
     change_term(admin, anns_term, "Ann", none)
     change_term(admin, bos_term, "Bo", id_of(admin, "Ann"))
@@ -251,9 +244,10 @@ test "an account that was linked to the wrong term is cleared once the right one
 
 test "Bo sees when he stood aside and what came of it, and reads the rest" with test_tabs {
   play(() => {
-    meeting = four_attend()
+    meeting = Board().sit_four("2027-02-01")
     Board { ann, bo, .. } = meeting.board
-    complaint = meeting.move(without(meeting, "Bo", "18:10", "Complaint about Bo"))
+    complaint =
+      meeting.move(meeting.board.complaint("Bo", at: "18:10", title: "Complaint about Bo"))
     _ = meeting.move(Proposal { ..proposed("18:20", "Pay review", 4), is_closed: true })
     tab = meeting.open_as(bo)
     for stage in Stage.all {

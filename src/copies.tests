@@ -1,5 +1,5 @@
 // Motions that start from an earlier one's wording.
-import calls { Edit, Seen }
+import calls { Seen }
 import test_tabs { BrowserTab, css }
 import server/scenarios { anonymous }
 import ../share/calendar { day_text }
@@ -7,7 +7,7 @@ import ../share/voting { Tally }
 import ./approval
 import ./helpers/accounts { id_of }
 import ./helpers/board { Board, Sitting, dated, proposed }
-import ./helpers/screens { closed_box, start_replacing }
+import ./helpers/screens { choose_to_replace, closed_box, start_replacing }
 import ./helpers/seating { re_elect }
 import ./main { play }
 import ./meetings
@@ -21,7 +21,7 @@ const kept_from_you = "This is kept from you, so its title, wording and votes ar
 
 // Bo stands aside from decision 1.
 fn with_complaint(is_closed: Bool = true) -> Board {
-  january = Board().sit_in_january()
+  january = Board().sit_four("2027-01-04")
   _ = january.move(Proposal { ..january.board.complaint("Bo"), is_closed })
   january.approve()
   january.board
@@ -84,9 +84,7 @@ test "a motion that's typed, or that starts from open wording, is kept from nobo
     february = with_complaint(is_closed: is_typed).sit("2027-02-01")
     tab = february.open_as(february.board.sam)
     tab.click("Record a motion")
-    tab.type("Effect", "Replaces an earlier decision")
-    tab.type("Earlier decision", "Com")
-    tab.click(css("[role=option]", text: "Decision 1: Complaint"))
+    choose_to_replace(tab, "Decision 1: Complaint")
     if is_typed {
       tab.type("Title", "Complaint")
       tab.type("Wording", "That the board agrees: Complaint.")
@@ -124,9 +122,7 @@ test "an edit that starts from closed wording is kept from its subject, and its 
     re_elect("Bo", board.ids_of("Bo")[0])
     tab = february.open_as(board.sam)
     tab.click("Edit Maps")
-    tab.type("Effect", "Replaces an earlier decision")
-    tab.type("Earlier decision", "Com")
-    tab.click(css("[role=option]", text: "Decision 1: Complaint"))
+    choose_to_replace(tab, "Decision 1: Complaint")
     tab.type("Wording", "")
     tab.click("Start from its wording")
     tab.click("Save")
@@ -143,10 +139,10 @@ test "an edit that starts from closed wording is kept from its subject, and its 
 
 test "a copy is kept from the right people, whatever becomes of the original while it's typed" {
   play(() => {
-    january = Board().sit_in_january()
+    january = Board().sit_four("2027-01-04")
     january.leave("18:20", "Ann")
     january.arrive("18:20", "Ed")
-    _ = january.move(january.board.complaint("Bo"))
+    id = january.move(january.board.complaint("Bo"))
     Board { sam, ann, bo, .. } = january.board
     february = january.board.sit("2027-02-01")
     tab = february.open_as(sam)
@@ -156,7 +152,7 @@ test "a copy is kept from the right people, whatever becomes of the original whi
     if is_deleted {
       sam.send(Server.meetings.remove(january.id, january.seen()))
     } else {
-      change(january, _ => january.board.complaint("Ann Bo"))
+      january.change(id, _ => january.board.complaint("Ann Bo"))
     }
 
     tab.click("Save")
@@ -175,7 +171,7 @@ test "only someone who stood aside from the copy itself is told that they did" {
     )
     stands_aside = each(true, false)
     if stands_aside {
-      change(february, it => Proposal { ..it, stood_aside: board.ids_of("Bo") })
+      february.change(id, it => Proposal { ..it, stood_aside: board.ids_of("Bo") })
     }
 
     expect february.open_as(board.bo).is_visible(kept_from_you) == (not stands_aside)
@@ -257,12 +253,6 @@ type Editing = untouched | reworded | made_a_new_decision | opened_and_closed_ag
 // One motion of a run, each of which comes from the one before it.
 data Link { making: Making, editing: Editing, ann_stands_aside: Bool, bo_stands_aside: Bool }
 
-fn change(meeting: Sitting, edited: fn(Proposal) -> Proposal) {
-  saved = copy meeting.minutes().motions[0]
-  was = saved.proposal else panic("Sam reads it")
-  _ = meeting.board.sam.send(Server.motions.update(meeting.id, saved.id, Edit.of(was, edited(was))))
-}
-
 fn start_from(source: Sitting, meeting: Sitting) {
   tab = meeting.open_as(meeting.board.sam)
   start_replacing(tab, "Complaint ({day_text(source.minutes().heading.date)}, not yet approved)")
@@ -271,12 +261,14 @@ fn start_from(source: Sitting, meeting: Sitting) {
 }
 
 fn edit_as(meeting: Sitting, editing: Editing) {
+  id = meeting.first_motion_id()
   match editing {
     :untouched => {}
-    :reworded => change(meeting, it => Proposal { ..it, text: "That it's dismissed." })
-    :made_a_new_decision => change(meeting, it => Proposal { ..it, effect: none, target_id: none })
+    :reworded => meeting.change(id, it => Proposal { ..it, text: "That it's dismissed." })
+    :made_a_new_decision =>
+      meeting.change(id, it => Proposal { ..it, effect: none, target_id: none })
     :opened_and_closed_again => for is_closed in [false, true] {
-      change(meeting, it => Proposal { ..it, is_closed })
+      meeting.change(id, it => Proposal { ..it, is_closed })
     }
   }
 }
@@ -296,7 +288,7 @@ test "closed words are hidden from just those who stood aside somewhere on their
       match (link.making, copy earlier) {
         (:started_from, some(source)) => start_from(source, meeting)
         (:brought_back, some(source)) =>
-          _ = board.sam.send(source.bringing_back(source.minutes().motions[0].id, meeting))
+          _ = board.sam.send(source.bringing_back(source.first_motion_id(), meeting))
         else => {
           _ = meeting.move(board.complaint(""))
           conflicted.clear()
@@ -307,7 +299,7 @@ test "closed words are hidden from just those who stood aside somewhere on their
         .filter(it => it.1)
         .map(it => Text(it.0))
       for name in names { _ = conflicted.add(name) }
-      change(meeting, it => Proposal {
+      meeting.change(meeting.first_motion_id(), it => Proposal {
         ..board.complaint(names.join(" ")),
         effect: it.effect,
         target_id: it.target_id,

@@ -91,15 +91,10 @@ test "a meeting can be moved as far as its motion's earliest day, and no further
 
 test "a secretary who stood aside can't find the review day by moving the meeting" {
   play(() => {
-    meeting = Board().meet("2027-02-01")
+    meeting = Board().sit_four("2027-02-01")
     Board { admin, sam, bo, .. } = meeting.board
-    meeting.arrive("18:00", "Ann Bo Cy Di")
     admin.send(Server.people.set_role(id_of(admin, "Bo"), :secretary))
-    closed = Proposal {
-      ..proposed("18:10", "Complaint", 3),
-      is_closed: true,
-      stood_aside: meeting.board.ids_of("Bo"),
-    }
+    closed = meeting.board.complaint("Bo", at: "18:10")
 
     // He may see a first day, and it comes before the review day.
     _ = (

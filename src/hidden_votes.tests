@@ -3,9 +3,8 @@ import calls { Edit, ExportCall }
 import test_tabs
 import server/scenarios { Reply, TestClient }
 import ../share/proceedings { clock }
-import ../share/stays { Stay }
 import ../share/voting { Outcome, Quorum, Tally }
-import ./attendance { Attendance, Recount }
+import ./attendance { Recount }
 import ./book { Heading }
 import ./helpers/accounts { address_of, id_of }
 import ./helpers/board { Board, Sitting }
@@ -45,13 +44,6 @@ fn check_carried(meeting: Sitting) {
   expect motion.proposal?.tally == Tally { in_favour: 3, against: 0, abstaining: 0 }
 }
 
-fn arriving(meeting: Sitting, name: Str, at: Str, recount: Recount) -> ExportCall<Attendance> {
-  id = copy meeting.board.ids_of(name)[0]
-  was = Attendance { stays: stays.of(meeting.minutes().entries, id) }
-  now = Attendance { stays: [Stay { id: "new", arrived: clock(at), left: none }] }
-  Server.attendance.correct(meeting.id, id, recount, Edit.of(was, now))
-}
-
 fn requiring(meeting: Sitting, quorum: Quorum) -> ExportCall<Heading> {
   heading = meeting.minutes().heading
   Server.meetings.update(meeting.id, Edit.of(heading, Heading { ..heading, quorum }))
@@ -69,7 +61,8 @@ test "a secretary can't overturn a complaint about himself, though an admin can 
     for recount in [agreed, :not_agreed] {
       expect sam.send(meeting.movement("18:20", "Cy", :left, recount)) fails e
         and e.message == refusal
-      expect sam.send(arriving(meeting, "Cy", "18:40", recount)) fails e and e.message == refusal
+      expect sam.send(meeting.correction("Cy", [clock("18:40")], recount: recount)) fails e
+        and e.message == refusal
       expect sam.send(meeting.movement("18:10", "Di", :arrived, recount)) fails e
         and e.message == refusal
     }
@@ -186,8 +179,9 @@ fn attempt(meeting: Sitting, client: TestClient, change: Change) -> Reply {
         )
       )
     }
-    :moves_arrival(name, at) =>
-      client.post_call(arriving(meeting, name.text(), at.text(), :agreed(revision)))
+    :moves_arrival(name, at) => client.post_call(
+      meeting.correction(name.text(), [clock(at.text())], recount: :agreed(revision))
+    )
     :sets_quorum(quorum) => client.post_call(requiring(meeting, quorum))
   }
 }

@@ -8,8 +8,7 @@ with scenarios
 
 test "votes have to add up to those who were in the room and didn't stand aside" {
   play(() => {
-    meeting = Board().meet("2027-02-01")
-    meeting.arrive("18:00", "Ann Bo Cy Di")
+    meeting = Board().sit_four("2027-02-01")
     meeting.arrive("19:00", "Ed")
     stood_aside = meeting.board.ids_of("Bo")
 
@@ -41,8 +40,7 @@ test "each motion needs a quorum of its own" {
 
 test "of a vote and an earlier departure that are sent together, only one is saved" {
   play(() => {
-    meeting = Board().meet("2027-02-01")
-    meeting.arrive("18:00", "Ann Bo Cy Di")
+    meeting = Board().sit_four("2027-02-01")
     sam = meeting.board.sam
     starts = start_times(2)
     simulate(only: [], () => {

@@ -1,7 +1,7 @@
 import test_tabs { css, open_tab }
 import server/scenarios { TestClient, anonymous, wait }
 import server/two_worlds
-import ./helpers/board { Board, Sitting, cancelling, dated, proposed, replacing }
+import ./helpers/board { Board, cancelling, dated, proposed, replacing }
 import ./helpers/outsiders { try_to_write }
 import ./helpers/screens { in_force_on, lines }
 import ./helpers/seating { day, seated }
@@ -95,32 +95,23 @@ test "only what's in force is due, by day and then by number, and it's overdue t
 
 // ## Whom a review day is kept from
 
-// Bo stands aside from closed business that replaces open decision 1.
-fn complaint(meeting: Sitting, target_id: Text, review: Str) -> Proposal {
-  closed = Proposal {
-    ..proposed("18:30", "Complaint", 3),
-    is_closed: true,
-    stood_aside: meeting.board.ids_of("Bo"),
-  }
-
-  replacing(target_id, dated(closed, first: "2027-02-15", review: review, last: "2027-12-31"))
-}
-
-fn after_open_decision() -> (Sitting, Text) {
-  board = Board()
-  (open, meeting) =
-    (board.decide("2026-01-12", proposed("18:10", "Mill Lane", 3)), board.meet("2027-02-01"))
-  meeting.arrive("18:00", "Ann Bo Cy Di")
-  (meeting, open)
+// Bo stands aside from it.
+fn closed_replacement(board: Board, target_id: Text, review: Str) -> Proposal {
+  replacing(
+    target_id,
+    dated(board.complaint("Bo"), first: "2027-02-15", review: review, last: "2027-12-31"),
+  )
 }
 
 test "whoever stood aside sees a closed decision's first and last days, and no more"
     with test_tabs {
   play(() => {
-    (meeting, open) = after_open_decision()
-    Board { ann, bo, .. } = meeting.board
+    board = Board()
+    open = board.decide("2026-01-12", proposed("18:10", "Mill Lane", 3))
+    meeting = board.sit_four("2027-02-01")
+    Board { ann, bo, .. } = board
     (former, _) = seated("Flo", last_day: day("2027-02-20"))
-    _ = meeting.move(complaint(meeting, open, "2027-03-15"))
+    _ = meeting.move(closed_replacement(board, open, "2027-03-15"))
     meeting.approve()
     expect due_for(ann) == [(2, false)] and due_for(bo).is_empty()
     for tab in [bo.open_tab("/"), open_tab("/", browser: "visitor")] {
@@ -163,15 +154,21 @@ test "whoever stood aside sees a closed decision's first and last days, and no m
 test "no route gives away a review day" {
   set_time_limit(5m)
   two_worlds.run(play, worlds => {
-    (meeting, open) = after_open_decision()
-    Board { sam, bo, .. } = meeting.board
+    board = Board()
+    open = board.decide("2026-01-12", proposed("18:10", "Mill Lane", 3))
+    meeting = board.sit_four("2027-02-01")
+    Board { sam, bo, .. } = board
     (former, _) = seated("Flo", last_day: day("2027-02-20"))
     _ = meeting.move(proposed("18:10", "Maps", 4))
     _ = worlds.secretly_either(
       owner: sam,
       outsiders: [bo, anonymous(), former],
-      () => sam.post_call(Server.motions.add(meeting.id, complaint(meeting, open, "2027-02-16"))),
-      () => sam.post_call(Server.motions.add(meeting.id, complaint(meeting, open, "2027-11-15"))),
+      () => sam.post_call(
+        Server.motions.add(meeting.id, closed_replacement(board, open, "2027-02-16"))
+      ),
+      () => sam.post_call(
+        Server.motions.add(meeting.id, closed_replacement(board, open, "2027-11-15"))
+      ),
     )
 
     try_to_write(meeting, [bo, anonymous(), former])

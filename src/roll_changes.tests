@@ -14,7 +14,7 @@ with scenarios
 
 // They stand aside from decision 1, and their term then ends with January.
 fn stands_aside_and_retires(name: Str) -> Sitting {
-  meeting = Board().sit_in_january()
+  meeting = Board().sit_four("2027-01-04")
   _ = meeting.move(meeting.board.complaint(name))
   meeting.approve()
   account_id: Text? = if name == "Bo" { id_of(meeting.board.admin, name) } else { none }
@@ -147,7 +147,7 @@ test "a wrong link that went with its term counts until the term is added again 
 
 test "an old term that's entered under the wrong name and corrected hides nothing from that trustee" {
   play(() => {
-    meeting = Board().sit_in_january()
+    meeting = Board().sit_four("2027-01-04")
     Board { sam, ann, bo, .. } = meeting.board
     term = Term { name: "Ann", first_day: day("2010-01-01"), last_day: day("2012-12-31") }
     change_term(sam, sam.send(Server.roll.add(Details { term, account_id: none })), "Bo", none)
@@ -182,7 +182,7 @@ test "who was at a meeting goes by today's names, and what's hidden doesn't" {
 
 test "a name that's no longer on the roll identifies nobody" {
   play(() => {
-    meeting = Board().sit_in_january()
+    meeting = Board().sit_four("2027-01-04")
     Board { admin, sam, .. } = meeting.board
     _ = meeting.move(meeting.board.complaint("Cy"))
     meeting.approve()

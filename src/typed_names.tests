@@ -12,7 +12,7 @@ const advice = "Pick the name from the list, or clear it."
 
 // Bo has left by the time of the vote, so the count adds up whether or not he stands aside.
 fn bo_leaves() -> Sitting {
-  meeting = Board().sit_in_january()
+  meeting = Board().sit_four("2027-01-04")
   meeting.leave("18:20", "Bo")
   meeting
 }
@@ -81,7 +81,7 @@ test "after a half-written motion is discarded, the form is stopped only by text
 
 test "a motion that's finished later keeps only the names that were picked" {
   play(() => {
-    meeting = Board().sit_in_january()
+    meeting = Board().sit_four("2027-01-04")
     tab = meeting.open_as(meeting.board.sam)
     tab.click("Record a motion")
     tab.type("Title", "Complaint")

@@ -1,13 +1,14 @@
 // A board of five and its secretary, for the other tests' scenes.
 import calls { Edit, ExportCall, Seen }
 import test_tabs { BrowserTab }
-import time { Date }
+import time { Date, TimeOfDay }
 import server/scenarios { TestClient }
 import ../../share/proceedings { clock }
+import ../../share/stays { Stay }
 import ../../share/timing { Timing }
 import ../../share/voting { Count, Outcome, Quorum, Tally }
 import ../approval
-import ../attendance { Direction, Recount }
+import ../attendance { Attendance, Direction, Recount }
 import ../book { Heading, Title }
 import ../meetings { Occasion }
 import ../minutes { Minutes }
@@ -41,6 +42,8 @@ pub fn Board.ids_of(self, names: Str) -> List<Text> {
   names.words().list().map(name => copy (@ids.get(name) else panic("they aren't a trustee")))
 }
 
+// ## Meetings
+
 // A meeting that Sam is recording.
 pub data Sitting { board: Board, id: Text }
 
@@ -65,10 +68,23 @@ pub fn Board.sit(self, date: Str) -> Sitting {
   meeting
 }
 
+// Di has come too, so there's still a quorum if one of them stands aside.
+pub fn Board.sit_four(self, date: Str) -> Sitting {
+  meeting = @meet(date)
+  meeting.arrive("18:00", "Ann Bo Cy Di")
+  meeting
+}
+
 pub fn Sitting.minutes(self) -> Minutes { @board.sam.send(Server.minutes.get(@id)) }
 
 pub fn Sitting.open_as(self, reader: TestClient) -> BrowserTab {
   reader.open_tab("/meetings/{@id}")
+}
+
+// The call that gives this meeting another date.
+pub fn Sitting.redating(self, date: Str) -> ExportCall<Heading> {
+  heading = @minutes().heading
+  Server.meetings.update(@id, Edit.of(heading, Heading { ..heading, date: day(date) }))
 }
 
 pub fn Sitting.movement(
@@ -84,6 +100,27 @@ pub fn Sitting.movement(
 pub fn Sitting.arrive(self, at: Str, names: Str) { @board.sam.send(@movement(at, names, :arrived)) }
 
 pub fn Sitting.leave(self, at: Str, names: Str) { @board.sam.send(@movement(at, names, :left)) }
+
+// The call that replaces all of someone's arrivals and departures with these times.
+pub fn Sitting.correction(
+  self,
+  name: Str,
+  times: [TimeOfDay],
+  recount: Recount = :not_agreed,
+) -> ExportCall<Attendance> {
+  trustee_id = copy @board.ids_of(name)[0]
+  before = Attendance { stays: stays.of(@minutes().entries, trustee_id) }
+  after = Attendance { stays: stays_between(times) }
+  Server.attendance.correct(@id, trustee_id, recount, Edit.of(before, after))
+}
+
+// The times are an arrival and a departure in turn.
+pub fn stays_between(times: [TimeOfDay]) -> List<Stay> {
+  times.chunks(2)
+    .map(pair => Stay { id: "", arrived: pair[0], left: pair.get(1).map(at => copy at) })
+}
+
+// ## Motions
 
 // An open motion that needs a simple majority.
 pub fn proposed(
@@ -104,6 +141,17 @@ pub fn proposed(
     effect: none,
     target_id: none,
   }
+}
+
+// A closed motion from which these trustees stood aside.
+pub fn Board.complaint(
+  self,
+  names: Str,
+  at: Str = "18:30",
+  title: Title = "Complaint",
+  in_favour: Count = 3,
+) -> Proposal {
+  Proposal { ..proposed(at, title, in_favour), is_closed: true, stood_aside: @ids_of(names) }
 }
 
 pub fn replacing(target_id: Text, proposal: Proposal) -> Proposal {
@@ -128,15 +176,21 @@ pub fn one_off(proposal: Proposal) -> Proposal {
   Proposal { ..proposal, timing: Timing { ..proposal.timing, is_one_off: true } }
 }
 
-// The call that gives this meeting another date.
-pub fn Sitting.redating(self, date: Str) -> ExportCall<Heading> {
-  heading = @minutes().heading
-  Server.meetings.update(@id, Edit.of(heading, Heading { ..heading, date: day(date) }))
-}
-
 // Records a motion, and returns its id.
 pub fn Sitting.move(self, proposal: Proposal) -> Text {
   @board.sam.send(Server.motions.add(@id, proposal))
+}
+
+pub fn Sitting.first_motion_id(self) -> Text { copy @minutes().motions[0].id }
+
+pub fn Sitting.saved(self, motion_id: Text) -> Proposal {
+  @minutes().motions.first_where(it => it.id == motion_id)?.proposal else panic("Sam reads it")
+}
+
+// Sam edits a motion.
+pub fn Sitting.change(self, motion_id: Text, edited: fn(Proposal) -> Proposal) {
+  was = @saved(motion_id)
+  _ = @board.sam.send(Server.motions.update(@id, motion_id, Edit.of(was, edited(was))))
 }
 
 // The call that brings one of this meeting's motions back to another, at 18:30.
@@ -145,6 +199,13 @@ pub fn Sitting.bringing_back(self, motion_id: Text, to: Sitting) -> ExportCall<T
 }
 
 pub fn Sitting.outcomes(self) -> List<Outcome> { @minutes().motions.map(motion => motion.outcome) }
+
+// The titles of its motions, with none for any that's hidden from the reader.
+pub fn Sitting.titles_for(self, reader: TestClient) -> List<Text?> {
+  reader.send(Server.minutes.get(@id)).motions.map(it => it.proposal?.title)
+}
+
+// ## Approval
 
 pub fn Sitting.seen(self) -> Seen<Int> { Seen.of(@minutes().revision) }
 
@@ -177,6 +238,8 @@ pub fn Board.decide(self, date: Str, proposal: Proposal) -> Text {
   id
 }
 
+// ## Races
+
 // When a caller in a race sets off. Each choice gets orders of its own from `simulate`, so this
 // tries ties, near misses and each clear winner.
 pub fn start_times(callers: Int) -> List<Duration> {
@@ -186,21 +249,4 @@ pub fn start_times(callers: Int) -> List<Duration> {
 // The caller who sets off so far ahead of the rest that they have to win.
 pub fn clear_leader(starts: [Duration]) -> Int? {
   if starts.count(it => it < 10s) == 1 { starts.find_where(it => it < 10s) } else { none }
-}
-
-// Ann, Bo, Cy and Di arrive at 18:00 on 4 January.
-pub fn Board.sit_in_january(self) -> Sitting {
-  meeting = @meet("2027-01-04")
-  meeting.arrive("18:00", "Ann Bo Cy Di")
-  meeting
-}
-
-// A closed motion at 18:30, with three votes in favour, from which these trustees stood aside.
-pub fn Board.complaint(self, names: Str) -> Proposal {
-  Proposal { ..proposed("18:30", "Complaint", 3), is_closed: true, stood_aside: @ids_of(names) }
-}
-
-// The titles of its motions, with none for any that's hidden from the reader.
-pub fn Sitting.titles_for(self, reader: TestClient) -> List<Text?> {
-  reader.send(Server.minutes.get(@id)).motions.map(it => it.proposal?.title)
 }

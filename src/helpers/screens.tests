@@ -7,12 +7,16 @@ import ./seating { day }
 pub const closed_box =
   "Closed business: keep the title and wording from visitors, and from anyone who stood aside"
 
-// Fills in a motion at 18:30 that starts from this decision's wording, and leaves it unsaved.
-pub fn start_replacing(tab: BrowserTab, label: Str) {
-  tab.click("Record a motion")
+pub fn choose_to_replace(tab: BrowserTab, label: Str) {
   tab.type("Effect", "Replaces an earlier decision")
   tab.type("Earlier decision", label.first_bytes(3))
   tab.click(css("[role=option]", text: label))
+}
+
+// Fills in a motion at 18:30 that starts from this decision's wording, and leaves it unsaved.
+pub fn start_replacing(tab: BrowserTab, label: Str) {
+  tab.click("Record a motion")
+  choose_to_replace(tab, label)
   tab.click("Start from its wording")
   tab.type("Time of the vote", "18:30")
   tab.click("All in favour")
