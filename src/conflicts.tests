@@ -1,24 +1,24 @@
-// What a trustee who stood aside from closed business may read and approve.
+// What a trustee who stood aside from closed business may read and approve. roll_changes.tests has
+// what happens when their terms change.
 import calls { Edit, Seen }
 import test_tabs { css }
 import server/scenarios { anonymous }
 import server/two_worlds
 import ../share/proceedings { clock }
 import ../share/stays
-import ../share/terms { Term }
 import ../share/voting { Tally }
 import ./approval
 import ./attendance { Attendance }
 import ./book { Stage }
 import ./helpers/accounts { id_of, invited }
 import ./helpers/board { Board, may_review, proposed, replacing }
-import ./helpers/seating { change_term, day, re_elect, seated, since_2020 }
+import ./helpers/seating { re_elect, seated, since_2020 }
 import ./main { play }
 import ./minutes
 import ./motions { Proposal }
 import ./people
 import ./register
-import ./roll { Details }
+import ./roll
 
 with scenarios
 
@@ -191,52 +191,6 @@ test "an absent trustee approves before any who stood aside, who then still can'
     ann.send(meeting.approval())
     titles = ann.send(Server.minutes.get(meeting.id)).motions.map(it => it.proposal?.title)
     expect titles == [none, some("Bo's van")]
-  })
-}
-
-test "closed business stays hidden after a re-election, whatever the two terms are called" {
-  set_time_limit(2m)
-  play(() => {
-    meeting = Board().sit_four("2027-02-01")
-    Board { admin, sam, .. } = meeting.board
-
-    // Cy has no account until the second term, so only the name says that it's the same person.
-    (name, new_name) = each(("Bo", "Bo"), ("Bo", "Robert"), ("Cy", "Cy"))
-    reader = if name == "Bo" { copy meeting.board.bo } else { invited(name).0 }
-    (first, account_id) = (copy meeting.board.ids_of(name)[0], id_of(admin, name))
-    _ = meeting.move(meeting.board.complaint(name, at: "18:10"))
-    meeting.approve()
-
-    linked = since_2020(name, none, if name == "Bo" { some(account_id) } else { none })
-    _ = admin.send(Server.roll.update(first, Edit.of(linked, since_2020(name, day("2027-02-01")))))
-    term = Term { name: new_name, first_day: day("2027-02-02"), last_day: none }
-    second = admin.send(Server.roll.add(Details { term, account_id }))
-    for surname in ["Lee", "Moss"] {
-      expect reader.send(Server.register.list()).listings[0].resolution is none
-      if each(true, false) {
-        change_term(sam, first, "{name} {surname}", none)
-      } else {
-        change_term(sam, second, "{new_name} {surname}", account_id)
-      }
-    }
-
-    expect reader.send(Server.register.list()).listings[0].resolution is none
-    expect reader.send(Server.minutes.get(meeting.id)).motions[0].proposal is none
-  })
-}
-
-test "an account that was linked to the wrong term is cleared once the right one is" {
-  play(() => {
-    meeting = Board().sit_four("2027-02-01")
-    Board { admin, ann, bo, .. } = meeting.board
-    _ = meeting.move(meeting.board.complaint("Bo", at: "18:10"))
-    [anns_term, bos_term] = meeting.board.ids_of("Ann Bo") else panic("there are two")
-    change_term(admin, anns_term, "Ann", none)
-    change_term(admin, bos_term, "Bo", id_of(admin, "Ann"))
-    change_term(admin, bos_term, "Bo", id_of(admin, "Bo"))
-    change_term(admin, anns_term, "Ann", id_of(admin, "Ann"))
-    expect ann.send(Server.minutes.get(meeting.id)).motions[0].proposal?.title == "Complaint"
-    expect bo.send(Server.minutes.get(meeting.id)).motions[0].proposal is none
   })
 }
 

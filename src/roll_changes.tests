@@ -1,4 +1,4 @@
-// Whom closed business is hidden from, as the roll's names and links change.
+// Whom closed business is hidden from, as the roll's names and links change (holders.stet).
 import calls { Edit, Seen }
 import server/scenarios { TestClient }
 import ../share/terms { Term }
@@ -9,6 +9,7 @@ import ./main { play }
 import ./people
 import ./register
 import ./roll { Details }
+import ./minutes
 
 with scenarios
 
@@ -33,6 +34,39 @@ fn reads(reader: TestClient, meeting: Sitting) -> Bool {
   is_shown = meeting.titles_for(reader) != [none]
   expect (reader.send(Server.register.list()).listings[0].resolution is not none) == is_shown
   is_shown
+}
+
+// ## Re-elections and changes of name
+
+test "closed business stays hidden after a re-election, whatever the two terms are called" {
+  set_time_limit(2m)
+  play(() => {
+    meeting = Board().sit_four("2027-02-01")
+    Board { admin, sam, .. } = meeting.board
+
+    // Cy has no account until the second term, so only the name says that it's the same person.
+    (name, new_name) = each(("Bo", "Bo"), ("Bo", "Robert"), ("Cy", "Cy"))
+    reader = if name == "Bo" { copy meeting.board.bo } else { invited(name).0 }
+    (first, account_id) = (copy meeting.board.ids_of(name)[0], id_of(admin, name))
+    _ = meeting.move(meeting.board.complaint(name, at: "18:10"))
+    meeting.approve()
+
+    linked = since_2020(name, none, if name == "Bo" { some(account_id) } else { none })
+    _ = admin.send(Server.roll.update(first, Edit.of(linked, since_2020(name, day("2027-02-01")))))
+    term = Term { name: new_name, first_day: day("2027-02-02"), last_day: none }
+    second = admin.send(Server.roll.add(Details { term, account_id }))
+    for surname in ["Lee", "Moss"] {
+      expect reader.send(Server.register.list()).listings[0].resolution is none
+      if each(true, false) {
+        change_term(sam, first, "{name} {surname}", none)
+      } else {
+        change_term(sam, second, "{new_name} {surname}", account_id)
+      }
+    }
+
+    expect reader.send(Server.register.list()).listings[0].resolution is none
+    expect reader.send(Server.minutes.get(meeting.id)).motions[0].proposal is none
+  })
 }
 
 test "a complaint stays hidden from a new account when either term is renamed" {
@@ -78,6 +112,85 @@ test "a secretary can't pass his first term off as someone else's" {
     change_term(cy, meeting.board.ids_of("Cy")[0], "Cyril", none)
     _ = cy.send(Server.roll.update(flo_id, Edit.of(disguised, flo)))
     expect not reads(cy, meeting)
+  })
+}
+
+test "an old term that's entered under the wrong name and corrected hides nothing from that trustee" {
+  play(() => {
+    meeting = Board().sit_four("2027-01-04")
+    Board { sam, ann, bo, .. } = meeting.board
+    term = Term { name: "Ann", first_day: day("2010-01-01"), last_day: day("2012-12-31") }
+    change_term(sam, sam.send(Server.roll.add(Details { term, account_id: none })), "Bo", none)
+    change_term(sam, meeting.board.ids_of("Bo")[0], "Bo", id_of(sam, "Bo"))
+    _ = meeting.move(meeting.board.complaint("Bo"))
+    meeting.approve()
+    expect reads(ann, meeting) and not reads(bo, meeting)
+  })
+}
+
+test "who was at a meeting goes by today's names, and what's hidden doesn't" {
+  play(() => {
+    meeting = stands_aside_and_retires("Bo")
+    Board { admin, sam, .. } = meeting.board
+    later = meeting.board.sit("2027-01-18")
+    later.submit()
+    (reader, account_id) = invited("Bo-again")
+    second = admin.send(Server.roll.add(from_february("Bo", account_id)))
+    expect may_review(later, reader) and not reads(reader, meeting)
+
+    change_term(sam, second, "Bo Lee", account_id)
+    expect reader.send(later.approval()) fails e
+      and e.message
+        == "You weren't at this meeting, so a trustee who was there has to approve its minutes."
+    expect not reads(reader, meeting)
+
+    change_term(sam, second, "Bo", account_id)
+    reader.send(later.approval())
+    expect not reads(reader, meeting)
+  })
+}
+
+test "a name that's no longer on the roll identifies nobody" {
+  play(() => {
+    meeting = Board().sit_four("2027-01-04")
+    Board { admin, sam, .. } = meeting.board
+    _ = meeting.move(meeting.board.complaint("Cy"))
+    meeting.approve()
+    change_term(sam, meeting.board.ids_of("Cy")[0], "Cy Lee", none)
+    (newcomer, account_id) = invited("Cy")
+    _ = admin.send(Server.roll.add(from_february("Cy", account_id)))
+    expect reads(newcomer, meeting)
+  })
+}
+
+test "a term that once had another trustee's name goes on counting as theirs" {
+  play(() => {
+    meeting = stands_aside_and_retires("Cy")
+    Board { admin, sam, ann, .. } = meeting.board
+    (flo, account_id) = invited("Flo")
+    flos_term = admin.send(Server.roll.add(from_february("Flo", account_id)))
+    expect reads(flo, meeting) and reads(ann, meeting)
+    for name in ["Cy", "Flo"] {
+      change_term(sam, flos_term, name, account_id)
+      expect not reads(flo, meeting) and reads(ann, meeting)
+    }
+  })
+}
+
+// ## Wrong links
+
+test "an account that was linked to the wrong term is cleared once the right one is" {
+  play(() => {
+    meeting = Board().sit_four("2027-02-01")
+    Board { admin, ann, bo, .. } = meeting.board
+    _ = meeting.move(meeting.board.complaint("Bo", at: "18:10"))
+    [anns_term, bos_term] = meeting.board.ids_of("Ann Bo") else panic("there are two")
+    change_term(admin, anns_term, "Ann", none)
+    change_term(admin, bos_term, "Bo", id_of(admin, "Ann"))
+    change_term(admin, bos_term, "Bo", id_of(admin, "Bo"))
+    change_term(admin, anns_term, "Ann", id_of(admin, "Ann"))
+    expect ann.send(Server.minutes.get(meeting.id)).motions[0].proposal?.title == "Complaint"
+    expect bo.send(Server.minutes.get(meeting.id)).motions[0].proposal is none
   })
 }
 
@@ -142,67 +255,5 @@ test "a wrong link that went with its term counts until the term is added again 
     expect not reads(flo, meeting)
     _ = admin.send(Server.roll.add(from_february("Cy", cys_account)))
     expect reads(flo, meeting) and not reads(cy, meeting)
-  })
-}
-
-test "an old term that's entered under the wrong name and corrected hides nothing from that trustee" {
-  play(() => {
-    meeting = Board().sit_four("2027-01-04")
-    Board { sam, ann, bo, .. } = meeting.board
-    term = Term { name: "Ann", first_day: day("2010-01-01"), last_day: day("2012-12-31") }
-    change_term(sam, sam.send(Server.roll.add(Details { term, account_id: none })), "Bo", none)
-    change_term(sam, meeting.board.ids_of("Bo")[0], "Bo", id_of(sam, "Bo"))
-    _ = meeting.move(meeting.board.complaint("Bo"))
-    meeting.approve()
-    expect reads(ann, meeting) and not reads(bo, meeting)
-  })
-}
-
-test "who was at a meeting goes by today's names, and what's hidden doesn't" {
-  play(() => {
-    meeting = stands_aside_and_retires("Bo")
-    Board { admin, sam, .. } = meeting.board
-    later = meeting.board.sit("2027-01-18")
-    later.submit()
-    (reader, account_id) = invited("Bo-again")
-    second = admin.send(Server.roll.add(from_february("Bo", account_id)))
-    expect may_review(later, reader) and not reads(reader, meeting)
-
-    change_term(sam, second, "Bo Lee", account_id)
-    expect reader.send(later.approval()) fails e
-      and e.message
-        == "You weren't at this meeting, so a trustee who was there has to approve its minutes."
-    expect not reads(reader, meeting)
-
-    change_term(sam, second, "Bo", account_id)
-    reader.send(later.approval())
-    expect not reads(reader, meeting)
-  })
-}
-
-test "a name that's no longer on the roll identifies nobody" {
-  play(() => {
-    meeting = Board().sit_four("2027-01-04")
-    Board { admin, sam, .. } = meeting.board
-    _ = meeting.move(meeting.board.complaint("Cy"))
-    meeting.approve()
-    change_term(sam, meeting.board.ids_of("Cy")[0], "Cy Lee", none)
-    (newcomer, account_id) = invited("Cy")
-    _ = admin.send(Server.roll.add(from_february("Cy", account_id)))
-    expect reads(newcomer, meeting)
-  })
-}
-
-test "a term that once had another trustee's name goes on counting as theirs" {
-  play(() => {
-    meeting = stands_aside_and_retires("Cy")
-    Board { admin, sam, ann, .. } = meeting.board
-    (flo, account_id) = invited("Flo")
-    flos_term = admin.send(Server.roll.add(from_february("Flo", account_id)))
-    expect reads(flo, meeting) and reads(ann, meeting)
-    for name in ["Cy", "Flo"] {
-      change_term(sam, flos_term, name, account_id)
-      expect not reads(flo, meeting) and reads(ann, meeting)
-    }
   })
 }

@@ -27,7 +27,7 @@ pub fn change_term(client: TestClient, id: Text, name: Str, account_id: Text?) {
   })))
 }
 
-// Ends their term on the day of the meeting, and moves their account to a new one.
+// Ends their term on 1 February, and moves their account to a new one.
 pub fn re_elect(name: Str, trustee_id: Text) {
   admin = signed_in("admin")
   account_id = id_of(admin, name)
