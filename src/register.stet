@@ -12,6 +12,8 @@ import ./state { State }
 
 pub data Resolution { title: Text, text: Text, votes: Votes }
 
+// A Withdrawal, for the page. That's a stored row, so it isn't sent as it is, and a field that's
+// added to it later reaches nobody unless it's added here too.
 pub data Withdrawn { at: Moment, name: Text, reason: Text }
 
 // A visitor gets no `meeting_id` or `review_day`, and no `resolution` for closed business. To them,

@@ -177,6 +177,8 @@ spec fn carries(meeting: Meeting, motion_id: Str) -> Bool {
 
 // ## Choosing a decision
 
+// A Wording, for the page. The compiler refuses to send a stored row, and keeping that so means
+// that no reply carries a Wording by accident, or a field that's added to one later.
 pub data Words { title: Title, text: Prose }
 
 fn Words.new(wording: Wording) -> Words { Words { title: wording.title, text: wording.text } }
@@ -188,12 +190,37 @@ pub data Target {
   number: Int?,
   date: Date,
   wording: Words?,
-  is_closed: Bool,
+  copy_starts_closed: Bool,  // Whether "Start from its wording" ticks closed business.
   hidden_from: List<Text>,
 }
 
-// A page that an earlier release served may still be open, so the name that's sent stays.
-pub Target is Json { hidden_from as "kept_from" }
+// A page that an earlier release served may still be open, so the names that are sent stay.
+pub Target is Json {
+  copy_starts_closed as "is_closed"
+  hidden_from as "kept_from"
+}
+
+// This leaves out whether the wording has been withdrawn. Approved minutes show their motions'
+// targets, and a later withdrawal mustn't change them (permanence.stet).
+fn describe(
+  db: State,
+  reader: Insider,
+  meeting_id: Text,
+  motion_id: Text,
+  date: Date,
+  number: Int?,
+) -> Target {
+  claim has_its_wording(db, reader.id, meeting_id, result)
+
+  Target {
+    motion_id,
+    number,
+    date,
+    wording: access.motion_wording(db, reader, meeting_id, motion_id).map(it => Words(it)),
+    copy_starts_closed: access.is_closed(db, meeting_id, motion_id),
+    hidden_from: access.hidden_from(db, meeting_id, motion_id),
+  }
+}
 
 // What a motion at this meeting could replace or cancel, with the newest first.
 export query targets(staff: Staff, db: State, id: Text) -> List<Target> {
@@ -207,7 +234,18 @@ export query targets(staff: Staff, db: State, id: Text) -> List<Target> {
   standing = carried.filter(
     it => it.date <= date and not it.is_cancellation() and not is_ended_for(endings, it, date)
   )
-  standing.sorted_by(it => it.date).reversed().map(it => describe(db, reader, it))
+  standing.sorted_by(it => it.date).reversed().map(it => offer(db, reader, it))
+}
+
+// The form's list isn't part of any minutes, so it can go by withdrawals. A motion that starts from
+// withdrawn wording mustn't publish it again.
+fn offer(db: State, reader: Insider, placed: Placed) -> Target {
+  claim has_its_wording(db, reader.id, placed.meeting_id, result)
+
+  Placed { meeting_id, date, moved, .. } = placed
+  var target = describe(db, reader, meeting_id, moved.id, date, db.decision_number(moved.id))
+  if access.is_withdrawn(db, meeting_id, moved.id) { target.copy_starts_closed = true }
+  target
 }
 
 // An unapproved motion of that day or a later one may yet lose to one that came before it.
@@ -223,11 +261,25 @@ pub fn entered_target(db: State, reader: Insider, motion_id: Text) -> Target? {
   claim is_as_entered(db, reader.id, motion_id, result)
 
   (number, Decision { meeting_id, date, .. }) = try db.decisions.find(it => it.motion, motion_id)
-  wording = access.motion_wording(db, reader, meeting_id, motion_id).map(it => Words(it))
-  is_closed = access.is_closed(db, meeting_id, motion_id)
-  hidden_from = access.hidden_from(db, meeting_id, motion_id)
-  Target { motion_id, number, date, wording, is_closed, hidden_from }
+  describe(db, reader, meeting_id, motion_id, date, number)
 }
+
+// The carried motions that this meeting's motions refer to, and that aren't in the register yet.
+// They may still change, so approved minutes never show one.
+pub fn pending_targets(db: State, reader: Insider, meeting: Meeting) -> List<Target> {
+  claim if meeting.stage is :approved { result.is_empty() }
+  claim every target in result { is_fit_for(db, reader.id, target) }
+
+  if meeting.stage is :approved { return [] }
+  ids = meeting.motions()
+    .filter_map(moved => moved.motion.ends?.motion_id)
+    .filter(id => db.decision_number(id) is none)
+  if ids.is_empty() { return [] }
+  pending = all_carried(db).filter(it => ids.has(it.moved.id))
+  pending.map(it => describe(db, reader, it.meeting_id, it.moved.id, it.date, none))
+}
+
+// ## What a target has to say
 
 pub spec fn is_as_entered(db: State, reader_id: Text, motion_id: Text, shown: Target?) -> Bool {
   target = shown else return not db.has_entered(motion_id)
@@ -235,7 +287,7 @@ pub spec fn is_as_entered(db: State, reader_id: Text, motion_id: Text, shown: Ta
   Decision { meeting_id, date, .. } = db.decisions.row(number) else return false
   (target.motion_id, target.date) == (motion_id, date)
     and has_its_wording(db, reader_id, meeting_id, target)
-    and target.is_closed == access.is_saved_closed(db, meeting_id, motion_id)
+    and target.copy_starts_closed == access.is_saved_closed(db, meeting_id, motion_id)
     and target.hidden_from == access.saved_hidden_from(db, meeting_id, motion_id)
     and every other: Int {
       (other == number) == (db.decisions.row(other)?.motion_id == motion_id)
@@ -251,32 +303,4 @@ spec fn has_its_wording(db: State, reader_id: Text, meeting_id: Text, target: Ta
 // Whether any words that are shown for it are those of a motion that this reader may read.
 pub spec fn is_fit_for(db: State, reader_id: Text, target: Target) -> Bool {
   any meeting_id: Text { has_its_wording(db, reader_id, meeting_id, target) }
-}
-
-// The carried motions that this meeting's motions refer to, and that aren't in the register yet.
-// They may still change, so approved minutes never show one.
-pub fn pending_targets(db: State, reader: Insider, meeting: Meeting) -> List<Target> {
-  claim if meeting.stage is :approved { result.is_empty() }
-  claim every target in result { is_fit_for(db, reader.id, target) }
-
-  if meeting.stage is :approved { return [] }
-  ids = meeting.motions()
-    .filter_map(moved => moved.motion.ends?.motion_id)
-    .filter(id => db.decision_number(id) is none)
-  if ids.is_empty() { return [] }
-  all_carried(db).filter(it => ids.has(it.moved.id)).map(it => describe(db, reader, it))
-}
-
-fn describe(db: State, reader: Insider, placed: Placed) -> Target {
-  claim has_its_wording(db, reader.id, placed.meeting_id, result)
-
-  Placed { meeting_id, date, moved, .. } = placed
-  wording = access.motion_wording(db, reader, meeting_id, moved.id).map(it => Words(it))
-
-  // A motion that starts from withdrawn wording mustn't publish it again.
-  is_closed =
-    access.is_closed(db, meeting_id, moved.id) or access.is_withdrawn(db, meeting_id, moved.id)
-  (number, hidden_from) =
-    (db.decision_number(moved.id), access.hidden_from(db, meeting_id, moved.id))
-  Target { motion_id: moved.id, number, date, wording, is_closed, hidden_from }
 }

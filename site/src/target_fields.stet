@@ -66,7 +66,7 @@ view CopyWording(target: Target, edit proposal: Draft<Proposal>) {
     }))
 
     // A copy of closed or withdrawn wording mustn't be published by an oversight.
-    if target.is_closed { @proposal.is_closed.set(true) }
+    if target.copy_starts_closed { @proposal.is_closed.set(true) }
   }
 
   if target.wording is not none and @proposal.text.text().is_blank() {
