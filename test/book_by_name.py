@@ -4,37 +4,30 @@
 Bo stood aside from decision 1 in his first term, and has a second with a new account. Cy stood aside
 from decision 2. Flo's account was linked to Cy's term by mistake, and replaced by an invited one.
 """
-import pathlib
-import tarfile
-
-from support.served import Client, eventually, run
+from support.served import Client, eventually, register_titles, rename_term, run
 
 ABOUT_BO, ABOUT_CY = "Complaint about Bo", "Complaint about Cy"
 
 
-def titles(client):
+def check_reads(client, titles):
     listings = client.call("register/list")["listings"]
     assert [(it["number"], it["status"]["standing"]) for it in listings] == [(2, "in_force"), (1, "in_force")]
-    return [(it.get("resolution") or {}).get("title") for it in listings]
+    assert register_titles(client) == titles
 
 
 def check():
     admin = eventually(lambda: Client("admin@example.com"))
     bo, flo = Client("bo.again@example.com"), Client("flo@example.com")
-    assert titles(bo) == [ABOUT_CY, None]
+    check_reads(bo, [ABOUT_CY, None])
 
     terms = [it for it in admin.call("roll/list")["trustees"] if it["details"]["term"]["name"] == "Bo"]
     for term, name in zip(terms, ["Bo Lee", "Robert"], strict=True):
-        details = term["details"]
-        renamed = details | {"term": details["term"] | {"name": name}}
-        admin.call("roll/update", id=term["id"], change={"was": details, "now": renamed})
-        assert titles(bo) == [ABOUT_CY, None]
+        rename_term(admin, term, name)
+        check_reads(bo, [ABOUT_CY, None])
 
     [invited] = [it for it in admin.call("people/list") if it["is_invited"]]
     admin.call("people/withdraw", id=invited["id"])
-    assert titles(flo) == [ABOUT_CY, ABOUT_BO]
+    check_reads(flo, [ABOUT_CY, ABOUT_BO])
 
 
-with tarfile.open(pathlib.Path(__file__).parent / "support" / "by_name.tar.gz") as book:
-    book.extractall()
-run(check)
+run(check, saved_book="by_name")

@@ -4,9 +4,6 @@
 Decisions 1 and 2 were made on 12 January 2026. On 8 June, 3 replaced 1 and 4 cancelled 2. A draft
 of 9 November has one motion.
 """
-import pathlib
-import tarfile
-
 from support.served import Client, eventually, run
 
 
@@ -44,6 +41,4 @@ def check():
     assert standings(Client(), day="2026-11-30")[5] == ("to_come", {"from": "2026-12-01", "through": "2026-12-31"})
 
 
-with tarfile.open(pathlib.Path(__file__).parent / "support" / "before_days.tar.gz") as book:
-    book.extractall()
-run(check)
+run(check, saved_book="without_days")

@@ -10,6 +10,21 @@ MOTIONS = 6
 DATES = [f"{year}-{month:02}-05" for year in range(2001, 2021) for month in range(1, 13)]
 
 
+def timed(client, export, **arguments):
+    start = time.monotonic()
+    reply = client.call(export, **arguments)
+    print(f"{export}: {(time.monotonic() - start) * 1000:.0f} ms")
+    return reply
+
+
+def refusal(client, export, **arguments):
+    try:
+        timed(client, export, **arguments)
+    except RuntimeError as error:
+        return str(error)
+    raise AssertionError(f"{export} wasn't refused")
+
+
 def invite_trustee(admin):
     admin.call("people/invite", name="Ann", email="ann@example.com", role="trustee")
     code = eventually(lambda: re.findall(r"/reset#([\w-]+)", open("server.log").read())[0])
@@ -22,23 +37,37 @@ def add_trustee(admin, number, account_id):
     return admin.call("roll/add", details={"term": term, "account_id": account_id})
 
 
+def movement(meeting, trustee_ids, direction, at):
+    return {"id": meeting, "trustee_ids": trustee_ids, "direction": direction, "at": at, "recount": "not_agreed"}
+
+
+def add_meeting(admin, date, attendees):
+    meeting = admin.call("meetings/add", occasion={"title": "Board", "date": date, "place": ""})
+    if attendees:
+        admin.call("attendance/record", **movement(meeting, attendees, "arrived", "18:00"))
+    return meeting
+
+
+def proposed(title, text, **changes):
+    """An open motion at 18:30 that everyone votes for, unless `changes` says otherwise."""
+    return {
+        "at": "18:30",
+        "title": title,
+        "text": text,
+        "is_closed": False,
+        "majority": "simple",
+        "stood_aside": [],
+        "tally": {"in_favour": TRUSTEES},
+    } | changes
+
+
 def hold_meeting(admin, trustee, board, date, motions, replaced, call_offs=0):
     """Returns the id of the motion that replaces `replaced`, if there is one.
 
     Before that, it's replaced `call_offs` times by motions that are then called off.
     """
-    meeting = admin.call("meetings/add", occasion={"title": "Board", "date": date, "place": ""})
-    admin.call("attendance/record", id=meeting, trustee_ids=board, direction="arrived", at="18:00", recount="not_agreed")
-    proposal = {
-        "at": "18:30",
-        "title": "Maps",
-        "text": "That we make more maps. " * 12,
-        "is_closed": False,
-        "majority": "simple",
-        "stood_aside": [],
-        "tally": {"in_favour": TRUSTEES},
-        "review_day": date,
-    }
+    meeting = add_meeting(admin, date, board)
+    proposal = proposed("Maps", "That we make more maps. " * 12, review_day=date)
     ending = {"effect": "replaces", "target_id": replaced} if replaced else {}
     for _ in range(call_offs):
         later = {"timing": {"first_day": "2099-01-01"}, "review_day": None}
@@ -54,78 +83,48 @@ def hold_meeting(admin, trustee, board, date, motions, replaced, call_offs=0):
     return first
 
 
-def timed(client, export, **arguments):
-    start = time.monotonic()
-    reply = client.call(export, **arguments)
-    print(f"{export}: {(time.monotonic() - start) * 1000:.0f} ms")
-    return reply
-
-
 def fill_by_bringing_back(admin, board, replaced):
     """Brings the longest motion back until a draft is full, and then from there to the next."""
-    thin, full, last = [
-        admin.call("meetings/add", occasion={"title": "Board", "date": f"2021-{month:02}-05", "place": ""})
-        for month in (3, 4, 5)
-    ]
-    proposal = {
-        "at": "18:30",
-        "title": "M" * 150,
-        "text": "m" * 10_000,
-        "is_closed": True,
-        "majority": "simple",
-        "stood_aside": board,
-        "tally": {},
-        "effect": "replaces",
-        "target_id": replaced,
-    }
+    thin, full = add_meeting(admin, "2021-03-05", []), add_meeting(admin, "2021-04-05", [])
+    proposal = proposed(
+        "M" * 150, "m" * 10_000, is_closed=True, stood_aside=board, tally={}, effect="replaces", target_id=replaced
+    )
     motion = admin.call("motions/add", id=thin, proposal=proposal)
     request = {"id": thin, "motion_id": motion, "draft_id": full, "at": "18:30"}
     for _ in range(499):
         admin.call("motions/bring_back", **request)
     again = timed(admin, "motions/bring_back", **request)
-    try:
-        admin.call("motions/bring_back", **request)
-    except RuntimeError as refusal:
-        assert "can't have more than 500 entries" in str(refusal)
+    assert "can't have more than 500 entries" in refusal(admin, "motions/bring_back", **request)
     assert len(timed(admin, "minutes/get", id=full)["motions"]) == 500
 
-    admin.call("attendance/record", id=last, trustee_ids=board, direction="arrived", at="18:00", recount="not_agreed")
+    last = add_meeting(admin, "2021-05-05", board)
     timed(admin, "motions/bring_back", id=full, motion_id=again, draft_id=last, at="18:30")
     [shown] = admin.call("minutes/get", id=last)["motions"]
     assert shown["outcome"] == "uncounted" and shown["proposal"]["text"] == proposal["text"]
 
 
-def refused(client, export, **arguments):
-    try:
-        timed(client, export, **arguments)
-    except RuntimeError as refusal:
-        return "another secretary or an admin" in str(refusal)
-    return False
-
-
 def fill_with_hidden_copies(admin, trustee, account_id, board):
     """Each motion starts from the one before, so all are kept from the trustee, who is made an admin."""
-    occasion = {"title": "Board", "date": "2021-06-05", "place": ""}
-    meeting = admin.call("meetings/add", occasion=occasion)
-    moving = {"id": meeting, "trustee_ids": board, "direction": "arrived", "at": "18:00", "recount": "not_agreed"}
-    admin.call("attendance/record", **moving)
-    proposal = {"at": "18:30", "title": "Pay", "text": "More.", "is_closed": True, "majority": "simple", "stood_aside": []}
+    meeting = add_meeting(admin, "2021-06-05", board)
+    proposal = proposed("Pay", "More.", is_closed=True)
     latest = admin.call("motions/add", id=meeting, proposal=proposal | {"stood_aside": board[:1], "tally": {}})
     copies = 500 - TRUSTEES - 2
     for number in range(1, copies + 1):
-        copy = proposal | {"tally": {"in_favour": TRUSTEES}, "originals": [{"motion_id": latest, "kept_from": []}]}
+        copy = proposal | {"originals": [{"motion_id": latest, "kept_from": []}]}
         call = timed if number == copies else Client.call
         latest = call(admin, "motions/add", id=meeting, proposal=copy)
 
     admin.call("people/set_role", id=account_id, role="admin")
     minutes = timed(trustee, "minutes/get", id=meeting)
     assert len(minutes["kept_from_reader"]) == copies and not any("proposal" in it for it in minutes["motions"])
-    leaving = moving | {"trustee_ids": board[1:2], "direction": "left"}
     heading = minutes["heading"]
-    assert refused(trustee, "attendance/record", **leaving | {"at": "18:10"})
-    assert refused(trustee, "meetings/update", id=meeting, change={"was": heading, "now": heading | {"quorum": 13}})
-    assert refused(trustee, "meetings/remove", id=meeting, revision=minutes["revision"])
-    timed(trustee, "attendance/record", **leaving | {"at": "18:45"})
+    refusals = [
+        refusal(trustee, "attendance/record", **movement(meeting, board[1:2], "left", "18:10")),
+        refusal(trustee, "meetings/update", id=meeting, change={"was": heading, "now": heading | {"quorum": 13}}),
+        refusal(trustee, "meetings/remove", id=meeting, revision=minutes["revision"]),
+    ]
+    assert all("another secretary or an admin" in text for text in refusals)
+    timed(trustee, "attendance/record", **movement(meeting, board[1:2], "left", "18:45"))
 
 
 def check():

@@ -1,7 +1,9 @@
 """Starts the built server, and calls it as its page does."""
 import json
 import os
+import pathlib
 import subprocess
+import tarfile
 import time
 import urllib.error
 import urllib.request
@@ -42,7 +44,23 @@ def eventually(attempt):
     return attempt()
 
 
-def run(check):
+def register_titles(client):
+    """Gives None for a decision whose wording this client may not read."""
+    return [(listing.get("resolution") or {}).get("title") for listing in client.call("register/list")["listings"]]
+
+
+def rename_term(client, listed, name):
+    details = listed["details"]
+    renamed = details | {"term": details["term"] | {"name": name}}
+    client.call("roll/update", id=listed["id"], change={"was": details, "now": renamed})
+
+
+def run(check, saved_book=None):
+    """`saved_book` names an archive in this folder, which has the data that an earlier release saved."""
+    if saved_book:
+        with tarfile.open(pathlib.Path(__file__).parent / f"{saved_book}.tar.gz") as archive:
+            archive.extractall()
+
     settings = {"ADMIN_EMAIL": "admin@example.com", "ADMIN_PASSWORD": PASSWORD, "SMTP": "log"}
     with open("server.log", "w") as log:
         server = subprocess.Popen([os.environ["PROGRAM"]], env=os.environ | settings, stdout=log, stderr=log)
