@@ -7,7 +7,7 @@ There are no open questions.
 ### Who may see and do what
 - **A visitor** reads the register, and nothing else. Nobody can create their own account.
 - **A trustee** also reads the meetings, the roll, closed business and what's due for review, while their account is linked to a term on the roll that is running. They approve minutes, or send them back.
-- **A secretary** reads the whole book, keeps the roll's names and dates, and records meetings. They can't approve minutes, or choose which account is a trustee's.
+- **A secretary** reads the whole book, keeps the roll's names and dates, and records meetings. Nobody else but an admin writes minutes or changes the roll. A secretary can't approve minutes, or choose which account is a trustee's.
 - **An admin** can do what a secretary can. Only an admin invites people, withdraws invitations, gives out roles, disables or enables accounts, and links or unlinks them, which includes removing a term that has one.
 
 ### Closed business
@@ -82,7 +82,7 @@ There are no open questions.
 ### Reading the register
 - Decisions are numbered in the order that their minutes are approved.
 - Visitors see a closed decision's number, its date, its first and last days, whether it's a one-off, and which decisions it ended or was ended by. They never see notes, the names of those present or the titles of meetings.
-- Withdrawing an open decision's wording takes a reason and a confirmation, and the decision needn't be in force. Withdrawing it again is refused.
+- Anyone who may read the book can withdraw an open decision's wording, in force or not, by giving a reason and confirming. Withdrawing it again is refused.
 - The register has three lists: In force, Still to come and Past decisions. Still to come has whatever is due to come into force later, and cancellations that haven't taken effect. A decision that will never come into force is under Past decisions as soon as that's known, even while the replacement or cancellation that stops it is still to come.
 - Each decision shows the days that it's really in force, and its own first or last day where that differs. "In force" is said once, in its badge, and a one-off shows no days. A past one says why it's past: expired, replaced, cancelled, called off, a one-off or a cancellation. One that was in force on its own last day has expired.
 - A decision is shown as ended by whichever later one takes effect first, which may not be the one that names it. If two take effect on one day, it's the one that was made first.
