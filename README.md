@@ -20,7 +20,7 @@ Start the server from this folder. `DATA` keeps this example out of the folder d
 7. Nobody may approve minutes that they wrote, so open Ann's link in a private window. Set her password to `a-long-password`, and sign in as `ann@example.com`. Press **Read and approve them**, then **Approve the minutes**, and confirm.
 8. Sign out from the menu under her name. The register now shows any visitor **Mileage** as decision 1, in force "From 12 January 2026, with no end".
 
-A real board also invites a secretary, who records the meetings from step 4 on, once the quorum is set. The admin is trusted, so should be someone else. With no settings, the server starts with an empty register and no accounts.
+Here the admin recorded the meeting, but a real board invites a secretary to do that. The admin is trusted, so should be someone else. With no settings, the server starts with an empty register and no accounts.
 
 To check the app, run these. The second needs Node 22.15 or later, Chromium and Python 3, and one of its tests follows the steps above.
 
@@ -82,7 +82,7 @@ A closed motion is hidden from the accounts of those who stood aside from it, in
 *Only tested:* that a change of date, an approval and a sending back ask for those permissions, and who counts as able to approve. So is what happens when an account is linked or its invitation is withdrawn, including that a replaced link hides nothing. So is that nothing is hidden by mistake, and that they can still make the changes which leave the vote alone.
 
 ### A copy is kept from the same people
-A *copy* is a motion that was brought back, or that started from another's wording. A closed copy is hidden from every account that its originals are hidden from at the moment when it's saved, and no edit takes anyone off the list of those whom it's kept from (src/motions.stet).
+A *copy* is a motion that was brought back, or that started from another's wording. A closed copy is hidden from every account that its originals are hidden from when it's first saved with their wording, and no edit takes anyone off the list of those whom it's kept from (src/motions.stet).
 
 A motion is brought back only if it had no quorum, only to a draft with a later date, and never by someone from whom it's hidden. The copy has the chosen time, and the same title, wording, majority, effect, earlier decision and days, except that a first day before the new meeting's date is left blank. It's closed if the original is. It's uncounted and nobody stands aside from it, so it needs a new vote. No other meeting or wording changes, and nor does the register.
 

@@ -56,7 +56,7 @@ pub type State {
   pub quorum: Quorum? = none,
   pub meetings: store.Table<Text, Meeting> = store.Table(),
 
-  // By meeting and entry. Each is owned by its Audience, and only access.stet can look inside.
+  // By meeting and entry. Each is owned by its Audience, and only access.wording can look inside.
   pub wordings: store.Table<(Text, Text), Private<Wording>> = store.Table(),
 
   // The register, by number.
